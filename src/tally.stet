@@ -1,0 +1,58 @@
+// Averages the scans' readings at one point of the grid.
+//
+// The sums are integers. Unlike sums of floats, they come out the same in any order.
+
+// Distances are whole numbers of steps, and a voxel is this many steps wide.
+pub const steps_per_voxel = 256
+
+// A scan only speaks for points that are within this many voxels of the surface that it saw. A cube
+// that the surface cuts has corners up to 1.73 voxels from it, and the rest allows for noise.
+pub const band = 3
+const max_distance = band * steps_per_voxel
+
+// How far a point is in front of the surface. It's negative behind it.
+pub type Distance = i16 where -max_distance <= it <= max_distance
+
+// What one scan says about one point. A weight of 0 means that it says nothing.
+pub data Reading { distance: Distance, weight: u16 }
+
+// How many scans have to measure a point before it counts as known.
+pub type MinScans = Int where it >= 1
+
+// What the field stores for a point: a Distance, or `unknown`.
+pub type Sample = i16
+pub const unknown: Sample = 32_767
+
+pub type Tally { weighted_distance: Int = 0, weight: Int = 0, scans: Int = 0 }
+  claim 0 <= @scans <= @weight
+  claim -max_distance * @weight <= @weighted_distance <= max_distance * @weight
+
+pub fn Tally.new() -> Tally { Tally {} }
+
+pub inline fn Tally.plus(self, reading: Reading) -> Tally {
+  Tally {
+    weighted_distance: @weighted_distance + Int(reading.distance) * Int(reading.weight),
+    weight: @weight + Int(reading.weight),
+    scans: @scans + Int(reading.weight > 0),
+  }
+}
+
+// Returns the weighted average, if enough scans measured the point.
+pub inline fn Tally.sample(self, min_scans: MinScans) -> Sample {
+  claim (result == unknown) == (@scans < min_scans)
+  claim result == unknown or -max_distance <= result <= max_distance
+
+  if @scans < min_scans { unknown } else { i16(@weighted_distance / @weight) }
+}
+
+// Any order of scans can be reached by swapping neighbors, and no such swap changes the tally.
+pub proof fn order_is_ignored(tally: Tally, first: Reading, second: Reading) {
+  claim tally.plus(first).plus(second) == tally.plus(second).plus(first)
+}
+
+// A scan that didn't measure a point is no evidence, and one that did counts once, however sure.
+pub proof fn each_scan_counts_once(tally: Tally, reading: Reading) {
+  claim Tally.new().scans == 0
+  claim if reading.weight == 0 { tally.plus(reading) == tally }
+  claim if reading.weight > 0 { tally.plus(reading).scans == tally.scans + 1 }
+}

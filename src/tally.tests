@@ -1,0 +1,26 @@
+fn average(readings: [Reading], min_scans: MinScans) -> Sample {
+  var tally = Tally.new()
+  for reading in readings { tally = tally.plus(reading) }
+  tally.sample(min_scans)
+}
+
+test "a surer reading counts for more" {
+  expect average([Reading { distance: 100, weight: 3 }, Reading { distance: -100, weight: 1 }], 2)
+    == 50
+}
+
+test "one sure reading doesn't stand in for two" {
+  readings = [Reading { distance: 5, weight: 65_535 }, Reading { distance: 9, weight: 0 }]
+  expect average(readings, 1) == 5
+  expect average(readings, 2) == unknown
+  expect average([], 1) == unknown
+}
+
+test "the average is among the readings, in any order" (readings: List<Reading>) {
+  result = average(readings, 1)
+  expect average(readings.sorted_by(reading => reading.weight), 1) == result
+  counted = readings.filter(reading => reading.weight > 0)
+  if counted.is_empty() { return }
+  expect counted.any(each => each.distance <= result)
+    and counted.any(each => each.distance >= result)
+}
