@@ -8,7 +8,7 @@ import vectors { Vec3, vec3 }
 import extra/space { Affine, Mat3 }
 
 // With sides this short, a pixel's index fits in the i32 lanes of a vector.
-const max_side = 32_768
+pub const max_side = 32_768
 pub type Side = Int where 1 <= it <= max_side
 
 // How far the pose's axes may be from unit length and from right angles. Four decimal places pass.

@@ -8,7 +8,7 @@ pub const steps_per_voxel = 256
 // A scan only speaks for points that are within this many voxels of the surface that it saw. A cube
 // that the surface cuts has corners up to 1.73 voxels from it, and the rest allows for noise.
 pub const band = 3
-const max_distance = band * steps_per_voxel
+pub const max_distance = band * steps_per_voxel
 
 // How far a point is in front of the surface. It's negative behind it.
 pub type Distance = i16 where -max_distance <= it <= max_distance
