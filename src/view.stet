@@ -24,6 +24,9 @@ const max_pixel_gap = 8.0
 // side outweighs it there.
 const full_trust = 32.0
 
+// More voxels than the rounding of F32s can move a point within the grid's reach.
+const rounding_slack = 0.25
+
 // Lengths here are in voxels. A facing is 0 if the patch isn't evidence.
 pub type View {
   camera: Camera,
@@ -31,6 +34,7 @@ pub type View {
   unit: F64,
   depths: List<u16>,
   facings: List<u8>,
+  pub readonly blocks: List<Point>,  // The scan has no reading for a point of any other block.
 } where depths.size == camera.width * camera.height and facings.size == depths.size
 
 // The scanner, or something that it saw, is beyond the grid's reach.
@@ -41,13 +45,17 @@ pub fn View.new(take scan: Scan, voxel: Voxel) -> View {
   eye = camera.pose.at / voxel
   if not is_in_reach(eye) { fail OutOfReach {} }
   to_scanner = camera.pose.linear.inverse() else panic("a pose is a rotation")
-  View {
+  var view = View {
     camera: Camera { ..camera, pose: Affine { ..camera.pose, at: eye } },
     to_scanner: to_scanner.to_f32(),
     unit: unit / voxel,
     facings: rate_patches(camera, unit / voxel, depths),
     depths,
+    blocks: [],
   }
+
+  view.blocks = view.find_blocks()
+  view
 }
 
 inline fn is_in_reach(position: Vec3<F64>) -> Bool {
@@ -107,6 +115,45 @@ inline fn normal(ray: Vec3<F32>, depth: F32, slope_x: F32, slope_y: F32) -> Vec3
 
 inline fn larger(a: F32, b: F32) -> F32 {
   if a > b { a } else { b }
+}
+
+fn View.find_blocks(self) -> List<Point> {
+  var found = Set<Point>(), previous: (Point, Point)? = none
+  for row in 0..@camera.height - 1 {
+    for column in 0..@camera.width - 1 {
+      if @facings[row * @camera.width + column] == 0 { continue }
+      (low, high) = @box_around(column, row)
+      if not is_in_reach(low) or not is_in_reach(high) { fail OutOfReach {} }
+      blocks = (block_of(low), block_of(high))
+      if previous == blocks { continue }
+      previous = blocks
+      grid.each_point(blocks.0, blocks.1, block => { found.add(block) })
+    }
+  }
+
+  found.keys()
+}
+
+// Returns the low and high corners of a box around all the points that a patch gives a reading for.
+inline fn View.box_around(self, column: Int, row: Int) -> (Vec3<F64>, Vec3<F64>) {
+  Camera { lens, pose, width, .. } = @camera
+  patch = row * width + column
+  (a, b) = (@depths[patch], @depths[patch + 1])
+  (c, d) = (@depths[patch + width], @depths[patch + width + 1])
+  band_along_ray = band * head_on / F64(@facings[patch])
+  nearest = F64(min(min(a, b), min(c, d))) * @unit - band_along_ray
+  farthest = F64(max(max(a, b), max(c, d))) * @unit + band_along_ray
+
+  ray = pose.transform_vector(lens.ray(F64(column) + 0.5, F64(row) + 0.5))
+  (start, end) = (pose.at + ray * nearest, pose.at + ray * farthest)
+  half_pixel = (pose.linear.x.abs() / lens.focal_x + pose.linear.y.abs() / lens.focal_y) / 2.0
+  margin = half_pixel * farthest + vec3(1.0, 1.0, 1.0) * rounding_slack
+  (start.min(end) - margin, start.max(end) + margin)
+}
+
+inline fn block_of(position: Vec3<F64>) -> Point {
+  whole = (position / block_side).map(F64.floor)
+  point(whole.x.to_int_clamped(), whole.y.to_int_clamped(), whole.z.to_int_clamped())
 }
 
 // Adds this scan's reading of each of a block's points to that point's tally.

@@ -70,3 +70,11 @@ test "a missing or stray pixel spoils the four patches around it, and no others"
 test "a scanner beyond the grid's reach is refused" {
   expect View.new(floor_scan(0.0), 0.006) fails OutOfReach {}
 }
+
+test "so is a surface beyond it" {
+  var scan = floor_scan(0.0)
+  scan.camera.pose.at.z = -31_700.0
+  _ = View.new(scan, 1.0)
+  scan.camera.pose.at.z = -31_900.0
+  expect View.new(scan, 1.0) fails OutOfReach {}
+}

@@ -1,0 +1,48 @@
+import arrays
+import random
+import vectors { vec3 }
+import ./grid { point }
+import ./scanner
+import ./shapes { ball_scans, views_of }
+
+// The plain version asks every scan about every block of a box that's larger than the ball.
+fn plain_blocks(views: [View], min_scans: MinScans) -> List<Block> {
+  var blocks = List<Block>()
+  grid.each_point(point(-3, -3, -3), point(2, 2, 2), at => {
+    var tallies = [Tally.new(); block_volume]
+    for view in views { view.measure(at, edit tallies) }
+    samples = arrays.map(tallies, tally => tally.sample(min_scans))
+    if samples.any(sample => sample != unknown) { blocks.push(Block { at, samples }) }
+  })
+
+  blocks.sorted_by(block => block.at)
+}
+
+test "leaving out the blocks far from the surface loses nothing" {
+  var scans = ball_scans(5, each(7, 20))
+  scanner.add_noise(edit scans[0], 0.4, 1)
+  views = views_of(scans, 0.5)
+  min_scans = each(1, 2)
+  field = fuse(views, min_scans)
+  expect field.blocks.size > 8
+  expect field.blocks == plain_blocks(views, min_scans)
+}
+
+test "only a layer of blocks along a floor is stored" {
+  camera = scanner.aim(vec3(0.0, 0.0, 200.0), vec3(0.0, 0.0, 4.0), 30.0, 30, 30)
+  field = fuse(views_of([scanner.capture(camera, at => at.z - 4.0, _ => true)]), 1)
+  expect field.blocks.size == 16 and field.blocks.all(block => block.at.z == 0)
+  for index, block in field.blocks { expect field.find(block.at) == index }
+  expect field.find(point(0, 0, 1)) == none
+}
+
+test "the order of the scans doesn't change the field" {
+  var views = views_of(ball_scans(8, 16)), rng = random.new(u64(each(0..3)))
+  before = fuse(views, 2)
+  rng.shuffle(edit views)
+  expect before.blocks.size > 0 and fuse(views, 2).blocks == before.blocks
+}
+
+test "too few scans leave the field empty" {
+  expect fuse(views_of(ball_scans(each(0, 1), 16)), 2).blocks.is_empty()
+}
