@@ -1,5 +1,9 @@
-// Scans of shapes whose true surface is known, for the tests of several modules.
+// Scans and fields whose true contents are known, for the tests of several modules.
+import random
 import vectors { Vec3, vec3 }
+import ./field { Block, Field }
+import ./grid { Point, block_side, block_volume, point }
+import ./tally { Sample, unknown }
 import ./scan { Scan, Side }
 import ./scanner
 import ./view { View }
@@ -20,4 +24,41 @@ pub fn ball_scans(count: Size, side: Side) -> List<Scan> {
 
 pub fn views_of(scans: [Scan], voxel: F64 = 1.0) -> List<View> {
   scans.map(scan => View.new(scan, voxel) catch _ { panic("the tests' shapes are within reach") })
+}
+
+// Returns a field with the blocks from `low` to `high`, whose samples come from a function.
+pub fn field_of(low: Point, high: Point, sample_at: fn(Point) -> Sample) -> Field {
+  var blocks = List<Block>()
+  grid.each_point(low, high, at => {
+    var samples = [unknown; block_volume]
+    for index in 0..block_volume {
+      samples[index] = sample_at(at.times(block_side).plus(grid.position_in_block(index)))
+    }
+
+    blocks.push(Block { at, samples })
+  })
+
+  Field.new(blocks.sorted_by(block => block.at))
+}
+
+// Random samples around the corner where eight blocks meet, with exact zeros and unknown points
+// among them. They make a far more tangled surface than scans would. `spread` is how many points
+// they reach from that corner, which is the first point of the block `center`.
+pub fn tangle(seed: u64, spread: Int, center: Point = point(0, 0, 0)) -> Map<Point, Sample> {
+  var rng = random.new(seed), samples = Map<Point, Sample>()
+  unknown_share = F64(rng.below(4)) * 0.04
+  values: [Sample; 8] = [-768, -200, -37, -1, 0, 1, 90, 768]
+  grid.each_point(point(-spread, -spread, -spread), point(spread, spread, spread), at => {
+    if not rng.chance(unknown_share) {
+      samples[center.times(block_side).plus(at)] = values[rng.below(values.size)]
+    }
+  })
+
+  samples
+}
+
+pub fn field_from(samples: Map<Point, Sample>, center: Point = point(0, 0, 0)) -> Field {
+  field_of(center.plus(point(-2, -2, -2)), center.plus(point(1, 1, 1)), at => {
+    samples.get(at) else unknown
+  })
 }
