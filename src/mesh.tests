@@ -1,0 +1,92 @@
+import arrays
+import ./grid { point }
+import ./shapes { field_from, tangle }
+import ./tally { Sample }
+
+data Flat { vertices: List<Point> = [], triangles: List<[Size; 3]> = [] }
+
+fn Mesh.flatten(self) -> Flat {
+  var flat = Flat {}
+  for index in 0..@piece_count() {
+    @each_vertex(index, position => flat.vertices.push(position))
+    @each_triangle(index, triangle => flat.triangles.push(triangle))
+  }
+
+  expect flat.vertices.size == @vertex_count and flat.triangles.size == @triangle_count
+  flat
+}
+
+fn Flat.sides(self) -> List<(Size, Size)> {
+  @triangles.flat_map(([a, b, c]) => [(a, b), (b, c), (c, a)])
+}
+
+fn Flat.open_sides(self) -> List<(Size, Size)> {
+  all = Set.of(@sides())
+  @sides().filter(((from, to)) => not all.has((to, from)))
+}
+
+// The plain version knows nothing of blocks. It gives each triangle its own three positions.
+fn plain_triangles(samples: Map<Point, Sample>) -> List<[Point; 3]> {
+  var triangles = List<[Point; 3]>()
+  for cube, _ in samples {
+    values =
+      List.filled_by(8, corner => samples.get(cube.plus(offset(u8(corner))))).filter_map(it => it)
+    if values.size < 8 { continue }
+    inside = List.filled_by(8, corner => if values[corner] < 0 { 1 << corner } else { 0 }).sum()
+    for triangle in tetrahedra.cuts[inside].triangles {
+      triangles.push(arrays.map(triangle, edge => {
+        fraction = tetrahedra.crossing(values[edge.start], values[edge.start | edge.direction])
+        tetrahedra.vertex(cube.plus(offset(edge.start)), edge.direction, fraction)
+      }))
+    }
+  }
+
+  triangles
+}
+
+test "blocks make the same triangles as one whole grid" (seed: u64) {
+  samples = tangle(seed, 2)
+  flat = extract(field_from(samples)).flatten()
+  found = flat.triangles.map(triangle => arrays.map(triangle, number => flat.vertices[number]))
+  expected = plain_triangles(samples)
+  expect found.size == expected.size and Set.of(found) == Set.of(expected)
+}
+
+test "so do blocks that the surface fills" {
+  samples = tangle(u64(each(0..4)), 9)
+  flat = extract(field_from(samples)).flatten()
+  found = flat.triangles.map(triangle => arrays.map(triangle, number => flat.vertices[number]))
+  expected = plain_triangles(samples)
+  expect found.size == expected.size and Set.of(found) == Set.of(expected)
+}
+
+test "nothing is there twice, is left unused or has no area" (seed: u64) {
+  flat = extract(field_from(tangle(seed, 2))).flatten()
+  expect Set.of(flat.vertices).size == flat.vertices.size
+  expect Set.of(flat.sides()).size == 3 * flat.triangles.size
+  expect Set.of(flat.triangles.flat_map(triangle => triangle)).size == flat.vertices.size
+  for triangle in flat.triangles {
+    [a, b, c] = arrays.map(triangle, number => flat.vertices[number].to_vector())
+    expect (b - a).cross(c - a).length() > 0.0
+  }
+}
+
+test "the rim is every side that only one triangle has" (seed: u64) {
+  mesh = extract(field_from(tangle(seed, 2)))
+  flat = mesh.flatten()
+  rim = mesh.rim()
+  expect rim.map(edge => (edge.from.number, edge.to.number)).sorted() == flat.open_sides().sorted()
+  for edge in rim {
+    expect [edge.from, edge.to, edge.opposite].all(it => flat.vertices[it.number] == it.position)
+  }
+}
+
+test "where the evidence is whole, the mesh has no cracks" (seed: u64) {
+  // The tangle's gaps are filled, and it's wrapped in points that are outside.
+  inner = tangle(seed, 2)
+  var samples = Map<Point, Sample>()
+  grid.each_point(point(-3, -3, -3), point(3, 3, 3), at => { samples[at] = inner.get(at) else 50 })
+  mesh = extract(field_from(samples))
+  expect mesh.triangle_count > 0 and mesh.flatten().open_sides().is_empty()
+  expect mesh.rim().is_empty()
+}
