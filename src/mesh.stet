@@ -38,6 +38,8 @@ pub fn extract(field: Field) -> Mesh {
 }
 
 pub fn Mesh.piece_count(self) -> Size { @pieces.size }
+pub fn Mesh.vertices_in(self, index: Size) -> Size { @pieces[index].vertex_count() }
+pub fn Mesh.triangles_in(self, index: Size) -> Size { @pieces[index].triangles.size }
 
 // Calls `visit` with each position in one piece. Vertices are numbered from 0 in the order that the
 // pieces give them.
