@@ -2,14 +2,30 @@
 import cli
 import cores
 import io
+import system
+import ./field
+import ./grid { Voxel }
+import ./mesh
+import ./ply
 import ./sample
 import ./scan { Side }
+import ./tally { MinScans }
+import ./view { View }
 
 // Fuses depth scans into one mesh.
 type Command =
-  | sample(SampleOptions)  // write scans of a made-up engine cover, to try it on
+  | fuse(scans: Files, FuseOptions)  // fuse scans into a mesh
+  | sample(SampleOptions)            // write scans of a made-up engine cover, to try it on
 
 type Count = Int where it >= 1
+type Files = List<cli.File> where it.size > 0
+
+data FuseOptions {
+  out: cli.File,            // the .ply file to save the mesh in
+  voxel: Voxel = 1.0,       // the grid's spacing, in millimeters
+  min_scans: MinScans = 2,  // how many scans have to measure a place for it to get a surface
+  threads: Count?,          // the most threads to use, in place of one for each core
+}
 
 data SampleOptions {
   out: cli.File,       // the folder to write them in
@@ -18,7 +34,76 @@ data SampleOptions {
 }
 
 Command is cli.Cli
+FuseOptions is cli.Cli { out as "-o --out FILE", voxel as "--voxel MM" }
 SampleOptions is cli.Cli { out as "-o --out FOLDER" }
+
+table Trouble | exit_code: u8 {
+  no_mesh     | 1
+  bad_input   | 2
+  lost_output | 3
+}
+
+type Failure { trouble: Trouble, message: Text }
+
+fn bad_input(message: Str) -> Failure { Failure { trouble: :bad_input, message } }
+
+fn fuse(files: [cli.File], options: FuseOptions) {
+  if options.threads is some(count) { cores.at_most(count) }
+  check_output(options.out, files)
+
+  // The scans are freed once the field is filled, and the field once the mesh is extracted.
+  surface = mesh.extract(fill_field(files, options))
+  if surface.triangle_count == 0 {
+    fail Failure {
+      trouble: :no_mesh,
+      message: "the scans give too little evidence for any surface; check --voxel and --min-scans",
+    }
+  }
+
+  if surface.vertex_count > ply.max_vertices {
+    fail Failure { trouble: :no_mesh, message: "the mesh is too large for PLY; raise --voxel" }
+  }
+
+  io.save_with(options.out.path(), add => ply.write(surface, options.voxel, add))
+  vertices = surface.vertex_count.with_noun("vertex", "vertices")
+  io.print_error("{vertices}, {surface.triangle_count.with_noun("triangle", "triangles")}")
+}
+
+// `--out scans/*.pgm` would otherwise replace the first scan with a mesh of the others.
+fn check_output(out: cli.File, files: [cli.File]) {
+  if not out.text().bytes.ends_with_no_case_ascii(".ply") {
+    fail bad_input("--out has to name a .ply file")
+  }
+
+  for file in files {
+    is_scan = io.is_same_file(out.path(), file.path()) catch e { fail bad_input("{e}") }
+    if is_scan { fail bad_input("--out is the scan {file.text()}") }
+  }
+}
+
+fn fill_field(files: [cli.File], options: FuseOptions) -> field.Field {
+  views = cores.map(files, file => load(file, options.voxel))
+
+  // A copy of a scan isn't a second opinion.
+  for index, each in views {
+    if views[..index].find(each) is some(earlier) {
+      fail bad_input("{files[earlier].text()} and {files[index].text()} are the same scan")
+    }
+  }
+
+  field.fuse(views, options.min_scans)
+}
+
+fn load(file: cli.File, voxel: Voxel) -> View {
+  View.new(scan.parse(io.read(file.path())), voxel) catch e {
+    fail bad_input(match e {
+      io.Error(error) => error.unquoted()
+      scan.Problem(problem) => "{file.text()}: {problem.message}"
+      view.OutOfReach(_) =>
+        "{file.text()}: it's over {grid.reach} voxels from the origin; raise --voxel"
+    })
+  }
+}
 
 fn write_samples(options: SampleOptions) {
   folder = options.out.path()
@@ -29,10 +114,22 @@ fn write_samples(options: SampleOptions) {
   })
 }
 
+fn run(command: Command) {
+  match command {
+    :fuse(files, options) => fuse(files, options)
+    :sample(options) => write_samples(options)
+  }
+}
+
 fn main() -> u8 {
   command = cli.read<Command>("scanfuse") catch e { return cli.report(e) }
-  match command {
-    :sample(options) => write_samples(options) catch e { return io.report(3, "scanfuse: {e}") }
+  run(command) catch e {
+    failure = match e {
+      Failure(known) => known
+      io.Error(error) => Failure { trouble: :lost_output, message: error.unquoted() }
+    }
+
+    return io.report(failure.trouble.exit_code, "scanfuse: {system.unquoted_line(failure.message)}")
   }
 
   0

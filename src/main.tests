@@ -1,7 +1,173 @@
 // These tests run the real main on a simulated machine.
-import server/scenarios { CommandResult, read_file, read_file_bytes, run_command, write_file }
+import vectors { Vec3, vec3 }
+import server/scenarios {
+  CommandResult, check_all_or_nothing, read_file, read_file_bytes, run_command, write_file,
+}
+import ./scan { Scan }
+import ./scanner
+import ./shapes { Model, ball_center, ball_scans, distance_to_ball, read_ply }
 
 fn with_tool(scene: fn()) { scenarios.run(main, autostart: false, scene) }
+
+// Saves the scans as 0.pgm, 1.pgm and so on, and returns those names.
+fn save_scans(scans: [Scan]) -> List<Text> {
+  for index, each in scans { write_file("{index}.pgm", each.encode()) }
+  List.filled_by(scans.size, index => "{index}.pgm")
+}
+
+fn saved_mesh() -> List<u8> { read_file_bytes("out.ply") else panic("no mesh was saved") }
+
+fn fused(scans: [Scan], options: Str = "") -> Model {
+  expect run_command("fuse {save_scans(scans).join(" ")} --out out.ply {options}").exit_code == 0
+  read_ply(saved_mesh())
+}
+
+fn refusal(exit_code: u8, message: Str) -> CommandResult {
+  CommandResult { exit_code, stderr: "scanfuse: {message}\n" }
+}
+
+// A scan of a shape that's near the origin, which takes in 20 mm.
+fn scan_from(eye: Vec3<F64>, distance: fn(Vec3<F64>) -> F64) -> Scan {
+  scanner.capture(scanner.aim(eye, Vec3.zero(), 20.0, 40, 40), distance, _ => true)
+}
+
+test "a ball comes out closed, in its place and facing outward" with scenarios {
+  voxel = each(0.5, 1.0)
+  with_tool(() => {
+    model = fused(ball_scans(20, 32), "--voxel {voxel}")
+    expect model.vertices.size - model.triangles.size / 2 == 2  // This is Euler's formula.
+    expect model.vertices.all(at => distance_to_ball(at).abs() < 0.15 * voxel)
+    for triangle in model.triangles {
+      expect model.normal(triangle).dot(model.vertices[triangle[0]] - ball_center) > 0.0
+    }
+  })
+}
+
+test "averaging takes out most of the scans' noise" with scenarios {
+  with_tool(() => {
+    var scans = List.filled(16, scan_from(vec3(0.0, 0.0, 100.0), at => at.z - 0.4))
+    for index in 0..scans.size { scanner.add_noise(edit scans[index], 0.1, u64(index)) }
+    errors = fused(scans).vertices.map(at => (at.z - 0.4).abs())
+    expect errors.sum() / F64(errors.size) < 0.03
+  })
+}
+
+test "a thin wall that's scanned from both sides keeps its thickness" with scenarios {
+  middle = each(0.0, 0.3, 0.5)
+  with_tool(() => {
+    eyes = [
+      vec3(9.0, 0.0, 99.0),
+      vec3(0.0, 9.0, 99.0),
+      vec3(9.0, 0.0, -99.0),
+      vec3(0.0, 9.0, -99.0),
+    ]
+    model = fused(eyes.map(eye => scan_from(eye, at => (at.z - middle).abs() - 0.75)))
+    heights = model.vertices.filter(at => at.xy().length() < 8.0).map(at => at.z - middle)
+    expect heights.any(z => z > 0.0) and heights.any(z => z < 0.0)
+    expect heights.all(z => z.abs().is_near(0.75, 0.25))
+  })
+}
+
+test "there's a surface only where enough scans overlap" with scenarios {
+  (min_scans, low, high) = each((1, -9.0, 9.0), (2, -3.0, 3.0))
+  with_tool(() => {
+    camera = scanner.aim(vec3(0.0, 0.0, 100.0), Vec3.zero(), 30.0, 60, 60)
+    left = scanner.capture(camera, at => at.z - 0.4, at => -9.0 < at.x < 3.0)
+    right = scanner.capture(camera, at => at.z - 0.4, at => -3.0 < at.x < 9.0)
+    xs = fused([left, right], "--min-scans {min_scans}").vertices.map(at => at.x)
+    expect xs.all(x => low <= x <= high)
+    expect xs.any(x => x <= low + 1.0) and xs.any(x => x >= high - 1.0)
+  })
+}
+
+test "no wall is made up between a near edge and what's behind it" with scenarios {
+  with_tool(() => {
+    // A thin shelf at z = 12 covers the half of the floor where x is negative.
+    scans = [vec3(0.0, 0.0, 100.0), vec3(-5.0, 3.0, 100.0)].map(eye => {
+      scan_from(eye, at => min(at.z, max((at.z - 12.0).abs() - 0.1, at.x)))
+    })
+
+    heights = fused(scans).vertices.map(at => at.z)
+    expect heights.any(z => z > 6.0) and heights.any(z => z < 6.0)
+    expect heights.all(z => z.is_near(0.0, 0.1) or z.is_near(12.1, 0.1))
+  })
+}
+
+test "the order of the scans changes nothing that's written" with scenarios {
+  with_tool(() => {
+    names = save_scans(ball_scans(5, 20))
+    forward = (run_command("fuse {names.join(" ")} -o out.ply"), saved_mesh())
+    backward = (run_command("fuse {names.reversed().join(" ")} -o out.ply"), saved_mesh())
+    expect forward.0.exit_code == 0 and forward == backward
+  })
+}
+
+test "a scan that's given twice isn't taken for two" with scenarios {
+  with_tool(() => {
+    scans = ball_scans(2, 12)
+    _ = save_scans([scans[0], scans[1], scans[0]])
+    expect run_command("fuse 0.pgm 1.pgm 2.pgm -o out.ply")
+      == refusal(2, "0.pgm and 2.pgm are the same scan")
+  })
+}
+
+test "with too little evidence, the last mesh is left alone" with scenarios {
+  with_tool(() => {
+    _ = save_scans(ball_scans(1, 12))
+    write_file("out.ply", "the last mesh")
+    expect run_command("fuse 0.pgm -o out.ply") == refusal(
+      1,
+      "the scans give too little evidence for any surface; check --voxel and --min-scans",
+    )
+    expect read_file("out.ply") == "the last mesh"
+  })
+}
+
+test "bad input is named, and nothing is saved" with scenarios {
+  with_tool(() => {
+    _ = save_scans(ball_scans(1, 12))
+    write_file("notes.txt", "hello")
+    expect run_command("fuse 0.pgm gone.pgm -o out.ply")
+      == refusal(2, "gone.pgm: no such file or folder")
+    expect run_command("fuse 0.pgm notes.txt -o out.ply")
+      == refusal(2, "notes.txt: it isn't a binary PGM picture")
+    expect run_command("fuse 0.pgm -o out.ply --voxel 0.001")
+      == refusal(2, "0.pgm: it's over 32000 voxels from the origin; raise --voxel")
+    for option in ["--voxel 0", "--voxel nan", "--min-scans 0", "--threads 0"] {
+      expect run_command("fuse 0.pgm -o out.ply {option}").exit_code == 2
+    }
+
+    expect read_file_bytes("out.ply") == none
+  })
+}
+
+test "the mesh never replaces a scan" with scenarios {
+  with_tool(() => {
+    file = ball_scans(1, 12)[0].encode()
+    for name in ["0.pgm", "odd.ply"] { write_file(name, file) }
+    expect run_command("fuse --min-scans 1 -o 0.pgm odd.ply")
+      == refusal(2, "--out has to name a .ply file")
+    expect run_command("fuse --min-scans 1 -o odd.ply ./odd.ply")
+      == refusal(2, "--out is the scan ./odd.ply")
+    expect read_file_bytes("0.pgm") == file and read_file_bytes("odd.ply") == file
+  })
+}
+
+test "a mesh that can't be saved is reported" with scenarios {
+  with_tool(() => {
+    _ = save_scans(ball_scans(1, 12))
+    expect run_command("fuse 0.pgm --min-scans 1 -o gone/out.ply")
+      == refusal(3, "gone/out.ply: no such file or folder")
+  })
+}
+
+test "whatever fails, the mesh is the old one or the new one" with scenarios {
+  with_tool(() => {
+    _ = save_scans(ball_scans(1, 8))
+    write_file("out.ply", "the last mesh")
+    check_all_or_nothing("fuse 0.pgm --min-scans 1 --voxel 3 -o out.ply")
+  })
+}
 
 test "sample writes scans that can be read" with scenarios {
   with_tool(() => {
