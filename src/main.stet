@@ -5,6 +5,7 @@ import io
 import system
 import ./field
 import ./grid { Voxel }
+import ./holes
 import ./mesh
 import ./ply
 import ./sample
@@ -14,7 +15,7 @@ import ./view { View }
 
 // Fuses depth scans into one mesh.
 type Command =
-  | fuse(scans: Files, FuseOptions)  // fuse scans into a mesh
+  | fuse(scans: Files, FuseOptions)  // fuse scans into a mesh, and print its holes
   | sample(SampleOptions)            // write scans of a made-up engine cover, to try it on
 
 type Count = Int where it >= 1
@@ -65,8 +66,16 @@ fn fuse(files: [cli.File], options: FuseOptions) {
   }
 
   io.save_with(options.out.path(), add => ply.write(surface, options.voxel, add))
-  vertices = surface.vertex_count.with_noun("vertex", "vertices")
-  io.print_error("{vertices}, {surface.triangle_count.with_noun("triangle", "triangles")}")
+  openings = holes.find(surface.rim(), options.voxel)
+  io.write_stdout(holes.to_csv(openings))
+  counts = [
+    surface.vertex_count.with_noun("vertex", "vertices"),
+    surface.triangle_count.with_noun("triangle", "triangles"),
+    openings.count(each => each.kind == :hole).with_noun("hole", "holes"),
+    openings.count(each => each.kind == :edge).with_noun("edge", "edges"),
+  ]
+
+  io.print_error(counts.join(", "))
 }
 
 // `--out scans/*.pgm` would otherwise replace the first scan with a mesh of the others.

@@ -1,0 +1,86 @@
+// Groups the mesh's open edges into holes, and says where to point the scanner for each.
+import graph { UnionFind }
+import vectors { Vec3 }
+import ./grid { Voxel }
+import ./mesh { RimEdge }
+import ./ply { to_millimeters }
+
+// A hole has surface around its rim. An edge has the surface inside it: it's the outline of the
+// whole part, or of an island.
+pub type Kind = hole | edge
+
+// Lengths are in millimeters. `facing` points from the center to where the scanner should stand.
+pub data Hole { kind: Kind, center: Vec3<F64>, width: F64, rim_length: F64, facing: Vec3<F64> }
+
+// At the end of a tube, the surface is neither around the rim nor inside it. That's a hole, to be
+// scanned from beyond the end. So an edge's surface has to lean inward by at least this sine.
+const min_lean = 0.1
+
+// Returns the holes, widest first. Rims that touch at a vertex count as one.
+pub fn find(rim: [RimEdge], voxel: Voxel) -> List<Hole> {
+  connected_rims(rim).map(edges => describe(edges, voxel)).sorted_by(hole => -hole.width)
+}
+
+pub fn to_csv(holes: [Hole]) -> Text {
+  var csv = "kind,x,y,z,width,rim_length,facing_x,facing_y,facing_z\n"
+  for Hole { kind, center, width, rim_length, facing } in holes {
+    numbers = [center.x, center.y, center.z, width, rim_length, facing.x, facing.y, facing.z]
+    csv.add("{kind.name},{numbers.map(number => number.to_fixed(3)).join(",")}\n")
+  }
+
+  csv
+}
+
+fn connected_rims(rim: [RimEdge]) -> List<List<RimEdge>> {
+  // The rim has few of the mesh's vertices, so they get small numbers of their own.
+  var numbers = Map<Size, Size>(), sets = UnionFind.new()
+  for edge in rim {
+    from = numbers.get_or_insert(edge.from.number, numbers.size)
+    to = numbers.get_or_insert(edge.to.number, numbers.size)
+    _ = sets.union(from, to)
+  }
+
+  var rims = Map<Size, List<RimEdge>>()
+  for edge in rim {
+    number = numbers.get(edge.from.number) else panic("every vertex was given a number")
+    rims.get_or_insert(sets.find(number), []).push(edge)
+  }
+
+  rims.values()
+}
+
+fn describe(edges: [RimEdge], voxel: Voxel) -> Hole {
+  require edges.size > 0
+
+  // These are sums along the rim. `lid` is the normal of a patch that would close it, and `around`
+  // is that of the surface beside it.
+  origin = to_millimeters(edges[0].from.position, voxel)
+  var rim_length = 0.0, moment = Vec3<F64>.zero(), lid = Vec3<F64>.zero(), around = Vec3<F64>.zero()
+  for edge in edges {
+    from = to_millimeters(edge.from.position, voxel) - origin
+    to = to_millimeters(edge.to.position, voxel) - origin
+    opposite = to_millimeters(edge.opposite.position, voxel) - origin
+    length = (to - from).length()
+    rim_length += length
+    moment += from.mix(to, 0.5) * length
+    lid += to.cross(from)
+    around += (to - from).cross(opposite - from).normalize_or_zero() * length
+  }
+
+  center = origin + moment / rim_length
+  var radius = 0.0
+  for edge in edges {
+    radius = max(radius, (to_millimeters(edge.from.position, voxel) - center).length())
+  }
+
+  // A rim that encloses no area has no lid.
+  facing = lid.normalize() else around.normalize_or_zero()
+  is_edge = facing.dot(around) < -min_lean * rim_length
+  Hole {
+    kind: if is_edge { :edge } else { :hole },
+    center,
+    width: 2.0 * radius,
+    rim_length,
+    facing: if is_edge { -facing } else { facing },
+  }
+}
