@@ -1,7 +1,11 @@
 // The signed distance field, of which only the blocks near the surface are stored.
+import parallel
 import ./grid { Point, block_volume }
 import ./tally { MinScans, Sample, Tally, unknown }
 import ./view { View }
+
+// Merging the parts is left to one thread, so there are only a few.
+const visitor_parts = 4
 
 // `at` counts blocks, so the block's first point is at 8 times that.
 pub data Block { at: Point, samples: [Sample; block_volume] }
@@ -12,11 +16,7 @@ pub type Field { pub readonly blocks: List<Block>, indexes: Map<Point, Int> }
 
 // Each thread fills whole blocks, from all the scans that come near them, so none needs a lock.
 pub fn fuse(views: [View], min_scans: MinScans) -> Field {
-  var visitors = Map<Point, List<Int>>()
-  for index, view in views {
-    for at in view.blocks { visitors.get_or_insert(at, []).push(index) }
-  }
-
+  var visitors = find_visitors(views)
   visitors.retain((_, indexes) => indexes.size >= min_scans)
   var blocks = visitors.keys().sorted().map(at => Block { at, samples: [unknown; block_volume] })
   blocks.parallel_each((_, edit block) => {
@@ -27,6 +27,21 @@ pub fn fuse(views: [View], min_scans: MinScans) -> Field {
   })
 
   Field.new(blocks)
+}
+
+// Returns the indexes of the views that come near each block.
+fn find_visitors(views: [View]) -> Map<Point, List<Int>> {
+  parallel.fold(
+    views.size,
+    visitor_parts,
+    Map<Point, List<Int>>(),
+    (edit visitors, index) => {
+      for at in views[index].blocks { visitors.get_or_insert(at, []).push(index) }
+    },
+    (edit visitors, take more) => {
+      for at, indexes in more { visitors.get_or_insert(at, []).extend(indexes) }
+    },
+  )
 }
 
 // Keeps the blocks that have a known point.

@@ -3,7 +3,9 @@
 // A *patch* is the piece of surface between four neighboring pixels, and has the index of the top
 // left one. Only patches are evidence, so a lone pixel counts for nothing.
 import arrays
+import masks
 import vectors { Vec3, vec3 }
+import cpu/simd
 import extra/space { Affine, Mat3 }
 import ./grid { Point, Voxel, block_side, block_volume, point }
 import ./scan { Camera, Scan }
@@ -27,15 +29,23 @@ const full_trust = 32.0
 // More voxels than the rounding of F32s can move a point within the grid's reach.
 const rounding_slack = 0.25
 
-// Lengths here are in voxels. A facing is 0 if the patch isn't evidence.
+// A depth and its patch's facing, in one word that a vector can gather. The facing is 0 if the
+// patch isn't evidence.
+type Pixel = u32
+
+inline fn pack(depth: u16, facing: u8) -> Pixel { u32(depth) | (u32(facing) << 16) }
+inline fn depth_of(pixel: Pixel) -> i32 { i32(pixel & 0xffff) }
+inline fn facing_of(pixel: Pixel) -> i32 { i32(pixel >> 16) }
+
+// Lengths here are in voxels. The pixels are padded, so that even the last has four corners to
+// read.
 pub type View {
   camera: Camera,
   to_scanner: Mat3<F32>,
   unit: F64,
-  depths: List<u16>,
-  facings: List<u8>,
+  pixels: List<Pixel>,
   pub readonly blocks: List<Point>,  // The scan has no reading for a point of any other block.
-} where depths.size == camera.width * camera.height and facings.size == depths.size
+} where pixels.size == camera.width * camera.height + camera.width + 1
 
 // The scanner, or something that it saw, is beyond the grid's reach.
 pub type OutOfReach {}
@@ -49,8 +59,7 @@ pub fn View.new(take scan: Scan, voxel: Voxel) -> View {
     camera: Camera { ..camera, pose: Affine { ..camera.pose, at: eye } },
     to_scanner: to_scanner.to_f32(),
     unit: unit / voxel,
-    facings: rate_patches(camera, unit / voxel, depths),
-    depths,
+    pixels: rate_patches(camera, unit / voxel, depths),
     blocks: [],
   }
 
@@ -63,19 +72,20 @@ inline fn is_in_reach(position: Vec3<F64>) -> Bool {
   position.x.abs() <= limit and position.y.abs() <= limit and position.z.abs() <= limit
 }
 
-fn rate_patches(camera: Camera, unit: F64, depths: [u16]) -> List<u8> {
+fn rate_patches(camera: Camera, unit: F64, depths: [u16]) -> List<Pixel> {
   Camera { lens, width, height, .. } = camera
   max_depth = F32(max_pixel_gap * min(lens.focal_x, lens.focal_y) / unit)
   ray_xs = List.filled_by(width - 1, column => F32(lens.ray(F64(column) + 0.5, 0.0).x))
-  var facings = List.filled(depths.size, u8(0))
+  var pixels = List.filled(depths.size + width + 1, Pixel(0))
+  for index, depth in depths { pixels[index] = pack(depth, 0) }
   for row in 0..height - 1 {
     ray_y = F32(lens.ray(0.0, F64(row) + 0.5).y)
     upper = depths.chunk(row, width)
     lower = depths.chunk(row + 1, width)
-    rate_row(lens, max_depth, ray_xs, ray_y, upper, lower, edit facings.chunk(row, width))
+    rate_row(lens, max_depth, ray_xs, ray_y, upper, lower, edit pixels.chunk(row, width))
   }
 
-  facings
+  pixels
 }
 
 simd fn rate_row(
@@ -85,9 +95,9 @@ simd fn rate_row(
   ray_y: F32,
   upper: [u16],
   lower: [u16],
-  edit facings: [u8],
+  edit pixels: [Pixel],
 ) {
-  require upper.size == ray_xs.size + 1, lower.size == upper.size, facings.size == upper.size
+  require upper.size == ray_xs.size + 1, lower.size == upper.size, pixels.size == upper.size
 
   (focal_x, focal_y) = (F32(lens.focal_x), F32(lens.focal_y))
   for at in 0..ray_xs.size {
@@ -103,7 +113,8 @@ simd fn rate_row(
 
     facing = depth / (steepness * ray.length_squared()).sqrt()
     is_evidence = (a * b * c * d > 0.0) & (facing >= min_facing) & (depth <= max_depth)
-    facings[at] = if is_evidence { u8((facing * head_on + 0.5).to_int_clamped(0, 255)) } else { 0 }
+    rounded = u8((facing * head_on + 0.5).to_int_clamped(0, 255))
+    pixels[at] = pack(upper[at], if is_evidence { rounded } else { 0 })
   }
 }
 
@@ -118,16 +129,19 @@ inline fn larger(a: F32, b: F32) -> F32 {
 }
 
 fn View.find_blocks(self) -> List<Point> {
-  var found = Set<Point>(), previous: (Point, Point)? = none
+  // Nearby patches mostly touch the same blocks, so a small cache spares the Set most of them.
+  var found = Set<Point>(), recent = List<Point?>.filled(1 << 12, none)
   for row in 0..@camera.height - 1 {
     for column in 0..@camera.width - 1 {
-      if @facings[row * @camera.width + column] == 0 { continue }
+      if facing_of(@pixels[row * @camera.width + column]) == 0 { continue }
       (low, high) = @box_around(column, row)
       if not is_in_reach(low) or not is_in_reach(high) { fail OutOfReach {} }
-      blocks = (block_of(low), block_of(high))
-      if previous == blocks { continue }
-      previous = blocks
-      grid.each_point(blocks.0, blocks.1, block => { found.add(block) })
+      grid.each_point(block_of(low), block_of(high), block => {
+        edit slot = recent[(block.x & 15) | ((block.y & 15) << 4) | ((block.z & 15) << 8)]
+        if slot == block { return }
+        slot = block
+        found.add(block)
+      })
     }
   }
 
@@ -138,9 +152,9 @@ fn View.find_blocks(self) -> List<Point> {
 inline fn View.box_around(self, column: Int, row: Int) -> (Vec3<F64>, Vec3<F64>) {
   Camera { lens, pose, width, .. } = @camera
   patch = row * width + column
-  (a, b) = (@depths[patch], @depths[patch + 1])
-  (c, d) = (@depths[patch + width], @depths[patch + width + 1])
-  band_along_ray = band * head_on / F64(@facings[patch])
+  (a, b) = (depth_of(@pixels[patch]), depth_of(@pixels[patch + 1]))
+  (c, d) = (depth_of(@pixels[patch + width]), depth_of(@pixels[patch + width + 1]))
+  band_along_ray = band * head_on / F64(facing_of(@pixels[patch]))
   nearest = F64(min(min(a, b), min(c, d))) * @unit - band_along_ray
   farthest = F64(max(max(a, b), max(c, d))) * @unit + band_along_ray
 
@@ -157,10 +171,13 @@ inline fn block_of(position: Vec3<F64>) -> Point {
 }
 
 // Adds this scan's reading of each of a block's points to that point's tally.
-pub fn View.measure(self, block: Point, edit tallies: [Tally; block_volume]) {
+pub simd fn View.measure(self, block: Point, edit tallies: [Tally; block_volume]) {
   for z in 0..block_side {
     (distances, weights) = @measure_layer(block.times(block_side).plus(point(0, 0, z)))
-    for k in 0..layer_size {
+    var measured = masks.bitmask_x64(k => weights[k] != 0)
+    while measured != 0 {
+      k = masks.first_set_bit(measured)
+      measured = masks.clear_first_set_bit(measured)
       edit tally = tallies[z * layer_size + k]
       tally = tally.plus(Reading { distance: distances[k], weight: weights[k] })
     }
@@ -169,9 +186,9 @@ pub fn View.measure(self, block: Point, edit tallies: [Tally; block_volume]) {
 
 const layer_size = block_side * block_side
 
-// Returns the distances and weights for one layer of a block, which starts at `first`. Each loop
-// but the second is vectorized.
-simd fn View.measure_layer(self, first: Point) -> ([i16; layer_size], [u16; layer_size]) {
+// Returns the distances and weights for one layer of a block, which starts at `first`. Each of its
+// loops is vectorized.
+inline fn View.measure_layer(self, first: Point) -> ([i16; layer_size], [u16; layer_size]) {
   Camera { lens, pose, width, height } = @camera
   (focal_x, focal_y) = (F32(lens.focal_x), F32(lens.focal_y))
   (center_x, center_y) = (F32(lens.center_x), F32(lens.center_y))
@@ -199,23 +216,26 @@ simd fn View.measure_layer(self, first: Point) -> ([i16; layer_size], [u16; laye
     ray_lengths[k] = ray.length_squared().sqrt()
   }
 
-  var facings = [u8(0); layer_size], corners = [[u16(0); layer_size]; 4]
+  simd.enable_gathers()
+  pixels = @pixels[..]
+  last = i32(pixels.size - width - 2)
+  var corners = [[Pixel(0); layer_size]; 4]
   for k in 0..layer_size {
-    patch = Int(patches[k])
-    if @facings[patch] == 0 { continue }
-    facings[k] = @facings[patch]
-    corners[0][k] = @depths[patch]
-    corners[1][k] = @depths[patch + 1]
-    corners[2][k] = @depths[patch + width]
-    corners[3][k] = @depths[patch + width + 1]
+    // The clamp changes no patch. It shows the compiler the range, as a guard would stop the
+    // gather.
+    patch = patches[k].clamp(0, last)
+    corners[0][k] = pixels[Int(patch)]
+    corners[1][k] = pixels[Int(patch + 1)]
+    corners[2][k] = pixels[Int(patch + i32(width))]
+    corners[3][k] = pixels[Int(patch + i32(width) + 1)]
   }
 
   var distances = [i16(0); layer_size], weights = [u16(0); layer_size]
   for k in 0..layer_size {
-    upper = mix(F32(corners[0][k]), F32(corners[1][k]), acrosses[k])
-    lower = mix(F32(corners[2][k]), F32(corners[3][k]), acrosses[k])
+    upper = mix(F32(depth_of(corners[0][k])), F32(depth_of(corners[1][k])), acrosses[k])
+    lower = mix(F32(depth_of(corners[2][k])), F32(depth_of(corners[3][k])), acrosses[k])
     along_ray = (mix(upper, lower, downs[k]) * unit - depths[k]) * ray_lengths[k]
-    facing = F32(facings[k])
+    facing = F32(facing_of(corners[0][k]))
     distance = along_ray * facing * (1.0 / head_on)
     trust = ((distance + 1.5) * full_trust).clamp(1.0, full_trust)
     weight = if distance.abs() < band { facing * trust } else { 0.0 }

@@ -7,6 +7,8 @@ fn floor_scan(degrees: F64) -> Scan {
   scanner.capture(scanner.aim(eye * 200.0, Vec3.zero(), 24.0, 24, 20), at => at.z, _ => true)
 }
 
+fn View.facings(self) -> List<i32> { @pixels[..@camera.width * @camera.height].map(facing_of) }
+
 fn View.reading(self, at: Point) -> Reading {
   (distances, weights) = @measure_layer(at)
   Reading { distance: distances[0], weight: weights[0] }
@@ -48,19 +50,19 @@ test "a slanted reading, or one from behind the surface, weighs less" {
 }
 
 test "a glancing scan is no evidence" {
-  expect View.new(floor_scan(80.0), 1.0).facings.all(facing => facing == 0)
+  expect View.new(floor_scan(80.0), 1.0).facings().all(facing => facing == 0)
 }
 
 test "pixels that are more than 8 voxels apart are no evidence" {
-  expect View.new(floor_scan(0.0), 0.13).facings.any(facing => facing > 0)
-  expect View.new(floor_scan(0.0), 0.12).facings.all(facing => facing == 0)
+  expect View.new(floor_scan(0.0), 0.13).facings().any(facing => facing > 0)
+  expect View.new(floor_scan(0.0), 0.12).facings().all(facing => facing == 0)
 }
 
 test "a missing or stray pixel spoils the four patches around it, and no others" {
   var scan = floor_scan(0.0)
   scan.depths[5 * 24 + 7] = each(0, 9000, 11_000)
   view = View.new(scan, 1.0)
-  for patch, facing in view.facings {
+  for patch, facing in view.facings() {
     (row, column) = (patch / 24, patch % 24)
     is_last = row == 19 or column == 23
     expect (facing == 0) == (is_last or (4 <= row <= 5 and 6 <= column <= 7))
