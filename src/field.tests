@@ -2,6 +2,7 @@ import arrays
 import random
 import vectors { vec3 }
 import ./grid { point }
+import ./scan
 import ./scanner
 import ./shapes { ball_scans, views_of }
 
@@ -28,6 +29,13 @@ test "leaving out the blocks far from the surface loses nothing" {
   expect field.blocks == plain_blocks(views, min_scans)
 }
 
+test "nor does it with a wide lens close up" {
+  camera = scanner.aim(vec3(3.0, each(0.0, 5.0), 6.0), vec3(0.0, 0.0, 0.0), 30.0, each(6, 31), 17)
+  views = views_of([scanner.capture(camera, at => at.z, at => at.length() < 12.0)])
+  field = fuse(views, 1)
+  expect field.blocks.size > 2 and field.blocks == plain_blocks(views, 1)
+}
+
 test "only a layer of blocks along a floor is stored" {
   camera = scanner.aim(vec3(0.0, 0.0, 200.0), vec3(0.0, 0.0, 4.0), 30.0, 30, 30)
   field = fuse(views_of([scanner.capture(camera, at => at.z - 4.0, _ => true)]), 1)
@@ -45,4 +53,21 @@ test "the order of the scans doesn't change the field" {
 
 test "too few scans leave the field empty" {
   expect fuse(views_of(ball_scans(each(0, 1), 16)), 2).blocks.is_empty()
+}
+
+// A box around a patch once grew without limit as the lens got wider.
+test "any lens and unit that a file can have give a few blocks, or a refusal" {
+  focal = each("0.001", "1", "500", "1e300")
+  center = each("0.5", "-3000", "1e300")
+  unit = each("1e-300", "0.000001", "0.001", "1e300")
+  (width, height) = each((1, 4), (4, 1), (2, 2))
+  header = "P5 # lens {focal} {focal} {center} 0.5\n# pose 1 0 0 0 0 1 0 0 0 0 1 0\n# unit {unit}\n"
+
+  // The second surface is tilted, so that it faces a ray that's far off the axis.
+  right = each(u16(3000), u16(2999))
+  var file = concat([header, "{width} {height} 65535\n"])
+  for depth in [3000, right, 3000, right] { file.put_be16(depth) }
+  placed = View.new(scan.parse(file), 1.0) catch _ { return }
+  expect placed.blocks.size <= 64
+  _ = fuse([placed], 1)
 }

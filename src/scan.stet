@@ -29,7 +29,7 @@ pub table Problem | message: LogLine {
   bad_size        | "its width and height have to be from 1 to 32768"
   not_16_bit      | "its largest value has to be 65535"
   bad_length      | "it doesn't have exactly two bytes for each pixel"
-  bad_lens        | "it needs one line '# lens FX FY CX CY', with FX and FY above 0"
+  bad_lens        | "it needs one line '# lens FX FY CX CY', with FX and FY at least 1"
   bad_pose        | "it needs one line '# pose' with 12 numbers"
   not_rigid       | "its pose stretches or mirrors the scan"
   bad_unit        | "it needs one line '# unit MM', with MM above 0"
@@ -109,7 +109,9 @@ fn Header.numbers(self, name: Str) -> List<F64>? {
 
 fn Header.lens(self) -> Lens {
   some([focal_x, focal_y, center_x, center_y]) = @numbers("lens") else fail Problem.bad_lens
-  if focal_x <= 0.0 or focal_y <= 0.0 { fail Problem.bad_lens }
+
+  // Below 1, a single pixel would take in over 50 degrees, so the numbers can't be in pixels.
+  if focal_x < 1.0 or focal_y < 1.0 { fail Problem.bad_lens }
   Lens { focal_x, focal_y, center_x, center_y }
 }
 

@@ -46,6 +46,7 @@ test "each mistake in the picture is named" {
 test "a lens has to be given once, in full" {
   wrong = each("", "lens 0 400 0.5 0", "lens 500 400 0.5", "lens 500 400 1e999 0", "lens a b c d")
   expect parse(file_with("lens 500 400 0.5 0", wrong)) fails :bad_lens
+  expect parse(file_with("500 400", "500 0.9")) fails :bad_lens
   expect parse(file_with("made by hand", "lens 1 1 0 0")) fails :bad_lens
 }
 

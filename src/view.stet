@@ -154,11 +154,15 @@ inline fn View.box_around(self, column: Int, row: Int) -> (Vec3<F64>, Vec3<F64>)
   patch = row * width + column
   (a, b) = (depth_of(@pixels[patch]), depth_of(@pixels[patch + 1]))
   (c, d) = (depth_of(@pixels[patch + width]), depth_of(@pixels[patch + width + 1]))
-  band_along_ray = band * head_on / F64(facing_of(@pixels[patch]))
-  nearest = F64(min(min(a, b), min(c, d))) * @unit - band_along_ray
-  farthest = F64(max(max(a, b), max(c, d))) * @unit + band_along_ray
 
-  ray = pose.transform_vector(lens.ray(F64(column) + 0.5, F64(row) + 0.5))
+  // The band takes up the most depth along the shortest of the rays that pass through the patch.
+  middle = lens.ray(F64(column) + 0.5, F64(row) + 0.5)
+  shortest = max(middle.length() - 1.0 / min(lens.focal_x, lens.focal_y), 1.0)
+  band_depth = band * head_on / (F64(facing_of(@pixels[patch])) * shortest)
+  nearest = F64(min(min(a, b), min(c, d))) * @unit - band_depth
+  farthest = F64(max(max(a, b), max(c, d))) * @unit + band_depth
+
+  ray = pose.transform_vector(middle)
   (start, end) = (pose.at + ray * nearest, pose.at + ray * farthest)
   half_pixel = (pose.linear.x.abs() / lens.focal_x + pose.linear.y.abs() / lens.focal_y) / 2.0
   margin = half_pixel * farthest + vec3(1.0, 1.0, 1.0) * rounding_slack
