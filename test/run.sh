@@ -23,3 +23,15 @@ expect_text out usage
 
 expect_exit 0 "$PROGRAM" sample --out scans
 test -s scans/cover-023.pgm
+
+expect_exit 0 "$PROGRAM" fuse scans/*.pgm --out cover.ply
+expect_text err '2 holes, 0 edges'
+expect_text out 'hole,-89.6'
+
+expect_exit 1 "$PROGRAM" fuse scans/cover-000.pgm --out cover.ply
+expect_text err 'too little evidence'
+
+# A link to a scan is still that scan.
+ln -s scans/cover-000.pgm link.ply
+expect_exit 2 "$PROGRAM" fuse scans/*.pgm --out link.ply
+expect_text err 'is the scan'

@@ -1,0 +1,61 @@
+#!/usr/bin/env python3
+"""Reads what the built program writes with none of its code, and checks the mesh and the holes."""
+import csv
+import glob
+import math
+import os
+import re
+import struct
+import subprocess
+
+PROGRAM = os.environ["PROGRAM"]
+OIL_STAIN = (-90, -70, 78.5)
+
+
+def read_ply(path):
+    with open(path, "rb") as file:
+        header, body = file.read().split(b"end_header\n", 1)
+    vertex_count, face_count = map(int, re.findall(rb"element \w+ (\d+)", header))
+    vertices = list(struct.iter_unpack("<3f", body[: 12 * vertex_count]))
+    faces = list(struct.iter_unpack("<B3I", body[12 * vertex_count :]))
+    assert len(faces) == face_count and all(face[0] == 3 for face in faces)
+    return vertices, [face[1:] for face in faces]
+
+
+def rim_lengths(vertices, open_sides):
+    """Returns the length of each connected rim, found by a flood fill."""
+    onward = {}
+    for start, end in open_sides:
+        onward.setdefault(start, []).append(end)
+    lengths = []
+    while onward:
+        waiting, length = [next(iter(onward))], 0
+        while waiting:
+            start = waiting.pop()
+            for end in onward.pop(start, []):
+                length += math.dist(vertices[start], vertices[end])
+                waiting.append(end)
+        lengths.append(length)
+    return lengths
+
+
+subprocess.run([PROGRAM, "sample", "--out", "scans", "--scans", "8", "--pixels", "256"], check=True)
+command = [PROGRAM, "fuse", *glob.glob("scans/*.pgm"), "--out", "cover.ply", "--voxel", "2"]
+holes = list(csv.DictReader(subprocess.check_output(command, text=True).splitlines()))
+vertices, triangles = read_ply("cover.ply")
+
+assert len(triangles) > 100_000
+assert len(set(vertices)) == len(vertices), "a vertex is there twice"
+sides = {side for a, b, c in triangles for side in ((a, b), (b, c), (c, a))}
+assert len(sides) == 3 * len(triangles), "triangles overlap, or face opposite ways"
+assert len({start for start, _ in sides}) == len(vertices), "a vertex isn't used"
+
+found = sorted(rim_lengths(vertices, [(a, b) for a, b in sides if (b, a) not in sides]))
+listed = sorted(float(hole["rim_length"]) for hole in holes)
+assert len(found) == len(listed), "the list doesn't have one line for each opening"
+assert all(abs(a - b) < 0.01 for a, b in zip(found, listed)), "a rim has the wrong length"
+
+assert any(
+    hole["kind"] == "hole" and math.dist([float(hole[axis]) for axis in "xyz"], OIL_STAIN) < 3
+    for hole in holes
+), "the oil stain isn't listed"
