@@ -1,4 +1,3 @@
-import arrays
 import random
 import vectors { vec3 }
 import ./grid { point }
@@ -12,7 +11,8 @@ fn plain_blocks(views: [View], min_scans: MinScans) -> List<Block> {
   grid.each_point(point(-3, -3, -3), point(2, 2, 2), at => {
     var tallies = [Tally.new(); block_volume]
     for view in views { view.measure(at, edit tallies) }
-    samples = arrays.map(tallies, tally => tally.sample(min_scans))
+    var samples = [unknown; block_volume]
+    for k, tally in tallies { samples[k] = tally.sample(min_scans) }
     if samples.any(sample => sample != unknown) { blocks.push(Block { at, samples }) }
   })
 

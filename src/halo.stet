@@ -2,7 +2,6 @@
 //
 // Positions here are relative to the block's first point. A cube is named by its lowest corner, and
 // the block's own cubes are 0 to 7 on each axis. The halo covers one more cube on every side.
-import arrays
 import ./field { Field }
 import ./grid { Point, block_side, index_in_block, point }
 import ./tally { Sample, unknown }
@@ -104,7 +103,10 @@ inline fn with_any_corner(masks: [RowMask; row_count], y: Int, z: Int) -> RowMas
 
 // Returns the set of a cube's corners that are in the masks.
 inline fn corners(masks: [RowMask; row_count], cube: Point) -> u8 {
-  [a, b, c, d] =
-    arrays.map(rows_around(masks, cube.y, cube.z), row => u8((row >> (cube.x + 1)) & 3))
-  a | (b << 2) | (c << 4) | (d << 6)
+  var set = u8(0)
+  for k, row in rows_around(masks, cube.y, cube.z) {
+    set |= u8((row >> (cube.x + 1)) & 3) << (2 * k)
+  }
+
+  set
 }

@@ -2,7 +2,6 @@
 //
 // The mesh stays in pieces, which take less than half the memory of flat lists. A reader asks for
 // one piece at a time, so several threads can share that work too.
-import arrays
 import parallel
 import ./field { Field }
 import ./grid { Point }
@@ -24,7 +23,9 @@ pub data Vertex { number: Size, position: Point }
 pub fn extract(field: Field) -> Mesh {
   pieces = parallel.map(field.blocks, block => piece.extract(field, block.at))
   owners = parallel.map(field.blocks, block => {
-    arrays.filled_by<8, Int?>(corner => field.find(block.at.plus(offset(u8(corner)))))
+    var found: [Int?; 8] = [none; 8]
+    for corner in u8(0)..8 { found[corner] = field.find(block.at.plus(offset(corner))) }
+    found
   })
 
   var first_vertices = List<Size>(), vertex_count = 0, triangle_count = 0

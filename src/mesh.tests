@@ -1,6 +1,5 @@
-import arrays
 import ./grid { point }
-import ./shapes { field_from, tangle }
+import ./shapes { field_from, map_three, tangle }
 import ./tally { Sample }
 
 data Flat { vertices: List<Point> = [], triangles: List<[Size; 3]> = [] }
@@ -34,7 +33,7 @@ fn plain_triangles(samples: Map<Point, Sample>) -> List<[Point; 3]> {
     if values.size < 8 { continue }
     inside = List.filled_by(8, corner => if values[corner] < 0 { 1 << corner } else { 0 }).sum()
     for triangle in tetrahedra.cuts[inside].triangles {
-      triangles.push(arrays.map(triangle, edge => {
+      triangles.push(map_three(triangle, edge => {
         fraction = tetrahedra.crossing(values[edge.start], values[edge.start | edge.direction])
         tetrahedra.vertex(cube.plus(offset(edge.start)), edge.direction, fraction)
       }))
@@ -47,7 +46,7 @@ fn plain_triangles(samples: Map<Point, Sample>) -> List<[Point; 3]> {
 test "blocks make the same triangles as one whole grid" (seed: u64) {
   samples = tangle(seed, 2)
   flat = extract(field_from(samples)).flatten()
-  found = flat.triangles.map(triangle => arrays.map(triangle, number => flat.vertices[number]))
+  found = flat.triangles.map(triangle => map_three(triangle, number => flat.vertices[number]))
   expected = plain_triangles(samples)
   expect found.size == expected.size and Set.of(found) == Set.of(expected)
 }
@@ -55,7 +54,7 @@ test "blocks make the same triangles as one whole grid" (seed: u64) {
 test "so do blocks that the surface fills" {
   samples = tangle(u64(each(0..4)), 9)
   flat = extract(field_from(samples)).flatten()
-  found = flat.triangles.map(triangle => arrays.map(triangle, number => flat.vertices[number]))
+  found = flat.triangles.map(triangle => map_three(triangle, number => flat.vertices[number]))
   expected = plain_triangles(samples)
   expect found.size == expected.size and Set.of(found) == Set.of(expected)
 }
@@ -66,7 +65,7 @@ test "nothing is there twice, is left unused or has no area" (seed: u64) {
   expect Set.of(flat.sides()).size == 3 * flat.triangles.size
   expect Set.of(flat.triangles.flat_map(triangle => triangle)).size == flat.vertices.size
   for triangle in flat.triangles {
-    [a, b, c] = arrays.map(triangle, number => flat.vertices[number].to_vector())
+    [a, b, c] = map_three(triangle, number => flat.vertices[number].to_vector())
     expect (b - a).cross(c - a).length() > 0.0
   }
 }

@@ -3,7 +3,6 @@
 // Each edge of the grid belongs to the block that its start is in, and only that block makes its
 // vertex. A triangle at a block's border names a neighbor's vertex and doesn't make its own, so
 // there's no second copy that could differ, or that would need welding.
-import arrays
 import ./field { Field }
 import ./grid { Point, block_side, block_volume, index_in_block, position_in_block }
 import ./halo { Halo }
@@ -38,7 +37,8 @@ pub fn extract(field: Field, block: Point) -> Piece {
     piece.mark_edges(cube, cut.crossed)
     if cube.x < 0 or cube.y < 0 or cube.z < 0 { return }
 
-    starts = arrays.filled_by<8, VertexName>(corner => first_name(cube.plus(offset(u8(corner)))))
+    var starts = [VertexName(0); 8]
+    for corner in u8(0)..8 { starts[corner] = first_name(cube.plus(offset(corner))) }
     for triangle in cut.triangles { piece.triangles.push(names(starts, triangle)) }
     for seam in cut.seams {
       if not around.is_known(cube.plus(seam.toward)) {
@@ -71,7 +71,8 @@ inline fn first_name(at: Point) -> VertexName {
 }
 
 inline fn names(starts: [VertexName; 8], triangle: Triangle) -> [VertexName; 3] {
-  arrays.map(triangle, edge => VertexName(starts[edge.start] | edge.direction))
+  [a, b, c] = triangle
+  [starts[a.start] | a.direction, starts[b.start] | b.direction, starts[c.start] | c.direction]
 }
 
 fn Piece.place_vertices(edit self, around: Halo) {

@@ -1,5 +1,4 @@
 // Scans and fields whose true contents are known, for the tests of several modules.
-import arrays
 import random
 import vectors { Vec3, vec3 }
 import ./field { Block, Field }
@@ -69,7 +68,7 @@ pub data Model { vertices: List<Vec3<F64>>, triangles: List<[Size; 3]> }
 
 // The normal's length is twice the triangle's area.
 pub fn Model.normal(self, triangle: [Size; 3]) -> Vec3<F64> {
-  [a, b, c] = arrays.map(triangle, number => @vertices[number])
+  [a, b, c] = map_three(triangle, number => @vertices[number])
   (b - a).cross(c - a)
 }
 
@@ -83,12 +82,16 @@ pub fn read_ply(file: [u8]) -> Model {
   if faces.size != 13 * triangle_count { panic("the file has the wrong size") }
   Model {
     vertices: vertices.chunks(12).map(record => {
-      [x, y, z] = arrays.map([0, 4, 8], at => F64(F32.from_bits(record.load_le32(at))))
+      [x, y, z] = map_three([0, 4, 8], at => F64(F32.from_bits(record.load_le32(at))))
       vec3(x, y, z)
     }),
     triangles: faces.chunks(13).map(record => {
       if record[0] != 3 { panic("a face isn't a triangle") }
-      arrays.map([1, 5, 9], at => Size(record.load_le32(at)))
+      map_three([1, 5, 9], at => Size(record.load_le32(at)))
     }),
   }
+}
+
+pub fn map_three<T, U>(items: [T; 3], f: fn(T) -> U) -> [U; 3] {
+  [f(items[0]), f(items[1]), f(items[2])]
 }

@@ -2,7 +2,6 @@
 //
 // Every cube is cut into the same six tetrahedra, around its diagonal from the lowest corner to the
 // highest. So two cubes cut the face between them the same way, and their triangles meet exactly.
-import arrays
 import ./grid { Point, point }
 import ./tally { Sample, steps_per_voxel }
 
@@ -99,8 +98,8 @@ fn cut_tetrahedron(corners: [Corner; 4], inside: u8) -> List<Triangle> {
 fn edge(one: Corner, other: Corner) -> Edge { Edge { start: one & other, direction: one ^ other } }
 
 fn is_right_handed(a: Corner, b: Corner, c: Corner, d: Corner) -> Bool {
-  [u, v, w] = arrays.map([b, c, d], corner => offset(corner).to_vector() - offset(a).to_vector())
-  u.cross(v).dot(w) > 0.0
+  sides = [b, c, d].map(corner => offset(corner).to_vector() - offset(a).to_vector())
+  sides[0].cross(sides[1]).dot(sides[2]) > 0.0
 }
 
 fn seams_of(triangle: Triangle) -> List<Seam> {

@@ -1,4 +1,4 @@
-import arrays
+import ./shapes { map_three }
 
 fn has_corner(set: Int, corner: Corner) -> Bool { (set >> corner) & 1 == 1 }
 
@@ -23,7 +23,7 @@ test "an edge has a vertex exactly if one end is inside" {
 test "every triangle faces away from the inside" {
   for inside, cut in cuts {
     for triangle in cut.triangles {
-      [a, b, c] = arrays.map(triangle, edge => midpoint(edge).to_vector())
+      [a, b, c] = map_three(triangle, edge => midpoint(edge).to_vector())
       for edge in triangle {
         rise = (b - a).cross(c - a).dot(offset(edge.direction).to_vector())
         expect if has_corner(inside, edge.start) { rise > 0.0 } else { rise < 0.0 }

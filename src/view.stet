@@ -2,7 +2,6 @@
 //
 // A *patch* is the piece of surface between four neighboring pixels, and has the index of the top
 // left one. Only patches are evidence, so a lone pixel counts for nothing.
-import arrays
 import masks
 import vectors { Vec3, vec3 }
 import cpu/simd
@@ -250,7 +249,13 @@ inline fn View.measure_layer(self, first: Point) -> ([i16; layer_size], [u16; la
   (distances, weights)
 }
 
-const layer_xs: [F32; layer_size] = arrays.filled_by(k => F32(k % block_side))
-const layer_ys: [F32; layer_size] = arrays.filled_by(k => F32(k / block_side))
+const layer_xs = layer_of(k => k % block_side)
+const layer_ys = layer_of(k => k / block_side)
+
+fn layer_of(coordinate: fn(Int) -> Int) -> [F32; layer_size] {
+  var layer = [F32(0); layer_size]
+  for k in 0..layer_size { layer[k] = F32(coordinate(k)) }
+  layer
+}
 
 inline fn mix(from: F32, to: F32, fraction: F32) -> F32 { from + (to - from) * fraction }
