@@ -17,3 +17,21 @@ SPEC.md is a short brief, so these were decided here. Each is the owner's to cha
 5. Every opening in the mesh is on the list of holes.
 6. The mesh lies where the part is, dents included, and faces outward.
 7. A run never damages a scan, and never leaves half a mesh.
+
+## Other rules
+- A scan is evidence for a grid point if the point is within 3 voxels of the surface that it saw.
+  A cube of the grid gets triangles only if all eight corners have enough evidence.
+- Surface counts only between four neighboring pixels that all have readings, are at most 8 voxels
+  apart and are tilted less than about 73 degrees from the scanner.
+- A slanted reading weighs less than a head-on one. So does one from over half a voxel behind the
+  surface, which keeps a thin wall from swelling.
+- A scan that sees through a place doesn't vote against it. Anything that enough scans saw, such as
+  a clamp or the bench, is in the mesh.
+- The same scan given twice, even as a copy, is refused, since it would count as two.
+- Scanners and surfaces have to be within 32,000 voxels of the origin along each axis, so that the
+  mesh file's floats keep vertices apart. A voxel is from 0.001 to 1,000 mm.
+- A scan has at most 32,768 pixels on a side, and focal lengths of at least one pixel. Its pose has
+  to be within 0.001 of a rotation.
+- `fuse` saves only to a name that ends in .ply and isn't one of its scans. It replaces an earlier
+  mesh, unless there's no surface at all. `sample` never replaces a file.
+- Openings that touch at a vertex are listed as one.
