@@ -33,5 +33,6 @@ SPEC.md is a short brief, so these were decided here. Each is the owner's to cha
 - A scan has at most 32,768 pixels on a side, and focal lengths of at least one pixel. Its pose has
   to be within 0.001 of a rotation.
 - `fuse` saves only to a name that ends in .ply and isn't one of its scans. It replaces an earlier
-  mesh, unless there's no surface at all. `sample` never replaces a file.
+  mesh, unless there's no surface at all.
+- `sample` writes at most 1,000 scans, and never replaces a file.
 - Openings that touch at a vertex are listed as one.

@@ -19,6 +19,7 @@ type Command =
   | sample(SampleOptions)            // write scans of a made-up engine cover, to try it on
 
 type Count = Int where it >= 1
+type SampleCount = Int where 1 <= it <= 1000  // The samples' names have three digits.
 type Files = List<cli.File> where it.size > 0
 
 data FuseOptions {
@@ -29,9 +30,9 @@ data FuseOptions {
 }
 
 data SampleOptions {
-  out: cli.File,       // the folder to write them in
-  scans: Count = 24,   // how many to write
-  pixels: Side = 512,  // the width and height of each
+  out: cli.File,            // the folder to write them in
+  scans: SampleCount = 24,  // how many to write
+  pixels: Side = 512,       // the width and height of each
 }
 
 Command is cli.Cli

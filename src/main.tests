@@ -182,6 +182,7 @@ test "whatever fails, the mesh is the old one or the new one" with scenarios {
 
 test "sample writes scans that can be read" with scenarios {
   with_tool(() => {
+    expect run_command("sample --out scans --scans 1001 --pixels 8").exit_code == 2
     expect run_command("sample --out scans --scans 2 --pixels 8") == CommandResult {}
     for name in ["cover-000.pgm", "cover-001.pgm"] {
       file = read_file_bytes("scans/{name}") else panic("{name} is missing")
