@@ -1,0 +1,259 @@
+// The plain version of the whole job, and tests that the real one gives exactly its mesh.
+//
+// It asks every scan about every point, one at a time, and skips nothing. Its floats are rounded in
+// the same order as the real one's, so the two have to agree to the last bit.
+import random { Rng }
+import vectors { Vec3, vec3 }
+import ./field
+import ./grid { Point, Voxel, point }
+import ./mesh { Mesh, RimEdge, Vertex }
+import ./sample
+import ./scan { Camera, Scan }
+import ./scanner
+import ./shapes { map_three, views_of }
+import ./tally { MinScans, Reading, Sample, Tally, unknown }
+import ./tetrahedra { Edge, cuts, offset }
+
+// Returns the facing of the patch whose top left pixel is here, or 0 if it isn't evidence.
+pub fn facing(scan: Scan, voxel: Voxel, column: Int, row: Int) -> u8 {
+  lens = scan.camera.lens
+  [a, b, c, d] = corner_depths(scan, column, row)
+  if a == 0.0 or b == 0.0 or c == 0.0 or d == 0.0 { return 0 }
+
+  depth = (a + b + c + d) / 4.0
+  if depth > F32(8.0 * min(lens.focal_x, lens.focal_y) / (scan.unit / voxel)) { return 0 }
+
+  ray = lens.ray(F64(column) + 0.5, F64(row) + 0.5).to_f32()
+  first = steepness(ray, depth, (b - a) * F32(lens.focal_x), (c - a) * F32(lens.focal_y))
+  second = steepness(ray, depth, (d - c) * F32(lens.focal_x), (d - b) * F32(lens.focal_y))
+  cosine = depth / ((if first > second { first } else { second }) * ray.length_squared()).sqrt()
+  if cosine >= 0.3 { u8((cosine * 255.0 + 0.5).to_int_clamped(0, 255)) } else { 0 }
+}
+
+fn corner_depths(scan: Scan, column: Int, row: Int) -> [F32; 4] {
+  upper = scan.depths[row * scan.camera.width + column..]
+  lower = upper[scan.camera.width..]
+  [F32(upper[0]), F32(upper[1]), F32(lower[0]), F32(lower[1])]
+}
+
+fn steepness(ray: Vec3<F32>, depth: F32, slope_x: F32, slope_y: F32) -> F32 {
+  vec3(-slope_x, -slope_y, depth + ray.x * slope_x + ray.y * slope_y).length_squared()
+}
+
+// Calls `visit` with each point from `low` to `high` that the scan has a reading for.
+pub fn each_reading(scan: Scan, voxel: Voxel, low: Point, high: Point, visit: fn(Point, Reading)) {
+  Camera { lens, pose, width, height } = scan.camera
+  to_scanner = (pose.linear.inverse() else panic("a pose is a rotation")).to_f32()
+  eye = (pose.at / voxel).to_f32()
+  grid.each_point(low, high, at => {
+    seen = to_scanner.apply(at.to_vector().to_f32() - eye)
+    ray = vec3(seen.x / seen.z, seen.y / seen.z, 1.0)
+    x = ray.x * F32(lens.focal_x) + F32(lens.center_x)
+    y = ray.y * F32(lens.focal_y) + F32(lens.center_y)
+    if not (seen.z > 0.0 and 0.0 <= x < F32(width - 1) and 0.0 <= y < F32(height - 1)) { return }
+
+    (column, row) = (x.to_int_clamped(), y.to_int_clamped())
+    [a, b, c, d] = corner_depths(scan, column, row)
+    (upper, lower) = (a + (b - a) * (x - F32(column)), c + (d - c) * (x - F32(column)))
+    depth = (upper + (lower - upper) * (y - F32(row))) * F32(scan.unit / voxel)
+    rating = F32(facing(scan, voxel, column, row))
+    distance = (depth - seen.z) * ray.length_squared().sqrt() * rating * (1.0 / 255.0)
+    if rating == 0.0 or not (distance.abs() < 3.0) { return }
+
+    trust = ((distance + 1.5) * 32.0).clamp(1.0, 32.0)
+    visit(at, Reading {
+      distance: i16((distance * 256.0).to_int_clamped()),
+      weight: u16((rating * trust).to_int_clamped()),
+    })
+  })
+}
+
+// Scans whose readings are all for points that are within `spread` of `center` along each axis.
+pub data Scene { scans: List<Scan>, voxel: Voxel, min_scans: MinScans, center: Point, spread: Int }
+
+// Returns the known points.
+pub fn Scene.samples(self) -> Map<Point, Sample> {
+  corner = point(@spread, @spread, @spread)
+  var tallies = Map<Point, Tally>()
+  for each in @scans {
+    each_reading(
+      each,
+      @voxel,
+      @center.plus(corner.times(-1)),
+      @center.plus(corner),
+      (at, reading) => {
+        tallies[at] = (tallies.get(at) else Tally.new()).plus(reading)
+      },
+    )
+  }
+
+  var samples = Map.of_pairs(tallies.map((at, sums) => (at, sums.sample(@min_scans))))
+  samples.retain((_, sample) => sample != unknown)
+  samples
+}
+
+pub data Flat {
+  vertices: List<Point> = [],
+  triangles: List<[Size; 3]> = [],
+  rim: List<RimEdge> = [],
+}
+
+// The file lists vertices and triangles by block, and then by z, y and x.
+fn file_order(at: Point) -> (Point, Point) {
+  (point(at.x.floor_div(8), at.y.floor_div(8), at.z.floor_div(8)), point(at.z, at.y, at.x))
+}
+
+// Returns the set of a cube's corners that are inside, or none if one of them is unknown.
+fn inside_corners(samples: Map<Point, Sample>, cube: Point) -> Int? {
+  var inside = 0
+  for corner in u8(0)..8 {
+    if (try samples.get(cube.plus(offset(corner)))) < 0 { inside += 1 << corner }
+  }
+
+  inside
+}
+
+pub fn triangulate(samples: Map<Point, Sample>) -> Flat {
+  cubes = samples
+    .filter_map((cube, _) => inside_corners(samples, cube).map(set => (cube, set)))
+    .filter(((_, inside)) => 0 < inside < 255)
+    .sorted_by(((cube, _)) => file_order(cube))
+
+  var edges = Set<(Point, u8)>()
+  for (cube, inside) in cubes {
+    for triangle in cuts[inside].triangles {
+      for edge in triangle { edges.add(name_of(cube, edge)) }
+    }
+  }
+
+  var flat = Flat {}, vertices = Map<(Point, u8), Vertex>()
+  for (start, direction) in edges.keys().sorted_by(edge => (file_order(edge.0), edge.1)) {
+    [near, far] = [start, start.plus(offset(direction))].filter_map(at => samples.get(at))
+      else panic("a known cube's corners are known")
+    position = tetrahedra.vertex(start, direction, tetrahedra.crossing(near, far))
+    vertices[(start, direction)] = Vertex { number: flat.vertices.size, position }
+    flat.vertices.push(position)
+  }
+
+  for (cube, inside) in cubes {
+    for triangle in cuts[inside].triangles {
+      flat.triangles.push(map_three(triangle, edge => vertex_on(vertices, cube, edge).number))
+    }
+
+    for seam in cuts[inside].seams {
+      if inside_corners(samples, cube.plus(seam.toward)) is none {
+        [from, to, opposite] = map_three(seam.triangle, edge => vertex_on(vertices, cube, edge))
+        flat.rim.push(RimEdge { from, to, opposite })
+      }
+    }
+  }
+
+  flat
+}
+
+fn name_of(cube: Point, edge: Edge) -> (Point, u8) {
+  (cube.plus(offset(edge.start)), edge.direction)
+}
+
+fn vertex_on(vertices: Map<(Point, u8), Vertex>, cube: Point, edge: Edge) -> Vertex {
+  vertices.get(name_of(cube, edge)) else panic("each edge of a triangle has a vertex")
+}
+
+pub fn flatten(surface: Mesh) -> Flat {
+  var flat = Flat { rim: surface.rim() }
+  for index in 0..surface.piece_count() {
+    surface.each_vertex(index, position => flat.vertices.push(position))
+    surface.each_triangle(index, triangle => flat.triangles.push(triangle))
+  }
+
+  expect flat.vertices.size == surface.vertex_count
+  expect flat.triangles.size == surface.triangle_count
+  flat
+}
+
+// Returns a few scans of a small shape, with whatever makes scans hard to fuse: lenses that are
+// wide or off center, coarse or fine pixels, noise, stray pixels and poses that are a little wrong.
+pub fn any_scene(seed: u64) -> Scene {
+  var rng = random.new(seed)
+  shape = rng.below(5)
+  tilt = any_direction(edit rng)
+  far = one_of(edit rng, [0, 0, 0, 30_000])
+  center = point(rng.below(16) + far, rng.below(16) - far, rng.below(16) - 8)
+  voxel = one_of(edit rng, [1.0, 1.0, 0.7, 1.3])
+  scans = List.filled_by(2 + rng.below(3), index => {
+    range = one_of(edit rng, [11.0, 25.0, 80.0, 900.0])
+    eye = (tilt * one_of(edit rng, [0.0, 1.0, 2.0]) + any_direction(edit rng)).normalize_or_zero()
+    side = one_of(edit rng, [6, 14, 27, 50])
+    var camera = scanner.aim(eye * range, Vec3.zero(), 22.0, side, side + rng.below(9))
+    camera.lens.focal_y *= one_of(edit rng, [1.0, 1.0, 0.6, 1.5])
+    camera.lens.center_x += F64(side) * one_of(edit rng, [0.0, 0.0, 0.3])
+
+    var scan = scanner.capture(camera, at => distance_to(shape, tilt, at), at => at.length() < 9.0)
+    scanner.add_noise(edit scan, one_of(edit rng, [0.0, 0.03, 0.2]), seed +% u64(index))
+    for _ in 0..rng.below(4) {
+      scan.depths[rng.below(scan.depths.size)] = u16.wrap(rng.next())
+    }
+
+    error = any_direction(edit rng) * one_of(edit rng, [0.0, 0.0, 0.3, 2.0])
+    scan.camera.pose.at += center.to_vector() * voxel + error
+    scan
+  })
+
+  Scene { scans, voxel, min_scans: one_of(edit rng, [1, 2]), center, spread: 27 }
+}
+
+fn distance_to(shape: Int, up: Vec3<F64>, at: Vec3<F64>) -> F64 {
+  height = at.dot(up)
+  match shape {
+    0 => at.length() - 7.0                                  // A ball
+    1 => height                                             // A floor
+    2 => height.abs() - 0.8                                 // A thin wall
+    3 => min(height + 3.0, (at - up * 2.0).length() - 2.5)  // A ball that hides part of a floor
+    else => 0.6 * (height + 1.5 * (0.7 * at.x).sin())       // Ribs
+  }
+}
+
+fn any_direction(edit rng: Rng) -> Vec3<F64> {
+  vec3(rng.normal(), rng.normal(), rng.normal()).normalize_or_zero()
+}
+
+fn one_of<T: Copy>(edit rng: Rng, choices: [T]) -> T { choices[rng.below(choices.size)] }
+
+// Returns how many triangles the scene has.
+fn expect_plain_mesh(scene: Scene) -> Size {
+  found = flatten(mesh.extract(field.fuse(views_of(scene.scans, scene.voxel), scene.min_scans)))
+  expect found == triangulate(scene.samples())
+  found.triangles.size
+}
+
+test "awkward scans give the plain version's mesh" (seed: u64) {
+  set_time_limit(120s)
+  _ = expect_plain_mesh(any_scene(seed))
+}
+
+test "so does the sample cover" {
+  set_time_limit(120s)
+  scans = List.filled_by(6, index => sample.cover_scan(index, 6, 120))
+  expect expect_plain_mesh(Scene {
+    scans,
+    voxel: 6.0,
+    min_scans: 2,
+    center: point(0, 0, 0),
+    spread: 40,
+  }) > 10_000
+}
+
+test "so do hundreds of scans of one place, whose sums outgrow 32 bits" {
+  set_time_limit(120s)
+  camera = scanner.aim(vec3(0.0, 0.0, 100.0), Vec3.zero(), 3.0, 4, 4)
+  near = scanner.capture(camera, at => at.z - 2.9, _ => true)
+  far = scanner.capture(camera, at => at.z + 2.5, _ => true)
+  scans = List.filled(700, far) + List.filled(20, near)
+  expect expect_plain_mesh(Scene {
+    scans,
+    voxel: 1.0,
+    min_scans: 2,
+    center: point(0, 0, 0),
+    spread: 7,
+  }) > 0
+}
