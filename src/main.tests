@@ -186,7 +186,7 @@ test "sample writes scans that can be read" with scenarios {
     expect run_command("sample --out scans --scans 2 --pixels 8") == CommandResult {}
     for name in ["cover-000.pgm", "cover-001.pgm"] {
       file = read_file_bytes("scans/{name}") else panic("{name} is missing")
-      expect scan.parse(file).depths.any(depth => depth != 0)
+      expect scan.parse(file).pixels.any(byte => byte != 0)
     }
   })
 }

@@ -24,6 +24,10 @@ pub data Camera { lens: Lens, pose: Affine<F64>, width: Side, height: Side }
 pub data Scan { camera: Camera, unit: F64, depths: List<u16> }
   where depths.size == camera.width * camera.height
 
+// A scan whose depths are still in its file, as two bytes each with the high one first.
+pub data ScanFile { camera: Camera, unit: F64, pixels: [u8] }
+  where pixels.size == 2 * camera.width * camera.height
+
 pub table Problem | message: LogLine {
   not_pgm         | "it isn't a binary PGM picture"
   bad_size        | "its width and height have to be from 1 to 32768"
@@ -40,7 +44,7 @@ pub inline fn Lens.ray(self, column: F64, row: F64) -> Vec3<F64> {
   vec3((column - @center_x) / @focal_x, (row - @center_y) / @focal_y, 1.0)
 }
 
-pub fn parse(file: [u8]) -> Scan {
+pub fn parse(file: [u8]) -> ScanFile {
   var header = Header { rest: file }
   if header.next_word() != "P5".bytes { fail Problem.not_pgm }
   width = Side.of(header.next_number()) else fail Problem.bad_size
@@ -53,8 +57,7 @@ pub fn parse(file: [u8]) -> Scan {
   pixels = header.rest[1..]
 
   camera = Camera { lens: header.lens(), pose: header.pose(), width, height }
-  depths = List.filled_by(width * height, i => pixels.load_be16(2 * i))
-  Scan { camera, unit: header.unit(), depths }
+  ScanFile { camera, unit: header.unit(), pixels }
 }
 
 pub fn Scan.encode(self) -> List<u8> {

@@ -17,8 +17,13 @@ fn file_with(part: Str, replacement: Str) -> List<u8> {
   concat([header.replace(part, replacement), pixels])
 }
 
+fn decode(file: [u8]) -> Scan {
+  ScanFile { camera, unit, pixels: bytes } = parse(file)
+  Scan { camera, unit, depths: bytes.chunks(2).map(pixel => pixel.load_be16(0)) }
+}
+
 test "a scan has its lens, its pose and its depths" {
-  scan = parse(concat([header, pixels]))
+  scan = decode(concat([header, pixels]))
   expect scan.camera.lens == Lens { focal_x: 500.0, focal_y: 400.0, center_x: 0.5, center_y: 0.0 }
   expect scan.camera.pose.transform_point(vec3(10.0, 0.0, 0.0)) == vec3(1.0, 12.0, 3.0)
   expect scan.unit == 0.1
@@ -26,12 +31,12 @@ test "a scan has its lens, its pose and its depths" {
 }
 
 test "comments may come anywhere among the header's numbers" {
-  expect parse(file_with("# unit 0.1\n2 1", "2#unit 0.25\r\n1")).unit == 0.25
+  expect decode(file_with("# unit 0.1\n2 1", "2#unit 0.25\r\n1")).unit == 0.25
 }
 
 test "a scan that's written reads back the same" (first: u16, second: u16) {
-  scan = Scan { ..parse(concat([header, pixels])), depths: [first, second] }
-  expect parse(scan.encode()) == scan
+  scan = Scan { ..decode(concat([header, pixels])), depths: [first, second] }
+  expect decode(scan.encode()) == scan
 }
 
 test "each mistake in the picture is named" {

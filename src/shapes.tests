@@ -22,8 +22,20 @@ pub fn ball_scans(count: Size, side: Side) -> List<Scan> {
   })
 }
 
+// A scan of the floor z = 0 around the origin, from 200 mm away and this many degrees off vertical.
+pub fn floor_scan(degrees: F64) -> Scan {
+  eye = vec3(0.6, 0.8, 0.0) * degrees.to_radians().sin()
+    + vec3(0.0, 0.0, degrees.to_radians().cos())
+  scanner.capture(scanner.aim(eye * 200.0, Vec3.zero(), 24.0, 24, 20), at => at.z, _ => true)
+}
+
+pub fn view_of(taken: Scan, voxel: F64 = 1.0) -> View {
+  file = taken.encode()
+  View.new(scan.parse(file) catch _ { panic("an encoded scan can be read") }, voxel)
+}
+
 pub fn views_of(scans: [Scan], voxel: F64 = 1.0) -> List<View> {
-  scans.map(scan => View.new(scan, voxel) catch _ { panic("the tests' shapes are within reach") })
+  scans.map(taken => view_of(taken, voxel) catch _ { panic("the tests' shapes are within reach") })
 }
 
 // Returns a field with the blocks from `low` to `high`, whose samples come from a function.

@@ -1,0 +1,150 @@
+// The part of a scan that has readings, with a rating of each patch.
+//
+// A *patch* is the piece of surface between four neighboring pixels, and has the index of the top
+// left one. Only patches are evidence, so a lone pixel counts for nothing.
+import masks
+import vectors { Vec3, vec3 }
+import cpu/simd512
+import ./scan { Camera, Lens, ScanFile }
+
+// A patch's facing is the cosine of its angle to the scanner's ray, from 0 to this.
+pub const head_on = 255.0
+
+// A patch that's tilted past this cosine, about 73 degrees, isn't trusted. That also rules out the
+// false patches that join a near edge to whatever is behind it.
+pub const min_facing = 0.3
+
+// Nor is one whose pixels are more than this many voxels apart, since most of it would be a guess.
+pub const max_pixel_gap = 8.0
+
+// How many pixels a vector holds.
+pub const lanes = 16
+
+// The most pixels on a side, with the border.
+pub const max_side = scan.max_side + lanes
+pub type Side = Int where 2 <= it <= max_side
+
+// The pixels are cropped to those with readings, and then given a border with none, which stands in
+// for everything outside it. The border makes the width a whole number of vectors, and the lists
+// have one more vector, so that loops need no special case at the end of a row.
+pub data Picture {
+  left: Int,  // The scan's column and row for the first pixel. They're -1 if nothing was cropped.
+  top: Int,
+  width: Side,
+  height: Side,
+  depths: List<u16>,
+  facings: List<u8>,  // A facing is 0 if the patch isn't evidence.
+} where depths.size == width * height + lanes, facings.size == depths.size
+
+// `unit` is the scan's step of depth, in voxels.
+pub fn Picture.new(file: ScanFile, unit: F64) -> Picture {
+  Camera { lens, width: full_width, .. } = file.camera
+  (columns, rows) = find_readings(file.pixels, full_width)
+  (left, top) = (columns.start - 1, rows.start - 1)
+  (width, height) = ((columns.size() + 2).round_up(lanes), rows.size() + 2)
+
+  var depths = List.filled(width * height + lanes, u16(0))
+  var facings = List.filled(depths.size, u8(0))
+  max_depth = F32(max_pixel_gap * min(lens.focal_x, lens.focal_y) / unit)
+  ray_xs = List.filled_by(width, column => F32(lens.ray(F64(left + column) + 0.5, 0.0).x))
+  for row in 1..height - 1 {
+    bytes = file.pixels.chunk(top + row, 2 * full_width)[2 * columns.start..2 * columns.end]
+    decode_row(bytes, edit depths.chunk(row, width)[1..1 + columns.size()])
+
+    ray_y = F32(lens.ray(0.0, F64(top + row - 1) + 0.5).y)
+    both_rows = depths[(row - 1) * width..(row + 1) * width + 1]
+    rate_row(lens, max_depth, ray_xs, ray_y, both_rows, edit facings.chunk(row - 1, width))
+  }
+
+  Picture { left, top, width, height, depths, facings }
+}
+
+data Range { start: Size, end: Size }
+
+fn Range.size(self) -> Size { @end - @start }
+
+// Returns the columns and the rows from the first reading to the last.
+simd fn find_readings(pixels: [u8], width: scan.Side) -> (Range, Range) {
+  simd512.enable()
+  var rows = Range { start: 0, end: 0 }, all_rows = List.filled(2 * width, u8(0))
+  for row in 0..pixels.size / (2 * width) {
+    if merge_row(pixels.chunk(row, 2 * width), edit all_rows) {
+      rows = Range { start: if rows.end == 0 { row } else { rows.start }, end: row + 1 }
+    }
+  }
+
+  first = all_rows.find_where(byte => byte != 0) else return (rows, rows)
+  last = all_rows.find_last_where(byte => byte != 0) else first
+  (Range { start: first / 2, end: last / 2 + 1 }, rows)
+}
+
+// Returns whether the row has a reading.
+inline fn merge_row(row: [u8], edit all_rows: [u8]) -> Bool {
+  require row.size == all_rows.size
+
+  var bits = u8(0)
+  for at in 0..row.size {
+    all_rows[at] |= row[at]
+    bits |= row[at]
+  }
+
+  bits != 0
+}
+
+simd fn decode_row(bytes: [u8], edit depths: [u16]) {
+  require bytes.size == 2 * depths.size
+
+  simd512.enable()
+  for at in 0..depths.size { depths[at] = bytes.load_be16(2 * at) }
+}
+
+// Rates the patches between two rows. `depths` has both, and one pixel more.
+simd fn rate_row(
+  lens: Lens,
+  max_depth: F32,
+  ray_xs: [F32],
+  ray_y: F32,
+  depths: [u16],
+  edit facings: [u8],
+) {
+  require ray_xs.size == facings.size, depths.size == 2 * facings.size + 1
+
+  simd512.enable()
+  (focal_x, focal_y) = (F32(lens.focal_x), F32(lens.focal_y))
+  (upper, lower) = (depths[..facings.size + 1], depths[facings.size..])
+  for group in 0..facings.size / lanes {
+    first = group * lanes
+    if masks.bitmask_x16(k => upper[first + k] != 0) == 0 { continue }
+
+    var rated = [u8(0); lanes]
+    for k in 0..lanes {
+      at = first + k
+      (a, b, c, d) = (F32(upper[at]), F32(upper[at + 1]), F32(lower[at]), F32(lower[at + 1]))
+      depth = (a + b + c + d) / 4.0
+      ray = vec3(ray_xs[at], ray_y, 1.0)
+
+      // The patch is two triangles, and is rated by the steeper.
+      steepness = larger(
+        normal(ray, depth, (b - a) * focal_x, (c - a) * focal_y).length_squared(),
+        normal(ray, depth, (d - c) * focal_x, (d - b) * focal_y).length_squared(),
+      )
+
+      facing = depth / (steepness * ray.length_squared()).sqrt()
+      is_evidence = (a * b * c * d > 0.0) & (facing >= min_facing) & (depth <= max_depth)
+      rated[k] = u8((if is_evidence { facing * head_on + 0.5 } else { 0.0 }).to_int_clamped(0, 255))
+    }
+
+    facings[first..first + lanes].copy_from(rated)
+  }
+}
+
+// Returns the normal of a surface whose depth has these slopes against the ray's x and y. It's
+// scaled so that its dot product with the ray is the depth.
+inline fn normal(ray: Vec3<F32>, depth: F32, slope_x: F32, slope_y: F32) -> Vec3<F32> {
+  vec3(-slope_x, -slope_y, depth + ray.x * slope_x + ray.y * slope_y)
+}
+
+// Unlike `max`, this is one instruction, since it does nothing special with a NaN.
+pub inline fn larger(a: F32, b: F32) -> F32 {
+  if a > b { a } else { b }
+}
