@@ -1,11 +1,9 @@
 // The signed distance field, of which only the blocks near the surface are stored.
 import parallel
+import ./coverage { Cluster }
 import ./grid { Point, block_volume }
 import ./tally { MinScans, Sample, Tally, unknown }
 import ./view { View }
-
-// Merging the parts is left to one thread, so there are only a few.
-const visitor_parts = 4
 
 // `at` counts blocks, so the block's first point is at 8 times that.
 pub data Block { at: Point, samples: [Sample; block_volume] }
@@ -16,32 +14,42 @@ pub type Field { pub readonly blocks: List<Block>, indexes: Map<Point, Int> }
 
 // Each thread fills whole blocks, from all the scans that come near them, so none needs a lock.
 pub fn fuse(views: [View], min_scans: MinScans) -> Field {
-  var visitors = find_visitors(views)
-  visitors.retain((_, indexes) => indexes.size >= min_scans)
-  var blocks = visitors.keys().sorted().map(at => Block { at, samples: [unknown; block_volume] })
-  blocks.parallel_each((_, edit block) => {
-    var tallies = [Tally.new(); block_volume]
-    indexes = visitors.get(block.at) else panic("each block came from a key")
-    for index in indexes { views[index].measure(block.at, edit tallies) }
-    for k in 0..block_volume { block.samples[k] = tallies[k].sample(min_scans) }
+  blocks = parallel.map(find_visitors(views, min_scans), ((at, visitors)) => {
+    var tallies = [Tally.new(); block_volume], samples = [unknown; block_volume]
+    for index in visitors { views[index].measure(at, edit tallies) }
+    for k in 0..block_volume { samples[k] = tallies[k].sample(min_scans) }
+    Block { at, samples }
   })
 
-  Field.new(blocks)
+  Field.new(blocks.sorted_by(block => block.at))
 }
 
-// Returns the indexes of the views that come near each block.
-fn find_visitors(views: [View]) -> Map<Point, List<Int>> {
-  parallel.fold(
-    views.size,
-    visitor_parts,
-    Map<Point, List<Int>>(),
-    (edit visitors, index) => {
-      for at in views[index].blocks { visitors.get_or_insert(at, []).push(index) }
-    },
-    (edit visitors, take more) => {
-      for at, indexes in more { visitors.get_or_insert(at, []).extend(indexes) }
-    },
-  )
+// Returns each block that enough views come near, with the indexes of those views. A cluster's
+// blocks come together, since they read many of the same pixels.
+fn find_visitors(views: [View], min_scans: MinScans) -> List<(Point, List<u32>)> {
+  var clusters = Map<Point, List<(u32, u64)>>()
+  for index, view in views {
+    for Cluster { at, blocks } in view.clusters {
+      clusters.get_or_insert(at, []).push((u32(index), blocks))
+    }
+  }
+
+  parallel
+    .map(clusters.entry_list().sorted_by(entry => entry.key), entry => {
+      var found = List<(Point, List<u32>)>()
+      for bit in 0..64 {
+        visitors = entry.value.filter_map(((index, blocks)) => if (blocks >> bit) & 1 == 1 {
+          index
+        } else {
+          none
+        })
+
+        if visitors.size >= min_scans { found.push((coverage.block_in(entry.key, bit), visitors)) }
+      }
+
+      found
+    })
+    .flatten()
 }
 
 // Keeps the blocks that have a known point.

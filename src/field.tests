@@ -68,6 +68,6 @@ test "any lens and unit that a file can have give a few blocks, or a refusal" {
   var file = concat([header, "{width} {height} 65535\n"])
   for depth in [3000, right, 3000, right] { file.put_be16(depth) }
   placed = View.new(scan.parse(file), 1.0) catch _ { return }
-  expect placed.blocks.size <= 64
+  expect placed.clusters.sum(cluster => cluster.blocks.count_ones()) <= 64
   _ = fuse([placed], 1)
 }

@@ -3,6 +3,7 @@ import cli
 import cores
 import io
 import system
+import ./coverage
 import ./field
 import ./grid { Voxel }
 import ./holes
@@ -109,7 +110,7 @@ fn load(file: cli.File, voxel: Voxel) -> View {
     fail bad_input(match e {
       io.Error(error) => error.unquoted()
       scan.Problem(problem) => "{file.text()}: {problem.message}"
-      view.OutOfReach(_) =>
+      coverage.OutOfReach(_) =>
         "{file.text()}: it's over {grid.reach} voxels from the origin; raise --voxel"
     })
   }

@@ -1,8 +1,9 @@
 // A scan that's been placed in the grid, ready to say how far points are from the surface it saw.
 import masks
-import vectors { Vec3, vec3 }
+import vectors { vec3 }
 import cpu/simd
 import extra/space { Affine, Mat3 }
+import ./coverage { Cluster }
 import ./grid { Point, Voxel, block_side, block_volume, point }
 import ./picture { Picture, head_on }
 import ./scan { Camera, ScanFile }
@@ -13,88 +14,22 @@ import ./tally { Reading, Tally, band, max_distance, steps_per_voxel }
 // side outweighs it there.
 const full_trust = 32.0
 
-// More voxels than the rounding of F32s can move a point within the grid's reach.
-const rounding_slack = 0.25
-
 // Lengths here are in voxels.
 pub type View {
   camera: Camera,
   to_scanner: Mat3<F32>,
   unit: F64,
   picture: Picture,
-  pub readonly blocks: List<Point>,  // The scan has no reading for a point of any other block.
+  pub readonly clusters: List<Cluster>,  // The scan has no reading for a point of any other block.
 }
-
-// The scanner, or something that it saw, is beyond the grid's reach.
-pub type OutOfReach {}
 
 pub fn View.new(file: ScanFile, voxel: Voxel) -> View {
-  ScanFile { camera, unit, .. } = file
-  eye = camera.pose.at / voxel
-  if not is_in_reach(eye) { fail OutOfReach {} }
-  to_scanner = camera.pose.linear.inverse() else panic("a pose is a rotation")
-  var view = View {
-    camera: Camera { ..camera, pose: Affine { ..camera.pose, at: eye } },
-    to_scanner: to_scanner.to_f32(),
-    unit: unit / voxel,
-    picture: Picture.new(file, unit / voxel),
-    blocks: [],
-  }
-
-  view.blocks = view.find_blocks()
-  view
-}
-
-inline fn is_in_reach(position: Vec3<F64>) -> Bool {
-  limit = F64(grid.reach)
-  position.x.abs() <= limit and position.y.abs() <= limit and position.z.abs() <= limit
-}
-
-fn View.find_blocks(self) -> List<Point> {
-  // Nearby patches mostly touch the same blocks, so a small cache spares the Set most of them.
-  var found = Set<Point>(), recent = List<Point?>.filled(1 << 12, none)
-  for row in 0..@picture.height - 1 {
-    for column in 0..@picture.width - 1 {
-      if @picture.facings[row * @picture.width + column] == 0 { continue }
-      (low, high) = @box_around(column, row)
-      if not is_in_reach(low) or not is_in_reach(high) { fail OutOfReach {} }
-      grid.each_point(block_of(low), block_of(high), block => {
-        edit slot = recent[(block.x & 15) | ((block.y & 15) << 4) | ((block.z & 15) << 8)]
-        if slot == block { return }
-        slot = block
-        found.add(block)
-      })
-    }
-  }
-
-  found.keys()
-}
-
-// Returns the low and high corners of a box around all the points that a patch gives a reading for.
-inline fn View.box_around(self, column: Int, row: Int) -> (Vec3<F64>, Vec3<F64>) {
-  Camera { lens, pose, .. } = @camera
-  Picture { left, top, width, depths, facings, .. } = @picture
-  patch = row * width + column
-  (a, b) = (depths[patch], depths[patch + 1])
-  (c, d) = (depths[patch + width], depths[patch + width + 1])
-
-  // The band takes up the most depth along the shortest of the rays that pass through the patch.
-  middle = lens.ray(F64(left + column) + 0.5, F64(top + row) + 0.5)
-  shortest = max(middle.length() - 1.0 / min(lens.focal_x, lens.focal_y), 1.0)
-  band_depth = band * head_on / (F64(facings[patch]) * shortest)
-  nearest = F64(min(min(a, b), min(c, d))) * @unit - band_depth
-  farthest = F64(max(max(a, b), max(c, d))) * @unit + band_depth
-
-  ray = pose.transform_vector(middle)
-  (start, end) = (pose.at + ray * nearest, pose.at + ray * farthest)
-  half_pixel = (pose.linear.x.abs() / lens.focal_x + pose.linear.y.abs() / lens.focal_y) / 2.0
-  margin = half_pixel * farthest + vec3(1.0, 1.0, 1.0) * rounding_slack
-  (start.min(end) - margin, start.max(end) + margin)
-}
-
-inline fn block_of(position: Vec3<F64>) -> Point {
-  whole = (position / block_side).map(F64.floor)
-  point(whole.x.to_int_clamped(), whole.y.to_int_clamped(), whole.z.to_int_clamped())
+  pose = Affine { ..file.camera.pose, at: file.camera.pose.at / voxel }
+  (camera, unit) = (Camera { ..file.camera, pose }, file.unit / voxel)
+  to_scanner = pose.linear.inverse() else panic("a pose is a rotation")
+  rated = Picture.new(file, unit)
+  clusters = coverage.find(camera, unit, rated)
+  View { camera, to_scanner: to_scanner.to_f32(), unit, picture: rated, clusters }
 }
 
 // Adds this scan's reading of each of a block's points to that point's tally.

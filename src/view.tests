@@ -39,15 +39,3 @@ test "a slanted reading, or one from behind the surface, weighs less" {
   expect (F64(slanted.reading(point(0, 0, 1)).weight) / F64(full)).is_near(0.5, 0.02)
   expect above.reading(point(0, 0, -2)).weight == full / 32
 }
-
-test "a scanner beyond the grid's reach is refused" {
-  expect view_of(floor_scan(0.0), 0.006) fails OutOfReach {}
-}
-
-test "so is a surface beyond it" {
-  var scan = floor_scan(0.0)
-  scan.camera.pose.at.z = -31_700.0
-  _ = view_of(scan, 1.0)
-  scan.camera.pose.at.z = -31_900.0
-  expect view_of(scan, 1.0) fails OutOfReach {}
-}
