@@ -1,9 +1,12 @@
 // The signed distance field, of which only the blocks near the surface are stored.
 import parallel
 import ./coverage { Cluster }
-import ./grid { Point, block_volume }
+import ./gauge
+import ./grid { Point, PointSet, block_volume }
 import ./tally { MinScans, Sample, Tally, unknown }
 import ./view { View }
+
+const every_point = PointSet { words: [~u64(0); block_volume / 64] }
 
 // `at` counts blocks, so the block's first point is at 8 times that.
 pub data Block { at: Point, samples: [Sample; block_volume] }
@@ -15,9 +18,8 @@ pub type Field { pub readonly blocks: List<Block>, indexes: Map<Point, Int> }
 // Each thread fills whole blocks, from all the scans that come near them, so none needs a lock.
 pub fn fuse(views: [View], min_scans: MinScans) -> Field {
   blocks = parallel.map(find_visitors(views, min_scans), ((at, visitors)) => {
-    var tallies = [Tally.new(); block_volume], samples = [unknown; block_volume]
-    for index in visitors { views[index].measure(at, edit tallies) }
-    for k in 0..block_volume { samples[k] = tallies[k].sample(min_scans) }
+    var samples = [unknown; block_volume]
+    samples.copy_from(gauge.measure(views, visitors, at, every_point, min_scans))
     Block { at, samples }
   })
 

@@ -9,10 +9,9 @@ import ./shapes { ball_scans, views_of }
 fn plain_blocks(views: [View], min_scans: MinScans) -> List<Block> {
   var blocks = List<Block>()
   grid.each_point(point(-3, -3, -3), point(2, 2, 2), at => {
-    var tallies = [Tally.new(); block_volume]
-    for view in views { view.measure(at, edit tallies) }
     var samples = [unknown; block_volume]
-    for k, tally in tallies { samples[k] = tally.sample(min_scans) }
+    everyone = List.filled_by(views.size, index => u32(index))
+    samples.copy_from(gauge.measure(views, everyone, at, every_point, min_scans))
     if samples.any(sample => sample != unknown) { blocks.push(Block { at, samples }) }
   })
 

@@ -43,6 +43,24 @@ pub inline fn position_in_block(index: Int) -> Point {
   point(index % block_side, index / block_side % block_side, index / (block_side * block_side))
 }
 
+// Some of a block's points, with a bit for each index.
+pub data PointSet { words: [u64; block_volume / 64] = [0; block_volume / 64] }
+
+pub inline fn PointSet.add(edit self, index: Int) { @words[index / 64] |= u64(1) << (index % 64) }
+
+pub inline fn PointSet.count(self) -> Size { @words.sum(word => word.count_ones()) }
+
+// Calls `visit` with each index, in order.
+pub inline fn PointSet.each(self, visit: fn(Int)) {
+  for word in 0..@words.size {
+    var bits = @words[word]
+    while bits != 0 {
+      visit(64 * word + bits.trailing_zeros())
+      bits &= bits - 1
+    }
+  }
+}
+
 // Calls `visit` with each point of a box, including `low` and `high`.
 pub inline fn each_point(low: Point, high: Point, visit: fn(Point)) {
   for z in low.z..=high.z {

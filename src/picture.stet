@@ -23,13 +23,15 @@ pub const lanes = 16
 // The most pixels on a side, with the border.
 pub const max_side = scan.max_side + lanes
 pub type Side = Int where 2 <= it <= max_side
+pub type Offset = Int where -1 <= it < scan.max_side
 
 // The pixels are cropped to those with readings, and then given a border with none, which stands in
 // for everything outside it. The border makes the width a whole number of vectors, and the lists
 // have one more vector, so that loops need no special case at the end of a row.
 pub data Picture {
-  left: Int,  // The scan's column and row for the first pixel. They're -1 if nothing was cropped.
-  top: Int,
+  // The scan's column and row for the first pixel. They're -1 if nothing was cropped.
+  left: Offset,
+  top: Offset,
   width: Side,
   height: Side,
   depths: List<u16>,

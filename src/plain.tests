@@ -62,8 +62,8 @@ pub fn each_reading(scan: Scan, voxel: Voxel, low: Point, high: Point, visit: fn
 
     trust = ((distance + 1.5) * 32.0).clamp(1.0, 32.0)
     visit(at, Reading {
-      distance: i16((distance * 256.0).to_int_clamped()),
-      weight: u16((rating * trust).to_int_clamped()),
+      distance: i32((distance * 256.0).to_int_clamped()),
+      weight: i32((rating * trust).to_int_clamped()),
     })
   })
 }

@@ -11,10 +11,13 @@ pub const band = 3
 pub const max_distance = band * steps_per_voxel
 
 // How far a point is in front of the surface. It's negative behind it.
-pub type Distance = i16 where -max_distance <= it <= max_distance
+pub type Distance = i32 where -max_distance <= it <= max_distance
+
+pub const max_weight = 8191
+pub type Weight = i32 where 0 <= it <= max_weight
 
 // What one scan says about one point. A weight of 0 means that it says nothing.
-pub data Reading { distance: Distance, weight: u16 }
+pub data Reading { distance: Distance, weight: Weight }
 
 // How many scans have to measure a point before it counts as known.
 pub type MinScans = Int where it >= 1
@@ -37,6 +40,36 @@ pub inline fn Tally.plus(self, reading: Reading) -> Tally {
   }
 }
 
+// A Tally of a few scans, whose sums are narrow enough for the lanes of a vector.
+pub data Subtotal { weighted_distance: i32 = 0, weight: i32 = 0, scans: i32 = 0 }
+
+pub const max_subtotal_scans = 256
+
+// Up to `max_subtotal_scans` readings can't make these wrap, as `subtotals_lose_nothing` proves.
+pub inline fn Subtotal.plus(self, reading: Reading) -> Subtotal {
+  Subtotal {
+    weighted_distance: @weighted_distance +% reading.distance * reading.weight,
+    weight: @weight +% reading.weight,
+    scans: @scans +% min(reading.weight, 1),
+  }
+}
+
+inline fn Subtotal.is_sound(self) -> Bool {
+  (weighted_distance, weight, scans) = (Int(@weighted_distance), Int(@weight), Int(@scans))
+  0 <= scans <= weight <= max_weight * scans
+    and -max_distance * weight <= weighted_distance <= max_distance * weight
+}
+
+pub inline fn Tally.plus_all(self, subtotal: Subtotal) -> Tally {
+  require subtotal.is_sound()
+
+  Tally {
+    weighted_distance: @weighted_distance + subtotal.weighted_distance,
+    weight: @weight + subtotal.weight,
+    scans: @scans + subtotal.scans,
+  }
+}
+
 // Returns the weighted average, if enough scans measured the point.
 pub inline fn Tally.sample(self, min_scans: MinScans) -> Sample {
   claim (result == unknown) == (@scans < min_scans)
@@ -55,4 +88,12 @@ pub proof fn each_scan_counts_once(tally: Tally, reading: Reading) {
   claim Tally.new().scans == 0
   claim if reading.weight == 0 { tally.plus(reading) == tally }
   claim if reading.weight > 0 { tally.plus(reading).scans == tally.scans + 1 }
+}
+
+// Adding a reading by way of a Subtotal is the same as adding it to the Tally itself.
+pub proof fn subtotals_lose_nothing(tally: Tally, subtotal: Subtotal, reading: Reading) {
+  require subtotal.is_sound(), subtotal.scans < max_subtotal_scans
+  claim Subtotal {}.is_sound() and tally.plus_all(Subtotal {}) == tally
+  claim subtotal.plus(reading).is_sound() and subtotal.plus(reading).scans <= subtotal.scans + 1
+  claim tally.plus_all(subtotal.plus(reading)) == tally.plus_all(subtotal).plus(reading)
 }

@@ -10,7 +10,7 @@ test "a surer reading counts for more" {
 }
 
 test "one sure reading doesn't stand in for two" {
-  readings = [Reading { distance: 5, weight: 65_535 }, Reading { distance: 9, weight: 0 }]
+  readings = [Reading { distance: 5, weight: max_weight }, Reading { distance: 9, weight: 0 }]
   expect average(readings, 1) == 5
   expect average(readings, 2) == unknown
   expect average([], 1) == unknown

@@ -1,0 +1,54 @@
+import ./grid { block_volume, index_in_block, point }
+import ./plain { any_scene }
+import ./shapes { floor_scan, view_of, views_of }
+import ./tally { unknown }
+
+fn subtotal_at(view: View, at: Point) -> Subtotal {
+  var groups = [Group { xs: [F32(at.x); lanes], ys: [F32(at.y); lanes], zs: [F32(at.z); lanes] }]
+  add_readings([view], [0], edit groups)
+  groups[0].subtotal(0)
+}
+
+fn weight_at(view: View, at: Point) -> i32 { subtotal_at(view, at).weight }
+
+test "a reading is the distance to the surface, even from a slanted scan" {
+  view = view_of(floor_scan(each(0.0, 30.0, 60.0)))
+  grid.each_point(point(-1, -1, -2), point(1, 1, 2), at => {
+    sums = subtotal_at(view, at)
+    expect sums.weight > 0
+    expect (sums.weighted_distance / sums.weight - at.z * steps_per_voxel).abs()
+      <= steps_per_voxel / 16
+  })
+}
+
+test "each chosen point of a block gets the plain version's sample" (seed: u64, gap: u8) {
+  set_time_limit(120s)
+  scene = any_scene(seed)
+  Point { x, y, z } = scene.center
+  block = point(x.floor_div(block_side), y.floor_div(block_side), z.floor_div(block_side))
+  indexes = List.filled_by(block_volume, index => index).filter(index => index % (gap % 7 + 1) == 0)
+  var chosen = PointSet {}
+  for index in indexes { chosen.add(index) }
+
+  views = views_of(scene.scans, scene.voxel)
+  visitors = List.filled_by(views.size, index => u32(index))
+  samples = scene.samples()
+  expect measure(views, visitors, block, chosen, scene.min_scans) == indexes.map(index => {
+    samples.get(block.times(block_side).plus(position_in_block(index))) else unknown
+  })
+}
+
+test "a scan says nothing far from its surface, out of its sight or behind its back" {
+  view = view_of(floor_scan(0.0))
+  at = each(point(0, 0, 4), point(0, 0, -4), point(20, 0, 0), point(0, -20, 0), point(0, 0, 400))
+  expect weight_at(view, at) == 0
+  expect weight_at(view, point(0, 0, 200)) == 0  // This is where the scanner is.
+}
+
+test "a slanted reading, or one from behind the surface, weighs less" {
+  above = view_of(floor_scan(0.0))
+  slanted = view_of(floor_scan(60.0))
+  full = weight_at(above, point(0, 0, 1))
+  expect (F64(weight_at(slanted, point(0, 0, 1))) / F64(full)).is_near(0.5, 0.02)
+  expect weight_at(above, point(0, 0, -2)) == full / 32
+}
