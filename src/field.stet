@@ -1,29 +1,23 @@
 // The signed distance field, of which only the blocks near the surface are stored.
 import parallel
+import ./block { Block, Sides }
 import ./coverage { Cluster }
 import ./gauge
-import ./grid { Point, PointSet, block_volume }
-import ./tally { MinScans, Sample, Tally, unknown }
+import ./grid { Point, PointIndex, PointSet, block_side, index_in_block }
+import ./tally { MinScans, Sample }
 import ./view { View }
 
-const every_point = PointSet { words: [~u64(0); block_volume / 64] }
+const every_point = PointSet { rows: [0xffff; block_side * block_side] }
 
-// `at` counts blocks, so the block's first point is at 8 times that.
-pub data Block { at: Point, samples: [Sample; block_volume] }
-
-// The blocks are sorted by position. All later steps go through them in that order, which owes
-// nothing to the order of the scans or to which thread finished first.
-pub type Field { pub readonly blocks: List<Block>, indexes: Map<Point, Int> }
+pub type Field { pub readonly blocks: List<Block>, indexes: PointIndex }
 
 // Each thread fills whole blocks, from all the scans that come near them, so none needs a lock.
 pub fn fuse(views: [View], min_scans: MinScans) -> Field {
-  blocks = parallel.map(find_visitors(views, min_scans), ((at, visitors)) => {
-    var samples = [unknown; block_volume]
-    samples.copy_from(gauge.measure(views, visitors, at, every_point, min_scans))
-    Block { at, samples }
-  })
-
-  Field.new(blocks.sorted_by(block => block.at))
+  Field.new(parallel.map(find_visitors(views, min_scans), ((at, visitors)) => {
+    var block = Block.new(at)
+    block.record(every_point, gauge.measure(views, visitors, at, every_point, min_scans))
+    block
+  }))
 }
 
 // Returns each block that enough views come near, with the indexes of those views. A cluster's
@@ -56,13 +50,19 @@ fn find_visitors(views: [View], min_scans: MinScans) -> List<(Point, List<u32>)>
 
 // Keeps the blocks that have a known point.
 pub fn Field.new(take blocks: List<Block>) -> Field {
-  require every k in 1..blocks.size { blocks[k - 1].at < blocks[k].at }
-
-  blocks.retain(block => block.samples.any(sample => sample != unknown))
-  var indexes = Map<Point, Int>()
-  for index, block in blocks { indexes[block.at] = index }
+  blocks.retain(block => block.sides != Sides {})
+  indexes = PointIndex.new(blocks.map(block => block.at))
   Field { blocks, indexes }
 }
 
 // Returns a block's index in `blocks`, or none if it isn't stored.
-pub fn Field.find(self, at: Point) -> Int? { @indexes.get(at) }
+pub inline fn Field.index_of(self, at: Point) -> Size? { @indexes.find(at) }
+
+pub inline fn Field.find(self, at: Point) -> read Block? { @blocks[try @index_of(at)] }
+
+// Returns the sample at a corner of a cut cube.
+pub fn Field.sample(self, at: Point) -> Sample {
+  (owner, Point { x, y, z }) = at.divide(block_side)
+  block = @find(owner) else panic("a cut cube's corners are in stored blocks")
+  block.sample(index_in_block(x, y, z))
+}

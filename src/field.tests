@@ -1,53 +1,47 @@
 import random
 import vectors { vec3 }
 import ./grid { point }
-import ./scan
+import ./mesh
+import ./plain { Flat, Scene }
+import ./scan { Scan }
 import ./scanner
 import ./shapes { ball_scans, views_of }
 
-// The plain version asks every scan about every block of a box that's larger than the ball.
-fn plain_blocks(views: [View], min_scans: MinScans) -> List<Block> {
-  var blocks = List<Block>()
-  grid.each_point(point(-3, -3, -3), point(2, 2, 2), at => {
-    var samples = [unknown; block_volume]
-    everyone = List.filled_by(views.size, index => u32(index))
-    samples.copy_from(gauge.measure(views, everyone, at, every_point, min_scans))
-    if samples.any(sample => sample != unknown) { blocks.push(Block { at, samples }) }
-  })
+fn mesh_of(views: [View], min_scans: MinScans) -> Flat {
+  plain.flatten(mesh.extract(fuse(views, min_scans)))
+}
 
-  blocks.sorted_by(block => block.at)
+// The plain version asks every scan about every point of a box that's larger than the ball.
+fn expect_plain_mesh(scans: [Scan], voxel: F64, min_scans: MinScans) {
+  scene = Scene { scans, voxel, min_scans, center: point(0, 0, 0), spread: 24 }
+  found = mesh_of(views_of(scans, voxel), min_scans)
+  expect found.triangles.size > 0 and found == plain.triangulate(scene.samples())
 }
 
 test "leaving out the blocks far from the surface loses nothing" {
   var scans = ball_scans(5, each(7, 20))
   scanner.add_noise(edit scans[0], 0.4, 1)
-  views = views_of(scans, 0.5)
-  min_scans = each(1, 2)
-  field = fuse(views, min_scans)
-  expect field.blocks.size > 8
-  expect field.blocks == plain_blocks(views, min_scans)
+  expect_plain_mesh(scans, 0.5, each(1, 2))
 }
 
 test "nor does it with a wide lens close up" {
   camera = scanner.aim(vec3(3.0, each(0.0, 5.0), 6.0), vec3(0.0, 0.0, 0.0), 30.0, each(6, 31), 17)
-  views = views_of([scanner.capture(camera, at => at.z, at => at.length() < 12.0)])
-  field = fuse(views, 1)
-  expect field.blocks.size > 2 and field.blocks == plain_blocks(views, 1)
+  expect_plain_mesh([scanner.capture(camera, at => at.z, at => at.length() < 12.0)], 1.0, 1)
 }
 
 test "only a layer of blocks along a floor is stored" {
-  camera = scanner.aim(vec3(0.0, 0.0, 200.0), vec3(0.0, 0.0, 4.0), 30.0, 30, 30)
-  field = fuse(views_of([scanner.capture(camera, at => at.z - 4.0, _ => true)]), 1)
+  camera = scanner.aim(vec3(0.0, 0.0, 200.0), vec3(0.0, 0.0, 8.0), 60.0, 60, 60)
+  field = fuse(views_of([scanner.capture(camera, at => at.z - 8.0, _ => true)]), 1)
   expect field.blocks.size == 16 and field.blocks.all(block => block.at.z == 0)
-  for index, block in field.blocks { expect field.find(block.at) == index }
-  expect field.find(point(0, 0, 1)) == none
+  for index, block in field.blocks { expect field.index_of(block.at) == index }
+  expect field.index_of(point(0, 0, 1)) == none
 }
 
-test "the order of the scans doesn't change the field" {
+test "the order of the scans doesn't change the surface" {
   var views = views_of(ball_scans(8, 16)), rng = random.new(u64(each(0..3)))
-  before = fuse(views, 2)
+  before = mesh_of(views, 2)
   rng.shuffle(edit views)
-  expect before.blocks.size > 0 and fuse(views, 2).blocks == before.blocks
+  expect before.triangles.size > 0 and mesh_of(views, 2) == before
 }
 
 test "too few scans leave the field empty" {

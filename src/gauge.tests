@@ -24,8 +24,7 @@ test "a reading is the distance to the surface, even from a slanted scan" {
 test "each chosen point of a block gets the plain version's sample" (seed: u64, gap: u8) {
   set_time_limit(120s)
   scene = any_scene(seed)
-  Point { x, y, z } = scene.center
-  block = point(x.floor_div(block_side), y.floor_div(block_side), z.floor_div(block_side))
+  (block, _) = scene.center.divide(block_side)
   indexes = List.filled_by(block_volume, index => index).filter(index => index % (gap % 7 + 1) == 0)
   var chosen = PointSet {}
   for index in indexes { chosen.add(index) }

@@ -11,8 +11,9 @@ pub type Voxel = F64 where 0.001 <= it <= 1000.0, "has to be from 0.001 to 1000"
 pub const reach = 32_000
 
 // A block is a cube of points. Whatever it stores for each, x changes fastest and z slowest.
-pub const block_side = 8
+pub const block_side = 16
 pub const block_volume = block_side * block_side * block_side
+pub type Index = Int where 0 <= it < block_volume
 
 // Whole coordinates, which count voxels, blocks or steps.
 pub data Point { x: Int, y: Int, z: Int }
@@ -29,6 +30,26 @@ pub inline fn Point.times(self, factor: Int) -> Point {
   point(@x * factor, @y * factor, @z * factor)
 }
 
+// Returns which cube of this side the point is in, and its position there.
+pub inline fn Point.divide(self, side: Int) -> (Point, Point) {
+  cube = point(@x.floor_div(side), @y.floor_div(side), @z.floor_div(side))
+  (cube, @plus(cube.times(-side)))
+}
+
+// Returns a number that sorts as the points do, for those that are anywhere near the grid.
+pub inline fn Point.key(self) -> Int { (@x * (4 * reach) + @y) * (4 * reach) + @z }
+
+// Finds where a point is in a list.
+pub type PointIndex { indexes: Map<Int, Size> }
+
+pub fn PointIndex.new(points: [Point]) -> PointIndex {
+  var indexes = Map<Int, Size>()
+  for index, at in points { indexes[at.key()] = index }
+  PointIndex { indexes }
+}
+
+pub inline fn PointIndex.find(self, at: Point) -> Size? { @indexes.get(at.key()) }
+
 pub inline fn Point.to_vector(self) -> Vec3<F64> { vec3(F64(@x), F64(@y), F64(@z)) }
 
 // Returns where a point's value is stored, from its position inside its block.
@@ -43,17 +64,39 @@ pub inline fn position_in_block(index: Int) -> Point {
   point(index % block_side, index / block_side % block_side, index / (block_side * block_side))
 }
 
-// Some of a block's points, with a bit for each index.
-pub data PointSet { words: [u64; block_volume / 64] = [0; block_volume / 64] }
+// Some of a block's points, as a row of bits for each y and z. Four rows make a word.
+pub data PointSet { rows: [u16; block_side * block_side] = [0; block_side * block_side] }
 
-pub inline fn PointSet.add(edit self, index: Int) { @words[index / 64] |= u64(1) << (index % 64) }
+pub const word_count = block_volume / 64
+pub type Word = Int where 0 <= it < word_count
 
-pub inline fn PointSet.count(self) -> Size { @words.sum(word => word.count_ones()) }
+pub inline fn PointSet.word(self, word: Word) -> u64 {
+  u64(@rows[4 * word])
+    | (u64(@rows[4 * word + 1]) << 16)
+    | (u64(@rows[4 * word + 2]) << 32)
+    | (u64(@rows[4 * word + 3]) << 48)
+}
+
+pub inline fn PointSet.set_word(edit self, word: Word, bits: u64) {
+  for k in 0..4 { @rows[4 * word + k] = u16.wrap(bits >> (16 * k)) }
+}
+
+pub inline fn PointSet.has(self, index: Index) -> Bool {
+  (@rows[index / 16] >> (index % 16)) & 1 == 1
+}
+
+pub inline fn PointSet.add(edit self, index: Index) { @rows[index / 16] |= u16(1) << (index % 16) }
+
+pub inline fn PointSet.count(self) -> Size {
+  var count = 0
+  for word in 0..word_count { count += @word(word).count_ones() }
+  count
+}
 
 // Calls `visit` with each index, in order.
-pub inline fn PointSet.each(self, visit: fn(Int)) {
-  for word in 0..@words.size {
-    var bits = @words[word]
+pub inline fn PointSet.each(self, visit: fn(Index)) {
+  for word in 0..word_count {
+    var bits = @word(word)
     while bits != 0 {
       visit(64 * word + bits.trailing_zeros())
       bits &= bits - 1

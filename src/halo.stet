@@ -1,112 +1,117 @@
-// A block's samples, together with the borders of the blocks around it.
+// A block's cubes, worked out from its points and the borders of the blocks around it.
 //
 // Positions here are relative to the block's first point. A cube is named by its lowest corner, and
-// the block's own cubes are 0 to 7 on each axis. The halo covers one more cube on every side.
+// the block's own cubes are 0 to 15 on each axis. The halo covers one more cube on every side.
+import cpu/simd512
 import ./field { Field }
-import ./grid { Point, block_side, index_in_block, point }
-import ./tally { Sample, unknown }
-import ./tetrahedra { is_inside }
+import ./tetrahedra
+import ./grid { Point, PointSet, block_side, point }
 
-// The points go from -1 to 9.
+// The points go from -1 to 17.
 const side = block_side + 3
-const row_count = side * side
 
 // A row of points or cubes along x, with bit x + 1 for the one at x.
-type RowMask = u16
+pub type Row = u32
 
-pub type Halo {
-  samples: [[Sample; 16]; row_count],  // Rows are padded to the width of a vector.
-  known: [RowMask; row_count],
-  inside: [RowMask; row_count],
+// How far apart the rows are for a step along z. Spare ones at the end fill the last vector.
+pub const layer = side
+const cube_rows = ((side - 1) * layer + 15) / 16 * 16
+const row_count = cube_rows + 2 * 16
+pub type Rows = [Row; row_count]
+
+pub data Halo {
+  inside: Rows = [0; row_count],
+  outside: Rows = [0; row_count],
+  known_cubes: Rows = [0; row_count],  // These have no unknown corner.
+  cut_cubes: Rows = [0; row_count],    // These are known, and have corners on both sides.
 }
 
-// Copies what it needs from the field, which no thread is writing to any more.
-pub fn gather(field: Field, center: Point) -> Halo {
-  var halo = Halo {
-    samples: [[unknown; 16]; row_count],
-    known: [0; row_count],
-    inside: [0; row_count],
-  }
+pub inline fn row_index(y: Int, z: Int) -> Int { (z + 1) * layer + y + 1 }
 
+// Copies what it needs from the field, which no thread is writing to.
+pub simd fn gather(field: Field, center: Point) -> Halo {
+  simd512.enable()
+  var halo = Halo {}
   grid.each_point(point(-1, -1, -1), point(1, 1, 1), step => {
-    if field.find(center.plus(step)) is some(index) {
-      halo.copy_from(field.blocks[index].samples, step.times(block_side))
+    if field.find(center.plus(step)) is some(block) {
+      copy_overlap(block.sides.inside, step, edit halo.inside)
+      copy_overlap(block.sides.outside, step, edit halo.outside)
     }
   })
 
-  halo.fill_masks()
+  for at in 0..cube_rows {
+    (inside, outside) = (rows_around(halo.inside, at), rows_around(halo.outside, at))
+    known = (inside[0] | outside[0])
+      & (inside[1] | outside[1])
+      & (inside[2] | outside[2])
+      & (inside[3] | outside[3])
+    halo.known_cubes[at] = known & (known >> 1)
+    halo.cut_cubes[at] = known & (known >> 1) & with_any_corner(inside) & with_any_corner(outside)
+  }
+
   halo
 }
 
-// Copies the overlap with a block whose first point is at `first`.
-fn Halo.copy_from(edit self, samples: [Sample], first: Point) {
+// Copies the overlap with the block that's `step` away.
+inline fn copy_overlap(points: PointSet, step: Point, edit rows: Rows) {
+  first = step.times(block_side)
+  (left, right) = match step.x {
+    -1 => (0, block_side - 1)
+    0 => (1, 0)
+    else => (block_side + 1, 0)
+  }
+
   for z in max(first.z, -1)..min(first.z + block_side, side - 1) {
-    for y in max(first.y, -1)..min(first.y + block_side, side - 1) {
-      edit row = @samples[row_index(y, z)]
-      for x in max(first.x, -1)..min(first.x + block_side, side - 1) {
-        row[x + 1] = samples[index_in_block(x - first.x, y - first.y, z - first.z)]
-      }
+    from = points.rows.chunk(z - first.z, block_side)
+    edit to = rows[row_index(-1, z)..row_index(-1, z) + side]
+    match step.y {
+      -1 => to[0] |= (Row(from[block_side - 1]) <<% left) >> right
+      0 => for y in 0..block_side { to[y + 1] |= (Row(from[y]) <<% left) >> right }
+      else => for y in 0..2 { to[block_side + y + 1] |= (Row(from[y]) <<% left) >> right }
     }
   }
 }
-
-simd fn Halo.fill_masks(edit self) {
-  for index in 0..row_count {
-    var known: RowMask = 0, inside: RowMask = 0
-    for k in 0..16 {
-      known |= if @samples[index][k] != unknown { u16(1) << k } else { 0 }
-      inside |= if is_inside(@samples[index][k]) { u16(1) << k } else { 0 }
-    }
-
-    (@known[index], @inside[index]) = (known, inside)
-  }
-}
-
-pub inline fn Halo.sample(self, at: Point) -> Sample { @samples[row_index(at.y, at.z)][at.x + 1] }
-
-// Whether there's enough evidence at all eight of a cube's corners.
-pub inline fn Halo.is_known(self, cube: Point) -> Bool { corners(@known, cube) == 0xff }
-
-// Calls `visit` with each known cube from -1 to 7 that the surface passes through, and its set of
-// inside corners. It tests a whole row of cubes at once, and most rows have none.
-pub inline fn Halo.each_cut_cube(self, visit: fn(Point, u8)) {
-  for z in -1..block_side {
-    for y in -1..block_side {
-      is_cut = with_any_corner(@inside, y, z) & ~with_every_corner(@inside, y, z)
-      var cubes = is_cut & with_every_corner(@known, y, z) & ((1 << (block_side + 1)) - 1)
-      while cubes != 0 {
-        cube = point(cubes.trailing_zeros() - 1, y, z)
-        visit(cube, corners(@inside, cube))
-        cubes &= cubes - 1
-      }
-    }
-  }
-}
-
-inline fn row_index(y: Int, z: Int) -> Int { (z + 1) * side + y + 1 }
 
 // Returns the four rows of points that a row of cubes lies between, in the order of their corners.
-inline fn rows_around(masks: [RowMask; row_count], y: Int, z: Int) -> [RowMask; 4] {
-  first = row_index(y, z)
-  [masks[first], masks[first + 1], masks[first + side], masks[first + side + 1]]
+inline fn rows_around(rows: Rows, at: Int) -> [Row; 4] {
+  [rows[at], rows[at + 1], rows[at + layer], rows[at + layer + 1]]
 }
 
-inline fn with_every_corner(masks: [RowMask; row_count], y: Int, z: Int) -> RowMask {
-  [a, b, c, d] = rows_around(masks, y, z)
-  (a & b & c & d) & ((a & b & c & d) >> 1)
-}
-
-inline fn with_any_corner(masks: [RowMask; row_count], y: Int, z: Int) -> RowMask {
-  [a, b, c, d] = rows_around(masks, y, z)
+inline fn with_any_corner(rows: [Row; 4]) -> Row {
+  [a, b, c, d] = rows
   (a | b | c | d) | ((a | b | c | d) >> 1)
 }
 
-// Returns the set of a cube's corners that are in the masks.
-inline fn corners(masks: [RowMask; row_count], cube: Point) -> u8 {
-  var set = u8(0)
-  for k, row in rows_around(masks, cube.y, cube.z) {
-    set |= u8((row >> (cube.x + 1)) & 3) << (2 * k)
-  }
+pub inline fn Halo.is_known(self, cube: Point) -> Bool {
+  (@known_cubes[row_index(cube.y, cube.z)] >> (cube.x + 1)) & 1 == 1
+}
 
+// Returns the cubes of a row whose six neighbors are all known.
+pub inline fn Halo.enclosed_cubes(self, at: Int) -> Row {
+  known = @known_cubes
+  (known[at] <<% 1)
+    & (known[at] >> 1)
+    & known[at - 1]
+    & known[at + 1]
+    & known[at - layer]
+    & known[at + layer]
+}
+
+// Returns the set of inside corners, for the cube at `x` in a row.
+pub inline fn Halo.inside_corners(self, at: Int, x: Int) -> u8 {
+  var set = u8(0)
+  for k, row in rows_around(@inside, at) { set |= u8((row >> (x + 1)) & 3) << (2 * k) }
   set
+}
+
+// Returns the points of a row whose edge in one direction has a vertex. The edge's ends are on
+// opposite sides, and it's in a cut cube, which may be one below it along the other axes.
+pub inline fn Halo.crossed_edges(self, at: Int, direction: tetrahedra.Direction) -> Row {
+  Point { x, y, z } = tetrahedra.offset(direction)
+  (below_y, below_z) = (1 - y, (1 - z) * layer)
+  cubes = @cut_cubes[at]
+    | @cut_cubes[at - below_y]
+    | @cut_cubes[at - below_z]
+    | @cut_cubes[at - below_y - below_z]
+  (@inside[at] ^ (@inside[at + y + z * layer] >> x)) & (cubes | (cubes <<% (1 - x)))
 }

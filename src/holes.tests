@@ -5,7 +5,7 @@ import ./tally { Sample, unknown }
 
 // The holes in a field that goes from -8 to 7 on each axis, with 2 mm voxels.
 fn holes_in(sample_at: fn(Point) -> Sample) -> List<Hole> {
-  find(mesh.extract(field_of(point(-1, -1, -1), point(0, 0, 0), sample_at)).rim(), 2.0)
+  find(mesh.extract(field_of(point(-8, -8, -8), point(7, 7, 7), sample_at)).rim(), 2.0)
 }
 
 fn to_sample(distance: F64) -> Sample { i16((distance * 256.0).to_int_clamped(-768, 768)) }

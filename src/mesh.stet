@@ -1,16 +1,21 @@
-// Stitches the blocks' pieces into one mesh, by giving every vertex a number.
+// Stitches the pieces into one mesh, by giving every vertex a number.
 //
-// The mesh stays in pieces, which take less than half the memory of flat lists. A reader asks for
-// one piece at a time, so several threads can share that work too.
+// The mesh stays in pieces, which say only which edges and cubes the surface passes through. A
+// reader asks for one piece at a time, and its positions and numbers are worked out then. So
+// several threads can share that work, while another writes the file.
 import parallel
 import ./field { Field }
-import ./grid { Point }
-import ./piece { Piece, VertexName, owner_of }
-import ./tetrahedra { offset }
+import ./grid { Point, PointIndex, block_side, index_in_block, point }
+import ./piece { CutCube, EdgeRow, Piece }
+import ./tally { Sample }
+import ./tetrahedra { Direction, Edge, crossing, cuts, offset }
 
+// The pieces are sorted by position, which owes nothing to the order of the scans or to which
+// thread finished first.
 pub type Mesh {
+  field: Field,
   pieces: List<Piece>,
-  owners: List<[Int?; 8]>,     // For each piece, the pieces that its vertices' names refer to.
+  indexes: PointIndex,
   first_vertices: List<Size>,  // For each piece, the number of the first vertex that it owns.
   pub readonly vertex_count: Size,
   pub readonly triangle_count: Size,
@@ -20,65 +25,126 @@ pub type Mesh {
 pub data RimEdge { from: Vertex, to: Vertex, opposite: Vertex }
 pub data Vertex { number: Size, position: Point }
 
-pub fn extract(field: Field) -> Mesh {
-  pieces = parallel.map(field.blocks, block => piece.extract(field, block.at))
-  owners = parallel.map(field.blocks, block => {
-    var found: [Int?; 8] = [none; 8]
-    for corner in u8(0)..8 { found[corner] = field.find(block.at.plus(offset(corner))) }
-    found
-  })
+pub fn extract(take field: Field) -> Mesh {
+  var pieces = List<Piece>()
+  for some_pieces in take parallel.map(field.blocks, block => piece.extract(field, block.at)) {
+    pieces.append(some_pieces)
+  }
 
+  pieces.sort_by_int(each => each.at.key())
   var first_vertices = List<Size>(), vertex_count = 0, triangle_count = 0
   for each in pieces {
     first_vertices.push(vertex_count)
-    vertex_count += each.vertex_count()
-    triangle_count += each.triangles.size
+    vertex_count += each.vertex_count
+    triangle_count += each.triangle_count
   }
 
-  Mesh { pieces, owners, first_vertices, vertex_count, triangle_count }
+  indexes = PointIndex.new(pieces.map(each => each.at))
+  Mesh { field, pieces, indexes, first_vertices, vertex_count, triangle_count }
 }
 
 pub fn Mesh.piece_count(self) -> Size { @pieces.size }
-pub fn Mesh.vertices_in(self, index: Size) -> Size { @pieces[index].vertex_count() }
-pub fn Mesh.triangles_in(self, index: Size) -> Size { @pieces[index].triangles.size }
+pub fn Mesh.vertices_in(self, index: Size) -> Size { @pieces[index].vertex_count }
+pub fn Mesh.triangles_in(self, index: Size) -> Size { @pieces[index].triangle_count }
 
 // Calls `visit` with each position in one piece. Vertices are numbered from 0 in the order that the
 // pieces give them.
 pub inline fn Mesh.each_vertex(self, index: Size, visit: fn(Point)) {
-  @pieces[index].each_vertex(visit)
+  first = @pieces[index].at.times(piece.side)
+  (_, in_block) = first.divide(block_side)
+
+  // An edge may end in a block above this one. It can't be in a missing one.
+  var owners = [0; 8]
+  for corner in u8(0)..8 {
+    owners[corner] =
+      @field.index_of(first.plus(offset(corner).times(piece.side)).divide(block_side).0) else -1
+  }
+
+  own = @field.blocks[owners[0]]
+  @pieces[index].each_edge((start, direction) => {
+    from = in_block.plus(start)
+    end = start.plus(offset(direction))
+    to = in_block.plus(end)
+    owner = @field.blocks[owners[end.x / 8 + end.y / 8 * 2 + end.z / 8 * 4]]
+    near = own.sample(index_in_block(from.x, from.y, from.z))
+    far = owner.sample(index_in_block(to.x % block_side, to.y % block_side, to.z % block_side))
+    visit(tetrahedra.vertex(first.plus(start), direction, crossing(near, far)))
+  })
+}
+
+// A row's edges, and the number of its first vertex.
+data NumberedRow { edges: EdgeRow = 0, first: Size = 0 }
+
+// Returns the directions in which a point of the row has vertices, and the first one's number.
+inline fn NumberedRow.at(self, x: Int) -> (u8, Size) {
+  (u8.wrap(@edges >> (8 * x)), @first + (@edges & ((u64(1) << (8 * x)) - 1)).count_ones())
+}
+
+inline fn number_of(directions: u8, first: Size, direction: Direction) -> Size {
+  if (directions >> direction) & 1 == 0 {
+    panic("a piece makes each vertex that its neighbors use")
+  }
+
+  first + (directions & ((u8(1) << direction) - 1)).count_ones()
+}
+
+inline fn Mesh.numbered_row(self, index: Size, y: Int, z: Int) -> NumberedRow {
+  row = z * piece.side + y
+  NumberedRow {
+    edges: @pieces[index].edges[row],
+    first: @first_vertices[index] + @pieces[index].ranks[row],
+  }
 }
 
 // Calls `visit` with the three vertex numbers of each triangle in one piece.
 pub inline fn Mesh.each_triangle(self, index: Size, visit: fn([Size; 3])) {
-  for [a, b, c] in @pieces[index].triangles {
-    visit([@number(index, a), @number(index, b), @number(index, c)])
+  // These are all the rows that the cubes touch, by z, y and the step to their piece along x.
+  var rows = [[[NumberedRow {}; 2]; piece.side + 1]; piece.side + 1]
+  for corner in u8(0)..8 {
+    step = offset(corner)
+    owner = @indexes.find(@pieces[index].at.plus(step)) else continue
+    for z in 0..(if step.z == 0 { piece.side } else { 1 }) {
+      for y in 0..(if step.y == 0 { piece.side } else { 1 }) {
+        rows[step.z * piece.side + z][step.y * piece.side + y][step.x] = @numbered_row(owner, y, z)
+      }
+    }
+  }
+
+  var directions = [u8(0); 8], firsts = [Size(0); 8]
+  for cube in @pieces[index].cubes {
+    // No edge of a cube starts at its highest corner.
+    for corner in u8(0)..7 {
+      Point { x, y, z } = cube.position().plus(offset(corner))
+      (directions[corner], firsts[corner]) = rows[z][y][x / piece.side].at(x % piece.side)
+    }
+
+    for [a, b, c] in cuts[cube.inside].triangles {
+      visit([
+        number_of(directions[a.start], firsts[a.start], a.direction),
+        number_of(directions[b.start], firsts[b.start], b.direction),
+        number_of(directions[c.start], firsts[c.start], c.direction),
+      ])
+    }
   }
 }
 
 pub fn Mesh.rim(self) -> List<RimEdge> {
-  var edges = List<RimEdge>()
-  for index, each in @pieces {
-    for [a, b, c] in each.rim {
-      edges.push(RimEdge {
-        from: @vertex(index, a),
-        to: @vertex(index, b),
-        opposite: @vertex(index, c),
-      })
-    }
+  parallel
+    .map(@pieces, each => each.rim.map(((cube, [a, b, c])) => {
+      at = each.at.times(piece.side).plus(cube.position())
+      RimEdge { from: @vertex(at, a), to: @vertex(at, b), opposite: @vertex(at, c) }
+    }))
+    .flatten()
+}
+
+fn Mesh.vertex(self, cube: Point, edge: Edge) -> Vertex {
+  start = cube.plus(offset(edge.start))
+  (owner, Point { x, y, z }) = start.divide(piece.side)
+  index = @indexes.find(owner) else panic("a piece makes each vertex that its neighbors use")
+  (directions, first) = @numbered_row(index, y, z).at(x)
+  fraction = crossing(@field.sample(start), @field.sample(start.plus(offset(edge.direction))))
+  Vertex {
+    number: number_of(directions, first, edge.direction),
+    position: tetrahedra.vertex(start, edge.direction, fraction),
   }
-
-  edges
-}
-
-inline fn Mesh.owner(self, index: Size, name: VertexName) -> Int {
-  @owners[index][owner_of(name)] else panic("a known cube's corners are in stored blocks")
-}
-
-inline fn Mesh.number(self, index: Size, name: VertexName) -> Size {
-  owner = @owner(index, name)
-  @first_vertices[owner] + @pieces[owner].rank(name)
-}
-
-fn Mesh.vertex(self, index: Size, name: VertexName) -> Vertex {
-  Vertex { number: @number(index, name), position: @pieces[@owner(index, name)].position(name) }
 }

@@ -1,27 +1,13 @@
-import ./grid { point }
+import ./plain { Flat, flatten }
 import ./shapes { field_from, map_three, tangle }
-import ./tally { Sample }
 
-data Flat { vertices: List<Point> = [], triangles: List<[Size; 3]> = [] }
-
-fn Mesh.flatten(self) -> Flat {
-  var flat = Flat {}
-  for index in 0..@piece_count() {
-    @each_vertex(index, position => flat.vertices.push(position))
-    @each_triangle(index, triangle => flat.triangles.push(triangle))
-  }
-
-  expect flat.vertices.size == @vertex_count and flat.triangles.size == @triangle_count
-  flat
+fn sides_of(flat: Flat) -> List<(Size, Size)> {
+  flat.triangles.flat_map(([a, b, c]) => [(a, b), (b, c), (c, a)])
 }
 
-fn Flat.sides(self) -> List<(Size, Size)> {
-  @triangles.flat_map(([a, b, c]) => [(a, b), (b, c), (c, a)])
-}
-
-fn Flat.open_sides(self) -> List<(Size, Size)> {
-  all = Set.of(@sides())
-  @sides().filter(((from, to)) => not all.has((to, from)))
+fn open_sides(flat: Flat) -> List<(Size, Size)> {
+  all = Set.of(sides_of(flat))
+  sides_of(flat).filter(((from, to)) => not all.has((to, from)))
 }
 
 // The plain version knows nothing of blocks. It gives each triangle its own three positions.
@@ -45,7 +31,7 @@ fn plain_triangles(samples: Map<Point, Sample>) -> List<[Point; 3]> {
 
 test "blocks make the same triangles as one whole grid" (seed: u64) {
   samples = tangle(seed, 2)
-  flat = extract(field_from(samples)).flatten()
+  flat = flatten(extract(field_from(samples)))
   found = flat.triangles.map(triangle => map_three(triangle, number => flat.vertices[number]))
   expected = plain_triangles(samples)
   expect found.size == expected.size and Set.of(found) == Set.of(expected)
@@ -53,16 +39,21 @@ test "blocks make the same triangles as one whole grid" (seed: u64) {
 
 test "so do blocks that the surface fills" {
   samples = tangle(u64(each(0..4)), 9)
-  flat = extract(field_from(samples)).flatten()
+  flat = flatten(extract(field_from(samples)))
   found = flat.triangles.map(triangle => map_three(triangle, number => flat.vertices[number]))
   expected = plain_triangles(samples)
   expect found.size == expected.size and Set.of(found) == Set.of(expected)
 }
 
+test "the vertices, triangles and rim are in the plain version's order" (seed: u64) {
+  samples = tangle(seed, 2, point(each(0, -3), 1, 0))
+  expect flatten(extract(field_from(samples))) == plain.triangulate(samples)
+}
+
 test "nothing is there twice, is left unused or has no area" (seed: u64) {
-  flat = extract(field_from(tangle(seed, 2))).flatten()
+  flat = flatten(extract(field_from(tangle(seed, 2))))
   expect Set.of(flat.vertices).size == flat.vertices.size
-  expect Set.of(flat.sides()).size == 3 * flat.triangles.size
+  expect Set.of(sides_of(flat)).size == 3 * flat.triangles.size
   expect Set.of(flat.triangles.flat_map(triangle => triangle)).size == flat.vertices.size
   for triangle in flat.triangles {
     [a, b, c] = map_three(triangle, number => flat.vertices[number].to_vector())
@@ -72,9 +63,9 @@ test "nothing is there twice, is left unused or has no area" (seed: u64) {
 
 test "the rim is every side that only one triangle has" (seed: u64) {
   mesh = extract(field_from(tangle(seed, 2)))
-  flat = mesh.flatten()
+  flat = flatten(mesh)
   rim = mesh.rim()
-  expect rim.map(edge => (edge.from.number, edge.to.number)).sorted() == flat.open_sides().sorted()
+  expect rim.map(edge => (edge.from.number, edge.to.number)).sorted() == open_sides(flat).sorted()
   for edge in rim {
     expect [edge.from, edge.to, edge.opposite].all(it => flat.vertices[it.number] == it.position)
   }
@@ -86,6 +77,6 @@ test "where the evidence is whole, the mesh has no cracks" (seed: u64) {
   var samples = Map<Point, Sample>()
   grid.each_point(point(-3, -3, -3), point(3, 3, 3), at => { samples[at] = inner.get(at) else 50 })
   mesh = extract(field_from(samples))
-  expect mesh.triangle_count > 0 and mesh.flatten().open_sides().is_empty()
+  expect mesh.triangle_count > 0 and open_sides(flatten(mesh)).is_empty()
   expect mesh.rim().is_empty()
 }

@@ -1,125 +1,135 @@
-// The piece of the surface that lies in one block.
+// The piece of the surface that lies in an eighth of a block.
 //
-// Each edge of the grid belongs to the block that its start is in, and only that block makes its
-// vertex. A triangle at a block's border names a neighbor's vertex and doesn't make its own, so
+// Each edge of the grid belongs to the piece that its start is in, and only that piece has its
+// vertex. A triangle at a piece's border refers to a neighbor's vertex and doesn't make its own, so
 // there's no second copy that could differ, or that would need welding.
+import cpu/simd512
 import ./field { Field }
-import ./grid { Point, block_side, block_volume, index_in_block, position_in_block }
-import ./halo { Halo }
-import ./tetrahedra { Corner, Direction, Fraction, Triangle, crossing, cuts, offset }
+import ./grid { Point, block_side, point }
+import ./halo { Halo, row_index }
+import ./tetrahedra { Direction, Triangle, cuts, offset }
 
-// An edge of a block is numbered by its start's index, times 8, plus its direction.
-const edge_count = 8 * block_volume
-const word_count = edge_count / 64
+// The mesh file lists its vertices and triangles by cubes of this many points on a side.
+pub const side = block_side / 2
+pub type Place = u8 where it < side
 
-// Names a vertex by its edge's number, plus `edge_count` times the block that owns it. That block
-// is given as a Corner: 0 is this one, and 1 to 7 are the ones above it along x, y and z.
-pub type VertexName = u16 where it < 8 * edge_count
+// The edges that start in a row of points and have a vertex. Each point has a byte, with a bit for
+// each direction.
+pub type EdgeRow = u64
 
-pub inline fn owner_of(name: VertexName) -> Corner { u8(name / edge_count) }
+// A cube that the surface passes through, and its set of inside corners.
+pub data CutCube { x: Place, y: Place, z: Place, inside: u8 }
 
+// `at` counts pieces, so the piece's first point is at 8 times that.
 pub type Piece {
-  pub readonly block: Point,
-  pub readonly triangles: List<[VertexName; 3]> = [],
-  pub readonly rim: List<[VertexName; 3]> = [],  // These have no neighbor along their first side.
-  crossed: [u64; word_count] = [0; word_count],  // There's a bit for each edge that has a vertex.
-  ranks: [u16; word_count] = [0; word_count],  // How many bits are set before each word.
-  fractions: List<Fraction> = [],  // There's one for each vertex, in the order of their edges.
+  pub readonly at: Point,
+  pub readonly edges: [EdgeRow; side * side],
+  pub readonly ranks: [u16; side * side] = [0; side * side],  // The vertices before each row.
+  pub readonly vertex_count: Size = 0,
+  pub readonly cubes: List<CutCube> = [],
+  pub readonly triangle_count: Size = 0,
+  pub readonly rim: List<(CutCube, Triangle)> = [],  // These have no neighbor on their first side.
 }
 
-pub fn extract(field: Field, block: Point) -> Piece {
+// Returns those of a block's pieces that have a vertex.
+pub simd fn extract(field: Field, block: Point) -> List<Piece> {
+  simd512.enable()
   around = halo.gather(field, block)
-  var piece = Piece { block }
-  around.each_cut_cube((cube, inside) => {
-    cut = cuts[inside]
+  var pieces = List<Piece>(), cubes = [CutCube { x: 0, y: 0, z: 0, inside: 0 }; side * side * side]
+  if around.cut_cubes.all(row => row == 0) { return pieces }
 
-    // A cube just below the block may need one of its vertices that none of its own cubes does.
-    piece.mark_edges(cube, cut.crossed)
-    if cube.x < 0 or cube.y < 0 or cube.z < 0 { return }
+  for corner in u8(0)..8 {
+    first = offset(corner).times(side)
+    var piece = Piece { at: block.times(2).plus(offset(corner)), edges: find_edges(around, first) }
+    for row in 0..side * side {
+      piece.ranks[row] = u16(piece.vertex_count)
+      piece.vertex_count += piece.edges[row].count_ones()
+    }
 
-    var starts = [VertexName(0); 8]
-    for corner in u8(0)..8 { starts[corner] = first_name(cube.plus(offset(corner))) }
-    for triangle in cut.triangles { piece.triangles.push(names(starts, triangle)) }
-    for seam in cut.seams {
-      if not around.is_known(cube.plus(seam.toward)) {
-        piece.rim.push(names(starts, seam.triangle))
+    piece.find_cubes(around, first, edit cubes)
+    if piece.vertex_count > 0 or piece.triangle_count > 0 { pieces.push(piece) }
+  }
+
+  pieces
+}
+
+// `first` is the piece's first point in its block. Each lane works on one row.
+inline fn find_edges(around: Halo, first: Point) -> [EdgeRow; side * side] {
+  var edges = [EdgeRow(0); side * side]
+  for z in 0..side {
+    var by_direction = [u64(0); side]
+    for direction in u8(1)..8 {
+      for y in 0..side {
+        starts = around.crossed_edges(row_index(first.y + y, first.z + z), direction)
+        by_direction[y] |= u64((starts >> (first.x + 1)) & 0xff) << (8 * direction)
       }
     }
-  })
 
-  piece.place_vertices(around)
-  piece
+    for y in 0..side { edges[z * side + y] = transpose(by_direction[y]) }
+  }
+
+  edges
 }
 
-inline fn Piece.mark_edges(edit self, cube: Point, crossed: [u8; 8]) {
-  for corner in u8(0)..8 {
-    Point { x, y, z } = cube.plus(offset(corner))
-    if 0 <= x < block_side and 0 <= y < block_side and 0 <= z < block_side {
-      @crossed[y + block_side * z] |= u64(crossed[corner]) << (8 * x)
+// Moves bit i of byte j to bit j of byte i.
+inline fn transpose(bits: u64) -> u64 {
+  ones = swap_bits(bits, 0x00aa_00aa_00aa_00aa, 7)
+  twos = swap_bits(ones, 0x0000_cccc_0000_cccc, 14)
+  swap_bits(twos, 0x0000_0000_f0f0_f0f0, 28)
+}
+
+// Swaps each bit in `mask` with the one that's `gap` above it.
+inline fn swap_bits(bits: u64, mask: u64, gap: Int) -> u64 {
+  changes = (bits ^ (bits >> gap)) & mask
+  bits ^ changes ^ (changes << gap)
+}
+
+inline fn Piece.find_cubes(edit self, around: Halo, first: Point, edit scratch: [CutCube]) {
+  var count = 0, triangle_count = 0
+  for z in 0..side {
+    // The layer's cubes go in one word, so that its empty rows cost nothing.
+    var cut = u64(0), enclosed = u64(0)
+    for y in 0..side {
+      row = row_index(first.y + y, first.z + z)
+      cut |= u64((around.cut_cubes[row] >> (first.x + 1)) & 0xff) << (side * y)
+      enclosed |= u64((around.enclosed_cubes(row) >> (first.x + 1)) & 0xff) << (side * y)
+    }
+
+    while cut != 0 {
+      bit = cut.trailing_zeros()
+      (x, y) = (bit % side, bit / side)
+      inside = around.inside_corners(row_index(first.y + y, first.z + z), first.x + x)
+      cube = CutCube { x: u8(x), y: u8(y), z: u8(z), inside }
+      scratch[count] = cube
+      count += 1
+      triangle_count += cuts[inside].triangles.size
+      if (enclosed >> bit) & 1 == 0 { @find_rim(around, first, cube) }
+      cut &= cut - 1
+    }
+  }
+
+  (@cubes, @triangle_count) = (copy scratch[..count], triangle_count)
+}
+
+fn Piece.find_rim(edit self, around: Halo, first: Point, cube: CutCube) {
+  for seam in cuts[cube.inside].seams {
+    if not around.is_known(first.plus(cube.position()).plus(seam.toward)) {
+      @rim.push((cube, seam.triangle))
     }
   }
 }
 
-// Returns the name that a point's edges have before their direction is added. The point may be just
-// past the end of the block.
-inline fn first_name(at: Point) -> VertexName {
-  require 0 <= at.x <= block_side, 0 <= at.y <= block_side, 0 <= at.z <= block_side
+pub inline fn CutCube.position(self) -> Point { point(@x, @y, @z) }
 
-  owner = at.x / block_side + 2 * (at.y / block_side) + 4 * (at.z / block_side)
-  index = index_in_block(at.x % block_side, at.y % block_side, at.z % block_side)
-  u16(owner * edge_count + 8 * index)
-}
-
-inline fn names(starts: [VertexName; 8], triangle: Triangle) -> [VertexName; 3] {
-  [a, b, c] = triangle
-  [starts[a.start] | a.direction, starts[b.start] | b.direction, starts[c.start] | c.direction]
-}
-
-fn Piece.place_vertices(edit self, around: Halo) {
-  var count = 0
-  for word in 0..word_count {
-    @ranks[word] = u16(count)
-    count += @crossed[word].count_ones()
-  }
-
-  @fractions.reserve(count)
-  each_edge(@crossed, (start, direction) => {
-    @fractions.push(crossing(around.sample(start), around.sample(start.plus(offset(direction)))))
-  })
-}
-
-inline fn each_edge(crossed: [u64; word_count], visit: fn(Point, Direction)) {
-  for word in 0..word_count {
-    var bits = crossed[word]
+// Calls `visit` with the edge of each vertex that this piece owns, in order. Its start is relative
+// to the piece's first point.
+pub inline fn Piece.each_edge(self, visit: fn(Point, Direction)) {
+  for row in 0..side * side {
+    var bits = @edges[row]
     while bits != 0 {
-      edge = 64 * word + bits.trailing_zeros()
-      visit(position_in_block(edge / 8), u8(edge % 8))
+      bit = bits.trailing_zeros()
+      visit(point(bit / 8, row % side, row / side), u8(bit % 8))
       bits &= bits - 1
     }
   }
-}
-
-pub fn Piece.vertex_count(self) -> Size { @fractions.size }
-
-// Calls `visit` with the position of each vertex that this piece owns, in steps.
-pub inline fn Piece.each_vertex(self, visit: fn(Point)) {
-  first = @block.times(block_side)
-  var rank = 0
-  each_edge(@crossed, (start, direction) => {
-    visit(tetrahedra.vertex(first.plus(start), direction, @fractions[rank]))
-    rank += 1
-  })
-}
-
-// Returns how many of this piece's vertices come before the named one, which it has to own.
-pub inline fn Piece.rank(self, name: VertexName) -> Size {
-  (word, bit) = (name % edge_count / 64, name % 64)
-  if (@crossed[word] >> bit) & 1 == 0 { panic("a block makes each vertex that its neighbors name") }
-  @ranks[word] + (@crossed[word] & ((u64(1) << bit) - 1)).count_ones()
-}
-
-// Returns the position of a vertex that this piece owns, in steps.
-pub fn Piece.position(self, name: VertexName) -> Point {
-  start = @block.times(block_side).plus(position_in_block(name % edge_count / 8))
-  tetrahedra.vertex(start, u8(name % 8), @fractions[@rank(name)])
 }

@@ -104,7 +104,7 @@ fn file_order(at: Point) -> (Point, Point) {
 }
 
 // Returns the set of a cube's corners that are inside, or none if one of them is unknown.
-fn inside_corners(samples: Map<Point, Sample>, cube: Point) -> Int? {
+pub fn inside_corners(samples: Map<Point, Sample>, cube: Point) -> Int? {
   var inside = 0
   for corner in u8(0)..8 {
     if (try samples.get(cube.plus(offset(corner)))) < 0 { inside += 1 << corner }

@@ -29,7 +29,7 @@ test "batches leave out no piece, and keep their order" {
 
 test "rounding merges no vertices and flattens no triangle at the grid's far corner" (seed: u64) {
   center = point(1, -1, 1).times(grid.reach / block_side)
-  surface = mesh.extract(field_from(tangle(seed, 2, center), center))
+  surface = mesh.extract(field_from(tangle(seed, 2, center)))
   model = read_ply(encode(surface, each(0.001, 0.13, 1.0, 1000.0)))
   expect Set.of(model.vertices.map(it => (it.x.bits(), it.y.bits(), it.z.bits()))).size
     == surface.vertex_count

@@ -1,8 +1,9 @@
 // Scans and fields whose true contents are known, for the tests of several modules.
 import random
 import vectors { Vec3, vec3 }
-import ./field { Block, Field }
-import ./grid { Point, block_side, block_volume, point }
+import ./block { Block }
+import ./field { Field }
+import ./grid { Point, PointSet, block_side, block_volume, point }
 import ./tally { Sample, unknown }
 import ./scan { Scan, Side }
 import ./scanner
@@ -38,19 +39,11 @@ pub fn views_of(scans: [Scan], voxel: F64 = 1.0) -> List<View> {
   scans.map(taken => view_of(taken, voxel) catch _ { panic("the tests' shapes are within reach") })
 }
 
-// Returns a field with the blocks from `low` to `high`, whose samples come from a function.
+// Returns a field with the points from `low` to `high`, whose samples come from a function.
 pub fn field_of(low: Point, high: Point, sample_at: fn(Point) -> Sample) -> Field {
-  var blocks = List<Block>()
-  grid.each_point(low, high, at => {
-    var samples = [unknown; block_volume]
-    for index in 0..block_volume {
-      samples[index] = sample_at(at.times(block_side).plus(grid.position_in_block(index)))
-    }
-
-    blocks.push(Block { at, samples })
-  })
-
-  Field.new(blocks.sorted_by(block => block.at))
+  var samples = Map<Point, Sample>()
+  grid.each_point(low, high, at => { samples[at] = sample_at(at) })
+  field_from(samples)
 }
 
 // Random samples around the corner where eight blocks meet, with exact zeros and unknown points
@@ -69,10 +62,19 @@ pub fn tangle(seed: u64, spread: Int, center: Point = point(0, 0, 0)) -> Map<Poi
   samples
 }
 
-pub fn field_from(samples: Map<Point, Sample>, center: Point = point(0, 0, 0)) -> Field {
-  field_of(center.plus(point(-2, -2, -2)), center.plus(point(1, 1, 1)), at => {
-    samples.get(at) else unknown
-  })
+pub fn field_from(samples: Map<Point, Sample>) -> Field {
+  var by_block = Map<Point, List<(Int, Sample)>>()
+  for at, sample in samples {
+    (owner, Point { x, y, z }) = at.divide(block_side)
+    by_block.get_or_insert(owner, []).push((grid.index_in_block(x, y, z), sample))
+  }
+
+  Field.new(by_block.map((at, found) => {
+    var block = Block.new(at), points = PointSet {}
+    for (index, _) in found { points.add(index) }
+    block.record(points, found.sorted().map(((_, sample)) => sample))
+    block
+  }))
 }
 
 // A mesh as it's read back from a PLY file.
