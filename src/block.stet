@@ -4,7 +4,8 @@ import ./grid { Point, PointSet, word_count }
 import ./tally { Sample, unknown }
 import ./tetrahedra { is_inside }
 
-// A point that's in neither set is unknown.
+// A point that's in neither set is unknown. One that wasn't measured may be unknown too, but then
+// no cube with it as a corner has a vertex.
 pub data Sides { inside: PointSet = PointSet {}, outside: PointSet = PointSet {} }
 
 // `at` counts blocks, so the block's first point is at 16 times that.
@@ -16,7 +17,7 @@ pub type Block {
   samples: List<Sample> = [],
 }
 
-pub fn Block.new(at: Point) -> Block { Block { at } }
+pub fn Block.new(at: Point, sides: Sides = Sides {}) -> Block { Block { at, sides } }
 
 // Adds the samples of some points that haven't been measured yet, and sets their sides.
 pub fn Block.record(edit self, points: PointSet, samples: [Sample]) {
@@ -48,6 +49,9 @@ pub fn Block.record(edit self, points: PointSet, samples: [Sample]) {
 
   @samples = merged
 }
+
+// A block with none has no corner of a cut cube, so it can be left out.
+pub fn Block.has_known_sample(self) -> Bool { @samples.any(sample => sample != unknown) }
 
 pub inline fn Block.sample(self, index: grid.Index) -> Sample {
   (word, bit) = (@measured.word(index / 64), index % 64)

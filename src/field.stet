@@ -4,25 +4,58 @@ import ./block { Block, Sides }
 import ./coverage { Cluster }
 import ./gauge
 import ./grid { Point, PointIndex, PointSet, block_side, index_in_block }
+import ./halo
+import ./slab
 import ./tally { MinScans, Sample }
 import ./view { View }
 
-const every_point = PointSet { rows: [0xffff; block_side * block_side] }
-
 pub type Field { pub readonly blocks: List<Block>, indexes: PointIndex }
 
+// A block, and the indexes of the views that may have readings for it.
+data Visit { at: Point, visitors: List<u32> }
+
 // Each thread fills whole blocks, from all the scans that come near them, so none needs a lock.
+//
+// The mesh depends only on the corners of the cubes that the surface cuts, and on which side the
+// other points are. So the first round measures just the points whose side is in doubt. Then the
+// blocks exchange borders to find the cut cubes, and the second round measures the rest of their
+// corners. Any other point is left on the side that it would have if it's known.
 pub fn fuse(views: [View], min_scans: MinScans) -> Field {
-  Field.new(parallel.map(find_visitors(views, min_scans), ((at, visitors)) => {
-    var block = Block.new(at)
-    block.record(every_point, gauge.measure(views, visitors, at, every_point, min_scans))
-    block
-  }))
+  var visits = find_visits(views, min_scans)
+  var blocks = visits.map(visit => Block.new(visit.at))
+  parallel.each_index(blocks.size, k => {
+    blocks[k] = find_sides(views, edit visits[k], min_scans)
+  })
+
+  var field = Field.new(blocks)
+  corners = parallel.map(field.blocks, block => {
+    halo.gather(field, block.at).cut_corners().without(block.measured)
+  })
+
+  field.blocks.parallel_each((k, edit block) => {
+    block.record(
+      corners[k],
+      gauge.measure(views, visits[k].visitors, block.at, corners[k], min_scans),
+    )
+  })
+
+  Field.new((take field.blocks).into_filtered(Block.has_known_sample))
 }
 
-// Returns each block that enough views come near, with the indexes of those views. A cluster's
-// blocks come together, since they read many of the same pixels.
-fn find_visitors(views: [View], min_scans: MinScans) -> List<(Point, List<u32>)> {
+fn find_sides(views: [View], edit visit: Visit, min_scans: MinScans) -> Block {
+  found = slab.find(views, visit.at, edit visit.visitors) else return Block.new(visit.at)
+  if visit.visitors.size < min_scans { return Block.new(visit.at) }
+
+  sides = found.sides()
+  doubtful = sides.inside.within(sides.outside)
+  var block = Block.new(visit.at, sides)
+  block.record(doubtful, gauge.measure(views, visit.visitors, visit.at, doubtful, min_scans))
+  block
+}
+
+// Returns each block that enough views come near. A cluster's blocks come together, since they read
+// many of the same pixels.
+fn find_visits(views: [View], min_scans: MinScans) -> List<Visit> {
   var clusters = Map<Point, List<(u32, u64)>>()
   for index, view in views {
     for Cluster { at, blocks } in view.clusters {
@@ -32,7 +65,7 @@ fn find_visitors(views: [View], min_scans: MinScans) -> List<(Point, List<u32>)>
 
   parallel
     .map(clusters.entry_list().sorted_by(entry => entry.key), entry => {
-      var found = List<(Point, List<u32>)>()
+      var found = List<Visit>()
       for bit in 0..64 {
         visitors = entry.value.filter_map(((index, blocks)) => if (blocks >> bit) & 1 == 1 {
           index
@@ -40,7 +73,9 @@ fn find_visitors(views: [View], min_scans: MinScans) -> List<(Point, List<u32>)>
           none
         })
 
-        if visitors.size >= min_scans { found.push((coverage.block_in(entry.key, bit), visitors)) }
+        if visitors.size >= min_scans {
+          found.push(Visit { at: coverage.block_in(entry.key, bit), visitors })
+        }
       }
 
       found
@@ -48,9 +83,7 @@ fn find_visitors(views: [View], min_scans: MinScans) -> List<(Point, List<u32>)>
     .flatten()
 }
 
-// Keeps the blocks that have a known point.
 pub fn Field.new(take blocks: List<Block>) -> Field {
-  blocks.retain(block => block.sides != Sides {})
   indexes = PointIndex.new(blocks.map(block => block.at))
   Field { blocks, indexes }
 }

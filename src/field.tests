@@ -64,3 +64,14 @@ test "any lens and unit that a file can have give a few blocks, or a refusal" {
   expect placed.clusters.sum(cluster => cluster.blocks.count_ones()) <= 64
   _ = fuse([placed], 1)
 }
+
+test "a scan whose unit is almost nothing has a surface at its scanner, as in the plain version" {
+  camera = scanner.aim(vec3(0.0, 0.0, 1.5), vec3(0.0, 0.0, -10.0), 2.0, 400, 400)
+  odd = Scan { camera, unit: each(1e-30, 1e-300, 5e-324), depths: List.filled(400 * 400, u16(9)) }
+  floor = scanner.capture(
+    scanner.aim(vec3(0.0, 0.0, 99.0), vec3(0.0, 0.0, 0.0), 20.0, 20, 20),
+    at => at.z + 2.5,
+    _ => true,
+  )
+  expect_plain_mesh([odd, floor], 2.0, 1)
+}

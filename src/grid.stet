@@ -87,6 +87,18 @@ pub inline fn PointSet.has(self, index: Index) -> Bool {
 
 pub inline fn PointSet.add(edit self, index: Index) { @rows[index / 16] |= u16(1) << (index % 16) }
 
+pub inline fn PointSet.within(self, other: PointSet) -> PointSet {
+  var both = PointSet {}
+  for row in 0..@rows.size { both.rows[row] = @rows[row] & other.rows[row] }
+  both
+}
+
+pub inline fn PointSet.without(self, other: PointSet) -> PointSet {
+  var rest = PointSet {}
+  for row in 0..@rows.size { rest.rows[row] = @rows[row] & ~other.rows[row] }
+  rest
+}
+
 pub inline fn PointSet.count(self) -> Size {
   var count = 0
   for word in 0..word_count { count += @word(word).count_ones() }

@@ -82,6 +82,20 @@ inline fn with_any_corner(rows: [Row; 4]) -> Row {
   (a | b | c | d) | ((a | b | c | d) >> 1)
 }
 
+// Returns the block's own points that are corners of a cut cube.
+pub simd fn Halo.cut_corners(self) -> PointSet {
+  simd512.enable()
+  var corners = PointSet {}
+  for z in 0..block_side {
+    for y in 0..block_side {
+      cubes = with_any_corner(rows_around(@cut_cubes, row_index(y - 1, z - 1)))
+      corners.rows[z * block_side + y] = u16.wrap(cubes)
+    }
+  }
+
+  corners
+}
+
 pub inline fn Halo.is_known(self, cube: Point) -> Bool {
   (@known_cubes[row_index(cube.y, cube.z)] >> (cube.x + 1)) & 1 == 1
 }

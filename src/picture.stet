@@ -146,7 +146,11 @@ inline fn normal(ray: Vec3<F32>, depth: F32, slope_x: F32, slope_y: F32) -> Vec3
   vec3(-slope_x, -slope_y, depth + ray.x * slope_x + ray.y * slope_y)
 }
 
-// Unlike `max`, this is one instruction, since it does nothing special with a NaN.
+// Unlike `max` and `min`, these are one instruction, since they do nothing special with a NaN.
 pub inline fn larger(a: F32, b: F32) -> F32 {
   if a > b { a } else { b }
+}
+
+pub inline fn smaller(a: F32, b: F32) -> F32 {
+  if a < b { a } else { b }
 }
