@@ -53,6 +53,7 @@ fn bad_input(message: Str) -> Failure { Failure { trouble: :bad_input, message }
 fn fuse(files: [cli.File], options: FuseOptions) {
   if options.threads is some(count) { cores.at_most(count) }
   check_output(options.out, files)
+  cores.use_huge_pages()
 
   // The scans are freed once the field is filled, and the field once the mesh is extracted.
   surface = mesh.extract(fill_field(files, options))

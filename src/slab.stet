@@ -39,7 +39,9 @@ pub simd fn find(views: [View], block: Point, edit visitors: List<u32>) -> Slab?
   up = guess_normal(views, visitors, windows)
   var bottom = F64.infinity(), top = -F64.infinity(), kept = 0
   for at, window in windows {
-    (low, high) = window.heights(views[visitors[at]], middle, up) else continue
+    next = min(at + 1, windows.size - 1)
+    ahead = windows[next].pixels(views[visitors[next]].picture)
+    (low, high) = window.heights(views[visitors[at]], middle, up, ahead) else continue
     (bottom, top) = (min(bottom, low), max(top, high))
     visitors[kept] = visitors[at]
     kept += 1
@@ -109,11 +111,28 @@ inline fn Window.new(view: View, middle: Vec3<F64>) -> Window {
   Window { left, right, top, bottom, nearest, farthest, pixel_gap, error }
 }
 
+// A window's depths, from its first one, for prefetching.
+data Pixels { depths: [u16], stride: picture.Side, last_column: Int }
+
+inline fn Window.pixels(self, whole: Picture) -> Pixels {
+  Pixels {
+    depths: whole.depths[@top * whole.width + @left..],
+    stride: whole.width,
+    last_column: @right - @left,
+  }
+}
+
 inline fn total(vector: Vec3<F64>) -> F64 { vector.x.abs() + vector.y.abs() + vector.z.abs() }
 
 // Returns the height of the lowest point that this scan may have outside, and of the highest that
 // it may have inside. Returns none if it has no reading in the block.
-inline fn Window.heights(self, view: View, middle: Vec3<F64>, up: Vec3<F64>) -> (F64, F64)? {
+inline fn Window.heights(
+  self,
+  view: View,
+  middle: Vec3<F64>,
+  up: Vec3<F64>,
+  ahead: Pixels,
+) -> (F64, F64)? {
   (lens, pose) = (view.camera.lens, view.camera.pose)
   Picture { width, depths, .. } = view.picture
 
@@ -140,18 +159,22 @@ inline fn Window.heights(self, view: View, middle: Vec3<F64>, up: Vec3<F64>) -> 
       fronts[k] = larger(near_limits[k], front)
     }
 
-    var drop = F32(0)
+    // A cache line has two vectors of depths, and the row may end in one more.
+    var drop = F32(0), soon = min((column - @left) * 3 / 2, ahead.last_column)
     for row in @top..=@bottom {
       pixels = depths[row * width + column..][..lanes]
       for k in 0..lanes {
         (depth, slope) = (F32(pixels[k]), F32(per_row).mul_add(drop, slopes[k]))
         hides = (depth >= near_limits[k]) & (depth <= back)
         shows = (depth >= fronts[k]) & (depth <= far_limit)
-        highs[k] = if hides { larger(slope * larger(depth, front), highs[k]) } else { highs[k] }
-        lows[k] = if shows { smaller(slope * smaller(depth, back), lows[k]) } else { lows[k] }
+        highs[k] =
+          larger(if hides { slope * larger(depth, front) } else { -F32.infinity() }, highs[k])
+        lows[k] =
+          smaller(if shows { slope * smaller(depth, back) } else { F32.infinity() }, lows[k])
       }
 
-      drop += 1.0
+      ahead.depths.prefetch(soon)
+      (drop, soon) = (drop + 1.0, soon +% ahead.stride)
     }
   }
 
