@@ -54,7 +54,24 @@ pub fn Block.record(edit self, points: PointSet, samples: [Sample]) {
 pub fn Block.has_known_sample(self) -> Bool { @samples.any(sample => sample != unknown) }
 
 pub inline fn Block.sample(self, index: grid.Index) -> Sample {
-  (word, bit) = (@measured.word(index / 64), index % 64)
-  if (word >> bit) & 1 == 0 { panic("a cut cube's corners have been measured") }
-  @samples[@ranks[index / 64] + (word & ((u64(1) << bit) - 1)).count_ones()]
+  if not @measured.has(index) { panic("a cut cube's corners have been measured") }
+  @samples[@rank(index)]
+}
+
+// Calls `visit` with the x and the sample of each measured point of a row that's among `columns`,
+// which have to be next to each other.
+pub inline fn Block.each_in_row(self, y: Int, z: Int, columns: u16, visit: fn(Int, Sample)) {
+  var bits = @measured.rows[z * grid.block_side + y] & columns
+  if bits == 0 { return }
+
+  var rank = @rank(grid.index_in_block(bits.trailing_zeros(), y, z))
+  while bits != 0 {
+    visit(bits.trailing_zeros(), @samples[rank])
+    (bits, rank) = (bits & (bits - 1), rank + 1)
+  }
+}
+
+// Returns how many of the points before this one were measured.
+inline fn Block.rank(self, index: grid.Index) -> Size {
+  @ranks[index / 64] + (@measured.word(index / 64) & ((u64(1) << (index % 64)) - 1)).count_ones()
 }

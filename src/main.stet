@@ -1,6 +1,7 @@
 // The scanfuse command. This is the only module that uses files.
 import cli
 import cores
+import file_changes
 import io
 import system
 import ./coverage
@@ -68,7 +69,10 @@ fn fuse(files: [cli.File], options: FuseOptions) {
     fail Failure { trouble: :no_mesh, message: "the mesh is too large for PLY; raise --voxel" }
   }
 
-  io.save_with(options.out.path(), add => ply.write(surface, options.voxel, add))
+  file_changes.save_by_writer(options.out.path(), (edit writer) => {
+    ply.write(surface, options.voxel, bytes => writer.add(bytes))
+  })
+
   openings = holes.find(surface.rim(), options.voxel)
   io.write_stdout(holes.to_csv(openings))
   counts = [

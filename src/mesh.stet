@@ -7,7 +7,7 @@ import parallel
 import ./field { Field }
 import ./grid { Point, PointIndex, block_side, index_in_block, point }
 import ./piece { CutCube, EdgeRow, Piece }
-import ./tally { Sample }
+import ./tally { steps_per_voxel }
 import ./tetrahedra { Direction, Edge, crossing, cuts, offset }
 
 // The pieces are sorted by position, which owes nothing to the order of the scans or to which
@@ -44,31 +44,70 @@ pub fn extract(take field: Field) -> Mesh {
 }
 
 pub fn Mesh.piece_count(self) -> Size { @pieces.size }
-pub fn Mesh.vertices_in(self, index: Size) -> Size { @pieces[index].vertex_count }
-pub fn Mesh.triangles_in(self, index: Size) -> Size { @pieces[index].triangle_count }
 
-// Calls `visit` with each position in one piece. Vertices are numbered from 0 in the order that the
-// pieces give them.
-pub inline fn Mesh.each_vertex(self, index: Size, visit: fn(Point)) {
-  first = @pieces[index].at.times(piece.side)
-  (_, in_block) = first.divide(block_side)
+// These count the pieces from `start` up to `end`.
+pub fn Mesh.vertices_in(self, start: Size, end: Size) -> Size {
+  @pieces[start..end].sum(each => each.vertex_count)
+}
 
-  // An edge may end in a block above this one. It can't be in a missing one.
-  var owners = [0; 8]
-  for corner in u8(0)..8 {
-    owners[corner] =
-      @field.index_of(first.plus(offset(corner).times(piece.side)).divide(block_side).0) else -1
+pub fn Mesh.triangles_in(self, start: Size, end: Size) -> Size {
+  @pieces[start..end].sum(each => each.triangle_count)
+}
+
+// The positions of as many vertices as a vector holds, in steps.
+pub const lanes = 16
+pub data VertexGroup { xs: [i32; lanes], ys: [i32; lanes], zs: [i32; lanes] }
+
+pub inline fn VertexGroup.position(self, k: Int) -> Point { point(@xs[k], @ys[k], @zs[k]) }
+
+type Coordinate = i32 where -2 * grid.reach <= it <= 2 * grid.reach
+
+// The points that a piece's edges start and end at make a cube with this side.
+const span = piece.side + 1
+
+// Calls `visit` with each group of vertices in one piece, and how many of its lanes are in use.
+// Vertices are numbered from 0 in the order that the pieces give them.
+pub inline fn Mesh.each_vertex_group(self, index: Size, visit: fn(VertexGroup, Size)) {
+  each = @pieces[index]
+  first = each.at.times(piece.side)
+  var samples = [i32(0); span * span * span], edges = [u16(0); piece.edge_count]
+  @copy_samples(first, edit samples)
+  each.list_edges(edit edges)
+  (origin_x, origin_y, origin_z) = (Coordinate(first.x), Coordinate(first.y), Coordinate(first.z))
+  for done in 0..each.vertex_count by lanes {
+    some_edges = edges[done..done + lanes]
+    var xs = [i32(0); lanes], ys = [i32(0); lanes], zs = [i32(0); lanes]
+    for k in 0..lanes {
+      edge = i32(some_edges[k])
+      (x, y, z) = ((edge >> 3) & 7, (edge >> 6) & 7, (edge >> 9) & 7)
+      (step_x, step_y, step_z) = (edge & 1, (edge >> 1) & 1, (edge >> 2) & 1)
+      start = x + span * (y + span * z)
+      end = start + step_x + span * (step_y + span * step_z)
+      fraction = crossing(i16.wrap(samples[Int(start)]), i16.wrap(samples[Int(end)]))
+      xs[k] = i32(tetrahedra.coordinate(origin_x + x, step_x, fraction))
+      ys[k] = i32(tetrahedra.coordinate(origin_y + y, step_y, fraction))
+      zs[k] = i32(tetrahedra.coordinate(origin_z + z, step_z, fraction))
+    }
+
+    visit(VertexGroup { xs, ys, zs }, min(lanes, each.vertex_count - done))
   }
+}
 
-  own = @field.blocks[owners[0]]
-  @pieces[index].each_edge((start, direction) => {
-    from = in_block.plus(start)
-    end = start.plus(offset(direction))
-    to = in_block.plus(end)
-    owner = @field.blocks[owners[end.x / 8 + end.y / 8 * 2 + end.z / 8 * 4]]
-    near = own.sample(index_in_block(from.x, from.y, from.z))
-    far = owner.sample(index_in_block(to.x % block_side, to.y % block_side, to.z % block_side))
-    visit(tetrahedra.vertex(first.plus(start), direction, crossing(near, far)))
+// Copies the samples around the piece that starts at `first`. Its last ones may be in other blocks.
+fn Mesh.copy_samples(self, first: Point, edit samples: [i32; span * span * span]) {
+  (low, _) = first.divide(block_side)
+  (high, _) = first.plus(point(1, 1, 1).times(piece.side)).divide(block_side)
+  grid.each_point(low, high, at => {
+    block = @field.find(at) else return
+    shift = at.times(block_side).plus(first.times(-1))
+    (from, to) = (shift.times(-1), shift.times(-1).plus(point(span, span, span)))
+    columns: Int = ((1 << min(to.x, block_side)) - 1) & ~((1 << max(from.x, 0)) - 1)
+    for z in max(from.z, 0)..min(to.z, block_side) {
+      for y in max(from.y, 0)..min(to.y, block_side) {
+        row = shift.x + span * (y + shift.y + span * (z + shift.z))
+        block.each_in_row(y, z, u16(columns), (x, sample) => { samples[row + x] = sample })
+      }
+    }
   })
 }
 

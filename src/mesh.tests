@@ -1,5 +1,6 @@
 import ./plain { Flat, flatten }
 import ./shapes { field_from, map_three, tangle }
+import ./tally { Sample }
 
 fn sides_of(flat: Flat) -> List<(Size, Size)> {
   flat.triangles.flat_map(([a, b, c]) => [(a, b), (b, c), (c, a)])

@@ -121,15 +121,24 @@ fn Piece.find_rim(edit self, around: Halo, first: Point, cube: CutCube) {
 
 pub inline fn CutCube.position(self) -> Point { point(@x, @y, @z) }
 
-// Calls `visit` with the edge of each vertex that this piece owns, in order. Its start is relative
-// to the piece's first point.
-pub inline fn Piece.each_edge(self, visit: fn(Point, Direction)) {
+// An edge's number has three bits each for its direction and its start's x, y and z, in that order.
+pub const edge_count = 64 * side * side
+
+// Lists the numbers of the edges whose vertices this piece owns, in order. The last is repeated to
+// fill a vector.
+pub inline fn Piece.list_edges(self, edit numbers: [u16; edge_count]) {
+  var count = 0
   for row in 0..side * side {
     var bits = @edges[row]
     while bits != 0 {
-      bit = bits.trailing_zeros()
-      visit(point(bit / 8, row % side, row / side), u8(bit % 8))
+      numbers[count] = u16(64 * row + bits.trailing_zeros())
+      count += 1
       bits &= bits - 1
     }
+  }
+
+  if count > 0 {
+    last = numbers[count - 1]
+    numbers[count..count + 16].fill(last)
   }
 }

@@ -130,7 +130,7 @@ pub fn triangulate(samples: Map<Point, Sample>) -> Flat {
   for (start, direction) in edges.keys().sorted_by(edge => (file_order(edge.0), edge.1)) {
     [near, far] = [start, start.plus(offset(direction))].filter_map(at => samples.get(at))
       else panic("a known cube's corners are known")
-    position = tetrahedra.vertex(start, direction, tetrahedra.crossing(near, far))
+    position = tetrahedra.vertex(start, direction, crossing(near, far))
     vertices[(start, direction)] = Vertex { number: flat.vertices.size, position }
     flat.vertices.push(position)
   }
@@ -151,6 +151,11 @@ pub fn triangulate(samples: Map<Point, Sample>) -> Flat {
   flat
 }
 
+pub fn crossing(start: Sample, end: Sample) -> u8 {
+  (near, far) = (Int(start).abs(), Int(end).abs())
+  u8(((near * 256 + (near + far) / 2) / (near + far)).clamp(1, 255))
+}
+
 fn name_of(cube: Point, edge: Edge) -> (Point, u8) {
   (cube.plus(offset(edge.start)), edge.direction)
 }
@@ -162,7 +167,10 @@ fn vertex_on(vertices: Map<(Point, u8), Vertex>, cube: Point, edge: Edge) -> Ver
 pub fn flatten(surface: Mesh) -> Flat {
   var flat = Flat { rim: surface.rim() }
   for index in 0..surface.piece_count() {
-    surface.each_vertex(index, position => flat.vertices.push(position))
+    surface.each_vertex_group(index, (group, count) => {
+      for k in 0..count { flat.vertices.push(group.position(k)) }
+    })
+
     surface.each_triangle(index, triangle => flat.triangles.push(triangle))
   }
 

@@ -1,8 +1,10 @@
 // Writes a mesh as a binary PLY file, with positions in millimeters.
 import parallel
 import vectors { Vec3 }
+import cpu/simd
+import cpu/simd512
 import ./grid { Point, Voxel }
-import ./mesh { Mesh }
+import ./mesh { Mesh, lanes }
 import ./tally { steps_per_voxel }
 
 // The file numbers its vertices with 32 bits.
@@ -11,16 +13,26 @@ pub const max_vertices = 1 << 32
 const vertex_bytes = 12
 const triangle_bytes = 13
 
-// How many pieces are encoded at a time. That comes to a few megabytes.
-const batch_size = 1024
+// How many pieces go in a part of the file, and how many parts are encoded at a time. A part comes
+// to a few hundred kilobytes.
+const part_size = 64
+const batch_size = 18
 
 // Passes the file to `add`, a part at a time.
-pub fn write<E>(mesh: Mesh, voxel: Voxel, add: fn([u8]) fails E) {
+pub fn write<E>(mesh: Mesh, voxel: Voxel, add: nonblocking fn([u8]) fails E) {
   require mesh.vertex_count <= max_vertices
 
   add(header(mesh))
-  write_pieces(mesh.piece_count(), index => encode_vertices(mesh, index, voxel), add)
-  write_pieces(mesh.piece_count(), index => encode_triangles(mesh, index), add)
+  parts = mesh.piece_count().ceil_div(part_size)
+  write_parts(2 * parts, (part, edit bytes) => {
+    start = part % parts * part_size
+    end = min(start + part_size, mesh.piece_count())
+    if part < parts {
+      encode_vertices(mesh, start, end, voxel, edit bytes)
+    } else {
+      encode_triangles(mesh, start, end, edit bytes)
+    }
+  }, add)
 }
 
 pub inline fn to_millimeters(position: Point, voxel: Voxel) -> Vec3<F64> {
@@ -43,38 +55,62 @@ fn header(mesh: Mesh) -> Text {
     """
 }
 
-fn write_pieces<E>(count: Size, encode: pure fn(Size) -> List<u8>, add: fn([u8]) fails E) {
-  for first in 0..count by batch_size {
-    for bytes in parallel.filled_by(min(batch_size, count - first), k => encode(first + k)) {
-      add(bytes)
-    }
+// This thread writes a batch of parts while the others encode the next. `encode` replaces what an
+// earlier part left in its list.
+fn write_parts<E>(
+  count: Size,
+  encode: pure fn(Size, edit List<u8>),
+  add: nonblocking fn([u8]) fails E,
+) {
+  var ready = List.filled(batch_size, List<u8>()), next = List.filled(batch_size, List<u8>())
+  for first in 0..count + batch_size by batch_size {
+    _ = parallel.both_complete(
+      () => for bytes in ready { add(bytes) },
+      () => next.parallel_each((k, edit bytes) => {
+        if first + k < count { encode(first + k, edit bytes) } else { bytes.clear() }
+      }),
+    )
+
+    swap(edit ready, edit next)
   }
 }
 
-fn encode_vertices(mesh: Mesh, index: Size, voxel: Voxel) -> List<u8> {
-  var bytes = List.filled(vertex_bytes * mesh.vertices_in(index), u8(0)), at = 0
-  mesh.each_vertex(index, position => {
-    Vec3 { x, y, z } = to_millimeters(position, voxel).to_f32()
-    edit record = bytes[at..at + vertex_bytes]
-    record.store_le32(0, x.bits())
-    record.store_le32(4, y.bits())
-    record.store_le32(8, z.bits())
-    at += vertex_bytes
-  })
-
-  bytes
+fn resize(edit bytes: List<u8>, size: Size) {
+  bytes.truncate(size)
+  bytes.grow_to(size, 0)
 }
 
-fn encode_triangles(mesh: Mesh, index: Size) -> List<u8> {
-  var bytes = List.filled(triangle_bytes * mesh.triangles_in(index), u8(0)), at = 0
-  mesh.each_triangle(index, ([a, b, c]) => {
-    edit record = bytes[at..at + triangle_bytes]
-    record[0] = 3
-    record.store_le32(1, u32(a))
-    record.store_le32(5, u32(b))
-    record.store_le32(9, u32(c))
-    at += triangle_bytes
-  })
+simd fn encode_vertices(mesh: Mesh, start: Size, end: Size, voxel: Voxel, edit bytes: List<u8>) {
+  simd.enable_gathers()
+  simd512.enable()
+  resize(edit bytes, vertex_bytes * mesh.vertices_in(start, end))
+  var at = 0
+  for index in start..end {
+    mesh.each_vertex_group(index, (group, count) => {
+      var records = [u32(0); 3 * lanes]
+      for k in 0..lanes {
+        Vec3 { x, y, z } = to_millimeters(group.position(k), voxel).to_f32()
+        (records[3 * k], records[3 * k + 1], records[3 * k + 2]) = (x.bits(), y.bits(), z.bits())
+      }
 
-  bytes
+      edit out = bytes[at..at + vertex_bytes * count]
+      for word in 0..3 * count { out.store_le32(4 * word, records[word]) }
+      at += out.size
+    })
+  }
+}
+
+fn encode_triangles(mesh: Mesh, start: Size, end: Size, edit bytes: List<u8>) {
+  resize(edit bytes, triangle_bytes * mesh.triangles_in(start, end))
+  var at = 0
+  for index in start..end {
+    mesh.each_triangle(index, ([a, b, c]) => {
+      edit record = bytes[at..at + triangle_bytes]
+      record[0] = 3
+      record.store_le32(1, u32(a))
+      record.store_le32(5, u32(b))
+      record.store_le32(9, u32(c))
+      at += triangle_bytes
+    })
+  }
 }

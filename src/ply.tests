@@ -1,6 +1,6 @@
-import vectors { vec3 }
 import ./grid { block_side, point }
-import ./shapes { field_from, read_ply, tangle }
+import ./plain
+import ./shapes { field_from, field_of, read_ply, tangle }
 
 fn encode(mesh: Mesh, voxel: Voxel) -> List<u8> {
   var file = List<u8>()
@@ -10,20 +10,31 @@ fn encode(mesh: Mesh, voxel: Voxel) -> List<u8> {
 
 test "the file has the mesh's vertices in millimeters, and its triangles" (seed: u64) {
   surface = mesh.extract(field_from(tangle(seed, 2)))
-  var vertices = List<Vec3<F64>>(), triangles = List<[Size; 3]>()
-  for index in 0..surface.piece_count() {
-    surface.each_vertex(index, position => vertices.push(position.to_vector() / 512.0))
-    surface.each_triangle(index, triangle => triangles.push(triangle))
-  }
-
+  flat = plain.flatten(surface)
   model = read_ply(encode(surface, 0.5))
-  expect model.vertices == vertices and model.triangles == triangles
+  expect model.vertices == flat.vertices.map(position => position.to_vector() / 512.0)
+  expect model.triangles == flat.triangles
 }
 
-test "batches leave out no piece, and keep their order" {
+test "so does one of several parts" {
+  surface =
+    mesh.extract(field_of(point(0, 0, 0), point(80, 80, 1), at => i16(at.x % 9 + 50 - 99 * at.z)))
+  flat = plain.flatten(surface)
+  model = read_ply(encode(surface, 1.0))
+  expect surface.piece_count() > part_size
+  expect model.vertices == flat.vertices.map(position => position.to_vector() / 256.0)
+  expect model.triangles == flat.triangles
+}
+
+test "batches leave out no part, and keep their order" {
   count = each(0, batch_size, 2 * batch_size + 1)
   var numbers = List<Int>()
-  write_pieces(count, index => copy "{index}".bytes, bytes => numbers.push(bytes.to_int() else -1))
+  write_parts(
+    count,
+    (index, edit bytes) => { bytes = copy "{index}".bytes },
+    bytes => if not bytes.is_empty() { numbers.push(bytes.to_int() else -1) },
+  )
+
   expect numbers == List.filled_by(count, index => index)
 }
 

@@ -48,18 +48,30 @@ pub type Fraction = u8 where it > 0
 
 // Returns where the field passes through 0 on an edge, to within a step.
 pub inline fn crossing(start: Sample, end: Sample) -> Fraction {
-  require is_inside(start) != is_inside(end)
-  claim (Int(start) * (steps_per_voxel - result) + Int(end) * result).abs()
-    <= (Int(start) - Int(end)).abs()
+  tested claim if is_inside(start) != is_inside(end) {
+    (Int(start) * (steps_per_voxel - result) + Int(end) * result).abs()
+      <= (Int(start) - Int(end)).abs()
+  }
 
-  (near, far) = (u32(Int(start).abs()), u32(Int(end).abs()))
-  nearest = (near * steps_per_voxel + (near + far) / 2) / (near + far)
-  u8(nearest.clamp(1, steps_per_voxel - 1))
+  // Vectors can only divide floats. These are small enough that the quotient's whole part is exact.
+  (near, far) = (i32(start).abs(), i32(end).abs())
+  nearest = F32(near * steps_per_voxel + (near + far) / 2) / F32(near + far)
+  u8(nearest.to_int_clamped(1, steps_per_voxel - 1))
 }
 
 // Returns a vertex's position in steps. `start` is the grid point that its edge starts at.
 pub inline fn vertex(start: Point, direction: Direction, fraction: Fraction) -> Point {
-  start.times(steps_per_voxel).plus(offset(direction).times(fraction))
+  step = offset(direction)
+  point(
+    coordinate(start.x, step.x, fraction),
+    coordinate(start.y, step.y, fraction),
+    coordinate(start.z, step.z, fraction),
+  )
+}
+
+// The same along one axis, where the edge's `step` is 0 or 1.
+pub inline fn coordinate(start: Int, step: Int, fraction: Fraction) -> Int {
+  start * steps_per_voxel + step * fraction
 }
 
 pub proof fn edges_never_share_a_vertex(

@@ -1,3 +1,4 @@
+import ./plain
 import ./shapes { map_three }
 
 fn has_corner(set: Int, corner: Corner) -> Bool { (set >> corner) & 1 == 1 }
@@ -52,4 +53,13 @@ test "a vertex is where the field passes through 0, but never on a grid point" {
   expect crossing(300, -100) == 192
   expect crossing(0, -5) == 1
   expect crossing(-5, 0) == 255
+}
+
+test "dividing floats gives the same fraction as dividing integers, for every pair of samples" {
+  for inside in i16(-tally.max_distance)..0 {
+    for outside in i16(0)..=tally.max_distance {
+      expect crossing(inside, outside) == plain.crossing(inside, outside)
+      expect crossing(outside, inside) == plain.crossing(outside, inside)
+    }
+  }
 }
