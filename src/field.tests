@@ -60,7 +60,7 @@ test "any lens and unit that a file can have give a few blocks, or a refusal" {
   right = each(u16(3000), u16(2999))
   var file = concat([header, "{width} {height} 65535\n"])
   for depth in [3000, right, 3000, right] { file.put_be16(depth) }
-  placed = View.new(scan.parse(file), 1.0) catch _ { return }
+  placed = view.parse(file, 1.0) catch _ { return }
   expect placed.clusters.sum(cluster => cluster.blocks.count_ones()) <= 64
   _ = fuse([placed], 1)
 }

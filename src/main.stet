@@ -11,9 +11,13 @@ import ./holes
 import ./mesh
 import ./ply
 import ./sample
-import ./scan { Side }
+import ./readings { Readings }
+import ./scan { Camera, Preface, Side }
 import ./tally { MinScans }
 import ./view { View }
+
+const usual_header_bytes = 4096
+const piece_bytes = 128 * 1024
 
 // Fuses depth scans into one mesh.
 type Command =
@@ -111,7 +115,7 @@ fn fill_field(files: [cli.File], options: FuseOptions) -> field.Field {
 }
 
 fn load(file: cli.File, voxel: Voxel) -> View {
-  View.new(scan.parse(io.read(file.path())), voxel) catch e {
+  read_view(file.path(), voxel) catch e {
     fail bad_input(match e {
       io.Error(error) => error.unquoted()
       scan.Problem(problem) => "{file.text()}: {problem.message}"
@@ -119,6 +123,37 @@ fn load(file: cli.File, voxel: Voxel) -> View {
         "{file.text()}: it's over {grid.reach} voxels from the origin; raise --voxel"
     })
   }
+}
+
+// Anything unusual is left to a plain read of the whole file, which handles a pipe, a very long
+// header or a file that's being rewritten, and finds the right error.
+fn read_view(path: Path, voxel: Voxel) -> View {
+  if (read_in_pieces(path) catch _ { none }) is some((preface, found)) {
+    return View.new(preface, found, voxel)
+  }
+
+  view.parse(io.read(path), voxel)
+}
+
+// A piece is small enough to still be in the cache when its rows are trimmed.
+fn read_in_pieces(path: Path) -> (Preface, Readings)? {
+  if io.stat(path)?.kind != :file { return none }
+
+  file = io.open(path)
+  file.fail_if_changed(() => {
+    size = file.size()
+    preface = scan.parse(try file.read_exact(0, min(size, usual_header_bytes)), size)
+    Camera { width, height, .. } = preface.camera
+    var found = Readings.new(width, height)
+    var piece = List.filled(2 * width * min(piece_bytes.ceil_div(2 * width), height), u8(0))
+    for at in preface.size..size by piece.size {
+      edit rows = piece[..min(piece.size, size - at)]
+      if file.read_at(at, edit rows) != rows.size { return none }
+      found.add_rows(rows)
+    }
+
+    (preface, found)
+  })
 }
 
 fn write_samples(options: SampleOptions) {

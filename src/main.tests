@@ -113,6 +113,25 @@ test "the order of the scans changes nothing that's written" with scenarios {
   })
 }
 
+test "a scan is the same whether it's read in pieces or, for its long header, whole"
+    with scenarios {
+  with_tool(() => {
+    file = scanner
+      .capture(
+        scanner.aim(vec3(0.0, 0.0, 80.0), ball_center, 14.0, 300, 300),
+        distance_to_ball,
+        _ => true,
+      )
+      .encode()
+    expect file.size > piece_bytes
+    write_file("short.pgm", file)
+    write_file("long.pgm", concat(["P5 #", "-".repeat(usual_header_bytes), file[2..]]))
+    expect run_command("fuse short.pgm --min-scans 1 -o out.ply").exit_code == 0
+    expect run_command("fuse long.pgm short.pgm -o out.ply")
+      == refusal(2, "long.pgm and short.pgm are the same scan")
+  })
+}
+
 test "a scan that's given twice isn't taken for two" with scenarios {
   with_tool(() => {
     scans = ball_scans(2, 12)
@@ -186,7 +205,7 @@ test "sample writes scans that can be read" with scenarios {
     expect run_command("sample --out scans --scans 2 --pixels 8") == CommandResult {}
     for name in ["cover-000.pgm", "cover-001.pgm"] {
       file = read_file_bytes("scans/{name}") else panic("{name} is missing")
-      expect scan.parse(file).pixels.any(byte => byte != 0)
+      expect file[scan.parse(file, file.size).size..].any(byte => byte != 0)
     }
   })
 }

@@ -5,7 +5,8 @@
 import masks
 import vectors { Vec3, vec3 }
 import cpu/simd512
-import ./scan { Camera, Lens, ScanFile }
+import ./readings { Readings }
+import ./scan { Lens }
 
 // A patch's facing is the cosine of its angle to the scanner's ray, from 0 to this.
 pub const head_on = 255.0
@@ -39,9 +40,8 @@ pub data Picture {
 } where depths.size == width * height + lanes, facings.size == depths.size
 
 // `unit` is the scan's step of depth, in voxels.
-pub fn Picture.new(file: ScanFile, unit: F64) -> Picture {
-  Camera { lens, width: full_width, .. } = file.camera
-  (columns, rows) = find_readings(file.pixels, full_width)
+pub fn Picture.new(readings: Readings, lens: Lens, unit: F64) -> Picture {
+  Readings { columns, rows, .. } = readings
   (left, top) = (columns.start - 1, rows.start - 1)
   (width, height) = ((columns.size() + 2).round_up(lanes), rows.size() + 2)
 
@@ -50,54 +50,13 @@ pub fn Picture.new(file: ScanFile, unit: F64) -> Picture {
   max_depth = F32(max_pixel_gap * min(lens.focal_x, lens.focal_y) / unit)
   ray_xs = List.filled_by(width, column => F32(lens.ray(F64(left + column) + 0.5, 0.0).x))
   for row in 1..height - 1 {
-    bytes = file.pixels.chunk(top + row, 2 * full_width)[2 * columns.start..2 * columns.end]
-    decode_row(bytes, edit depths.chunk(row, width)[1..1 + columns.size()])
-
+    readings.copy_row(top + row, edit depths.chunk(row, width)[1..])
     ray_y = F32(lens.ray(0.0, F64(top + row - 1) + 0.5).y)
     both_rows = depths[(row - 1) * width..(row + 1) * width + 1]
     rate_row(lens, max_depth, ray_xs, ray_y, both_rows, edit facings.chunk(row - 1, width))
   }
 
   Picture { left, top, width, height, depths, facings }
-}
-
-data Range { start: Size, end: Size }
-
-fn Range.size(self) -> Size { @end - @start }
-
-// Returns the columns and the rows from the first reading to the last.
-simd fn find_readings(pixels: [u8], width: scan.Side) -> (Range, Range) {
-  simd512.enable()
-  var rows = Range { start: 0, end: 0 }, all_rows = List.filled(2 * width, u8(0))
-  for row in 0..pixels.size / (2 * width) {
-    if merge_row(pixels.chunk(row, 2 * width), edit all_rows) {
-      rows = Range { start: if rows.end == 0 { row } else { rows.start }, end: row + 1 }
-    }
-  }
-
-  first = all_rows.find_where(byte => byte != 0) else return (rows, rows)
-  last = all_rows.find_last_where(byte => byte != 0) else first
-  (Range { start: first / 2, end: last / 2 + 1 }, rows)
-}
-
-// Returns whether the row has a reading.
-inline fn merge_row(row: [u8], edit all_rows: [u8]) -> Bool {
-  require row.size == all_rows.size
-
-  var bits = u8(0)
-  for at in 0..row.size {
-    all_rows[at] |= row[at]
-    bits |= row[at]
-  }
-
-  bits != 0
-}
-
-simd fn decode_row(bytes: [u8], edit depths: [u16]) {
-  require bytes.size == 2 * depths.size
-
-  simd512.enable()
-  for at in 0..depths.size { depths[at] = bytes.load_be16(2 * at) }
 }
 
 // Rates the patches between two rows. `depths` has both, and one pixel more.

@@ -1,11 +1,8 @@
 import ./plain { any_scene }
-import ./scan { Scan }
-import ./shapes { floor_scan }
+import ./scan { Camera, Scan }
+import ./shapes { floor_scan, views_of }
 
-fn picture_of(taken: Scan, voxel: F64 = 1.0) -> Picture {
-  file = taken.encode()
-  Picture.new(scan.parse(file) catch _ { panic("an encoded scan can be read") }, taken.unit / voxel)
-}
+fn picture_of(taken: Scan, voxel: F64 = 1.0) -> Picture { views_of([taken], voxel)[0].picture }
 
 // Returns the depth and the facing at one of the scan's own columns and rows.
 fn Picture.at(self, column: Int, row: Int) -> (u16, u8) {

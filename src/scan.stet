@@ -24,9 +24,9 @@ pub data Camera { lens: Lens, pose: Affine<F64>, width: Side, height: Side }
 pub data Scan { camera: Camera, unit: F64, depths: List<u16> }
   where depths.size == camera.width * camera.height
 
-// A scan whose depths are still in its file, as two bytes each with the high one first.
-pub data ScanFile { camera: Camera, unit: F64, pixels: [u8] }
-  where pixels.size == 2 * camera.width * camera.height
+// What a file says before its pixels. Those start at `size`, as two bytes each with the high one
+// first.
+pub data Preface { camera: Camera, unit: F64, size: Size }
 
 pub table Problem | message: LogLine {
   not_pgm         | "it isn't a binary PGM picture"
@@ -44,20 +44,25 @@ pub inline fn Lens.ray(self, column: F64, row: F64) -> Vec3<F64> {
   vec3((column - @center_x) / @focal_x, (row - @center_y) / @focal_y, 1.0)
 }
 
-pub fn parse(file: [u8]) -> ScanFile {
-  var header = Header { rest: file }
+// `start` is the first bytes of a file, or all of them. If it ends inside the header, this fails.
+pub fn parse(start: [u8], file_size: Size) -> Preface {
+  claim if succeeds {
+    result.size + 2 * result.camera.width * result.camera.height == file_size
+  }
+
+  var header = Header { rest: start }
   if header.next_word() != "P5".bytes { fail Problem.not_pgm }
   width = Side.of(header.next_number()) else fail Problem.bad_size
   height = Side.of(header.next_number()) else fail Problem.bad_size
   if header.next_number() != 65_535 { fail Problem.not_16_bit }
 
   // One blank ends the header. A second would be the first half of a pixel.
-  if header.rest.size != 1 + 2 * width * height { fail Problem.bad_length }
-  if not header.rest[0].is_space() { fail Problem.not_pgm }
-  pixels = header.rest[1..]
+  size = file_size - 2 * width * height
+  if size < 0 or size != start.size - header.rest.size + 1 { fail Problem.bad_length }
+  if not (header.rest.first() is some(byte) and byte.is_space()) { fail Problem.not_pgm }
 
   camera = Camera { lens: header.lens(), pose: header.pose(), width, height }
-  ScanFile { camera, unit: header.unit(), pixels }
+  Preface { camera, unit: header.unit(), size }
 }
 
 pub fn Scan.encode(self) -> List<u8> {

@@ -18,8 +18,8 @@ fn file_with(part: Str, replacement: Str) -> List<u8> {
 }
 
 fn decode(file: [u8]) -> Scan {
-  ScanFile { camera, unit, pixels: bytes } = parse(file)
-  Scan { camera, unit, depths: bytes.chunks(2).map(pixel => pixel.load_be16(0)) }
+  Preface { camera, unit, size } = parse(file, file.size)
+  Scan { camera, unit, depths: file[size..].chunks(2).map(pixel => pixel.load_be16(0)) }
 }
 
 test "a scan has its lens, its pose and its depths" {
@@ -40,31 +40,41 @@ test "a scan that's written reads back the same" (first: u16, second: u16) {
 }
 
 test "each mistake in the picture is named" {
-  expect parse("") fails :not_pgm
-  expect parse(file_with("P5", "P2")) fails :not_pgm
-  expect parse(file_with("2 1\n", "0 1\n")) fails :bad_size
-  expect parse(file_with("2 1\n", "2 32769\n")) fails :bad_size
-  expect parse(file_with("65535", "255")) fails :not_16_bit
-  expect parse(file_with("2 1\n", each("1 1\n", "32768 32768\n"))) fails :bad_length
+  expect decode("") fails :not_pgm
+  expect decode(file_with("P5", "P2")) fails :not_pgm
+  expect decode(file_with("2 1\n", "0 1\n")) fails :bad_size
+  expect decode(file_with("2 1\n", "2 32769\n")) fails :bad_size
+  expect decode(file_with("65535", "255")) fails :not_16_bit
+  expect decode(file_with("2 1\n", each("1 1\n", "32768 32768\n"))) fails :bad_length
 }
 
 test "a lens has to be given once, in full" {
   wrong = each("", "lens 0 400 0.5 0", "lens 500 400 0.5", "lens 500 400 1e999 0", "lens a b c d")
-  expect parse(file_with("lens 500 400 0.5 0", wrong)) fails :bad_lens
-  expect parse(file_with("500 400", "500 0.9")) fails :bad_lens
-  expect parse(file_with("made by hand", "lens 1 1 0 0")) fails :bad_lens
+  expect decode(file_with("lens 500 400 0.5 0", wrong)) fails :bad_lens
+  expect decode(file_with("500 400", "500 0.9")) fails :bad_lens
+  expect decode(file_with("made by hand", "lens 1 1 0 0")) fails :bad_lens
 }
 
 test "a pose has to be a rotation and a move" {
-  expect parse(file_with("0 0 1 3", "0 0 1")) fails :bad_pose
-  expect parse(file_with("0 0 1 3", each("0 0 -1 3", "0 0 1.01 3", "0.1 0 1 3"))) fails :not_rigid
+  expect decode(file_with("0 0 1 3", "0 0 1")) fails :bad_pose
+  expect decode(file_with("0 0 1 3", each("0 0 -1 3", "0 0 1.01 3", "0.1 0 1 3"))) fails :not_rigid
 }
 
 test "a unit has to be above 0" {
-  expect parse(file_with("unit 0.1", each("", "unit 0", "unit -1", "unit nan"))) fails :bad_unit
+  expect decode(file_with("unit 0.1", each("", "unit 0", "unit -1", "unit nan"))) fails :bad_unit
 }
 
 test "a file that's cut short is refused" {
   file = concat([header, pixels])
-  expect parse(file[..each(0..file.size)]) fails _
+  expect decode(file[..each(0..file.size)]) fails _
+}
+
+test "the start of a file is enough, once it has the whole header" {
+  file = concat([header, pixels])
+  size = each(0..file.size)
+  if size < header.size {
+    expect parse(file[..size], file.size) fails _
+  } else {
+    expect parse(file[..size], file.size) == parse(file, file.size)
+  }
 }

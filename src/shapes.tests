@@ -31,8 +31,7 @@ pub fn floor_scan(degrees: F64) -> Scan {
 }
 
 pub fn view_of(taken: Scan, voxel: F64 = 1.0) -> View {
-  file = taken.encode()
-  View.new(scan.parse(file) catch _ { panic("an encoded scan can be read") }, voxel)
+  view.parse(taken.encode(), voxel) catch scan.Problem(_) { panic("an encoded scan can be read") }
 }
 
 pub fn views_of(scans: [Scan], voxel: F64 = 1.0) -> List<View> {

@@ -3,7 +3,8 @@ import extra/space { Affine, Mat3 }
 import ./coverage { Cluster }
 import ./grid { Voxel }
 import ./picture { Picture }
-import ./scan { Camera, ScanFile }
+import ./readings { Readings }
+import ./scan { Camera, Preface }
 
 // Lengths here are in voxels.
 pub type View {
@@ -14,11 +15,19 @@ pub type View {
   pub readonly clusters: List<Cluster>,  // The scan has no reading for a point of any other block.
 }
 
-pub fn View.new(file: ScanFile, voxel: Voxel) -> View {
-  pose = Affine { ..file.camera.pose, at: file.camera.pose.at / voxel }
-  (camera, unit) = (Camera { ..file.camera, pose }, file.unit / voxel)
+pub fn View.new(preface: Preface, readings: Readings, voxel: Voxel) -> View {
+  pose = Affine { ..preface.camera.pose, at: preface.camera.pose.at / voxel }
+  (camera, unit) = (Camera { ..preface.camera, pose }, preface.unit / voxel)
   to_scanner = pose.linear.inverse() else panic("a pose is a rotation")
-  rated = Picture.new(file, unit)
+  rated = Picture.new(readings, camera.lens, unit)
   clusters = coverage.find(camera, unit, rated)
   View { camera, to_scanner, unit, picture: rated, clusters }
+}
+
+// Places a scan whose whole file is in memory.
+pub fn parse(file: [u8], voxel: Voxel) -> View {
+  preface = scan.parse(file, file.size)
+  var readings = Readings.new(preface.camera.width, preface.camera.height)
+  readings.add_rows(file[preface.size..])
+  View.new(preface, readings, voxel)
 }

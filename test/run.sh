@@ -35,3 +35,10 @@ expect_text err 'too little evidence'
 ln -s scans/cover-000.pgm link.ply
 expect_exit 2 "$PROGRAM" fuse scans/*.pgm --out link.ply
 expect_text err 'is the scan'
+
+# A scan can come through a pipe.
+expect_exit 0 "$PROGRAM" fuse scans/cover-000.pgm --min-scans 1 --out file.ply
+mkfifo pipe.pgm
+cat scans/cover-000.pgm > pipe.pgm &
+expect_exit 0 "$PROGRAM" fuse pipe.pgm --min-scans 1 --out pipe.ply
+cmp file.ply pipe.ply

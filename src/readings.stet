@@ -1,0 +1,88 @@
+// Collects a scan's rows as its file is read, without the pixels at their ends that have no
+// reading.
+import masks
+import cpu/simd512
+import ./scan { Side }
+
+// A row's pixels from its first reading to its last, and where they are in `depths`.
+data Span { first_column: Size, count: Size, start: Size }
+
+// Some columns or rows, from `start` up to `end`.
+pub data Range { start: Size = 0, end: Size = 0 }
+
+pub fn Range.size(self) -> Size { @end - @start }
+
+fn Range.including(self, other: Range) -> Range {
+  if @size() == 0 {
+    other
+  } else {
+    Range { start: min(@start, other.start), end: max(@end, other.end) }
+  }
+}
+
+pub type Readings {
+  width: Side,
+  spans: List<Span> = [],
+  depths: List<u8> = [],                   // These are as they were in the file.
+  pub readonly columns: Range = Range {},  // These two have all the readings.
+  pub readonly rows: Range = Range {},
+}
+
+// It reserves room for every pixel, but only the memory that's used is ever touched.
+pub fn Readings.new(width: Side, height: Side) -> Readings {
+  var readings = Readings { width }
+  readings.depths.reserve_exact(2 * width * height)
+  readings
+}
+
+pub simd fn Readings.add_rows(edit self, pixels: [u8]) {
+  require pixels.size % (2 * @width) == 0
+
+  simd512.enable()
+  for row in pixels.chunks(2 * @width) {
+    start = skip_zeros(row) / 2
+    end = start + skip_zeros_back(row[2 * start..]).ceil_div(2)
+    if end > start {
+      @columns = @columns.including(Range { start, end })
+      @rows = @rows.including(Range { start: @spans.size, end: @spans.size + 1 })
+    }
+
+    @spans.push(Span { first_column: start, count: end - start, start: @depths.size })
+    @depths.extend(row[2 * start..2 * end])
+  }
+}
+
+// Returns where the first byte that isn't 0 is, or the size if there's none.
+inline fn skip_zeros(bytes: [u8]) -> Size {
+  var at = 0
+  while at + 64 <= bytes.size {
+    found = masks.bitmask_x64(k => bytes[at + k] != 0)
+    if found != 0 { return at + found.trailing_zeros() }
+    at += 64
+  }
+
+  at + (bytes[at..].find_where(byte => byte != 0) else bytes.size - at)
+}
+
+// Returns the size without the zeros at the end.
+inline fn skip_zeros_back(bytes: [u8]) -> Size {
+  var end = bytes.size
+  while end >= 64 {
+    found = masks.bitmask_x64(k => bytes[end - 64 + k] != 0)
+    if found != 0 { return end - found.leading_zeros() }
+    end -= 64
+  }
+
+  (bytes[..end].find_last_where(byte => byte != 0) else -1) + 1
+}
+
+// Writes a row's readings into `depths`, which has a pixel for each of `columns`.
+pub simd fn Readings.copy_row(self, row: Size, edit depths: [u16]) {
+  simd512.enable()
+  Span { first_column, count, start } = @spans[row]
+  if count == 0 { return }
+
+  from = @depths[start..start + 2 * count]
+  edit to = depths[first_column - @columns.start..][..count]
+  for at in 0..count { to[at] = from.load_be16(2 * at) }
+}
