@@ -2,12 +2,14 @@
 import vectors { Vec3, vec3 }
 import cpu/simd512
 import ./grid { Point, block_side, point }
-import ./picture { Picture, head_on, lanes }
+import ./picture { Picture, head_on }
 import ./scan { Camera }
 import ./tally { band }
 
-// A tile has this many patches on a side.
-const tile_side = 8
+// A tile's side is a power of two patches, and if it can, comes to under this many voxels.
+const usual_tile_width = 6.0
+const min_tile_side = 8
+const max_tile_side = 64
 
 // A tile whose box is longer than this many voxels is split. It has a jump in depth or very coarse
 // pixels, so most of the box would be empty.
@@ -37,16 +39,31 @@ pub type OutOfReach {}
 pub fn find(camera: Camera, unit: F64, picture: Picture) -> List<Cluster> {
   if not is_within(camera.pose.at, F64(grid.reach)) { fail OutOfReach {} }
 
-  var search = Search { camera, unit, picture, found: BlockSet {} }
-  var strip = List.filled(picture.width / tile_side, no_evidence)
-  for row in 0..picture.height - 1 by tile_side {
-    summarize_strip(picture, row, edit strip)
+  Camera { lens, pose, .. } = camera
+  half_pixel = (pose.linear.x.abs() / lens.focal_x + pose.linear.y.abs() / lens.focal_y) / 2.0
+  var search = Search { camera, unit, half_pixel, picture, found: BlockSet {} }
+  side = choose_tile_side(picture, unit / min(lens.focal_x, lens.focal_y))
+  var columns = Columns.new(picture.width)
+  var strip = List.filled(picture.width.ceil_div(side), no_evidence)
+  for row in 0..picture.height - 1 by side {
+    summarize_strip(picture, row, side, edit columns, edit strip)
     for index, summary in strip {
-      search.cover(Tile { column: index * tile_side, row, side: tile_side }, summary)
+      if summary.farthest > 0 {
+        search.cover(Tile { column: index * side, row, side }, summary)
+      }
     }
   }
 
   (take search.found).into_clusters()
+}
+
+// `gap` is the voxels between pixels at a depth of one step. The middle row stands for the rest,
+// since the choice only affects the speed.
+fn choose_tile_side(picture: Picture, gap: F64) -> Size {
+  depth = F64(picture.depths.chunk(picture.height / 2, picture.width).max() else 0)
+  var side = min_tile_side
+  while side < max_tile_side and F64(2 * side) * gap * depth <= usual_tile_width { side *= 2 }
+  side
 }
 
 inline fn is_within(vector: Vec3<F64>, limit: F64) -> Bool {
@@ -84,7 +101,7 @@ fn summarize(picture: Picture, tile: Tile) -> Summary {
   var summary = no_evidence
   for row in tile.row..min(tile.row + tile.side, height - 1) {
     (upper, lower) = (depths[row * width..], depths[(row + 1) * width..])
-    for column in tile.column..tile.column + tile.side {
+    for column in tile.column..min(tile.column + tile.side, width) {
       summary = summary.plus(summarize_patch(upper, lower, facings[row * width..], column))
     }
   }
@@ -92,40 +109,61 @@ fn summarize(picture: Picture, tile: Tile) -> Summary {
   summary
 }
 
-// Does what `summarize` does for a whole row of tiles, with a column of patches in each lane.
-simd fn summarize_strip(picture: Picture, first_row: Size, edit strip: [Summary]) {
+// The summaries of a strip's columns of patches, as separate lists that vectors can work on.
+data Columns { nearest: List<u16>, farthest: List<u16>, facings: List<u16> }
+
+fn Columns.new(width: Size) -> Columns {
+  empty = List.filled(width, u16(0))
+  Columns { nearest: empty, farthest: empty, facings: empty }
+}
+
+// Does what `summarize` does for a whole strip of tiles, which starts at `first_row`.
+simd fn summarize_strip(
+  picture: Picture,
+  first_row: Size,
+  side: Size,
+  edit columns: Columns,
+  edit strip: [Summary],
+) {
   simd512.enable()
   Picture { width, height, depths, facings, .. } = picture
-  for group in 0..width / lanes {
-    var nearest = [no_evidence.nearest; lanes], farthest = [no_evidence.farthest; lanes]
-    var lowest = [no_evidence.facing; lanes]
-    for row in first_row..min(first_row + tile_side, height - 1) {
-      first = row * width + group * lanes
-      upper = depths[first..first + lanes + 1]
-      lower = depths[first + width..first + width + lanes + 1]
-      ratings = facings[first..first + lanes]
-      for k in 0..lanes {
-        patch = summarize_patch(upper, lower, ratings, k)
-        nearest[k] = min(nearest[k], patch.nearest)
-        farthest[k] = max(farthest[k], patch.farthest)
-        lowest[k] = min(lowest[k], patch.facing)
-      }
+  edit nearest = columns.nearest[..width]
+  edit farthest = columns.farthest[..width]
+  edit lowest = columns.facings[..width]
+  nearest.fill(no_evidence.nearest)
+  farthest.fill(no_evidence.farthest)
+  lowest.fill(no_evidence.facing)
+  for row in first_row..min(first_row + side, height - 1) {
+    (upper, lower) = (depths[row * width..][..width + 1], depths[(row + 1) * width..][..width + 1])
+    ratings = facings[row * width..][..width]
+    for at in 0..width {
+      patch = summarize_patch(upper, lower, ratings, at)
+      nearest[at] = min(nearest[at], patch.nearest)
+      farthest[at] = max(farthest[at], patch.farthest)
+      lowest[at] = min(lowest[at], patch.facing)
     }
+  }
 
-    for half in 0..lanes / tile_side {
-      var summary = no_evidence
-      for k in 0..tile_side {
-        at = half * tile_side + k
-        summary =
-          summary.plus(Summary { nearest: nearest[at], farthest: farthest[at], facing: lowest[at] })
-      }
-
-      strip[group * (lanes / tile_side) + half] = summary
-    }
+  strip.fill(no_evidence)
+  for group in 0..width / min_tile_side {
+    first = group * min_tile_side
+    var a = no_evidence.nearest, b = no_evidence.farthest, c = no_evidence.facing
+    for k in 0..min_tile_side { a = min(a, nearest[first + k]) }
+    for k in 0..min_tile_side { b = max(b, farthest[first + k]) }
+    for k in 0..min_tile_side { c = min(c, lowest[first + k]) }
+    edit tile = strip[first >> side.trailing_zeros()]
+    tile = tile.plus(Summary { nearest: a, farthest: b, facing: c })
   }
 }
 
-type Search { camera: Camera, unit: F64, picture: read Picture, found: BlockSet }
+// `half_pixel` is how far half a pixel reaches along each axis, at a depth of 1.
+type Search {
+  camera: Camera,
+  unit: F64,
+  half_pixel: Vec3<F64>,
+  picture: read Picture,
+  found: BlockSet,
+}
 
 fn Search.cover(edit self, tile: Tile, summary: Summary) {
   if summary.farthest == 0 { return }
@@ -169,8 +207,7 @@ inline fn Search.box_around(self, tile: Tile, summary: Summary) -> (Vec3<F64>, V
 
   ray = pose.transform_vector(middle)
   (start, end) = (pose.at + ray * nearest, pose.at + ray * farthest)
-  half_pixel = (pose.linear.x.abs() / lens.focal_x + pose.linear.y.abs() / lens.focal_y) / 2.0
-  margin = half_pixel * (side * farthest) + vec3(1.0, 1.0, 1.0) * rounding_slack
+  margin = @half_pixel * (side * farthest) + vec3(1.0, 1.0, 1.0) * rounding_slack
   (start.min(end) - margin, start.max(end) + margin)
 }
 

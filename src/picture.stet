@@ -68,41 +68,71 @@ simd fn rate_row(
   depths: [u16],
   edit facings: [u8],
 ) {
-  require ray_xs.size == facings.size, depths.size == 2 * facings.size + 1
+  require facings.size >= lanes, ray_xs.size == facings.size, depths.size == 2 * facings.size + 1
 
   simd512.enable()
   (focal_x, focal_y) = (F32(lens.focal_x), F32(lens.focal_y))
   (upper, lower) = (depths[..facings.size + 1], depths[facings.size..])
+
+  // A group's slow square root and division wait for the next pass, so that the two overlap.
+  var earlier = Cosines {}, earlier_first = 0
   for group in 0..facings.size / lanes {
     first = group * lanes
     if masks.bitmask_x16(k => upper[first + k] != 0) == 0 { continue }
 
-    var rated = [u8(0); lanes]
+    facings[earlier_first..earlier_first + lanes].copy_from(earlier.facings())
+    earlier_first = first
+
+    // Separate loops keep each of these a plain load of a vector.
+    var corners = [[u16(0); lanes]; 4]
+    for k in 0..lanes {
+      (corners[0][k], corners[2][k]) = (upper[first + k], lower[first + k])
+    }
+
+    for k in 0..lanes {
+      (corners[1][k], corners[3][k]) = (upper[first + k + 1], lower[first + k + 1])
+    }
+
     for k in 0..lanes {
       at = first + k
-      (a, b, c, d) = (F32(upper[at]), F32(upper[at + 1]), F32(lower[at]), F32(lower[at + 1]))
+      (a, b, c, d) =
+        (F32(corners[0][k]), F32(corners[1][k]), F32(corners[2][k]), F32(corners[3][k]))
       depth = (a + b + c + d) / 4.0
       ray = vec3(ray_xs[at], ray_y, 1.0)
 
       // The patch is two triangles, and is rated by the steeper.
       steepness = larger(
-        normal(ray, depth, (b - a) * focal_x, (c - a) * focal_y).length_squared(),
-        normal(ray, depth, (d - c) * focal_x, (d - b) * focal_y).length_squared(),
+        squared_normal(ray, depth, (b - a) * focal_x, (c - a) * focal_y),
+        squared_normal(ray, depth, (d - c) * focal_x, (d - b) * focal_y),
       )
 
-      facing = depth / (steepness * ray.length_squared()).sqrt()
-      is_evidence = (a * b * c * d > 0.0) & (facing >= min_facing) & (depth <= max_depth)
-      rated[k] = u8((if is_evidence { facing * head_on + 0.5 } else { 0.0 }).to_int_clamped(0, 255))
+      earlier.dots[k] = if (a * b * c * d > 0.0) & (depth <= max_depth) { depth } else { 0.0 }
+      earlier.squared_lengths[k] = steepness * ray.length_squared()
     }
-
-    facings[first..first + lanes].copy_from(rated)
   }
+
+  facings[earlier_first..earlier_first + lanes].copy_from(earlier.facings())
 }
 
-// Returns the normal of a surface whose depth has these slopes against the ray's x and y. It's
-// scaled so that its dot product with the ray is the depth.
-inline fn normal(ray: Vec3<F32>, depth: F32, slope_x: F32, slope_y: F32) -> Vec3<F32> {
-  vec3(-slope_x, -slope_y, depth + ray.x * slope_x + ray.y * slope_y)
+// For each patch of a group, its normal's dot product with the ray, and the product of their
+// squared lengths. A patch that can't be evidence has a dot product of 0.
+data Cosines { dots: [F32; lanes] = [0.0; lanes], squared_lengths: [F32; lanes] = [1.0; lanes] }
+
+inline fn Cosines.facings(self) -> [u8; lanes] {
+  var facings = [u8(0); lanes]
+  for k in 0..lanes {
+    cosine = @dots[k] / @squared_lengths[k].sqrt()
+    facings[k] =
+      u8((if cosine >= min_facing { cosine * head_on + 0.5 } else { 0.0 }).to_int_clamped(0, 255))
+  }
+
+  facings
+}
+
+// Returns the squared length of the normal of a surface whose depth has these slopes against the
+// ray's x and y. The normal is scaled so that its dot product with the ray is the depth.
+inline fn squared_normal(ray: Vec3<F32>, depth: F32, slope_x: F32, slope_y: F32) -> F32 {
+  vec3(slope_x, slope_y, depth + ray.x * slope_x + ray.y * slope_y).length_squared()
 }
 
 // Unlike `max` and `min`, these are one instruction, since they do nothing special with a NaN.
