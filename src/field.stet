@@ -22,20 +22,22 @@ data Visit { at: Point, visitors: List<u32> }
 // corners. Any other point is left on the side that it would have if it's known.
 pub fn fuse(views: [View], min_scans: MinScans) -> Field {
   var visits = find_visits(views, min_scans)
-  var blocks = visits.map(visit => Block.new(visit.at))
+  var blocks = visits.map(visit => Block.unknown(visit.at))
   parallel.each_index(blocks.size, k => {
     blocks[k] = find_sides(views, edit visits[k], min_scans)
   })
 
   var field = Field.new(blocks)
   corners = parallel.map(field.blocks, block => {
-    halo.gather(field, block.at).cut_corners().without(block.measured)
+    wanted = halo.gather(field, block.at).cut_corners().without(block.measured())
+    if wanted.count() > 0 { some(Box.of(wanted)) } else { none }
   })
 
   field.blocks.parallel_each((k, edit block) => {
+    wanted = corners[k] else return
     block.record(
-      corners[k],
-      gauge.measure(views, visits[k].visitors, block.at, corners[k], min_scans),
+      wanted.value,
+      gauge.measure(views, visits[k].visitors, block.at, wanted.value, min_scans),
     )
   })
 
@@ -43,8 +45,8 @@ pub fn fuse(views: [View], min_scans: MinScans) -> Field {
 }
 
 fn find_sides(views: [View], edit visit: Visit, min_scans: MinScans) -> Block {
-  found = slab.find(views, visit.at, edit visit.visitors) else return Block.new(visit.at)
-  if visit.visitors.size < min_scans { return Block.new(visit.at) }
+  found = slab.find(views, visit.at, edit visit.visitors) else return Block.unknown(visit.at)
+  if visit.visitors.size < min_scans { return Block.unknown(visit.at) }
 
   sides = found.sides()
   doubtful = sides.inside.within(sides.outside)

@@ -7,10 +7,12 @@ import vectors { Vec3, vec3 }
 import cpu/simd
 import cpu/simd512
 import extra/space { Mat3 }
-import ./grid { Point, PointSet, block_side, position_in_block }
+import ./grid { Point, PointSet, block_side }
 import ./picture { Picture, head_on, lanes }
 import ./scan { Camera }
-import ./tally { MinScans, Sample, Subtotal, Tally, band, max_distance, steps_per_voxel }
+import ./tally {
+  MinScans, Sample, Subtotal, Tally, band, max_distance, max_subtotal_scans, steps_per_voxel,
+}
 import ./view { View }
 
 // A scanner can't see behind a surface, where a thin wall may already have ended. So a reading's
@@ -52,39 +54,51 @@ pub fn measure(
   count = chosen.count()
   if count == 0 { return [] }
 
-  var groups = group_points(block, chosen, count), tallies = List.filled(count, Tally.new())
-  for some_visitors in visitors.chunks(tally.max_subtotal_scans) {
-    add_readings(views, some_visitors, edit groups)
-    for index in 0..count {
-      tallies[index] = tallies[index].plus_all(groups[index / lanes].take_subtotal(index % lanes))
-    }
+  var groups = group_points(block, chosen, count), tallies = List<Tally>()
+  var rest = visitors
+  while rest.size > max_subtotal_scans {
+    add_readings(views, rest[..max_subtotal_scans], edit groups)
+    tallies = List.filled_by(count, index => total(tallies, groups, index))
+    groups = group_points(block, chosen, count)
+    rest = rest[max_subtotal_scans..]
   }
 
-  tallies.map(sums => sums.sample(min_scans))
+  add_readings(views, rest, edit groups)
+  List.filled_by(count, index => total(tallies, groups, index).sample(min_scans))
 }
 
-// The last group's spare lanes are at the origin, and their sums are never read.
-fn group_points(block: Point, chosen: PointSet, count: Size) -> List<Group> {
-  var groups = List.filled(count.ceil_div(lanes), Group {}), number = 0
-  chosen.each(index => {
-    at = block.times(block_side).plus(position_in_block(index))
-    edit group = groups[number / lanes]
-    k = number % lanes
-    (group.xs[k], group.ys[k], group.zs[k]) = (F32(at.x), F32(at.y), F32(at.z))
-    number += 1
-  })
+// `earlier` is empty unless there are too many scans for one Subtotal.
+inline fn total(earlier: [Tally], groups: [Group], index: Size) -> Tally {
+  subtotal = groups[index / lanes].subtotal(index % lanes)
+  if earlier.is_empty() {
+    Tally.new().plus_all(subtotal)
+  } else {
+    earlier[index].plus_all(subtotal)
+  }
+}
 
-  groups
+// The last group's spare lanes are at the block's first point, and their sums are never read.
+simd fn group_points(block: Point, chosen: PointSet, count: Size) -> List<Group> {
+  simd512.enable()
+  var indexes = List.filled(count.round_up(lanes), u16(0))
+  chosen.each_ranked((index, rank) => { indexes[rank] = u16(index) })
+  first = block.times(block_side).to_vector().to_f32()
+  List.filled_by(indexes.size / lanes, number => {
+    some_indexes = indexes.chunk(number, lanes)
+    var group = Group {}
+    for k in 0..lanes {
+      index = i32(some_indexes[k])
+      group.xs[k] = first.x + F32(index % block_side)
+      group.ys[k] = first.y + F32(index / block_side % block_side)
+      group.zs[k] = first.z + F32(index / (block_side * block_side))
+    }
+
+    group
+  })
 }
 
 inline fn Group.subtotal(self, k: Int) -> Subtotal {
   Subtotal { weighted_distance: @weighted_distances[k], weight: @weights[k], scans: @scans[k] }
-}
-
-inline fn Group.take_subtotal(edit self, k: Int) -> Subtotal {
-  subtotal = @subtotal(k)
-  (@weighted_distances[k], @weights[k], @scans[k]) = (0, 0, 0)
-  subtotal
 }
 
 simd fn add_readings(views: [View], visitors: [u32], edit groups: [Group]) {

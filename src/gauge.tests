@@ -1,4 +1,4 @@
-import ./grid { block_volume, index_in_block, point }
+import ./grid { block_volume, point, position_in_block }
 import ./plain { any_scene }
 import ./shapes { floor_scan, view_of, views_of }
 import ./tally { unknown }

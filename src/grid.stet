@@ -87,6 +87,12 @@ pub inline fn PointSet.has(self, index: Index) -> Bool {
 
 pub inline fn PointSet.add(edit self, index: Index) { @rows[index / 16] |= u16(1) << (index % 16) }
 
+pub inline fn PointSet.plus(self, other: PointSet) -> PointSet {
+  var either = PointSet {}
+  for row in 0..@rows.size { either.rows[row] = @rows[row] | other.rows[row] }
+  either
+}
+
 pub inline fn PointSet.within(self, other: PointSet) -> PointSet {
   var both = PointSet {}
   for row in 0..@rows.size { both.rows[row] = @rows[row] & other.rows[row] }
@@ -105,13 +111,14 @@ pub inline fn PointSet.count(self) -> Size {
   count
 }
 
-// Calls `visit` with each index, in order.
-pub inline fn PointSet.each(self, visit: fn(Index)) {
+// Calls `visit` with each index, in order, and how many came before it.
+pub inline fn PointSet.each_ranked(self, visit: fn(Index, Size)) {
+  var rank = 0
   for word in 0..word_count {
     var bits = @word(word)
     while bits != 0 {
-      visit(64 * word + bits.trailing_zeros())
-      bits &= bits - 1
+      visit(64 * word + bits.trailing_zeros(), rank)
+      (bits, rank) = (bits & (bits - 1), rank + 1)
     }
   }
 }

@@ -34,8 +34,8 @@ pub simd fn gather(field: Field, center: Point) -> Halo {
   var halo = Halo {}
   grid.each_point(point(-1, -1, -1), point(1, 1, 1), step => {
     if field.find(center.plus(step)) is some(block) {
-      copy_overlap(block.sides.inside, step, edit halo.inside)
-      copy_overlap(block.sides.outside, step, edit halo.outside)
+      copy_overlap(block.sides().inside, step, edit halo.inside)
+      copy_overlap(block.sides().outside, step, edit halo.outside)
     }
   })
 

@@ -14,7 +14,7 @@ import ./tetrahedra { Direction, Edge, crossing, cuts, offset }
 // thread finished first.
 pub type Mesh {
   field: Field,
-  pieces: List<Piece>,
+  pieces: List<Box<Piece>>,
   indexes: PointIndex,
   first_vertices: List<Size>,  // For each piece, the number of the first vertex that it owns.
   pub readonly vertex_count: Size,
@@ -26,7 +26,7 @@ pub data RimEdge { from: Vertex, to: Vertex, opposite: Vertex }
 pub data Vertex { number: Size, position: Point }
 
 pub fn extract(take field: Field) -> Mesh {
-  var pieces = List<Piece>()
+  var pieces = List<Box<Piece>>()
   for some_pieces in take parallel.map(field.blocks, block => piece.extract(field, block.at)) {
     pieces.append(some_pieces)
   }
@@ -100,14 +100,14 @@ fn Mesh.copy_samples(self, first: Point, edit samples: [i32; span * span * span]
   grid.each_point(low, high, at => {
     block = @field.find(at) else return
     shift = at.times(block_side).plus(first.times(-1))
-    (from, to) = (shift.times(-1), shift.times(-1).plus(point(span, span, span)))
-    columns: Int = ((1 << min(to.x, block_side)) - 1) & ~((1 << max(from.x, 0)) - 1)
-    for z in max(from.z, 0)..min(to.z, block_side) {
-      for y in max(from.y, 0)..min(to.y, block_side) {
-        row = shift.x + span * (y + shift.y + span * (z + shift.z))
-        block.each_in_row(y, z, u16(columns), (x, sample) => { samples[row + x] = sample })
-      }
-    }
+    block.each_sample(
+      shift.times(-1),
+      shift.times(-1).plus(point(span, span, span)),
+      (place, sample) => {
+        Point { x, y, z } = place.plus(shift)
+        samples[x + span * (y + span * z)] = sample
+      },
+    )
   })
 }
 

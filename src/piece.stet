@@ -32,10 +32,11 @@ pub type Piece {
 }
 
 // Returns those of a block's pieces that have a vertex.
-pub simd fn extract(field: Field, block: Point) -> List<Piece> {
+pub simd fn extract(field: Field, block: Point) -> List<Box<Piece>> {
   simd512.enable()
   around = halo.gather(field, block)
-  var pieces = List<Piece>(), cubes = [CutCube { x: 0, y: 0, z: 0, inside: 0 }; side * side * side]
+  var pieces = List<Box<Piece>>()
+  var cubes = [CutCube { x: 0, y: 0, z: 0, inside: 0 }; side * side * side]
   if around.cut_cubes.all(row => row == 0) { return pieces }
 
   for corner in u8(0)..8 {
@@ -47,7 +48,7 @@ pub simd fn extract(field: Field, block: Point) -> List<Piece> {
     }
 
     piece.find_cubes(around, first, edit cubes)
-    if piece.vertex_count > 0 or piece.triangle_count > 0 { pieces.push(piece) }
+    if piece.vertex_count > 0 or piece.triangle_count > 0 { pieces.push(Box.of(piece)) }
   }
 
   pieces

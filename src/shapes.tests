@@ -69,7 +69,7 @@ pub fn field_from(samples: Map<Point, Sample>) -> Field {
   }
 
   Field.new(by_block.map((at, found) => {
-    var block = Block.new(at), points = PointSet {}
+    var block = Block.unknown(at), points = PointSet {}
     for (index, _) in found { points.add(index) }
     block.record(points, found.sorted().map(((_, sample)) => sample))
     block
