@@ -1,15 +1,10 @@
 // Finds the blocks that a scan may have readings for, by putting a box around each tile of patches.
 import vectors { Vec3, vec3 }
-import cpu/simd512
 import ./grid { Point, block_side, point }
 import ./picture { Picture, head_on }
+import ./relief { Relief, Summary, Tile, no_evidence }
 import ./scan { Camera }
 import ./tally { band }
-
-// A tile's side is a power of two patches, and if it can, comes to under this many voxels.
-const usual_tile_width = 6.0
-const min_tile_side = 8
-const max_tile_side = 64
 
 // A tile whose box is longer than this many voxels is split. It has a jump in depth or very coarse
 // pixels, so most of the box would be empty.
@@ -35,125 +30,33 @@ pub fn block_in(cluster: Point, bit: Int) -> Point {
 // The scanner, or something that it saw, is beyond the grid's reach.
 pub type OutOfReach {}
 
-// Lengths are in voxels, including the camera's position and `unit`.
-pub fn find(camera: Camera, unit: F64, picture: Picture) -> List<Cluster> {
+// Lengths are in voxels, including the camera's position and `unit`. `side` is the tiles', in
+// patches.
+pub fn find(
+  camera: Camera,
+  unit: F64,
+  picture: Picture,
+  relief: Relief,
+  side: Size,
+) -> List<Cluster> {
   if not is_within(camera.pose.at, F64(grid.reach)) { fail OutOfReach {} }
 
   Camera { lens, pose, .. } = camera
   half_pixel = (pose.linear.x.abs() / lens.focal_x + pose.linear.y.abs() / lens.focal_y) / 2.0
-  var search = Search { camera, unit, half_pixel, picture, found: BlockSet {} }
-  side = choose_tile_side(picture, unit / min(lens.focal_x, lens.focal_y))
-  var columns = Columns.new(picture.width)
-  var strip = List.filled(picture.width.ceil_div(side), no_evidence)
+  var search = Search { camera, unit, half_pixel, picture, relief, found: BlockSet {} }
   for row in 0..picture.height - 1 by side {
-    summarize_strip(picture, row, side, edit columns, edit strip)
-    for index, summary in strip {
-      if summary.farthest > 0 {
-        search.cover(Tile { column: index * side, row, side }, summary)
-      }
+    for column in 0..picture.width by side {
+      tile = Tile { column, row, side }
+      summary = relief.summarize(picture, tile)
+      if summary != no_evidence { search.cover(tile, summary) }
     }
   }
 
   (take search.found).into_clusters()
 }
 
-// `gap` is the voxels between pixels at a depth of one step. The middle row stands for the rest,
-// since the choice only affects the speed.
-fn choose_tile_side(picture: Picture, gap: F64) -> Size {
-  depth = F64(picture.depths.chunk(picture.height / 2, picture.width).max() else 0)
-  var side = min_tile_side
-  while side < max_tile_side and F64(2 * side) * gap * depth <= usual_tile_width { side *= 2 }
-  side
-}
-
 inline fn is_within(vector: Vec3<F64>, limit: F64) -> Bool {
   (vector.x.abs() <= limit) & (vector.y.abs() <= limit) & (vector.z.abs() <= limit)
-}
-
-// A square of patches, by its place in the picture.
-data Tile { column: Size, row: Size, side: Size }
-
-// The range of depths and the lowest facing, among a tile's patches that are evidence.
-data Summary { nearest: u16, farthest: u16, facing: u16 }
-
-const no_evidence = Summary { nearest: 65_535, farthest: 0, facing: 255 }
-
-inline fn Summary.plus(self, other: Summary) -> Summary {
-  Summary {
-    nearest: min(@nearest, other.nearest),
-    farthest: max(@farthest, other.farthest),
-    facing: min(@facing, other.facing),
-  }
-}
-
-inline fn summarize_patch(upper: [u16], lower: [u16], facings: [u8], at: Size) -> Summary {
-  (a, b, c, d) = (upper[at], upper[at + 1], lower[at], lower[at + 1])
-  is_evidence = facings[at] != 0
-  Summary {
-    nearest: if is_evidence { min(min(a, b), min(c, d)) } else { no_evidence.nearest },
-    farthest: if is_evidence { max(max(a, b), max(c, d)) } else { no_evidence.farthest },
-    facing: if is_evidence { u16(facings[at]) } else { no_evidence.facing },
-  }
-}
-
-fn summarize(picture: Picture, tile: Tile) -> Summary {
-  Picture { width, height, depths, facings, .. } = picture
-  var summary = no_evidence
-  for row in tile.row..min(tile.row + tile.side, height - 1) {
-    (upper, lower) = (depths[row * width..], depths[(row + 1) * width..])
-    for column in tile.column..min(tile.column + tile.side, width) {
-      summary = summary.plus(summarize_patch(upper, lower, facings[row * width..], column))
-    }
-  }
-
-  summary
-}
-
-// The summaries of a strip's columns of patches, as separate lists that vectors can work on.
-data Columns { nearest: List<u16>, farthest: List<u16>, facings: List<u16> }
-
-fn Columns.new(width: Size) -> Columns {
-  empty = List.filled(width, u16(0))
-  Columns { nearest: empty, farthest: empty, facings: empty }
-}
-
-// Does what `summarize` does for a whole strip of tiles, which starts at `first_row`.
-simd fn summarize_strip(
-  picture: Picture,
-  first_row: Size,
-  side: Size,
-  edit columns: Columns,
-  edit strip: [Summary],
-) {
-  simd512.enable()
-  Picture { width, height, depths, facings, .. } = picture
-  edit nearest = columns.nearest[..width]
-  edit farthest = columns.farthest[..width]
-  edit lowest = columns.facings[..width]
-  nearest.fill(no_evidence.nearest)
-  farthest.fill(no_evidence.farthest)
-  lowest.fill(no_evidence.facing)
-  for row in first_row..min(first_row + side, height - 1) {
-    (upper, lower) = (depths[row * width..][..width + 1], depths[(row + 1) * width..][..width + 1])
-    ratings = facings[row * width..][..width]
-    for at in 0..width {
-      patch = summarize_patch(upper, lower, ratings, at)
-      nearest[at] = min(nearest[at], patch.nearest)
-      farthest[at] = max(farthest[at], patch.farthest)
-      lowest[at] = min(lowest[at], patch.facing)
-    }
-  }
-
-  strip.fill(no_evidence)
-  for group in 0..width / min_tile_side {
-    first = group * min_tile_side
-    var a = no_evidence.nearest, b = no_evidence.farthest, c = no_evidence.facing
-    for k in 0..min_tile_side { a = min(a, nearest[first + k]) }
-    for k in 0..min_tile_side { b = max(b, farthest[first + k]) }
-    for k in 0..min_tile_side { c = min(c, lowest[first + k]) }
-    edit tile = strip[first >> side.trailing_zeros()]
-    tile = tile.plus(Summary { nearest: a, farthest: b, facing: c })
-  }
 }
 
 // `half_pixel` is how far half a pixel reaches along each axis, at a depth of 1.
@@ -162,11 +65,12 @@ type Search {
   unit: F64,
   half_pixel: Vec3<F64>,
   picture: read Picture,
+  relief: read Relief,
   found: BlockSet,
 }
 
 fn Search.cover(edit self, tile: Tile, summary: Summary) {
-  if summary.farthest == 0 { return }
+  if summary == no_evidence { return }
 
   // A tile's box is larger than its patches' need to be, so only a patch's can be out of reach.
   (low, high) = @box_around(tile, summary)
@@ -183,7 +87,7 @@ fn Search.cover(edit self, tile: Tile, summary: Summary) {
         side,
       }
 
-      @cover(part, summarize(@picture, part))
+      @cover(part, @relief.summarize(@picture, part))
     }
   } else if is_beyond {
     fail OutOfReach {}

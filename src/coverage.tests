@@ -59,17 +59,3 @@ test "so is a surface whose band goes beyond it, but no other" {
   floor.camera.pose.at.z = -31_797.0
   expect view_of(floor) fails OutOfReach {}
 }
-
-test "a strip's summaries are those of its tiles" (seed: u64) {
-  scene = any_scene(seed)
-  rated = views_of(scene.scans, scene.voxel)[0].picture
-  side = each(8, 16, 64)
-  var columns = Columns.new(rated.width)
-  var strip = List.filled(rated.width.ceil_div(side), no_evidence)
-  for row in 0..rated.height - 1 by side {
-    summarize_strip(rated, row, side, edit columns, edit strip)
-    for index, summary in strip {
-      expect summary == summarize(rated, Tile { column: index * side, row, side })
-    }
-  }
-}

@@ -191,7 +191,7 @@ pub fn any_scene(seed: u64) -> Scene {
   scans = List.filled_by(2 + rng.below(3), index => {
     range = one_of(edit rng, [11.0, 25.0, 80.0, 900.0])
     eye = (tilt * one_of(edit rng, [0.0, 1.0, 2.0]) + any_direction(edit rng)).normalize_or_zero()
-    side = one_of(edit rng, [6, 14, 27, 50])
+    side = one_of(edit rng, [6, 14, 27, 50, 75, 130])
     var camera = scanner.aim(eye * range, Vec3.zero(), 22.0, side, side + rng.below(9))
     camera.lens.focal_y *= one_of(edit rng, [1.0, 1.0, 0.6, 1.5])
     camera.lens.center_x += F64(side) * one_of(edit rng, [0.0, 0.0, 0.3])

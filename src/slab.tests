@@ -32,7 +32,7 @@ test "nor with any other direction as up" (seed: u64, x: i8, y: i8, z: i8) {
   middle = first.to_vector() + vec3(half_side, half_side, half_side)
   for index, view in views_of(scene.scans, scene.voxel) {
     window = Window.new(view, middle)
-    heights = window.heights(view, middle, up, window.pixels(view.picture))
+    heights = window.heights(view, middle, up, window.upcoming(view))
     last = first.plus(point(1, 1, 1).times(block_side - 1))
     plain.each_reading(scene.scans[index], scene.voxel, first, last, (at, reading) => {
       (bottom, top) = heights else panic("a scan with a reading was dropped")

@@ -4,7 +4,11 @@ import ./coverage { Cluster }
 import ./grid { Voxel }
 import ./picture { Picture }
 import ./readings { Readings }
+import ./relief { CellSide, Relief }
 import ./scan { Camera, Preface }
+
+// Wider cells than this many voxels would make slabs too thick.
+const max_cell_width = 1.5
 
 // Lengths here are in voxels.
 pub type View {
@@ -12,6 +16,8 @@ pub type View {
   pub readonly to_scanner: Mat3<F64>,
   pub readonly unit: F64,
   pub readonly picture: Picture,
+  // This is kept if it can stand in for the picture in finding slabs.
+  pub readonly relief: Relief?,
   pub readonly clusters: List<Cluster>,  // The scan has no reading for a point of any other block.
 }
 
@@ -20,8 +26,21 @@ pub fn View.new(preface: Preface, readings: Readings, voxel: Voxel) -> View {
   (camera, unit) = (Camera { ..preface.camera, pose }, preface.unit / voxel)
   to_scanner = pose.linear.inverse() else panic("a pose is a rotation")
   rated = Picture.new(readings, camera.lens, unit)
-  clusters = coverage.find(camera, unit, rated)
-  View { camera, to_scanner, unit, picture: rated, clusters }
+  cell_side = fine_cell_side(rated, unit / min(camera.lens.focal_x, camera.lens.focal_y))
+  var coarse = Relief.new(rated, cell_side else 8)
+  clusters = coverage.find(camera, unit, rated, coarse, cell_side.map(side => 4 * side) else 8)
+  coarse.cells.facings = []
+  relief = if cell_side is none { none } else { some(coarse) }
+  View { camera, to_scanner, unit, picture: rated, relief, clusters }
+}
+
+// Returns the side of the largest cells that are about a voxel wide, unless the pixels are too
+// coarse for any. `gap` is the voxels between pixels at a depth of one step. The middle row stands
+// for the rest, since the choice only affects the speed.
+fn fine_cell_side(rated: Picture, gap: F64) -> CellSide? {
+  depth = F64(rated.depths.chunk(rated.height / 2, rated.width).max() else 0)
+  sides: [CellSide; 3] = [16, 8, 4]
+  sides.first_where(side => F64(side) * gap * depth <= max_cell_width)
 }
 
 // Places a scan whose whole file is in memory.
