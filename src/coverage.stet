@@ -2,7 +2,7 @@
 import vectors { Vec3, vec3 }
 import ./grid { Point, block_side, point }
 import ./picture { Picture, head_on }
-import ./relief { Relief, Summary, Tile, no_evidence }
+import ./relief { Relief, Summary, Tile }
 import ./scan { Camera }
 import ./tally { band }
 
@@ -48,7 +48,7 @@ pub fn find(
     for column in 0..picture.width by side {
       tile = Tile { column, row, side }
       summary = relief.summarize(picture, tile)
-      if summary != no_evidence { search.cover(tile, summary) }
+      if not summary.is_empty() { search.cover(tile, summary) }
     }
   }
 
@@ -70,7 +70,7 @@ type Search {
 }
 
 fn Search.cover(edit self, tile: Tile, summary: Summary) {
-  if summary == no_evidence { return }
+  if summary.is_empty() { return }
 
   // A tile's box is larger than its patches' need to be, so only a patch's can be out of reach.
   (low, high) = @box_around(tile, summary)

@@ -8,7 +8,7 @@ import cpu/simd
 import cpu/simd512
 import extra/space { Mat3 }
 import ./grid { Point, PointSet, block_side }
-import ./picture { Picture, head_on, lanes }
+import ./picture { Picture, Rater, head_on, lanes }
 import ./scan { Camera }
 import ./tally {
   MinScans, Sample, Subtotal, Tally, band, max_distance, max_subtotal_scans, steps_per_voxel,
@@ -40,6 +40,9 @@ data Sighting {
   patches: [u32; lanes] = [0; lanes],
   acrosses: Floats = [0.0; lanes],  // How far across and down its patch each point is, from 0 to 1.
   downs: Floats = [0.0; lanes],
+  // The rays through the patches' middles, for rating them.
+  middle_xs: Floats = [0.0; lanes],
+  middle_ys: Floats = [0.0; lanes],
 }
 
 // Returns the sample at each of a block's chosen points, in order. `visitors` has the indexes of
@@ -101,70 +104,108 @@ inline fn Group.subtotal(self, k: Int) -> Subtotal {
   Subtotal { weighted_distance: @weighted_distances[k], weight: @weights[k], scans: @scans[k] }
 }
 
-simd fn add_readings(views: [View], visitors: [u32], edit groups: [Group]) {
-  require visitors.size > 0, groups.size > 0
+fn add_readings(views: [View], visitors: [u32], edit groups: [Group]) {
+  with_facings = visitors.filter(index => views[index].picture.is_rated())
+  without_facings = visitors.filter(index => not views[index].picture.is_rated())
+  if not with_facings.is_empty() { add_by_stored_facings(views, with_facings, edit groups) }
+  if not without_facings.is_empty() { add_by_rating_patches(views, without_facings, edit groups) }
+}
 
+simd fn add_by_stored_facings(views: [View], visitors: [u32], edit groups: [Group]) {
   simd.enable_gathers()
   simd512.enable()
-  first = Projector.new(views[visitors[0]])
-  var sightings = List.filled(groups.size, Sighting {}), reader = Reader.new(views[visitors[0]])
-  for index, group in groups { sightings[index] = first.sight(first.cast(group)) }
+  run_stages(views, visitors, true, edit groups)
+}
+
+simd fn add_by_rating_patches(views: [View], visitors: [u32], edit groups: [Group]) {
+  simd.enable_gathers()
+  simd512.enable()
+  run_stages(views, visitors, false, edit groups)
+}
+
+inline fn run_stages(views: [View], visitors: [u32], has_facings: Bool, edit groups: [Group]) {
+  require visitors.size > 0, groups.size > 0
+
+  var sightings = List.filled(groups.size, Sighting {})
+  var current = Gauge.new(views[visitors[0]], has_facings)
+  for index, group in groups { current.sight(current.cast(group), edit sightings[index]) }
 
   last = groups.size - 1
-  for next in visitors[1..] {
-    (projector, next_reader) = (Projector.new(views[next]), Reader.new(views[next]))
-    var rays = projector.cast(groups[0]), surface = reader.look_up(sightings[0])
+  for visitor in visitors[1..] {
+    next = Gauge.new(views[visitor], has_facings)
+    var rays = next.cast(groups[0]), surface = current.look_up(sightings[0])
     for index in 0..last {
-      later_surface = reader.look_up(sightings[index + 1])
-      later_rays = projector.cast(groups[index + 1])
-      groups[index].add(surface, sightings[index], reader.unit)
-      sightings[index] = projector.sight(rays)
-      next_reader.prefetch(sightings[max(index - 1, 0)])
+      later_surface = current.look_up(sightings[index + 1])
+      later_rays = next.cast(groups[index + 1])
+      current.add(surface, sightings[index], edit groups[index])
+      next.sight(rays, edit sightings[index])
+      next.prefetch(sightings[max(index - 1, 0)])
       (rays, surface) = (later_rays, later_surface)
     }
 
-    groups[last].add(surface, sightings[last], reader.unit)
-    sightings[last] = projector.sight(rays)
-    next_reader.prefetch(sightings[max(last - 1, 0)])
-    next_reader.prefetch(sightings[last])
-    reader = next_reader
+    current.add(surface, sightings[last], edit groups[last])
+    next.sight(rays, edit sightings[last])
+    next.prefetch(sightings[max(last - 1, 0)])
+    next.prefetch(sightings[last])
+    current = next
   }
 
-  for index, seen in sightings { groups[index].add(reader.look_up(seen), seen, reader.unit) }
+  for index, seen in sightings { current.add(current.look_up(seen), seen, edit groups[index]) }
 }
 
 // The lines from a scanner to a group's points, as their x and y at a depth of 1.
 data Rays { xs: Floats = [0.0; lanes], ys: Floats = [0.0; lanes], depths: Floats = [0.0; lanes] }
 
-// A view's camera, in the F32s that its readings are worked out with.
-data Projector {
+// What a scan saw in line with a group's points. The depths are in the scan's own steps. A facing
+// that wasn't stored is still a dot product, to be finished with `squared_lengths`.
+data Surface {
+  depths: Floats = [0.0; lanes],
+  facings: Floats = [0.0; lanes],
+  squared_lengths: Floats = [0.0; lanes],
+}
+
+// A view, in the F32s that its readings are worked out with.
+data Gauge {
   to_scanner: Mat3<F32>,
   eye: Vec3<F32>,
-  focal_x: F32,
-  focal_y: F32,
   center_x: F32,
   center_y: F32,
+  unit: F32,
+  rater: Rater,
   left: picture.Offset,
   top: picture.Offset,
   width: picture.Side,
+  height: picture.Side,
+  depths: [u16],
+  ray_xs: [F32],
+  ray_ys: [F32],
+  facings: [u8],
+  has_facings: Bool,
 }
 
-inline fn Projector.new(view: View) -> Projector {
+inline fn Gauge.new(view: View, has_facings: Bool) -> Gauge {
   Camera { lens, pose, .. } = view.camera
-  Projector {
+  Picture { left, top, width, height, depths, rater, ray_xs, ray_ys, facings } = view.picture
+  Gauge {
     to_scanner: view.to_scanner.to_f32(),
     eye: pose.at.to_f32(),
-    focal_x: F32(lens.focal_x),
-    focal_y: F32(lens.focal_y),
     center_x: F32(lens.center_x),
     center_y: F32(lens.center_y),
-    left: view.picture.left,
-    top: view.picture.top,
-    width: view.picture.width,
+    unit: F32(view.unit),
+    rater,
+    left,
+    top,
+    width,
+    height,
+    depths,
+    ray_xs,
+    ray_ys,
+    facings: facings[..if has_facings { depths.size } else { 0 }],
+    has_facings,
   }
 }
 
-inline fn Projector.cast(self, group: Group) -> Rays {
+inline fn Gauge.cast(self, group: Group) -> Rays {
   var rays = Rays {}
   for k in 0..lanes {
     seen = @to_scanner.apply(vec3(group.xs[k], group.ys[k], group.zs[k]) - @eye)
@@ -176,81 +217,86 @@ inline fn Projector.cast(self, group: Group) -> Rays {
 
 // Finds the patch that each point is in line with. One that's out of sight gets a patch of the
 // picture's border, or an index past its end.
-inline fn Projector.sight(self, rays: Rays) -> Sighting {
-  var seen = Sighting { depths: rays.depths }
+inline fn Gauge.sight(self, rays: Rays, edit sighting: Sighting) {
+  var seen = Sighting {}
   for k in 0..lanes {
     ray = vec3(rays.xs[k], rays.ys[k], 1.0)
-    (x, y) = (ray.x * @focal_x + @center_x, ray.y * @focal_y + @center_y)
-    column = i32(x.floor().to_int_clamped(-1, scan.max_side)) - i32(@left)
+    (x, y) = (ray.x * @rater.focal_x + @center_x, ray.y * @rater.focal_y + @center_y)
     row = i32(y.floor().to_int_clamped(-1, scan.max_side)) - i32(@top)
 
     // A negative number wraps to a huge one, so one limit serves both ends.
-    patch = u32.wrap(row * i32(@width)) +% min(u32.wrap(column), u32(@width - 1))
-    seen.patches[k] = if rays.depths[k] > 0.0 { patch } else { 0 }
+    column =
+      min(u32.wrap(i32(x.floor().to_int_clamped(-1, scan.max_side)) - i32(@left)), u32(@width - 1))
+    seen.patches[k] = if rays.depths[k] > 0.0 { u32.wrap(row * i32(@width)) +% column } else { 0 }
     (seen.acrosses[k], seen.downs[k]) = (x - x.floor(), y - y.floor())
     seen.ray_lengths[k] = ray.length_squared().sqrt()
+    if not @has_facings {
+      seen.middle_xs[k] = @ray_xs[Int(column)]
+      seen.middle_ys[k] = @ray_ys[Int(min(u32.wrap(row), u32(@height - 1)))]
+    }
   }
 
-  seen
-}
-
-// What a scan saw in line with a group's points. The depths are in the scan's own steps.
-data Surface { depths: Floats = [0.0; lanes], facings: Floats = [0.0; lanes] }
-
-// A view's pixels. `lower` starts a row later than `upper`.
-data Reader { upper: [u16], lower: [u16], facings: [u8], last_row: u32, unit: F32 }
-
-inline fn Reader.new(view: View) -> Reader {
-  Picture { width, height, depths, facings, .. } = view.picture
-  Reader {
-    upper: depths,
-    lower: depths[width..],
-    facings,
-    last_row: u32(width * (height - 1)),
-    unit: F32(view.unit),
+  (sighting.depths, sighting.ray_lengths) = (rays.depths, seen.ray_lengths)
+  (sighting.patches, sighting.acrosses, sighting.downs) = (seen.patches, seen.acrosses, seen.downs)
+  if not @has_facings {
+    (sighting.middle_xs, sighting.middle_ys) = (seen.middle_xs, seen.middle_ys)
   }
 }
 
 // Neighboring points mostly share their cache lines, so every other one is enough.
-inline fn Reader.prefetch(self, seen: Sighting) {
+inline fn Gauge.prefetch(self, seen: Sighting) {
+  lower_row = @depths[@width..]
   for k in 0..lanes by 2 {
     patch = Int(seen.patches[k])
-    @upper.prefetch(patch)
-    @lower.prefetch(patch)
-    @facings.prefetch(patch)
+    @depths.prefetch(patch)
+    lower_row.prefetch(patch)
+    if @has_facings { @facings.prefetch(patch) }
   }
 }
 
-inline fn Reader.look_up(self, seen: Sighting) -> Surface {
+inline fn Gauge.look_up(self, seen: Sighting) -> Surface {
+  (lower_row, last_row) = (@depths[@width..], u32(@width * (@height - 1)))
   var uppers = [u32(0); lanes], lowers = [u32(0); lanes], facings = [u32(0); lanes]
   for k in 0..lanes {
     // The last row is border, so it stands in for all that's above or below the picture.
-    patch = Int(min(seen.patches[k], @last_row))
-    uppers[k] = u32(@upper[patch]) | (u32(@upper[patch + 1]) << 16)
-    lowers[k] = u32(@lower[patch]) | (u32(@lower[patch + 1]) << 16)
-    facings[k] = @facings.load_le32(patch) & 0xff
+    patch = Int(min(seen.patches[k], last_row))
+    uppers[k] = u32(@depths[patch]) | (u32(@depths[patch + 1]) << 16)
+    lowers[k] = u32(lower_row[patch]) | (u32(lower_row[patch + 1]) << 16)
+    if @has_facings { facings[k] = @facings.load_le32(patch) & 0xff }
   }
 
   var surface = Surface {}
   for k in 0..lanes {
-    upper = mix(F32(uppers[k] & 0xffff), F32(uppers[k] >> 16), seen.acrosses[k])
-    lower = mix(F32(lowers[k] & 0xffff), F32(lowers[k] >> 16), seen.acrosses[k])
-    (surface.depths[k], surface.facings[k]) = (mix(upper, lower, seen.downs[k]), F32(facings[k]))
+    (a, b) = (F32(uppers[k] & 0xffff), F32(uppers[k] >> 16))
+    (c, d) = (F32(lowers[k] & 0xffff), F32(lowers[k] >> 16))
+    surface.depths[k] = mix(mix(a, b, seen.acrosses[k]), mix(c, d, seen.acrosses[k]), seen.downs[k])
+    if @has_facings {
+      surface.facings[k] = F32(facings[k])
+    } else {
+      middle = vec3(seen.middle_xs[k], seen.middle_ys[k], 1.0)
+      (surface.facings[k], surface.squared_lengths[k]) = @rater.rate(a, b, c, d, middle)
+    }
   }
 
   surface
 }
 
-inline fn Group.add(edit self, surface: Surface, seen: Sighting, unit: F32) {
+inline fn Gauge.add(self, surface: Surface, seen: Sighting, edit group: Group) {
   var weighted_distances: Ints = [0; lanes], weights: Ints = [0; lanes], scans: Ints = [0; lanes]
   for k in 0..lanes {
-    along_ray = (surface.depths[k] * unit - seen.depths[k]) * seen.ray_lengths[k]
-    sums = @subtotal(k).plus(reading_of(along_ray, surface.facings[k]))
+    along_ray = (surface.depths[k] * @unit - seen.depths[k]) * seen.ray_lengths[k]
+    facing = if @has_facings {
+      surface.facings[k]
+    } else {
+      F32(picture.facing_of(surface.facings[k], surface.squared_lengths[k]))
+    }
+
+    sums = group.subtotal(k).plus(reading_of(along_ray, facing))
     (weighted_distances[k], weights[k], scans[k]) =
       (sums.weighted_distance, sums.weight, sums.scans)
   }
 
-  (@weighted_distances, @weights, @scans) = (weighted_distances, weights, scans)
+  (group.weighted_distances, group.weights, group.scans) = (weighted_distances, weights, scans)
 }
 
 inline fn reading_of(along_ray: F32, facing: F32) -> tally.Reading {

@@ -18,6 +18,10 @@ pub const min_facing = 0.3
 // Nor is one whose pixels are more than this many voxels apart, since most of it would be a guess.
 pub const max_pixel_gap = 8.0
 
+// The depths at the corners of a patch that's evidence differ by at most this many times the gap
+// between its pixels.
+pub const max_rise = 1.42 / min_facing
+
 // How many pixels a vector holds.
 pub const lanes = 16
 
@@ -36,97 +40,113 @@ pub data Picture {
   width: Side,
   height: Side,
   depths: List<u16>,
-  facings: List<u8>,  // A facing is 0 if the patch isn't evidence.
-} where depths.size == width * height + lanes, facings.size == depths.size
+  rater: Rater,
+  ray_xs: List<F32>,  // The rays through the middles of the patches, for each column and each row.
+  ray_ys: List<F32>,
+
+  // A facing is 0 if the patch isn't evidence. There are none until `rate_all` is called.
+  facings: List<u8>,
+} where depths.size == width * height + lanes, ray_xs.size == width, ray_ys.size == height
 
 // `unit` is the scan's step of depth, in voxels.
 pub fn Picture.new(readings: Readings, lens: Lens, unit: F64) -> Picture {
   Readings { columns, rows, .. } = readings
   (left, top) = (columns.start - 1, rows.start - 1)
   (width, height) = ((columns.size() + 2).round_up(lanes), rows.size() + 2)
-
-  var depths = List.filled(width * height + lanes, u16(0))
-  var facings = List.filled(depths.size, u8(0))
-  max_depth = F32(max_pixel_gap * min(lens.focal_x, lens.focal_y) / unit)
   ray_xs = List.filled_by(width, column => F32(lens.ray(F64(left + column) + 0.5, 0.0).x))
-  for row in 1..height - 1 {
-    readings.copy_row(top + row, edit depths.chunk(row, width)[1..])
-    ray_y = F32(lens.ray(0.0, F64(top + row - 1) + 0.5).y)
-    both_rows = depths[(row - 1) * width..(row + 1) * width + 1]
-    rate_row(lens, max_depth, ray_xs, ray_y, both_rows, edit facings.chunk(row - 1, width))
+  ray_ys = List.filled_by(height, row => F32(lens.ray(0.0, F64(top + row) + 0.5).y))
+  rater = Rater {
+    focal_x: F32(lens.focal_x),
+    focal_y: F32(lens.focal_y),
+    max_depth: F32(max_pixel_gap * min(lens.focal_x, lens.focal_y) / unit),
   }
 
-  Picture { left, top, width, height, depths, facings }
+  var depths = List.filled(width * height + lanes, u16(0))
+  for row in 1..height - 1 {
+    readings.copy_row(top + row, edit depths.chunk(row, width)[1..])
+  }
+
+  Picture { left, top, width, height, depths, rater, ray_xs, ray_ys, facings: [] }
+}
+
+pub inline fn Picture.is_rated(self) -> Bool { not @facings.is_empty() }
+
+pub fn Picture.rate_all(edit self) {
+  @facings = List.filled(@depths.size, u8(0))
+  for row in 0..@height - 1 {
+    both_rows = @depths[row * @width..(row + 2) * @width + 1]
+    rate_row(@rater, @ray_xs, @ray_ys[row], both_rows, edit @facings.chunk(row, @width))
+  }
+}
+
+// Returns one patch's facing, whether or not they've all been rated.
+pub inline fn Picture.facing(self, column: Size, row: Size) -> u8 {
+  at = row * @width + column
+  if @is_rated() { return @facings[at] }
+
+  (a, b, c, d) = (@depths[at], @depths[at + 1], @depths[at + @width], @depths[at + @width + 1])
+  ray = vec3(@ray_xs[column], @ray_ys[row], 1.0)
+  (dot, squared_lengths) = @rater.rate(F32(a), F32(b), F32(c), F32(d), ray)
+  facing_of(dot, squared_lengths)
 }
 
 // Rates the patches between two rows. `depths` has both, and one pixel more.
-simd fn rate_row(
-  lens: Lens,
-  max_depth: F32,
-  ray_xs: [F32],
-  ray_y: F32,
-  depths: [u16],
-  edit facings: [u8],
-) {
+simd fn rate_row(rater: Rater, ray_xs: [F32], ray_y: F32, depths: [u16], edit facings: [u8]) {
   require facings.size >= lanes, ray_xs.size == facings.size, depths.size == 2 * facings.size + 1
 
   simd512.enable()
-  (focal_x, focal_y) = (F32(lens.focal_x), F32(lens.focal_y))
   (upper, lower) = (depths[..facings.size + 1], depths[facings.size..])
 
   // A group's slow square root and division wait for the next pass, so that the two overlap.
-  var earlier = Cosines {}, earlier_first = 0
+  var dots = [F32(0); lanes], squared_lengths = [F32(1); lanes], earlier = 0
   for group in 0..facings.size / lanes {
     first = group * lanes
     if masks.bitmask_x16(k => upper[first + k] != 0) == 0 { continue }
 
-    facings[earlier_first..earlier_first + lanes].copy_from(earlier.facings())
-    earlier_first = first
+    store_facings(dots, squared_lengths, edit facings[earlier..earlier + lanes])
+    earlier = first
 
     // Separate loops keep each of these a plain load of a vector.
-    var corners = [[u16(0); lanes]; 4]
+    var a = [u16(0); lanes], b = [u16(0); lanes], c = [u16(0); lanes], d = [u16(0); lanes]
+    for k in 0..lanes { (a[k], c[k]) = (upper[first + k], lower[first + k]) }
+    for k in 0..lanes { (b[k], d[k]) = (upper[first + k + 1], lower[first + k + 1]) }
     for k in 0..lanes {
-      (corners[0][k], corners[2][k]) = (upper[first + k], lower[first + k])
-    }
-
-    for k in 0..lanes {
-      (corners[1][k], corners[3][k]) = (upper[first + k + 1], lower[first + k + 1])
-    }
-
-    for k in 0..lanes {
-      at = first + k
-      (a, b, c, d) =
-        (F32(corners[0][k]), F32(corners[1][k]), F32(corners[2][k]), F32(corners[3][k]))
-      depth = (a + b + c + d) / 4.0
-      ray = vec3(ray_xs[at], ray_y, 1.0)
-
-      // The patch is two triangles, and is rated by the steeper.
-      steepness = larger(
-        squared_normal(ray, depth, (b - a) * focal_x, (c - a) * focal_y),
-        squared_normal(ray, depth, (d - c) * focal_x, (d - b) * focal_y),
-      )
-
-      earlier.dots[k] = if (a * b * c * d > 0.0) & (depth <= max_depth) { depth } else { 0.0 }
-      earlier.squared_lengths[k] = steepness * ray.length_squared()
+      ray = vec3(ray_xs[first + k], ray_y, 1.0)
+      (dots[k], squared_lengths[k]) = rater.rate(F32(a[k]), F32(b[k]), F32(c[k]), F32(d[k]), ray)
     }
   }
 
-  facings[earlier_first..earlier_first + lanes].copy_from(earlier.facings())
+  store_facings(dots, squared_lengths, edit facings[earlier..earlier + lanes])
 }
 
-// For each patch of a group, its normal's dot product with the ray, and the product of their
-// squared lengths. A patch that can't be evidence has a dot product of 0.
-data Cosines { dots: [F32; lanes] = [0.0; lanes], squared_lengths: [F32; lanes] = [1.0; lanes] }
+inline fn store_facings(dots: [F32; lanes], squared_lengths: [F32; lanes], edit facings: [u8]) {
+  var rounded = [u8(0); lanes]
+  for k in 0..lanes { rounded[k] = facing_of(dots[k], squared_lengths[k]) }
+  facings.copy_from(rounded)
+}
 
-inline fn Cosines.facings(self) -> [u8; lanes] {
-  var facings = [u8(0); lanes]
-  for k in 0..lanes {
-    cosine = @dots[k] / @squared_lengths[k].sqrt()
-    facings[k] =
-      u8((if cosine >= min_facing { cosine * head_on + 0.5 } else { 0.0 }).to_int_clamped(0, 255))
-  }
+// What rating a patch needs of its scan. The depth is in the scan's own steps.
+pub data Rater { focal_x: F32, focal_y: F32, max_depth: F32 }
 
-  facings
+// Takes a patch's depths, row by row. Returns its normal's dot product with the ray, which is 0 if
+// the patch can't be evidence, and the product of their squared lengths.
+pub inline fn Rater.rate(self, a: F32, b: F32, c: F32, d: F32, ray: Vec3<F32>) -> (F32, F32) {
+  depth = (a + b + c + d) / 4.0
+
+  // The patch is two triangles, and is rated by the steeper.
+  steepness = larger(
+    squared_normal(ray, depth, (b - a) * @focal_x, (c - a) * @focal_y),
+    squared_normal(ray, depth, (d - c) * @focal_x, (d - b) * @focal_y),
+  )
+
+  dot = if (a * b * c * d > 0.0) & (depth <= @max_depth) { depth } else { 0.0 }
+  (dot, steepness * ray.length_squared())
+}
+
+// Finishes the rating that `rate` began.
+pub inline fn facing_of(dot: F32, squared_lengths: F32) -> u8 {
+  cosine = dot / squared_lengths.sqrt()
+  u8((if cosine >= min_facing { cosine * head_on + 0.5 } else { 0.0 }).to_int_clamped(0, 255))
 }
 
 // Returns the squared length of the normal of a surface whose depth has these slopes against the

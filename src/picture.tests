@@ -1,8 +1,6 @@
 import ./plain { any_scene }
 import ./scan { Camera, Scan }
-import ./shapes { floor_scan, views_of }
-
-fn picture_of(taken: Scan, voxel: F64 = 1.0) -> Picture { views_of([taken], voxel)[0].picture }
+import ./shapes { floor_scan, picture_of }
 
 // Returns the depth and the facing at one of the scan's own columns and rows.
 fn Picture.at(self, column: Int, row: Int) -> (u16, u8) {

@@ -5,6 +5,8 @@ import ./block { Block }
 import ./field { Field }
 import ./grid { Point, PointSet, block_side, block_volume, point }
 import ./tally { Sample, unknown }
+import ./picture { Picture }
+import ./readings { Readings }
 import ./scan { Scan, Side }
 import ./scanner
 import ./view { View }
@@ -28,6 +30,14 @@ pub fn floor_scan(degrees: F64) -> Scan {
   eye = vec3(0.6, 0.8, 0.0) * degrees.to_radians().sin()
     + vec3(0.0, 0.0, degrees.to_radians().cos())
   scanner.capture(scanner.aim(eye * 200.0, Vec3.zero(), 24.0, 24, 20), at => at.z, _ => true)
+}
+
+pub fn picture_of(taken: Scan, voxel: F64 = 1.0) -> Picture {
+  var readings = Readings.new(taken.camera.width, taken.camera.height)
+  readings.add_rows(taken.encode().last_items(2 * taken.depths.size))
+  var cropped = Picture.new(readings, taken.camera.lens, taken.unit / voxel)
+  cropped.rate_all()
+  cropped
 }
 
 pub fn view_of(taken: Scan, voxel: F64 = 1.0) -> View {

@@ -25,20 +25,26 @@ pub fn View.new(preface: Preface, readings: Readings, voxel: Voxel) -> View {
   pose = Affine { ..preface.camera.pose, at: preface.camera.pose.at / voxel }
   (camera, unit) = (Camera { ..preface.camera, pose }, preface.unit / voxel)
   to_scanner = pose.linear.inverse() else panic("a pose is a rotation")
-  rated = Picture.new(readings, camera.lens, unit)
-  cell_side = fine_cell_side(rated, unit / min(camera.lens.focal_x, camera.lens.focal_y))
-  var coarse = Relief.new(rated, cell_side else 8)
-  clusters = coverage.find(camera, unit, rated, coarse, cell_side.map(side => 4 * side) else 8)
-  coarse.cells.facings = []
-  relief = if cell_side is none { none } else { some(coarse) }
-  View { camera, to_scanner, unit, picture: rated, relief, clusters }
+  var cropped = Picture.new(readings, camera.lens, unit)
+  cell_side = fine_cell_side(cropped, unit / min(camera.lens.focal_x, camera.lens.focal_y))
+
+  // Only a few of very fine patches are ever read, so those are rated one by one.
+  if cell_side is some(side) {
+    cells = Relief.new(cropped, side)
+    clusters = coverage.find(camera, unit, cropped, cells, 4 * side)
+    return View { camera, to_scanner, unit, picture: cropped, relief: cells, clusters }
+  }
+
+  cropped.rate_all()
+  clusters = coverage.find(camera, unit, cropped, Relief.new(cropped, 8), 8)
+  View { camera, to_scanner, unit, picture: cropped, relief: none, clusters }
 }
 
 // Returns the side of the largest cells that are about a voxel wide, unless the pixels are too
 // coarse for any. `gap` is the voxels between pixels at a depth of one step. The middle row stands
 // for the rest, since the choice only affects the speed.
-fn fine_cell_side(rated: Picture, gap: F64) -> CellSide? {
-  depth = F64(rated.depths.chunk(rated.height / 2, rated.width).max() else 0)
+fn fine_cell_side(cropped: Picture, gap: F64) -> CellSide? {
+  depth = F64(cropped.depths.chunk(cropped.height / 2, cropped.width).max() else 0)
   sides: [CellSide; 3] = [16, 8, 4]
   sides.first_where(side => F64(side) * gap * depth <= max_cell_width)
 }

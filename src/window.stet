@@ -2,7 +2,7 @@
 import vectors { Vec3 }
 import extra/space { Mat3 }
 import ./grid { block_side }
-import ./picture { Picture, lanes, larger, max_pixel_gap, min_facing, smaller }
+import ./picture { Picture, lanes, larger, max_pixel_gap, max_rise, min_facing, smaller }
 import ./relief { Relief }
 import ./tally { band }
 import ./view { View }
@@ -12,10 +12,6 @@ pub const half_side = F64(block_side - 1) / 2.0
 
 // No reading is for a point that's farther than this along its ray from the surface.
 const ray_band = F64(band) / min_facing
-
-// The depths at a patch's corners differ by at most this many times the gap between its pixels.
-// A steeper one isn't evidence.
-const max_rise = 1.42 / min_facing
 
 // A step of depth that's smaller than this many voxels counts as this, so that a number of steps
 // always fits in an F32. That moves no pixel by as much as rounding does.
