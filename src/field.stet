@@ -65,24 +65,31 @@ fn find_visits(views: [View], min_scans: MinScans) -> List<Visit> {
     }
   }
 
-  parallel
-    .map(clusters.entry_list().sorted_by(entry => entry.key), entry => {
-      var found = List<Visit>()
-      for bit in 0..64 {
-        visitors = entry.value.filter_map(((index, blocks)) => if (blocks >> bit) & 1 == 1 {
-          index
-        } else {
-          none
-        })
+  sorted = clusters.entry_list().sorted_by(entry => entry.key)
+  var visits = List<Visit>()
+  for found in take parallel.map(sorted, entry => visits_in(entry.key, entry.value, min_scans)) {
+    visits.append(found)
+  }
 
-        if visitors.size >= min_scans {
-          found.push(Visit { at: coverage.block_in(entry.key, bit), visitors })
-        }
-      }
+  visits
+}
 
-      found
-    })
-    .flatten()
+// `nearby` has the index of each view that comes near the cluster, and the blocks that it's near.
+fn visits_in(cluster: Point, nearby: [(u32, u64)], min_scans: MinScans) -> List<Visit> {
+  var visits = List<Visit>(), visitors = List.filled(nearby.size, u32(0))
+  for bit in 0..64 {
+    var count = 0
+    for (index, blocks) in nearby {
+      visitors[count] = index
+      count += Int((blocks >> bit) & 1)
+    }
+
+    if count >= min_scans {
+      visits.push(Visit { at: coverage.block_in(cluster, bit), visitors: copy visitors[..count] })
+    }
+  }
+
+  visits
 }
 
 pub fn Field.new(take blocks: List<Block>) -> Field {

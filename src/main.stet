@@ -144,7 +144,7 @@ fn read_in_pieces(path: Path) -> (Preface, Readings)? {
     size = file.size()
     preface = scan.parse(try file.read_exact(0, min(size, usual_header_bytes)), size)
     Camera { width, height, .. } = preface.camera
-    var found = Readings.new(width, height)
+    var found = Readings.new(width)
     var piece = List.filled(2 * width * min(piece_bytes.ceil_div(2 * width), height), u8(0))
     for at in preface.size..size by piece.size {
       edit rows = piece[..min(piece.size, size - at)]

@@ -61,11 +61,17 @@ pub fn Picture.new(readings: Readings, lens: Lens, unit: F64) -> Picture {
     max_depth: F32(max_pixel_gap * min(lens.focal_x, lens.focal_y) / unit),
   }
 
-  var depths = List.filled(width * height + lanes, u16(0))
-  for row in 1..height - 1 {
-    readings.copy_row(top + row, edit depths.chunk(row, width)[1..])
+  // Each row is zeroed just before it's filled, while it's in the cache.
+  var depths = List<u16>()
+  depths.reserve_exact(width * height + lanes)
+  for row in 0..height {
+    depths.grow_by(width, 0)
+    if 0 < row < height - 1 {
+      readings.copy_row(top + row, edit depths.chunk(row, width)[1..])
+    }
   }
 
+  depths.grow_by(lanes, 0)
   Picture { left, top, width, height, depths, rater, ray_xs, ray_ys, facings: [] }
 }
 

@@ -28,12 +28,7 @@ pub type Readings {
   pub readonly rows: Range = Range {},
 }
 
-// It reserves room for every pixel, but only the memory that's used is ever touched.
-pub fn Readings.new(width: Side, height: Side) -> Readings {
-  var readings = Readings { width }
-  readings.depths.reserve_exact(2 * width * height)
-  readings
-}
+pub fn Readings.new(width: Side) -> Readings { Readings { width } }
 
 pub simd fn Readings.add_rows(edit self, pixels: [u8]) {
   require pixels.size % (2 * @width) == 0

@@ -52,7 +52,7 @@ fn fine_cell_side(cropped: Picture, gap: F64) -> CellSide? {
 // Places a scan whose whole file is in memory.
 pub fn parse(file: [u8], voxel: Voxel) -> View {
   preface = scan.parse(file, file.size)
-  var readings = Readings.new(preface.camera.width, preface.camera.height)
+  var readings = Readings.new(preface.camera.width)
   readings.add_rows(file[preface.size..])
   View.new(preface, readings, voxel)
 }
