@@ -58,9 +58,11 @@ fn bad_input(message: Str) -> Failure { Failure { trouble: :bad_input, message }
 fn fuse(files: [cli.File], options: FuseOptions) {
   if options.threads is some(count) { cores.at_most(count) }
   check_output(options.out, files)
+
+  // The scans are many lists of a megabyte or two, which are read all over.
   cores.use_huge_pages()
 
-  // The scans are freed once the field is filled, and the field once the mesh is extracted.
+  // The scans are freed once the field is filled.
   surface = mesh.extract(fill_field(files, options))
   if surface.triangle_count == 0 {
     fail Failure {
@@ -106,7 +108,7 @@ fn fill_field(files: [cli.File], options: FuseOptions) -> field.Field {
 
   // A copy of a scan isn't a second opinion.
   for index, each in views {
-    if views[..index].find(each) is some(earlier) {
+    if views[..index].find_where(other => other.is_same_scan(each)) is some(earlier) {
       fail bad_input("{files[earlier].text()} and {files[index].text()} are the same scan")
     }
   }

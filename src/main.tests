@@ -141,6 +141,17 @@ test "a scan that's given twice isn't taken for two" with scenarios {
   })
 }
 
+test "scans from one place are different if one pixel is, or if their readings are moved"
+    with scenarios {
+  with_tool(() => {
+    var first = ball_scans(1, 24)[0]
+    first.depths[..48].fill(0)
+    var second = first
+    if each(true, false) { second.depths[300] += 1 } else { second.depths.rotate_left(24) }
+    expect run_command("fuse {save_scans([first, second]).join(" ")} -o out.ply").exit_code == 0
+  })
+}
+
 test "with too little evidence, the last mesh is left alone" with scenarios {
   with_tool(() => {
     _ = save_scans(ball_scans(1, 12))

@@ -4,8 +4,8 @@ import masks
 import cpu/simd512
 import ./scan { Side }
 
-// A row's pixels from its first reading to its last, and where they are in `depths`.
-data Span { first_column: Size, count: Size, start: Size }
+// A row's pixels from its first reading to its last, as they were in the file.
+data Span { first_column: Size, bytes: List<u8> }
 
 // Some columns or rows, from `start` up to `end`.
 pub data Range { start: Size = 0, end: Size = 0 }
@@ -23,7 +23,6 @@ fn Range.including(self, other: Range) -> Range {
 pub type Readings {
   width: Side,
   spans: List<Span> = [],
-  depths: List<u8> = [],                   // These are as they were in the file.
   pub readonly columns: Range = Range {},  // These two have all the readings.
   pub readonly rows: Range = Range {},
 }
@@ -42,8 +41,7 @@ pub simd fn Readings.add_rows(edit self, pixels: [u8]) {
       @rows = @rows.including(Range { start: @spans.size, end: @spans.size + 1 })
     }
 
-    @spans.push(Span { first_column: start, count: end - start, start: @depths.size })
-    @depths.extend(row[2 * start..2 * end])
+    @spans.push(Span { first_column: start, bytes: copy row[2 * start..2 * end] })
   }
 }
 
@@ -74,10 +72,9 @@ inline fn skip_zeros_back(bytes: [u8]) -> Size {
 // Writes a row's readings into `depths`, which has a pixel for each of `columns`.
 pub simd fn Readings.copy_row(self, row: Size, edit depths: [u16]) {
   simd512.enable()
-  Span { first_column, count, start } = @spans[row]
-  if count == 0 { return }
+  Span { first_column, bytes } = @spans[row]
+  if bytes.is_empty() { return }
 
-  from = @depths[start..start + 2 * count]
-  edit to = depths[first_column - @columns.start..][..count]
-  for at in 0..count { to[at] = from.load_be16(2 * at) }
+  edit to = depths[first_column - @columns.start..][..bytes.size / 2]
+  for at in 0..to.size { to[at] = bytes.load_be16(2 * at) }
 }

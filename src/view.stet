@@ -41,12 +41,24 @@ pub fn View.new(preface: Preface, readings: Readings, voxel: Voxel) -> View {
 }
 
 // Returns the side of the largest cells that are about a voxel wide, unless the pixels are too
-// coarse for any. `gap` is the voxels between pixels at a depth of one step. The middle row stands
-// for the rest, since the choice only affects the speed.
+// coarse for any. `gap` is the voxels between pixels at a depth of one step. A few rows stand for
+// the rest, since the choice only affects the speed.
 fn fine_cell_side(cropped: Picture, gap: F64) -> CellSide? {
-  depth = F64(cropped.depths.chunk(cropped.height / 2, cropped.width).max() else 0)
+  var depth = u16(0)
+  for row in 1..cropped.height by cropped.height.ceil_div(8) {
+    for each in cropped.depths.chunk(row, cropped.width) { depth = max(depth, each) }
+  }
+
   sides: [CellSide; 3] = [16, 8, 4]
-  sides.first_where(side => F64(side) * gap * depth <= max_cell_width)
+  sides.first_where(side => F64(side) * gap * F64(depth) <= max_cell_width)
+}
+
+pub fn View.is_same_scan(self, other: View) -> Bool {
+  (one, two) = (@picture, other.picture)
+  @camera == other.camera
+    and @unit == other.unit
+    and (one.left, one.top, one.width) == (two.left, two.top, two.width)
+    and one.depths == two.depths
 }
 
 // Places a scan whose whole file is in memory.
