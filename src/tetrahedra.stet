@@ -48,15 +48,28 @@ pub type Fraction = u8 where it > 0
 
 // Returns where the field passes through 0 on an edge, to within a step.
 pub inline fn crossing(start: Sample, end: Sample) -> Fraction {
-  tested claim if is_inside(start) != is_inside(end) {
+  claim if is_inside(start) != is_inside(end) {
     (Int(start) * (steps_per_voxel - result) + Int(end) * result).abs()
       <= (Int(start) - Int(end)).abs()
   }
 
   // Vectors can only divide floats. These are small enough that the quotient's whole part is exact.
   (near, far) = (i32(start).abs(), i32(end).abs())
-  nearest = F32(near * steps_per_voxel + (near + far) / 2) / F32(near + far)
-  u8(nearest.to_int_clamped(1, steps_per_voxel - 1))
+  (top, span) = (near * steps_per_voxel + (near + far) / 2, near + far)
+  nearest = F32(top) / F32(span)
+  steps = nearest.to_int_clamped(1, steps_per_voxel - 1)
+
+  prove if span > 0 {
+    (F64(nearest) * F64(span) - F64(top)).abs() <= 0.001 * F64(span)
+  }
+
+  prove if span > 0 and steps > 1 { F64(steps) <= F64(nearest) }
+  prove if span > 0 and steps < 255 { F64(steps) + 1.0 > F64(nearest) }
+  prove if span > 0 and steps > 1 { F64(steps) * F64(span) - F64(top) <= 0.01 * F64(span) }
+  prove if span > 0 and steps < 255 { F64(top) - F64(steps) * F64(span) <= 1.01 * F64(span) }
+  prove if span > 0 and steps > 1 { 100 * (Int(steps) * Int(span) - Int(top)) <= 2 * Int(span) }
+  prove if span > 0 and steps < 255 { 100 * (Int(top) - Int(steps) * Int(span)) <= 102 * Int(span) }
+  u8(steps)
 }
 
 // Returns a vertex's position in steps. `start` is the grid point that its edge starts at.
