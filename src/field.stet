@@ -1,9 +1,9 @@
 // The signed distance field, of which only the blocks near the surface are stored.
 import parallel
-import ./block { Block, Sides }
+import ./block { Block }
 import ./coverage { Cluster }
 import ./gauge
-import ./grid { Point, PointIndex, PointSet, block_side, index_in_block }
+import ./grid { Point, PointIndex, block_side, index_in_block }
 import ./halo
 import ./slab
 import ./tally { MinScans, Sample }

@@ -65,6 +65,25 @@ test "any lens and unit that a file can have give a few blocks, or a refusal" {
   _ = fuse([placed], 1)
 }
 
+test "a file with any pixels, and any byte damaged, is fused or refused" (
+  pixels: List<u16>,
+  width: u8,
+  place: u16,
+  byte: u8,
+) {
+  columns = 1 + Int(width) % 5
+  rows = max(pixels.size.ceil_div(columns), 1)
+  var file = concat([
+    "P5 # lens 900 900 2 2\n# pose 1 0 0 0 0 1 0 0 0 0 1 0\n# unit 0.01\n",
+    "{columns} {rows} 65535\n",
+  ])
+
+  for at in 0..columns * rows { file.put_be16(pixels.get(at) else 0) }
+  file[Int(place) % file.size] = byte
+  placed = view.parse(file, 1.0) catch _ { return }
+  _ = mesh.extract(fuse([placed], 1))
+}
+
 test "a scan whose unit is almost nothing has a surface at its scanner, as in the plain version" {
   camera = scanner.aim(vec3(0.0, 0.0, 1.5), vec3(0.0, 0.0, -10.0), 2.0, 400, 400)
   odd = Scan { camera, unit: each(1e-30, 1e-300, 5e-324), depths: List.filled(400 * 400, u16(9)) }

@@ -5,9 +5,8 @@
 // several threads can share that work, while another writes the file.
 import parallel
 import ./field { Field }
-import ./grid { Point, PointIndex, block_side, index_in_block, point }
-import ./piece { CutCube, EdgeRow, Piece }
-import ./tally { steps_per_voxel }
+import ./grid { Point, PointIndex, block_side, point }
+import ./piece { EdgeRow, Piece }
 import ./tetrahedra { Direction, Edge, crossing, cuts, offset }
 
 // The pieces are sorted by position, which owes nothing to the order of the scans or to which

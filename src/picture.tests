@@ -1,5 +1,5 @@
 import ./plain { any_scene }
-import ./scan { Camera, Scan }
+import ./scan { Camera }
 import ./shapes { floor_scan, picture_of }
 
 // Returns the depth and the facing at one of the scan's own columns and rows.

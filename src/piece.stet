@@ -7,7 +7,7 @@ import cpu/simd512
 import ./field { Field }
 import ./grid { Point, block_side, point }
 import ./halo { Halo, row_index }
-import ./tetrahedra { Direction, Triangle, cuts, offset }
+import ./tetrahedra { Triangle, cuts, offset }
 
 // The mesh file lists its vertices and triangles by cubes of this many points on a side.
 pub const side = block_side / 2

@@ -3,7 +3,7 @@ import random
 import vectors { Vec3, vec3 }
 import ./block { Block }
 import ./field { Field }
-import ./grid { Point, PointSet, block_side, block_volume, point }
+import ./grid { Point, PointSet, block_side, point }
 import ./tally { Sample, unknown }
 import ./picture { Picture }
 import ./readings { Readings }

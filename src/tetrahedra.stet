@@ -59,6 +59,7 @@ pub inline fn crossing(start: Sample, end: Sample) -> Fraction {
   nearest = F32(top) / F32(span)
   steps = nearest.to_int_clamped(1, steps_per_voxel - 1)
 
+  // The division's error is tiny, so the step is near the true quotient, in floats and in integers.
   prove if span > 0 {
     (F64(nearest) * F64(span) - F64(top)).abs() <= 0.001 * F64(span)
   }
