@@ -46,34 +46,44 @@ A scan is a binary 16-bit PGM picture with three comments in its header:
 ## How it works
 | Step | Where, in src/ |
 |-|-|
-| Each scan's pixels are rated, and it lists the blocks of 8×8×8 grid points near its surface | scan, view |
-| Threads fill those blocks with the average signed distance, using integer sums | field, tally |
-| Each block copies its neighbors' borders | halo |
-| Threads extract triangles by marching tetrahedra. One block owns each vertex, and others name it | tetrahedra, piece |
-| The pieces are stitched by turning those names into numbers | mesh, ply |
+| Each scan is cropped to its readings as it's read, and its pixels are rated | scan, readings, picture |
+| It lists the blocks of 16×16×16 grid points near its surface | relief, coverage, view |
+| The highest and lowest pixels near a block rule out a side for most of its points | window, slab |
+| Threads measure the other points' average signed distance, using integer sums | field, gauge, tally, block |
+| Each block copies its neighbors' borders to find the cubes that the surface cuts, and the rest of their corners are measured | halo, field |
+| Threads extract triangles by marching tetrahedra. One piece of a block owns each vertex, and others name it | tetrahedra, piece |
+| The pieces are stitched by turning those names into numbers, as the file is written | mesh, ply |
 | Open edges are grouped into holes | holes |
 
-These times are for four cores. All the scans are in memory while the field is filled, at four bytes
-a pixel.
+These times are for four cores with AVX-512, and include saving the mesh. Without AVX-512 it takes
+about half as long again, and gives the same bytes. All the cropped scans are in memory while the
+field is filled, at three bytes a pixel, or two where the pixels are much finer than the voxels.
 
 | Scans | Voxel | Triangles | Time | Memory |
 |-|-|-|-|-|
-| 24 of 512×512 | 1 mm | 1.2 million | 0.2 s | 50 MB |
-| 100 of 1500×1500 | 0.25 mm | 19 million | 6 s | 1.3 GB |
-| 100 of 1500×1500 | 0.1 mm | 120 million | 26 s | 3.5 GB |
+| 24 of 512×512 | 1 mm | 1.2 million | 0.05 s | 40 MB |
+| 100 of 1500×1500 | 1 mm | 1.2 million | 0.2 s | 250 MB |
+| 100 of 1500×1500 | 0.25 mm | 19 million | 0.8 s | 390 MB |
+| 100 of 1500×1500 | 0.1 mm | 120 million | 6 s | 860 MB |
 
 ## What's proved
-- Adding two scans' readings to a grid point's sums gives the same sums in either order.
+- Adding two scans' readings to a grid point's sums gives the same sums in either order. Adding up
+  to 256 of them in 32 bits first loses nothing. Splitting more scans into such groups is only
+  tested.
 - Those sums count each reading once, and the point is unknown exactly if there are too few.
-  Taking the readings, and leaving out the cubes that have an unknown corner, are only tested.
-- A vertex is within 1/256 of its edge's length from where the field passes through 0, and vertices
-  on different edges never have the same position. Rounding them for the file is only tested.
-- No file, however damaged, makes the scan parser panic.
+  Taking the readings, choosing the points to measure, and leaving out the cubes that have an
+  unknown corner, are only tested.
+- Given the samples at an edge's ends, its vertex is within 1/256 of its length from where the field
+  passes through 0. Vertices on different edges never have the same position. Finding each edge's
+  place and samples, and rounding the vertices for the file, are only tested.
+- No file, however damaged, makes the parser of a scan's header panic, and a file that it accepts
+  has exactly two bytes for each pixel. Reading those pixels is only tested.
 
 ## What's only tested
+- The mesh is the same as that of a plain version in src/plain.tests, which measures every point
+  with every scan. So skipping the blocks and points far from the surface loses nothing.
 - The stitched mesh has the same triangles as one made without blocks, with no cracks, duplicates or
-  flat triangles. That a neighbor really made each vertex that a block names is checked on every run.
-- Storing only the blocks near the surface loses nothing.
+  flat triangles. That a neighbor really made each vertex that a piece names is checked on every run.
 - The order of the scans and the number of threads change no byte of the mesh or the list.
 - No surface is made outside the scans' overlap, or across a jump in depth.
 - Every opening is listed.
