@@ -13,21 +13,9 @@ fn open_sides(flat: Flat) -> List<(Size, Size)> {
 
 // The plain version knows nothing of blocks. It gives each triangle its own three positions.
 fn plain_triangles(samples: Map<Point, Sample>) -> List<[Point; 3]> {
-  var triangles = List<[Point; 3]>()
-  for cube, _ in samples {
-    values =
-      List.filled_by(8, corner => samples.get(cube.plus(offset(u8(corner))))).filter_map(it => it)
-    if values.size < 8 { continue }
-    inside = List.filled_by(8, corner => if values[corner] < 0 { 1 << corner } else { 0 }).sum()
-    for triangle in tetrahedra.cuts[inside].triangles {
-      triangles.push(map_three(triangle, edge => {
-        fraction = tetrahedra.crossing(values[edge.start], values[edge.start | edge.direction])
-        tetrahedra.vertex(cube.plus(offset(edge.start)), edge.direction, fraction)
-      }))
-    }
-  }
-
-  triangles
+  samples.keys()
+    .flat_map(cube => plain.triangles_in(samples, cube))
+    .map(triangle => map_three(triangle, edge => plain.position_on(samples, edge)))
 }
 
 test "blocks make the same triangles as one whole grid" (seed: u64) {

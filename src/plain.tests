@@ -1,7 +1,8 @@
 // The plain version of the whole job, and tests that the real one gives exactly its mesh.
 //
 // It asks every scan about every point, one at a time, and skips nothing. Its floats are rounded in
-// the same order as the real one's, so the two have to agree to the last bit.
+// the same order as the real one's, so the two have to agree to the last bit. It has its own sums,
+// tetrahedra and vertices, so that no slip in the real ones can change both sides.
 import random { Rng }
 import vectors { Vec3, vec3 }
 import ./field
@@ -11,8 +12,7 @@ import ./sample
 import ./scan { Camera, Scan }
 import ./scanner
 import ./shapes { map_three, views_of }
-import ./tally { MinScans, Reading, Sample, Tally, unknown }
-import ./tetrahedra { Edge, cuts, offset }
+import ./tally { MinScans, Reading, Sample }
 
 // Returns the facing of the patch whose top left pixel is here, or 0 if it isn't evidence.
 pub fn facing(scan: Scan, voxel: Voxel, column: Int, row: Int) -> u8 {
@@ -74,22 +74,19 @@ pub data Scene { scans: List<Scan>, voxel: Voxel, min_scans: MinScans, center: P
 // Returns the known points.
 pub fn Scene.samples(self) -> Map<Point, Sample> {
   corner = point(@spread, @spread, @spread)
-  var tallies = Map<Point, Tally>()
+  (low, high) = (@center.plus(corner.times(-1)), @center.plus(corner))
+  var readings = Map<Point, List<Reading>>()
   for each in @scans {
-    each_reading(
-      each,
-      @voxel,
-      @center.plus(corner.times(-1)),
-      @center.plus(corner),
-      (at, reading) => {
-        tallies[at] = (tallies.get(at) else Tally.new()).plus(reading)
-      },
-    )
+    each_reading(each, @voxel, low, high, (at, found) => readings.get_or_insert(at, []).push(found))
   }
 
-  var samples = Map.of_pairs(tallies.map((at, sums) => (at, sums.sample(@min_scans))))
-  samples.retain((_, sample) => sample != unknown)
-  samples
+  readings.retain((_, found) => found.size >= @min_scans)
+  Map.of_pairs(readings.map((at, found) => (at, average(found))))
+}
+
+fn average(readings: [Reading]) -> Sample {
+  total = readings.sum(each => Int(each.distance) * Int(each.weight))
+  i16(total / readings.sum(each => Int(each.weight)))
 }
 
 pub data Flat {
@@ -106,49 +103,57 @@ fn file_order(at: Point) -> (Point, Point) {
 // Returns the set of a cube's corners that are inside, or none if one of them is unknown.
 pub fn inside_corners(samples: Map<Point, Sample>, cube: Point) -> Int? {
   var inside = 0
-  for corner in u8(0)..8 {
-    if (try samples.get(cube.plus(offset(corner)))) < 0 { inside += 1 << corner }
+  for corner in 0..8 {
+    at = cube.plus(point(corner & 1, (corner >> 1) & 1, corner >> 2))
+    if (try samples.get(at)) < 0 { inside += 1 << corner }
   }
 
   inside
 }
 
-pub fn triangulate(samples: Map<Point, Sample>) -> Flat {
-  cubes = samples
-    .filter_map((cube, _) => inside_corners(samples, cube).map(set => (cube, set)))
-    .filter(((_, inside)) => 0 < inside < 255)
-    .sorted_by(((cube, _)) => file_order(cube))
+// The grid points at an edge's ends, with the lower one first.
+type Edge = (Point, Point)
 
-  var edges = Set<(Point, u8)>()
-  for (cube, inside) in cubes {
-    for triangle in cuts[inside].triangles {
-      for edge in triangle { edges.add(name_of(cube, edge)) }
-    }
-  }
+// Returns a cube's triangles, or no triangles if one of its corners is unknown. Each tetrahedron is
+// a walk from its lowest corner to its highest, which takes the three axes in some order.
+pub fn triangles_in(samples: Map<Point, Sample>, cube: Point) -> List<[Edge; 3]> {
+  var triangles = List<[Edge; 3]>()
+  if inside_corners(samples, cube) is none | some(0) | some(255) { return triangles }
 
-  var flat = Flat {}, vertices = Map<(Point, u8), Vertex>()
-  for (start, direction) in edges.keys().sorted_by(edge => (file_order(edge.0), edge.1)) {
-    [near, far] = [start, start.plus(offset(direction))].filter_map(at => samples.get(at))
-      else panic("a known cube's corners are known")
-    position = tetrahedra.vertex(start, direction, crossing(near, far))
-    vertices[(start, direction)] = Vertex { number: flat.vertices.size, position }
-    flat.vertices.push(position)
-  }
-
-  for (cube, inside) in cubes {
-    for triangle in cuts[inside].triangles {
-      flat.triangles.push(map_three(triangle, edge => vertex_on(vertices, cube, edge).number))
-    }
-
-    for seam in cuts[inside].seams {
-      if inside_corners(samples, cube.plus(seam.toward)) is none {
-        [from, to, opposite] = map_three(seam.triangle, edge => vertex_on(vertices, cube, edge))
-        flat.rim.push(RimEdge { from, to, opposite })
+  axes = [point(1, 0, 0), point(0, 1, 0), point(0, 0, 1)]
+  for first in axes {
+    for second in axes.filter(axis => axis != first) {
+      corners = [cube, cube.plus(first), cube.plus(first).plus(second), cube.plus(point(1, 1, 1))]
+      inner = corners.filter(at => sample_at(samples, at) < 0)
+      outline = cross_section(inner, corners.filter(at => not inner.has(at)))
+      for at in 2..outline.size {
+        triangles.push(facing_away([outline[0], outline[at - 1], outline[at]], inner[0]))
       }
     }
   }
 
-  flat
+  triangles
+}
+
+// Returns the edges from a tetrahedron's inside corners to its outside ones, in order around it.
+fn cross_section(inner: [Point], outer: [Point]) -> List<Edge> {
+  var edges =
+    inner.flat_map(from => outer.map(to => if from < to { (from, to) } else { (to, from) }))
+  if edges.size == 4 { edges.swap(2, 3) }
+  edges
+}
+
+fn facing_away(triangle: [Edge; 3], behind: Point) -> [Edge; 3] {
+  [a, b, c] = map_three(triangle, ((from, to)) => from.plus(to).to_vector() / 2.0)
+  is_away = (b - a).cross(c - a).dot(a - behind.to_vector()) > 0.0
+  if is_away { triangle } else { [triangle[0], triangle[2], triangle[1]] }
+}
+
+// Returns the position of an edge's vertex, in 256ths of a voxel.
+pub fn position_on(samples: Map<Point, Sample>, edge: Edge) -> Point {
+  (from, to) = edge
+  steps = Int(crossing(sample_at(samples, from), sample_at(samples, to)))
+  from.times(256 - steps).plus(to.times(steps))
 }
 
 pub fn crossing(start: Sample, end: Sample) -> u8 {
@@ -156,12 +161,33 @@ pub fn crossing(start: Sample, end: Sample) -> u8 {
   u8(((near * 256 + (near + far) / 2) / (near + far)).clamp(1, 255))
 }
 
-fn name_of(cube: Point, edge: Edge) -> (Point, u8) {
-  (cube.plus(offset(edge.start)), edge.direction)
+fn sample_at(samples: Map<Point, Sample>, at: Point) -> Sample {
+  samples.get(at) else panic("a known cube's corners are known")
 }
 
-fn vertex_on(vertices: Map<(Point, u8), Vertex>, cube: Point, edge: Edge) -> Vertex {
-  vertices.get(name_of(cube, edge)) else panic("each edge of a triangle has a vertex")
+pub fn triangulate(samples: Map<Point, Sample>) -> Flat {
+  triangles = samples.keys().sorted_by(file_order).flat_map(cube => triangles_in(samples, cube))
+  edges = Set.of(triangles.flat_map(triangle => triangle))
+    .keys()
+    .sorted_by(((from, to)) => (file_order(from), point(to.z, to.y, to.x)))
+
+  var flat = Flat { vertices: edges.map(edge => position_on(samples, edge)) }
+  var numbers = Map<Edge, Size>()
+  for number, edge in edges { numbers[edge] = number }
+  flat.triangles = triangles.map(triangle => {
+    map_three(triangle, edge => numbers.get(edge) else panic("each edge was given a number"))
+  })
+
+  // The rim is each side that no triangle has the other way around.
+  turns = flat.triangles.flat_map(([a, b, c]) => [[a, b, c], [b, c, a], [c, a, b]])
+  sides = Set.of(turns.map(([from, to, _]) => (from, to)))
+  flat.rim = turns.filter(([from, to, _]) => not sides.has((to, from))).map(turn => {
+    [from, to, opposite] =
+      map_three(turn, number => Vertex { number, position: flat.vertices[number] })
+    RimEdge { from, to, opposite }
+  })
+
+  flat
 }
 
 pub fn flatten(surface: Mesh) -> Flat {
