@@ -247,11 +247,11 @@ fn distance_to(shape: Int, up: Vec3<F64>, at: Vec3<F64>) -> F64 {
   }
 }
 
-fn any_direction(edit rng: Rng) -> Vec3<F64> {
+pub fn any_direction(edit rng: Rng) -> Vec3<F64> {
   vec3(rng.normal(), rng.normal(), rng.normal()).normalize_or_zero()
 }
 
-fn one_of<T: Copy>(edit rng: Rng, choices: [T]) -> T { choices[rng.below(choices.size)] }
+pub fn one_of<T: Copy>(edit rng: Rng, choices: [T]) -> T { choices[rng.below(choices.size)] }
 
 // Returns how many triangles the scene has.
 fn expect_plain_mesh(scene: Scene) -> Size {

@@ -51,3 +51,11 @@ test "a floor's slab is thin, and a scan that's far from the block is dropped" {
   expect visitors == [0, 2]
   expect found.up.z > 0.99 and found.top - found.bottom < 0.5
 }
+
+test "a point on a slab's face may be on either side" (x: i8, y: i8, z: i8, index: grid.Index) {
+  up = vec3(F64(x), F64(y), F64(z)).normalize() else vec3(1.0, 0.0, 0.0)
+  height =
+    (grid.position_in_block(index).to_vector() - vec3(half_side, half_side, half_side)).dot(up)
+  sides = Slab { up, bottom: height, top: height }.sides()
+  expect sides.inside.has(index) and sides.outside.has(index)
+}
