@@ -3,11 +3,13 @@
 // The mesh stays in pieces, which say only which edges and cubes the surface passes through. A
 // reader asks for one piece at a time, and its positions and numbers are worked out then. So
 // several threads can share that work, while another writes the file.
+import masks
 import parallel
 import ./field { Field }
 import ./grid { Point, PointIndex, block_side, point }
 import ./piece { EdgeRow, Piece }
-import ./tetrahedra { Direction, Edge, crossing, cuts, offset }
+import ./tally { Sample, unknown }
+import ./tetrahedra { Direction, Edge, crossing, cuts, is_crossed, offset }
 
 // The pieces are sorted by position, which owes nothing to the order of the scans or to which
 // thread finished first.
@@ -69,20 +71,17 @@ const span = piece.side + 1
 pub inline fn Mesh.each_vertex_group(self, index: Size, visit: fn(VertexGroup, Size)) {
   each = @pieces[index]
   first = each.at.times(piece.side)
-  var samples = [i32(0); span * span * span], edges = [u16(0); piece.edge_count]
+  var samples = [i32(unknown); span * span * span], edges = [u16(0); piece.edge_count]
   @copy_samples(first, edit samples)
   each.list_edges(edit edges)
   (origin_x, origin_y, origin_z) = (Coordinate(first.x), Coordinate(first.y), Coordinate(first.z))
   for done in 0..each.vertex_count by lanes {
     some_edges = edges[done..done + lanes]
+    (starts, ends) = samples_at_ends(some_edges, samples)
     var xs = [i32(0); lanes], ys = [i32(0); lanes], zs = [i32(0); lanes]
     for k in 0..lanes {
-      edge = i32(some_edges[k])
-      (x, y, z) = ((edge >> 3) & 7, (edge >> 6) & 7, (edge >> 9) & 7)
-      (step_x, step_y, step_z) = (edge & 1, (edge >> 1) & 1, (edge >> 2) & 1)
-      start = x + span * (y + span * z)
-      end = start + step_x + span * (step_y + span * step_z)
-      fraction = crossing(i16.wrap(samples[Int(start)]), i16.wrap(samples[Int(end)]))
+      ((x, y, z), (step_x, step_y, step_z)) = start_and_step(some_edges[k])
+      fraction = crossing(starts[k], ends[k])
       xs[k] = i32(tetrahedra.coordinate(origin_x + x, step_x, fraction))
       ys[k] = i32(tetrahedra.coordinate(origin_y + y, step_y, fraction))
       zs[k] = i32(tetrahedra.coordinate(origin_z + z, step_z, fraction))
@@ -91,6 +90,37 @@ pub inline fn Mesh.each_vertex_group(self, index: Size, visit: fn(VertexGroup, S
     visit(VertexGroup { xs, ys, zs }, min(lanes, each.vertex_count - done))
   }
 }
+
+// Takes an edge's number in its piece apart.
+inline fn start_and_step(number: u16) -> ((i32, i32, i32), (i32, i32, i32)) {
+  edge = i32(number)
+  (
+    ((edge >> 3) & 7, (edge >> 6) & 7, (edge >> 9) & 7),
+    (edge & 1, (edge >> 1) & 1, (edge >> 2) & 1),
+  )
+}
+
+// The lanes are checked together, since a test in each would keep the loop from being a vector's.
+inline fn samples_at_ends(
+  edges: [u16],
+  samples: [i32; span * span * span],
+) -> ([Sample; lanes], [Sample; lanes]) {
+  require edges.size == lanes
+  claim every k in 0..lanes { is_crossed(result.0[k], result.1[k]) }
+
+  var starts = [unknown; lanes], ends = [unknown; lanes]
+  for k in 0..lanes {
+    ((x, y, z), (step_x, step_y, step_z)) = start_and_step(edges[k])
+    start = x + span * (y + span * z)
+    end = start + step_x + span * (step_y + span * step_z)
+    (starts[k], ends[k]) = (i16.wrap(samples[Int(start)]), i16.wrap(samples[Int(end)]))
+  }
+
+  if masks.bitmask_x16(k => is_crossed(starts[k], ends[k])) != 0xffff { edge_is_not_crossed() }
+  (starts, ends)
+}
+
+fn edge_is_not_crossed() -> never { panic("a vertex's edge has a known end on each side") }
 
 // Copies the samples around the piece that starts at `first`. Its last ones may be in other blocks.
 fn Mesh.copy_samples(self, first: Point, edit samples: [i32; span * span * span]) {
@@ -180,9 +210,10 @@ fn Mesh.vertex(self, cube: Point, edge: Edge) -> Vertex {
   (owner, Point { x, y, z }) = start.divide(piece.side)
   index = @indexes.find(owner) else panic("a piece makes each vertex that its neighbors use")
   (directions, first) = @numbered_row(index, y, z).at(x)
-  fraction = crossing(@field.sample(start), @field.sample(start.plus(offset(edge.direction))))
+  (near, far) = (@field.sample(start), @field.sample(start.plus(offset(edge.direction))))
+  if not is_crossed(near, far) { edge_is_not_crossed() }
   Vertex {
     number: number_of(directions, first, edge.direction),
-    position: tetrahedra.vertex(start, edge.direction, fraction),
+    position: tetrahedra.vertex(start, edge.direction, crossing(near, far)),
   }
 }

@@ -1,3 +1,7 @@
+import sim
+import tasks
+import ./block { Block, Sides }
+import ./grid { PointSet }
 import ./plain { Flat, flatten }
 import ./shapes { field_from, map_three, tangle }
 import ./tally { Sample }
@@ -68,4 +72,30 @@ test "where the evidence is whole, the mesh has no cracks" (seed: u64) {
   mesh = extract(field_from(samples))
   expect mesh.triangle_count > 0 and open_sides(flatten(mesh)).is_empty()
   expect mesh.rim().is_empty()
+}
+
+// A floor in one block, whose points all have their sides. `skipped` is left unmeasured.
+fn floor_without(skipped: Point) -> Field {
+  var sides = Sides {}, points = PointSet {}, samples = List<Sample>()
+  for index in 0..grid.block_volume {
+    at = grid.position_in_block(index)
+    if at.z < 4 { sides.inside.add(index) } else { sides.outside.add(index) }
+    if at != skipped {
+      points.add(index)
+      samples.push(if at.z < 4 { -100 } else { 100 })
+    }
+  }
+
+  var block = Block.new(point(0, 0, 0), sides)
+  block.record(points, samples)
+  Field.new([block])
+}
+
+test "no vertex is placed from a sample that was never measured" {
+  sim.allow_panics(1)
+  expect flatten(extract(floor_without(point(5, 5, 9)))).vertices.size > 0
+
+  // These are far from the rim, whose vertices are placed by other code.
+  field = floor_without(point(5, 5, each(3, 4)))
+  expect tasks.isolated(() => flatten(extract(field))) fails tasks.StopReport { .. }
 }

@@ -3,7 +3,7 @@
 // Every cube is cut into the same six tetrahedra, around its diagonal from the lowest corner to the
 // highest. So two cubes cut the face between them the same way, and their triangles meet exactly.
 import ./grid { Point, point }
-import ./tally { Sample, steps_per_voxel }
+import ./tally { Sample, steps_per_voxel, unknown }
 
 // Bits 0, 1 and 2 are the corner's x, y and z.
 pub type Corner = u8 where it < 8
@@ -46,12 +46,16 @@ pub inline fn is_inside(sample: Sample) -> Bool { sample < 0 }
 // edges could land on it.
 pub type Fraction = u8 where it > 0
 
+// An edge has a vertex only if both of its ends are known, and they're on opposite sides.
+pub inline fn is_crossed(start: Sample, end: Sample) -> Bool {
+  (start != unknown) & (end != unknown) & (is_inside(start) != is_inside(end))
+}
+
 // Returns where the field passes through 0 on an edge, to within a step.
 pub inline fn crossing(start: Sample, end: Sample) -> Fraction {
-  claim if is_inside(start) != is_inside(end) {
-    (Int(start) * (steps_per_voxel - result) + Int(end) * result).abs()
-      <= (Int(start) - Int(end)).abs()
-  }
+  proved require is_crossed(start, end)
+  claim (Int(start) * (steps_per_voxel - result) + Int(end) * result).abs()
+    <= (Int(start) - Int(end)).abs()
 
   // Vectors can only divide floats. These are small enough that the quotient's whole part is exact.
   (near, far) = (i32(start).abs(), i32(end).abs())
