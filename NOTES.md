@@ -3,6 +3,12 @@
 ## Open questions
 SPEC.md is a short brief, so these were decided here. Each is the owner's to change.
 
+- **How far may the mesh stray at a sharp edge?** This is where rule 6 is weakest. A slanted scan
+  takes the air just behind an edge for metal, and the scans that see through that air don't vote
+  against it. So the edge can grow spurs, and more scans make it worse. On a 1 mm sheet, 24 scans
+  give up to 1.2 mm at a voxel of 0.5, and 60 give 1.8 mm there and 4.6 mm at a voxel of 1. The
+  faces are right to 0.15 of a voxel. The cure is to let a pixel with no reading vote for empty
+  space, but an oil stain looks the same, so that could eat real surface. It's left as it is.
 - **What does a scan look like?** A 16-bit PGM picture of depths, with the lens, the pose and the
   depth unit in its header. Lengths are in millimeters. A real scanner's files need converting.
 - **How much evidence is too little?** Fewer than two scans, unless `--min-scans` says otherwise.

@@ -79,6 +79,36 @@ test "a thin wall that's scanned from both sides keeps its thickness" with scena
   })
 }
 
+// A sheet that's 12 mm square and 1 mm thick, with nothing behind it.
+const sheet_center = vec3(0.2, 0.3, 0.1)
+
+fn distance_to_sheet(at: Vec3<F64>) -> F64 {
+  beyond = (at - sheet_center).abs() - vec3(6.0, 6.0, 0.5)
+  beyond.max(Vec3.zero()).length() + min(max(beyond.x, max(beyond.y, beyond.z)), 0.0)
+}
+
+// A slanted scan takes the air behind the edge for metal, as NOTES.md explains. These limits, in
+// millimeters, are how far that goes today. They may fall, but shouldn't be raised.
+test "a thin sheet's mesh strays only at its free edge, and only so far" with scenarios {
+  set_time_limit(120s)
+  (count, voxel, limit) =
+    each((6, 1.0, 0.5), (24, 0.5, 1.2), (24, 1.0, 1.4), (60, 0.5, 1.9), (60, 1.0, 4.7))
+  with_tool(() => {
+    scans = List.filled_by(count, index => {
+      eye = scanner.spiral_direction(index, count, -1.0) * 200.0
+      scanner.capture(scanner.aim(eye, Vec3.zero(), 22.0, 110, 110), distance_to_sheet, _ => true)
+    })
+
+    vertices = fused(scans, "--voxel {voxel}").vertices
+    expect vertices.all(at => distance_to_sheet(at).abs() < limit)
+    expect vertices.count(at => distance_to_sheet(at).abs() < voxel / 2.0) > vertices.size * 3 / 4
+
+    faces = vertices.filter(at => max(at.x.abs(), at.y.abs()) < 6.0 - 3.0 * voxel)
+    expect faces.any(at => at.z > 0.5) and faces.any(at => at.z < -0.3)
+    expect faces.all(at => distance_to_sheet(at).abs() < 0.15 * voxel)
+  })
+}
+
 test "there's a surface only where enough scans overlap" with scenarios {
   (min_scans, low, high) = each((1, -9.0, 9.0), (2, -3.0, 3.0))
   with_tool(() => {
