@@ -16,6 +16,22 @@ import ./scan { Camera, Preface, Side }
 import ./tally { MinScans }
 import ./view { View }
 
+// A run changes files in only two ways. The mesh is saved whole, under a name that's been checked
+// against the scans, and a sample is saved only under a name that's free.
+claim before file_changes.save_by_writer(path, _, _) {
+  any check_output(out, scans) returned _ {
+    identical(path, out.path()) and fill_field(files: scans) returned _
+  }
+}
+
+claim never uses files except [
+  files.read,
+  file_changes.save_by_writer,
+  file_changes.Writer.add,
+  io.make_folders,
+  io.save_new,
+]
+
 const usual_header_bytes = 4096
 const piece_bytes = 128 * 1024
 
@@ -93,6 +109,10 @@ fn fuse(files: [cli.File], options: FuseOptions) {
 
 // `--out scans/*.pgm` would otherwise replace the first scan with a mesh of the others.
 fn check_output(out: cli.File, files: [cli.File]) {
+  claim if succeeds {
+    every file in files { io.is_same_file(out.path(), file.path()) returned false }
+  }
+
   if not out.text().bytes.ends_with_no_case_ascii(".ply") {
     fail bad_input("--out has to name a .ply file")
   }
