@@ -2,7 +2,7 @@
 import vectors { Vec3, vec3 }
 import ./grid { Point, block_side, point }
 import ./picture { Picture, head_on }
-import ./relief { Relief, Summary, Tile }
+import ./relief { Relief, Summary, Tile, TileSide }
 import ./scan { Camera }
 import ./tally { band }
 
@@ -37,8 +37,10 @@ pub fn find(
   unit: F64,
   picture: Picture,
   relief: Relief,
-  side: Size,
+  side: TileSide,
 ) -> List<Cluster> {
+  proved require relief.fits(picture)
+
   if not is_within(camera.pose.at, F64(grid.reach)) { fail OutOfReach {} }
 
   Camera { lens, pose, .. } = camera
@@ -70,6 +72,12 @@ type Search {
 }
 
 fn Search.cover(edit self, tile: Tile, summary: Summary) {
+  proved require @relief.fits(@picture)
+  require tile.column + tile.side <= 2 * picture.max_side,
+    tile.row + tile.side <= 2 * picture.max_side
+  claim never panics except ["deep recursion"]
+  claim identical(@relief, old @relief) and identical(@picture, old @picture)
+
   if summary.is_empty() { return }
 
   // A tile's box is larger than its patches' need to be, so only a patch's can be out of reach.
@@ -116,6 +124,8 @@ inline fn Search.box_around(self, tile: Tile, summary: Summary) -> (Vec3<F64>, V
 }
 
 inline fn block_of(position: Vec3<F64>) -> Point {
+  claim if is_within(position, F64(grid.reach)) { result.is_within(grid.reach) }
+
   whole = (position / block_side).map(F64.floor)
   point(whole.x.to_int_clamped(), whole.y.to_int_clamped(), whole.z.to_int_clamped())
 }
@@ -124,10 +134,12 @@ inline fn block_of(position: Vec3<F64>) -> Point {
 type BlockSet {
   recent: List<Cluster> = List.filled(1 << 9, Cluster { at: point(0, 0, 0), blocks: 0 }),
   earlier: Map<Point, u64> = Map(),
-}
+} where recent.size == 1 << 9
 
 // Adds the blocks from `low` to `high`.
 inline fn BlockSet.add_box(edit self, low: Point, high: Point) {
+  require low.is_within(grid.reach), high.is_within(grid.reach)
+
   for z in (low.z >> 2)..=(high.z >> 2) {
     layers = between(z, low.z, high.z, from_z)
     for y in (low.y >> 2)..=(high.y >> 2) {

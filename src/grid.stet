@@ -30,6 +30,10 @@ pub inline fn Point.times(self, factor: Int) -> Point {
   point(@x * factor, @y * factor, @z * factor)
 }
 
+pub inline fn Point.is_within(self, limit: Size) -> Bool {
+  -limit <= @x <= limit and -limit <= @y <= limit and -limit <= @z <= limit
+}
+
 // Returns which cube of this side the point is in, and its position there.
 pub inline fn Point.divide(self, side: Int) -> (Point, Point) {
   cube = point(@x.floor_div(side), @y.floor_div(side), @z.floor_div(side))

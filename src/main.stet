@@ -150,27 +150,33 @@ fn load(file: cli.File, voxel: Voxel) -> View {
 // Anything unusual is left to a plain read of the whole file, which handles a pipe, a very long
 // header or a file that's being rewritten, and finds the right error.
 fn read_view(path: Path, voxel: Voxel) -> View {
+  claim never panics except ["deep recursion"]
+
   if (read_in_pieces(path) catch _ { none }) is some((preface, found)) {
-    return View.new(preface, found, voxel)
+    if found.is_all_of(preface.camera) { return View.new(preface, found, voxel) }
   }
 
   view.parse(io.read(path), voxel)
 }
 
-// A piece is small enough to still be in the cache when its rows are trimmed.
+// A piece is small enough to still be in the cache when its rows are trimmed. The readings stop
+// early if the file does.
 fn read_in_pieces(path: Path) -> (Preface, Readings)? {
   if io.stat(path)?.kind != :file { return none }
 
   file = io.open(path)
   file.fail_if_changed(() => {
     size = file.size()
-    preface = scan.parse(try file.read_exact(0, min(size, usual_header_bytes)), size)
+    start = file.read_exact(0, min(size, usual_header_bytes)) else return none
+    preface = scan.parse(start, size)
     Camera { width, height, .. } = preface.camera
-    var found = Readings.new(width)
-    var piece = List.filled(2 * width * min(piece_bytes.ceil_div(2 * width), height), u8(0))
-    for at in preface.size..size by piece.size {
-      edit rows = piece[..min(piece.size, size - at)]
-      if file.read_at(at, edit rows) != rows.size { return none }
+    var found = Readings.new(width, height)
+    piece_rows = min(piece_bytes.ceil_div(2 * width), height)
+    var piece = List.filled(2 * width * piece_rows, u8(0))
+    while found.row_count() < height {
+      done = found.row_count()
+      edit rows = piece[..2 * width * min(piece_rows, height - done)]
+      if file.read_at(preface.size + 2 * width * done, edit rows) != rows.size { break }
       found.add_rows(rows)
     }
 

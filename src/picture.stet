@@ -2,6 +2,8 @@
 //
 // A *patch* is the piece of surface between four neighboring pixels, and has the index of the top
 // left one. Only patches are evidence, so a lone pixel counts for nothing.
+must not panic
+
 import masks
 import vectors { Vec3, vec3 }
 import cpu/simd512
@@ -46,10 +48,31 @@ pub data Picture {
 
   // A facing is 0 if the patch isn't evidence. There are none until `rate_all` is called.
   facings: List<u8>,
-} where depths.size == width * height + lanes, ray_xs.size == width, ray_ys.size == height
+}
+  where depths.size == width * height + lanes,
+    ray_xs.size == width,
+    ray_ys.size == height,
+    width % lanes == 0,
+    facings.is_empty() or facings.size == depths.size
+
+// The depth at any of the scan's own columns and rows, which is 0 where there's no reading.
+pub spec fn Picture.depth(self, column: Int, row: Int) -> Int {
+  (x, y) = (column - @left, row - @top)
+  if 0 <= x < @width and 0 <= y < @height { @depths[y * @width + x] } else { 0 }
+}
+
+// True if the picture has nothing beyond a scan of this size but its border.
+pub spec fn Picture.fits(self, width: Int, height: Int) -> Bool {
+  @left + @width <= width + lanes and @top + @height <= height + 1
+}
 
 // `unit` is the scan's step of depth, in voxels.
 pub fn Picture.new(readings: Readings, lens: Lens, unit: F64) -> Picture {
+  claim result.fits(readings.width, readings.height)
+  claim every row in 0..readings.height {
+    every column in 0..readings.width { result.depth(column, row) == readings.depth(column, row) }
+  }
+
   Readings { columns, rows, .. } = readings
   (left, top) = (columns.start - 1, rows.start - 1)
   (width, height) = ((columns.size() + 2).round_up(lanes), rows.size() + 2)
@@ -65,6 +88,11 @@ pub fn Picture.new(readings: Readings, lens: Lens, unit: F64) -> Picture {
   var depths = List<u16>()
   depths.reserve_exact(width * height + lanes)
   for row in 0..height {
+    invariant depths.size == row * width
+    invariant every y in 0..row {
+      every x in 0..width { depths[y * width + x] == readings.depth(left + x, top + y) }
+    }
+
     depths.grow_by(width, 0)
     if 0 < row < height - 1 {
       readings.copy_row(top + row, edit depths.chunk(row, width)[1..])
@@ -78,6 +106,8 @@ pub fn Picture.new(readings: Readings, lens: Lens, unit: F64) -> Picture {
 pub inline fn Picture.is_rated(self) -> Bool { not @facings.is_empty() }
 
 pub fn Picture.rate_all(edit self) {
+  claim identical(self, Picture { ..old self, facings: @facings })
+
   @facings = List.filled(@depths.size, u8(0))
   for row in 0..@height - 1 {
     both_rows = @depths[row * @width..(row + 2) * @width + 1]
@@ -87,6 +117,8 @@ pub fn Picture.rate_all(edit self) {
 
 // Returns one patch's facing, whether or not they've all been rated.
 pub inline fn Picture.facing(self, column: Size, row: Size) -> u8 {
+  require column < @width, row < @height - 1
+
   at = row * @width + column
   if @is_rated() { return @facings[at] }
 

@@ -1,4 +1,6 @@
 // A coarse version of a picture, which has the range of depths in each square cell of patches.
+must not panic
+
 import cpu/simd512
 import ./picture { Picture, head_on, lanes, max_rise, min_facing }
 
@@ -20,7 +22,8 @@ inline fn Summary.plus(self, other: Summary) -> Summary {
 }
 
 // A square of patches, by its place in the picture.
-pub data Tile { column: Size, row: Size, side: Size }
+pub data Tile { column: Size, row: Size, side: TileSide }
+pub type TileSide = Int where 1 <= it <= 64
 
 // Summaries as separate lists, which vectors can work on.
 pub data Summaries { nearest: List<u16>, farthest: List<u16>, facings: List<u16> }
@@ -38,9 +41,21 @@ pub type CellSide = Int where it == 4 or it == 8 or it == 16
 // The cells have one more vector at their end, so that a loop may read past a row.
 pub data Relief { side: CellSide, width: Size, height: Size, cells: Summaries }
 
+// True if the relief has the cells that `Relief.new` gives this picture.
+pub spec fn Relief.fits(self, picture: Picture) -> Bool {
+  count = @width * @height + lanes
+  @width <= picture.width
+    and @height <= picture.height
+    and @cells.nearest.size == count
+    and @cells.farthest.size == count
+    and (@cells.facings.size == count or not picture.is_rated())
+}
+
 // If the picture hasn't been rated, any patch that isn't far too steep counts as evidence, and the
 // cells have no facings.
 pub simd fn Relief.new(picture: Picture, side: CellSide) -> Relief {
+  claim result.fits(picture)
+
   simd512.enable()
   (width, height) = (picture.width / side, (picture.height - 1).ceil_div(side))
   var cells = Summaries.new(width * height + lanes, picture.is_rated())
@@ -134,6 +149,8 @@ inline fn merge(edit columns: [u16], edit cells: [u16], best: fn(u16, u16) -> u1
 // The tile's side has to be a power of two, and its place a multiple of that. The summary is exact
 // for a rated picture or for less than a cell, and otherwise may take in more.
 pub inline fn Relief.summarize(self, picture: Picture, tile: Tile) -> Summary {
+  proved require @fits(picture)
+
   if tile.side < @side { return summarize_patches(picture, tile) }
 
   shift = @side.trailing_zeros()

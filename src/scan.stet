@@ -25,8 +25,8 @@ pub data Scan { camera: Camera, unit: F64, depths: List<u16> }
   where depths.size == camera.width * camera.height
 
 // What a file says before its pixels. Those start at `size`, as two bytes each with the high one
-// first.
-pub data Preface { camera: Camera, unit: F64, size: Size }
+// first. `to_scanner` undoes the pose's rotation.
+pub data Preface { camera: Camera, to_scanner: Mat3<F64>, unit: F64, size: Size }
 
 pub table Problem | message: LogLine {
   not_pgm         | "it isn't a binary PGM picture"
@@ -62,7 +62,8 @@ pub fn parse(start: [u8], file_size: Size) -> Preface {
   if not (header.rest.first() is some(byte) and byte.is_space()) { fail Problem.not_pgm }
 
   camera = Camera { lens: header.lens(), pose: header.pose(), width, height }
-  Preface { camera, unit: header.unit(), size }
+  to_scanner = camera.pose.linear.inverse() else fail Problem.not_rigid
+  Preface { camera, to_scanner, unit: header.unit(), size }
 }
 
 pub fn Scan.encode(self) -> List<u8> {

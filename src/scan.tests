@@ -18,7 +18,7 @@ fn file_with(part: Str, replacement: Str) -> List<u8> {
 }
 
 fn decode(file: [u8]) -> Scan {
-  Preface { camera, unit, size } = parse(file, file.size)
+  Preface { camera, unit, size, .. } = parse(file, file.size)
   Scan { camera, unit, depths: file[size..].chunks(2).map(pixel => pixel.load_be16(0)) }
 }
 

@@ -33,7 +33,7 @@ pub fn floor_scan(degrees: F64) -> Scan {
 }
 
 pub fn picture_of(taken: Scan, voxel: F64 = 1.0) -> Picture {
-  var readings = Readings.new(taken.camera.width)
+  var readings = Readings.new(taken.camera.width, taken.camera.height)
   readings.add_rows(taken.encode().last_items(2 * taken.depths.size))
   var cropped = Picture.new(readings, taken.camera.lens, taken.unit / voxel)
   cropped.rate_all()

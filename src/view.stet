@@ -3,7 +3,7 @@ import extra/space { Affine, Mat3 }
 import ./coverage { Cluster }
 import ./grid { Voxel }
 import ./picture { Picture }
-import ./readings { Readings }
+import ./readings { Readings, pixel }
 import ./relief { CellSide, Relief }
 import ./scan { Camera, Preface }
 
@@ -20,11 +20,32 @@ pub type View {
   pub readonly relief: Relief?,
   pub readonly clusters: List<Cluster>,  // The scan has no reading for a point of any other block.
 }
+  claim @picture.fits(@camera.width, @camera.height)
+
+// True if each of the picture's depths is the one that these bytes give.
+pub spec fn View.has_pixels(self, bytes: [u8]) -> Bool {
+  every row in 0..@camera.height {
+    every column in 0..@camera.width {
+      @picture.depth(column, row) == pixel(bytes, row * @camera.width + column)
+    }
+  }
+}
 
 pub fn View.new(preface: Preface, readings: Readings, voxel: Voxel) -> View {
+  require readings.is_all_of(preface.camera)
+  claim if succeeds {
+    result.camera.width == readings.width
+      and result.camera.height == readings.height
+      and every row in 0..readings.height {
+        every column in 0..readings.width {
+          result.picture.depth(column, row) == readings.depth(column, row)
+        }
+      }
+  }
+
   pose = Affine { ..preface.camera.pose, at: preface.camera.pose.at / voxel }
   (camera, unit) = (Camera { ..preface.camera, pose }, preface.unit / voxel)
-  to_scanner = pose.linear.inverse() else panic("a pose is a rotation")
+  to_scanner = preface.to_scanner
   var cropped = Picture.new(readings, camera.lens, unit)
   cell_side = fine_cell_side(cropped, unit / min(camera.lens.focal_x, camera.lens.focal_y))
 
@@ -63,8 +84,13 @@ pub fn View.is_same_scan(self, other: View) -> Bool {
 
 // Places a scan whose whole file is in memory.
 pub fn parse(file: [u8], voxel: Voxel) -> View {
+  claim never panics except ["deep recursion"]
+  claim if succeeds {
+    result.has_pixels(file[file.size - 2 * result.camera.width * result.camera.height..])
+  }
+
   preface = scan.parse(file, file.size)
-  var readings = Readings.new(preface.camera.width)
+  var readings = Readings.new(preface.camera.width, preface.camera.height)
   readings.add_rows(file[preface.size..])
   View.new(preface, readings, voxel)
 }
