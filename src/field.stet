@@ -102,6 +102,19 @@ pub inline fn Field.index_of(self, at: Point) -> Size? { @indexes.find(at) }
 
 pub inline fn Field.find(self, at: Point) -> read Block? { @blocks[try @index_of(at)] }
 
+// The index of the block that a point of the grid is in.
+pub spec fn Field.owner(self, x: Int, y: Int, z: Int) -> Size? {
+  @indexes.place_of(x.floor_div(block_side), y.floor_div(block_side), z.floor_div(block_side))
+}
+
+pub spec fn Field.is_inside(self, x: Int, y: Int, z: Int) -> Bool {
+  @owner(x, y, z) is some(k) and k < @blocks.size and @blocks[k].sides().inside.holds(x, y, z)
+}
+
+pub spec fn Field.is_outside(self, x: Int, y: Int, z: Int) -> Bool {
+  @owner(x, y, z) is some(k) and k < @blocks.size and @blocks[k].sides().outside.holds(x, y, z)
+}
+
 // Returns the sample at a corner of a cut cube.
 pub fn Field.sample(self, at: Point) -> Sample {
   (owner, Point { x, y, z }) = at.divide(block_side)

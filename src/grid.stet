@@ -46,13 +46,21 @@ pub inline fn Point.key(self) -> Int { (@x * (4 * reach) + @y) * (4 * reach) + @
 // Finds where a point is in a list.
 pub type PointIndex { indexes: Map<Int, Size> }
 
+pub spec fn PointIndex.place_of(self, x: Int, y: Int, z: Int) -> Size? {
+  @indexes.get((x * (4 * reach) + y) * (4 * reach) + z)
+}
+
 pub fn PointIndex.new(points: [Point]) -> PointIndex {
   var indexes = Map<Int, Size>()
   for index, at in points { indexes[at.key()] = index }
   PointIndex { indexes }
 }
 
-pub inline fn PointIndex.find(self, at: Point) -> Size? { @indexes.get(at.key()) }
+pub inline fn PointIndex.find(self, at: Point) -> Size? {
+  claim result == @place_of(at.x, at.y, at.z)
+
+  @indexes.get(at.key())
+}
 
 pub inline fn Point.to_vector(self) -> Vec3<F64> { vec3(F64(@x), F64(@y), F64(@z)) }
 
@@ -70,6 +78,14 @@ pub inline fn position_in_block(index: Int) -> Point {
 
 // Some of a block's points, as a row of bits for each y and z. Four rows make a word.
 pub data PointSet { rows: [u16; block_side * block_side] = [0; block_side * block_side] }
+
+// True if the set has this point of the grid, supposing that it's in the set's block.
+pub spec fn PointSet.holds(self, x: Int, y: Int, z: Int) -> Bool {
+  has_bit(
+    @rows[z.floor_mod(block_side) * block_side + y.floor_mod(block_side)],
+    x.floor_mod(block_side),
+  )
+}
 
 pub const word_count = block_volume / 64
 pub type Word = Int where 0 <= it < word_count

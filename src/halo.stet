@@ -4,6 +4,7 @@
 // the block's own cubes are 0 to 15 on each axis. The halo covers one more cube on every side.
 import cpu/simd512
 import ./field { Field }
+import ./surface { any_corner }
 import ./tetrahedra
 import ./grid { Point, PointSet, block_side, point }
 
@@ -28,48 +29,161 @@ pub data Halo {
 
 pub inline fn row_index(y: Int, z: Int) -> Int { (z + 1) * layer + y + 1 }
 
+pub spec fn holds(rows: Rows, x: Int, y: Int, z: Int) -> Bool {
+  -1 <= y < side - 1 and -1 <= z < side - 1 and has_bit32(rows[(z + 1) * layer + y + 1], x + 1)
+}
+
+// True if this is the field's halo around the block `center`.
+pub spec fn Halo.shows(self, field: Field, center: Point) -> Bool {
+  (left, front, bottom) = (center.x * block_side, center.y * block_side, center.z * block_side)
+  @has_sides(field, center, 27) and every z in -1..side - 2 {
+    every y in -1..side - 2 {
+      every x in -1..side - 2 {
+        holds(@known_cubes, x, y, z) == surface.is_known(field, left + x, front + y, bottom + z)
+          and holds(@cut_cubes, x, y, z) == surface.is_cut(field, left + x, front + y, bottom + z)
+      }
+    }
+  }
+}
+
+// True if it has the sides of the points in the first `count` of the 27 blocks, and no others.
+pub spec fn Halo.has_sides(self, field: Field, center: Point, count: Int) -> Bool {
+  (left, front, bottom) = (center.x * block_side, center.y * block_side, center.z * block_side)
+  every z in -1..side - 1 {
+    every y in -1..side - 1 {
+      every x in -1..side - 1 {
+        is_copied = 13 + step_to(x) + 3 * step_to(y) + 9 * step_to(z) < count
+        holds(@inside, x, y, z) == (is_copied and field.is_inside(left + x, front + y, bottom + z))
+          and holds(@outside, x, y, z)
+            == (is_copied and field.is_outside(left + x, front + y, bottom + z))
+      }
+    }
+  }
+}
+
+// The step to the block that has this position, along one axis.
+pub spec fn step_to(position: Int) -> Int {
+  if position < 0 { -1 } else if position < block_side { 0 } else { 1 }
+}
+
 // Copies what it needs from the field, which no thread is writing to.
 pub simd fn gather(field: Field, center: Point) -> Halo {
+  claim result.shows(field, center)
+
   simd512.enable()
   var halo = Halo {}
-  grid.each_point(point(-1, -1, -1), point(1, 1, 1), step => {
+  for number in 0..27 {
+    invariant halo.has_sides(field, center, number)
+
+    step = point(number % 3 - 1, number / 3 % 3 - 1, number / 9 - 1)
     if field.find(center.plus(step)) is some(block) {
       copy_overlap(block.sides().inside, step, edit halo.inside)
       copy_overlap(block.sides().outside, step, edit halo.outside)
     }
-  })
+  }
+
+  halo.find_cubes()
+  halo
+}
+
+inline fn Halo.find_cubes(edit self) {
+  claim @inside == old @inside and @outside == old @outside
+  claim every z in -1..side - 2 {
+    every y in -1..side - 2 {
+      every x in -1..side - 2 {
+        is_known = not any_corner(
+          x,
+          y,
+          z,
+          (i, j, k) => not holds(@inside, i, j, k) and not holds(@outside, i, j, k),
+        )
+        holds(@known_cubes, x, y, z) == is_known
+          and holds(@cut_cubes, x, y, z)
+            == (is_known
+              and any_corner(x, y, z, (i, j, k) => holds(@inside, i, j, k))
+              and any_corner(x, y, z, (i, j, k) => holds(@outside, i, j, k)))
+      }
+    }
+  }
 
   for at in 0..cube_rows {
-    (inside, outside) = (rows_around(halo.inside, at), rows_around(halo.outside, at))
+    (inside, outside) = (rows_around(@inside, at), rows_around(@outside, at))
     known = (inside[0] | outside[0])
       & (inside[1] | outside[1])
       & (inside[2] | outside[2])
       & (inside[3] | outside[3])
-    halo.known_cubes[at] = known & (known >> 1)
-    halo.cut_cubes[at] = known & (known >> 1) & with_any_corner(inside) & with_any_corner(outside)
+    @known_cubes[at] = known & (known >> 1)
+    @cut_cubes[at] = known & (known >> 1) & with_any_corner(inside) & with_any_corner(outside)
   }
-
-  halo
 }
 
 // Copies the overlap with the block that's `step` away.
 inline fn copy_overlap(points: PointSet, step: Point, edit rows: Rows) {
-  first = step.times(block_side)
-  (left, right) = match step.x {
+  proved require step.is_within(1)
+  claim every z in -1..side - 1 {
+    every y in -1..side - 1 {
+      every x in -1..side - 1 {
+        is_in_block = step_to(x) == step.x and step_to(y) == step.y and step_to(z) == step.z
+        holds(rows, x, y, z) == (holds(old rows, x, y, z) or is_in_block and points.holds(x, y, z))
+      }
+    }
+  }
+
+  first = step.z * block_side
+  for z in max(first, -1)..min(first + block_side, side - 1) {
+    invariant every k in -1..side - 1 {
+      every y in -1..side - 1 {
+        at = row_index(y, k)
+        rows[at]
+          == if step_to(y) == step.y and first <= k < z {
+            (old rows)[at] | aligned(
+              points.rows[k.floor_mod(block_side) * block_side + y.floor_mod(block_side)],
+              step.x,
+            )
+          } else {
+            (old rows)[at]
+          }
+      }
+    }
+
+    from = points.rows.chunk(z - first, block_side)
+    copy_layer(from, step, edit rows[row_index(-1, z)..row_index(-1, z) + side])
+  }
+}
+
+inline fn copy_layer(from: [u16], step: Point, edit to: [Row]) {
+  proved require from.size == block_side, to.size == side, step.is_within(1)
+  claim every at in 0..side {
+    to[at]
+      == if step_to(at - 1) == step.y {
+        (old to)[at] | aligned(from[(at - 1).floor_mod(block_side)], step.x)
+      } else {
+        (old to)[at]
+      }
+  }
+
+  match step.y {
+    -1 => to[0] |= aligned(from[block_side - 1], step.x)
+    0 => for y in 0..block_side { to[y + 1] |= aligned(from[y], step.x) }
+    else => for y in 0..2 { to[block_side + y + 1] |= aligned(from[y], step.x) }
+  }
+}
+
+// Shifts a row of the block that's `step` away along x to its place in the halo.
+inline fn aligned(row: u16, step: Int) -> Row {
+  claim if -1 <= step <= 1 {
+    every x in -1..side - 1 {
+      has_bit32(result, x + 1) == (step_to(x) == step and has_bit(row, x.floor_mod(block_side)))
+    }
+  }
+
+  (left, right) = match step {
     -1 => (0, block_side - 1)
     0 => (1, 0)
     else => (block_side + 1, 0)
   }
 
-  for z in max(first.z, -1)..min(first.z + block_side, side - 1) {
-    from = points.rows.chunk(z - first.z, block_side)
-    edit to = rows[row_index(-1, z)..row_index(-1, z) + side]
-    match step.y {
-      -1 => to[0] |= (Row(from[block_side - 1]) <<% left) >> right
-      0 => for y in 0..block_side { to[y + 1] |= (Row(from[y]) <<% left) >> right }
-      else => for y in 0..2 { to[block_side + y + 1] |= (Row(from[y]) <<% left) >> right }
-    }
-  }
+  (Row(row) <<% left) >> right
 }
 
 // Returns the four rows of points that a row of cubes lies between, in the order of their corners.
