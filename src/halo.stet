@@ -2,6 +2,8 @@
 //
 // Positions here are relative to the block's first point. A cube is named by its lowest corner, and
 // the block's own cubes are 0 to 15 on each axis. The halo covers one more cube on every side.
+part proofs/halo
+
 import cpu/simd512
 import ./field { Field }
 import ./surface { any_corner }
@@ -29,10 +31,6 @@ pub data Halo {
 
 pub inline fn row_index(y: Int, z: Int) -> Int { (z + 1) * layer + y + 1 }
 
-pub spec fn holds(rows: Rows, x: Int, y: Int, z: Int) -> Bool {
-  -1 <= y < side - 1 and -1 <= z < side - 1 and has_bit32(rows[(z + 1) * layer + y + 1], x + 1)
-}
-
 // True if this is the field's halo around the block `center`.
 pub spec fn Halo.shows(self, field: Field, center: Point) -> Bool {
   (left, front, bottom) = (center.x * block_side, center.y * block_side, center.z * block_side)
@@ -44,26 +42,6 @@ pub spec fn Halo.shows(self, field: Field, center: Point) -> Bool {
       }
     }
   }
-}
-
-// True if it has the sides of the points in the first `count` of the 27 blocks, and no others.
-pub spec fn Halo.has_sides(self, field: Field, center: Point, count: Int) -> Bool {
-  (left, front, bottom) = (center.x * block_side, center.y * block_side, center.z * block_side)
-  every z in -1..side - 1 {
-    every y in -1..side - 1 {
-      every x in -1..side - 1 {
-        is_copied = 13 + step_to(x) + 3 * step_to(y) + 9 * step_to(z) < count
-        holds(@inside, x, y, z) == (is_copied and field.is_inside(left + x, front + y, bottom + z))
-          and holds(@outside, x, y, z)
-            == (is_copied and field.is_outside(left + x, front + y, bottom + z))
-      }
-    }
-  }
-}
-
-// The step to the block that has this position, along one axis.
-pub spec fn step_to(position: Int) -> Int {
-  if position < 0 { -1 } else if position < block_side { 0 } else { 1 }
 }
 
 // Copies what it needs from the field, which no thread is writing to.
@@ -227,6 +205,8 @@ pub inline fn Halo.enclosed_cubes(self, at: Int) -> Row {
 
 // Returns the set of inside corners, for the cube at `x` in a row.
 pub inline fn Halo.inside_corners(self, at: Int, x: Int) -> u8 {
+  claim @has_inside_corners(at, x, result)
+
   var set = u8(0)
   for k, row in rows_around(@inside, at) { set |= u8((row >> (x + 1)) & 3) << (2 * k) }
   set
@@ -235,6 +215,8 @@ pub inline fn Halo.inside_corners(self, at: Int, x: Int) -> u8 {
 // Returns the points of a row whose edge in one direction has a vertex. The edge's ends are on
 // opposite sides, and it's in a cut cube, which may be one below it along the other axes.
 pub inline fn Halo.crossed_edges(self, at: Int, direction: tetrahedra.Direction) -> Row {
+  claim every x in 0..block_side { has_bit32(result, x + 1) == @has_vertex(at, x, direction) }
+
   Point { x, y, z } = tetrahedra.offset(direction)
   (below_y, below_z) = (1 - y, (1 - z) * layer)
   cubes = @cut_cubes[at]

@@ -3,11 +3,15 @@
 // Each edge of the grid belongs to the piece that its start is in, and only that piece has its
 // vertex. A triangle at a piece's border refers to a neighbor's vertex and doesn't make its own, so
 // there's no second copy that could differ, or that would need welding.
+part proofs/piece
+
+import masks
 import cpu/simd512
 import ./field { Field }
 import ./grid { Point, block_side, point }
 import ./halo { Halo, row_index }
-import ./tetrahedra { Triangle, cuts, offset }
+import ./surface
+import ./tetrahedra { Corner, Triangle, cuts, offset }
 
 // The mesh file lists its vertices and triangles by cubes of this many points on a side.
 pub const side = block_side / 2
@@ -31,8 +35,57 @@ pub type Piece {
   pub readonly rim: List<(CutCube, Triangle)> = [],  // These have no neighbor on their first side.
 }
 
+// True if the piece has a vertex on just those of its edges where the whole grid has one.
+pub spec fn Piece.has_edges_of(self, field: Field) -> Bool {
+  every z in 0..side {
+    every y in 0..side {
+      every x in 0..side {
+        every direction in 0..8 {
+          has_bit(@edges[z * side + y], 8 * x + direction) == surface.has_vertex(
+            field,
+            @at.x * side + x,
+            @at.y * side + y,
+            @at.z * side + z,
+            direction,
+          )
+        }
+      }
+    }
+  }
+}
+
+// True if the piece lists each of its cubes that the surface cuts, once, and no others.
+pub spec fn Piece.has_cubes_of(self, field: Field) -> Bool {
+  (left, front, bottom) = (@at.x * side, @at.y * side, @at.z * side)
+  is_rising(@cubes)
+    and (every cube in @cubes {
+      (x, y, z) = (left + cube.x, front + cube.y, bottom + cube.z)
+      surface.is_cut(field, x, y, z) and surface.has_inside_corners(field, x, y, z, cube.inside)
+    })
+    and every number in 0..side * side * side {
+      if surface.is_cut(
+        field,
+        left + number % side,
+        front + number / side % side,
+        bottom + number / (side * side),
+      ) {
+        any cube in @cubes { cube.number() == number }
+      }
+    }
+}
+
+pub spec fn CutCube.number(self) -> Int { @x + side * (@y + side * @z) }
+
+pub spec fn is_rising(cubes: [CutCube]) -> Bool {
+  every k in 1..cubes.size { cubes[k - 1].number() < cubes[k].number() }
+}
+
 // Returns those of a block's pieces that have a vertex.
 pub simd fn extract(field: Field, block: Point) -> List<Box<Piece>> {
+  claim every each in result {
+    each.value.has_edges_of(field) and each.value.has_cubes_of(field)
+  }
+
   simd512.enable()
   around = halo.gather(field, block)
   var pieces = List<Box<Piece>>()
@@ -40,40 +93,144 @@ pub simd fn extract(field: Field, block: Point) -> List<Box<Piece>> {
   if around.cut_cubes.all(row => row == 0) { return pieces }
 
   for corner in u8(0)..8 {
-    first = offset(corner).times(side)
-    var piece = Piece { at: block.times(2).plus(offset(corner)), edges: find_edges(around, first) }
-    for row in 0..side * side {
-      piece.ranks[row] = u16(piece.vertex_count)
-      piece.vertex_count += piece.edges[row].count_ones()
-    }
-
-    piece.find_cubes(around, first, edit cubes)
+    piece = cut_piece(field, block, around, corner, edit cubes)
     if piece.vertex_count > 0 or piece.triangle_count > 0 { pieces.push(Box.of(piece)) }
   }
 
   pieces
 }
 
-// `first` is the piece's first point in its block. Each lane works on one row.
-inline fn find_edges(around: Halo, first: Point) -> [EdgeRow; side * side] {
-  var edges = [EdgeRow(0); side * side]
-  for z in 0..side {
-    var by_direction = [u64(0); side]
-    for direction in u8(1)..8 {
-      for y in 0..side {
-        starts = around.crossed_edges(row_index(first.y + y, first.z + z), direction)
-        by_direction[y] |= u64((starts >> (first.x + 1)) & 0xff) << (8 * direction)
+// Returns the piece at one corner of a block.
+inline fn cut_piece(
+  field: Field,
+  block: Point,
+  around: Halo,
+  corner: Corner,
+  edit scratch: [CutCube; side * side * side],
+) -> Piece {
+  proved require around.shows(field, block)
+  claim result.at == block.times(2).plus(offset(corner))
+  claim result.has_edges_of(field)
+  claim result.has_cubes_of(field)
+
+  first = offset(corner).times(side)
+  var piece = Piece { at: block.times(2).plus(offset(corner)), edges: find_edges(around, first) }
+  prove every z in 0..side {
+    every y in 0..side {
+      every x in 0..side {
+        every direction in 0..8 {
+          around.has_vertex(row_of(first, y, z), first.x + x, direction) == surface.has_vertex(
+            field,
+            piece.at.x * side + x,
+            piece.at.y * side + y,
+            piece.at.z * side + z,
+            direction,
+          )
+        }
       }
     }
+  } by {
+    halo.has_the_grids_vertex(
+      around,
+      field,
+      block,
+      first.x + x,
+      first.y + y,
+      first.z + z,
+      direction,
+    )
+  }
 
+  for row in 0..side * side {
+    piece.ranks[row] = u16(piece.vertex_count)
+    piece.vertex_count += piece.edges[row].count_ones()
+  }
+
+  piece.find_cubes(around, first, edit scratch)
+  prove every cube in piece.cubes {
+    surface.has_inside_corners(
+      field,
+      piece.at.x * side + cube.x,
+      piece.at.y * side + cube.y,
+      piece.at.z * side + cube.z,
+      cube.inside,
+    )
+  } by {
+    halo.has_the_grids_cube(
+      around,
+      field,
+      block,
+      first.x + cube.x,
+      first.y + cube.y,
+      first.z + cube.z,
+      cube.inside,
+    )
+  }
+
+  piece
+}
+
+// `first` is the piece's first point in its block. Each lane works on one row.
+inline fn find_edges(around: Halo, first: Point) -> [EdgeRow; side * side] {
+  proved require is_first(first)
+  claim every z in 0..side {
+    every y in 0..side { is_edge_row(result[z * side + y], around, first, y, z) }
+  }
+
+  var edges = [EdgeRow(0); side * side]
+  for z in 0..side {
+    invariant every k in 0..z {
+      every y in 0..side { is_edge_row(edges[k * side + y], around, first, y, k) }
+    }
+
+    by_direction = find_starts(around, first, z)
     for y in 0..side { edges[z * side + y] = transpose(by_direction[y]) }
   }
 
   edges
 }
 
+// Returns a word for each row of a layer, in which each direction has a byte of starts.
+inline fn find_starts(around: Halo, first: Point, z: Int) -> [u64; side] {
+  proved require is_first(first), 0 <= z < side
+  claim every y in 0..side { has_starts(result[y], around, first, y, z, 8) }
+
+  var by_direction = [u64(0); side]
+  for direction in u8(1)..8 {
+    invariant every y in 0..side { has_starts(by_direction[y], around, first, y, z, direction) }
+
+    for y in 0..side {
+      invariant every k in 0..side {
+        has_starts(by_direction[k], around, first, k, z, direction + Int(k < y))
+      }
+
+      starts = around.crossed_edges(row_index(first.y + y, first.z + z), direction)
+      by_direction[y] = with_byte(by_direction[y], direction, starts, first)
+    }
+  }
+
+  by_direction
+}
+
+// Adds the piece's part of a halo's row to one byte of a word.
+inline fn with_byte(word: u64, byte: Int, row: halo.Row, first: Point) -> u64 {
+  proved require is_first(first), 0 <= byte < 8
+  claim every k in 0..8 {
+    every x in 0..side {
+      has_bit(result, 8 * k + x)
+        == (has_bit(word, 8 * k + x) or k == byte and has_bit32(row, first.x + x + 1))
+    }
+  }
+
+  word | (u64((row >> (first.x + 1)) & 0xff) << (8 * byte))
+}
+
 // Moves bit i of byte j to bit j of byte i.
 inline fn transpose(bits: u64) -> u64 {
+  claim every i in 0..8 {
+    every j in 0..8 { has_bit(result, 8 * i + j) == has_bit(bits, 8 * j + i) }
+  }
+
   ones = swap_bits(bits, 0x00aa_00aa_00aa_00aa, 7)
   twos = swap_bits(ones, 0x0000_cccc_0000_cccc, 14)
   swap_bits(twos, 0x0000_0000_f0f0_f0f0, 28)
@@ -85,27 +242,69 @@ inline fn swap_bits(bits: u64, mask: u64, gap: Int) -> u64 {
   bits ^ changes ^ (changes << gap)
 }
 
-inline fn Piece.find_cubes(edit self, around: Halo, first: Point, edit scratch: [CutCube]) {
+inline fn Piece.find_cubes(
+  edit self,
+  around: Halo,
+  first: Point,
+  edit scratch: [CutCube; side * side * side],
+) {
+  proved require is_first(first)
+  claim lists_cubes(@cubes, around, first, side * side * side)
+  claim @at == old @at and @edges == old @edges
+
   var count = 0, triangle_count = 0
   for z in 0..side {
+    invariant 0 <= count <= 64 * z and lists_cubes(scratch[..count], around, first, 64 * z)
+
     // The layer's cubes go in one word, so that its empty rows cost nothing.
     var cut = u64(0), enclosed = u64(0)
     for y in 0..side {
+      invariant every j in 0..side {
+        every x in 0..side {
+          has_bit(cut, 8 * j + x) == (j < y and is_cut(around, first, 64 * z + 8 * j + x))
+        }
+      }
+
       row = row_index(first.y + y, first.z + z)
-      cut |= u64((around.cut_cubes[row] >> (first.x + 1)) & 0xff) << (side * y)
-      enclosed |= u64((around.enclosed_cubes(row) >> (first.x + 1)) & 0xff) << (side * y)
+      cut = with_byte(cut, y, around.cut_cubes[row], first)
+      enclosed = with_byte(enclosed, y, around.enclosed_cubes(row), first)
     }
 
+    prove every k in 0..64 { has_bit(cut, k) == is_cut(around, first, 64 * z + k) } by {
+      prove k == 8 * (k / 8) + k % 8
+      prove has_bit(cut, 8 * (k / 8) + k % 8) == is_cut(around, first, 64 * z + 8 * (k / 8) + k % 8)
+    }
+
+    spec var done = 0
     while cut != 0 {
-      bit = cut.trailing_zeros()
+      invariant 0 <= done <= 64 and 0 <= count <= 64 * z + done
+      invariant every k in 0..64 {
+        has_bit(cut, k) == (k >= done and is_cut(around, first, 64 * z + k))
+      }
+
+      invariant lists_cubes(scratch[..count], around, first, 64 * z + done)
+
+      bit = masks.first_set_bit(cut)
       (x, y) = (bit % side, bit / side)
       inside = around.inside_corners(row_index(first.y + y, first.z + z), first.x + x)
       cube = CutCube { x: u8(x), y: u8(y), z: u8(z), inside }
+      prove every number in 64 * z + done..64 * z + bit { not is_cut(around, first, number) } by {
+        prove not has_bit(cut, number - 64 * z)
+      }
+
+      proof lists_one_more(scratch[..count], cube, around, first, 64 * z + done)
+      spec before = scratch[..count]
       scratch[count] = cube
       count += 1
+      prove scratch[..count] == before + [cube]
       triangle_count += cuts[inside].triangles.size
       if (enclosed >> bit) & 1 == 0 { @find_rim(around, first, cube) }
-      cut &= cut - 1
+      cut = masks.clear_first_set_bit(cut)
+      spec done = bit + 1
+    }
+
+    prove every number in 64 * z + done..64 * z + 64 { not is_cut(around, first, number) } by {
+      prove not has_bit(cut, number - 64 * z)
     }
   }
 

@@ -25,6 +25,33 @@ pub spec fn is_cut(field: Field, x: Int, y: Int, z: Int) -> Bool {
     and any_corner(x, y, z, (i, j, k) => field.is_outside(i, j, k))
 }
 
+// True if `set` has a bit for each of the cube's corners that's inside, and no others.
+pub spec fn has_inside_corners(field: Field, x: Int, y: Int, z: Int, set: u8) -> Bool {
+  opaque
+
+  every corner in 0..8 {
+    has_bit(set, corner) == field.is_inside(x + corner % 2, y + corner / 2 % 2, z + corner / 4)
+  }
+}
+
+// True if the edge's ends are on opposite sides, and it's an edge of a cut cube. That cube may be
+// one below the start along each axis that the edge doesn't follow.
+pub spec fn has_vertex(field: Field, x: Int, y: Int, z: Int, direction: Int) -> Bool {
+  opaque
+
+  (step_x, step_y, step_z) = (direction % 2, direction / 2 % 2, direction / 4)
+  (below_x, below_y, below_z) = (x + step_x - 1, y + step_y - 1, z + step_z - 1)
+  field.is_inside(x, y, z) != field.is_inside(x + step_x, y + step_y, z + step_z)
+    and (is_cut(field, x, y, z)
+      or is_cut(field, below_x, y, z)
+      or is_cut(field, x, below_y, z)
+      or is_cut(field, below_x, below_y, z)
+      or is_cut(field, x, y, below_z)
+      or is_cut(field, below_x, y, below_z)
+      or is_cut(field, x, below_y, below_z)
+      or is_cut(field, below_x, below_y, below_z))
+}
+
 pub spec fn any_corner(x: Int, y: Int, z: Int, is_so: fn(Int, Int, Int) -> Bool) -> Bool {
   is_so(x, y, z)
     or is_so(x + 1, y, z)
