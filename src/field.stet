@@ -108,10 +108,14 @@ pub spec fn Field.owner(self, x: Int, y: Int, z: Int) -> Size? {
 }
 
 pub spec fn Field.is_inside(self, x: Int, y: Int, z: Int) -> Bool {
+  opaque
+
   @owner(x, y, z) is some(k) and k < @blocks.size and @blocks[k].sides().inside.holds(x, y, z)
 }
 
 pub spec fn Field.is_outside(self, x: Int, y: Int, z: Int) -> Bool {
+  opaque
+
   @owner(x, y, z) is some(k) and k < @blocks.size and @blocks[k].sides().outside.holds(x, y, z)
 }
 

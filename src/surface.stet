@@ -2,7 +2,10 @@
 // halo.stet and piece.stet say that their bits and lists agree with this.
 //
 // A cube is named by its lowest corner, and an edge by its start and its direction.
+part proofs/surface
+
 import ./field { Field }
+import ./tetrahedra { Edge, Seam, Triangle, cuts, offset }
 
 // True if every corner of the cube has a side.
 pub spec fn is_known(field: Field, x: Int, y: Int, z: Int) -> Bool {
@@ -61,4 +64,49 @@ pub spec fn any_corner(x: Int, y: Int, z: Int, is_so: fn(Int, Int, Int) -> Bool)
     or is_so(x + 1, y, z + 1)
     or is_so(x, y + 1, z + 1)
     or is_so(x + 1, y + 1, z + 1)
+}
+
+// Each edge that a cut cube's triangle is on has a vertex.
+pub proof fn triangles_have_vertices(
+  field: Field,
+  x: Int,
+  y: Int,
+  z: Int,
+  inside: u8,
+  triangle: Triangle,
+) {
+  require is_cut(field, x, y, z),
+    has_inside_corners(field, x, y, z, inside),
+    cuts[inside].triangles.has(triangle)
+  claim every edge in triangle {
+    edge.is_crossed(inside) and has_vertex_on(field, x, y, z, edge)
+  }
+
+  tetrahedra.sides_are_sound(inside, triangle)
+  crossed_edge_has_vertex(field, x, y, z, inside, triangle[0])
+  crossed_edge_has_vertex(field, x, y, z, inside, triangle[1])
+  crossed_edge_has_vertex(field, x, y, z, inside, triangle[2])
+}
+
+pub spec fn has_vertex_on(field: Field, x: Int, y: Int, z: Int, edge: Edge) -> Bool {
+  has_vertex(field, x + edge.start % 2, y + edge.start / 2 % 2, z + edge.start / 4, edge.direction)
+}
+
+// There are no cracks: if the cube beyond a seam is known, then it's cut too, and just one of its
+// triangles has the seam's side the other way around, between the same two edges of the grid.
+pub proof fn seams_meet(field: Field, x: Int, y: Int, z: Int, inside: u8, seam: Seam, other: u8) {
+  require has_inside_corners(field, x, y, z, inside), cuts[inside].seams.has(seam)
+  require is_known(field, x + seam.toward.x, y + seam.toward.y, z + seam.toward.z)
+  require has_inside_corners(field, x + seam.toward.x, y + seam.toward.y, z + seam.toward.z, other)
+  claim is_cut(field, x + seam.toward.x, y + seam.toward.y, z + seam.toward.z)
+  claim cuts[other].continues(seam)
+  claim every k in 0..2 {
+    edge = seam.triangle[k]
+    offset(edge.start) == offset(seam.across(edge).start).plus(seam.toward)
+  }
+
+  tetrahedra.seams_are_sound(inside, seam, other)
+  corners_are_bits(field, x, y, z, inside)
+  corners_are_bits(field, x + seam.toward.x, y + seam.toward.y, z + seam.toward.z, other)
+  tetrahedra.fits_by_corners(inside, seam, other)
 }

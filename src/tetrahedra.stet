@@ -2,6 +2,8 @@
 //
 // Every cube is cut into the same six tetrahedra, around its diagonal from the lowest corner to the
 // highest. So two cubes cut the face between them the same way, and their triangles meet exactly.
+part proofs/tetrahedra
+
 import ./grid { Point, point }
 import ./tally { Sample, steps_per_voxel, unknown }
 
@@ -23,8 +25,21 @@ pub data Seam { toward: Point, triangle: Triangle }
 // `crossed` has a set of directions for each corner: its edges that have a vertex.
 pub data Cut { triangles: List<Triangle>, seams: List<Seam>, crossed: [u8; 8] }
 
-// The cut for each set of inside corners.
-pub const cuts: List<Cut> = List.filled_by(256, inside => cut_cube(u8(inside)))
+// The cut for each set of inside corners. The build tests this rule on the table below.
+pub type Cuts = List<Cut>
+  where it.size == 256,
+    every inside in 0..256 {
+      (every triangle in it[inside].triangles {
+        it[inside].is_sound_triangle(u8(inside), triangle)
+      })
+        and every seam in it[inside].seams {
+          seam.is_sound(u8(inside)) and every other in 0..256 {
+            not seam.fits(u8(inside), u8(other)) or it[other].continues(seam)
+          }
+        }
+    }
+
+pub const cuts: Cuts = List.filled_by(256, inside => cut_cube(u8(inside)))
 
 const tetrahedra: [[Corner; 4]; 6] = [
   [0, 1, 3, 7],
