@@ -7,6 +7,7 @@ import masks
 import parallel
 import ./field { Field }
 import ./grid { Point, PointIndex, block_side, point }
+import ./ones
 import ./piece { EdgeRow, Piece }
 import ./tally { Sample, unknown }
 import ./tetrahedra { Direction, Edge, crossing, cuts, is_crossed, offset }
@@ -145,10 +146,16 @@ data NumberedRow { edges: EdgeRow = 0, first: Size = 0 }
 
 // Returns the directions in which a point of the row has vertices, and the first one's number.
 inline fn NumberedRow.at(self, x: Int) -> (u8, Size) {
-  (u8.wrap(@edges >> (8 * x)), @first + (@edges & ((u64(1) << (8 * x)) - 1)).count_ones())
+  require 0 <= x < 8
+  claim every k in 0..8 { has_bit(result.0, k) == has_bit(@edges, 8 * x + k) }
+  claim result.1 == @first + count_ones(@edges, 8 * x)
+
+  (u8.wrap(@edges >> (8 * x)), @first + ones.below(@edges, 8 * x))
 }
 
 inline fn number_of(directions: u8, first: Size, direction: Direction) -> Size {
+  claim result == first + count_ones(directions, direction)
+
   if (directions >> direction) & 1 == 0 {
     panic("a piece makes each vertex that its neighbors use")
   }

@@ -10,6 +10,7 @@ import cpu/simd512
 import ./field { Field }
 import ./grid { Point, block_side, point }
 import ./halo { Halo, row_index }
+import ./ones
 import ./surface
 import ./tetrahedra { Corner, Triangle, cuts, offset }
 
@@ -33,6 +34,57 @@ pub type Piece {
   pub readonly cubes: List<CutCube> = [],
   pub readonly triangle_count: Size = 0,
   pub readonly rim: List<(CutCube, Triangle)> = [],  // These have no neighbor on their first side.
+}
+  claim @ranks[0] == 0 and every row in 0..side * side {
+    @ranks[row] + count_ones(@edges[row], 64)
+      == if row + 1 < side * side { @ranks[row + 1] } else { @vertex_count }
+  }
+
+fn Piece.new(at: Point, edges: [EdgeRow; side * side]) -> Piece {
+  claim result.at == at and result.edges == edges
+
+  var ranks = [u16(0); side * side], count = 0
+  for row in 0..side * side {
+    invariant 0 <= count <= 64 * row and ranks[0] == 0
+    invariant every k in 0..row {
+      ranks[k] + count_ones(edges[k], 64) == if k + 1 < row { ranks[k + 1] } else { count }
+    }
+
+    invariant row > 0 or count == 0
+
+    ranks[row] = u16(count)
+    count += edges[row].count_ones()
+  }
+
+  Piece { at, edges, ranks, vertex_count: count }
+}
+
+// An edge's number has three bits each for its direction and its start's x, y and z, in that order.
+pub const edge_count = 64 * side * side
+
+pub spec fn Piece.has_edge(self, edge: Int) -> Bool {
+  0 <= edge < edge_count and has_bit(@edges[edge / 64], edge % 64)
+}
+
+// How many vertices the piece has on the edges before this one.
+pub spec fn Piece.rank(self, edge: Int) -> Int {
+  if 0 <= edge < edge_count {
+    @ranks[edge / 64] + count_ones(@edges[edge / 64], edge % 64)
+  } else {
+    @vertex_count
+  }
+}
+
+// Each vertex has a rank of its own.
+pub proof fn ranks_rise(piece: Piece, edge: Int, later: Int) {
+  require 0 <= edge <= later <= edge_count
+  decreases later
+  claim piece.rank(edge) + Int(edge < later and piece.has_edge(edge)) <= piece.rank(later)
+
+  if edge < later {
+    rank_step(piece, later - 1)
+    ranks_rise(piece, edge, later - 1)
+  }
 }
 
 // True if the piece has a vertex on just those of its edges where the whole grid has one.
@@ -114,7 +166,7 @@ inline fn cut_piece(
   claim result.has_cubes_of(field)
 
   first = offset(corner).times(side)
-  var piece = Piece { at: block.times(2).plus(offset(corner)), edges: find_edges(around, first) }
+  var piece = Piece.new(block.times(2).plus(offset(corner)), find_edges(around, first))
   prove every z in 0..side {
     every y in 0..side {
       every x in 0..side {
@@ -139,11 +191,6 @@ inline fn cut_piece(
       first.z + z,
       direction,
     )
-  }
-
-  for row in 0..side * side {
-    piece.ranks[row] = u16(piece.vertex_count)
-    piece.vertex_count += piece.edges[row].count_ones()
   }
 
   piece.find_cubes(around, first, edit scratch)
@@ -321,20 +368,36 @@ fn Piece.find_rim(edit self, around: Halo, first: Point, cube: CutCube) {
 
 pub inline fn CutCube.position(self) -> Point { point(@x, @y, @z) }
 
-// An edge's number has three bits each for its direction and its start's x, y and z, in that order.
-pub const edge_count = 64 * side * side
-
 // Lists the numbers of the edges whose vertices this piece owns, in order. The last is repeated to
 // fill a vector.
 pub inline fn Piece.list_edges(self, edit numbers: [u16; edge_count]) {
+  claim every k in 0..@vertex_count {
+    k < edge_count and @has_edge(numbers[k]) and @rank(numbers[k]) == k
+  }
+
   var count = 0
   for row in 0..side * side {
+    invariant count == @rank(64 * row) and 0 <= count <= edge_count
+    invariant every k in 0..count { @has_edge(numbers[k]) and @rank(numbers[k]) == k }
+
     var bits = @edges[row]
+    spec var done = 0
     while bits != 0 {
-      numbers[count] = u16(64 * row + bits.trailing_zeros())
+      invariant 0 <= done <= 64
+        and count == @ranks[row] + count_ones(@edges[row], done)
+        and 0 <= count <= edge_count
+      invariant every k in 0..64 { has_bit(bits, k) == (k >= done and has_bit(@edges[row], k)) }
+      invariant every k in 0..count { @has_edge(numbers[k]) and @rank(numbers[k]) == k }
+
+      bit = masks.first_set_bit(bits)
+      proof ones.zeros_add_nothing(@edges[row], done, bit)
+      numbers[count] = u16(64 * row + bit)
       count += 1
-      bits &= bits - 1
+      bits = masks.clear_first_set_bit(bits)
+      spec done = bit + 1
     }
+
+    proof ones.zeros_add_nothing(@edges[row], done, 64)
   }
 
   if count > 0 {

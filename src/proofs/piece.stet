@@ -62,3 +62,8 @@ proof fn lists_one_more(cubes: [CutCube], cube: CutCube, around: Halo, first: Po
   require every number in end..cube.number() { not is_cut(around, first, number) }
   claim lists_cubes(cubes + [cube], around, first, cube.number() + 1)
 }
+
+proof fn rank_step(piece: Piece, edge: Int) {
+  require 0 <= edge < edge_count
+  claim piece.rank(edge + 1) == piece.rank(edge) + Int(piece.has_edge(edge))
+}
