@@ -3,13 +3,14 @@ import parallel
 import ./block { Block }
 import ./coverage { Cluster }
 import ./gauge
-import ./grid { Point, PointIndex, block_side, index_in_block }
+import ./grid { Point, PointIndex, block_side, index_in_block, is_near_grid }
 import ./halo
 import ./slab
 import ./tally { MinScans, Sample }
 import ./view { View }
 
 pub type Field { pub readonly blocks: List<Block>, indexes: PointIndex }
+  claim @indexes.is_of(@blocks.map(block => block.at))
 
 // A block, and the indexes of the views that may have readings for it.
 data Visit { at: Point, visitors: List<u32> }
@@ -27,13 +28,14 @@ pub fn fuse(views: [View], min_scans: MinScans) -> Field {
     blocks[k] = find_sides(views, edit visits[k], min_scans)
   })
 
-  var field = Field.new(blocks)
+  field = Field.new(blocks)
   corners = parallel.map(field.blocks, block => {
     wanted = halo.gather(field, block.at).cut_corners().without(block.measured())
     if wanted.count() > 0 { some(Box.of(wanted)) } else { none }
   })
 
-  field.blocks.parallel_each((k, edit block) => {
+  blocks = take field.blocks
+  blocks.parallel_each((k, edit block) => {
     wanted = corners[k] else return
     block.record(
       wanted.value,
@@ -41,7 +43,7 @@ pub fn fuse(views: [View], min_scans: MinScans) -> Field {
     )
   })
 
-  Field.new((take field.blocks).into_filtered(Block.has_known_sample))
+  Field.new(blocks.into_filtered(Block.has_known_sample))
 }
 
 fn find_sides(views: [View], edit visit: Visit, min_scans: MinScans) -> Block {
@@ -117,6 +119,22 @@ pub spec fn Field.is_outside(self, x: Int, y: Int, z: Int) -> Bool {
   opaque
 
   @owner(x, y, z) is some(k) and k < @blocks.size and @blocks[k].sides().outside.holds(x, y, z)
+}
+
+// A point that has a side is in a stored block.
+pub proof fn owns_its_points(field: Field, x: Int, y: Int, z: Int) {
+  require is_near_grid(x, y, z), field.is_inside(x, y, z) or field.is_outside(x, y, z)
+  claim field.owner(x, y, z) is some(k)
+    and k < field.blocks.size
+    and field.blocks[k].at.has_point(block_side, x, y, z)
+
+  grid.finds_no_other_point(
+    field.indexes,
+    field.blocks.map(block => block.at),
+    x.floor_div(block_side),
+    y.floor_div(block_side),
+    z.floor_div(block_side),
+  )
 }
 
 // Returns the sample at a corner of a cut cube.

@@ -40,6 +40,16 @@ pub inline fn Point.divide(self, side: Int) -> (Point, Point) {
   (cube, @plus(cube.times(-side)))
 }
 
+// True if this counts cubes of that side, and the grid's point at x, y and z is in the cube.
+pub spec fn Point.has_point(self, side: Int, x: Int, y: Int, z: Int) -> Bool {
+  0 <= x - @x * side < side and 0 <= y - @y * side < side and 0 <= z - @z * side < side
+}
+
+// This takes in far more than any scan may reach.
+pub spec fn is_near_grid(x: Int, y: Int, z: Int) -> Bool {
+  x.abs() <= 10 * reach and y.abs() <= 10 * reach and z.abs() <= 10 * reach
+}
+
 // Returns a number that sorts as the points do, for those that are anywhere near the grid.
 pub inline fn Point.key(self) -> Int { (@x * (4 * reach) + @y) * (4 * reach) + @z }
 
@@ -47,12 +57,53 @@ pub inline fn Point.key(self) -> Int { (@x * (4 * reach) + @y) * (4 * reach) + @
 pub type PointIndex { indexes: Map<Int, Size> }
 
 pub spec fn PointIndex.place_of(self, x: Int, y: Int, z: Int) -> Size? {
-  @indexes.get((x * (4 * reach) + y) * (4 * reach) + z)
+  @indexes.get(key_of(x, y, z))
+}
+
+spec fn key_of(x: Int, y: Int, z: Int) -> Int { (x * (4 * reach) + y) * (4 * reach) + z }
+
+// True if it finds each of these points at its own place, and no other point near the grid.
+pub spec fn PointIndex.is_of(self, points: [Point]) -> Bool {
+  opaque
+
+  (every k, at in points {
+    at.is_within(reach) and @place_of(at.x, at.y, at.z) == some(k)
+  })
+    and every key, k in @indexes {
+      k < points.size and key_of(points[k].x, points[k].y, points[k].z) == key
+    }
+}
+
+pub proof fn finds_each_point(index: PointIndex, points: [Point], k: Int) {
+  require index.is_of(points), 0 <= k < points.size
+  claim points[k].is_within(reach)
+    and index.place_of(points[k].x, points[k].y, points[k].z) == some(k)
+}
+
+pub proof fn finds_no_other_point(index: PointIndex, points: [Point], x: Int, y: Int, z: Int) {
+  require index.is_of(points), x.abs() < 2 * reach, y.abs() < 2 * reach, z.abs() < 2 * reach
+  claim if index.place_of(x, y, z) is some(k) {
+    k < points.size and points[k].x == x and points[k].y == y and points[k].z == z
+  }
 }
 
 pub fn PointIndex.new(points: [Point]) -> PointIndex {
+  claim result.is_of(points)
+
   var indexes = Map<Int, Size>()
-  for index, at in points { indexes[at.key()] = index }
+  for index, at in points {
+    invariant every k, earlier in points[..index] {
+      earlier.is_within(reach) and indexes.get(key_of(earlier.x, earlier.y, earlier.z)) == some(k)
+    }
+
+    invariant every key, k in indexes {
+      k < index and key_of(points[k].x, points[k].y, points[k].z) == key
+    }
+
+    if not at.is_within(reach) { panic("blocks and pieces are within the grid's reach") }
+    if indexes.get_or_insert(at.key(), index) != index { panic("no block or piece is made twice") }
+  }
+
   PointIndex { indexes }
 }
 

@@ -132,21 +132,41 @@ pub spec fn is_rising(cubes: [CutCube]) -> Bool {
   every k in 1..cubes.size { cubes[k - 1].number() < cubes[k].number() }
 }
 
-// Returns those of a block's pieces that have a vertex.
+// True if these pieces have each point of the block where a vertex's edge or a cut cube starts.
+pub spec fn covers(pieces: [Box<Piece>], field: Field, block: Point) -> Bool {
+  every corner in 0..8 { covers_corner(pieces, field, block, corner) }
+}
+
+// Returns those of a block's pieces that have a vertex or a triangle.
 pub simd fn extract(field: Field, block: Point) -> List<Box<Piece>> {
   claim every each in result {
     each.value.has_edges_of(field) and each.value.has_cubes_of(field)
   }
 
+  claim covers(result, field, block)
+
   simd512.enable()
   around = halo.gather(field, block)
   var pieces = List<Box<Piece>>()
   var cubes = [CutCube { x: 0, y: 0, z: 0, inside: 0 }; side * side * side]
-  if around.cut_cubes.all(row => row == 0) { return pieces }
+  if around.cut_cubes.all(row => row == 0) {
+    prove every corner in 0..8 { is_bare(field, block, corner) } by {
+      uncut_block_is_bare(around, field, block, corner)
+    }
+
+    return pieces
+  }
 
   for corner in u8(0)..8 {
+    invariant every each in pieces {
+      each.value.has_edges_of(field) and each.value.has_cubes_of(field)
+    }
+
+    invariant every earlier in 0..corner { covers_corner(pieces, field, block, earlier) }
+
     piece = cut_piece(field, block, around, corner, edit cubes)
-    if piece.vertex_count > 0 or piece.triangle_count > 0 { pieces.push(Box.of(piece)) }
+    proof empty_piece_is_bare(piece, field, block, corner)
+    if piece.vertex_count > 0 or not piece.cubes.is_empty() { pieces.push(Box.of(piece)) }
   }
 
   pieces

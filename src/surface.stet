@@ -55,6 +55,13 @@ pub spec fn has_vertex(field: Field, x: Int, y: Int, z: Int, direction: Int) -> 
       or is_cut(field, below_x, below_y, below_z))
 }
 
+// True if the mesh has a vertex on an edge that starts at this point, or triangles in its cube.
+pub spec fn starts_at(field: Field, x: Int, y: Int, z: Int) -> Bool {
+  opaque
+
+  is_cut(field, x, y, z) or any direction in 0..8 { has_vertex(field, x, y, z, direction) }
+}
+
 pub spec fn any_corner(x: Int, y: Int, z: Int, is_so: fn(Int, Int, Int) -> Bool) -> Bool {
   is_so(x, y, z)
     or is_so(x + 1, y, z)

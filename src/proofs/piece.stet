@@ -67,3 +67,149 @@ proof fn rank_step(piece: Piece, edge: Int) {
   require 0 <= edge < edge_count
   claim piece.rank(edge + 1) == piece.rank(edge) + Int(piece.has_edge(edge))
 }
+
+// True if this is the position of the piece at one corner of the block.
+pub spec fn is_at_corner(at: Point, block: Point, corner: Int) -> Bool {
+  at.x == 2 * block.x + corner % 2
+    and at.y == 2 * block.y + corner / 2 % 2
+    and at.z == 2 * block.z + corner / 4
+}
+
+// True if no vertex's edge and no cut cube starts in the piece at one corner of the block.
+pub spec fn is_bare(field: Field, block: Point, corner: Int) -> Bool {
+  opaque
+
+  (left, front, bottom) = (
+    block.x * block_side + corner % 2 * side,
+    block.y * block_side + corner / 2 % 2 * side,
+    block.z * block_side + corner / 4 * side,
+  )
+  every x in left..left + side {
+    every y in front..front + side {
+      every z in bottom..bottom + side { not surface.starts_at(field, x, y, z) }
+    }
+  }
+}
+
+pub spec fn covers_corner(pieces: [Box<Piece>], field: Field, block: Point, corner: Int) -> Bool {
+  is_bare(field, block, corner) or any each in pieces { is_at_corner(each.value.at, block, corner) }
+}
+
+pub proof fn covers_each_start(
+  pieces: [Box<Piece>],
+  field: Field,
+  block: Point,
+  x: Int,
+  y: Int,
+  z: Int,
+) {
+  require covers(pieces, field, block),
+    block.has_point(block_side, x, y, z),
+    surface.starts_at(field, x, y, z)
+  claim any each in pieces { each.value.at.has_point(side, x, y, z) }
+
+  corner = (x - block.x * block_side) / side
+    + 2 * ((y - block.y * block_side) / side)
+    + 4 * ((z - block.z * block_side) / side)
+  prove covers_corner(pieces, field, block, corner)
+  prove not is_bare(field, block, corner)
+}
+
+proof fn uncut_block_is_bare(around: Halo, field: Field, block: Point, corner: Int) {
+  require around.shows(field, block), 0 <= corner < 8, every row in around.cut_cubes { row == 0 }
+  claim is_bare(field, block, corner)
+
+  prove every x in block.x * block_side..(block.x + 1) * block_side {
+    every y in block.y * block_side..(block.y + 1) * block_side {
+      every z in block.z * block_side..(block.z + 1) * block_side {
+        not surface.starts_at(field, x, y, z)
+      }
+    }
+  } by {
+    no_cubes_start_nothing(around, field, block, x, y, z)
+  }
+}
+
+proof fn empty_piece_is_bare(piece: Piece, field: Field, block: Point, corner: Int) {
+  require piece.has_edges_of(field),
+    piece.has_cubes_of(field),
+    is_at_corner(piece.at, block, corner),
+    0 <= corner < 8
+  claim piece.vertex_count > 0 or not piece.cubes.is_empty() or is_bare(field, block, corner)
+
+  if piece.vertex_count == 0 and piece.cubes.is_empty() {
+    prove every x in piece.at.x * side..(piece.at.x + 1) * side {
+      every y in piece.at.y * side..(piece.at.y + 1) * side {
+        every z in piece.at.z * side..(piece.at.z + 1) * side {
+          not surface.starts_at(field, x, y, z)
+        }
+      }
+    } by {
+      empty_piece_starts_nothing(piece, field, x, y, z)
+    }
+  }
+}
+
+proof fn no_cubes_start_nothing(around: Halo, field: Field, block: Point, x: Int, y: Int, z: Int) {
+  require around.shows(field, block), every row in around.cut_cubes { row == 0 }
+  require block.has_point(block_side, x, y, z)
+  claim not surface.starts_at(field, x, y, z)
+
+  if surface.starts_at(field, x, y, z) { surface.starts_at_a_cut_corner(field, x, y, z) }
+  prove not surface.any_corner(
+    x - block.x * block_side - 1,
+    y - block.y * block_side - 1,
+    z - block.z * block_side - 1,
+    (i, j, k) => halo.holds(around.cut_cubes, i, j, k),
+  )
+}
+
+// The number that a piece has for the edge of the grid that starts at x, y and z.
+pub spec fn edge_number(x: Int, y: Int, z: Int, direction: Int) -> Int {
+  direction + 8 * (x.floor_mod(side) + side * (y.floor_mod(side) + side * z.floor_mod(side)))
+}
+
+pub proof fn has_the_grids_edge(
+  piece: Piece,
+  field: Field,
+  x: Int,
+  y: Int,
+  z: Int,
+  direction: Int,
+) {
+  require piece.has_edges_of(field), piece.at.has_point(side, x, y, z), 0 <= direction < 8
+  claim piece.has_edge(edge_number(x, y, z, direction))
+    == surface.has_vertex(field, x, y, z, direction)
+
+  (i, j, k) = (x - piece.at.x * side, y - piece.at.y * side, z - piece.at.z * side)
+  prove has_bit(piece.edges[k * side + j], 8 * i + direction)
+    == surface.has_vertex(field, x, y, z, direction)
+}
+
+proof fn empty_piece_starts_nothing(piece: Piece, field: Field, x: Int, y: Int, z: Int) {
+  require piece.has_edges_of(field), piece.has_cubes_of(field), piece.at.has_point(side, x, y, z)
+  claim if piece.vertex_count == 0 and piece.cubes.is_empty() {
+    not surface.starts_at(field, x, y, z)
+  }
+
+  if piece.vertex_count == 0 and piece.cubes.is_empty() {
+    prove every direction in 0..8 { not surface.has_vertex(field, x, y, z, direction) } by {
+      has_the_grids_edge(piece, field, x, y, z, direction)
+      ranks_rise(piece, edge_number(x, y, z, direction), edge_count)
+    }
+
+    has_the_grids_cube(piece, field, x, y, z)
+  }
+}
+
+pub proof fn has_the_grids_cube(piece: Piece, field: Field, x: Int, y: Int, z: Int) {
+  require piece.has_cubes_of(field), piece.at.has_point(side, x, y, z)
+  claim if surface.is_cut(field, x, y, z) {
+    any cube in piece.cubes { cube.number() == edge_number(x, y, z, 0) / 8 }
+  }
+
+  number = edge_number(x, y, z, 0) / 8
+  prove piece.at.x * side + number % side == x
+    and piece.at.y * side + number / side % side == y
+    and piece.at.z * side + number / (side * side) == z
+}
