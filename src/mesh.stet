@@ -3,14 +3,17 @@
 // The mesh stays in pieces, which say only which edges and cubes the surface passes through. A
 // reader asks for one piece at a time, and its positions and numbers are worked out then. So
 // several threads can share that work, while another writes the file.
+part proofs/mesh
+
 import masks
 import parallel
 import ./field { Field }
-import ./grid { Point, PointIndex, block_side, point }
+import ./grid { Point, PointIndex, block_side, is_near_grid, point }
 import ./ones
-import ./piece { EdgeRow, Piece }
+import ./piece { CutCube, EdgeRow, Piece, edge_number }
+import ./surface
 import ./tally { Sample, unknown }
-import ./tetrahedra { Direction, Edge, crossing, cuts, is_crossed, offset }
+import ./tetrahedra { Direction, Edge, Triangle, crossing, cuts, is_crossed, offset }
 
 // The pieces are sorted by position, which owes nothing to the order of the scans or to which
 // thread finished first.
@@ -22,20 +25,99 @@ pub type Mesh {
   pub readonly vertex_count: Size,
   pub readonly triangle_count: Size,
 }
+  claim are_right(@pieces, @field) and have_every_start(@pieces, @field)
+  claim @indexes.is_of(@pieces.map(each => each.value.at))
+  claim counts_vertices(@first_vertices, @pieces, @vertex_count)
+
+// True if each piece has the whole grid's vertices and cut cubes.
+spec fn are_right(pieces: [Box<Piece>], field: Field) -> Bool {
+  every each in pieces {
+    each.value.has_edges_of(field) and each.value.has_cubes_of(field)
+  }
+}
+
+// True if there's a piece wherever a vertex's edge or a cut cube starts.
+spec fn have_every_start(pieces: [Box<Piece>], field: Field) -> Bool {
+  every block in field.blocks { piece.covers(pieces, field, block.at) }
+}
+
+spec fn counts_vertices(firsts: [Size], pieces: [Box<Piece>], total: Int) -> Bool {
+  firsts.size == pieces.size and (firsts.get(0) else total) == 0 and every k, each in pieces {
+    firsts[k] + each.value.vertex_count == (firsts.get(k + 1) else total)
+  }
+}
+
+// The number of the vertex on an edge of the grid, or -1 if no piece has the edge.
+spec fn Mesh.number(self, x: Int, y: Int, z: Int, direction: Int) -> Int {
+  opaque
+
+  k = @owner(x, y, z) else return -1
+  if k < @pieces.size {
+    @first_vertices[k] + @pieces[k].value.rank(edge_number(x, y, z, direction))
+  } else {
+    -1
+  }
+}
+
+spec fn Mesh.owner(self, x: Int, y: Int, z: Int) -> Size? {
+  @indexes.place_of(x.floor_div(piece.side), y.floor_div(piece.side), z.floor_div(piece.side))
+}
+
+// Each vertex of the grid is made by a piece, and has a number that's in the file.
+pub proof fn each_vertex_is_made(mesh: Mesh, x: Int, y: Int, z: Int, direction: Int) {
+  require is_near_grid(x, y, z),
+    0 <= direction < 8,
+    surface.has_vertex(mesh.field, x, y, z, direction)
+  claim mesh.owner(x, y, z) is some(k)
+    and k < mesh.pieces.size
+    and mesh.pieces[k].value.at.has_point(piece.side, x, y, z)
+    and mesh.pieces[k].value.has_edge(edge_number(x, y, z, direction))
+  claim 0 <= mesh.number(x, y, z, direction) < mesh.vertex_count
+
+  each_start_has_a_piece(mesh, x, y, z)
+  if mesh.owner(x, y, z) is some(k) {
+    piece.has_the_grids_edge(mesh.pieces[k].value, mesh.field, x, y, z, direction)
+    number_is_in_piece(mesh, k, edge_number(x, y, z, direction))
+    firsts_rise(mesh, k, mesh.pieces.size)
+  }
+}
+
+// No two vertices have the same number.
+pub proof fn numbers_differ(mesh: Mesh, one: (Point, Direction), other: (Point, Direction)) {
+  require one != other,
+    is_near_grid(one.0.x, one.0.y, one.0.z),
+    is_near_grid(other.0.x, other.0.y, other.0.z)
+  require surface.has_vertex(mesh.field, one.0.x, one.0.y, one.0.z, one.1)
+  require surface.has_vertex(mesh.field, other.0.x, other.0.y, other.0.z, other.1)
+  claim mesh.number(one.0.x, one.0.y, one.0.z, one.1)
+    != mesh.number(other.0.x, other.0.y, other.0.z, other.1)
+
+  ((a, a_direction), (b, b_direction)) = (one, other)
+  each_vertex_is_made(mesh, a.x, a.y, a.z, a_direction)
+  each_vertex_is_made(mesh, b.x, b.y, b.z, b_direction)
+  if mesh.owner(a.x, a.y, a.z) is some(j) and mesh.owner(b.x, b.y, b.z) is some(k) {
+    ranks_differ(
+      mesh,
+      j,
+      edge_number(a.x, a.y, a.z, a_direction),
+      k,
+      edge_number(b.x, b.y, b.z, b_direction),
+    )
+  }
+}
 
 // A side of a triangle that no other triangle shares. Positions are in steps.
 pub data RimEdge { from: Vertex, to: Vertex, opposite: Vertex }
 pub data Vertex { number: Size, position: Point }
 
 pub fn extract(take field: Field) -> Mesh {
-  var pieces = List<Box<Piece>>()
-  for some_pieces in take parallel.map(field.blocks, block => piece.extract(field, block.at)) {
-    pieces.append(some_pieces)
-  }
+  claim identical(result.field, field)
 
-  pieces.sort_by_int(each => each.at.key())
+  pieces = find_pieces(field)
   var first_vertices = List<Size>(), vertex_count = 0, triangle_count = 0
-  for each in pieces {
+  for done, each in pieces {
+    invariant counts_vertices(first_vertices, pieces[..done], vertex_count)
+
     first_vertices.push(vertex_count)
     vertex_count += each.vertex_count
     triangle_count += each.triangle_count
@@ -43,6 +125,24 @@ pub fn extract(take field: Field) -> Mesh {
 
   indexes = PointIndex.new(pieces.map(each => each.at))
   Mesh { field, pieces, indexes, first_vertices, vertex_count, triangle_count }
+}
+
+fn find_pieces(field: Field) -> List<Box<Piece>> {
+  claim are_right(result, field) and have_every_start(result, field)
+
+  var pieces = List<Box<Piece>>()
+  for done, some_pieces in take parallel.map(
+    field.blocks,
+    block => piece.extract(field, block.at),
+  ) {
+    invariant are_right(pieces, field)
+    invariant every k in 0..done { piece.covers(pieces, field, field.blocks[k].at) }
+
+    pieces.append(some_pieces)
+  }
+
+  pieces.sort_by_int(each => each.at.key())
+  pieces
 }
 
 pub fn Mesh.piece_count(self) -> Size { @pieces.size }
