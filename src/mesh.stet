@@ -59,6 +59,11 @@ spec fn Mesh.number(self, x: Int, y: Int, z: Int, direction: Int) -> Int {
   }
 }
 
+// The same, for an edge of the cube at x, y and z.
+spec fn Mesh.number_on(self, x: Int, y: Int, z: Int, edge: Edge) -> Int {
+  @number(x + edge.start % 2, y + edge.start / 2 % 2, z + edge.start / 4, edge.direction)
+}
+
 spec fn Mesh.owner(self, x: Int, y: Int, z: Int) -> Size? {
   @indexes.place_of(x.floor_div(piece.side), y.floor_div(piece.side), z.floor_div(piece.side))
 }
@@ -254,11 +259,8 @@ inline fn NumberedRow.at(self, x: Int) -> (u8, Size) {
 }
 
 inline fn number_of(directions: u8, first: Size, direction: Direction) -> Size {
+  proved require has_bit(directions, direction)
   claim result == first + count_ones(directions, direction)
-
-  if (directions >> direction) & 1 == 0 {
-    panic("a piece makes each vertex that its neighbors use")
-  }
 
   first + (directions & ((u8(1) << direction) - 1)).count_ones()
 }
@@ -271,34 +273,107 @@ inline fn Mesh.numbered_row(self, index: Size, y: Int, z: Int) -> NumberedRow {
   }
 }
 
-// Calls `visit` with the three vertex numbers of each triangle in one piece.
-pub inline fn Mesh.each_triangle(self, index: Size, visit: fn([Size; 3])) {
-  // These are all the rows that the cubes touch, by z, y and the step to their piece along x.
-  var rows = [[[NumberedRow {}; 2]; piece.side + 1]; piece.side + 1]
+// All the rows that a piece's cubes touch, by z, y and the step to their piece along x.
+type Rows = [[[NumberedRow; 2]; span]; span]
+
+inline fn Mesh.rows_around(self, at: Point) -> Rows {
+  claim @has_rows(result, at, 8)
+
+  var rows = [[[NumberedRow {}; 2]; span]; span]
   for corner in u8(0)..8 {
+    invariant @has_rows(rows, at, corner)
+
     step = offset(corner)
-    owner = @indexes.find(@pieces[index].at.plus(step)) else continue
-    for z in 0..(if step.z == 0 { piece.side } else { 1 }) {
-      for y in 0..(if step.y == 0 { piece.side } else { 1 }) {
-        rows[step.z * piece.side + z][step.y * piece.side + y][step.x] = @numbered_row(owner, y, z)
+    owner = @indexes.find(at.plus(step)) else continue
+    @copy_rows(owner, step, edit rows)
+  }
+
+  rows
+}
+
+// Copies the rows of the piece that's `step` away.
+inline fn Mesh.copy_rows(self, owner: Size, step: Point, edit rows: Rows) {
+  proved require 0 <= step.x <= 1, 0 <= step.y <= 1, 0 <= step.z <= 1
+  claim every z in 0..span {
+    every y in 0..span {
+      every x in 0..2 {
+        if x == step.x and y / piece.side == step.y and z / piece.side == step.z {
+          @is_row(rows[z][y][x], owner, y, z)
+        } else {
+          rows[z][y][x] == (old rows)[z][y][x]
+        }
       }
     }
   }
 
-  var directions = [u8(0); 8], firsts = [Size(0); 8]
-  for cube in @pieces[index].cubes {
-    // No edge of a cube starts at its highest corner.
-    for corner in u8(0)..7 {
-      Point { x, y, z } = cube.position().plus(offset(corner))
-      (directions[corner], firsts[corner]) = rows[z][y][x / piece.side].at(x % piece.side)
+  (front, bottom) = (step.y * piece.side, step.z * piece.side)
+  (back, top) = (min(front + piece.side, span), min(bottom + piece.side, span))
+  for z in bottom..top {
+    invariant every k in 0..span {
+      every j in 0..span {
+        every x in 0..2 {
+          if x == step.x and front <= j < back and bottom <= k < z {
+            @is_row(rows[k][j][x], owner, j, k)
+          } else {
+            rows[k][j][x] == (old rows)[k][j][x]
+          }
+        }
+      }
     }
 
-    for [a, b, c] in cuts[cube.inside].triangles {
-      visit([
+    for y in front..back {
+      invariant every k in 0..span {
+        every j in 0..span {
+          every x in 0..2 {
+            if x == step.x and front <= j < back and (bottom <= k < z or k == z and j < y) {
+              @is_row(rows[k][j][x], owner, j, k)
+            } else {
+              rows[k][j][x] == (old rows)[k][j][x]
+            }
+          }
+        }
+      }
+
+      rows[z][y][step.x] = @numbered_row(owner, y - front, z - bottom)
+    }
+  }
+}
+
+// Calls `visit` with the three vertex numbers of each triangle in one piece.
+pub inline fn Mesh.each_triangle(self, index: Size, visit: fn([Size; 3])) {
+  at = @pieces[index].at
+  rows = @rows_around(at)
+  var directions = [u8(0); 8], firsts = [Size(0); 8]
+  for cube in @pieces[index].cubes {
+    spec (left, front, bottom) =
+      (at.x * piece.side + cube.x, at.y * piece.side + cube.y, at.z * piece.side + cube.z)
+    proof grid.finds_each_point(@indexes, @pieces.map(each => each.value.at), index)
+
+    // No edge of a cube starts at its highest corner.
+    for corner in u8(0)..7 {
+      invariant @numbers_corners(directions, firsts, left, front, bottom, corner)
+
+      Point { x, y, z } = cube.position().plus(offset(corner))
+      (directions[corner], firsts[corner]) = rows[z][y][x / piece.side].at(x % piece.side)
+      proof row_numbers_edges(self, rows, at, x, y, z, directions[corner], firsts[corner])
+    }
+
+    for triangle in cuts[cube.inside].triangles {
+      [a, b, c] = triangle
+      proof corners_number_triangle(
+        self, directions, firsts, left, front, bottom, cube.inside, triangle,
+      )
+      numbers = [
         number_of(directions[a.start], firsts[a.start], a.direction),
         number_of(directions[b.start], firsts[b.start], b.direction),
         number_of(directions[c.start], firsts[c.start], c.direction),
-      ])
+      ]
+
+      // A vertex's number depends only on its edge of the grid, whichever piece asks.
+      prove numbers[0] == @number_on(left, front, bottom, a)
+        and numbers[1] == @number_on(left, front, bottom, b)
+        and numbers[2] == @number_on(left, front, bottom, c)
+      visit(numbers)
     }
   }
 }
@@ -317,6 +392,10 @@ fn Mesh.vertex(self, cube: Point, edge: Edge) -> Vertex {
   (owner, Point { x, y, z }) = start.divide(piece.side)
   index = @indexes.find(owner) else panic("a piece makes each vertex that its neighbors use")
   (directions, first) = @numbered_row(index, y, z).at(x)
+  if (directions >> edge.direction) & 1 == 0 {
+    panic("a piece makes each vertex that its neighbors use")
+  }
+
   (near, far) = (@field.sample(start), @field.sample(start.plus(offset(edge.direction))))
   if not is_crossed(near, far) { edge_is_not_crossed() }
   Vertex {
