@@ -180,21 +180,50 @@ pub inline fn Mesh.each_vertex_group(self, index: Size, visit: fn(VertexGroup, S
   var samples = [i32(unknown); span * span * span], edges = [u16(0); piece.edge_count]
   @copy_samples(first, edit samples)
   each.list_edges(edit edges)
-  (origin_x, origin_y, origin_z) = (Coordinate(first.x), Coordinate(first.y), Coordinate(first.z))
+  origin = (Coordinate(first.x), Coordinate(first.y), Coordinate(first.z))
   for done in 0..each.vertex_count by lanes {
     some_edges = edges[done..done + lanes]
     (starts, ends) = samples_at_ends(some_edges, samples)
-    var xs = [i32(0); lanes], ys = [i32(0); lanes], zs = [i32(0); lanes]
-    for k in 0..lanes {
-      ((x, y, z), (step_x, step_y, step_z)) = start_and_step(some_edges[k])
-      fraction = crossing(starts[k], ends[k])
-      xs[k] = i32(tetrahedra.coordinate(origin_x + x, step_x, fraction))
-      ys[k] = i32(tetrahedra.coordinate(origin_y + y, step_y, fraction))
-      zs[k] = i32(tetrahedra.coordinate(origin_z + z, step_z, fraction))
+    group = place_vertices(origin, some_edges, starts, ends)
+    count = min(lanes, each.vertex_count - done)
+
+    // Each vertex is on the edge whose number it takes, so a triangle gets the vertex that it
+    // names.
+    prove every k in 0..count {
+      (start, direction) = (start_of(first, some_edges[k]), some_edges[k] % 8)
+      surface.has_vertex(@field, start.x, start.y, start.z, direction)
+        and @number(start.x, start.y, start.z, direction) == @first_vertices[index] + done + k
+        and is_on_edge(group.position(k), start, direction, crossing(starts[k], ends[k]))
+    } by {
+      listed_edge_has_its_number(self, index, first, some_edges[k])
     }
 
-    visit(VertexGroup { xs, ys, zs }, min(lanes, each.vertex_count - done))
+    visit(group, count)
   }
+}
+
+inline fn place_vertices(
+  origin: (Coordinate, Coordinate, Coordinate),
+  edges: [u16],
+  starts: [Sample; lanes],
+  ends: [Sample; lanes],
+) -> VertexGroup {
+  proved require edges.size == lanes, every k in 0..lanes { is_crossed(starts[k], ends[k]) }
+  claim every k in 0..lanes {
+    start = start_of(point(origin.0, origin.1, origin.2), edges[k])
+    is_on_edge(result.position(k), start, edges[k] % 8, crossing(starts[k], ends[k]))
+  }
+
+  var xs = [i32(0); lanes], ys = [i32(0); lanes], zs = [i32(0); lanes]
+  for k in 0..lanes {
+    ((x, y, z), (step_x, step_y, step_z)) = start_and_step(edges[k])
+    fraction = crossing(starts[k], ends[k])
+    xs[k] = i32(tetrahedra.coordinate(origin.0 + x, step_x, fraction))
+    ys[k] = i32(tetrahedra.coordinate(origin.1 + y, step_y, fraction))
+    zs[k] = i32(tetrahedra.coordinate(origin.2 + z, step_z, fraction))
+  }
+
+  VertexGroup { xs, ys, zs }
 }
 
 // Takes an edge's number in its piece apart.

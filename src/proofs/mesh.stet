@@ -166,3 +166,32 @@ proof fn corners_number_triangle(
   surface.triangles_have_vertices(mesh.field, x, y, z, inside, triangle)
   prove every edge in triangle { edge.start < 7 }
 }
+
+spec data Start { x: Int, y: Int, z: Int }
+
+// The point of the grid where an edge starts, from its number in the piece that begins at `first`.
+spec fn start_of(first: Point, edge: Int) -> Start {
+  Start { x: first.x + edge / 8 % 8, y: first.y + edge / 64 % 8, z: first.z + edge / 512 % 8 }
+}
+
+// True if the position is this many 256ths of the way along an edge.
+spec fn is_on_edge(position: Point, start: Start, direction: Int, fraction: Int) -> Bool {
+  position.x == 256 * start.x + direction % 2 * fraction
+    and position.y == 256 * start.y + direction / 2 % 2 * fraction
+    and position.z == 256 * start.z + direction / 4 * fraction
+}
+
+proof fn listed_edge_has_its_number(mesh: Mesh, index: Int, first: Point, edge: Int) {
+  require 0 <= index < mesh.pieces.size, mesh.pieces[index].value.has_edge(edge)
+  require first == mesh.pieces[index].value.at.times(piece.side)
+
+  spec start = start_of(first, edge)
+  spec (x, y, z) = (start.x, start.y, start.z)
+  claim surface.has_vertex(mesh.field, x, y, z, edge % 8)
+  claim mesh.number(x, y, z, edge % 8)
+    == mesh.first_vertices[index] + mesh.pieces[index].value.rank(edge)
+
+  grid.finds_each_point(mesh.indexes, mesh.pieces.map(each => each.value.at), index)
+  prove edge_number(x, y, z, edge % 8) == edge
+  piece.has_the_grids_edge(mesh.pieces[index].value, mesh.field, x, y, z, edge % 8)
+}
