@@ -3,6 +3,8 @@
 // A reading takes some hundred operations, most of which wait for the one before, and its pixels
 // are seldom in the cache. So it's split into four stages, and each pass of the loop does them for
 // different groups of points. The first two are a whole scan ahead, and prefetch the pixels.
+part proofs/gauge
+
 import vectors { Vec3, vec3 }
 import cpu/simd
 import cpu/simd512
@@ -11,7 +13,8 @@ import ./grid { Point, PointSet, block_side }
 import ./picture { Picture, Rater, head_on, lanes }
 import ./scan { Camera }
 import ./tally {
-  MinScans, Sample, Subtotal, Tally, band, max_distance, max_subtotal_scans, steps_per_voxel,
+  MinScans, Reading, Sample, Subtotal, Tally, band, max_distance, max_subtotal_scans,
+  steps_per_voxel,
 }
 import ./view { View }
 
@@ -164,6 +167,44 @@ data Surface {
   squared_lengths: Floats = [0.0; lanes],
 }
 
+// One lane of Rays, of a Sighting and of a Surface.
+data Ray { x: F32, y: F32, depth: F32 }
+
+data Sight {
+  depth: F32,
+  patch: u32,
+  across: F32,
+  down: F32,
+  ray_length: F32,
+  middle_x: F32,
+  middle_y: F32,
+}
+
+data Spot { depth: F32, facing: F32, squared_lengths: F32 }
+
+// A patch's two rows, with two depths in each.
+data Patch { upper: u32, lower: u32, facing: u32 }
+
+inline fn Group.point(self, k: Int) -> Vec3<F32> { vec3(@xs[k], @ys[k], @zs[k]) }
+
+inline fn Rays.lane(self, k: Int) -> Ray { Ray { x: @xs[k], y: @ys[k], depth: @depths[k] } }
+
+inline fn Sighting.lane(self, k: Int, has_facings: Bool) -> Sight {
+  Sight {
+    depth: @depths[k],
+    patch: @patches[k],
+    across: @acrosses[k],
+    down: @downs[k],
+    ray_length: @ray_lengths[k],
+    middle_x: if has_facings { 0.0 } else { @middle_xs[k] },
+    middle_y: if has_facings { 0.0 } else { @middle_ys[k] },
+  }
+}
+
+inline fn Surface.lane(self, k: Int) -> Spot {
+  Spot { depth: @depths[k], facing: @facings[k], squared_lengths: @squared_lengths[k] }
+}
+
 // A view, in the F32s that its readings are worked out with.
 data Gauge {
   to_scanner: Mat3<F32>,
@@ -182,8 +223,15 @@ data Gauge {
   facings: [u8],
   has_facings: Bool,
 }
+  where depths.size == width * height + lanes,
+    ray_xs.size == width,
+    ray_ys.size == height,
+    facings.size == depths.size or not has_facings
 
 inline fn Gauge.new(view: View, has_facings: Bool) -> Gauge {
+  require view.picture.is_rated() or not has_facings
+  claim never panics
+
   Camera { lens, pose, .. } = view.camera
   Picture { left, top, width, height, depths, rater, ray_xs, ray_ys, facings } = view.picture
   Gauge {
@@ -205,41 +253,68 @@ inline fn Gauge.new(view: View, has_facings: Bool) -> Gauge {
   }
 }
 
+// This is what the four stages work out for each lane. The proofs use it, and the program doesn't.
+fn Gauge.reading(self, at: Vec3<F32>) -> Reading {
+  claim never panics
+
+  seen = @sight_one(@cast_one(at))
+  @read_one(@interpolate(@fetch(seen.patch), seen), seen)
+}
+
 inline fn Gauge.cast(self, group: Group) -> Rays {
+  claim every k in 0..lanes { identical(result.lane(k), @cast_one(group.point(k))) }
+
   var rays = Rays {}
   for k in 0..lanes {
-    seen = @to_scanner.apply(vec3(group.xs[k], group.ys[k], group.zs[k]) - @eye)
-    (rays.xs[k], rays.ys[k], rays.depths[k]) = (seen.x / seen.z, seen.y / seen.z, seen.z)
+    Ray { x, y, depth } = @cast_one(group.point(k))
+    (rays.xs[k], rays.ys[k], rays.depths[k]) = (x, y, depth)
   }
 
   rays
 }
 
-// Finds the patch that each point is in line with. One that's out of sight gets a patch of the
-// picture's border, or an index past its end.
+inline fn Gauge.cast_one(self, at: Vec3<F32>) -> Ray {
+  seen = @to_scanner.apply(at - @eye)
+  Ray { x: seen.x / seen.z, y: seen.y / seen.z, depth: seen.z }
+}
+
 inline fn Gauge.sight(self, rays: Rays, edit sighting: Sighting) {
+  claim every k in 0..lanes {
+    identical(sighting.lane(k, @has_facings), @sight_one(rays.lane(k)))
+  }
+
   var seen = Sighting {}
   for k in 0..lanes {
-    ray = vec3(rays.xs[k], rays.ys[k], 1.0)
-    (x, y) = (ray.x * @rater.focal_x + @center_x, ray.y * @rater.focal_y + @center_y)
-    row = i32(y.floor().to_int_clamped(-1, scan.max_side)) - i32(@top)
-
-    // A negative number wraps to a huge one, so one limit serves both ends.
-    column =
-      min(u32.wrap(i32(x.floor().to_int_clamped(-1, scan.max_side)) - i32(@left)), u32(@width - 1))
-    seen.patches[k] = if rays.depths[k] > 0.0 { u32.wrap(row * i32(@width)) +% column } else { 0 }
-    (seen.acrosses[k], seen.downs[k]) = (x - x.floor(), y - y.floor())
-    seen.ray_lengths[k] = ray.length_squared().sqrt()
-    if not @has_facings {
-      seen.middle_xs[k] = @ray_xs[Int(column)]
-      seen.middle_ys[k] = @ray_ys[Int(min(u32.wrap(row), u32(@height - 1)))]
-    }
+    one = @sight_one(rays.lane(k))
+    (seen.patches[k], seen.ray_lengths[k]) = (one.patch, one.ray_length)
+    (seen.acrosses[k], seen.downs[k]) = (one.across, one.down)
+    (seen.middle_xs[k], seen.middle_ys[k]) = (one.middle_x, one.middle_y)
   }
 
   (sighting.depths, sighting.ray_lengths) = (rays.depths, seen.ray_lengths)
   (sighting.patches, sighting.acrosses, sighting.downs) = (seen.patches, seen.acrosses, seen.downs)
   if not @has_facings {
     (sighting.middle_xs, sighting.middle_ys) = (seen.middle_xs, seen.middle_ys)
+  }
+}
+
+// Finds the patch that a point is in line with. One that's out of sight gets a patch of the
+// picture's border, or an index past its end.
+inline fn Gauge.sight_one(self, ray: Ray) -> Sight {
+  (x, y) = (ray.x * @rater.focal_x + @center_x, ray.y * @rater.focal_y + @center_y)
+  row = i32(y.floor().to_int_clamped(-1, scan.max_side)) - i32(@top)
+
+  // A negative number wraps to a huge one, so one limit serves both ends.
+  column =
+    min(u32.wrap(i32(x.floor().to_int_clamped(-1, scan.max_side)) - i32(@left)), u32(@width - 1))
+  Sight {
+    depth: ray.depth,
+    patch: if ray.depth > 0.0 { u32.wrap(row * i32(@width)) +% column } else { 0 },
+    across: x - x.floor(),
+    down: y - y.floor(),
+    ray_length: vec3(ray.x, ray.y, 1.0).length_squared().sqrt(),
+    middle_x: if @has_facings { 0.0 } else { @ray_xs[Int(column)] },
+    middle_y: if @has_facings { 0.0 } else { @ray_ys[Int(min(u32.wrap(row), u32(@height - 1)))] },
   }
 }
 
@@ -255,43 +330,60 @@ inline fn Gauge.prefetch(self, seen: Sighting) {
 }
 
 inline fn Gauge.look_up(self, seen: Sighting) -> Surface {
-  (lower_row, last_row) = (@depths[@width..], u32(@width * (@height - 1)))
+  claim every k in 0..lanes {
+    identical(result.lane(k), @interpolate(@fetch(seen.patches[k]), seen.lane(k, @has_facings)))
+  }
+
   var uppers = [u32(0); lanes], lowers = [u32(0); lanes], facings = [u32(0); lanes]
   for k in 0..lanes {
-    // The last row is border, so it stands in for all that's above or below the picture.
-    patch = Int(min(seen.patches[k], last_row))
-    uppers[k] = u32(@depths[patch]) | (u32(@depths[patch + 1]) << 16)
-    lowers[k] = u32(lower_row[patch]) | (u32(lower_row[patch + 1]) << 16)
-    if @has_facings { facings[k] = @facings.load_le32(patch) & 0xff }
+    Patch { upper, lower, facing } = @fetch(seen.patches[k])
+    (uppers[k], lowers[k], facings[k]) = (upper, lower, facing)
   }
 
   var surface = Surface {}
   for k in 0..lanes {
-    (a, b) = (F32(uppers[k] & 0xffff), F32(uppers[k] >> 16))
-    (c, d) = (F32(lowers[k] & 0xffff), F32(lowers[k] >> 16))
-    surface.depths[k] = mix(mix(a, b, seen.acrosses[k]), mix(c, d, seen.acrosses[k]), seen.downs[k])
-    if @has_facings {
-      surface.facings[k] = F32(facings[k])
-    } else {
-      middle = vec3(seen.middle_xs[k], seen.middle_ys[k], 1.0)
-      (surface.facings[k], surface.squared_lengths[k]) = @rater.rate(a, b, c, d, middle)
-    }
+    patch = Patch { upper: uppers[k], lower: lowers[k], facing: facings[k] }
+    Spot { depth, facing, squared_lengths } = @interpolate(patch, seen.lane(k, @has_facings))
+    (surface.depths[k], surface.facings[k], surface.squared_lengths[k]) =
+      (depth, facing, squared_lengths)
   }
 
   surface
 }
 
+inline fn Gauge.fetch(self, index: u32) -> Patch {
+  // The last row is border, so it stands in for all that's above or below the picture.
+  (lower_row, last_row) = (@depths[@width..], u32(@width * (@height - 1)))
+  at = Int(min(index, last_row))
+  Patch {
+    upper: u32(@depths[at]) | (u32(@depths[at + 1]) << 16),
+    lower: u32(lower_row[at]) | (u32(lower_row[at + 1]) << 16),
+    facing: if @has_facings { @facings.load_le32(at) & 0xff } else { 0 },
+  }
+}
+
+inline fn Gauge.interpolate(self, patch: Patch, seen: Sight) -> Spot {
+  (a, b) = (F32(patch.upper & 0xffff), F32(patch.upper >> 16))
+  (c, d) = (F32(patch.lower & 0xffff), F32(patch.lower >> 16))
+  depth = mix(mix(a, b, seen.across), mix(c, d, seen.across), seen.down)
+  if @has_facings {
+    return Spot { depth, facing: F32(patch.facing), squared_lengths: 0.0 }
+  }
+
+  (facing, squared_lengths) = @rater.rate(a, b, c, d, vec3(seen.middle_x, seen.middle_y, 1.0))
+  Spot { depth, facing, squared_lengths }
+}
+
 inline fn Gauge.add(self, surface: Surface, seen: Sighting, edit group: Group) {
+  claim group.has_points_of(old group)
+  claim every k in 0..lanes {
+    group.subtotal(k)
+      == (old group).subtotal(k).plus(@read_one(surface.lane(k), seen.lane(k, @has_facings)))
+  }
+
   var weighted_distances: Ints = [0; lanes], weights: Ints = [0; lanes], scans: Ints = [0; lanes]
   for k in 0..lanes {
-    along_ray = (surface.depths[k] * @unit - seen.depths[k]) * seen.ray_lengths[k]
-    facing = if @has_facings {
-      surface.facings[k]
-    } else {
-      F32(picture.facing_of(surface.facings[k], surface.squared_lengths[k]))
-    }
-
-    sums = group.subtotal(k).plus(reading_of(along_ray, facing))
+    sums = group.subtotal(k).plus(@read_one(surface.lane(k), seen.lane(k, @has_facings)))
     (weighted_distances[k], weights[k], scans[k]) =
       (sums.weighted_distance, sums.weight, sums.scans)
   }
@@ -299,11 +391,22 @@ inline fn Gauge.add(self, surface: Surface, seen: Sighting, edit group: Group) {
   (group.weighted_distances, group.weights, group.scans) = (weighted_distances, weights, scans)
 }
 
-inline fn reading_of(along_ray: F32, facing: F32) -> tally.Reading {
+inline fn Gauge.read_one(self, spot: Spot, seen: Sight) -> Reading {
+  along_ray = (spot.depth * @unit - seen.depth) * seen.ray_length
+  facing = if @has_facings {
+    spot.facing
+  } else {
+    F32(picture.facing_of(spot.facing, spot.squared_lengths))
+  }
+
+  reading_of(along_ray, facing)
+}
+
+inline fn reading_of(along_ray: F32, facing: F32) -> Reading {
   distance = along_ray * facing * (1.0 / head_on)
   trust = ((distance + 1.5) * full_trust).clamp(1.0, full_trust)
   weight = if distance.abs() < band { facing * trust } else { 0.0 }
-  tally.Reading {
+  Reading {
     distance: i32((distance * steps_per_voxel).to_int_clamped(-max_distance, max_distance)),
     weight: i32(weight.to_int_clamped(0, tally.max_weight)),
   }
