@@ -13,7 +13,7 @@ import ./grid { Point, PointSet, block_side }
 import ./picture { Picture, Rater, head_on, lanes }
 import ./scan { Camera }
 import ./tally {
-  MinScans, Reading, Sample, Subtotal, Tally, band, max_distance, max_subtotal_scans,
+  MinScans, Reading, Sample, Subtotal, Tally, sums_of, band, max_distance, max_subtotal_scans,
   steps_per_voxel,
 }
 import ./view { View }
@@ -108,19 +108,41 @@ inline fn Group.subtotal(self, k: Int) -> Subtotal {
 }
 
 fn add_readings(views: [View], visitors: [u32], edit groups: [Group]) {
+  proved require have_room(groups, visitors.size)
+  claim all_gain(old groups, groups, views, visitors)
+
   with_facings = visitors.filter(index => views[index].picture.is_rated())
   without_facings = visitors.filter(index => not views[index].picture.is_rated())
+  proof nothing_is_gained(groups, views)
   if not with_facings.is_empty() { add_by_stored_facings(views, with_facings, edit groups) }
+  spec halfway = groups
+  proof room_is_left(old groups, groups, views, with_facings, without_facings.size)
+  proof nothing_is_gained(groups, views)
   if not without_facings.is_empty() { add_by_rating_patches(views, without_facings, edit groups) }
+  proof both_kinds_are_gained(
+    old groups,
+    halfway,
+    groups,
+    views,
+    visitors,
+    with_facings,
+    without_facings,
+  )
 }
 
 simd fn add_by_stored_facings(views: [View], visitors: [u32], edit groups: [Group]) {
+  proved require are_rated(views, visitors, true), have_room(groups, visitors.size)
+  claim all_gain(old groups, groups, views, visitors)
+
   simd.enable_gathers()
   simd512.enable()
   run_stages(views, visitors, true, edit groups)
 }
 
 simd fn add_by_rating_patches(views: [View], visitors: [u32], edit groups: [Group]) {
+  proved require are_rated(views, visitors, false), have_room(groups, visitors.size)
+  claim all_gain(old groups, groups, views, visitors)
+
   simd.enable_gathers()
   simd512.enable()
   run_stages(views, visitors, false, edit groups)
@@ -128,32 +150,96 @@ simd fn add_by_rating_patches(views: [View], visitors: [u32], edit groups: [Grou
 
 inline fn run_stages(views: [View], visitors: [u32], has_facings: Bool, edit groups: [Group]) {
   require visitors.size > 0, groups.size > 0
+  proved require are_rated(views, visitors, has_facings), have_room(groups, visitors.size)
+  claim all_gain(old groups, groups, views, visitors)
 
   var sightings = List.filled(groups.size, Sighting {})
   var current = Gauge.new(views[visitors[0]], has_facings)
-  for index, group in groups { current.sight(current.cast(group), edit sightings[index]) }
+  current.sight_all(groups, edit sightings)
+  proof nothing_is_gained(groups, views)
+  for done in 1..visitors.size {
+    invariant identical(current, gauge_of(views[visitors[done - 1]]))
+      and current.sees_all(groups, sightings)
+    invariant all_gain(old groups, groups, views, visitors[..done - 1])
 
-  last = groups.size - 1
-  for visitor in visitors[1..] {
-    next = Gauge.new(views[visitor], has_facings)
-    var rays = next.cast(groups[0]), surface = current.look_up(sightings[0])
-    for index in 0..last {
-      later_surface = current.look_up(sightings[index + 1])
-      later_rays = next.cast(groups[index + 1])
-      current.add(surface, sightings[index], edit groups[index])
-      next.sight(rays, edit sightings[index])
-      next.prefetch(sightings[max(index - 1, 0)])
-      (rays, surface) = (later_rays, later_surface)
-    }
-
-    current.add(surface, sightings[last], edit groups[last])
-    next.sight(rays, edit sightings[last])
-    next.prefetch(sightings[max(last - 1, 0)])
-    next.prefetch(sightings[last])
+    next = Gauge.new(views[visitors[done]], has_facings)
+    spec before = groups
+    current.hand_over(next, edit groups, edit sightings)
+    proof one_more_is_gained(old groups, before, groups, views, visitors, done - 1)
     current = next
   }
 
-  for index, seen in sightings { current.add(current.look_up(seen), seen, edit groups[index]) }
+  spec before = groups
+  current.finish(sightings, edit groups)
+  proof one_more_is_gained(old groups, before, groups, views, visitors, visitors.size - 1)
+}
+
+inline fn Gauge.sight_all(self, groups: [Group], edit sightings: [Sighting]) {
+  proved require sightings.size == groups.size
+  claim @sees_all(groups, sightings)
+
+  for index, group in groups {
+    invariant every k in 0..index { @sees(groups[k], sightings[k]) }
+
+    @sight(@cast(group), edit sightings[index])
+  }
+}
+
+// Adds this scan's readings, while it finds where the next scan sees each point.
+inline fn Gauge.hand_over(self, next: Gauge, edit groups: [Group], edit sightings: [Sighting]) {
+  proved require groups.size > 0, @sees_all(groups, sightings)
+  claim @adds_to_all(old groups, groups) and next.sees_all(groups, sightings)
+
+  last = groups.size - 1
+  var rays = next.cast(groups[0]), surface = @look_up(sightings[0])
+  for index in 0..last {
+    invariant next.casts(groups[index], rays) and @looks_up(sightings[index], surface)
+    invariant every k in 0..index {
+      @adds((old groups)[k], groups[k]) and next.sees(groups[k], sightings[k])
+    }
+
+    invariant every k in index..groups.size {
+      identical(groups[k], (old groups)[k]) and @sees(groups[k], sightings[k])
+    }
+
+    later_surface = @look_up(sightings[index + 1])
+    later_rays = next.cast(groups[index + 1])
+    @step(next, rays, surface, edit groups[index], edit sightings[index])
+    next.prefetch(sightings[max(index - 1, 0)])
+    (rays, surface) = (later_rays, later_surface)
+  }
+
+  @step(next, rays, surface, edit groups[last], edit sightings[last])
+  next.prefetch(sightings[max(last - 1, 0)])
+  next.prefetch(sightings[last])
+}
+
+// Does the last stage of this scan for one group, and the second stage of the next scan.
+inline fn Gauge.step(
+  self,
+  next: Gauge,
+  rays: Rays,
+  surface: Surface,
+  edit group: Group,
+  edit seen: Sighting,
+) {
+  proved require @sees(group, seen), @looks_up(seen, surface), next.casts(group, rays)
+  claim @adds(old group, group) and next.sees(group, seen)
+
+  @add(surface, seen, edit group)
+  next.sight(rays, edit seen)
+}
+
+inline fn Gauge.finish(self, sightings: [Sighting], edit groups: [Group]) {
+  proved require @sees_all(groups, sightings)
+  claim @adds_to_all(old groups, groups)
+
+  for index, seen in sightings {
+    invariant every k in 0..index { @adds((old groups)[k], groups[k]) }
+    invariant every k in index..groups.size { identical(groups[k], (old groups)[k]) }
+
+    @add(@look_up(seen), seen, edit groups[index])
+  }
 }
 
 // The lines from a scanner to a group's points, as their x and y at a depth of 1.
@@ -262,7 +348,7 @@ fn Gauge.reading(self, at: Vec3<F32>) -> Reading {
 }
 
 inline fn Gauge.cast(self, group: Group) -> Rays {
-  claim every k in 0..lanes { identical(result.lane(k), @cast_one(group.point(k))) }
+  claim @casts(group, result)
 
   var rays = Rays {}
   for k in 0..lanes {
@@ -330,9 +416,7 @@ inline fn Gauge.prefetch(self, seen: Sighting) {
 }
 
 inline fn Gauge.look_up(self, seen: Sighting) -> Surface {
-  claim every k in 0..lanes {
-    identical(result.lane(k), @interpolate(@fetch(seen.patches[k]), seen.lane(k, @has_facings)))
-  }
+  claim @looks_up(seen, result)
 
   var uppers = [u32(0); lanes], lowers = [u32(0); lanes], facings = [u32(0); lanes]
   for k in 0..lanes {
@@ -375,11 +459,8 @@ inline fn Gauge.interpolate(self, patch: Patch, seen: Sight) -> Spot {
 }
 
 inline fn Gauge.add(self, surface: Surface, seen: Sighting, edit group: Group) {
-  claim group.has_points_of(old group)
-  claim every k in 0..lanes {
-    group.subtotal(k)
-      == (old group).subtotal(k).plus(@read_one(surface.lane(k), seen.lane(k, @has_facings)))
-  }
+  proved require @sees(group, seen), @looks_up(seen, surface)
+  claim @adds(old group, group)
 
   var weighted_distances: Ints = [0; lanes], weights: Ints = [0; lanes], scans: Ints = [0; lanes]
   for k in 0..lanes {

@@ -54,7 +54,7 @@ pub inline fn Subtotal.plus(self, reading: Reading) -> Subtotal {
   }
 }
 
-inline fn Subtotal.is_sound(self) -> Bool {
+pub inline fn Subtotal.is_sound(self) -> Bool {
   (weighted_distance, weight, scans) = (Int(@weighted_distance), Int(@weight), Int(@scans))
   0 <= scans <= weight <= max_weight * scans
     and -max_distance * weight <= weighted_distance <= max_distance * weight
@@ -62,6 +62,7 @@ inline fn Subtotal.is_sound(self) -> Bool {
 
 pub inline fn Tally.plus_all(self, subtotal: Subtotal) -> Tally {
   require subtotal.is_sound()
+  claim result.sums() == @sums().plus(subtotal.sums())
 
   Tally {
     weighted_distance: @weighted_distance + subtotal.weighted_distance,
@@ -74,8 +75,64 @@ pub inline fn Tally.plus_all(self, subtotal: Subtotal) -> Tally {
 pub inline fn Tally.sample(self, min_scans: MinScans) -> Sample {
   claim (result == unknown) == (@scans < min_scans)
   claim result == unknown or -max_distance <= result <= max_distance
+  claim result == @sums().sample(min_scans)
 
   if @scans < min_scans { unknown } else { i16(@weighted_distance / @weight) }
+}
+
+// The exact sums of some readings.
+pub spec data Sums { weighted_distance: Int, weight: Int, scans: Int }
+
+pub spec fn sums_of(readings: [Reading]) -> Sums {
+  Sums {
+    weighted_distance: readings.sum(each => each.distance * each.weight),
+    weight: readings.sum(each => each.weight),
+    scans: readings.count(each => each.weight > 0),
+  }
+}
+
+pub spec fn Sums.plus(self, other: Sums) -> Sums {
+  Sums {
+    weighted_distance: @weighted_distance + other.weighted_distance,
+    weight: @weight + other.weight,
+    scans: @scans + other.scans,
+  }
+}
+
+pub spec fn Tally.sums(self) -> Sums {
+  Sums { weighted_distance: @weighted_distance, weight: @weight, scans: @scans }
+}
+
+pub spec fn Subtotal.sums(self) -> Sums {
+  Sums { weighted_distance: @weighted_distance, weight: @weight, scans: @scans }
+}
+
+// The sample that a point with these sums should have.
+pub spec fn Sums.sample(self, min_scans: Int) -> Int {
+  if @scans < min_scans or @weight <= 0 { unknown } else { @weighted_distance / @weight }
+}
+
+// The order of any number of readings changes nothing.
+pub proof fn any_order_has_the_same_sums(readings: [Reading], shuffled: [Reading]) {
+  require is_permutation(readings, shuffled)
+  claim sums_of(readings) == sums_of(shuffled)
+}
+
+// A known point is on a side only if some scan has it there. Slabs rely on this.
+pub proof fn some_scan_has_the_side(readings: [Reading], min_scans: MinScans) {
+  spec sample = sums_of(readings).sample(min_scans)
+  claim if sample < 0 {
+    any each in readings { each.weight > 0 and each.distance < 0 }
+  }
+
+  claim if 0 <= sample < unknown {
+    any each in readings { each.weight > 0 and each.distance >= 0 }
+  }
+
+  if every each in readings { each.weight == 0 or each.distance < 0 } {
+    sum_le(readings, each => each.distance * each.weight, each => -each.weight)
+    prove readings.sum(each => -each.weight) == -readings.sum(each => each.weight)
+  }
 }
 
 // Any order of scans can be reached by swapping neighbors, and no such swap changes the tally.
@@ -96,4 +153,10 @@ pub proof fn subtotals_lose_nothing(tally: Tally, subtotal: Subtotal, reading: R
   claim Subtotal {}.is_sound() and tally.plus_all(Subtotal {}) == tally
   claim subtotal.plus(reading).is_sound() and subtotal.plus(reading).scans <= subtotal.scans + 1
   claim tally.plus_all(subtotal.plus(reading)) == tally.plus_all(subtotal).plus(reading)
+}
+
+pub proof fn subtotals_are_exact(subtotal: Subtotal, reading: Reading) {
+  require subtotal.is_sound(), subtotal.scans < max_subtotal_scans
+  claim subtotal.plus(reading).is_sound() and subtotal.plus(reading).scans <= subtotal.scans + 1
+  claim subtotal.plus(reading).sums() == subtotal.sums().plus(sums_of([reading]))
 }

@@ -4,3 +4,215 @@ part of gauge
 spec fn Group.has_points_of(self, other: Group) -> Bool {
   identical(@xs, other.xs) and identical(@ys, other.ys) and identical(@zs, other.zs)
 }
+
+// These say that a stage has been done for every lane.
+spec fn Gauge.casts(self, group: Group, rays: Rays) -> Bool {
+  opaque
+
+  every k in 0..lanes { identical(rays.lane(k), @cast_one(group.point(k))) }
+}
+
+spec fn Gauge.sees(self, group: Group, seen: Sighting) -> Bool {
+  opaque
+
+  every k in 0..lanes {
+    identical(seen.lane(k, @has_facings), @sight_one(@cast_one(group.point(k))))
+  }
+}
+
+spec fn Gauge.looks_up(self, seen: Sighting, surface: Surface) -> Bool {
+  opaque
+
+  every k in 0..lanes {
+    identical(surface.lane(k), @interpolate(@fetch(seen.patches[k]), seen.lane(k, @has_facings)))
+  }
+}
+
+spec fn Gauge.adds(self, before: Group, after: Group) -> Bool {
+  opaque
+
+  after.has_points_of(before) and every k in 0..lanes {
+    after.subtotal(k) == before.subtotal(k).plus(@reading(before.point(k)))
+  }
+}
+
+spec fn Gauge.sees_all(self, groups: [Group], sightings: [Sighting]) -> Bool {
+  sightings.size == groups.size and every k, group in groups { @sees(group, sightings[k]) }
+}
+
+spec fn Gauge.adds_to_all(self, before: [Group], after: [Group]) -> Bool {
+  after.size == before.size and every k, group in before { @adds(group, after[k]) }
+}
+
+spec fn gauge_of(view: View) -> Gauge { Gauge.new(view, view.picture.is_rated()) }
+
+spec fn are_rated(views: [View], visitors: [u32], is_rated: Bool) -> Bool {
+  every index in visitors {
+    index < views.size and views[index].picture.is_rated() == is_rated
+  }
+}
+
+// What a scan says about a point. It depends on no other scan and no other point.
+pub spec fn reading_by(view: View, at: Vec3<F32>) -> Reading {
+  opaque
+
+  gauge_of(view).reading(at)
+}
+
+pub spec fn readings_by(views: [View], visitors: [u32], at: Vec3<F32>) -> [Reading] {
+  visitors.map(index => if index < views.size {
+    reading_by(views[index], at)
+  } else {
+    Reading { distance: 0, weight: 0 }
+  })
+}
+
+// True if each lane's Subtotal can take this many more readings.
+spec fn have_room(groups: [Group], count: Int) -> Bool {
+  every group in groups {
+    every k in 0..lanes {
+      group.subtotal(k).is_sound() and group.scans[k] + count <= max_subtotal_scans
+    }
+  }
+}
+
+// True if each lane has gained just these visitors' readings.
+spec fn all_gain(before: [Group], after: [Group], views: [View], visitors: [u32]) -> Bool {
+  after.size == before.size and every index, group in before {
+    after[index].has_points_of(group) and every k in 0..lanes {
+      gains(
+        group.subtotal(k),
+        after[index].subtotal(k),
+        readings_by(views, visitors, group.point(k)),
+      )
+    }
+  }
+}
+
+spec fn gains(before: Subtotal, after: Subtotal, readings: [Reading]) -> Bool {
+  after.is_sound()
+    and after.scans <= before.scans + readings.size
+    and after.sums() == before.sums().plus(sums_of(readings))
+}
+
+proof fn nothing_is_gained(groups: [Group], views: [View]) {
+  require have_room(groups, 0)
+  claim all_gain(groups, groups, views, [])
+}
+
+proof fn room_is_left(before: [Group], after: [Group], views: [View], visitors: [u32], count: Int) {
+  require have_room(before, visitors.size + count), all_gain(before, after, views, visitors)
+  claim have_room(after, count)
+
+  prove every index, group in before {
+    every k in 0..lanes {
+      after[index].subtotal(k).is_sound()
+        and after[index].scans[k] <= group.scans[k] + visitors.size
+    }
+  }
+}
+
+proof fn one_more_is_gained(
+  first: [Group],
+  before: [Group],
+  after: [Group],
+  views: [View],
+  visitors: [u32],
+  done: Int,
+) {
+  require 0 <= done < visitors.size, visitors[done] < views.size, have_room(first, visitors.size)
+  require all_gain(first, before, views, visitors[..done]),
+    gauge_of(views[visitors[done]]).adds_to_all(before, after)
+  claim all_gain(first, after, views, visitors[..done + 1])
+
+  prove every index, group in first {
+    every k in 0..lanes {
+      gains(
+        group.subtotal(k),
+        after[index].subtotal(k),
+        readings_by(views, visitors[..done + 1], group.point(k)),
+      )
+    }
+  } by {
+    prove after[index].subtotal(k)
+      == before[index].subtotal(k).plus(reading_by(views[visitors[done]], group.point(k)))
+    lane_gains_one_more(
+      group.subtotal(k),
+      before[index].subtotal(k),
+      views,
+      visitors,
+      done,
+      group.point(k),
+    )
+  }
+}
+
+proof fn lane_gains_one_more(
+  first: Subtotal,
+  before: Subtotal,
+  views: [View],
+  visitors: [u32],
+  done: Int,
+  at: Vec3<F32>,
+) {
+  require 0 <= done < visitors.size,
+    visitors[done] < views.size,
+    first.scans + done < max_subtotal_scans
+  require gains(first, before, readings_by(views, visitors[..done], at))
+  claim gains(
+    first,
+    before.plus(reading_by(views[visitors[done]], at)),
+    readings_by(views, visitors[..done + 1], at),
+  )
+
+  reading = reading_by(views[visitors[done]], at)
+  tally.subtotals_are_exact(before, reading)
+  prove readings_by(views, visitors[..done + 1], at)
+    == readings_by(views, visitors[..done], at) + [reading]
+}
+
+proof fn both_kinds_are_gained(
+  first: [Group],
+  halfway: [Group],
+  last: [Group],
+  views: [View],
+  visitors: [u32],
+  some_visitors: [u32],
+  others: [u32],
+) {
+  require is_permutation(visitors, some_visitors + others)
+  require all_gain(first, halfway, views, some_visitors), all_gain(halfway, last, views, others)
+  claim all_gain(first, last, views, visitors)
+
+  prove every index, group in first {
+    every k in 0..lanes {
+      gains(
+        group.subtotal(k),
+        last[index].subtotal(k),
+        readings_by(views, visitors, group.point(k)),
+      )
+    }
+  } by {
+    prove identical(halfway[index].point(k), group.point(k))
+    visitors_add_up(views, visitors, some_visitors, others, group.point(k))
+  }
+}
+
+proof fn visitors_add_up(
+  views: [View],
+  visitors: [u32],
+  some_visitors: [u32],
+  others: [u32],
+  at: Vec3<F32>,
+) {
+  require is_permutation(visitors, some_visitors + others)
+  claim sums_of(readings_by(views, visitors, at))
+    == sums_of(readings_by(views, some_visitors, at)).plus(sums_of(readings_by(views, others, at)))
+
+  tally.any_order_has_the_same_sums(
+    readings_by(views, visitors, at),
+    readings_by(views, some_visitors + others, at),
+  )
+  prove readings_by(views, some_visitors + others, at)
+    == readings_by(views, some_visitors, at) + readings_by(views, others, at)
+}
