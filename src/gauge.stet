@@ -9,11 +9,11 @@ import vectors { Vec3, vec3 }
 import cpu/simd
 import cpu/simd512
 import extra/space { Mat3 }
-import ./grid { Point, PointSet, block_side }
+import ./grid { Point, PointSet, block_side, block_volume }
 import ./picture { Picture, Rater, head_on, lanes }
 import ./scan { Camera }
 import ./tally {
-  MinScans, Reading, Sample, Subtotal, Tally, sums_of, band, max_distance, max_subtotal_scans,
+  MinScans, Reading, Sample, Subtotal, Sums, Tally, sums_of, band, max_distance, max_subtotal_scans,
   steps_per_voxel,
 }
 import ./view { View }
@@ -57,24 +57,82 @@ pub fn measure(
   chosen: PointSet,
   min_scans: MinScans,
 ) -> List<Sample> {
-  count = chosen.count()
-  if count == 0 { return [] }
-
-  var groups = group_points(block, chosen, count), tallies = List<Tally>()
-  var rest = visitors
-  while rest.size > max_subtotal_scans {
-    add_readings(views, rest[..max_subtotal_scans], edit groups)
-    tallies = List.filled_by(count, index => total(tallies, groups, index))
-    groups = group_points(block, chosen, count)
-    rest = rest[max_subtotal_scans..]
+  require block.is_within(grid.reach)
+  claim result.size == chosen.rank(block_volume)
+  claim every index in 0..block_volume {
+    if chosen.contains(index) {
+      result.get(chosen.rank(index)) is some(sample)
+        and sample
+          == sums_of(readings_by(views, visitors, position(block, index))).sample(min_scans)
+    }
   }
 
-  add_readings(views, rest, edit groups)
-  List.filled_by(count, index => total(tallies, groups, index).sample(min_scans))
+  count = chosen.count()
+  if count == 0 {
+    prove every index in 0..block_volume { not chosen.contains(index) } by {
+      grid.ranks_rise(chosen, index, block_volume)
+    }
+
+    return []
+  }
+
+  var groups = group_points(block, chosen, count), tallies = List<Tally>(), done = 0
+  spec blank = groups
+  while visitors.size - done > max_subtotal_scans {
+    invariant identical(groups, blank) and 0 <= done <= visitors.size
+    invariant tallies.is_empty() and done == 0
+      or are_totals(tallies, count, blank, views, visitors[..done])
+
+    end = done + max_subtotal_scans
+    add_readings(views, visitors[done..end], edit groups)
+    proof totals_add_up(tallies, count, blank, groups, views, visitors, done, end)
+    tallies = List.filled_by(count, index => total(tallies, groups, index))
+    (groups, done) = (group_points(block, chosen, count), end)
+  }
+
+  add_readings(views, visitors[done..], edit groups)
+  proof totals_add_up(tallies, count, blank, groups, views, visitors, done, visitors.size)
+  samples = List.filled_by(count, index => total(tallies, groups, index).sample(min_scans))
+  prove every rank in 0..count {
+    samples[rank] == sums_of(readings_by(views, visitors, point_at(blank, rank))).sample(min_scans)
+  }
+
+  samples
+}
+
+// A point's sample is the same for any order of the scans, and whichever other points are chosen.
+pub proof fn order_is_ignored(
+  views: [View],
+  visitors: [u32],
+  other_views: [View],
+  other_visitors: [u32],
+  at: Vec3<F32>,
+) {
+  require every index in visitors { index < views.size },
+    every index in other_visitors { index < other_views.size }
+  require is_permutation(
+    visitors.map(index => views[index]),
+    other_visitors.map(index => other_views[index]),
+  )
+  claim sums_of(readings_by(views, visitors, at))
+    == sums_of(readings_by(other_views, other_visitors, at))
+
+  (scans, other_scans) =
+    (visitors.map(index => views[index]), other_visitors.map(index => other_views[index]))
+  permutation_map(scans, other_scans, view => reading_by(view, at))
+  prove readings_by(views, visitors, at) == scans.map(view => reading_by(view, at))
+  prove readings_by(other_views, other_visitors, at)
+    == other_scans.map(view => reading_by(view, at))
+  tally.any_order_has_the_same_sums(
+    readings_by(views, visitors, at),
+    readings_by(other_views, other_visitors, at),
+  )
 }
 
 // `earlier` is empty unless there are too many scans for one Subtotal.
 inline fn total(earlier: [Tally], groups: [Group], index: Size) -> Tally {
+  claim result.sums() == total_sums(earlier, groups, index)
+
   subtotal = groups[index / lanes].subtotal(index % lanes)
   if earlier.is_empty() {
     Tally.new().plus_all(subtotal)
@@ -85,22 +143,49 @@ inline fn total(earlier: [Tally], groups: [Group], index: Size) -> Tally {
 
 // The last group's spare lanes are at the block's first point, and their sums are never read.
 simd fn group_points(block: Point, chosen: PointSet, count: Size) -> List<Group> {
+  proved require count == chosen.rank(block_volume), block.is_within(grid.reach)
+  claim count <= result.size * lanes and are_blank(result)
+  claim every index in 0..block_volume {
+    if chosen.contains(index) {
+      chosen.rank(index) < count
+        and identical(point_at(result, chosen.rank(index)), position(block, index))
+    }
+  }
+
   simd512.enable()
   var indexes = List.filled(count.round_up(lanes), u16(0))
-  chosen.each_ranked((index, rank) => { indexes[rank] = u16(index) })
-  first = block.times(block_side).to_vector().to_f32()
-  List.filled_by(indexes.size / lanes, number => {
-    some_indexes = indexes.chunk(number, lanes)
-    var group = Group {}
-    for k in 0..lanes {
-      index = i32(some_indexes[k])
-      group.xs[k] = first.x + F32(index % block_side)
-      group.ys[k] = first.y + F32(index / block_side % block_side)
-      group.zs[k] = first.z + F32(index / (block_side * block_side))
-    }
+  chosen.list(edit indexes)
+  prove every index in 0..block_volume {
+    not chosen.contains(index) or chosen.rank(index) < count
+  } by {
+    grid.ranks_rise(chosen, index, block_volume)
+  }
 
-    group
-  })
+  first = block.times(block_side).to_vector().to_f32()
+  List.filled_by(indexes.size / lanes, number => group_at(first, indexes.chunk(number, lanes)))
+}
+
+inline fn group_at(first: Vec3<F32>, indexes: [u16]) -> Group {
+  claim every k in 0..lanes {
+    result.subtotal(k) == Subtotal {} and identical(result.point(k), moved(first, indexes[k]))
+  }
+
+  var group = Group {}
+  for k in 0..lanes {
+    Vec3 { x, y, z } = moved(first, indexes[k])
+    (group.xs[k], group.ys[k], group.zs[k]) = (x, y, z)
+  }
+
+  group
+}
+
+inline fn moved(first: Vec3<F32>, number: u16) -> Vec3<F32> {
+  index = i32(number)
+  vec3(
+    first.x + F32(index % block_side),
+    first.y + F32(index / block_side % block_side),
+    first.z + F32(index / (block_side * block_side)),
+  )
 }
 
 inline fn Group.subtotal(self, k: Int) -> Subtotal {

@@ -1,6 +1,9 @@
 // The grid of points that the field is sampled at, and the blocks that it's divided into.
 //
 // The grid's origin and axes are those of the scans' poses, so no scan has a say in where it lies.
+part proofs/grid
+
+import masks
 import vectors { Vec3, vec3 }
 
 // The gap between neighboring points, in millimeters.
@@ -60,8 +63,6 @@ pub spec fn PointIndex.place_of(self, x: Int, y: Int, z: Int) -> Size? {
   @indexes.get(key_of(x, y, z))
 }
 
-spec fn key_of(x: Int, y: Int, z: Int) -> Int { (x * (4 * reach) + y) * (4 * reach) + z }
-
 // True if it finds each of these points at its own place, and no other point near the grid.
 pub spec fn PointIndex.is_of(self, points: [Point]) -> Bool {
   opaque
@@ -72,19 +73,6 @@ pub spec fn PointIndex.is_of(self, points: [Point]) -> Bool {
     and every key, k in @indexes {
       k < points.size and key_of(points[k].x, points[k].y, points[k].z) == key
     }
-}
-
-pub proof fn finds_each_point(index: PointIndex, points: [Point], k: Int) {
-  require index.is_of(points), 0 <= k < points.size
-  claim points[k].is_within(reach)
-    and index.place_of(points[k].x, points[k].y, points[k].z) == some(k)
-}
-
-pub proof fn finds_no_other_point(index: PointIndex, points: [Point], x: Int, y: Int, z: Int) {
-  require index.is_of(points), x.abs() < 2 * reach, y.abs() < 2 * reach, z.abs() < 2 * reach
-  claim if index.place_of(x, y, z) is some(k) {
-    k < points.size and points[k].x == x and points[k].y == y and points[k].z == z
-  }
 }
 
 pub fn PointIndex.new(points: [Point]) -> PointIndex {
@@ -141,7 +129,21 @@ pub spec fn PointSet.holds(self, x: Int, y: Int, z: Int) -> Bool {
 pub const word_count = block_volume / 64
 pub type Word = Int where 0 <= it < word_count
 
+pub spec fn PointSet.contains(self, index: Int) -> Bool {
+  0 <= index < block_volume and has_bit(@rows[index / 16], index % 16)
+}
+
+// How many of its points come before this index.
+pub spec fn PointSet.rank(self, index: Int) -> Int {
+  decreases index
+  claim 0 <= result <= max(index, 0)
+
+  if index <= 0 { 0 } else { @rank(index - 1) + Int(@contains(index - 1)) }
+}
+
 pub inline fn PointSet.word(self, word: Word) -> u64 {
+  claim every k in 0..64 { has_bit(result, k) == @contains(64 * word + k) }
+
   u64(@rows[4 * word])
     | (u64(@rows[4 * word + 1]) << 16)
     | (u64(@rows[4 * word + 2]) << 32)
@@ -177,9 +179,56 @@ pub inline fn PointSet.without(self, other: PointSet) -> PointSet {
 }
 
 pub inline fn PointSet.count(self) -> Size {
+  claim result == @rank(block_volume)
+
   var count = 0
-  for word in 0..word_count { count += @word(word).count_ones() }
+  for word in 0..word_count {
+    invariant count == @rank(64 * word)
+
+    proof rank_in_word(self, word, @word(word), 64)
+    count += @word(word).count_ones()
+  }
+
   count
+}
+
+// Writes each index at its rank.
+pub inline fn PointSet.list(self, edit indexes: [u16]) {
+  claim every index in 0..block_volume {
+    if @contains(index) {
+      @rank(index) < indexes.size and indexes[@rank(index)] == index
+    }
+  }
+
+  var count = 0
+  for word in 0..word_count {
+    invariant count == @rank(64 * word)
+    invariant every index in 0..64 * word {
+      if @contains(index) {
+        @rank(index) < count <= indexes.size and indexes[@rank(index)] == index
+      }
+    }
+
+    var bits = @word(word)
+    spec var done = 0
+    while bits != 0 {
+      invariant 0 <= done <= 64 and count == @rank(64 * word + done)
+      invariant every k in 0..64 { has_bit(bits, k) == (k >= done and @contains(64 * word + k)) }
+      invariant every index in 0..64 * word + done {
+        if @contains(index) {
+          @rank(index) < count <= indexes.size and indexes[@rank(index)] == index
+        }
+      }
+
+      bit = masks.first_set_bit(bits)
+      proof skips_no_point(self, word, bits, done, bit)
+      indexes[count] = u16(64 * word + bit)
+      (bits, count) = (masks.clear_first_set_bit(bits), count + 1)
+      spec done = bit + 1
+    }
+
+    proof skips_no_point(self, word, bits, done, 64)
+  }
 }
 
 // Calls `visit` with each index, in order, and how many came before it.

@@ -216,3 +216,88 @@ proof fn visitors_add_up(
   prove readings_by(views, some_visitors + others, at)
     == readings_by(views, some_visitors, at) + readings_by(views, others, at)
 }
+
+// Where one of a block's points is.
+pub spec fn position(block: Point, index: Int) -> Vec3<F32> {
+  opaque
+
+  if block.is_within(grid.reach) and 0 <= index < block_volume {
+    moved(block.times(block_side).to_vector().to_f32(), u16(index))
+  } else {
+    Vec3<F32>.zero()
+  }
+}
+
+spec fn point_at(groups: [Group], rank: Int) -> Vec3<F32> {
+  if 0 <= rank < groups.size * lanes {
+    groups[rank / lanes].point(rank % lanes)
+  } else {
+    Vec3<F32>.zero()
+  }
+}
+
+spec fn are_blank(groups: [Group]) -> Bool {
+  every group in groups {
+    every k in 0..lanes { group.subtotal(k) == Subtotal {} }
+  }
+}
+
+spec fn total_sums(earlier: [Tally], groups: [Group], rank: Int) -> Sums {
+  none_yet = Sums { weighted_distance: 0, weight: 0, scans: 0 }
+  (if 0 <= rank < earlier.size { earlier[rank].sums() } else { none_yet }).plus(
+    if 0 <= rank < groups.size * lanes {
+      groups[rank / lanes].subtotal(rank % lanes).sums()
+    } else {
+      none_yet
+    }
+  )
+}
+
+// True if each of the points' tallies has just these visitors' readings.
+spec fn are_totals(
+  tallies: [Tally],
+  count: Int,
+  groups: [Group],
+  views: [View],
+  visitors: [u32],
+) -> Bool {
+  tallies.size == count and every rank, each in tallies {
+    each.sums() == sums_of(readings_by(views, visitors, point_at(groups, rank)))
+  }
+}
+
+proof fn totals_add_up(
+  earlier: [Tally],
+  count: Int,
+  blank: [Group],
+  groups: [Group],
+  views: [View],
+  visitors: [u32],
+  done: Int,
+  end: Int,
+) {
+  require 0 <= done <= end <= visitors.size, count <= blank.size * lanes, are_blank(blank)
+  require earlier.is_empty() and done == 0
+    or are_totals(earlier, count, blank, views, visitors[..done])
+  require all_gain(blank, groups, views, visitors[done..end])
+  claim every rank in 0..count {
+    total_sums(earlier, groups, rank)
+      == sums_of(readings_by(views, visitors[..end], point_at(blank, rank)))
+  }
+
+  prove visitors[..end] == visitors[..done] + visitors[done..end]
+  prove every rank in 0..count {
+    total_sums(earlier, groups, rank)
+      == sums_of(readings_by(views, visitors[..end], point_at(blank, rank)))
+  } by {
+    visitors_add_up(
+      views,
+      visitors[..end],
+      visitors[..done],
+      visitors[done..end],
+      point_at(blank, rank),
+    )
+    prove groups[rank / lanes].subtotal(rank % lanes).sums()
+      == sums_of(readings_by(views, visitors[done..end], point_at(blank, rank)))
+  }
+}
