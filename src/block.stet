@@ -1,12 +1,37 @@
 // What the field stores for one block: which side of the surface each point is on, and the samples
 // of the points that were measured.
-import ./grid { Index, Point, PointSet, block_side, word_count }
+import masks
+import ./grid { Index, Point, PointSet, block_side, block_volume, word_count }
 import ./tally { Sample, unknown }
 import ./tetrahedra { is_inside }
 
 // A point that's in neither set is unknown. One that wasn't measured may be unknown too, but then
 // no cube with it as a corner has a vertex.
 pub data Sides { inside: PointSet = PointSet {}, outside: PointSet = PointSet {} }
+
+// True if a point's sides are those of this sample.
+pub spec fn Sides.agree(self, index: Int, sample: Int) -> Bool {
+  @inside.contains(index) == (sample < 0)
+    and @outside.contains(index) == (sample >= 0 and sample != unknown)
+}
+
+// True if the first `count` indexes have their new samples' sides, and the rest are as they were.
+pub spec fn Sides.follow(
+  self,
+  before: Sides,
+  points: PointSet,
+  samples: [Sample],
+  count: Int,
+) -> Bool {
+  every index in 0..block_volume {
+    if index < count and points.contains(index) {
+      samples.get(points.rank(index)) is some(sample) and @agree(index, sample)
+    } else {
+      @inside.contains(index) == before.inside.contains(index)
+        and @outside.contains(index) == before.outside.contains(index)
+    }
+  }
+}
 
 type Contents {
   sides: Sides = Sides {},
@@ -26,9 +51,19 @@ type Storage = unknown | inside | outside | own(Box<Contents>)
 // `at` counts blocks, so the block's first point is at 16 times that.
 pub type Block { pub readonly at: Point, storage: Storage = :unknown }
 
-pub fn Block.unknown(at: Point) -> Block { Block { at } }
+pub spec fn Block.is_unmeasured(self) -> Bool {
+  every index in 0..block_volume { not @measured().contains(index) }
+}
+
+pub fn Block.unknown(at: Point) -> Block {
+  claim result.at == at and result.is_unmeasured()
+
+  Block { at }
+}
 
 pub fn Block.new(at: Point, sides: Sides) -> Block {
+  claim result.at == at and result.is_unmeasured()
+
   if sides == all_inside.sides { return Block { at, storage: :inside } }
   if sides == all_outside.sides { return Block { at, storage: :outside } }
   Block { at, storage: :own(Box.of(Contents { sides })) }
@@ -48,7 +83,20 @@ pub inline fn Block.measured(self) -> read PointSet { @contents().measured }
 
 // Adds the samples of some points that haven't been measured yet, and sets their sides.
 pub fn Block.record(edit self, points: PointSet, samples: [Sample]) {
-  if samples.is_empty() { return }
+  proved require samples.size == points.rank(block_volume)
+  claim @at == old @at and @sides().follow((old self).sides(), points, samples, block_volume)
+  claim every index in 0..block_volume {
+    @measured().contains(index) == ((old self).measured().contains(index) or points.contains(index))
+  }
+
+  if samples.is_empty() {
+    prove every index in 0..block_volume { not points.contains(index) } by {
+      grid.ranks_rise(points, index, block_volume)
+    }
+
+    return
+  }
+
   if @storage is not :own(_) { @storage = :own(Box.of(copy @contents())) }
   if edit @storage is :own(contents) {
     contents.value.set_sides(points, samples)
@@ -57,27 +105,98 @@ pub fn Block.record(edit self, points: PointSet, samples: [Sample]) {
 }
 
 fn Contents.set_sides(edit self, points: PointSet, samples: [Sample]) {
+  claim @sides.follow(old @sides, points, samples, block_volume) and @measured == old @measured
+
   var count = 0
   for word in 0..word_count {
-    added = points.word(word)
-    var bits = added, inside = u64(0), known = u64(0)
-    while bits != 0 {
-      rest = bits & (bits - 1)
-      inside |= (bits ^ rest) * u64(Int(is_inside(samples[count])))
-      known |= (bits ^ rest) * u64(Int(samples[count] != unknown))
-      (bits, count) = (rest, count + 1)
-    }
+    invariant count == points.rank(64 * word)
+      and @sides.follow(old @sides, points, samples, 64 * word)
 
+    (inside, known) = sides_in_word(points, word, samples, edit count)
+    added = points.word(word)
+    spec before = @sides
     @sides.inside.set_word(word, (@sides.inside.word(word) & ~added) | inside)
     @sides.outside.set_word(word, (@sides.outside.word(word) & ~added) | (known & ~inside))
+    prove every index in 64 * word..64 * word + 64 {
+      k = index % 64
+      @sides.inside.contains(index)
+          == (before.inside.contains(index) and not points.contains(index) or has_bit(inside, k))
+        and @sides.outside.contains(index)
+          == (before.outside.contains(index) and not points.contains(index)
+            or has_bit(known, k) and not has_bit(inside, k))
+    }
   }
 }
 
+// Returns which of one word's points are inside, and which are known. `count` is their first rank.
+inline fn sides_in_word(
+  points: PointSet,
+  word: grid.Word,
+  samples: [Sample],
+  edit count: Int,
+) -> (u64, u64) {
+  proved require count == points.rank(64 * word)
+  claim count == points.rank(64 * word + 64)
+    and are_sides(result.0, result.1, points, word, samples, 64)
+
+  var bits = points.word(word), inside = u64(0), known = u64(0)
+  spec var done = 0
+  while bits != 0 {
+    invariant 0 <= done <= 64 and count == points.rank(64 * word + done)
+    invariant every k in 0..64 {
+      has_bit(bits, k) == (k >= done and points.contains(64 * word + k))
+    }
+
+    invariant are_sides(inside, known, points, word, samples, done)
+
+    spec bit = masks.first_set_bit(bits)
+    proof grid.skips_no_point(points, word, bits, done, bit)
+    inside = with_lowest(inside, bits, is_inside(samples[count]))
+    known = with_lowest(known, bits, samples[count] != unknown)
+    (bits, count) = (masks.clear_first_set_bit(bits), count + 1)
+    spec done = bit + 1
+  }
+
+  proof grid.skips_no_point(points, word, bits, done, 64)
+  (inside, known)
+}
+
+spec fn are_sides(
+  inside: u64,
+  known: u64,
+  points: PointSet,
+  word: Int,
+  samples: [Sample],
+  count: Int,
+) -> Bool {
+  every k in 0..64 {
+    if k < count and points.contains(64 * word + k) {
+      samples.get(points.rank(64 * word + k)) is some(sample)
+        and has_bit(inside, k) == (sample < 0)
+        and has_bit(known, k) == (sample != unknown)
+    } else {
+      not has_bit(inside, k) and not has_bit(known, k)
+    }
+  }
+}
+
+// Adds the lowest of `bits` to a word if `is_set`, with no branch.
+inline fn with_lowest(word: u64, bits: u64, is_set: Bool) -> u64 {
+  require bits != 0
+  claim every k in 0..64 {
+    has_bit(result, k) == (has_bit(word, k) or is_set and k == masks.first_set_bit(bits))
+  }
+
+  word | ((bits ^ masks.clear_first_set_bit(bits)) * u64(Int(is_set)))
+}
+
 fn Contents.merge(edit self, points: PointSet, samples: [Sample]) {
+  claim @sides == old @sides and @measured == (old @measured).plus(points)
+
   if @samples.is_empty() {
     @samples = copy samples
   } else {
-    var by_index = [unknown; grid.block_volume]
+    var by_index = [unknown; block_volume]
     @measured.each_ranked((index, rank) => { by_index[index] = @samples[rank] })
     points.each_ranked((index, rank) => { by_index[index] = samples[rank] })
     var merged = List.filled(@samples.size + samples.size, unknown)

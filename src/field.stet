@@ -1,12 +1,17 @@
 // The signed distance field, of which only the blocks near the surface are stored.
+part proofs/field
+
 import parallel
+import vectors { Vec3 }
 import ./block { Block }
 import ./coverage { Cluster }
 import ./gauge
-import ./grid { Point, PointIndex, block_side, index_in_block, is_near_grid }
+import ./grid {
+  Point, PointIndex, PointSet, block_side, block_volume, index_in_block, is_near_grid,
+}
 import ./halo
 import ./slab
-import ./tally { MinScans, Sample }
+import ./tally { MinScans, Sample, sums_of }
 import ./view { View }
 
 pub type Field { pub readonly blocks: List<Block>, indexes: PointIndex }
@@ -15,6 +20,21 @@ pub type Field { pub readonly blocks: List<Block>, indexes: PointIndex }
 // A block, and the indexes of the views that may have readings for it.
 data Visit { at: Point, visitors: List<u32> }
 
+// How many of the scans have a reading for a point.
+pub spec fn scans_that_saw(views: [View], at: Vec3<F32>) -> Int {
+  views.count(view => gauge.reading_by(view, at).weight > 0)
+}
+
+// True if enough scans saw each of the block's points that was measured and has a side.
+pub spec fn has_evidence(block: Block, views: [View], min_scans: Int) -> Bool {
+  every index in 0..block_volume {
+    has_side = block.sides().inside.contains(index) or block.sides().outside.contains(index)
+    if has_side and block.measured().contains(index) {
+      scans_that_saw(views, gauge.position(block.at, index)) >= min_scans
+    }
+  }
+}
+
 // Each thread fills whole blocks, from all the scans that come near them, so none needs a lock.
 //
 // The mesh depends only on the corners of the cubes that the surface cuts, and on which side the
@@ -22,9 +42,13 @@ data Visit { at: Point, visitors: List<u32> }
 // blocks exchange borders to find the cut cubes, and the second round measures the rest of their
 // corners. Any other point is left on the side that it would have if it's known.
 pub fn fuse(views: [View], min_scans: MinScans) -> Field {
+  claim every block in result.blocks { has_evidence(block, views, min_scans) }
+
   var visits = find_visits(views, min_scans)
   var blocks = visits.map(visit => Block.unknown(visit.at))
   parallel.each_index(blocks.size, k => {
+    invariant every block in blocks { has_evidence(block, views, min_scans) }
+
     blocks[k] = find_sides(views, edit visits[k], min_scans)
   })
 
@@ -36,25 +60,47 @@ pub fn fuse(views: [View], min_scans: MinScans) -> Field {
 
   blocks = take field.blocks
   blocks.parallel_each((k, edit block) => {
+    invariant every each in blocks { has_evidence(each, views, min_scans) }
+
     wanted = corners[k] else return
-    block.record(
-      wanted.value,
-      gauge.measure(views, visits[k].visitors, block.at, wanted.value, min_scans),
-    )
+    measure(edit block, wanted.value, views, visits[k].visitors, min_scans)
   })
 
   Field.new(blocks.into_filtered(Block.has_known_sample))
 }
 
 fn find_sides(views: [View], edit visit: Visit, min_scans: MinScans) -> Block {
+  claim has_evidence(result, views, min_scans)
+
   found = slab.find(views, visit.at, edit visit.visitors) else return Block.unknown(visit.at)
   if visit.visitors.size < min_scans { return Block.unknown(visit.at) }
 
   sides = found.sides()
   doubtful = sides.inside.within(sides.outside)
   var block = Block.new(visit.at, sides)
-  block.record(doubtful, gauge.measure(views, visit.visitors, visit.at, doubtful, min_scans))
+  measure(edit block, doubtful, views, visit.visitors, min_scans)
   block
+}
+
+// The visitors are in order, so that no scan is counted twice.
+fn measure(
+  edit block: Block,
+  points: PointSet,
+  views: [View],
+  visitors: [u32],
+  min_scans: MinScans,
+) {
+  require every k in 1..visitors.size { visitors[k - 1] < visitors[k] }
+  proved require has_evidence(block, views, min_scans)
+  claim has_evidence(block, views, min_scans)
+
+  block.record(points, gauge.measure(views, visitors, block.at, points, min_scans))
+  prove every index in 0..block_volume {
+    at = gauge.position(block.at, index)
+    sums_of(gauge.readings_by(views, visitors, at)).scans <= scans_that_saw(views, at)
+  } by {
+    visitors_are_scans(views, visitors, views.size, gauge.position(block.at, index))
+  }
 }
 
 // Returns each block that enough views come near. A cluster's blocks come together, since they read
@@ -95,6 +141,8 @@ fn visits_in(cluster: Point, nearby: [(u32, u64)], min_scans: MinScans) -> List<
 }
 
 pub fn Field.new(take blocks: List<Block>) -> Field {
+  claim identical(result.blocks, old blocks)
+
   indexes = PointIndex.new(blocks.map(block => block.at))
   Field { blocks, indexes }
 }

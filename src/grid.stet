@@ -151,6 +151,11 @@ pub inline fn PointSet.word(self, word: Word) -> u64 {
 }
 
 pub inline fn PointSet.set_word(edit self, word: Word, bits: u64) {
+  claim every index in 0..block_volume {
+    @contains(index)
+      == if index / 64 == word { has_bit(bits, index % 64) } else { (old self).contains(index) }
+  }
+
   for k in 0..4 { @rows[4 * word + k] = u16.wrap(bits >> (16 * k)) }
 }
 
@@ -161,6 +166,10 @@ pub inline fn PointSet.has(self, index: Index) -> Bool {
 pub inline fn PointSet.add(edit self, index: Index) { @rows[index / 16] |= u16(1) << (index % 16) }
 
 pub inline fn PointSet.plus(self, other: PointSet) -> PointSet {
+  claim every index in 0..block_volume {
+    result.contains(index) == (@contains(index) or other.contains(index))
+  }
+
   var either = PointSet {}
   for row in 0..@rows.size { either.rows[row] = @rows[row] | other.rows[row] }
   either
@@ -173,6 +182,10 @@ pub inline fn PointSet.within(self, other: PointSet) -> PointSet {
 }
 
 pub inline fn PointSet.without(self, other: PointSet) -> PointSet {
+  claim every index in 0..block_volume {
+    result.contains(index) == (@contains(index) and not other.contains(index))
+  }
+
   var rest = PointSet {}
   for row in 0..@rows.size { rest.rows[row] = @rows[row] & ~other.rows[row] }
   rest
