@@ -191,6 +191,14 @@ pub inline fn PointSet.without(self, other: PointSet) -> PointSet {
   rest
 }
 
+pub inline fn PointSet.has_all(self, other: PointSet) -> Bool {
+  claim result == every row in 0..@rows.size { other.rows[row] & ~@rows[row] == 0 }
+
+  var missing = u16(0)
+  for row in 0..@rows.size { missing |= other.rows[row] & ~@rows[row] }
+  missing == 0
+}
+
 pub inline fn PointSet.count(self) -> Size {
   claim result == @rank(block_volume)
 

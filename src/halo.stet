@@ -176,6 +176,15 @@ inline fn with_any_corner(rows: [Row; 4]) -> Row {
 
 // Returns the block's own points that are corners of a cut cube.
 pub simd fn Halo.cut_corners(self) -> PointSet {
+  claim every z in 0..block_side {
+    every y in 0..block_side {
+      every x in 0..block_side {
+        result.holds(x, y, z)
+          == any_corner(x - 1, y - 1, z - 1, (i, j, k) => holds(@cut_cubes, i, j, k))
+      }
+    }
+  }
+
   simd512.enable()
   var corners = PointSet {}
   for z in 0..block_side {

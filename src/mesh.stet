@@ -8,12 +8,14 @@ part proofs/mesh
 import masks
 import parallel
 import ./field { Field }
+import ./gauge
 import ./grid { Point, PointIndex, block_side, is_near_grid, point }
 import ./ones
 import ./piece { CutCube, EdgeRow, Piece, edge_number }
 import ./surface
 import ./tally { Sample, unknown }
 import ./tetrahedra { Direction, Edge, Triangle, crossing, cuts, is_crossed, offset }
+import ./view { View }
 
 // The pieces are sorted by position, which owes nothing to the order of the scans or to which
 // thread finished first.
@@ -27,6 +29,7 @@ pub type Mesh {
 }
   claim are_right(@pieces, @field) and have_every_start(@pieces, @field)
   claim @indexes.is_of(@pieces.map(each => each.value.at))
+  claim every block in @field.blocks { surface.has_measured_corners(@field, block) }
   claim counts_vertices(@first_vertices, @pieces, @vertex_count)
 
 // True if each piece has the whole grid's vertices and cut cubes.
@@ -115,6 +118,25 @@ pub proof fn numbers_differ(mesh: Mesh, one: (Point, Direction), other: (Point, 
 pub data RimEdge { from: Vertex, to: Vertex, opposite: Vertex }
 pub data Vertex { number: Size, position: Point }
 
+// No surface is made up. If a mesh's field is one that `field.fuse` returned, then enough scans saw
+// each corner of each cube that has triangles.
+pub proof fn triangles_have_evidence(mesh: Mesh, views: [View], min_scans: Int, at: Point) {
+  require every block in mesh.field.blocks { field.has_evidence(block, views, min_scans) }
+  require is_near_grid(at.x, at.y, at.z), surface.is_cut_corner(mesh.field, at.x, at.y, at.z)
+
+  (block, place) = (at.divide(block_side).0, at.divide(block_side).1)
+  index = grid.index_in_block(place.x, place.y, place.z)
+  claim field.scans_that_saw(views, gauge.position(block, index)) >= min_scans
+
+  field.owns_its_points(mesh.field, at.x, at.y, at.z)
+  if mesh.field.owner(at.x, at.y, at.z) is some(k) {
+    stored = mesh.field.blocks[k]
+    prove stored.at == block and stored.measured().holds(place.x, place.y, place.z)
+    prove stored.measured().contains(index)
+    prove stored.sides().inside.contains(index) or stored.sides().outside.contains(index)
+  }
+}
+
 pub fn extract(take field: Field) -> Mesh {
   claim identical(result.field, field)
 
@@ -134,12 +156,10 @@ pub fn extract(take field: Field) -> Mesh {
 
 fn find_pieces(field: Field) -> List<Box<Piece>> {
   claim are_right(result, field) and have_every_start(result, field)
+  claim every block in field.blocks { surface.has_measured_corners(field, block) }
 
   var pieces = List<Box<Piece>>()
-  for done, some_pieces in take parallel.map(
-    field.blocks,
-    block => piece.extract(field, block.at),
-  ) {
+  for done, some_pieces in take parallel.map(field.blocks, block => piece.extract(field, block)) {
     invariant are_right(pieces, field)
     invariant every k in 0..done { piece.covers(pieces, field, field.blocks[k].at) }
 

@@ -99,3 +99,22 @@ test "no vertex is placed from a sample that was never measured" {
   field = floor_without(point(5, 5, each(3, 4)))
   expect tasks.isolated(() => flatten(extract(field))) fails tasks.StopReport { .. }
 }
+
+test "nor is a triangle made from a corner whose side is only a guess" {
+  sim.allow_panics(1)
+  field = floor_without(point(5, 5, each(3, 4)))
+  expect tasks.isolated(() => extract(field).triangle_count) fails tasks.StopReport { .. }
+}
+
+test "the samples are checked again where each vertex is placed" {
+  sim.allow_panics(1)
+
+  // Edge 1 goes from the piece's first point to its second.
+  var samples = [i32(-5); span * span * span]
+  samples[1] = 5
+  expect samples_at_ends([u16(1); lanes], samples).1 == [5; lanes]
+  samples[1] = each(i32(unknown), -5)
+  expect tasks.isolated(() => samples_at_ends([u16(1); lanes], samples)) fails tasks.StopReport {
+    ..,
+  }
+}

@@ -7,6 +7,7 @@ part proofs/piece
 
 import masks
 import cpu/simd512
+import ./block { Block }
 import ./field { Field }
 import ./grid { Point, block_side, point }
 import ./halo { Halo, row_index }
@@ -138,15 +139,18 @@ pub spec fn covers(pieces: [Box<Piece>], field: Field, block: Point) -> Bool {
 }
 
 // Returns those of a block's pieces that have a vertex or a triangle.
-pub simd fn extract(field: Field, block: Point) -> List<Box<Piece>> {
+pub simd fn extract(field: Field, stored: Block) -> List<Box<Piece>> {
   claim every each in result {
     each.value.has_edges_of(field) and each.value.has_cubes_of(field)
   }
 
-  claim covers(result, field, block)
+  claim covers(result, field, stored.at)
+  claim surface.has_measured_corners(field, stored)
 
   simd512.enable()
+  block = stored.at
   around = halo.gather(field, block)
+  check_corners(field, stored, around)
   var pieces = List<Box<Piece>>()
   var cubes = [CutCube { x: 0, y: 0, z: 0, inside: 0 }; side * side * side]
   if around.cut_cubes.all(row => row == 0) {
@@ -170,6 +174,17 @@ pub simd fn extract(field: Field, block: Point) -> List<Box<Piece>> {
   }
 
   pieces
+}
+
+// A point that wasn't measured has a side though it may be unknown, so no triangle may rest on one.
+// None does unless a slab ruled out the wrong side.
+inline fn check_corners(field: Field, stored: Block, around: Halo) {
+  proved require around.shows(field, stored.at)
+  claim surface.has_measured_corners(field, stored)
+
+  if not stored.measured().has_all(around.cut_corners()) {
+    panic("a cut cube's corners have been measured")
+  }
 }
 
 // Returns the piece at one corner of a block.

@@ -4,7 +4,9 @@
 // A cube is named by its lowest corner, and an edge by its start and its direction.
 part proofs/surface
 
+import ./block { Block }
 import ./field { Field }
+import ./grid { block_side }
 import ./tetrahedra { Edge, Seam, Triangle, cuts, offset }
 
 // True if every corner of the cube has a side.
@@ -60,6 +62,25 @@ pub spec fn starts_at(field: Field, x: Int, y: Int, z: Int) -> Bool {
   opaque
 
   is_cut(field, x, y, z) or any direction in 0..8 { has_vertex(field, x, y, z, direction) }
+}
+
+pub spec fn is_cut_corner(field: Field, x: Int, y: Int, z: Int) -> Bool {
+  any_corner(x - 1, y - 1, z - 1, (i, j, k) => is_cut(field, i, j, k))
+}
+
+// True if no cut cube has a corner in this block whose side is only a guess.
+pub spec fn has_measured_corners(field: Field, block: Block) -> Bool {
+  opaque
+
+  every z in 0..block_side {
+    every y in 0..block_side {
+      every x in 0..block_side {
+        (left, front, bottom) =
+          (block.at.x * block_side, block.at.y * block_side, block.at.z * block_side)
+        block.measured().holds(x, y, z) or not is_cut_corner(field, left + x, front + y, bottom + z)
+      }
+    }
+  }
 }
 
 pub spec fn any_corner(x: Int, y: Int, z: Int, is_so: fn(Int, Int, Int) -> Bool) -> Bool {
