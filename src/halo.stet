@@ -198,11 +198,15 @@ pub simd fn Halo.cut_corners(self) -> PointSet {
 }
 
 pub inline fn Halo.is_known(self, cube: Point) -> Bool {
+  claim result == bit(@known_cubes, row_index(cube.y, cube.z), cube.x)
+
   (@known_cubes[row_index(cube.y, cube.z)] >> (cube.x + 1)) & 1 == 1
 }
 
 // Returns the cubes of a row whose six neighbors are all known.
 pub inline fn Halo.enclosed_cubes(self, at: Int) -> Row {
+  claim every x in 0..block_side { has_bit32(result, x + 1) == @is_enclosed(at, x) }
+
   known = @known_cubes
   (known[at] <<% 1)
     & (known[at] >> 1)

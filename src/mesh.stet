@@ -32,10 +32,12 @@ pub type Mesh {
   claim every block in @field.blocks { surface.has_measured_corners(@field, block) }
   claim counts_vertices(@first_vertices, @pieces, @vertex_count)
 
-// True if each piece has the whole grid's vertices and cut cubes.
+// True if each piece has the whole grid's vertices, cut cubes and rim.
 spec fn are_right(pieces: [Box<Piece>], field: Field) -> Bool {
   every each in pieces {
-    each.value.has_edges_of(field) and each.value.has_cubes_of(field)
+    each.value.has_edges_of(field)
+      and each.value.has_cubes_of(field)
+      and each.value.has_rim_of(field)
   }
 }
 

@@ -13,7 +13,7 @@ import ./grid { Point, block_side, point }
 import ./halo { Halo, row_index }
 import ./ones
 import ./surface
-import ./tetrahedra { Corner, Triangle, cuts, offset }
+import ./tetrahedra { Corner, Seam, Triangle, cuts, offset }
 
 // The mesh file lists its vertices and triangles by cubes of this many points on a side.
 pub const side = block_side / 2
@@ -42,7 +42,7 @@ pub type Piece {
   }
 
 fn Piece.new(at: Point, edges: [EdgeRow; side * side]) -> Piece {
-  claim result.at == at and result.edges == edges
+  claim result.at == at and result.edges == edges and result.rim.is_empty()
 
   var ranks = [u16(0); side * side], count = 0
   for row in 0..side * side {
@@ -127,6 +127,37 @@ pub spec fn Piece.has_cubes_of(self, field: Field) -> Bool {
     }
 }
 
+// True if the piece's rim has just those of its cubes' seams that lead to an unknown cube.
+pub spec fn Piece.has_rim_of(self, field: Field) -> Bool {
+  opaque
+
+  is_rim(@rim, @cubes, (cube, toward) => {
+    not surface.is_known(
+      field,
+      @at.x * side + cube.x + toward.x,
+      @at.y * side + cube.y + toward.y,
+      @at.z * side + cube.z + toward.z,
+    )
+  })
+}
+
+pub spec fn is_rim(
+  rim: [(CutCube, Triangle)],
+  cubes: [CutCube],
+  is_open: fn(CutCube, Point) -> Bool,
+) -> Bool {
+  (every cube in cubes {
+    every seam in cuts[cube.inside].seams {
+      not is_open(cube, seam.toward) or rim.has((cube, seam.triangle))
+    }
+  })
+    and every entry in rim {
+      cubes.has(entry.0) and any seam in cuts[entry.0.inside].seams {
+        seam.triangle == entry.1 and is_open(entry.0, seam.toward)
+      }
+    }
+}
+
 pub spec fn CutCube.number(self) -> Int { @x + side * (@y + side * @z) }
 
 pub spec fn is_rising(cubes: [CutCube]) -> Bool {
@@ -141,7 +172,9 @@ pub spec fn covers(pieces: [Box<Piece>], field: Field, block: Point) -> Bool {
 // Returns those of a block's pieces that have a vertex or a triangle.
 pub simd fn extract(field: Field, stored: Block) -> List<Box<Piece>> {
   claim every each in result {
-    each.value.has_edges_of(field) and each.value.has_cubes_of(field)
+    each.value.has_edges_of(field)
+      and each.value.has_cubes_of(field)
+      and each.value.has_rim_of(field)
   }
 
   claim covers(result, field, stored.at)
@@ -163,7 +196,9 @@ pub simd fn extract(field: Field, stored: Block) -> List<Box<Piece>> {
 
   for corner in u8(0)..8 {
     invariant every each in pieces {
-      each.value.has_edges_of(field) and each.value.has_cubes_of(field)
+      each.value.has_edges_of(field)
+        and each.value.has_cubes_of(field)
+        and each.value.has_rim_of(field)
     }
 
     invariant every earlier in 0..corner { covers_corner(pieces, field, block, earlier) }
@@ -199,6 +234,7 @@ inline fn cut_piece(
   claim result.at == block.times(2).plus(offset(corner))
   claim result.has_edges_of(field)
   claim result.has_cubes_of(field)
+  claim result.has_rim_of(field)
 
   first = offset(corner).times(side)
   var piece = Piece.new(block.times(2).plus(offset(corner)), find_edges(around, first))
@@ -229,6 +265,7 @@ inline fn cut_piece(
   }
 
   piece.find_cubes(around, first, edit scratch)
+  proof has_the_grids_rim(piece, field, block, around, first)
   prove every cube in piece.cubes {
     surface.has_inside_corners(
       field,
@@ -330,13 +367,15 @@ inline fn Piece.find_cubes(
   first: Point,
   edit scratch: [CutCube; side * side * side],
 ) {
-  proved require is_first(first)
+  proved require is_first(first), @rim.is_empty()
   claim lists_cubes(@cubes, around, first, side * side * side)
+    and lists_rim(@rim, @cubes, around, first)
   claim @at == old @at and @edges == old @edges
 
   var count = 0, triangle_count = 0
   for z in 0..side {
     invariant 0 <= count <= 64 * z and lists_cubes(scratch[..count], around, first, 64 * z)
+    invariant lists_rim(@rim, scratch[..count], around, first)
 
     // The layer's cubes go in one word, so that its empty rows cost nothing.
     var cut = u64(0), enclosed = u64(0)
@@ -344,6 +383,13 @@ inline fn Piece.find_cubes(
       invariant every j in 0..side {
         every x in 0..side {
           has_bit(cut, 8 * j + x) == (j < y and is_cut(around, first, 64 * z + 8 * j + x))
+        }
+      }
+
+      invariant every j in 0..side {
+        every x in 0..side {
+          has_bit(enclosed, 8 * j + x)
+            == (j < y and around.is_enclosed(row_of(first, j, z), first.x + x))
         }
       }
 
@@ -365,6 +411,7 @@ inline fn Piece.find_cubes(
       }
 
       invariant lists_cubes(scratch[..count], around, first, 64 * z + done)
+      invariant lists_rim(@rim, scratch[..count], around, first)
 
       bit = masks.first_set_bit(cut)
       (x, y) = (bit % side, bit / side)
@@ -380,7 +427,11 @@ inline fn Piece.find_cubes(
       count += 1
       prove scratch[..count] == before + [cube]
       triangle_count += cuts[inside].triangles.size
-      if (enclosed >> bit) & 1 == 0 { @find_rim(around, first, cube) }
+      spec earlier_rim = @rim
+      prove has_bit(enclosed, 8 * y + x) == around.is_enclosed(row_of(first, y, z), first.x + x)
+      proof enclosed_cube_has_no_rim(@rim, around, first, cube)
+      if (enclosed >> bit) & 1 == 0 { find_rim(around, first, cube, edit @rim) }
+      proof rim_has_one_more(earlier_rim, @rim, before, cube, around, first)
       cut = masks.clear_first_set_bit(cut)
       spec done = bit + 1
     }
@@ -393,10 +444,15 @@ inline fn Piece.find_cubes(
   (@cubes, @triangle_count) = (copy scratch[..count], triangle_count)
 }
 
-fn Piece.find_rim(edit self, around: Halo, first: Point, cube: CutCube) {
-  for seam in cuts[cube.inside].seams {
+fn find_rim(around: Halo, first: Point, cube: CutCube, edit rim: List<(CutCube, Triangle)>) {
+  claim adds_seams(old rim, rim, around, first, cube, cuts[cube.inside].seams)
+
+  seams = cuts[cube.inside].seams
+  for done, seam in seams {
+    invariant adds_seams(old rim, rim, around, first, cube, seams[..done])
+
     if not around.is_known(first.plus(cube.position()).plus(seam.toward)) {
-      @rim.push((cube, seam.triangle))
+      rim.push((cube, seam.triangle))
     }
   }
 }

@@ -99,3 +99,14 @@ pub proof fn has_the_grids_cube(
     has_bit(set, corner) == holds(halo.inside, i, j, k)
   }
 }
+
+pub spec fn Halo.is_enclosed(self, at: Int, x: Int) -> Bool {
+  opaque
+
+  bit(@known_cubes, at, x - 1)
+    and bit(@known_cubes, at, x + 1)
+    and bit(@known_cubes, at - 1, x)
+    and bit(@known_cubes, at + 1, x)
+    and bit(@known_cubes, at - layer, x)
+    and bit(@known_cubes, at + layer, x)
+}

@@ -213,3 +213,101 @@ pub proof fn has_the_grids_cube(piece: Piece, field: Field, x: Int, y: Int, z: I
     and piece.at.y * side + number / side % side == y
     and piece.at.z * side + number / (side * side) == z
 }
+
+// True if the halo doesn't know the cube that's one step from this one.
+spec fn is_open(around: Halo, first: Point, cube: CutCube, toward: Point) -> Bool {
+  not halo.bit(
+    around.known_cubes,
+    row_of(first, cube.y + toward.y, cube.z + toward.z),
+    first.x + cube.x + toward.x,
+  )
+}
+
+spec fn lists_rim(
+  rim: [(CutCube, Triangle)],
+  cubes: [CutCube],
+  around: Halo,
+  first: Point,
+) -> Bool {
+  opaque
+
+  is_rim(rim, cubes, (cube, toward) => is_open(around, first, cube, toward))
+}
+
+// True if the rim has gained just the open ones among these seams of a cube.
+spec fn adds_seams(
+  before: [(CutCube, Triangle)],
+  after: [(CutCube, Triangle)],
+  around: Halo,
+  first: Point,
+  cube: CutCube,
+  seams: [Seam],
+) -> Bool {
+  (every entry in before { after.has(entry) })
+    and (every seam in seams {
+      not is_open(around, first, cube, seam.toward) or after.has((cube, seam.triangle))
+    })
+    and every entry in after {
+      before.has(entry)
+        or entry.0 == cube and any seam in seams {
+          seam.triangle == entry.1 and is_open(around, first, cube, seam.toward)
+        }
+    }
+}
+
+proof fn enclosed_cube_has_no_rim(
+  rim: [(CutCube, Triangle)],
+  around: Halo,
+  first: Point,
+  cube: CutCube,
+) {
+  claim if around.is_enclosed(row_of(first, cube.y, cube.z), first.x + cube.x) {
+    adds_seams(rim, rim, around, first, cube, cuts[cube.inside].seams)
+  }
+
+  prove every seam in cuts[cube.inside].seams { seam.leads_to_a_neighbor() } by {
+    tetrahedra.seams_lead_to_neighbors(cube.inside, seam)
+  }
+}
+
+proof fn rim_has_one_more(
+  before: [(CutCube, Triangle)],
+  after: [(CutCube, Triangle)],
+  cubes: [CutCube],
+  cube: CutCube,
+  around: Halo,
+  first: Point,
+) {
+  require lists_rim(before, cubes, around, first),
+    adds_seams(before, after, around, first, cube, cuts[cube.inside].seams)
+  claim lists_rim(after, cubes + [cube], around, first)
+}
+
+proof fn has_the_grids_rim(piece: Piece, field: Field, block: Point, around: Halo, first: Point) {
+  require around.shows(field, block),
+    is_first(first),
+    lists_rim(piece.rim, piece.cubes, around, first)
+  require piece.at.x * side == block.x * block_side + first.x,
+    piece.at.y * side == block.y * block_side + first.y,
+    piece.at.z * side == block.z * block_side + first.z
+  claim piece.has_rim_of(field)
+
+  prove every cube in piece.cubes {
+    every seam in cuts[cube.inside].seams {
+      is_open(around, first, cube, seam.toward) != surface.is_known(
+        field,
+        piece.at.x * side + cube.x + seam.toward.x,
+        piece.at.y * side + cube.y + seam.toward.y,
+        piece.at.z * side + cube.z + seam.toward.z,
+      )
+    }
+  } by {
+    tetrahedra.seams_lead_to_neighbors(cube.inside, seam)
+    prove is_open(around, first, cube, seam.toward) != halo.holds(
+      around.known_cubes,
+      first.x + cube.x + seam.toward.x,
+      first.y + cube.y + seam.toward.y,
+      first.z + cube.z + seam.toward.z,
+    )
+  }
+}

@@ -104,3 +104,14 @@ pub proof fn fits_by_corners(inside: u8, seam: Seam, other: u8) {
     cases seam.toward.z
   }
 }
+
+pub spec fn Seam.leads_to_a_neighbor(self) -> Bool {
+  @toward.x.abs() + @toward.y.abs() + @toward.z.abs() == 1
+}
+
+pub proof fn seams_lead_to_neighbors(inside: u8, seam: Seam) {
+  require cuts[inside].seams.has(seam)
+  claim seam.leads_to_a_neighbor()
+
+  seams_are_sound(inside, seam, 0)
+}
