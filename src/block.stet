@@ -114,17 +114,8 @@ fn Contents.set_sides(edit self, points: PointSet, samples: [Sample]) {
 
     (inside, known) = sides_in_word(points, word, samples, edit count)
     added = points.word(word)
-    spec before = @sides
     @sides.inside.set_word(word, (@sides.inside.word(word) & ~added) | inside)
     @sides.outside.set_word(word, (@sides.outside.word(word) & ~added) | (known & ~inside))
-    prove every index in 64 * word..64 * word + 64 {
-      k = index % 64
-      @sides.inside.contains(index)
-          == (before.inside.contains(index) and not points.contains(index) or has_bit(inside, k))
-        and @sides.outside.contains(index)
-          == (before.outside.contains(index) and not points.contains(index)
-            or has_bit(known, k) and not has_bit(inside, k))
-    }
   }
 }
 
@@ -143,9 +134,6 @@ inline fn sides_in_word(
   spec var done = 0
   while bits != 0 {
     invariant 0 <= done <= 64 and count == points.rank(64 * word + done)
-    invariant every k in 0..64 {
-      has_bit(bits, k) == (k >= done and points.contains(64 * word + k))
-    }
 
     invariant are_sides(inside, known, points, word, samples, done)
 

@@ -60,8 +60,6 @@ pub fn fuse(views: [View], min_scans: MinScans) -> Field {
 
   blocks = take field.blocks
   blocks.parallel_each((k, edit block) => {
-    invariant every each in blocks { has_evidence(each, views, min_scans) }
-
     wanted = corners[k] else return
     measure(edit block, wanted.value, views, visits[k].visitors, min_scans)
   })

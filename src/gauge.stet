@@ -79,6 +79,7 @@ pub fn measure(
   var groups = group_points(block, chosen, count), tallies = List<Tally>(), done = 0
   spec blank = groups
   while visitors.size - done > max_subtotal_scans {
+    // The groups are blank again, and the tallies have all the readings so far.
     invariant identical(groups, blank) and 0 <= done <= visitors.size
     invariant tallies.is_empty() and done == 0
       or are_totals(tallies, count, blank, views, visitors[..done])
@@ -92,12 +93,7 @@ pub fn measure(
 
   add_readings(views, visitors[done..], edit groups)
   proof totals_add_up(tallies, count, blank, groups, views, visitors, done, visitors.size)
-  samples = List.filled_by(count, index => total(tallies, groups, index).sample(min_scans))
-  prove every rank in 0..count {
-    samples[rank] == sums_of(readings_by(views, visitors, point_at(blank, rank))).sample(min_scans)
-  }
-
-  samples
+  List.filled_by(count, index => total(tallies, groups, index).sample(min_scans))
 }
 
 // A point's sample is the same for any order of the scans, and whichever other points are chosen.
@@ -119,14 +115,9 @@ pub proof fn order_is_ignored(
 
   (scans, other_scans) =
     (visitors.map(index => views[index]), other_visitors.map(index => other_views[index]))
-  permutation_map(scans, other_scans, view => reading_by(view, at))
   prove readings_by(views, visitors, at) == scans.map(view => reading_by(view, at))
   prove readings_by(other_views, other_visitors, at)
     == other_scans.map(view => reading_by(view, at))
-  tally.any_order_has_the_same_sums(
-    readings_by(views, visitors, at),
-    readings_by(other_views, other_visitors, at),
-  )
 }
 
 // `earlier` is empty unless there are too many scans for one Subtotal.
@@ -198,11 +189,9 @@ fn add_readings(views: [View], visitors: [u32], edit groups: [Group]) {
 
   with_facings = visitors.filter(index => views[index].picture.is_rated())
   without_facings = visitors.filter(index => not views[index].picture.is_rated())
-  proof nothing_is_gained(groups, views)
   if not with_facings.is_empty() { add_by_stored_facings(views, with_facings, edit groups) }
   spec halfway = groups
   proof room_is_left(old groups, groups, views, with_facings, without_facings.size)
-  proof nothing_is_gained(groups, views)
   if not without_facings.is_empty() { add_by_rating_patches(views, without_facings, edit groups) }
   proof both_kinds_are_gained(
     old groups,
@@ -241,10 +230,11 @@ inline fn run_stages(views: [View], visitors: [u32], has_facings: Bool, edit gro
   var sightings = List.filled(groups.size, Sighting {})
   var current = Gauge.new(views[visitors[0]], has_facings)
   current.sight_all(groups, edit sightings)
-  proof nothing_is_gained(groups, views)
   for done in 1..visitors.size {
     invariant identical(current, gauge_of(views[visitors[done - 1]]))
       and current.sees_all(groups, sightings)
+
+    // The current scan has been sighted, but only the ones before it have been added.
     invariant all_gain(old groups, groups, views, visitors[..done - 1])
 
     next = Gauge.new(views[visitors[done]], has_facings)
@@ -263,11 +253,7 @@ inline fn Gauge.sight_all(self, groups: [Group], edit sightings: [Sighting]) {
   proved require sightings.size == groups.size
   claim @sees_all(groups, sightings)
 
-  for index, group in groups {
-    invariant every k in 0..index { @sees(groups[k], sightings[k]) }
-
-    @sight(@cast(group), edit sightings[index])
-  }
+  for index, group in groups { @sight(@cast(group), edit sightings[index]) }
 }
 
 // Adds this scan's readings, while it finds where the next scan sees each point.
@@ -278,13 +264,10 @@ inline fn Gauge.hand_over(self, next: Gauge, edit groups: [Group], edit sighting
   last = groups.size - 1
   var rays = next.cast(groups[0]), surface = @look_up(sightings[0])
   for index in 0..last {
+    // These two stages are a group ahead of the other two.
     invariant next.casts(groups[index], rays) and @looks_up(sightings[index], surface)
     invariant every k in 0..index {
       @adds((old groups)[k], groups[k]) and next.sees(groups[k], sightings[k])
-    }
-
-    invariant every k in index..groups.size {
-      identical(groups[k], (old groups)[k]) and @sees(groups[k], sightings[k])
     }
 
     later_surface = @look_up(sightings[index + 1])
@@ -319,12 +302,7 @@ inline fn Gauge.finish(self, sightings: [Sighting], edit groups: [Group]) {
   proved require @sees_all(groups, sightings)
   claim @adds_to_all(old groups, groups)
 
-  for index, seen in sightings {
-    invariant every k in 0..index { @adds((old groups)[k], groups[k]) }
-    invariant every k in index..groups.size { identical(groups[k], (old groups)[k]) }
-
-    @add(@look_up(seen), seen, edit groups[index])
-  }
+  for index, seen in sightings { @add(@look_up(seen), seen, edit groups[index]) }
 }
 
 // The lines from a scanner to a group's points, as their x and y at a depth of 1.

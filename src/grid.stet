@@ -80,14 +80,6 @@ pub fn PointIndex.new(points: [Point]) -> PointIndex {
 
   var indexes = Map<Int, Size>()
   for index, at in points {
-    invariant every k, earlier in points[..index] {
-      earlier.is_within(reach) and indexes.get(key_of(earlier.x, earlier.y, earlier.z)) == some(k)
-    }
-
-    invariant every key, k in indexes {
-      k < index and key_of(points[k].x, points[k].y, points[k].z) == key
-    }
-
     if not at.is_within(reach) { panic("blocks and pieces are within the grid's reach") }
     if indexes.get_or_insert(at.key(), index) != index { panic("no block or piece is made twice") }
   }
@@ -224,17 +216,11 @@ pub inline fn PointSet.list(self, edit indexes: [u16]) {
   var count = 0
   for word in 0..word_count {
     invariant count == @rank(64 * word)
-    invariant every index in 0..64 * word {
-      if @contains(index) {
-        @rank(index) < count <= indexes.size and indexes[@rank(index)] == index
-      }
-    }
 
     var bits = @word(word)
     spec var done = 0
     while bits != 0 {
       invariant 0 <= done <= 64 and count == @rank(64 * word + done)
-      invariant every k in 0..64 { has_bit(bits, k) == (k >= done and @contains(64 * word + k)) }
       invariant every index in 0..64 * word + done {
         if @contains(index) {
           @rank(index) < count <= indexes.size and indexes[@rank(index)] == index

@@ -33,15 +33,18 @@ pub inline fn row_index(y: Int, z: Int) -> Int { (z + 1) * layer + y + 1 }
 
 // True if this is the field's halo around the block `center`.
 pub spec fn Halo.shows(self, field: Field, center: Point) -> Bool {
-  (left, front, bottom) = (center.x * block_side, center.y * block_side, center.z * block_side)
   @has_sides(field, center, 27) and every z in -1..side - 2 {
     every y in -1..side - 2 {
-      every x in -1..side - 2 {
-        holds(@known_cubes, x, y, z) == surface.is_known(field, left + x, front + y, bottom + z)
-          and holds(@cut_cubes, x, y, z) == surface.is_cut(field, left + x, front + y, bottom + z)
-      }
+      every x in -1..side - 2 { @has_cube(field, center, x, y, z) }
     }
   }
+}
+
+// True if the halo and the whole grid agree about whether this cube is known, and whether it's cut.
+pub spec fn Halo.has_cube(self, field: Field, center: Point, x: Int, y: Int, z: Int) -> Bool {
+  (i, j, k) = (center.x * block_side + x, center.y * block_side + y, center.z * block_side + z)
+  holds(@known_cubes, x, y, z) == surface.is_known(field, i, j, k)
+    and holds(@cut_cubes, x, y, z) == surface.is_cut(field, i, j, k)
 }
 
 // Copies what it needs from the field, which no thread is writing to.
@@ -61,6 +64,16 @@ pub simd fn gather(field: Field, center: Point) -> Halo {
   }
 
   halo.find_cubes()
+
+  // The cubes come from the sides alone, so they're the grid's too.
+  prove every z in -1..side - 2 {
+    every y in -1..side - 2 {
+      every x in -1..side - 2 { halo.has_cube(field, center, x, y, z) }
+    }
+  } by {
+    sides_give_the_cube(halo, field, center, x, y, z)
+  }
+
   halo
 }
 
@@ -68,19 +81,7 @@ inline fn Halo.find_cubes(edit self) {
   claim @inside == old @inside and @outside == old @outside
   claim every z in -1..side - 2 {
     every y in -1..side - 2 {
-      every x in -1..side - 2 {
-        is_known = not any_corner(
-          x,
-          y,
-          z,
-          (i, j, k) => not holds(@inside, i, j, k) and not holds(@outside, i, j, k),
-        )
-        holds(@known_cubes, x, y, z) == is_known
-          and holds(@cut_cubes, x, y, z)
-            == (is_known
-              and any_corner(x, y, z, (i, j, k) => holds(@inside, i, j, k))
-              and any_corner(x, y, z, (i, j, k) => holds(@outside, i, j, k)))
-      }
+      every x in -1..side - 2 { @follows_corners(x, y, z) }
     }
   }
 

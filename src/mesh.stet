@@ -86,7 +86,6 @@ pub proof fn each_vertex_is_made(mesh: Mesh, x: Int, y: Int, z: Int, direction: 
 
   each_start_has_a_piece(mesh, x, y, z)
   if mesh.owner(x, y, z) is some(k) {
-    piece.has_the_grids_edge(mesh.pieces[k].value, mesh.field, x, y, z, direction)
     number_is_in_piece(mesh, k, edge_number(x, y, z, direction))
     firsts_rise(mesh, k, mesh.pieces.size)
   }
@@ -134,8 +133,6 @@ pub proof fn triangles_have_evidence(mesh: Mesh, views: [View], min_scans: Int, 
   if mesh.field.owner(at.x, at.y, at.z) is some(k) {
     stored = mesh.field.blocks[k]
     prove stored.at == block and stored.measured().holds(place.x, place.y, place.z)
-    prove stored.measured().contains(index)
-    prove stored.sides().inside.contains(index) or stored.sides().outside.contains(index)
   }
 }
 
@@ -144,9 +141,7 @@ pub fn extract(take field: Field) -> Mesh {
 
   pieces = find_pieces(field)
   var first_vertices = List<Size>(), vertex_count = 0, triangle_count = 0
-  for done, each in pieces {
-    invariant counts_vertices(first_vertices, pieces[..done], vertex_count)
-
+  for each in pieces {
     first_vertices.push(vertex_count)
     vertex_count += each.vertex_count
     triangle_count += each.triangle_count
@@ -332,8 +327,6 @@ inline fn Mesh.rows_around(self, at: Point) -> Rows {
 
   var rows = [[[NumberedRow {}; 2]; span]; span]
   for corner in u8(0)..8 {
-    invariant @has_rows(rows, at, corner)
-
     step = offset(corner)
     owner = @indexes.find(at.plus(step)) else continue
     @copy_rows(owner, step, edit rows)
@@ -360,18 +353,6 @@ inline fn Mesh.copy_rows(self, owner: Size, step: Point, edit rows: Rows) {
   (front, bottom) = (step.y * piece.side, step.z * piece.side)
   (back, top) = (min(front + piece.side, span), min(bottom + piece.side, span))
   for z in bottom..top {
-    invariant every k in 0..span {
-      every j in 0..span {
-        every x in 0..2 {
-          if x == step.x and front <= j < back and bottom <= k < z {
-            @is_row(rows[k][j][x], owner, j, k)
-          } else {
-            rows[k][j][x] == (old rows)[k][j][x]
-          }
-        }
-      }
-    }
-
     for y in front..back {
       invariant every k in 0..span {
         every j in 0..span {
@@ -398,12 +379,9 @@ pub inline fn Mesh.each_triangle(self, index: Size, visit: fn([Size; 3])) {
   for cube in @pieces[index].cubes {
     spec (left, front, bottom) =
       (at.x * piece.side + cube.x, at.y * piece.side + cube.y, at.z * piece.side + cube.z)
-    proof grid.finds_each_point(@indexes, @pieces.map(each => each.value.at), index)
 
     // No edge of a cube starts at its highest corner.
     for corner in u8(0)..7 {
-      invariant @numbers_corners(directions, firsts, left, front, bottom, corner)
-
       Point { x, y, z } = cube.position().plus(offset(corner))
       (directions[corner], firsts[corner]) = rows[z][y][x / piece.side].at(x % piece.side)
       proof row_numbers_edges(self, rows, at, x, y, z, directions[corner], firsts[corner])

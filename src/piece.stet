@@ -82,10 +82,7 @@ pub proof fn ranks_rise(piece: Piece, edge: Int, later: Int) {
   decreases later
   claim piece.rank(edge) + Int(edge < later and piece.has_edge(edge)) <= piece.rank(later)
 
-  if edge < later {
-    rank_step(piece, later - 1)
-    ranks_rise(piece, edge, later - 1)
-  }
+  if edge < later { ranks_rise(piece, edge, later - 1) }
 }
 
 // True if the piece has a vertex on just those of its edges where the whole grid has one.
@@ -195,14 +192,6 @@ pub simd fn extract(field: Field, stored: Block) -> List<Box<Piece>> {
   }
 
   for corner in u8(0)..8 {
-    invariant every each in pieces {
-      each.value.has_edges_of(field)
-        and each.value.has_cubes_of(field)
-        and each.value.has_rim_of(field)
-    }
-
-    invariant every earlier in 0..corner { covers_corner(pieces, field, block, earlier) }
-
     piece = cut_piece(field, block, around, corner, edit cubes)
     proof empty_piece_is_bare(piece, field, block, corner)
     if piece.vertex_count > 0 or not piece.cubes.is_empty() { pieces.push(Box.of(piece)) }
@@ -217,8 +206,24 @@ inline fn check_corners(field: Field, stored: Block, around: Halo) {
   proved require around.shows(field, stored.at)
   claim surface.has_measured_corners(field, stored)
 
-  if not stored.measured().has_all(around.cut_corners()) {
-    panic("a cut cube's corners have been measured")
+  corners = around.cut_corners()
+  if not stored.measured().has_all(corners) { panic("a cut cube's corners have been measured") }
+
+  // The halo's cut cubes are the grid's, so their corners are too.
+  prove every z in 0..block_side {
+    every y in 0..block_side {
+      every x in 0..block_side {
+        at = stored.at
+        corners.holds(x, y, z) == surface.is_cut_corner(
+          field,
+          at.x * block_side + x,
+          at.y * block_side + y,
+          at.z * block_side + z,
+        )
+      }
+    }
+  } by {
+    halo.has_the_grids_corner(around, field, stored.at, x, y, z)
   }
 }
 
@@ -298,10 +303,6 @@ inline fn find_edges(around: Halo, first: Point) -> [EdgeRow; side * side] {
 
   var edges = [EdgeRow(0); side * side]
   for z in 0..side {
-    invariant every k in 0..z {
-      every y in 0..side { is_edge_row(edges[k * side + y], around, first, y, k) }
-    }
-
     by_direction = find_starts(around, first, z)
     for y in 0..side { edges[z * side + y] = transpose(by_direction[y]) }
   }
@@ -319,10 +320,6 @@ inline fn find_starts(around: Halo, first: Point, z: Int) -> [u64; side] {
     invariant every y in 0..side { has_starts(by_direction[y], around, first, y, z, direction) }
 
     for y in 0..side {
-      invariant every k in 0..side {
-        has_starts(by_direction[k], around, first, k, z, direction + Int(k < y))
-      }
-
       starts = around.crossed_edges(row_index(first.y + y, first.z + z), direction)
       by_direction[y] = with_byte(by_direction[y], direction, starts, first)
     }
@@ -448,9 +445,7 @@ fn find_rim(around: Halo, first: Point, cube: CutCube, edit rim: List<(CutCube, 
   claim adds_seams(old rim, rim, around, first, cube, cuts[cube.inside].seams)
 
   seams = cuts[cube.inside].seams
-  for done, seam in seams {
-    invariant adds_seams(old rim, rim, around, first, cube, seams[..done])
-
+  for seam in seams {
     if not around.is_known(first.plus(cube.position()).plus(seam.toward)) {
       rim.push((cube, seam.triangle))
     }
@@ -478,7 +473,6 @@ pub inline fn Piece.list_edges(self, edit numbers: [u16; edge_count]) {
         and count == @ranks[row] + count_ones(@edges[row], done)
         and 0 <= count <= edge_count
       invariant every k in 0..64 { has_bit(bits, k) == (k >= done and has_bit(@edges[row], k)) }
-      invariant every k in 0..count { @has_edge(numbers[k]) and @rank(numbers[k]) == k }
 
       bit = masks.first_set_bit(bits)
       proof ones.zeros_add_nothing(@edges[row], done, bit)

@@ -77,22 +77,7 @@ pub simd fn Readings.add_rows(edit self, pixels: [u8]) {
   }
 
   simd512.enable()
-  for number in 0..pixels.size / (2 * @width) {
-    invariant @width == old @width and @height == old @height
-    invariant @row_count() == old @row_count() + number
-    invariant every row in 0..@row_count() {
-      every column in 0..@width {
-        @depth(column, row)
-          == if row < old @row_count() {
-            (old self).depth(column, row)
-          } else {
-            pixel(pixels, (row - old @row_count()) * @width + column)
-          }
-      }
-    }
-
-    @add_row(pixels.chunk(number, 2 * @width))
-  }
+  for number in 0..pixels.size / (2 * @width) { @add_row(pixels.chunk(number, 2 * @width)) }
 }
 
 inline fn Readings.add_row(edit self, row: [u8]) {

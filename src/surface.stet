@@ -65,6 +65,8 @@ pub spec fn starts_at(field: Field, x: Int, y: Int, z: Int) -> Bool {
 }
 
 pub spec fn is_cut_corner(field: Field, x: Int, y: Int, z: Int) -> Bool {
+  opaque
+
   any_corner(x - 1, y - 1, z - 1, (i, j, k) => is_cut(field, i, j, k))
 }
 
@@ -110,7 +112,6 @@ pub proof fn triangles_have_vertices(
     edge.is_crossed(inside) and has_vertex_on(field, x, y, z, edge)
   }
 
-  tetrahedra.sides_are_sound(inside, triangle)
   crossed_edge_has_vertex(field, x, y, z, inside, triangle[0])
   crossed_edge_has_vertex(field, x, y, z, inside, triangle[1])
   crossed_edge_has_vertex(field, x, y, z, inside, triangle[2])

@@ -128,11 +128,6 @@ pub proof fn some_scan_has_the_side(readings: [Reading], min_scans: MinScans) {
   claim if 0 <= sample < unknown {
     any each in readings { each.weight > 0 and each.distance >= 0 }
   }
-
-  if every each in readings { each.weight == 0 or each.distance < 0 } {
-    sum_le(readings, each => each.distance * each.weight, each => -each.weight)
-    prove readings.sum(each => -each.weight) == -readings.sum(each => each.weight)
-  }
 }
 
 // Any order of scans can be reached by swapping neighbors, and no such swap changes the tally.

@@ -11,10 +11,5 @@ proof fn visitors_are_scans(views: [View], visitors: [u32], end: Int, at: Vec3<F
   if visitors.last() is some(last) {
     (earlier, before) = (visitors[..visitors.size - 1], min(Int(last), views.size))
     visitors_are_scans(views, earlier, before, at)
-    prove gauge.readings_by(views, visitors, at)
-      == gauge.readings_by(views, earlier, at) + gauge.readings_by(views, [last], at)
-    if last < end {
-      prove identical(views[..end], views[..last] + [views[last]] + views[last + 1..end])
-    }
   }
 }

@@ -95,21 +95,9 @@ spec fn gains(before: Subtotal, after: Subtotal, readings: [Reading]) -> Bool {
     and after.sums() == before.sums().plus(sums_of(readings))
 }
 
-proof fn nothing_is_gained(groups: [Group], views: [View]) {
-  require have_room(groups, 0)
-  claim all_gain(groups, groups, views, [])
-}
-
 proof fn room_is_left(before: [Group], after: [Group], views: [View], visitors: [u32], count: Int) {
   require have_room(before, visitors.size + count), all_gain(before, after, views, visitors)
   claim have_room(after, count)
-
-  prove every index, group in before {
-    every k in 0..lanes {
-      after[index].subtotal(k).is_sound()
-        and after[index].scans[k] <= group.scans[k] + visitors.size
-    }
-  }
 }
 
 proof fn one_more_is_gained(
@@ -167,8 +155,6 @@ proof fn lane_gains_one_more(
 
   reading = reading_by(views[visitors[done]], at)
   tally.subtotals_are_exact(before, reading)
-  prove readings_by(views, visitors[..done + 1], at)
-    == readings_by(views, visitors[..done], at) + [reading]
 }
 
 proof fn both_kinds_are_gained(
@@ -192,9 +178,6 @@ proof fn both_kinds_are_gained(
         readings_by(views, visitors, group.point(k)),
       )
     }
-  } by {
-    prove identical(halfway[index].point(k), group.point(k))
-    visitors_add_up(views, visitors, some_visitors, others, group.point(k))
   }
 }
 
@@ -285,7 +268,6 @@ proof fn totals_add_up(
       == sums_of(readings_by(views, visitors[..end], point_at(blank, rank)))
   }
 
-  prove visitors[..end] == visitors[..done] + visitors[done..end]
   prove every rank in 0..count {
     total_sums(earlier, groups, rank)
       == sums_of(readings_by(views, visitors[..end], point_at(blank, rank)))
@@ -297,7 +279,5 @@ proof fn totals_add_up(
       visitors[done..end],
       point_at(blank, rank),
     )
-    prove groups[rank / lanes].subtotal(rank % lanes).sums()
-      == sums_of(readings_by(views, visitors[done..end], point_at(blank, rank)))
   }
 }

@@ -16,10 +16,7 @@ pub proof fn skips_no_point(points: PointSet, word: Word, bits: u64, start: Int,
   claim points.rank(64 * word + end) == points.rank(64 * word + start)
   claim every index in 64 * word + start..64 * word + end { not points.contains(index) }
 
-  if start < end {
-    skips_no_point(points, word, bits, start, end - 1)
-    prove not has_bit(bits, end - 1)
-  }
+  if start < end { skips_no_point(points, word, bits, start, end - 1) }
 }
 
 pub proof fn ranks_rise(points: PointSet, index: Int, later: Int) {

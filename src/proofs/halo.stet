@@ -93,11 +93,6 @@ pub proof fn has_the_grids_cube(
     center.z * block_side + z,
     set,
   )
-
-  prove every corner in 0..8 {
-    (i, j, k) = (x + corner % 2, y + corner / 2 % 2, z + corner / 4)
-    has_bit(set, corner) == holds(halo.inside, i, j, k)
-  }
 }
 
 pub spec fn Halo.is_enclosed(self, at: Int, x: Int) -> Bool {
@@ -109,4 +104,35 @@ pub spec fn Halo.is_enclosed(self, at: Int, x: Int) -> Bool {
     and bit(@known_cubes, at + 1, x)
     and bit(@known_cubes, at - layer, x)
     and bit(@known_cubes, at + layer, x)
+}
+
+// True if the cube's two bits follow from the sides that the halo has for its corners.
+spec fn Halo.follows_corners(self, x: Int, y: Int, z: Int) -> Bool {
+  is_known = not any_corner(
+    x,
+    y,
+    z,
+    (i, j, k) => not holds(@inside, i, j, k) and not holds(@outside, i, j, k),
+  )
+  is_cut = is_known
+    and any_corner(x, y, z, (i, j, k) => holds(@inside, i, j, k))
+    and any_corner(x, y, z, (i, j, k) => holds(@outside, i, j, k))
+  holds(@known_cubes, x, y, z) == is_known and holds(@cut_cubes, x, y, z) == is_cut
+}
+
+proof fn sides_give_the_cube(halo: Halo, field: Field, center: Point, x: Int, y: Int, z: Int) {
+  require halo.has_sides(field, center, 27), halo.follows_corners(x, y, z)
+  require -1 <= x < side - 2, -1 <= y < side - 2, -1 <= z < side - 2
+  claim halo.has_cube(field, center, x, y, z)
+}
+
+pub proof fn has_the_grids_corner(halo: Halo, field: Field, center: Point, x: Int, y: Int, z: Int) {
+  require halo.shows(field, center), 0 <= x < block_side, 0 <= y < block_side, 0 <= z < block_side
+  claim any_corner(x - 1, y - 1, z - 1, (i, j, k) => holds(halo.cut_cubes, i, j, k))
+    == surface.is_cut_corner(
+      field,
+      center.x * block_side + x,
+      center.y * block_side + y,
+      center.z * block_side + z,
+    )
 }

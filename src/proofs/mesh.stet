@@ -7,14 +7,9 @@ proof fn each_start_has_a_piece(mesh: Mesh, x: Int, y: Int, z: Int) {
     and k < mesh.pieces.size
     and mesh.pieces[k].value.at.has_point(piece.side, x, y, z)
 
-  surface.starts_at_a_cut_corner(mesh.field, x, y, z)
   field.owns_its_points(mesh.field, x, y, z)
   if mesh.field.owner(x, y, z) is some(k) {
     piece.covers_each_start(mesh.pieces, mesh.field, mesh.field.blocks[k].at, x, y, z)
-  }
-
-  if mesh.pieces.find_where(each => each.value.at.has_point(piece.side, x, y, z)) is some(k) {
-    grid.finds_each_point(mesh.indexes, mesh.pieces.map(each => each.value.at), k)
   }
 }
 
@@ -41,11 +36,8 @@ proof fn ranks_differ(mesh: Mesh, j: Int, one: Int, k: Int, other: Int) {
     != mesh.first_vertices[k] + mesh.pieces[k].value.rank(other)
 
   number_is_in_piece(mesh, j, one)
-  number_is_in_piece(mesh, k, other)
   if j == k {
     piece.ranks_rise(mesh.pieces[k].value, min(one, other), max(one, other))
-  } else {
-    firsts_rise(mesh, min(j, k), max(j, k))
   }
 }
 
@@ -125,7 +117,6 @@ proof fn row_numbers_edges(
     each_vertex_is_made(mesh, i, j, k, direction)
     ones.same_bits_count_the_same(row.edges, 8 * (x % piece.side), directions, direction)
     prove mesh.owner(i, j, k) is some(index) and mesh.is_row(row, index, y, z)
-    prove edge_number(i, j, k, direction) == 64 * (z % 8 * 8 + y % 8) + 8 * (x % 8) + direction
   }
 }
 
@@ -191,7 +182,5 @@ proof fn listed_edge_has_its_number(mesh: Mesh, index: Int, first: Point, edge: 
   claim mesh.number(x, y, z, edge % 8)
     == mesh.first_vertices[index] + mesh.pieces[index].value.rank(edge)
 
-  grid.finds_each_point(mesh.indexes, mesh.pieces.map(each => each.value.at), index)
   prove edge_number(x, y, z, edge % 8) == edge
-  piece.has_the_grids_edge(mesh.pieces[index].value, mesh.field, x, y, z, edge % 8)
 }

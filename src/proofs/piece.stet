@@ -63,11 +63,6 @@ proof fn lists_one_more(cubes: [CutCube], cube: CutCube, around: Halo, first: Po
   claim lists_cubes(cubes + [cube], around, first, cube.number() + 1)
 }
 
-proof fn rank_step(piece: Piece, edge: Int) {
-  require 0 <= edge < edge_count
-  claim piece.rank(edge + 1) == piece.rank(edge) + Int(piece.has_edge(edge))
-}
-
 // True if this is the position of the piece at one corner of the block.
 pub spec fn is_at_corner(at: Point, block: Point, corner: Int) -> Bool {
   at.x == 2 * block.x + corner % 2
@@ -107,12 +102,6 @@ pub proof fn covers_each_start(
     block.has_point(block_side, x, y, z),
     surface.starts_at(field, x, y, z)
   claim any each in pieces { each.value.at.has_point(side, x, y, z) }
-
-  corner = (x - block.x * block_side) / side
-    + 2 * ((y - block.y * block_side) / side)
-    + 4 * ((z - block.z * block_side) / side)
-  prove covers_corner(pieces, field, block, corner)
-  prove not is_bare(field, block, corner)
 }
 
 proof fn uncut_block_is_bare(around: Halo, field: Field, block: Point, corner: Int) {
@@ -155,7 +144,6 @@ proof fn no_cubes_start_nothing(around: Halo, field: Field, block: Point, x: Int
   require block.has_point(block_side, x, y, z)
   claim not surface.starts_at(field, x, y, z)
 
-  if surface.starts_at(field, x, y, z) { surface.starts_at_a_cut_corner(field, x, y, z) }
   prove not surface.any_corner(
     x - block.x * block_side - 1,
     y - block.y * block_side - 1,
@@ -180,10 +168,6 @@ pub proof fn has_the_grids_edge(
   require piece.has_edges_of(field), piece.at.has_point(side, x, y, z), 0 <= direction < 8
   claim piece.has_edge(edge_number(x, y, z, direction))
     == surface.has_vertex(field, x, y, z, direction)
-
-  (i, j, k) = (x - piece.at.x * side, y - piece.at.y * side, z - piece.at.z * side)
-  prove has_bit(piece.edges[k * side + j], 8 * i + direction)
-    == surface.has_vertex(field, x, y, z, direction)
 }
 
 proof fn empty_piece_starts_nothing(piece: Piece, field: Field, x: Int, y: Int, z: Int) {
@@ -194,7 +178,6 @@ proof fn empty_piece_starts_nothing(piece: Piece, field: Field, x: Int, y: Int, 
 
   if piece.vertex_count == 0 and piece.cubes.is_empty() {
     prove every direction in 0..8 { not surface.has_vertex(field, x, y, z, direction) } by {
-      has_the_grids_edge(piece, field, x, y, z, direction)
       ranks_rise(piece, edge_number(x, y, z, direction), edge_count)
     }
 
@@ -207,11 +190,6 @@ pub proof fn has_the_grids_cube(piece: Piece, field: Field, x: Int, y: Int, z: I
   claim if surface.is_cut(field, x, y, z) {
     any cube in piece.cubes { cube.number() == edge_number(x, y, z, 0) / 8 }
   }
-
-  number = edge_number(x, y, z, 0) / 8
-  prove piece.at.x * side + number % side == x
-    and piece.at.y * side + number / side % side == y
-    and piece.at.z * side + number / (side * side) == z
 }
 
 // True if the halo doesn't know the cube that's one step from this one.
@@ -264,10 +242,6 @@ proof fn enclosed_cube_has_no_rim(
   claim if around.is_enclosed(row_of(first, cube.y, cube.z), first.x + cube.x) {
     adds_seams(rim, rim, around, first, cube, cuts[cube.inside].seams)
   }
-
-  prove every seam in cuts[cube.inside].seams { seam.leads_to_a_neighbor() } by {
-    tetrahedra.seams_lead_to_neighbors(cube.inside, seam)
-  }
 }
 
 proof fn rim_has_one_more(
@@ -303,11 +277,5 @@ proof fn has_the_grids_rim(piece: Piece, field: Field, block: Point, around: Hal
     }
   } by {
     tetrahedra.seams_lead_to_neighbors(cube.inside, seam)
-    prove is_open(around, first, cube, seam.toward) != halo.holds(
-      around.known_cubes,
-      first.x + cube.x + seam.toward.x,
-      first.y + cube.y + seam.toward.y,
-      first.z + cube.z + seam.toward.z,
-    )
   }
 }

@@ -31,12 +31,4 @@ pub proof fn starts_at_a_cut_corner(field: Field, x: Int, y: Int, z: Int) {
   require starts_at(field, x, y, z)
   claim any_corner(x - 1, y - 1, z - 1, (i, j, k) => is_cut(field, i, j, k))
   claim field.is_inside(x, y, z) or field.is_outside(x, y, z)
-
-  prove every direction in 0..8 {
-    if has_vertex(field, x, y, z, direction) {
-      any_corner(x - 1, y - 1, z - 1, (i, j, k) => is_cut(field, i, j, k))
-    }
-  } by {
-    cases direction
-  }
 }

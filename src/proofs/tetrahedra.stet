@@ -97,12 +97,6 @@ pub proof fn fits_by_corners(inside: u8, seam: Seam, other: u8) {
 
   claim seam.fits(inside, other)
   claim other != 0 and other != 255
-
-  prove seam.fits(inside, other) by {
-    cases seam.toward.x
-    cases seam.toward.y
-    cases seam.toward.z
-  }
 }
 
 pub spec fn Seam.leads_to_a_neighbor(self) -> Bool {
@@ -112,6 +106,4 @@ pub spec fn Seam.leads_to_a_neighbor(self) -> Bool {
 pub proof fn seams_lead_to_neighbors(inside: u8, seam: Seam) {
   require cuts[inside].seams.has(seam)
   claim seam.leads_to_a_neighbor()
-
-  seams_are_sound(inside, seam, 0)
 }
