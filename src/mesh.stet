@@ -14,7 +14,7 @@ import ./ones
 import ./piece { CutCube, EdgeRow, Piece, edge_number }
 import ./surface
 import ./tally { Sample, unknown }
-import ./tetrahedra { Direction, Edge, Triangle, crossing, cuts, is_crossed, offset }
+import ./tetrahedra { Direction, Edge, Fraction, Triangle, crossing, cuts, is_crossed, offset }
 import ./view { View }
 
 // The pieces are sorted by position, which owes nothing to the order of the scans or to which
@@ -113,6 +113,16 @@ pub proof fn numbers_differ(mesh: Mesh, one: (Point, Direction), other: (Point, 
       edge_number(b.x, b.y, b.z, b_direction),
     )
   }
+}
+
+// Nor do two have the same position. `is_on_edge` is what `each_vertex_group` proves of each.
+pub proof fn positions_differ(
+  position: Point,
+  one: (Start, Direction, Fraction),
+  other: (Start, Direction, Fraction),
+) {
+  require is_on_edge(position, one.0, one.1, one.2), is_on_edge(position, other.0, other.1, other.2)
+  claim one.0 == other.0 and one.1 == other.1
 }
 
 // A side of a triangle that no other triangle shares. Positions are in steps.

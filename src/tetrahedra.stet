@@ -63,6 +63,8 @@ pub type Fraction = u8 where it > 0
 
 // An edge has a vertex only if both of its ends are known, and they're on opposite sides.
 pub inline fn is_crossed(start: Sample, end: Sample) -> Bool {
+  claim result == (min(start, end) < 0 <= max(start, end) < unknown)
+
   (start != unknown) & (end != unknown) & (is_inside(start) != is_inside(end))
 }
 
