@@ -67,25 +67,53 @@ field is filled, at three bytes a pixel, or two where the pixels are much finer 
 | 100 of 1500×1500 | 0.1 mm | 120 million | 6 s | 860 MB |
 
 ## What's proved
-- Adding two scans' readings to a grid point's sums gives the same sums in either order. Adding up
-  to 256 of them in 32 bits first loses nothing. Splitting more scans into such groups is only
-  tested.
-- Those sums count each reading once, and the point is unknown exactly if there are too few.
-  Taking the readings, choosing the points to measure, and leaving out the cubes that have an
-  unknown corner, are only tested.
-- Given the samples at an edge's ends, its vertex is within 1/256 of its length from where the field
-  passes through 0. Vertices on different edges never have the same position. Finding each edge's
-  place and samples, and rounding the vertices for the file, are only tested.
-- No file, however damaged, makes the parser of a scan's header panic, and a file that it accepts
-  has exactly two bytes for each pixel. Reading those pixels is only tested.
+The claims are beside the code. src/surface.stet says what the mesh should be, with no blocks, and
+src/proofs/ has the longer steps.
+
+- **Reading a scan.** No file, however damaged, makes loading it panic, from its header through its
+  pixels and their ratings to its list of blocks. That leaves out running out of memory or stack.
+  Cropping keeps every pixel's depth, at its own column and row. Cutting a large file into pieces
+  to read it is only tested.
+- **Order.** A measured point's sample is the weighted average of the readings from the scans that
+  it's measured with, each counted once, or is unknown if there are too few. So it's the same in any
+  order, for any number of scans of either kind. Choosing the points and the scans for them, and the
+  formula for one reading, are only tested.
+- **Evidence.** Each corner of each cube that gets triangles has readings from at least
+  `--min-scans` different scans. This rests on the first two checks below.
+- **No cracks.** The pieces list each cube that the surface cuts just once, and no other. Each side
+  of a triangle is matched, the other way around, by one triangle of the same cube or of the next,
+  unless that cube has an unknown corner. The sides that face such a cube are just those on a
+  piece's rim. The build checks the table of 256 cuts that this rests on. Turning the rims into the
+  list of holes is only tested.
+- **No duplicate vertices.** Each vertex that a triangle names is made by one piece. It has the same
+  number in every piece, and no other vertex has that number or the same position. Writing those
+  numbers to the file, and rounding the positions for it, are only tested.
+- **A vertex's place.** It's on its own edge of the grid. Given the samples at that edge's ends,
+  it's within 1/256 of the length from where the field passes through 0. Storing those samples and
+  finding them again is only tested.
+- **Saving.** The mesh is saved only after its name was found not to be any of the scans. The only
+  other changes to files are `sample`'s, which make folders and save under names that are free.
+
+## What's checked on every run
+If one of these fails, the program has a bug, and it panics.
+
+- Each corner of a cut cube was measured, so no triangle rests on a side that was only guessed.
+- No scan is listed twice for a block.
+- No block or piece is made twice, or far beyond the grid's reach.
+- The samples at the ends of a vertex's edge are known, and are on opposite sides.
+- Each vertex of a rim was made by a piece.
 
 ## What's only tested
+- Skipping the blocks and points far from the surface loses nothing. That's geometry, with margins
+  for rounding. src/margins.tests checks every reading in a block against them, for thousands of odd
+  scans. A margin that's too thin could lose some surface, but by the evidence rule can't add any
+  where too few scans looked.
 - The mesh is the same as that of a plain version in src/plain.tests, which measures every point
-  with every scan. So skipping the blocks and points far from the surface loses nothing.
-- The stitched mesh has the same triangles as one made without blocks, with no cracks, duplicates or
-  flat triangles. That a neighbor really made each vertex that a piece names is checked on every run.
+  with every scan, and has its own sums, tetrahedra, vertices and rim.
+- No triangle is flat or is in the mesh twice, and each faces outward.
 - The order of the scans and the number of threads change no byte of the mesh or the list.
 - No surface is made outside the scans' overlap, or across a jump in depth.
 - Every opening is listed.
-- The mesh matches a ball, a thin wall and the sample cover. All of those scans are simulated.
-- The mesh never replaces a scan, and a kill or a power loss leaves the old mesh or the new one.
+- The mesh matches a ball, a thin wall and the sample cover. At a thin sheet's free edge it can
+  stray by nearly 5 voxels, which NOTES.md explains. All of those scans are simulated.
+- A kill or a power loss leaves the old mesh or the new one.
