@@ -36,6 +36,11 @@ ln -s scans/cover-000.pgm link.ply
 expect_exit 2 "$PROGRAM" fuse scans/*.pgm --out link.ply
 expect_text err 'is the scan'
 
+# It's kept even when that scan is left out of the run.
+cp scans/cover-000.pgm kept.pgm
+expect_exit 2 "$PROGRAM" fuse scans/cover-01*.pgm --out link.ply
+cmp kept.pgm scans/cover-000.pgm
+
 # A scan can come through a pipe.
 expect_exit 0 "$PROGRAM" fuse scans/cover-000.pgm --min-scans 1 --out file.ply
 mkfifo pipe.pgm
