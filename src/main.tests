@@ -224,6 +224,25 @@ test "the mesh never replaces a scan" with scenarios {
   })
 }
 
+test "whichever scans are fused, and wherever the mesh goes, every scan is kept" with scenarios {
+  with_tool(() => {
+    names = ["a.pgm", "b.ply", "c.PLY"]
+    preamble = each("", " \n", "# {"-".repeat(usual_header_bytes)}\n")
+    files = ball_scans(names.size, 8).map(taken => concat([preamble, taken.encode()]))
+    for index, name in names { write_file(name, files[index]) }
+
+    listed = each("a.pgm", "b.ply", "a.pgm c.PLY")
+    out = each("a.pgm", "b.ply", "./c.PLY", "new.ply")
+
+    // The second run finds what the first one saved.
+    for _ in 0..2 {
+      ran = run_command("fuse {listed} --min-scans 1 --voxel 3 -o {out}")
+      for index, name in names { expect read_file_bytes(name) == files[index] }
+      expect ran.exit_code == if out == "new.ply" { 0 } else { 2 }
+    }
+  })
+}
+
 test "a mesh that can't be saved is reported" with scenarios {
   with_tool(() => {
     _ = save_scans(ball_scans(1, 12))
