@@ -38,7 +38,8 @@ SPEC.md is a short brief, so these were decided here. Each is the owner's to cha
   mesh file's floats keep vertices apart. A voxel is from 0.001 to 1,000 mm.
 - A scan has at most 32,768 pixels on a side, and focal lengths of at least one pixel. Its pose has
   to be within 0.001 of a rotation.
-- `fuse` saves only to a name that ends in .ply and isn't one of its scans. It replaces an earlier
-  mesh, unless there's no surface at all.
+- `fuse` saves only to a name that ends in .ply and doesn't lead to a scan, even one that isn't
+  being fused, or to a file that it can't read. It replaces an earlier mesh, unless there's no
+  surface at all.
 - `sample` writes at most 1,000 scans, and never replaces a file.
 - Openings that touch at a vertex are listed as one.

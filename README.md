@@ -91,8 +91,9 @@ src/proofs/ has the longer steps.
 - **A vertex's place.** It's on its own edge of the grid. Given the samples at that edge's ends,
   it's within 1/256 of the length from where the field passes through 0. Storing those samples and
   finding them again is only tested.
-- **Saving.** The mesh is saved only after its name was found not to be any of the scans. The only
-  other changes to files are `sample`'s, which make folders and save under names that are free.
+- **Saving.** The mesh is saved only after its name was found not to be any of the scans that are
+  being fused. That it replaces no other scan is only tested. The only other changes to files are
+  `sample`'s, which make folders and save under names that are free.
 
 ## What's checked on every run
 If one of these fails, the program has a bug, and it panics.

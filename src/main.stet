@@ -121,6 +121,18 @@ fn check_output(out: cli.File, files: [cli.File]) {
     is_scan = io.is_same_file(out.path(), file.path()) catch e { fail bad_input("{e}") }
     if is_scan { fail bad_input("--out is the scan {file.text()}") }
   }
+
+  is_other_scan = holds_a_scan(out.path()) catch e { fail bad_input("{e}") }
+  if is_other_scan { fail bad_input("--out {out.text()} holds a scan") }
+}
+
+fn holds_a_scan(path: Path) -> Bool {
+  // An earlier mesh can be gigabytes, so it's known by its first bytes.
+  if io.stat(path)?.kind != :file or io.open(path).read_exact(0, 3) == "ply".bytes { return false }
+
+  file = io.read(path)
+  _ = scan.parse(file, file.size) catch _ { return false }
+  true
 }
 
 fn fill_field(files: [cli.File], options: FuseOptions) -> field.Field {
