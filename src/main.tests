@@ -79,6 +79,17 @@ test "a thin wall that's scanned from both sides keeps its thickness" with scena
   })
 }
 
+test "so does one that has many more scans of its front than of its back" with scenarios {
+  with_tool(() => {
+    eyes = List.filled_by(40, index => scanner.spiral_direction(index, 40, 0.9) * 100.0)
+      + [vec3(9.0, 0.0, -99.0), vec3(0.0, 9.0, -99.0)]
+    model = fused(eyes.map(eye => scan_from(eye, at => (at.z - 0.3).abs() - 0.75)))
+    heights = model.vertices.filter(at => at.xy().length() < 8.0).map(at => at.z - 0.3)
+    expect heights.max() is some(front) and front.is_near(0.75, 0.25)
+    expect heights.min() is some(back) and back.is_near(-0.75, 0.25)
+  })
+}
+
 // A sheet that's 12 mm square and 1 mm thick, with nothing behind it.
 const sheet_center = vec3(0.2, 0.3, 0.1)
 
