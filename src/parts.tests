@@ -1,0 +1,61 @@
+// Tests of the mesh against the part itself, for parts and scans that are drawn at random.
+//
+// The plain version shares the rules for weighing readings, so it can't show that those are wrong.
+// These tests know nothing about them. A voxel is 1 mm.
+import random { Rng }
+import vectors { Vec3, vec3 }
+import ./field
+import ./mesh
+import ./plain { any_direction, one_of }
+import ./scan { Scan }
+import ./scanner
+import ./shapes { views_of }
+import ./tally { MinScans, steps_per_voxel }
+
+fn vertices_of(scans: [Scan], min_scans: MinScans) -> List<Vec3<F64>> {
+  found = plain.flatten(mesh.extract(field.fuse(views_of(scans), min_scans)))
+  found.vertices.map(at => at.to_vector() / steps_per_voxel)
+}
+
+// A flat wall near the origin, whose front faces `up`.
+data Wall { up: Vec3<F64>, middle: F64, thickness: F64 }
+
+fn any_wall(edit rng: Rng) -> Wall {
+  up = if rng.chance(0.25) { vec3(0.0, 0.0, 1.0) } else { any_direction(edit rng) }
+  Wall { up, middle: rng.float(), thickness: one_of(edit rng, [2.0, 2.3, 2.7, 3.5]) }
+}
+
+fn Wall.height(self, at: Vec3<F64>) -> F64 { at.dot(@up) - @middle }
+
+fn Wall.distance(self, at: Vec3<F64>) -> F64 { @height(at).abs() - @thickness / 2.0 }
+
+// Returns the vertices near the origin, which every scan takes in. The scans are up to 45 degrees
+// from head-on.
+fn Wall.fused(
+  self,
+  fronts: Size,
+  backs: Size,
+  min_scans: MinScans,
+  edit rng: Rng,
+) -> List<Vec3<F64>> {
+  var scans = List<Scan>()
+  for side in List.filled(fronts, @up) + List.filled(backs, -@up) {
+    eye = (side + any_direction(edit rng) * 0.7).normalize_or_zero() * 100.0
+    camera = scanner.aim(eye, Vec3.zero(), 20.0, 16, 16)
+    scans.push(scanner.capture(camera, at => @distance(at), _ => true))
+  }
+
+  vertices_of(scans, min_scans).filter(at => at.cross(@up).length() < 3.0)
+}
+
+test "both faces of a wall are in their places, however the scans are shared out" (seed: u64) {
+  set_time_limit(120s)
+  var rng = random.new(seed)
+  wall = any_wall(edit rng)
+  vertices =
+    wall.fused(one_of(edit rng, [2, 10, 40, 100]), one_of(edit rng, [2, 3, 10]), 2, edit rng)
+  expect vertices.any(at => wall.height(at) > 0.0) and vertices.any(at => wall.height(at) < 0.0)
+
+  // A cube's diagonal can reach past the wall's middle, which bends a face by a third of a voxel.
+  expect vertices.all(at => wall.distance(at).abs() < 0.35)
+}
