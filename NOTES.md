@@ -30,7 +30,7 @@ SPEC.md is a short brief, so these were decided here. Each is the owner's to cha
 - Surface counts only between four neighboring pixels that all have readings, are at most 8 voxels
   apart and are tilted less than about 73 degrees from the scanner.
 - A slanted reading weighs less than a head-on one. So does one from over half a voxel behind the
-  surface, which keeps a thin wall from swelling.
+  surface, and from 1.5 voxels it weighs almost nothing, which keeps a thin wall from swelling.
 - A scan that sees through a place doesn't vote against it. Anything that enough scans saw, such as
   a clamp or the bench, is in the mesh.
 - The same scan given twice, even as a copy, is refused, since it would count as two.

@@ -10,7 +10,7 @@ import cpu/simd
 import cpu/simd512
 import extra/space { Mat3 }
 import ./grid { Point, PointSet, block_side, block_volume }
-import ./picture { Picture, Rater, head_on, lanes }
+import ./picture { Picture, Rater, head_on, lanes, larger, smaller }
 import ./scan { Camera }
 import ./tally {
   MinScans, Reading, Sample, Subtotal, Sums, Tally, sums_of, band, max_distance, max_subtotal_scans,
@@ -19,8 +19,8 @@ import ./tally {
 import ./view { View }
 
 // A scanner can't see behind a surface, where a thin wall may already have ended. So a reading's
-// weight falls from `full_trust` to 1 between 0.5 and 1.5 voxels behind, and a scan from the other
-// side outweighs it there.
+// weight falls to 1 between 0.5 and 1.5 voxels behind, where one scan from the other side outweighs
+// thousands of them.
 const full_trust = 32.0
 
 type Floats = [F32; lanes]
@@ -548,8 +548,9 @@ inline fn Gauge.read_one(self, spot: Spot, seen: Sight) -> Reading {
 
 inline fn reading_of(along_ray: F32, facing: F32) -> Reading {
   distance = along_ray * facing * (1.0 / head_on)
-  trust = ((distance + 1.5) * full_trust).clamp(1.0, full_trust)
-  weight = if distance.abs() < band { facing * trust } else { 0.0 }
+  trust = smaller((distance + 1.5) * full_trust, full_trust)
+  least = smaller(facing, 1.0)  // A patch that isn't evidence has a facing of 0.
+  weight = if distance.abs() < band { larger(facing * trust, least) } else { 0.0 }
   Reading {
     distance: i32((distance * steps_per_voxel).to_int_clamped(-max_distance, max_distance)),
     weight: i32(weight.to_int_clamped(0, tally.max_weight)),

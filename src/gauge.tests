@@ -49,5 +49,6 @@ test "a slanted reading, or one from behind the surface, weighs less" {
   slanted = view_of(floor_scan(60.0))
   full = weight_at(above, point(0, 0, 1))
   expect (F64(weight_at(slanted, point(0, 0, 1))) / F64(full)).is_near(0.5, 0.02)
-  expect weight_at(above, point(0, 0, -2)) == full / 32
+  expect weight_at(above, point(0, 0, -1)) == full / 2
+  expect weight_at(above, point(0, 0, -2)) == 1
 }

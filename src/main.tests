@@ -46,7 +46,7 @@ test "a ball comes out closed, in its place and facing outward" with scenarios {
 test "gaps in the evidence are listed, and more scans close them" with scenarios {
   with_tool(() => {
     sparse = run_command("fuse {save_scans(ball_scans(14, 32)).join(" ")} -o out.ply --voxel 0.5")
-    expect sparse.stderr == "8,106 vertices, 16,196 triangles, 4 holes, 0 edges\n"
+    expect sparse.stderr == "8,104 vertices, 16,192 triangles, 4 holes, 0 edges\n"
     expect sparse.stdout.lines().map(line => line.cut(',').0)
       == ["kind", "hole", "hole", "hole", "hole"]
     dense = run_command("fuse {save_scans(ball_scans(20, 32)).join(" ")} -o out.ply --voxel 0.5")

@@ -60,10 +60,10 @@ pub fn each_reading(scan: Scan, voxel: Voxel, low: Point, high: Point, visit: fn
     distance = (depth - seen.z) * ray.length_squared().sqrt() * rating * (1.0 / 255.0)
     if rating == 0.0 or not (distance.abs() < 3.0) { return }
 
-    trust = ((distance + 1.5) * 32.0).clamp(1.0, 32.0)
+    trust = ((distance + 1.5) * 32.0).clamp(0.0, 32.0)
     visit(at, Reading {
       distance: i32((distance * 256.0).to_int_clamped()),
-      weight: i32((rating * trust).to_int_clamped()),
+      weight: i32(max((rating * trust).to_int_clamped(), 1)),
     })
   })
 }
