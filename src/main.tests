@@ -90,6 +90,14 @@ test "so does one that has many more scans of its front than of its back" with s
   })
 }
 
+test "the scans of a thin wall's front are no evidence for its back" with scenarios {
+  with_tool(() => {
+    eyes = [vec3(9.0, 0.0, 99.0), vec3(0.0, 9.0, 99.0), vec3(0.0, 9.0, -99.0)]
+    model = fused(eyes.map(eye => scan_from(eye, at => (at.z - 0.3).abs() - 0.75)))
+    expect model.vertices.all(at => at.z.is_near(1.05, 0.25))
+  })
+}
+
 // A sheet that's 12 mm square and 1 mm thick, with nothing behind it.
 const sheet_center = vec3(0.2, 0.3, 0.1)
 
