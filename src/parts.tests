@@ -59,3 +59,15 @@ test "both faces of a wall are in their places, however the scans are shared out
   // A cube's diagonal can reach past the wall's middle, which bends a face by a third of a voxel.
   expect vertices.all(at => wall.distance(at).abs() < 0.35)
 }
+
+test "a face of a wall is in the mesh just when enough scans saw that face" (seed: u64) {
+  set_time_limit(120s)
+  var rng = random.new(seed)
+  wall = any_wall(edit rng)
+  (fronts, backs) = (one_of(edit rng, [1, 2, 3, 12]), one_of(edit rng, [0, 1, 2, 3]))
+  for min_scans in 1..=3 {
+    vertices = wall.fused(fronts, backs, min_scans, edit rng)
+    expect vertices.any(at => wall.height(at) > 0.0) == (fronts >= min_scans)
+    expect vertices.any(at => wall.height(at) < 0.0) == (backs >= min_scans)
+  }
+}
