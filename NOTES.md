@@ -26,6 +26,7 @@ SPEC.md is a short brief, so these were decided here. Each is the owner's to cha
 
 ## Other rules
 - A scan is evidence for a grid point if the point is within 3 voxels of the surface that it saw.
+  For a point that's outside the part, it doesn't count if it has the point a voxel or more behind.
   A cube of the grid gets triangles only if all eight corners have enough evidence.
 - Surface counts only between four neighboring pixels that all have readings, are at most 8 voxels
   apart and are tilted less than about 73 degrees from the scanner.

@@ -79,7 +79,8 @@ src/proofs/ has the longer steps.
   order, for any number of scans of either kind. Choosing the points and the scans for them, and the
   formula for one reading, are only tested.
 - **Evidence.** Each corner of each cube that gets triangles has readings from at least
-  `--min-scans` different scans. This rests on the first two checks below.
+  `--min-scans` different scans. At a corner that's outside the part, that many have it in front of
+  their surface or less than a voxel behind. This rests on the first two checks below.
 - **No cracks.** The pieces list each cube that the surface cuts just once, and no other. Each side
   of a triangle is matched, the other way around, by one triangle of the same cube or of the next,
   unless that cube has an unknown corner. The sides that face such a cube are just those on a
@@ -113,7 +114,8 @@ If one of these fails, the program has a bug, and it panics.
   with every scan, and has its own sums, tetrahedra, vertices and rim.
 - No triangle is flat or is in the mesh twice, and each faces outward.
 - The order of the scans and the number of threads change no byte of the mesh or the list.
-- No surface is made outside the scans' overlap, or across a jump in depth.
+- No surface is made outside the scans' overlap, across a jump in depth, or on a face of a thin wall
+  that too few scans saw.
 - Every opening is listed.
 - The mesh matches a ball, a thin wall and the sample cover. At a thin sheet's free edge it can
   stray by nearly 5 voxels, which NOTES.md explains. All of those scans are simulated.

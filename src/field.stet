@@ -11,7 +11,7 @@ import ./grid {
 }
 import ./halo
 import ./slab
-import ./tally { MinScans, Sample, sums_of }
+import ./tally { MinScans, Sample, steps_per_voxel, sums_of }
 import ./view { View }
 
 pub type Field { pub readonly blocks: List<Block>, indexes: PointIndex }
@@ -25,12 +25,23 @@ pub spec fn scans_that_saw(views: [View], at: Vec3<F32>) -> Int {
   views.count(view => gauge.reading_by(view, at).weight > 0)
 }
 
-// True if enough scans saw each of the block's points that was measured and has a side.
+// How many of them have it in the air, or less than a voxel behind their surface.
+pub spec fn scans_that_saw_air(views: [View], at: Vec3<F32>) -> Int {
+  views.count(view => {
+    reading = gauge.reading_by(view, at)
+    reading.weight > 0 and reading.distance > -steps_per_voxel
+  })
+}
+
+// True if enough scans saw each of the block's points that was measured and has a side, and saw air
+// at each one that's outside.
 pub spec fn has_evidence(block: Block, views: [View], min_scans: Int) -> Bool {
   every index in 0..block_volume {
-    has_side = block.sides().inside.contains(index) or block.sides().outside.contains(index)
-    if has_side and block.measured().contains(index) {
-      scans_that_saw(views, gauge.position(block.at, index)) >= min_scans
+    at = gauge.position(block.at, index)
+    is_outside = block.sides().outside.contains(index)
+    if (is_outside or block.sides().inside.contains(index)) and block.measured().contains(index) {
+      scans_that_saw(views, at) >= min_scans
+        and (not is_outside or scans_that_saw_air(views, at) >= min_scans)
     }
   }
 }
@@ -95,7 +106,8 @@ fn measure(
   block.record(points, gauge.measure(views, visitors, block.at, points, min_scans))
   prove every index in 0..block_volume {
     at = gauge.position(block.at, index)
-    sums_of(gauge.readings_by(views, visitors, at)).scans <= scans_that_saw(views, at)
+    sums = sums_of(gauge.readings_by(views, visitors, at))
+    sums.scans <= scans_that_saw(views, at) and sums.witnesses <= scans_that_saw_air(views, at)
   } by {
     visitors_are_scans(views, visitors, views.size, gauge.position(block.at, index))
   }

@@ -34,6 +34,7 @@ data Group {
   weighted_distances: Ints = [0; lanes],
   weights: Ints = [0; lanes],
   scans: Ints = [0; lanes],
+  witnesses: Ints = [0; lanes],
 }
 
 // Where a scanner sees a group's points.
@@ -180,7 +181,12 @@ inline fn moved(first: Vec3<F32>, number: u16) -> Vec3<F32> {
 }
 
 inline fn Group.subtotal(self, k: Int) -> Subtotal {
-  Subtotal { weighted_distance: @weighted_distances[k], weight: @weights[k], scans: @scans[k] }
+  Subtotal {
+    weighted_distance: @weighted_distances[k],
+    weight: @weights[k],
+    scans: @scans[k],
+    witnesses: @witnesses[k],
+  }
 }
 
 fn add_readings(views: [View], visitors: [u32], edit groups: [Group]) {
@@ -525,14 +531,16 @@ inline fn Gauge.add(self, surface: Surface, seen: Sighting, edit group: Group) {
   proved require @sees(group, seen), @looks_up(seen, surface)
   claim @adds(old group, group)
 
-  var weighted_distances: Ints = [0; lanes], weights: Ints = [0; lanes], scans: Ints = [0; lanes]
+  var weighted_distances: Ints = [0; lanes], weights: Ints = [0; lanes]
+  var scans: Ints = [0; lanes], witnesses: Ints = [0; lanes]
   for k in 0..lanes {
     sums = group.subtotal(k).plus(@read_one(surface.lane(k), seen.lane(k, @has_facings)))
-    (weighted_distances[k], weights[k], scans[k]) =
-      (sums.weighted_distance, sums.weight, sums.scans)
+    (weighted_distances[k], weights[k]) = (sums.weighted_distance, sums.weight)
+    (scans[k], witnesses[k]) = (sums.scans, sums.witnesses)
   }
 
-  (group.weighted_distances, group.weights, group.scans) = (weighted_distances, weights, scans)
+  (group.weighted_distances, group.weights) = (weighted_distances, weights)
+  (group.scans, group.witnesses) = (scans, witnesses)
 }
 
 inline fn Gauge.read_one(self, spot: Spot, seen: Sight) -> Reading {

@@ -130,7 +130,7 @@ pub data RimEdge { from: Vertex, to: Vertex, opposite: Vertex }
 pub data Vertex { number: Size, position: Point }
 
 // No surface is made up. If a mesh's field is one that `field.fuse` returned, then enough scans saw
-// each corner of each cube that has triangles.
+// each corner of each cube that has triangles, and saw air at the corners that are outside.
 pub proof fn triangles_have_evidence(mesh: Mesh, views: [View], min_scans: Int, at: Point) {
   require every block in mesh.field.blocks { field.has_evidence(block, views, min_scans) }
   require is_near_grid(at.x, at.y, at.z), surface.is_cut_corner(mesh.field, at.x, at.y, at.z)
@@ -138,6 +138,9 @@ pub proof fn triangles_have_evidence(mesh: Mesh, views: [View], min_scans: Int, 
   (block, place) = (at.divide(block_side).0, at.divide(block_side).1)
   index = grid.index_in_block(place.x, place.y, place.z)
   claim field.scans_that_saw(views, gauge.position(block, index)) >= min_scans
+  claim if mesh.field.is_outside(at.x, at.y, at.z) {
+    field.scans_that_saw_air(views, gauge.position(block, index)) >= min_scans
+  }
 
   field.owns_its_points(mesh.field, at.x, at.y, at.z)
   if mesh.field.owner(at.x, at.y, at.z) is some(k) {

@@ -80,7 +80,11 @@ pub fn Scene.samples(self) -> Map<Point, Sample> {
     each_reading(each, @voxel, low, high, (at, found) => readings.get_or_insert(at, []).push(found))
   }
 
-  readings.retain((_, found) => found.size >= @min_scans)
+  readings.retain((_, found) => {
+    witnesses = found.count(each => each.distance > -256)
+    (if average(found) < 0 { found.size } else { witnesses }) >= @min_scans
+  })
+
   Map.of_pairs(readings.map((at, found) => (at, average(found))))
 }
 

@@ -19,6 +19,10 @@ pub type Weight = i32 where 0 <= it <= max_weight
 // What one scan says about one point. A weight of 0 means that it says nothing.
 pub data Reading { distance: Distance, weight: Weight }
 
+// True if the scan saw that the point is in the air, give or take a voxel. A scan that has it
+// deeper may be looking at the other face of a thin wall, and can't tell where that ends.
+pub inline fn Reading.is_witness(self) -> Bool { (@weight > 0) & (@distance > -steps_per_voxel) }
+
 // How many scans have to measure a point before it counts as known.
 pub type MinScans = Int where it >= 1
 
@@ -26,8 +30,8 @@ pub type MinScans = Int where it >= 1
 pub type Sample = i16
 pub const unknown: Sample = 32_767
 
-pub type Tally { weighted_distance: Int = 0, weight: Int = 0, scans: Int = 0 }
-  claim 0 <= @scans <= @weight
+pub type Tally { weighted_distance: Int = 0, weight: Int = 0, scans: Int = 0, witnesses: Int = 0 }
+  claim 0 <= @witnesses <= @scans <= @weight
   claim -max_distance * @weight <= @weighted_distance <= max_distance * @weight
 
 pub fn Tally.new() -> Tally { Tally {} }
@@ -37,11 +41,17 @@ pub inline fn Tally.plus(self, reading: Reading) -> Tally {
     weighted_distance: @weighted_distance + Int(reading.distance) * Int(reading.weight),
     weight: @weight + Int(reading.weight),
     scans: @scans + Int(reading.weight > 0),
+    witnesses: @witnesses + Int(reading.is_witness()),
   }
 }
 
 // A Tally of a few scans, whose sums are narrow enough for the lanes of a vector.
-pub data Subtotal { weighted_distance: i32 = 0, weight: i32 = 0, scans: i32 = 0 }
+pub data Subtotal {
+  weighted_distance: i32 = 0,
+  weight: i32 = 0,
+  scans: i32 = 0,
+  witnesses: i32 = 0,
+}
 
 pub const max_subtotal_scans = 256
 
@@ -51,12 +61,13 @@ pub inline fn Subtotal.plus(self, reading: Reading) -> Subtotal {
     weighted_distance: @weighted_distance +% reading.distance * reading.weight,
     weight: @weight +% reading.weight,
     scans: @scans +% min(reading.weight, 1),
+    witnesses: @witnesses +% i32(reading.is_witness()),
   }
 }
 
 pub inline fn Subtotal.is_sound(self) -> Bool {
   (weighted_distance, weight, scans) = (Int(@weighted_distance), Int(@weight), Int(@scans))
-  0 <= scans <= weight <= max_weight * scans
+  0 <= @witnesses <= scans <= weight <= max_weight * scans
     and -max_distance * weight <= weighted_distance <= max_distance * weight
 }
 
@@ -68,26 +79,33 @@ pub inline fn Tally.plus_all(self, subtotal: Subtotal) -> Tally {
     weighted_distance: @weighted_distance + subtotal.weighted_distance,
     weight: @weight + subtotal.weight,
     scans: @scans + subtotal.scans,
+    witnesses: @witnesses + subtotal.witnesses,
   }
 }
 
-// Returns the weighted average, if enough scans measured the point.
+// Returns the weighted average, if enough scans measured the point. A surface is where the air
+// begins, so for a point outside the part, only witnesses count.
 pub inline fn Tally.sample(self, min_scans: MinScans) -> Sample {
-  claim (result == unknown) == (@scans < min_scans)
+  claim if @scans < min_scans { result == unknown }
+  claim if @witnesses >= min_scans { result != unknown }
   claim result == unknown or -max_distance <= result <= max_distance
   claim result == @sums().sample(min_scans)
 
-  if @scans < min_scans { unknown } else { i16(@weighted_distance / @weight) }
+  if @scans < min_scans { return unknown }
+
+  average = @weighted_distance / @weight
+  if average >= 0 and @witnesses < min_scans { unknown } else { i16(average) }
 }
 
 // The exact sums of some readings.
-pub spec data Sums { weighted_distance: Int, weight: Int, scans: Int }
+pub spec data Sums { weighted_distance: Int, weight: Int, scans: Int, witnesses: Int }
 
 pub spec fn sums_of(readings: [Reading]) -> Sums {
   Sums {
     weighted_distance: readings.sum(each => each.distance * each.weight),
     weight: readings.sum(each => each.weight),
     scans: readings.count(each => each.weight > 0),
+    witnesses: readings.count(each => each.is_witness()),
   }
 }
 
@@ -96,20 +114,34 @@ pub spec fn Sums.plus(self, other: Sums) -> Sums {
     weighted_distance: @weighted_distance + other.weighted_distance,
     weight: @weight + other.weight,
     scans: @scans + other.scans,
+    witnesses: @witnesses + other.witnesses,
   }
 }
 
 pub spec fn Tally.sums(self) -> Sums {
-  Sums { weighted_distance: @weighted_distance, weight: @weight, scans: @scans }
+  Sums {
+    weighted_distance: @weighted_distance,
+    weight: @weight,
+    scans: @scans,
+    witnesses: @witnesses,
+  }
 }
 
 pub spec fn Subtotal.sums(self) -> Sums {
-  Sums { weighted_distance: @weighted_distance, weight: @weight, scans: @scans }
+  Sums {
+    weighted_distance: @weighted_distance,
+    weight: @weight,
+    scans: @scans,
+    witnesses: @witnesses,
+  }
 }
 
 // The sample that a point with these sums should have.
 pub spec fn Sums.sample(self, min_scans: Int) -> Int {
-  if @scans < min_scans or @weight <= 0 { unknown } else { @weighted_distance / @weight }
+  if @scans < min_scans or @weight <= 0 { return unknown }
+
+  average = @weighted_distance / @weight
+  if average >= 0 and @witnesses < min_scans { unknown } else { average }
 }
 
 // The order of any number of readings changes nothing.

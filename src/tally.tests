@@ -16,6 +16,12 @@ test "one sure reading doesn't stand in for two" {
   expect average([], 1) == unknown
 }
 
+test "a scan that has a point deep inside counts toward its being inside, but not outside" {
+  deep = Reading { distance: -400, weight: 1 }
+  expect average([Reading { distance: -50, weight: 999 }, deep], 2) == -50
+  expect average([Reading { distance: 50, weight: 999 }, deep], 2) == unknown
+}
+
 test "the average is among the readings, in any order" (readings: List<Reading>) {
   result = average(readings, 1)
   expect average(readings.sorted_by(reading => reading.weight), 1) == result

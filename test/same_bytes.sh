@@ -1,7 +1,7 @@
 #!/bin/sh
-# Tuning mustn't change these checksums. They cover the vector code that only a real build runs, with
-# pixels that are larger than a voxel and ones that are smaller. Renew them only for a new rule, and
-# after `stet test --optimized` has compared that code with the plain version.
+# Tuning mustn't change these checksums. They cover the vector code that only a real build runs,
+# with pixels that are larger than a voxel and ones that are smaller. Renew them only for a new
+# rule, and after `stet test --optimized` has compared that code with the plain version.
 set -eu
 
 expect_sums() {
@@ -16,4 +16,4 @@ expect_sums() {
 expect_sums '2931649213 252174036' --voxel 0.3
 expect_sums '1836942155 57194236' --voxel 0.63 --min-scans 1
 expect_sums '3705861094 22566236' --voxel 1
-expect_sums '3020660534 370656' --voxel 7 --min-scans 4
+expect_sums '2449117696 368152' --voxel 7 --min-scans 4

@@ -7,6 +7,8 @@ proof fn visitors_are_scans(views: [View], visitors: [u32], end: Int, at: Vec3<F
   require visitors.is_empty() or visitors[visitors.size - 1] < end or end == views.size
   decreases visitors.size
   claim sums_of(gauge.readings_by(views, visitors, at)).scans <= scans_that_saw(views[..end], at)
+  claim sums_of(gauge.readings_by(views, visitors, at)).witnesses
+    <= scans_that_saw_air(views[..end], at)
 
   if visitors.last() is some(last) {
     (earlier, before) = (visitors[..visitors.size - 1], min(Int(last), views.size))
