@@ -5,7 +5,7 @@ import server/scenarios {
 }
 import ./scan { Scan }
 import ./scanner
-import ./shapes { Model, ball_center, ball_scans, distance_to_ball, read_ply }
+import ./shapes { Model, ball_center, ball_scans, distance_to_ball, distance_to_box, read_ply }
 
 fn with_tool(scene: fn()) { scenarios.run(main, autostart: false, scene) }
 
@@ -102,8 +102,7 @@ test "the scans of a thin wall's front are no evidence for its back" with scenar
 const sheet_center = vec3(0.2, 0.3, 0.1)
 
 fn distance_to_sheet(at: Vec3<F64>) -> F64 {
-  beyond = (at - sheet_center).abs() - vec3(6.0, 6.0, 0.5)
-  beyond.max(Vec3.zero()).length() + min(max(beyond.x, max(beyond.y, beyond.z)), 0.0)
+  distance_to_box(at - sheet_center, vec3(6.0, 6.0, 0.5))
 }
 
 // A slanted scan takes the air behind the edge for metal, as NOTES.md explains. These limits, in
@@ -126,6 +125,24 @@ test "a thin sheet's mesh strays only at its free edge, and only so far" with sc
     expect faces.any(at => at.z > 0.5) and faces.any(at => at.z < -0.3)
     expect faces.all(at => distance_to_sheet(at).abs() < 0.15 * voxel)
   })
+}
+
+test "a solid block comes out closed, with nothing in the air beside its edges" with scenarios {
+  set_time_limit(120s)
+  with_tool(() => {
+    scans = List.filled_by(60, index => {
+      eye = scanner.spiral_direction(index, 60, -1.0) * 200.0
+      scanner.capture(scanner.aim(eye, Vec3.zero(), 22.0, 44, 44), distance_to_block, _ => true)
+    })
+
+    model = fused(scans)
+    expect model.vertices.all(at => distance_to_block(at).abs() < 0.5)
+    expect model.vertices.size - model.triangles.size / 2 == 2
+  })
+}
+
+fn distance_to_block(at: Vec3<F64>) -> F64 {
+  distance_to_box(at - sheet_center, vec3(5.5, 5.5, 5.5))
 }
 
 test "there's a surface only where enough scans overlap" with scenarios {

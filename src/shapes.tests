@@ -17,6 +17,12 @@ pub const ball_radius = 6.0
 
 pub fn distance_to_ball(at: Vec3<F64>) -> F64 { (at - ball_center).length() - ball_radius }
 
+// The box is centered on the origin, and one of its corners is at `corner`.
+pub fn distance_to_box(at: Vec3<F64>, corner: Vec3<F64>) -> F64 {
+  beyond = at.abs() - corner
+  beyond.max(Vec3.zero()).length() + min(max(beyond.x, max(beyond.y, beyond.z)), 0.0)
+}
+
 // Returns scans of the ball from all around it.
 pub fn ball_scans(count: Size, side: Side) -> List<Scan> {
   List.filled_by(count, index => {
