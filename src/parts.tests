@@ -4,12 +4,13 @@
 // These tests know nothing about them. A voxel is 1 mm.
 import random { Rng }
 import vectors { Vec3, vec3 }
+import extra/space { Mat3 }
 import ./field
 import ./mesh
 import ./plain { any_direction, one_of }
 import ./scan { Scan }
 import ./scanner
-import ./shapes { views_of }
+import ./shapes { distance_to_box, views_of }
 import ./tally { MinScans, steps_per_voxel }
 
 fn vertices_of(scans: [Scan], min_scans: MinScans) -> List<Vec3<F64>> {
@@ -70,4 +71,27 @@ test "a face of a wall is in the mesh just when enough scans saw that face" (see
     expect vertices.any(at => wall.height(at) > 0.0) == (fronts >= min_scans)
     expect vertices.any(at => wall.height(at) < 0.0) == (backs >= min_scans)
   }
+}
+
+test "the mesh stays near a box's sharp edges, however many scans there are" (seed: u64) {
+  set_time_limit(120s)
+  var rng = random.new(seed)
+  x = any_direction(edit rng)
+  y = x.cross(any_direction(edit rng)).normalize_or_zero()
+  turn = Mat3 { x, y, z: x.cross(y) }
+  center = vec3(rng.float(), rng.float(), rng.float())
+
+  // A thin plate's narrow face is hardly seen, so its edges are the least sure.
+  (thickness, limit) = one_of(edit rng, [(2.0, 2.5), (4.0, 1.5), (10.0, 1.5)])
+  corner = vec3(4.0 + 2.0 * rng.float(), 4.0 + 2.0 * rng.float(), thickness / 2.0)
+  count = one_of(edit rng, [12, 24, 60])
+  scans = List.filled_by(count, index => {
+    eye = scanner.spiral_direction(index, count, -1.0) * 200.0
+    camera = scanner.aim(eye, Vec3.zero(), 22.0, 44, 44)
+    scanner.capture(camera, at => distance_to_box(turn.apply(at - center), corner), _ => true)
+  })
+
+  vertices = vertices_of(scans, 2).map(at => turn.apply(at - center))
+  expect vertices.any(at => at.z > 0.5) and vertices.any(at => at.z < -0.5)
+  expect vertices.all(at => distance_to_box(at, corner).abs() < limit)
 }
