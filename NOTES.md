@@ -3,12 +3,12 @@
 ## Open questions
 SPEC.md is a short brief, so these were decided here. Each is the owner's to change.
 
-- **How far may the mesh stray at a sharp edge?** This is where rule 6 is weakest. A slanted scan
-  takes the air just behind an edge for metal, and the scans that see through that air don't vote
-  against it. So the edge can grow spurs, and more scans make it worse. On a 1 mm sheet, 24 scans
-  give up to 1.2 mm at a voxel of 0.5, and 60 give 1.8 mm there and 4.6 mm at a voxel of 1. The
-  faces are right to 0.15 of a voxel. The cure is to let a pixel with no reading vote for empty
-  space, but an oil stain looks the same, so that could eat real surface. It's left as it is.
+- **How far may the mesh stray at a thin sheet's free edge?** This is where rule 6 is weakest. A
+  slanted scan takes the air just behind an edge for metal, and the scans that see through that air
+  to nothing don't vote against it. So the edge can grow spurs. On simulated plates they're usually
+  under a voxel. The worst of 2,500 was 1.2 voxels on a plate that's 4 voxels thick, 2.2 at 2 thick
+  and 3.3 at 1 thick. The cure is to let a pixel with no reading vote for empty space, but an oil
+  stain looks the same, so that could eat real surface. It's left as it is.
 - **What does a scan look like?** A 16-bit PGM picture of depths, with the lens, the pose and the
   depth unit in its header. Lengths are in millimeters. A real scanner's files need converting.
 - **How much evidence is too little?** Fewer than two scans, unless `--min-scans` says otherwise.
@@ -25,9 +25,9 @@ SPEC.md is a short brief, so these were decided here. Each is the owner's to cha
 7. A run never damages a scan, and never leaves half a mesh.
 
 ## Other rules
-- A scan is evidence for a grid point if the point is within 3 voxels of the surface that it saw.
-  For a point that's outside the part, it doesn't count if it has the point a voxel or more behind.
-  A cube of the grid gets triangles only if all eight corners have enough evidence.
+- A scan is evidence for a grid point from 3 voxels in front of the surface that it saw to 2 behind,
+  or to 1 behind if the point is outside the part. A cube of the grid gets triangles only if all
+  eight corners have enough evidence, and the average puts none over 2 voxels from the surface.
 - Surface counts only between four neighboring pixels that all have readings, are at most 8 voxels
   apart and are tilted less than about 73 degrees from the scanner.
 - A slanted reading weighs less than a head-on one. So does one from over half a voxel behind the

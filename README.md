@@ -11,7 +11,7 @@ Build it with `stet build`, which writes tmp/main. Then try it on a made-up, den
 It saves the mesh as a binary PLY file, and prints the holes as CSV and a summary on standard error:
 
     kind,x,y,z,width,rim_length,facing_x,facing_y,facing_z
-    hole,0.960,5.503,1.267,413.020,1433.709,0.000,0.001,-1.000
+    hole,0.957,5.503,1.267,413.014,1433.762,0.000,0.001,-1.000
     hole,-89.609,-69.567,77.962,31.810,111.166,-0.282,-0.518,0.808
     596,305 vertices, 1,189,326 triangles, 2 holes, 0 edges
 
@@ -75,9 +75,9 @@ src/proofs/ has the longer steps.
   Cropping keeps every pixel's depth, at its own column and row. Cutting a large file into pieces
   to read it is only tested.
 - **Order.** A measured point's sample is the weighted average of the readings from the scans that
-  it's measured with, each counted once, or is unknown if there are too few. So it's the same in any
-  order, for any number of scans of either kind. Choosing the points and the scans for them, and the
-  formula for one reading, are only tested.
+  it's measured with, each counted once, or is unknown if too few are evidence or that average is
+  over 2 voxels. So it's the same in any order, for any number of scans of either kind. Choosing the
+  points and the scans for them, and the formula for one reading, are only tested.
 - **Evidence.** Each corner of each cube that gets triangles has readings from at least
   `--min-scans` different scans. At a corner that's outside the part, that many have it in front of
   their surface or less than a voxel behind. This rests on the first two checks below.
@@ -117,6 +117,7 @@ If one of these fails, the program has a bug, and it panics.
 - No surface is made outside the scans' overlap, across a jump in depth, or on a face of a thin wall
   that too few scans saw.
 - Every opening is listed.
-- The mesh matches a ball, a thin wall and the sample cover. At a thin sheet's free edge it can
-  stray by nearly 5 voxels, which NOTES.md explains. All of those scans are simulated.
+- The mesh matches a ball, boxes, walls with any share of the scans on each face, and the sample
+  cover. At a thin sheet's free edge it can stray by 2 or 3 voxels, which NOTES.md explains. All of
+  those scans are simulated.
 - A kill or a power loss leaves the old mesh or the new one.

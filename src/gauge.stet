@@ -13,8 +13,8 @@ import ./grid { Point, PointSet, block_side, block_volume }
 import ./picture { Picture, Rater, head_on, lanes, larger, smaller }
 import ./scan { Camera }
 import ./tally {
-  MinScans, Reading, Sample, Subtotal, Sums, Tally, sums_of, band, max_distance, max_subtotal_scans,
-  steps_per_voxel,
+  MinScans, Reading, Sample, Subtotal, Sums, Tally, sums_of, band, corner_reach, max_distance,
+  max_subtotal_scans, steps_per_voxel,
 }
 import ./view { View }
 
@@ -558,7 +558,8 @@ inline fn reading_of(along_ray: F32, facing: F32) -> Reading {
   distance = along_ray * facing * (1.0 / head_on)
   trust = smaller((distance + 1.5) * full_trust, full_trust)
   least = smaller(facing, 1.0)  // A patch that isn't evidence has a facing of 0.
-  weight = if distance.abs() < band { larger(facing * trust, least) } else { 0.0 }
+  is_near = (distance > -corner_reach) & (distance < band)
+  weight = if is_near { larger(facing * trust, least) } else { 0.0 }
   Reading {
     distance: i32((distance * steps_per_voxel).to_int_clamped(-max_distance, max_distance)),
     weight: i32(weight.to_int_clamped(0, tally.max_weight)),

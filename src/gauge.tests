@@ -3,8 +3,10 @@ import ./plain { any_scene }
 import ./shapes { floor_scan, view_of, views_of }
 import ./tally { unknown }
 
-fn subtotal_at(view: View, at: Point) -> Subtotal {
-  var groups = [Group { xs: [F32(at.x); lanes], ys: [F32(at.y); lanes], zs: [F32(at.z); lanes] }]
+// Measures the place that's `lift` above a point of the grid.
+fn subtotal_at(view: View, at: Point, lift: F32 = 0.0) -> Subtotal {
+  z = F32(at.z) + lift
+  var groups = [Group { xs: [F32(at.x); lanes], ys: [F32(at.y); lanes], zs: [z; lanes] }]
   add_readings([view], [0], edit groups)
   groups[0].subtotal(0)
 }
@@ -14,9 +16,9 @@ fn weight_at(view: View, at: Point) -> i32 { subtotal_at(view, at).weight }
 test "a reading is the distance to the surface, even from a slanted scan" {
   view = view_of(floor_scan(each(0.0, 30.0, 60.0)))
   grid.each_point(point(-1, -1, -2), point(1, 1, 2), at => {
-    sums = subtotal_at(view, at)
+    sums = subtotal_at(view, at, 0.125)
     expect sums.weight > 0
-    expect (sums.weighted_distance / sums.weight - at.z * steps_per_voxel).abs()
+    expect (sums.weighted_distance / sums.weight - (at.z * steps_per_voxel + 32)).abs()
       <= steps_per_voxel / 16
   })
 }
@@ -39,7 +41,7 @@ test "each chosen point of a block gets the plain version's sample" (seed: u64, 
 
 test "a scan says nothing far from its surface, out of its sight or behind its back" {
   view = view_of(floor_scan(0.0))
-  at = each(point(0, 0, 4), point(0, 0, -4), point(20, 0, 0), point(0, -20, 0), point(0, 0, 400))
+  at = each(point(0, 0, 4), point(0, 0, -3), point(20, 0, 0), point(0, -20, 0), point(0, 0, 400))
   expect weight_at(view, at) == 0
   expect weight_at(view, point(0, 0, 200)) == 0  // This is where the scanner is.
 }
@@ -50,5 +52,5 @@ test "a slanted reading, or one from behind the surface, weighs less" {
   full = weight_at(above, point(0, 0, 1))
   expect (F64(weight_at(slanted, point(0, 0, 1))) / F64(full)).is_near(0.5, 0.02)
   expect weight_at(above, point(0, 0, -1)) == full / 2
-  expect weight_at(above, point(0, 0, -2)) == 1
+  expect subtotal_at(above, point(0, 0, -2), 0.125).weight == 1
 }

@@ -105,12 +105,10 @@ fn distance_to_sheet(at: Vec3<F64>) -> F64 {
   distance_to_box(at - sheet_center, vec3(6.0, 6.0, 0.5))
 }
 
-// A slanted scan takes the air behind the edge for metal, as NOTES.md explains. These limits, in
-// millimeters, are how far that goes today. They may fall, but shouldn't be raised.
-test "a thin sheet's mesh strays only at its free edge, and only so far" with scenarios {
+test "a thin sheet's mesh is on its faces, and within half a voxel of its free edge"
+    with scenarios {
   set_time_limit(120s)
-  (count, voxel, limit) =
-    each((6, 1.0, 0.5), (24, 0.5, 1.2), (24, 1.0, 1.4), (60, 0.5, 1.9), (60, 1.0, 4.7))
+  (count, voxel) = each((6, 1.0), (24, 0.5), (24, 1.0), (60, 0.5), (60, 1.0))
   with_tool(() => {
     scans = List.filled_by(count, index => {
       eye = scanner.spiral_direction(index, count, -1.0) * 200.0
@@ -118,8 +116,7 @@ test "a thin sheet's mesh strays only at its free edge, and only so far" with sc
     })
 
     vertices = fused(scans, "--voxel {voxel}").vertices
-    expect vertices.all(at => distance_to_sheet(at).abs() < limit)
-    expect vertices.count(at => distance_to_sheet(at).abs() < voxel / 2.0) > vertices.size * 3 / 4
+    expect vertices.all(at => distance_to_sheet(at).abs() < voxel / 2.0)
 
     faces = vertices.filter(at => max(at.x.abs(), at.y.abs()) < 6.0 - 3.0 * voxel)
     expect faces.any(at => at.z > 0.5) and faces.any(at => at.z < -0.3)

@@ -166,15 +166,15 @@ test "a point that's less than a step behind the surface is outside, and its sla
     scan: wall,
     block: point(0, 0, 0),
     normal: toward_scanner,
-  }) == 6
+  }) == 5
 }
 
 test "a block is covered though only rounding brings one of its points into the band" {
-  // The band ends 0.0007 before the block, but the nearest F32 to the scanner's z is 29,884.
-  wall = wall_scan(vec3(8.0, 8.0, 29_883.9991), 97.0002, 400.0, 3)
+  // The band begins 0.0007 after the block, but the nearest F32 to the scanner's z is 29,884.
+  wall = wall_scan(vec3(8.0, 8.0, 29_884.0009), 101.9998, 400.0, 3)
   expect expect_nothing_skipped(Encounter {
     scan: wall,
-    block: point(0, 0, 1874),
+    block: point(0, 0, 1873),
     normal: toward_scanner,
   }) == 1
 }

@@ -58,7 +58,7 @@ pub fn each_reading(scan: Scan, voxel: Voxel, low: Point, high: Point, visit: fn
     depth = (upper + (lower - upper) * (y - F32(row))) * F32(scan.unit / voxel)
     rating = F32(facing(scan, voxel, column, row))
     distance = (depth - seen.z) * ray.length_squared().sqrt() * rating * (1.0 / 255.0)
-    if rating == 0.0 or not (distance.abs() < 3.0) { return }
+    if rating == 0.0 or not (-2.0 < distance < 3.0) { return }
 
     trust = ((distance + 1.5) * 32.0).clamp(0.0, 32.0)
     visit(at, Reading {
@@ -83,6 +83,7 @@ pub fn Scene.samples(self) -> Map<Point, Sample> {
   readings.retain((_, found) => {
     witnesses = found.count(each => each.distance > -256)
     (if average(found) < 0 { found.size } else { witnesses }) >= @min_scans
+      and average(found) <= 512
   })
 
   Map.of_pairs(readings.map((at, found) => (at, average(found))))
@@ -284,8 +285,8 @@ test "so does the sample cover" {
 test "so do hundreds of scans of one place, whose sums outgrow 32 bits" {
   set_time_limit(120s)
   camera = scanner.aim(vec3(0.0, 0.0, 100.0), Vec3.zero(), 3.0, 4, 4)
-  near = scanner.capture(camera, at => at.z - 2.9, _ => true)
-  far = scanner.capture(camera, at => at.z + 2.5, _ => true)
+  near = scanner.capture(camera, at => at.z - 1.9, _ => true)
+  far = scanner.capture(camera, at => at.z + 1.9, _ => true)
   scans = List.filled(700, far) + List.filled(20, near)
   expect expect_plain_mesh(Scene {
     scans,

@@ -5,8 +5,15 @@
 // Distances are whole numbers of steps, and a voxel is this many steps wide.
 pub const steps_per_voxel = 256
 
-// A scan only speaks for points that are within this many voxels of the surface that it saw. A cube
-// that the surface cuts has corners up to 1.73 voxels from it, and the rest allows for noise.
+// A cube that the surface cuts has corners up to 1.73 voxels from it, and the rest allows for
+// noise. So the field has no use for a point that's farther than this, and near a sharp edge it
+// would do harm: a slanted scan takes the air behind the edge for metal, and a surface would be
+// made between that and the air which the other scans saw.
+pub const corner_reach = 2
+const max_sample = corner_reach * steps_per_voxel
+
+// A scan speaks for points from `corner_reach` voxels behind the surface that it saw to this many
+// in front. It goes farther in front, where it can see, so as to outvote such a scan.
 pub const band = 3
 pub const max_distance = band * steps_per_voxel
 
@@ -83,18 +90,25 @@ pub inline fn Tally.plus_all(self, subtotal: Subtotal) -> Tally {
   }
 }
 
-// Returns the weighted average, if enough scans measured the point. A surface is where the air
-// begins, so for a point outside the part, only witnesses count.
+// Returns the weighted average, if enough scans measured the point and it's near the surface. A
+// surface is where the air begins, so for a point outside the part, only witnesses count.
 pub inline fn Tally.sample(self, min_scans: MinScans) -> Sample {
   claim if @scans < min_scans { result == unknown }
-  claim if @witnesses >= min_scans { result != unknown }
-  claim result == unknown or -max_distance <= result <= max_distance
+  claim if @witnesses >= min_scans and @weighted_distance <= max_sample * @weight {
+    result != unknown
+  }
+
+  claim result == unknown or -max_distance <= result <= max_sample
   claim result == @sums().sample(min_scans)
 
   if @scans < min_scans { return unknown }
 
   average = @weighted_distance / @weight
-  if average >= 0 and @witnesses < min_scans { unknown } else { i16(average) }
+  if average > max_sample or average >= 0 and @witnesses < min_scans {
+    unknown
+  } else {
+    i16(average)
+  }
 }
 
 // The exact sums of some readings.
@@ -141,7 +155,7 @@ pub spec fn Sums.sample(self, min_scans: Int) -> Int {
   if @scans < min_scans or @weight <= 0 { return unknown }
 
   average = @weighted_distance / @weight
-  if average >= 0 and @witnesses < min_scans { unknown } else { average }
+  if average > max_sample or average >= 0 and @witnesses < min_scans { unknown } else { average }
 }
 
 // The order of any number of readings changes nothing.

@@ -27,6 +27,11 @@ test "the average is among the readings, in any order" (readings: List<Reading>)
   expect average(readings.sorted_by(reading => reading.weight), 1) == result
   counted = readings.filter(reading => reading.weight > 0)
   if counted.is_empty() { return }
+  if counted.sum(each => Int(each.distance - max_sample - 1) * Int(each.weight)) >= 0 {
+    expect result == unknown
+    return
+  }
+
   expect counted.any(each => each.distance <= result)
     and counted.any(each => each.distance >= result)
 }

@@ -13,7 +13,7 @@ expect_sums() {
 }
 
 "$PROGRAM" sample --out scans --scans 12 --pixels 700
-expect_sums '2931649213 252174036' --voxel 0.3
-expect_sums '1836942155 57194236' --voxel 0.63 --min-scans 1
-expect_sums '3705861094 22566236' --voxel 1
-expect_sums '2449117696 368152' --voxel 7 --min-scans 4
+expect_sums '3421747319 252174036' --voxel 0.3
+expect_sums '403391009 57194236' --voxel 0.63 --min-scans 1
+expect_sums '3835465602 22566236' --voxel 1
+expect_sums '3421035909 367851' --voxel 7 --min-scans 4
