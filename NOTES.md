@@ -9,6 +9,14 @@ SPEC.md is a short brief, so these were decided here. Each is the owner's to cha
   under a voxel. The worst of 2,500 was 1.2 voxels on a plate that's 4 voxels thick, 2.2 at 2 thick
   and 3.3 at 1 thick. The cure is to let a pixel with no reading vote for empty space, but an oil
   stain looks the same, so that could eat real surface. It's left as it is.
+- **Are the real scanner's pixels finer than its noise?** A patch's tilt is judged from four
+  neighboring pixels, so such noise looks like a steep slope, and the patch is dropped. A larger
+  voxel doesn't help. With pixels 0.07 mm apart, noise of 0.05 mm leaves false holes in a ball, and
+  0.15 mm leaves almost no mesh. The cure is to smooth or shrink such scans as they're read, which
+  would round sharp edges. It's left to whatever converts the scans.
+- **Should a small stain on a thin wall be a hole?** If the other face was scanned, those scans have
+  metal under the stain, and slanted ones of this face have air over it. So a stain of about 4
+  voxels can be covered, up to 0.75 of a voxel out of place, and not be listed.
 - **What does a scan look like?** A 16-bit PGM picture of depths, with the lens, the pose and the
   depth unit in its header. Lengths are in millimeters. A real scanner's files need converting.
 - **How much evidence is too little?** Fewer than two scans, unless `--min-scans` says otherwise.

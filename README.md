@@ -22,7 +22,7 @@ outline of a sheet or an island.
 
 | Option | Default | Meaning |
 |-|-|-|
-| `--voxel MM` | 1 | The grid's spacing. Keep it well above the scanner's noise, and under two thirds of any wall that's scanned from both sides. |
+| `--voxel MM` | 1 | The grid's spacing. Keep it well above the scanner's noise, and at most half of any wall that's scanned from both sides. |
 | `--min-scans N` | 2 | How many scans have to measure a place for it to get a surface |
 | `--threads N` | one for each core | The most threads to use |
 
@@ -42,6 +42,8 @@ A scan is a binary 16-bit PGM picture with three comments in its header:
 - The pose is a rotation and the scanner's position in millimeters, row by row. It takes the
   scanner's own space, where x points right, y down and z ahead, to the part's.
 - Each pixel is a depth along the scanner's z, in steps of MM millimeters, or 0 for no reading.
+- The noise, and a step, have to be well under the gap between pixels on the part. Shrink or smooth
+  a scan that's finer than that, or most of it will be dropped as too steep.
 
 ## How it works
 | Step | Where, in src/ |
@@ -80,7 +82,8 @@ src/proofs/ has the longer steps.
   points and the scans for them, and the formula for one reading, are only tested.
 - **Evidence.** Each corner of each cube that gets triangles has readings from at least
   `--min-scans` different scans. At a corner that's outside the part, that many have it in front of
-  their surface or less than a voxel behind. This rests on the first two checks below.
+  their surface or less than a voxel behind. This rests on the first two checks below. It doesn't
+  say that those scans saw the surface inside that cube, or that the mesh is where the part is.
 - **No cracks.** The pieces list each cube that the surface cuts just once, and no other. Each side
   of a triangle is matched, the other way around, by one triangle of the same cube or of the next,
   unless that cube has an unknown corner. The sides that face such a cube are just those on a
