@@ -196,6 +196,8 @@ proof fn visitors_add_up(
     readings_by(views, visitors, at),
     readings_by(views, some_visitors + others, at),
   )
+
+  // In that order the readings are two lists end to end, whose sums add.
   prove readings_by(views, some_visitors + others, at)
     == readings_by(views, some_visitors, at) + readings_by(views, others, at)
 }
