@@ -167,6 +167,31 @@ test "no wall is made up between a near edge and what's behind it" with scenario
   })
 }
 
+fn has_warning(ran: CommandResult) -> Bool {
+  ran.stderr.lines() is [first, _] and first.contains("too steep") and first.contains("--shrink")
+}
+
+// A ball that's 16 mm across, in pixels that are 0.07 mm apart and have 0.15 mm of noise.
+fn noisy_ball_scans() -> List<Scan> {
+  List.filled_by(24, index => {
+    eye = ball_center + scanner.spiral_direction(index, 24, -1.0) * 200.0
+    camera = scanner.aim(eye, ball_center, 260.0 * 0.07, 260, 260)
+    var taken = scanner.capture(camera, distance_to_noisy_ball, _ => true)
+    scanner.add_noise(edit taken, 0.15, u64(index))
+    taken
+  })
+}
+
+fn distance_to_noisy_ball(at: Vec3<F64>) -> F64 { (at - ball_center).length() - 8.0 }
+
+test "fine, noisy scans of a ball aren't thrown away in silence" with scenarios {
+  set_time_limit(120s)
+  with_tool(() => {
+    ran = run_command("fuse {save_scans(noisy_ball_scans()).join(" ")} -o out.ply")
+    expect ran.exit_code == 0 and has_warning(ran)
+  })
+}
+
 test "the order of the scans changes nothing that's written" with scenarios {
   with_tool(() => {
     names = save_scans(ball_scans(5, 20))
