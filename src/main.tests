@@ -1,8 +1,10 @@
 // These tests run the real main on a simulated machine.
+import random
 import vectors { Vec3, vec3 }
 import server/scenarios {
   CommandResult, check_all_or_nothing, read_file, read_file_bytes, run_command, write_file,
 }
+import ./plain { any_direction, one_of }
 import ./scan { Scan }
 import ./scanner
 import ./shapes { Model, ball_center, ball_scans, distance_to_ball, distance_to_box, read_ply }
@@ -189,6 +191,30 @@ test "fine, noisy scans of a ball aren't thrown away in silence" with scenarios 
   with_tool(() => {
     ran = run_command("fuse {save_scans(noisy_ball_scans()).join(" ")} -o out.ply")
     expect ran.exit_code == 0 and has_warning(ran)
+  })
+}
+
+test "there's a warning just when over a quarter of all the patches are too steep" (seed: u64)
+    with scenarios {
+  var rng = random.new(seed)
+  scans = List.filled_by(1 + rng.below(4), _ => {
+    (width, height) = (1 + rng.below(40), 1 + rng.below(40))
+    gap = one_of(edit rng, [0.07, 0.3, 1.0])
+    eye = (vec3(0.0, 0.0, 1.0) + any_direction(edit rng) * 0.97).normalize_or_zero() * 200.0
+    camera = scanner.aim(eye, Vec3.zero(), F64(width) * gap, width, height)
+    radius = F64(width) * gap * rng.float()
+    var taken = scanner.capture(camera, at => at.z, at => at.length() < radius)
+    scanner.add_noise(edit taken, gap * one_of(edit rng, [0.0, 0.5, 1.0, 2.0]), rng.next())
+    taken
+  })
+
+  counts = scans.map(plain.count_patches)
+  is_due = 4 * counts.sum(each => each.1) > counts.sum(each => each.0)
+  voxel = one_of(edit rng, [1.0, 3.0])
+  with_tool(() => {
+    ran = run_command("fuse {save_scans(scans).join(" ")} -o out.ply --voxel {voxel}")
+    expect has_warning(ran) == is_due
+    expect ran.stderr.lines().size == 1 + Int(is_due)
   })
 }
 

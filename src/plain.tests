@@ -30,6 +30,22 @@ pub fn facing(scan: Scan, voxel: Voxel, column: Int, row: Int) -> u8 {
   if cosine >= 0.3 { u8((cosine * 255.0 + 0.5).to_int_clamped(0, 255)) } else { 0 }
 }
 
+// Returns how many of a scan's patches have four readings, and how many of those are too steep.
+pub fn count_patches(scan: Scan) -> (Int, Int) {
+  var whole = 0, steep = 0
+  for row in 0..scan.camera.height - 1 {
+    for column in 0..scan.camera.width - 1 {
+      if corner_depths(scan, column, row).has(0.0) { continue }
+
+      // At the largest voxel, no patch is dropped for its width.
+      whole += 1
+      if facing(scan, 1000.0, column, row) == 0 { steep += 1 }
+    }
+  }
+
+  (whole, steep)
+}
+
 fn corner_depths(scan: Scan, column: Int, row: Int) -> [F32; 4] {
   upper = scan.depths[row * scan.camera.width + column..]
   lower = upper[scan.camera.width..]
