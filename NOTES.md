@@ -27,10 +27,12 @@ SPEC.md is a short brief, so these were decided here. Each is the owner's to cha
 1. The mesh has no cracks: it is open only where the evidence ends, and never at a block's border.
 2. No vertex or triangle is in the mesh twice, and no triangle has zero area.
 3. No surface is made up where too few scans measured the part.
-4. The order of the scans and the number of threads never change a byte of the results.
+4. The order of the scans and the number of threads never change a byte of the mesh, the list or the
+   warning.
 5. Every opening in the mesh is on the list of holes.
 6. The mesh lies where the part is, dents included, and faces outward.
 7. A run never damages a scan, and never leaves half a mesh.
+8. If over a quarter of the scans' patches are dropped as too steep, the restorer is told.
 
 ## Other rules
 - A scan is evidence for a grid point from 3 voxels in front of the surface that it saw to 2 behind,
@@ -38,6 +40,10 @@ SPEC.md is a short brief, so these were decided here. Each is the owner's to cha
   eight corners have enough evidence, and the average puts none over 2 voxels from the surface.
 - Surface counts only between four neighboring pixels that all have readings, are at most 8 voxels
   apart and are tilted less than about 73 degrees from the scanner.
+- The warning's share is exact for a scan with up to 2,048 patches, and is estimated from that many
+  of a larger one's, so a share within a point or two of a quarter can go either way. Each scan
+  counts for as many patches as it has. A steep patch counts even if its pixels are also too far
+  apart, so `--voxel` doesn't change the warning. There's none if a scan is refused.
 - A slanted reading weighs less than a head-on one. So does one from over half a voxel behind the
   surface, and from 1.5 voxels it weighs almost nothing, which keeps a thin wall from swelling.
 - A scan that sees through a place doesn't vote against it. Anything that enough scans saw, such as

@@ -28,6 +28,14 @@ outline of a sheet or an island.
 
 It exits with 1 if there's no mesh to save, 2 for a bad scan or option, and 3 if output was lost.
 
+## Fine, noisy scans
+The surface between four neighboring pixels is a *patch*, and one that's tilted over about 73
+degrees from the scanner is dropped. Noise that's near the gap between pixels looks like such a
+tilt, and neither rescanning nor a larger voxel helps. So if over a quarter of all the patches that
+have four readings are too steep, a line on standard error says so, and changes nothing else:
+
+    scanfuse: warning: about 79% of the scans' patches were dropped as too steep; if they're noisy, try a larger --shrink
+
 ## A scan
 A scan is a binary 16-bit PGM picture with three comments in its header:
 
@@ -49,6 +57,7 @@ A scan is a binary 16-bit PGM picture with three comments in its header:
 | Step | Where, in src/ |
 |-|-|
 | Each scan is cropped to its readings as it's read, and its pixels are rated | scan, readings, picture |
+| A fixed sample of its patches shows how many are too steep | census |
 | It lists the blocks of 16×16×16 grid points near its surface | relief, coverage, view |
 | The highest and lowest pixels near a block rule out a side for most of its points | window, slab |
 | Threads measure the other points' average signed distance, using integer sums | field, gauge, tally, block |
@@ -119,6 +128,8 @@ If one of these fails, the program has a bug, and it panics.
 - The order of the scans and the number of threads change no byte of the mesh or the list.
 - No surface is made outside the scans' overlap, across a jump in depth, or on a face of a thin wall
   that too few scans saw.
+- The warning is given just when over a quarter of the patches are too steep, give or take the
+  sample's error on large scans.
 - Every opening is listed.
 - The mesh matches a ball, boxes, walls with any share of the scans on each face, and the sample
   cover. At a thin sheet's free edge it can stray by 2 or 3 voxels, which NOTES.md explains. All of

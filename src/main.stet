@@ -4,6 +4,7 @@ import cores
 import file_changes
 import io
 import system
+import ./census
 import ./coverage
 import ./field
 import ./grid { Voxel }
@@ -143,6 +144,13 @@ fn fill_field(files: [cli.File], options: FuseOptions) -> field.Field {
     if views[..index].find_where(other => other.is_same_scan(each)) is some(earlier) {
       fail bad_input("{files[earlier].text()} and {files[index].text()} are the same scan")
     }
+  }
+
+  if census.percent_to_warn_of(views.map(each => each.census)) is some(percent) {
+    io.print_error(
+      "scanfuse: warning: about {percent}% of the scans' patches were dropped as too steep; "
+        + "if they're noisy, try a larger --shrink"
+    )
   }
 
   field.fuse(views, options.min_scans)

@@ -11,6 +11,18 @@ pub inline fn below(word: u64, count: Int) -> Int {
   low.count_ones()
 }
 
+// Returns the position of the set bit that has `rank` others below it.
+pub inline fn find(word: u32, rank: Int) -> Int {
+  claim 0 <= result < 32
+
+  var at = 0
+  for step in [16, 8, 4, 2, 1] {
+    at += if below(word, at + step) <= rank { step } else { 0 }
+  }
+
+  at
+}
+
 pub proof fn zeros_add_nothing(word: u64, start: Int, end: Int) {
   require 0 <= start <= end <= 64, every k in start..end { not has_bit(word, k) }
   claim count_ones(word, end) == count_ones(word, start)

@@ -119,12 +119,23 @@ pub fn Picture.rate_all(edit self) {
 pub inline fn Picture.facing(self, column: Size, row: Size) -> u8 {
   require column < @width, row < @height - 1
 
-  at = row * @width + column
-  if @is_rated() { return @facings[at] }
+  if @is_rated() { @facings[row * @width + column] } else { @facing_by(@rater, column, row) }
+}
 
+// True if a patch that has four readings is too steep, whether or not it's also too wide.
+pub inline fn Picture.is_steep(self, column: Size, row: Size) -> Bool {
+  require column < @width, row < @height - 1
+
+  @facing_by(Rater { ..@rater, max_depth: F32.infinity() }, column, row) == 0
+}
+
+inline fn Picture.facing_by(self, rater: Rater, column: Size, row: Size) -> u8 {
+  require column < @width, row < @height - 1
+
+  at = row * @width + column
   (a, b, c, d) = (@depths[at], @depths[at + 1], @depths[at + @width], @depths[at + @width + 1])
   ray = vec3(@ray_xs[column], @ray_ys[row], 1.0)
-  (dot, squared_lengths) = @rater.rate(F32(a), F32(b), F32(c), F32(d), ray)
+  (dot, squared_lengths) = rater.rate(F32(a), F32(b), F32(c), F32(d), ray)
   facing_of(dot, squared_lengths)
 }
 

@@ -1,13 +1,14 @@
 // Scans and fields whose true contents are known, for the tests of several modules.
 import random
 import vectors { Vec3, vec3 }
+import extra/space { Affine, Mat3 }
 import ./block { Block }
 import ./field { Field }
 import ./grid { Point, PointSet, block_side, point }
 import ./tally { Sample, unknown }
 import ./picture { Picture }
 import ./readings { Readings }
-import ./scan { Scan, Side }
+import ./scan { Camera, Lens, Scan, Side }
 import ./scanner
 import ./view { View }
 
@@ -36,6 +37,23 @@ pub fn floor_scan(degrees: F64) -> Scan {
   eye = vec3(0.6, 0.8, 0.0) * degrees.to_radians().sin()
     + vec3(0.0, 0.0, degrees.to_radians().cos())
   scanner.capture(scanner.aim(eye * 200.0, Vec3.zero(), 24.0, 24, 20), at => at.z, _ => true)
+}
+
+// A scan that looks along z from `eye`, in steps of 0.01 mm. At 100 mm, its pixels are 0.1 mm
+// apart.
+pub fn scan_of(
+  width: Side,
+  height: Side,
+  depth_at: fn(Int, Int) -> Int,
+  eye: Vec3<F64> = vec3(10.0, 20.0, 0.0),
+) -> Scan {
+  (center_x, center_y) = (F64(width - 1) / 2.0, F64(height - 1) / 2.0)
+  lens = Lens { focal_x: 1000.0, focal_y: 1000.0, center_x, center_y }
+  Scan {
+    camera: Camera { lens, pose: Affine { linear: Mat3.identity(), at: eye }, width, height },
+    unit: 0.01,
+    depths: List.filled_by(width * height, at => u16(depth_at(at % width, at / width))),
+  }
 }
 
 pub fn picture_of(taken: Scan, voxel: F64 = 1.0) -> Picture {

@@ -1,5 +1,6 @@
 // A scan that's been placed in the grid.
 import extra/space { Affine, Mat3 }
+import ./census { Census }
 import ./coverage { Cluster }
 import ./grid { Voxel }
 import ./picture { Picture }
@@ -16,6 +17,7 @@ pub type View {
   pub readonly to_scanner: Mat3<F64>,
   pub readonly unit: F64,
   pub readonly picture: Picture,
+  pub readonly census: Census,
   // This is kept if it can stand in for the picture in finding slabs.
   pub readonly relief: Relief?,
   pub readonly clusters: List<Cluster>,  // The scan has no reading for a point of any other block.
@@ -47,18 +49,27 @@ pub fn View.new(preface: Preface, readings: Readings, voxel: Voxel) -> View {
   (camera, unit) = (Camera { ..preface.camera, pose }, preface.unit / voxel)
   to_scanner = preface.to_scanner
   var cropped = Picture.new(readings, camera.lens, unit)
+  counts = Census.new(cropped)
   cell_side = fine_cell_side(cropped, unit / min(camera.lens.focal_x, camera.lens.focal_y))
 
   // Only a few of very fine patches are ever read, so those are rated one by one.
   if cell_side is some(side) {
     cells = Relief.new(cropped, side)
     clusters = coverage.find(camera, unit, cropped, cells, 4 * side)
-    return View { camera, to_scanner, unit, picture: cropped, relief: cells, clusters }
+    return View {
+      camera,
+      to_scanner,
+      unit,
+      picture: cropped,
+      census: counts,
+      relief: cells,
+      clusters,
+    }
   }
 
   cropped.rate_all()
   clusters = coverage.find(camera, unit, cropped, Relief.new(cropped, 8), 8)
-  View { camera, to_scanner, unit, picture: cropped, relief: none, clusters }
+  View { camera, to_scanner, unit, picture: cropped, census: counts, relief: none, clusters }
 }
 
 // Returns the side of the largest cells that are about a voxel wide, unless the pixels are too

@@ -27,6 +27,7 @@ test -s scans/cover-023.pgm
 expect_exit 0 "$PROGRAM" fuse scans/*.pgm --out cover.ply
 expect_text err '2 holes, 0 edges'
 expect_text out 'hole,-89.6'
+[ "$(wc -l < err)" -eq 1 ] || { echo "the sample got a warning: $(cat err)"; exit 1; }
 
 expect_exit 1 "$PROGRAM" fuse scans/cover-000.pgm --out cover.ply
 expect_text err 'too little evidence'

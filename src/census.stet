@@ -1,0 +1,77 @@
+// Counts the patches that are dropped as too steep, so that the restorer can be told.
+import masks
+import random
+import cpu/simd512
+import ./ones
+import ./picture { Picture }
+
+// How many of a scan's patches are rated. That gives their share to about one in a hundred.
+const sample_size = 2048
+
+// `whole` counts the patches whose four pixels have readings, and `steep` those of them that are
+// too steep.
+pub data Census { whole: Size, steep: Size }
+
+// The sample is drawn from the whole patches, so it's as large however thinly they're spread.
+pub simd fn Census.new(picture: Picture) -> Census {
+  claim never panics
+
+  simd512.enable()
+  groups = whole_patches(picture)
+  whole = groups.sum(group => group.count_ones())
+  prove whole <= 32 * groups.size
+  if whole == 0 { return Census { whole, steep: 0 } }
+
+  ranks = sample_ranks(whole)
+  var passed = 0, rated = 0, steep = 0
+  for index, group in groups {
+    invariant 0 <= steep <= rated <= ranks.size
+
+    while ranks.get(rated) is some(rank) and rank < passed + group.count_ones() {
+      patch = 32 * index + ones.find(group, rank - passed)
+      steep += Int(picture.is_steep(patch % picture.width, patch / picture.width))
+      rated += 1
+    }
+
+    passed += group.count_ones()
+  }
+
+  Census { whole, steep: steep * whole / ranks.size }
+}
+
+// Returns a bit for each patch, which is set if its four pixels have readings. The last row of
+// patches is left out, since it touches the border.
+inline fn whole_patches(picture: Picture) -> List<u32> {
+  claim 32 * result.size <= (picture.height - 1) * picture.width
+
+  Picture { width, height, depths, .. } = picture
+  var groups = List.filled(((height - 2) * width).ceil_div(32), u32(0))
+  for index in 0..groups.size {
+    upper = depths[32 * index..][..33]
+    lower = depths[32 * index + width..][..33]
+    groups[index] =
+      masks.bitmask_x32(k => min(min(upper[k], upper[k + 1]), min(lower[k], lower[k + 1])) != 0)
+  }
+
+  groups
+}
+
+// Cuts the numbers below `count` into equal runs, and returns one from each. The choice is the same
+// on every run, but is irregular, so that it can't fall in step with a pattern such as ribs.
+fn sample_ranks(count: Size) -> List<Size> {
+  require count <= picture.max_side * picture.max_side
+  claim result.size == min(count, sample_size)
+
+  runs = min(count, sample_size)
+  var rng = random.new(0)
+  List.filled_by(runs, run => {
+    (start, end) = (run * count / runs, (run + 1) * count / runs)
+    start + rng.below(end - start)
+  })
+}
+
+// Returns the percentage of all the scans' patches that are too steep, if that's over a quarter.
+pub fn percent_to_warn_of(scans: [Census]) -> Int? {
+  (whole, steep) = (scans.sum(each => each.whole), scans.sum(each => each.steep))
+  if 4 * steep > whole { (100 * steep + whole / 2) / whole } else { none }
+}
