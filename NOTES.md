@@ -9,11 +9,6 @@ SPEC.md is a short brief, so these were decided here. Each is the owner's to cha
   under a voxel. The worst of 2,500 was 1.2 voxels on a plate that's 4 voxels thick, 2.2 at 2 thick
   and 3.3 at 1 thick. The cure is to let a pixel with no reading vote for empty space, but an oil
   stain looks the same, so that could eat real surface. It's left as it is.
-- **Are the real scanner's pixels finer than its noise?** A patch's tilt is judged from four
-  neighboring pixels, so such noise looks like a steep slope, and the patch is dropped. A larger
-  voxel doesn't help. With pixels 0.07 mm apart, noise of 0.05 mm leaves false holes in a ball, and
-  0.15 mm leaves almost no mesh. The cure is to smooth or shrink such scans as they're read, which
-  would round sharp edges. It's left to whatever converts the scans.
 - **Should a small stain on a thin wall be a hole?** If the other face was scanned, those scans have
   metal under the stain, and slanted ones of this face have air over it. So a stain of about 4
   voxels can be covered, up to 0.75 of a voxel out of place, and not be listed.
@@ -40,6 +35,7 @@ SPEC.md is a short brief, so these were decided here. Each is the owner's to cha
   eight corners have enough evidence, and the average puts none over 2 voxels from the surface.
 - Surface counts only between four neighboring pixels that all have readings, are at most 8 voxels
   apart and are tilted less than about 73 degrees from the scanner.
+- Scans are shrunk only when `--shrink` asks, since only the restorer can tell noise from detail.
 - The warning's share is exact for a scan with up to 2,048 patches, and is estimated from that many
   of a larger one's, so a share within a point or two of a quarter can go either way. Each scan
   counts for as many patches as it has. A steep patch counts even if its pixels are also too far
@@ -48,7 +44,8 @@ SPEC.md is a short brief, so these were decided here. Each is the owner's to cha
   surface, and from 1.5 voxels it weighs almost nothing, which keeps a thin wall from swelling.
 - A scan that sees through a place doesn't vote against it. Anything that enough scans saw, such as
   a clamp or the bench, is in the mesh.
-- The same scan given twice, even as a copy, is refused, since it would count as two.
+- The same scan given twice, even as a copy, is refused, since it would count as two. So are two
+  scans that are the same once they're shrunk.
 - Scanners and surfaces have to be within 32,000 voxels of the origin along each axis, so that the
   mesh file's floats keep vertices apart. A voxel is from 0.001 to 1,000 mm.
 - A scan has at most 32,768 pixels on a side, and focal lengths of at least one pixel. Its pose has

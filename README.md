@@ -24,6 +24,7 @@ outline of a sheet or an island.
 |-|-|-|
 | `--voxel MM` | 1 | The grid's spacing. Keep it well above the scanner's noise, and at most half of any wall that's scanned from both sides. |
 | `--min-scans N` | 2 | How many scans have to measure a place for it to get a surface |
+| `--shrink N` | 1 | Makes one pixel of each N×N, for fine, noisy scans. N is odd, from 1 to 15. |
 | `--threads N` | one for each core | The most threads to use |
 
 It exits with 1 if there's no mesh to save, 2 for a bad scan or option, and 3 if output was lost.
@@ -35,6 +36,18 @@ tilt, and neither rescanning nor a larger voxel helps. So if over a quarter of a
 have four readings are too steep, a line on standard error says so, and changes nothing else:
 
     scanfuse: warning: about 79% of the scans' patches were dropped as too steep; if they're noisy, try a larger --shrink
+
+`--shrink N` cuts each scan into squares of N×N pixels from its first pixel, and drops what's left
+over at the right and the bottom. Each square becomes one pixel, on the ray of its middle one. It
+has a reading only if over half of the square does. That's their median, or the nearer of the middle
+two, so it's never a blend of an edge and what's behind it. All else is as if the shrunk scans had
+been given as files. One that's left with no pixels, or a focal length under one pixel, is refused.
+
+**To choose N,** start with the smallest for which N times the gap between pixels on the part is
+more than the noise, and raise it while the warning stays. For pixels 0.07 mm apart with 0.15 mm of
+noise, that's 3. Go no higher than you need, since detail, or a gap in the readings, that's under
+half a square wide can be lost. Scans that only glance along the part get the warning too, and
+shrinking doesn't help those.
 
 ## A scan
 A scan is a binary 16-bit PGM picture with three comments in its header:
@@ -50,13 +63,13 @@ A scan is a binary 16-bit PGM picture with three comments in its header:
 - The pose is a rotation and the scanner's position in millimeters, row by row. It takes the
   scanner's own space, where x points right, y down and z ahead, to the part's.
 - Each pixel is a depth along the scanner's z, in steps of MM millimeters, or 0 for no reading.
-- The noise, and a step, have to be well under the gap between pixels on the part. Shrink or smooth
-  a scan that's finer than that, or most of it will be dropped as too steep.
+- The noise, and a step, have to be well under the gap between pixels on the part. Use `--shrink`
+  on a scan that's finer than that, or most of it will be dropped as too steep.
 
 ## How it works
 | Step | Where, in src/ |
 |-|-|
-| Each scan is cropped to its readings as it's read, and its pixels are rated | scan, readings, picture |
+| Each scan is cropped to its readings as it's read and is shrunk if asked, and its pixels are rated | scan, readings, shrink, picture |
 | A fixed sample of its patches shows how many are too steep | census |
 | It lists the blocks of 16×16×16 grid points near its surface | relief, coverage, view |
 | The highest and lowest pixels near a block rule out a side for most of its points | window, slab |

@@ -14,6 +14,7 @@ import ./ply
 import ./sample
 import ./readings { Readings }
 import ./scan { Camera, Preface, Side }
+import ./shrink { Factor }
 import ./tally { MinScans }
 import ./view { View }
 
@@ -49,6 +50,7 @@ data FuseOptions {
   out: cli.File,            // the .ply file to save the mesh in
   voxel: Voxel = 1.0,       // the grid's spacing, in millimeters
   min_scans: MinScans = 2,  // how many scans have to measure a place for it to get a surface
+  shrink: Factor = 1,       // make one pixel of each N by N, for fine, noisy scans; N is odd
   threads: Count?,          // the most threads to use, in place of one for each core
 }
 
@@ -137,7 +139,7 @@ fn holds_a_scan(path: Path) -> Bool {
 }
 
 fn fill_field(files: [cli.File], options: FuseOptions) -> field.Field {
-  views = cores.map(files, file => load(file, options.voxel))
+  views = cores.map(files, file => load(file, options.voxel, options.shrink))
 
   // A copy of a scan isn't a second opinion.
   for index, each in views {
@@ -156,11 +158,12 @@ fn fill_field(files: [cli.File], options: FuseOptions) -> field.Field {
   field.fuse(views, options.min_scans)
 }
 
-fn load(file: cli.File, voxel: Voxel) -> View {
-  read_view(file.path(), voxel) catch e {
+fn load(file: cli.File, voxel: Voxel, factor: Factor) -> View {
+  read_view(file.path(), voxel, factor) catch e {
     fail bad_input(match e {
       io.Error(error) => error.unquoted()
       scan.Problem(problem) => "{file.text()}: {problem.message}"
+      shrink.Problem(problem) => "{file.text()}: {problem.message}"
       coverage.OutOfReach(_) =>
         "{file.text()}: it's over {grid.reach} voxels from the origin; raise --voxel"
     })
@@ -169,14 +172,14 @@ fn load(file: cli.File, voxel: Voxel) -> View {
 
 // Anything unusual is left to a plain read of the whole file, which handles a pipe, a very long
 // header or a file that's being rewritten, and finds the right error.
-fn read_view(path: Path, voxel: Voxel) -> View {
+fn read_view(path: Path, voxel: Voxel, factor: Factor) -> View {
   claim never panics except ["deep recursion"]
 
   if (read_in_pieces(path) catch _ { none }) is some((preface, found)) {
-    if found.is_all_of(preface.camera) { return View.new(preface, found, voxel) }
+    if found.is_all_of(preface.camera) { return view.shrunk(preface, found, voxel, factor) }
   }
 
-  view.parse(io.read(path), voxel)
+  view.parse(io.read(path), voxel, factor)
 }
 
 // A piece is small enough to still be in the cache when its rows are trimmed. The readings stop

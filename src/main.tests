@@ -7,7 +7,9 @@ import server/scenarios {
 import ./plain { any_direction, one_of }
 import ./scan { Scan }
 import ./scanner
-import ./shapes { Model, ball_center, ball_scans, distance_to_ball, distance_to_box, read_ply }
+import ./shapes {
+  Model, ball_center, ball_scans, distance_to_ball, distance_to_box, read_ply, scan_of,
+}
 
 fn with_tool(scene: fn()) { scenarios.run(main, autostart: false, scene) }
 
@@ -215,6 +217,82 @@ test "there's a warning just when over a quarter of all the patches are too stee
     ran = run_command("fuse {save_scans(scans).join(" ")} -o out.ply --voxel {voxel}")
     expect has_warning(ran) == is_due
     expect ran.stderr.lines().size == 1 + Int(is_due)
+  })
+}
+
+test "--shrink does just what the shrunk scans would as files" (seed: u64) with scenarios {
+  set_time_limit(120s)
+  var rng = random.new(seed)
+  factor = 1 + 2 * rng.below(8)
+  scans = List.filled_by(2, _ => {
+    (width, height) = (8 * factor + rng.below(20), 8 * factor + rng.below(20))
+    var camera = scanner.aim(any_direction(edit rng) * 80.0, Vec3.zero(), 14.0, width, height)
+    camera.lens.focal_y *= 0.7 + rng.float()
+    camera.lens.center_x *= 0.5 + rng.float()
+
+    var taken = scanner.capture(camera, distance_to_ball, _ => true)
+    scanner.add_noise(edit taken, 0.2, rng.next())
+    missing = one_of(edit rng, [0.0, 0.2, 0.45])
+    for edit depth in taken.depths {
+      if rng.chance(missing) { depth = 0 }
+    }
+
+    taken
+  })
+
+  with_tool(() => {
+    command = "fuse 0.pgm 1.pgm --min-scans 1 -o out.ply"
+    _ = save_scans(scans.map(taken => plain.shrunk(taken, factor)))
+    write_file("out.ply", "")
+    expected = (run_command(command), saved_mesh())
+
+    // A long header has a scan read whole, and not in pieces.
+    write_file("0.pgm", scans[0].encode())
+    write_file("1.pgm", concat(["#", "-".repeat(usual_header_bytes), "\n", scans[1].encode()]))
+    write_file("out.ply", "")
+    expect (run_command("{command} --shrink {factor}"), saved_mesh()) == expected
+  })
+}
+
+test "--shrink takes only an odd number from 1 to 15" with scenarios {
+  with_tool(() => {
+    _ = save_scans(ball_scans(1, 20))
+    for factor in ["0", "2", "4", "16", "17", "-1", "-3", "3.0", "three", ""] {
+      ran = run_command("fuse 0.pgm -o out.ply --shrink {factor}")
+      expect ran.exit_code == 2 and ran.stdout == "" and ran.stderr.contains("--shrink")
+    }
+  })
+}
+
+test "a scan that's shrunk to no pixels, or to a focal length under one, is named" with scenarios {
+  with_tool(() => {
+    var least = scan_of(3, 3, (_, _) => 10_000)
+    (least.camera.lens.focal_x, least.camera.lens.focal_y) = (3.0, 3.0)
+    var short_x = least, short_y = least
+    (short_x.camera.lens.focal_x, short_y.camera.lens.focal_y) = (2.99, 2.99)
+    (low, narrow) = (scan_of(30, 2, (_, _) => 10_000), scan_of(2, 30, (_, _) => 10_000))
+    _ = save_scans([least, low, narrow, short_x, short_y])
+
+    expect run_command("fuse 0.pgm -o out.ply --shrink 3").exit_code == 1
+    for name in ["1.pgm", "2.pgm"] {
+      expect run_command("fuse 0.pgm {name} -o out.ply --shrink 3")
+        == refusal(2, "{name}: --shrink leaves it no pixels")
+    }
+
+    for name in ["3.pgm", "4.pgm"] {
+      expect run_command("fuse 0.pgm {name} -o out.ply --shrink 3")
+        == refusal(2, "{name}: --shrink leaves it a focal length of under one pixel")
+    }
+  })
+}
+
+test "scans that are the same once they're shrunk aren't taken for two" with scenarios {
+  with_tool(() => {
+    first = scan_of(7, 7, (_, _) => 10_000)
+    var second = first
+    second.depths[0] = each(10_000, 9000, 0)
+    expect run_command("fuse {save_scans([first, second]).join(" ")} -o out.ply --shrink 3")
+      == refusal(2, "0.pgm and 1.pgm are the same scan")
   })
 }
 

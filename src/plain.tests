@@ -14,6 +14,30 @@ import ./scanner
 import ./shapes { map_three, views_of }
 import ./tally { MinScans, Reading, Sample }
 
+// Returns the scan that `--shrink n` stands for.
+pub fn shrunk(scan: Scan, n: Int) -> Scan {
+  var camera = scan.camera, depths = List<u16>()
+  (camera.width, camera.height) = (camera.width / n, camera.height / n)
+  camera.lens.focal_x /= F64(n)
+  camera.lens.focal_y /= F64(n)
+  camera.lens.center_x = (camera.lens.center_x - F64(n - 1) / 2.0) / F64(n)
+  camera.lens.center_y = (camera.lens.center_y - F64(n - 1) / 2.0) / F64(n)
+
+  var squares = List.filled(camera.width * camera.height, List<u16>())
+  for at, depth in scan.depths {
+    (column, row) = (at % scan.camera.width / n, at / scan.camera.width / n)
+    if depth != 0 and column < camera.width and row < camera.height {
+      squares[row * camera.width + column].push(depth)
+    }
+  }
+
+  for found in squares {
+    depths.push(if 2 * found.size > n * n { found.sorted()[(found.size - 1) / 2] } else { 0 })
+  }
+
+  Scan { camera, unit: scan.unit, depths }
+}
+
 // Returns the facing of the patch whose top left pixel is here, or 0 if it isn't evidence.
 pub fn facing(scan: Scan, voxel: Voxel, column: Int, row: Int) -> u8 {
   lens = scan.camera.lens

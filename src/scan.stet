@@ -44,6 +44,9 @@ pub inline fn Lens.ray(self, column: F64, row: F64) -> Vec3<F64> {
   vec3((column - @center_x) / @focal_x, (row - @center_y) / @focal_y, 1.0)
 }
 
+// Below 1, a single pixel would take in over 50 degrees, so the numbers can't be in pixels.
+pub fn Lens.is_too_short(self) -> Bool { @focal_x < 1.0 or @focal_y < 1.0 }
+
 // `start` is the first bytes of a file, or all of them. If it ends inside the header, this fails.
 pub fn parse(start: [u8], file_size: Size) -> Preface {
   claim if succeeds {
@@ -118,10 +121,9 @@ fn Header.numbers(self, name: Str) -> List<F64>? {
 
 fn Header.lens(self) -> Lens {
   some([focal_x, focal_y, center_x, center_y]) = @numbers("lens") else fail Problem.bad_lens
-
-  // Below 1, a single pixel would take in over 50 degrees, so the numbers can't be in pixels.
-  if focal_x < 1.0 or focal_y < 1.0 { fail Problem.bad_lens }
-  Lens { focal_x, focal_y, center_x, center_y }
+  lens = Lens { focal_x, focal_y, center_x, center_y }
+  if lens.is_too_short() { fail Problem.bad_lens }
+  lens
 }
 
 fn Header.pose(self) -> Affine<F64> {

@@ -7,6 +7,7 @@ import ./picture { Picture }
 import ./readings { Readings, pixel }
 import ./relief { CellSide, Relief }
 import ./scan { Camera, Preface }
+import ./shrink { Factor }
 
 // Wider cells than this many voxels would make slabs too thick.
 const max_cell_width = 1.5
@@ -72,6 +73,16 @@ pub fn View.new(preface: Preface, readings: Readings, voxel: Voxel) -> View {
   View { camera, to_scanner, unit, picture: cropped, census: counts, relief: none, clusters }
 }
 
+// Places a scan as if its file had been shrunk.
+pub fn shrunk(preface: Preface, readings: Readings, voxel: Voxel, factor: Factor) -> View {
+  require readings.is_all_of(preface.camera)
+
+  if factor == 1 { return View.new(preface, readings, voxel) }
+
+  camera = shrink.camera(preface.camera, factor)
+  View.new(Preface { ..preface, camera }, shrink.pixels(readings, factor), voxel)
+}
+
 // Returns the side of the largest cells that are about a voxel wide, unless the pixels are too
 // coarse for any. `gap` is the voxels between pixels at a depth of one step. A few rows stand for
 // the rest, since the choice only affects the speed.
@@ -94,14 +105,14 @@ pub fn View.is_same_scan(self, other: View) -> Bool {
 }
 
 // Places a scan whose whole file is in memory.
-pub fn parse(file: [u8], voxel: Voxel) -> View {
+pub fn parse(file: [u8], voxel: Voxel, factor: Factor = 1) -> View {
   claim never panics except ["deep recursion"]
-  claim if succeeds {
+  claim if succeeds and factor == 1 {
     result.has_pixels(file[file.size - 2 * result.camera.width * result.camera.height..])
   }
 
   preface = scan.parse(file, file.size)
   var readings = Readings.new(preface.camera.width, preface.camera.height)
   readings.add_rows(file[preface.size..])
-  View.new(preface, readings, voxel)
+  shrunk(preface, readings, voxel, factor)
 }
