@@ -196,6 +196,20 @@ test "fine, noisy scans of a ball aren't thrown away in silence" with scenarios 
   })
 }
 
+test "with --shrink, that ball is closed and in its place" with scenarios {
+  set_time_limit(120s)
+  with_tool(() => {
+    names = save_scans(noisy_ball_scans())
+    for factor in [3, 5] {
+      ran = run_command("fuse {names.join(" ")} -o out.ply --shrink {factor}")
+      expect ran.exit_code == 0 and ran.stdout.lines().size == 1 and not has_warning(ran)
+      model = read_ply(saved_mesh())
+      expect model.vertices.size - model.triangles.size / 2 == 2
+      expect model.vertices.all(at => distance_to_noisy_ball(at).abs() < 0.25)
+    }
+  })
+}
+
 test "there's a warning just when over a quarter of all the patches are too steep" (seed: u64)
     with scenarios {
   var rng = random.new(seed)
@@ -251,6 +265,71 @@ test "--shrink does just what the shrunk scans would as files" (seed: u64) with 
     write_file("1.pgm", concat(["#", "-".repeat(usual_header_bytes), "\n", scans[1].encode()]))
     write_file("out.ply", "")
     expect (run_command("{command} --shrink {factor}"), saved_mesh()) == expected
+  })
+}
+
+// Fuses a scan with one that was taken 0.01 mm to its right.
+fn fuse_pair(first: Scan, options: Str = "") -> CommandResult {
+  var second = first
+  second.camera.pose.at.x += 0.01
+  run_command("fuse {save_scans([first, second]).join(" ")} -o out.ply {options}")
+}
+
+fn openings_of(ran: CommandResult) -> List<Text> {
+  expect ran.exit_code == 0
+  ran.stdout.lines()[1..].map(line => "{line}")
+}
+
+fn rough_floor(column: Int, row: Int) -> Int { 10_020 + 30 * ((column + row) % 3) }
+
+test "a rough floor gets a warning and no surface, until it's shrunk" with scenarios {
+  with_tool(() => {
+    floor = scan_of(30, 30, rough_floor)
+    ran = fuse_pair(floor)
+    expect ran.exit_code == 1 and ran.stdout == ""
+    expect ran.stderr
+      == "scanfuse: warning: about 100% of the scans' patches were dropped as too steep; "
+        + "if they're noisy, try a larger --shrink\n"
+        + "scanfuse: the scans give too little evidence for any surface; "
+        + "check --voxel and --min-scans\n"
+    expect openings_of(fuse_pair(floor, "--shrink 3"))
+      == ["edge,10.000,20.000,100.500,2.828,8.000,0.000,0.000,-1.000"]
+  })
+}
+
+test "a floor that's partly rough gets a warning, and a mesh of the rest" with scenarios {
+  with_tool(() => {
+    ran = fuse_pair(scan_of(30, 30, (x, y) => if x < 17 { 10_050 } else { rough_floor(x, y) }))
+    expect has_warning(ran)
+    expect openings_of(ran) == ["edge,9.500,20.000,100.500,2.236,6.000,0.000,0.000,-1.000"]
+  })
+}
+
+test "the columns and rows that are left over from the squares are dropped" with scenarios {
+  with_tool(() => {
+    floor = scan_of(34, 29, (x, y) => rough_floor(x, y) + 25, vec3(9.92, 20.23, 0.0))
+    expect openings_of(fuse_pair(floor, "--voxel 0.5 --shrink 5"))
+      == ["edge,9.500,20.250,100.750,2.500,7.000,0.000,0.000,-1.000"]
+  })
+}
+
+test "a square with five readings of nine is surface, and one with four is a hole" with scenarios {
+  with_tool(() => {
+    var floor = scan_of(45, 45, (x, y) => if (x % 3 == 1) == (y % 3 == 1) { 10_050 } else { 0 })
+    floor.depths[22 * 45 + 22] = 0
+    expect openings_of(fuse_pair(floor, "--shrink 3")) == [
+      "edge,10.000,20.000,100.500,5.657,16.000,0.000,0.000,-1.000",
+      "hole,10.000,20.000,100.500,2.828,8.000,0.000,0.000,-1.000",
+    ]
+  })
+}
+
+test "a square with four near readings and four far ones is near" with scenarios {
+  with_tool(() => {
+    (near, far) = (10_025, 10_075)
+    square = [[far, near, far], [near, 0, near], [far, near, far]]
+    expect openings_of(fuse_pair(scan_of(30, 30, (x, y) => square[y % 3][x % 3]), "--shrink 3"))
+      == ["edge,10.000,20.000,100.250,2.828,8.000,0.000,0.000,-1.000"]
   })
 }
 

@@ -48,3 +48,9 @@ mkfifo pipe.pgm
 cat scans/cover-000.pgm > pipe.pgm &
 expect_exit 0 "$PROGRAM" fuse pipe.pgm --min-scans 1 --out pipe.ply
 cmp file.ply pipe.ply
+
+# It's shrunk the same way too.
+expect_exit 0 "$PROGRAM" fuse scans/cover-000.pgm --min-scans 1 --shrink 3 --out file.ply
+cat scans/cover-000.pgm > pipe.pgm &
+expect_exit 0 "$PROGRAM" fuse pipe.pgm --min-scans 1 --shrink 3 --out pipe.ply
+cmp file.ply pipe.ply

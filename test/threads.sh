@@ -3,19 +3,32 @@
 # of threads nor the order of the scans may change a byte.
 set -eu
 
+expect_same_results() {
+  "$PROGRAM" fuse scans/*.pgm "$@" --threads 1 --out one.ply > one.csv 2> one.log
+
+  for threads in 2 3 8; do
+    # Each count gets its own order, by sorting the scans on a hash of their names.
+    shuffled=$(for scan in scans/*.pgm; do
+      echo "$(echo "$threads $scan" | cksum) $scan"
+    done | sort -n | cut -d ' ' -f 3)
+
+    # STET_CORES lets it start that many, even on a machine with fewer.
+    STET_CORES=$threads "$PROGRAM" fuse $shuffled "$@" --threads "$threads" --out many.ply \
+      > many.csv 2> many.log
+    cmp one.ply many.ply
+    cmp one.csv many.csv
+    cmp one.log many.log
+  done
+}
+
 "$PROGRAM" sample --out scans --scans 24 --pixels 640
-"$PROGRAM" fuse scans/*.pgm --voxel 0.5 --threads 1 --out one.ply > one.csv
+expect_same_results --voxel 0.5
 test "$(wc -c < one.ply)" -gt 80000000
 
-for threads in 2 3 8; do
-  # Each count gets its own order, by sorting the scans on a hash of their names.
-  shuffled=$(for scan in scans/*.pgm; do
-    echo "$(echo "$threads $scan" | cksum) $scan"
-  done | sort -n | cut -d ' ' -f 3)
-
-  # STET_CORES lets it start that many, even on a machine with fewer.
-  STET_CORES=$threads "$PROGRAM" fuse $shuffled --voxel 0.5 --threads "$threads" --out many.ply \
-    > many.csv
-  cmp one.ply many.ply
-  cmp one.csv many.csv
+# With a far longer lens, the same depths are too steep.
+for scan in scans/cover-00*.pgm; do
+  { printf 'P5\n# lens 50000 50000 320 320\n'; tail -n +3 "$scan"; } > "${scan%.pgm}-steep.pgm"
 done
+
+expect_same_results --shrink 3
+grep -q 'too steep' one.log
