@@ -98,6 +98,9 @@ src/proofs/ has the longer steps.
   pixels and their ratings to its list of blocks. That leaves out running out of memory or stack.
   Cropping keeps every pixel's depth, at its own column and row. Cutting a large file into pieces
   to read it is only tested.
+- **Shrinking.** A shrunk pixel has a reading just when over half of its square does, and that's the
+  median of those readings, or the nearer of the middle two. The shrunk lens, the refusals, and that
+  a whole run matches one on shrunk files, are only tested.
 - **Order.** A measured point's sample is the weighted average of the readings from the scans that
   it's measured with, each counted once, or is unknown if too few are evidence or that average is
   over 2 voxels. So it's the same in any order, for any number of scans of either kind. Choosing the
