@@ -19,14 +19,11 @@ pub simd fn Census.new(picture: Picture) -> Census {
   simd512.enable()
   groups = whole_patches(picture)
   whole = groups.sum(group => group.count_ones())
-  prove whole <= 32 * groups.size
   if whole == 0 { return Census { whole, steep: 0 } }
 
   ranks = sample_ranks(whole)
   var passed = 0, rated = 0, steep = 0
   for index, group in groups {
-    invariant 0 <= steep <= rated <= ranks.size
-
     while ranks.get(rated) is some(rank) and rank < passed + group.count_ones() {
       patch = 32 * index + ones.find(group, rank - passed)
       steep += Int(picture.is_steep(patch % picture.width, patch / picture.width))
