@@ -1,22 +1,13 @@
 # Notes
 
 ## Open questions
-SPEC.md is a short brief, so these were decided here. Each is the owner's to change.
-
-- **How far may the mesh stray at a thin sheet's free edge?** This is where rule 6 is weakest. A
-  slanted scan takes the air just behind an edge for metal, and the scans that see through that air
-  to nothing don't vote against it. So the edge can grow spurs. On simulated plates they're usually
-  under a voxel. The worst of 2,500 was 1.2 voxels on a plate that's 4 voxels thick, 2.2 at 2 thick
-  and 3.3 at 1 thick. The cure is to let a pixel with no reading vote for empty space, but an oil
-  stain looks the same, so that could eat real surface. It's left as it is.
-- **Should a small stain on a thin wall be a hole?** If the other face was scanned, those scans have
-  metal under the stain, and slanted ones of this face have air over it. So a stain of about 4
-  voxels can be covered, up to 0.75 of a voxel out of place, and not be listed.
-- **What does a scan look like?** A 16-bit PGM picture of depths, with the lens, the pose and the
-  depth unit in its header. Lengths are in millimeters. A real scanner's files need converting.
-- **How much evidence is too little?** Fewer than two scans, unless `--min-scans` says otherwise.
-- **Is the part's own edge a hole?** The scans can't tell a real edge, or a bolt hole, from a place
-  that they missed. So every opening in the mesh is listed, and the restorer decides.
+- **Is it acceptable that grazing scans can cover a stain of 4 voxels, even on a thick wall?** The
+  owner asked for a check that such a stain is listed on any wall of 3 voxels or more. It is, except
+  when all of these meet: the wall is square with the grid, the stain is near the middle of a cube,
+  and scans from all around it are about 70 to 73 degrees from head-on, with pixels a tenth of a
+  voxel apart or less. Those reach the cube's corners from beyond the stain's edge. A stain of 5
+  voxels is listed even then. It's left as it is, since a cure, such as trusting a slanted scan less
+  far along its rays, would change meshes that have to stay the same byte for byte.
 
 ## Rules that must always hold
 1. The mesh has no cracks: it is open only where the evidence ends, and never at a block's border.
@@ -24,8 +15,9 @@ SPEC.md is a short brief, so these were decided here. Each is the owner's to cha
 3. No surface is made up where too few scans measured the part.
 4. The order of the scans and the number of threads never change a byte of the mesh, the list or the
    warning.
-5. Every opening in the mesh is on the list of holes.
-6. The mesh lies where the part is, dents included, and faces outward.
+5. Every opening in the mesh is on the list of holes, even the part's own edge or a bolt hole.
+6. The mesh lies where the part is, dents included, and faces outward. The spurs and the covered
+   stains on thin walls that README.md gives under Limits are accepted.
 7. A run never damages a scan, and never leaves half a mesh.
 8. If over a quarter of the scans' patches are dropped as too steep, the restorer is told.
 
@@ -42,6 +34,7 @@ SPEC.md is a short brief, so these were decided here. Each is the owner's to cha
   apart, so `--voxel` doesn't change the warning. There's none if a scan is refused.
 - A slanted reading weighs less than a head-on one. So does one from over half a voxel behind the
   surface, and from 1.5 voxels it weighs almost nothing, which keeps a thin wall from swelling.
+- A pixel with no reading never votes for empty space, since a stain gives no reading either.
 - A scan that sees through a place doesn't vote against it. Anything that enough scans saw, such as
   a clamp or the bench, is in the mesh.
 - The same scan given twice, even as a copy, is refused, since it would count as two. So are two

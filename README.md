@@ -22,7 +22,7 @@ outline of a sheet or an island.
 
 | Option | Default | Meaning |
 |-|-|-|
-| `--voxel MM` | 1 | The grid's spacing. Keep it well above the scanner's noise, and at most half of any wall that's scanned from both sides. |
+| `--voxel MM` | 1 | The grid's spacing. Keep it well above the scanner's noise, and at most half of any wall that's scanned from both sides, or a third where small stains matter. |
 | `--min-scans N` | 2 | How many scans have to measure a place for it to get a surface |
 | `--shrink N` | 1 | Makes one pixel of each N×N, for fine, noisy scans. N is odd, from 1 to 15. |
 | `--threads N` | one for each core | The most threads to use |
@@ -50,7 +50,8 @@ half a square wide can be lost. Scans that only glance along the part get the wa
 shrinking doesn't help those.
 
 ## A scan
-A scan is a binary 16-bit PGM picture with three comments in its header:
+A real scanner's files need converting. A scan is a binary 16-bit PGM picture with three comments in
+its header:
 
     P5
     # lens FX FY CX CY
@@ -65,6 +66,20 @@ A scan is a binary 16-bit PGM picture with three comments in its header:
 - Each pixel is a depth along the scanner's z, in steps of MM millimeters, or 0 for no reading.
 - The noise, and a step, have to be well under the gap between pixels on the part. Use `--shrink`
   on a scan that's finer than that, or most of it will be dropped as too steep.
+
+## Limits
+These sizes are from simulated scans.
+
+- **A thin sheet's free edge can grow spurs,** since a slanted scan takes the air just behind it for
+  metal. They're usually under a voxel. The worst of 2,500 was 1.2 voxels on a plate that's 4 voxels
+  thick, 2.2 at 2 thick and 3.3 at 1 thick.
+- **A small stain on a wall under 3 voxels thick may be covered over,** and not listed, if the wall
+  is scanned from both sides. That's a stain of about 4 voxels across, whose cover can be 0.75 of a
+  voxel out of place, or one of about 6 with many very slanted scans. Where such stains matter, use
+  a voxel of at most a third of the wall.
+- **On a wall of 3 voxels or more, a stain 4 voxels across is listed,** at any tilt. The exception
+  is a wall that's square with the grid, and has very fine scans from all around at 70 degrees or
+  more from head-on. There it can take a stain of 5 voxels.
 
 ## How it works
 | Step | Where, in src/ |
@@ -146,8 +161,8 @@ If one of these fails, the program has a bug, and it panics.
   that too few scans saw.
 - The warning is given just when over a quarter of the patches are too steep, give or take the
   sample's error on large scans.
-- Every opening is listed.
+- Every opening is listed, and so is a stain, within the limits above.
 - The mesh matches a ball, boxes, walls with any share of the scans on each face, and the sample
-  cover. At a thin sheet's free edge it can stray by 2 or 3 voxels, which NOTES.md explains. All of
-  those scans are simulated.
+  cover. With `--shrink 3` or `5`, fine, noisy scans of a 16 mm ball give a closed mesh that's within
+  0.25 mm of it. All of those scans are simulated.
 - A kill or a power loss leaves the old mesh or the new one.

@@ -6,9 +6,10 @@ import random { Rng }
 import vectors { Vec3, vec3 }
 import extra/space { Mat3 }
 import ./field
+import ./holes
 import ./mesh
 import ./plain { any_direction, one_of }
-import ./scan { Scan }
+import ./scan { Scan, Side }
 import ./scanner
 import ./shapes { distance_to_box, views_of }
 import ./tally { MinScans, steps_per_voxel }
@@ -71,6 +72,61 @@ test "a face of a wall is in the mesh just when enough scans saw that face" (see
     expect vertices.any(at => wall.height(at) > 0.0) == (fronts >= min_scans)
     expect vertices.any(at => wall.height(at) < 0.0) == (backs >= min_scans)
   }
+}
+
+// Scans the wall from each direction, with a round stain on its front that gives no readings.
+fn Wall.lists_stain(
+  self,
+  stain: Vec3<F64>,
+  across: F64,
+  directions: [Vec3<F64>],
+  side: Side,
+) -> Bool {
+  scans = directions.map(direction => {
+    camera = scanner.aim(stain + direction * 200.0, stain, 14.0, side, side)
+    scanner.capture(
+      camera,
+      at => @distance(at),
+      at => {
+        (at - stain).length() < 12.0 and (@height(at) < 0.0 or (at - stain).length() > across / 2.0)
+      },
+    )
+  })
+
+  holes.find(mesh.extract(field.fuse(views_of(scans), 2)).rim(), 1.0).any(hole => {
+    hole.kind == :hole and (hole.center - stain).length() < 1.5 and hole.facing.dot(@up) > 0.9
+  })
+}
+
+test "a stain 4 voxels across is listed on a wall of 3 voxels or more, at any tilt" (seed: u64) {
+  set_time_limit(120s)
+  var rng = random.new(seed)
+
+  // A wall that's square with the grid has the fewest points near its face, so it's the hardest.
+  lean = one_of(edit rng, [0.0, 0.1, 100.0, 100.0])
+  up = (vec3(0.0, 0.0, 1.0) + any_direction(edit rng) * lean).normalize_or_zero()
+  stain = vec3(rng.float(), rng.float(), rng.float())
+  thickness = one_of(edit rng, [3.0, 3.0, 3.4, 4.0, 8.0])
+  wall = Wall { up, middle: stain.dot(up) - thickness / 2.0, thickness }
+  count = one_of(edit rng, [24, 60])
+  directions = List.filled_by(count, index => scanner.spiral_direction(index, count, -1.0))
+  expect wall.lists_stain(stain, 4.0, directions, one_of(edit rng, [28, 56, 96]))
+}
+
+// README.md gives this limit. The stain is in the middle of a cube, and the scans reach that cube's
+// corners from beyond the stain's edge.
+test "fine scans that all but graze a wall can cover a stain of 4 voxels, but not one of 5" {
+  set_time_limit(120s)
+  thickness = each(3.0, 8.0)
+  wall = Wall { up: vec3(0.0, 0.0, 1.0), middle: 0.5 - thickness / 2.0, thickness }
+  slant = F64(71).to_radians()
+  directions = List.filled_by(24, index => {
+    turn = F64(15 * index).to_radians()
+    vec3(slant.sin() * turn.cos(), slant.sin() * turn.sin(), slant.cos())
+  })
+
+  expect not wall.lists_stain(vec3(0.5, 0.5, 0.5), 4.0, directions, 216)
+  expect wall.lists_stain(vec3(0.5, 0.5, 0.5), 5.0, directions, 216)
 }
 
 test "the mesh stays near a box's sharp edges, however many scans there are" (seed: u64) {
