@@ -105,6 +105,8 @@ field is filled, at three bytes a pixel, or two where the pixels are much finer 
 | 100 of 1500×1500 | 0.25 mm | 19 million | 0.8 s | 390 MB |
 | 100 of 1500×1500 | 0.1 mm | 120 million | 6 s | 860 MB |
 
+With `--shrink`, only the shrunk scans are kept. The second row then takes 0.2 to 0.35 s.
+
 ## What's proved
 The claims are beside the code. src/surface.stet says what the mesh should be, with no blocks, and
 src/proofs/ has the longer steps.
@@ -163,6 +165,6 @@ If one of these fails, the program has a bug, and it panics.
   sample's error on large scans.
 - Every opening is listed, and so is a stain, within the limits above.
 - The mesh matches a ball, boxes, walls with any share of the scans on each face, and the sample
-  cover. With `--shrink 3` or `5`, fine, noisy scans of a 16 mm ball give a closed mesh that's within
-  0.25 mm of it. All of those scans are simulated.
+  cover. With `--shrink 3` or `5`, fine, noisy scans of a 16 mm ball give a closed mesh that's
+  within 0.25 mm of it. All of those scans are simulated.
 - A kill or a power loss leaves the old mesh or the new one.
