@@ -1,25 +1,23 @@
 # Notes
 
 ## Open questions
-- **Is it acceptable that grazing scans can cover a stain of 4 voxels, even on a thick wall?** The
-  owner asked for a check that such a stain is listed on any wall of 3 voxels or more. It is, except
-  when all of these meet: the wall is square with the grid, the stain is near the middle of a cube,
-  and scans from all around it are about 70 to 73 degrees from head-on, with pixels a tenth of a
-  voxel apart or less. Those reach the cube's corners from beyond the stain's edge. A stain of 5
-  voxels is listed even then. It's left as it is, since a cure, such as trusting a slanted scan less
-  far along its rays, would change meshes that have to stay the same byte for byte.
+None.
 
 ## Rules that must always hold
-1. The mesh has no cracks: it is open only where the evidence ends, and never at a block's border.
+1. The mesh has no cracks: it is open only where the evidence ends or `--box` or `--carve` took
+   cubes away, and never because of a block's border.
 2. No vertex or triangle is in the mesh twice, and no triangle has zero area.
 3. No surface is made up where too few scans measured the part.
-4. The order of the scans and the number of threads never change a byte of the mesh, the list or the
-   warning.
+4. The order of the scans and the number of threads never change a byte of the mesh, the list, the
+   warning or the named scans.
 5. Every opening in the mesh is on the list of holes, even the part's own edge or a bolt hole.
-6. The mesh lies where the part is, dents included, and faces outward. The spurs and the covered
-   stains on thin walls that README.md gives under Limits are accepted.
+6. The mesh lies where the part is, dents included, and faces outward. What README.md gives under
+   Limits is accepted, including the stain that grazing scans can cover.
 7. A run never damages a scan, and never leaves half a mesh.
 8. If over a quarter of the scans' patches are dropped as too steep, the restorer is told.
+9. `--box` and `--carve` only take away. Each triangle that's left is one that a run without them
+   has, exactly in its place, and no vertex is left unused.
+10. A run without those options pays nothing noticeable for them, in time or memory.
 
 ## Other rules
 - A scan is evidence for a grid point from 3 voxels in front of the surface that it saw to 2 behind,
@@ -35,8 +33,20 @@
 - A slanted reading weighs less than a head-on one. So does one from over half a voxel behind the
   surface, and from 1.5 voxels it weighs almost nothing, which keeps a thin wall from swelling.
 - A pixel with no reading never votes for empty space, since a stain gives no reading either.
-- A scan that sees through a place doesn't vote against it. Anything that enough scans saw, such as
-  a clamp or the bench, is in the mesh.
+- Without `--box` or `--carve`, anything that enough scans saw, such as a clamp or the bench, is in
+  the mesh.
+- Each face of `--box` moves inward to a plane of the grid, unless it's within a millionth of a voxel
+  of one, and only cubes within those faces get triangles. A box too thin to hold a cube leaves
+  nothing, and exits with 1. Scanners and readings outside it still count, toward the warning and the
+  grid's reach too.
+- An opening is a `cut` if each side of its rim lies in a face of the box, not always the same one.
+  It faces the way that it would as a `hole` or an `edge`.
+- `--carve` votes once, at each inside corner of a cube that would get triangles. A scan is for the
+  point if it's evidence for it, and against if it would be but for the point's being 3 voxels or
+  more in front of its surface. A cube gets no triangles if more are against a corner than for it.
+- With `--carve`, a scan that's on the losing side of over 1% of its votes is named, and is still
+  fused. That 1% and the order go by the exact shares. The printed share is rounded, with halves up,
+  so it can be 1.0%. Equal shares go by the bytes of the names.
 - The same scan given twice, even as a copy, is refused, since it would count as two. So are two
   scans that are the same once they're shrunk.
 - Scanners and surfaces have to be within 32,000 voxels of the origin along each axis, so that the
