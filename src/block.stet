@@ -9,6 +9,10 @@ import ./tetrahedra { is_inside }
 // no cube with it as a corner has a vertex.
 pub data Sides { inside: PointSet = PointSet {}, outside: PointSet = PointSet {} }
 
+pub inline fn Sides.within(self, points: PointSet) -> Sides {
+  Sides { inside: @inside.within(points), outside: @outside.within(points) }
+}
+
 // True if a point's sides are those of this sample.
 pub spec fn Sides.agree(self, index: Int, sample: Int) -> Bool {
   @inside.contains(index) == (sample < 0)

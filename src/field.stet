@@ -4,6 +4,7 @@ part proofs/field
 import parallel
 import vectors { Vec3 }
 import ./block { Block }
+import ./bounds { Bounds, everywhere }
 import ./coverage { Cluster }
 import ./gauge
 import ./grid {
@@ -52,7 +53,9 @@ pub spec fn has_evidence(block: Block, views: [View], min_scans: Int) -> Bool {
 // other points are. So the first round measures just the points whose side is in doubt. Then the
 // blocks exchange borders to find the cut cubes, and the second round measures the rest of their
 // corners. Any other point is left on the side that it would have if it's known.
-pub fn fuse(views: [View], min_scans: MinScans) -> Field {
+//
+// A point beyond the bounds is left unknown, so no cube with it as a corner gets triangles.
+pub fn fuse(views: [View], min_scans: MinScans, bounds: Bounds = everywhere) -> Field {
   claim every block in result.blocks { has_evidence(block, views, min_scans) }
 
   var visits = find_visits(views, min_scans)
@@ -60,7 +63,7 @@ pub fn fuse(views: [View], min_scans: MinScans) -> Field {
   parallel.each_index(blocks.size, k => {
     invariant every block in blocks { has_evidence(block, views, min_scans) }
 
-    blocks[k] = find_sides(views, edit visits[k], min_scans)
+    blocks[k] = find_sides(views, edit visits[k], min_scans, bounds)
   })
 
   field = Field.new(blocks)
@@ -78,13 +81,16 @@ pub fn fuse(views: [View], min_scans: MinScans) -> Field {
   Field.new(blocks.into_filtered(Block.has_known_sample))
 }
 
-fn find_sides(views: [View], edit visit: Visit, min_scans: MinScans) -> Block {
+fn find_sides(views: [View], edit visit: Visit, min_scans: MinScans, bounds: Bounds) -> Block {
   claim has_evidence(result, views, min_scans)
+
+  wanted = bounds.points_in(visit.at)
+  if wanted.count() == 0 { return Block.unknown(visit.at) }
 
   found = slab.find(views, visit.at, edit visit.visitors) else return Block.unknown(visit.at)
   if visit.visitors.size < min_scans { return Block.unknown(visit.at) }
 
-  sides = found.sides()
+  sides = found.sides().within(wanted)
   doubtful = sides.inside.within(sides.outside)
   var block = Block.new(visit.at, sides)
   measure(edit block, doubtful, views, visit.visitors, min_scans)

@@ -4,6 +4,7 @@ import cores
 import file_changes
 import io
 import system
+import ./bounds { Bounds, Corners, everywhere }
 import ./census
 import ./coverage
 import ./field
@@ -51,6 +52,7 @@ data FuseOptions {
   voxel: Voxel = 1.0,       // the grid's spacing, in millimeters
   min_scans: MinScans = 2,  // how many scans have to measure a place for it to get a surface
   shrink: Factor = 1,       // make one pixel of each N by N, for fine, noisy scans; N is odd
+  box: Corners?,            // keep only what's within X0,Y0,Z0,X1,Y1,Z1, in millimeters
   threads: Count?,          // the most threads to use, in place of one for each core
 }
 
@@ -61,8 +63,14 @@ data SampleOptions {
 }
 
 Command is cli.Cli
-FuseOptions is cli.Cli { out as "-o --out FILE", voxel as "--voxel MM" }
+
+FuseOptions is cli.Cli {
+  out as "-o --out FILE", voxel as "--voxel MM", box as "--box CORNERS"
+}
+
 SampleOptions is cli.Cli { out as "-o --out FOLDER" }
+
+fn FuseOptions.bounds(self) -> Bounds { @box?.on_grid(@voxel) else everywhere }
 
 table Trouble | exit_code: u8 {
   no_mesh     | 1
@@ -74,6 +82,12 @@ type Failure { trouble: Trouble, message: Text }
 
 fn bad_input(message: Str) -> Failure { Failure { trouble: :bad_input, message } }
 
+fn no_surface(options: FuseOptions) -> Failure {
+  var message = "the scans give too little evidence for any surface; check --voxel and --min-scans"
+  if options.box is not none { message.add(", and --box") }
+  Failure { trouble: :no_mesh, message }
+}
+
 fn fuse(files: [cli.File], options: FuseOptions) {
   if options.threads is some(count) { cores.at_most(count) }
   check_output(options.out, files)
@@ -83,12 +97,7 @@ fn fuse(files: [cli.File], options: FuseOptions) {
 
   // The scans are freed once the field is filled.
   surface = mesh.extract(fill_field(files, options))
-  if surface.triangle_count == 0 {
-    fail Failure {
-      trouble: :no_mesh,
-      message: "the scans give too little evidence for any surface; check --voxel and --min-scans",
-    }
-  }
+  if surface.triangle_count == 0 { fail no_surface(options) }
 
   if surface.vertex_count > ply.max_vertices {
     fail Failure { trouble: :no_mesh, message: "the mesh is too large for PLY; raise --voxel" }
@@ -155,7 +164,7 @@ fn fill_field(files: [cli.File], options: FuseOptions) -> field.Field {
     )
   }
 
-  field.fuse(views, options.min_scans)
+  field.fuse(views, options.min_scans, options.bounds())
 }
 
 fn load(file: cli.File, voxel: Voxel, factor: Factor) -> View {

@@ -375,6 +375,50 @@ test "scans that are the same once they're shrunk aren't taken for two" with sce
   })
 }
 
+// A square of floor that's `depth` steps from a scanner at `x`. At 100 mm, its pixels are 1 mm
+// apart.
+fn coarse_floor(x: F64, side: Side = 10, depth: Int = 10_050) -> Scan {
+  var taken = scan_of(side, side, (_, _) => depth, vec3(x, 20.0, 0.0))
+  (taken.camera.lens.focal_x, taken.camera.lens.focal_y) = (100.0, 100.0)
+  taken
+}
+
+test "--box keeps the cubes within it, though the scanners are outside" with scenarios {
+  with_tool(() => {
+    model = fused([coarse_floor(-10.0), coarse_floor(-9.99)], "--box -12.5,19,90,-8,22.9,110")
+    expect model.triangles.size == 4 * 3 * 8
+    expect model.vertices.all(at => -12.0 <= at.x <= -8.0 and 19.0 <= at.y <= 22.0)
+  })
+}
+
+test "--box takes only six finite numbers, each low one under its high one" with scenarios {
+  with_tool(() => {
+    boxes = [
+      "-8,19,90,-12,23,110", "0,2,0,1,1,1", "0,0,2,1,1,1", "1,0,0,1,1,1", "0,-0,0,1,0,1",
+      "0,0,1,1,1,1", "0,0,0,1,1", "0,0,0,1,1,1,1", "0,0,0,1,1,1,", "0,,0,1,1,1", "0,0,0,1,1,inf",
+      "-inf,0,0,1,1,1", "nan,0,0,1,1,1", "0,0,0,1,1,1e999", "0,0,0,1,1,1mm", "",
+    ]
+
+    for box in boxes {
+      ran = fuse_pair(coarse_floor(-10.0), "--box {box}")
+      expect ran.exit_code == 2 and ran.stdout == "" and ran.stderr.lines()[0].contains("--box")
+    }
+  })
+}
+
+test "a box that leaves nothing is named, and nothing is saved" with scenarios {
+  // These are above the floor, too thin for a cube, between two planes, and beyond the grid's
+  // reach.
+  (bottom, top) = each(("80", "95"), ("100", "100.9"), ("100.2", "100.8"), ("1e300", "1e301"))
+  with_tool(() => {
+    expect fuse_pair(coarse_floor(-10.0), "--box -50,0,{bottom},50,50,{top}") == refusal(
+      1,
+      "the scans give too little evidence for any surface; check --voxel and --min-scans, and --box",
+    )
+    expect read_file_bytes("out.ply") == none
+  })
+}
+
 test "the order of the scans changes nothing that's written" with scenarios {
   with_tool(() => {
     names = save_scans(ball_scans(5, 20))

@@ -5,6 +5,7 @@
 // tetrahedra and vertices, so that no slip in the real ones can change both sides.
 import random { Rng }
 import vectors { Vec3, vec3 }
+import ./bounds { Bounds }
 import ./field
 import ./grid { Point, Voxel, point }
 import ./mesh { Mesh, RimEdge, Vertex }
@@ -211,7 +212,22 @@ fn sample_at(samples: Map<Point, Sample>, at: Point) -> Sample {
 }
 
 pub fn triangulate(samples: Map<Point, Sample>) -> Flat {
-  triangles = samples.keys().sorted_by(file_order).flat_map(cube => triangles_in(samples, cube))
+  triangulate_cubes(samples, samples.keys())
+}
+
+// Returns the cubes that would get triangles, and are within a box's faces.
+pub fn cut_cubes(samples: Map<Point, Sample>, faces: Bounds) -> List<Point> {
+  Bounds { low, high } = faces
+  samples.keys().filter(cube => {
+    low.x <= cube.x < high.x
+      and low.y <= cube.y < high.y
+      and low.z <= cube.z < high.z
+      and inside_corners(samples, cube) is some(1..=254)
+  })
+}
+
+pub fn triangulate_cubes(samples: Map<Point, Sample>, cubes: [Point]) -> Flat {
+  triangles = cubes.sorted_by(file_order).flat_map(cube => triangles_in(samples, cube))
   edges = Set.of(triangles.flat_map(triangle => triangle))
     .keys()
     .sorted_by(((from, to)) => (file_order(from), point(to.z, to.y, to.x)))
@@ -281,6 +297,15 @@ pub fn any_scene(seed: u64) -> Scene {
   Scene { scans, voxel, min_scans: one_of(edit rng, [1, 2]), center, spread: 27 }
 }
 
+// Returns a box whose faces often cut the scene's shape, and are sometimes a block's border.
+pub fn Scene.any_bounds(self, seed: u64) -> Bounds {
+  var rng = random.new(~seed)
+  Bounds {
+    low: @center.plus(point(1 - rng.below(14), 1 - rng.below(14), 1 - rng.below(14))),
+    high: @center.plus(point(rng.below(14), rng.below(14), rng.below(14))),
+  }
+}
+
 fn distance_to(shape: Int, up: Vec3<F64>, at: Vec3<F64>) -> F64 {
   height = at.dot(up)
   match shape {
@@ -335,4 +360,12 @@ test "so do hundreds of scans of one place, whose sums outgrow 32 bits" {
     center: point(0, 0, 0),
     spread: 7,
   }) > 0
+}
+
+test "a box leaves just those of the plain version's cubes that are within it" (seed: u64) {
+  set_time_limit(120s)
+  scene = any_scene(seed)
+  (faces, samples) = (scene.any_bounds(seed), scene.samples())
+  fused = field.fuse(views_of(scene.scans, scene.voxel), scene.min_scans, faces)
+  expect flatten(mesh.extract(fused)) == triangulate_cubes(samples, cut_cubes(samples, faces))
 }
