@@ -2,6 +2,7 @@
 import masks
 import vectors { Vec3, vec3 }
 import ./grid { Point, PointSet, Voxel, block_side, point }
+import ./tally { steps_per_voxel }
 
 // A face that's within this many voxels of a plane of the grid is on it.
 const tolerance = 1e-6
@@ -63,4 +64,13 @@ pub fn Bounds.points_in(self, block: Point) -> PointSet {
   }
 
   points
+}
+
+// True if the line between two vertices lies in one of the faces. Their positions are in steps.
+pub fn Bounds.has_in_face(self, from: Point, to: Point) -> Bool {
+  [@low.times(steps_per_voxel), @high.times(steps_per_voxel)].any(corner => {
+    from.x == corner.x and to.x == corner.x
+      or from.y == corner.y and to.y == corner.y
+      or from.z == corner.z and to.z == corner.z
+  })
 }

@@ -1,13 +1,15 @@
 // Groups the mesh's open edges into holes, and says where to point the scanner for each.
 import graph { UnionFind }
 import vectors { Vec3 }
+import ./bounds { Bounds, everywhere }
 import ./grid { Voxel }
 import ./mesh { RimEdge }
 import ./ply { to_millimeters }
 
 // A hole has surface around its rim. An edge has the surface inside it: it's the outline of the
-// whole part, or of an island.
-pub type Kind = hole | edge
+// whole part, or of an island. A cut is either, if its whole rim is in the faces of the box, where
+// rescanning won't close it.
+pub type Kind = hole | edge | cut
 
 // Lengths are in millimeters. `facing` points from the center to where the scanner should stand.
 pub data Hole { kind: Kind, center: Vec3<F64>, width: F64, rim_length: F64, facing: Vec3<F64> }
@@ -17,8 +19,14 @@ pub data Hole { kind: Kind, center: Vec3<F64>, width: F64, rim_length: F64, faci
 const min_lean = 0.1
 
 // Returns the holes, widest first. Rims that touch at a vertex count as one.
-pub fn find(rim: [RimEdge], voxel: Voxel) -> List<Hole> {
-  connected_rims(rim).map(edges => describe(edges, voxel)).sorted_by(hole => -hole.width)
+pub fn find(rim: [RimEdge], voxel: Voxel, bounds: Bounds = everywhere) -> List<Hole> {
+  holes = connected_rims(rim).map(edges => {
+    hole = describe(edges, voxel)
+    is_cut = edges.all(edge => bounds.has_in_face(edge.from.position, edge.to.position))
+    if is_cut { Hole { ..hole, kind: :cut } } else { hole }
+  })
+
+  holes.sorted_by(hole => -hole.width)
 }
 
 pub fn to_csv(holes: [Hole]) -> Text {

@@ -68,3 +68,47 @@ test "each open edge is in one closed rim, inside the hole that's listed for it"
     }
   }
 }
+
+// The kinds of the openings in what a box leaves of a field. Their other columns are as usual.
+fn kinds_within(low: Point, high: Point, sample_at: fn(Point) -> Sample) -> List<Kind> {
+  rim = mesh.extract(field_of(low, high, sample_at)).rim()
+  (found, usual) = (find(rim, 2.0, Bounds { low, high }), find(rim, 2.0))
+  expect found.size == usual.size
+  for k, hole in found {
+    expect hole == usual[k] or hole == Hole { ..usual[k], kind: :cut }
+  }
+
+  found.map(hole => hole.kind)
+}
+
+test "a ball that reaches through each face of a box has six cuts" {
+  expect kinds_within(
+    point(-4, -4, -4),
+    point(4, 4, 4),
+    at => to_sample(at.to_vector().length() - 4.8),
+  ) == List.filled(6, Kind.cut)
+}
+
+test "a gap in a floor that a box cuts out is a hole, and one at a face keeps the rim an edge" {
+  (low, high) = (point(-4, -5, -2), point(6, 3, 2))
+  expect kinds_within(low, high, at => if at == point(0, 0, 0) {
+    unknown
+  } else {
+    floor_sample(at)
+  }) == [:cut, :hole]
+
+  expect kinds_within(low, high, at => if at == point(6, 0, 0) {
+    unknown
+  } else {
+    floor_sample(at)
+  }) == [:edge]
+}
+
+test "a side that runs from one face to another isn't in either" {
+  // The floor is one cube wide, so each of its vertices is in a face.
+  expect kinds_within(point(0, -5, -2), point(1, 5, 2), at => if at.y > 2 {
+    unknown
+  } else {
+    floor_sample(at)
+  }) == [:edge]
+}

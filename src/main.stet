@@ -107,14 +107,18 @@ fn fuse(files: [cli.File], options: FuseOptions) {
     ply.write(surface, options.voxel, bytes => writer.add(bytes))
   })
 
-  openings = holes.find(surface.rim(), options.voxel)
+  openings = holes.find(surface.rim(), options.voxel, options.bounds())
   io.write_stdout(holes.to_csv(openings))
-  counts = [
+  var counts: List<Text> = [
     surface.vertex_count.with_noun("vertex", "vertices"),
     surface.triangle_count.with_noun("triangle", "triangles"),
     openings.count(each => each.kind == :hole).with_noun("hole", "holes"),
     openings.count(each => each.kind == :edge).with_noun("edge", "edges"),
   ]
+
+  if options.box is not none {
+    counts.push(openings.count(each => each.kind == :cut).with_noun("cut", "cuts"))
+  }
 
   io.print_error(counts.join(", "))
 }

@@ -391,6 +391,27 @@ test "--box keeps the cubes within it, though the scanners are outside" with sce
   })
 }
 
+test "an opening that's all in the box's faces is a cut, and the summary counts those"
+    with scenarios {
+  with_tool(() => {
+    inner = fuse_pair(coarse_floor(-10.0), "--box -12.5,19,90,-8,22.9,110")
+    expect openings_of(inner) == ["cut,-10.000,20.500,100.500,5.000,14.000,0.000,0.000,-1.000"]
+    expect inner.stderr == "63 vertices, 96 triangles, 0 holes, 0 edges, 1 cut\n"
+
+    partial = fuse_pair(coarse_floor(-10.0), "--box -11,0,90,50,50,110")
+    expect openings_of(partial) == ["edge,-8.500,20.000,100.500,9.434,26.000,0.000,0.000,-1.000"]
+    expect partial.stderr == "187 vertices, 320 triangles, 0 holes, 1 edge, 0 cuts\n"
+  })
+}
+
+test "a box's faces stay on their planes at a voxel that no float is exactly" with scenarios {
+  with_tool(() => {
+    floor = scan_of(10, 10, (_, _) => 10_055, vec3(-10.0, 20.0, 0.0))
+    expect openings_of(fuse_pair(floor, "--voxel 0.1 --box -10.1,19.9,100.5,-9.7,20.2,100.6"))
+      == ["cut,-9.900,20.050,100.550,0.500,1.400,0.000,0.000,-1.000"]
+  })
+}
+
 test "--box takes only six finite numbers, each low one under its high one" with scenarios {
   with_tool(() => {
     boxes = [
