@@ -13,7 +13,7 @@ import ./grid { Point, PointSet, block_side, block_volume }
 import ./picture { Picture, Rater, head_on, lanes, larger, smaller }
 import ./scan { Camera }
 import ./tally {
-  MinScans, Reading, Sample, Subtotal, Sums, Tally, sums_of, band, corner_reach, max_distance,
+  MinScans, Reading, Sample, Subtotal, Sums, Tally, Vote, sums_of, band, corner_reach, max_distance,
   max_subtotal_scans, steps_per_voxel,
 }
 import ./view { View }
@@ -119,6 +119,55 @@ pub proof fn order_is_ignored(
   prove readings_by(views, visitors, at) == scans.map(view => reading_by(view, at))
   prove readings_by(other_views, other_visitors, at)
     == other_scans.map(view => reading_by(view, at))
+}
+
+// Returns each scan's votes on a block's chosen points, in order. Every scan is asked, since one
+// can see through a block that's far from its surface.
+pub fn poll(views: [View], block: Point, chosen: PointSet) -> List<List<Vote>> {
+  require block.is_within(grid.reach)
+
+  count = chosen.count()
+  groups = group_points(block, chosen, count)
+  var sightings = List.filled(groups.size, Sighting {}), ballots = List<List<Vote>>()
+  for view in views {
+    var votes = votes_by(view, groups, edit sightings)
+    votes.truncate(count)
+    ballots.push(votes)
+  }
+
+  ballots
+}
+
+// Each kind of scan gets its own copy of the loops.
+simd fn votes_by(view: View, groups: [Group], edit sightings: [Sighting]) -> List<Vote> {
+  simd.enable_gathers()
+  simd512.enable()
+  if view.picture.is_rated() {
+    Gauge.new(view, true).votes(groups, edit sightings)
+  } else {
+    Gauge.new(view, false).votes(groups, edit sightings)
+  }
+}
+
+inline fn Gauge.votes(self, groups: [Group], edit sightings: [Sighting]) -> List<Vote> {
+  require sightings.size == groups.size
+
+  @sight_all(groups, edit sightings)
+  for seen in sightings { @prefetch(seen) }
+
+  var votes = List.filled(groups.size * lanes, Vote.abstain)
+  for index, seen in sightings { votes.chunk(index, lanes).copy_from(@vote(seen)) }
+  votes
+}
+
+inline fn Gauge.vote(self, seen: Sighting) -> [Vote; lanes] {
+  surface = @look_up(seen)
+  var votes = [Vote.abstain; lanes]
+  for k in 0..lanes {
+    votes[k] = @read_one(surface.lane(k), seen.lane(k, @has_facings)).vote()
+  }
+
+  votes
 }
 
 // `earlier` is empty unless there are too many scans for one Subtotal.

@@ -1,6 +1,6 @@
 import ./grid { block_volume, point, position_in_block }
 import ./plain { any_scene }
-import ./shapes { floor_scan, view_of, views_of }
+import ./shapes { floor_scan, scan_of, view_of, views_of }
 import ./tally { unknown }
 
 // Measures the place that's `lift` above a point of the grid.
@@ -53,4 +53,44 @@ test "a slanted reading, or one from behind the surface, weighs less" {
   expect (F64(weight_at(slanted, point(0, 0, 1))) / F64(full)).is_near(0.5, 0.02)
   expect weight_at(above, point(0, 0, -1)) == full / 2
   expect subtotal_at(above, point(0, 0, -2), 0.125).weight == 1
+}
+
+test "each scan casts the plain version's vote on each chosen point" (seed: u64, gap: u8) {
+  set_time_limit(120s)
+  scene = any_scene(seed)
+  (block, _) = scene.center.divide(block_side)
+  var chosen = PointSet {}, points = List<Point>()
+  for index in 0..block_volume by Int(gap) % 7 + 1 {
+    chosen.add(index)
+    points.push(block.times(block_side).plus(position_in_block(index)))
+  }
+
+  expect poll(views_of(scene.scans, scene.voxel), block, chosen)
+    == scene.scans.map(taken => points.map(at => plain.vote(taken, scene.voxel, at)))
+}
+
+fn vote_at(taken: scan.Scan, at: Point) -> Vote {
+  (block, Point { x, y, z }) = at.divide(block_side)
+  var chosen = PointSet {}
+  chosen.add(grid.index_in_block(x, y, z))
+  poll([view_of(taken)], block, chosen)[0][0]
+}
+
+test "a scan is against a point from 3 voxels in front of its surface, all the way to the scanner" {
+  floor = scan_of(4, 4, (_, _) => 10_000)
+  for z in [1, 50, 97] { expect vote_at(floor, point(10, 20, z)) == :against }
+  for z in [98, 100, 101] { expect vote_at(floor, point(10, 20, z)) == :in_favor }
+  for z in [-50, 0, 102, 500] { expect vote_at(floor, point(10, 20, z)) == :abstain }
+  expect vote_at(floor, point(11, 20, 50)) == :abstain
+}
+
+test "a pixel with no reading, or a patch that's too steep or too wide, has no vote" {
+  var floor = scan_of(4, 4, (_, _) => 10_000)
+  match each(0..3) {
+    0 => floor.depths[5] = 0
+    1 => floor.depths[5] = 10_100
+    else => floor.camera.lens.focal_x = 12.0
+  }
+
+  expect vote_at(floor, point(10, 20, each(50, 100))) == :abstain
 }

@@ -13,7 +13,7 @@ import ./sample
 import ./scan { Camera, Scan }
 import ./scanner
 import ./shapes { map_three, views_of }
-import ./tally { MinScans, Reading, Sample }
+import ./tally { MinScans, Reading, Sample, Vote }
 
 // Returns the scan that `--shrink n` stands for.
 pub fn shrunk(scan: Scan, n: Int) -> Scan {
@@ -81,8 +81,9 @@ fn steepness(ray: Vec3<F32>, depth: F32, slope_x: F32, slope_y: F32) -> F32 {
   vec3(-slope_x, -slope_y, depth + ray.x * slope_x + ray.y * slope_y).length_squared()
 }
 
-// Calls `visit` with each point from `low` to `high` that the scan has a reading for.
-pub fn each_reading(scan: Scan, voxel: Voxel, low: Point, high: Point, visit: fn(Point, Reading)) {
+// Calls `visit` with each point from `low` to `high` that's in line with a patch that's evidence,
+// how many voxels it's in front of that patch, and the patch's facing.
+fn each_in_sight(scan: Scan, voxel: Voxel, low: Point, high: Point, visit: fn(Point, F32, F32)) {
   Camera { lens, pose, width, height } = scan.camera
   to_scanner = (pose.linear.inverse() else panic("a pose is a rotation")).to_f32()
   eye = (pose.at / voxel).to_f32()
@@ -99,7 +100,14 @@ pub fn each_reading(scan: Scan, voxel: Voxel, low: Point, high: Point, visit: fn
     depth = (upper + (lower - upper) * (y - F32(row))) * F32(scan.unit / voxel)
     rating = F32(facing(scan, voxel, column, row))
     distance = (depth - seen.z) * ray.length_squared().sqrt() * rating * (1.0 / 255.0)
-    if rating == 0.0 or not (-2.0 < distance < 3.0) { return }
+    if rating != 0.0 { visit(at, distance, rating) }
+  })
+}
+
+// Calls `visit` with each point from `low` to `high` that the scan has a reading for.
+pub fn each_reading(scan: Scan, voxel: Voxel, low: Point, high: Point, visit: fn(Point, Reading)) {
+  each_in_sight(scan, voxel, low, high, (at, distance, rating) => {
+    if not (-2.0 < distance < 3.0) { return }
 
     trust = ((distance + 1.5) * 32.0).clamp(0.0, 32.0)
     visit(at, Reading {
@@ -107,6 +115,15 @@ pub fn each_reading(scan: Scan, voxel: Voxel, low: Point, high: Point, visit: fn
       weight: i32(max((rating * trust).to_int_clamped(), 1)),
     })
   })
+}
+
+pub fn vote(scan: Scan, voxel: Voxel, at: Point) -> Vote {
+  var cast = Vote.abstain
+  each_in_sight(scan, voxel, at, at, (_, distance, _) => {
+    if distance >= 3.0 { cast = :against } else if distance > -2.0 { cast = :in_favor }
+  })
+
+  cast
 }
 
 // Scans whose readings are all for points that are within `spread` of `center` along each axis.

@@ -23,12 +23,20 @@ pub type Distance = i32 where -max_distance <= it <= max_distance
 pub const max_weight = 8191
 pub type Weight = i32 where 0 <= it <= max_weight
 
-// What one scan says about one point. A weight of 0 means that it says nothing.
+// What one scan says about one point. A weight of 0 means that it's no evidence for the point. The
+// distance is then `max_distance` only if the scan sees through the point.
 pub data Reading { distance: Distance, weight: Weight }
 
 // True if the scan saw that the point is in the air, give or take a voxel. A scan that has it
 // deeper may be looking at the other face of a thin wall, and can't tell where that ends.
 pub inline fn Reading.is_witness(self) -> Bool { (@weight > 0) & (@distance > -steps_per_voxel) }
+
+// What one scan says about whether a point that's inside the part is really there.
+pub type Vote = abstain | in_favor | against
+
+pub inline fn Reading.vote(self) -> Vote {
+  if @weight > 0 { :in_favor } else if @distance == max_distance { :against } else { :abstain }
+}
 
 // How many scans have to measure a point before it counts as known.
 pub type MinScans = Int where it >= 1
