@@ -108,6 +108,15 @@ pub fn Block.record(edit self, points: PointSet, samples: [Sample]) {
   }
 }
 
+// Makes some points unknown.
+pub fn Block.forget(edit self, points: PointSet) {
+  if @storage is not :own(_) { @storage = :own(Box.of(copy @contents())) }
+  if edit @storage is :own(contents) {
+    edit sides = contents.value.sides
+    sides = Sides { inside: sides.inside.without(points), outside: sides.outside.without(points) }
+  }
+}
+
 fn Contents.set_sides(edit self, points: PointSet, samples: [Sample]) {
   claim @sides.follow(old @sides, points, samples, block_volume) and @measured == old @measured
 

@@ -163,6 +163,13 @@ pub fn Field.new(take blocks: List<Block>) -> Field {
   Field { blocks, indexes }
 }
 
+// Makes some points of each block unknown.
+pub fn Field.forget(edit self, points: [PointSet]) {
+  require points.size == @blocks.size
+
+  for k in 0..points.size { @blocks[k].forget(points[k]) }
+}
+
 // Returns a block's index in `blocks`, or none if it isn't stored.
 pub inline fn Field.index_of(self, at: Point) -> Size? { @indexes.find(at) }
 

@@ -5,6 +5,7 @@ import file_changes
 import io
 import system
 import ./bounds { Bounds, Corners, everywhere }
+import ./carve { carve }
 import ./census
 import ./coverage
 import ./field
@@ -53,6 +54,7 @@ data FuseOptions {
   min_scans: MinScans = 2,  // how many scans have to measure a place for it to get a surface
   shrink: Factor = 1,       // make one pixel of each N by N, for fine, noisy scans; N is odd
   box: Corners?,            // keep only what's within X0,Y0,Z0,X1,Y1,Z1, in millimeters
+  carve: Bool,              // take away what more scans saw through than saw
   threads: Count?,          // the most threads to use, in place of one for each core
 }
 
@@ -85,6 +87,7 @@ fn bad_input(message: Str) -> Failure { Failure { trouble: :bad_input, message }
 fn no_surface(options: FuseOptions) -> Failure {
   var message = "the scans give too little evidence for any surface; check --voxel and --min-scans"
   if options.box is not none { message.add(", and --box") }
+  if options.carve { message.add(", and --carve") }
   Failure { trouble: :no_mesh, message }
 }
 
@@ -168,7 +171,9 @@ fn fill_field(files: [cli.File], options: FuseOptions) -> field.Field {
     )
   }
 
-  field.fuse(views, options.min_scans, options.bounds())
+  var fused = field.fuse(views, options.min_scans, options.bounds())
+  if options.carve { carve(edit fused, views) }
+  fused
 }
 
 fn load(file: cli.File, voxel: Voxel, factor: Factor) -> View {

@@ -440,6 +440,51 @@ test "a box that leaves nothing is named, and nothing is saved" with scenarios {
   })
 }
 
+const floor_edge = "edge,-10.000,20.000,100.500,11.314,32.000,0.000,0.000,-1.000"
+
+// Scans of a floor, followed by two of a clamp that's 10 mm above it.
+fn floor_and_clamp(floors: Size) -> List<Scan> {
+  List.filled_by(floors, k => coarse_floor(-10.0 + 0.01 * F64(k)))
+    + [coarse_floor(-10.0, 6, 9050), coarse_floor(-9.99, 6, 9050)]
+}
+
+fn run_carve(scans: [Scan], options: Str = "") -> CommandResult {
+  run_command("fuse {save_scans(scans).join(" ")} -o out.ply --carve {options}")
+}
+
+test "--carve takes away a clamp that two scans saw, and three saw through" with scenarios {
+  with_tool(() => {
+    ran = run_carve(floor_and_clamp(3))
+    expect openings_of(ran) == [floor_edge]
+  })
+}
+
+test "on a tie the clamp stands" with scenarios {
+  with_tool(() => {
+    ran = run_carve(floor_and_clamp(2))
+    expect openings_of(ran)
+      == [floor_edge, "edge,-10.000,20.000,90.500,5.657,16.000,0.000,0.000,-1.000"]
+  })
+}
+
+test "so it does where the third scan has no readings" with scenarios {
+  with_tool(() => {
+    var scans = floor_and_clamp(3)
+    for row in 0..10 { scans[2].depths[10 * row..10 * row + 5].fill(0) }
+    ran = run_carve(scans)
+    expect openings_of(ran)
+      == [floor_edge, "edge,-11.000,20.000,90.500,4.472,12.000,0.000,0.000,-1.000"]
+  })
+}
+
+test "readings outside the box vote, and if nothing is left both options are named" with scenarios {
+  with_tool(() => {
+    ran = run_carve(floor_and_clamp(3), "--box -50,0,80,50,50,95")
+    expect ran.exit_code == 1 and ran.stdout == "" and read_file_bytes("out.ply") == none
+    expect ran.stderr.ends_with("check --voxel and --min-scans, and --box, and --carve\n")
+  })
+}
+
 test "the order of the scans changes nothing that's written" with scenarios {
   with_tool(() => {
     names = save_scans(ball_scans(5, 20))

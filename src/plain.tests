@@ -243,6 +243,27 @@ pub fn cut_cubes(samples: Map<Point, Sample>, faces: Bounds) -> List<Point> {
   })
 }
 
+fn corners_of(cube: Point) -> List<Point> {
+  List.filled_by(8, corner => cube.plus(point(corner & 1, (corner >> 1) & 1, corner >> 2)))
+}
+
+// Returns each scan's vote at each of the cubes' corners that's inside the part.
+pub fn Scene.votes(self, samples: Map<Point, Sample>, cubes: [Point]) -> Map<Point, List<Vote>> {
+  points = Set.of(cubes.flat_map(corners_of)).keys().filter(at => sample_at(samples, at) < 0)
+  Map.of(points, at => (at, @scans.map(each => vote(each, @voxel, at))))
+}
+
+fn is_outvoted(votes: [Vote]) -> Bool {
+  votes.count(each => each == :against) > votes.count(each => each == :in_favor)
+}
+
+// Returns the cubes that have no outvoted corner.
+pub fn standing(cubes: [Point], votes: Map<Point, List<Vote>>) -> List<Point> {
+  cubes.filter(
+    cube => not corners_of(cube).any(at => votes.get(at) is some(cast) and is_outvoted(cast))
+  )
+}
+
 pub fn triangulate_cubes(samples: Map<Point, Sample>, cubes: [Point]) -> Flat {
   triangles = cubes.sorted_by(file_order).flat_map(cube => triangles_in(samples, cube))
   edges = Set.of(triangles.flat_map(triangle => triangle))

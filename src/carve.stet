@@ -1,0 +1,40 @@
+// Takes away the surface that more scans saw through than saw.
+import parallel
+import ./block { Block }
+import ./field { Field }
+import ./gauge
+import ./grid { PointSet }
+import ./halo
+import ./tally { Vote }
+import ./view { View }
+
+// Makes each outvoted point unknown, so that no cube with it as a corner gets triangles. None goes
+// until every block has voted, since that would change which points its neighbors vote on.
+pub fn carve(edit field: Field, views: [View]) {
+  field.forget(parallel.map(field.blocks, block => hold_vote(field, block, views)))
+}
+
+// Returns the block's points that are outvoted.
+fn hold_vote(field: Field, block: Block, views: [View]) -> PointSet {
+  candidates = halo.gather(field, block.at).cut_corners().within(block.sides().inside)
+  ballots = gauge.poll(views, block.at, candidates)
+  losers = losing_sides(ballots, candidates.count())
+  var outvoted = PointSet {}
+  candidates.each_ranked((index, rank) => {
+    if losers[rank] == :in_favor { outvoted.add(index) }
+  })
+
+  outvoted
+}
+
+// Returns the vote that loses at each of `count` points. On a tie the point stands.
+simd fn losing_sides(ballots: [List<Vote>], count: Size) -> List<Vote> {
+  var leads = List.filled(count, 0)
+  for votes in ballots {
+    for rank, vote in votes[..count] {
+      leads[rank] += Int(vote == :in_favor) - Int(vote == :against)
+    }
+  }
+
+  leads.map(lead => if lead < 0 { Vote.in_favor } else { Vote.against })
+}
