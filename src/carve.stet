@@ -5,17 +5,32 @@ import ./field { Field }
 import ./gauge
 import ./grid { PointSet }
 import ./halo
+import ./score { Score }
 import ./tally { Vote }
 import ./view { View }
 
+// Each block's Outcome has a Score for every scan, so only this many are kept at a time.
+const batch_size = 1024
+
+data Outcome { outvoted: PointSet, scores: List<Score> }
+
 // Makes each outvoted point unknown, so that no cube with it as a corner gets triangles. None goes
 // until every block has voted, since that would change which points its neighbors vote on.
-pub fn carve(edit field: Field, views: [View]) {
-  field.forget(parallel.map(field.blocks, block => hold_vote(field, block, views)))
+// Returns each scan's score.
+pub fn carve(edit field: Field, views: [View]) -> List<Score> {
+  var outvoted = List<PointSet>(), scores = List.filled(views.size, Score {})
+  for batch in field.blocks.chunks(batch_size) {
+    for outcome in parallel.map(batch, block => hold_vote(field, block, views)) {
+      outvoted.push(outcome.outvoted)
+      for k, score in outcome.scores { scores[k] = scores[k].plus(score) }
+    }
+  }
+
+  field.forget(outvoted)
+  scores
 }
 
-// Returns the block's points that are outvoted.
-fn hold_vote(field: Field, block: Block, views: [View]) -> PointSet {
+fn hold_vote(field: Field, block: Block, views: [View]) -> Outcome {
   candidates = halo.gather(field, block.at).cut_corners().within(block.sides().inside)
   ballots = gauge.poll(views, block.at, candidates)
   losers = losing_sides(ballots, candidates.count())
@@ -24,7 +39,7 @@ fn hold_vote(field: Field, block: Block, views: [View]) -> PointSet {
     if losers[rank] == :in_favor { outvoted.add(index) }
   })
 
-  outvoted
+  Outcome { outvoted, scores: ballots.map(ballot => Score.new(ballot, losers)) }
 }
 
 // Returns the vote that loses at each of `count` points. On a tie the point stands.

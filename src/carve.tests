@@ -21,7 +21,7 @@ fn triangles_of(flat: plain.Flat) -> Set<[grid.Point; 3]> {
   Set.of(flat.triangles.map(triangle => map_three(triangle, number => flat.vertices[number])))
 }
 
-test "carving gives the plain version's mesh, which is part of the whole one" (
+test "carving gives the plain version's scores and mesh, which is part of the whole one" (
   seed: u64,
   has_box: Bool,
 ) {
@@ -30,13 +30,14 @@ test "carving gives the plain version's mesh, which is part of the whole one" (
   faces = if has_box { scene.any_bounds(seed) } else { everywhere }
   views = views_of(scene.scans, scene.voxel)
   var fused = field.fuse(views, scene.min_scans, faces)
-  carve(edit fused, views)
+  scores = carve(edit fused, views)
   found = flatten(mesh.extract(fused))
 
   samples = scene.samples()
   cubes = plain.cut_cubes(samples, faces)
   votes = scene.votes(samples, cubes)
   expect found == plain.triangulate_cubes(samples, plain.standing(cubes, votes))
+  expect scores == List.filled_by(views.size, index => plain.score_of(votes, index))
 
   whole = flatten(mesh.extract(field.fuse(views, scene.min_scans)))
   expect triangles_of(whole).has_all(triangles_of(found))

@@ -16,6 +16,7 @@ import ./ply
 import ./sample
 import ./readings { Readings }
 import ./scan { Camera, Preface, Side }
+import ./score { Score, Voter }
 import ./shrink { Factor }
 import ./tally { MinScans }
 import ./view { View }
@@ -172,8 +173,13 @@ fn fill_field(files: [cli.File], options: FuseOptions) -> field.Field {
   }
 
   var fused = field.fuse(views, options.min_scans, options.bounds())
-  if options.carve { carve(edit fused, views) }
+  if options.carve { name_dissenters(files, carve(edit fused, views)) }
   fused
+}
+
+fn name_dissenters(files: [cli.File], scores: [Score]) {
+  voters = List.filled_by(files.size, k => Voter { name: files[k].text(), score: scores[k] })
+  for line in score.report(voters) { io.print_error("scanfuse: {system.unquoted_line(line)}") }
 }
 
 fn load(file: cli.File, voxel: Voxel, factor: Factor) -> View {

@@ -452,10 +452,18 @@ fn run_carve(scans: [Scan], options: Str = "") -> CommandResult {
   run_command("fuse {save_scans(scans).join(" ")} -o out.ply --carve {options}")
 }
 
+// The name and the share from each line that names a scan.
+fn named_in(ran: CommandResult) -> List<Text> {
+  ran.stderr.lines().filter(line => line.contains("disagrees")).map(line => {
+    line.words().filter(word => word.ends_with(".pgm") or word.ends_with("%")).join(" ")
+  })
+}
+
 test "--carve takes away a clamp that two scans saw, and three saw through" with scenarios {
   with_tool(() => {
     ran = run_carve(floor_and_clamp(3))
     expect openings_of(ran) == [floor_edge]
+    expect named_in(ran) == ["3.pgm 100.0%", "4.pgm 100.0%"]
   })
 }
 
@@ -464,6 +472,9 @@ test "on a tie the clamp stands" with scenarios {
     ran = run_carve(floor_and_clamp(2))
     expect openings_of(ran)
       == [floor_edge, "edge,-10.000,20.000,90.500,5.657,16.000,0.000,0.000,-1.000"]
+
+    // They lose at the clamp's 25 points, and win at the floor's 81.
+    expect named_in(ran) == ["0.pgm 23.6%", "1.pgm 23.6%"]
   })
 }
 
@@ -474,6 +485,7 @@ test "so it does where the third scan has no readings" with scenarios {
     ran = run_carve(scans)
     expect openings_of(ran)
       == [floor_edge, "edge,-11.000,20.000,90.500,4.472,12.000,0.000,0.000,-1.000"]
+    expect named_in(ran) == ["3.pgm 40.0%", "4.pgm 40.0%", "0.pgm 14.2%", "1.pgm 14.2%"]
   })
 }
 
@@ -481,7 +493,45 @@ test "readings outside the box vote, and if nothing is left both options are nam
   with_tool(() => {
     ran = run_carve(floor_and_clamp(3), "--box -50,0,80,50,50,95")
     expect ran.exit_code == 1 and ran.stdout == "" and read_file_bytes("out.ply") == none
+    expect named_in(ran) == ["3.pgm 100.0%", "4.pgm 100.0%"]
     expect ran.stderr.ends_with("check --voxel and --min-scans, and --box, and --carve\n")
+  })
+}
+
+test "there's no vote outside the box" with scenarios {
+  with_tool(() => {
+    ran = run_carve(floor_and_clamp(3), "--box -50,0,95,50,50,110")
+    expect openings_of(ran) == [floor_edge] and named_in(ran).is_empty()
+  })
+}
+
+test "scans are named as given, each on one line, after the warning and before the summary"
+    with scenarios {
+  with_tool(() => {
+    scans = floor_and_clamp(3) + [scan_of(30, 30, rough_floor)]
+    _ = save_scans(scans)
+    write_file("a b\n.pgm", scans[3].encode())
+    ran = run_command("fuse 0.pgm 1.pgm 2.pgm 'a b\n.pgm' ./4.pgm 5.pgm -o out.ply --carve")
+    expect ran.exit_code == 0 and ran.stderr.lines()[0].contains("too steep")
+    expect ran.stderr.lines()[1..] == [
+      "scanfuse: ./4.pgm disagrees with other scans, and lost 100.0% of its votes",
+      `scanfuse: a b\x0a.pgm disagrees with other scans, and lost 100.0% of its votes`,
+      "289 vertices, 512 triangles, 0 holes, 1 edge",
+    ]
+  })
+}
+
+test "with --shrink, the shrunk scans vote" with scenarios {
+  with_tool(() => {
+    scans = List.filled_by(5, k => {
+      eye = vec3(10.0 + 0.01 * F64(k), 20.0, 0.0)
+      scan_of(30, 30, (x, y) => if k < 3 { rough_floor(x, y) } else { 9050 }, eye)
+    })
+
+    expect openings_of(run_carve(scans))
+      == ["edge,10.000,20.000,90.500,2.828,8.000,0.000,0.000,-1.000"]
+    expect openings_of(run_carve(scans, "--shrink 3"))
+      == ["edge,10.000,20.000,100.500,2.828,8.000,0.000,0.000,-1.000"]
   })
 }
 

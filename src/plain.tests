@@ -12,6 +12,7 @@ import ./mesh { Mesh, RimEdge, Vertex }
 import ./sample
 import ./scan { Camera, Scan }
 import ./scanner
+import ./score { Score }
 import ./shapes { map_three, views_of }
 import ./tally { MinScans, Reading, Sample, Vote }
 
@@ -262,6 +263,16 @@ pub fn standing(cubes: [Point], votes: Map<Point, List<Vote>>) -> List<Point> {
   cubes.filter(
     cube => not corners_of(cube).any(at => votes.get(at) is some(cast) and is_outvoted(cast))
   )
+}
+
+pub fn score_of(votes: Map<Point, List<Vote>>, voter: Size) -> Score {
+  Score {
+    votes: votes.count((_, cast) => cast[voter] != :abstain),
+    lost: votes.count((_, cast) => {
+      cast[voter] == :in_favor and is_outvoted(cast)
+        or cast[voter] == :against and not is_outvoted(cast)
+    }),
+  }
 }
 
 pub fn triangulate_cubes(samples: Map<Point, Sample>, cubes: [Point]) -> Flat {
