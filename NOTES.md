@@ -1,7 +1,15 @@
 # Notes
 
 ## Open questions
-None.
+- **Is it acceptable that `--carve` can nick a clean block's sharp edge?** The owner gave the rule for
+  the vote, and also wants clean scans of a square-edged block on a bench to lose no triangle and have
+  none named. That's the usual result, but the rule doesn't ensure it. Slanted scans can make a point
+  count as inside though it's up to about half a voxel out in the air beside an edge, and the scans
+  that see past the edge to the bench then rightly vote against it. If they win, the bulge goes and
+  leaves a small, listed hole. If they lose, a scan of a block only 10 voxels across can be named, at
+  up to 3%. Of 100 placements of a 40 mm block with 24 scans, none lost a triangle with pixels a
+  voxel apart, 3 did at half a voxel and 15 at a quarter, at most 0.06% of the mesh, and no scan was
+  named. The vote is kept exactly as it was given, since sparing such points needs a different rule.
 
 ## Rules that must always hold
 1. The mesh has no cracks: it is open only where the evidence ends or `--box` or `--carve` took

@@ -1,4 +1,6 @@
 import random
+import vectors { vec3 }
+import ./bench { Brick, scan_on_bench }
 import ./bounds { everywhere }
 import ./mesh
 import ./plain { Scene, any_direction, any_scene, flatten, one_of }
@@ -41,4 +43,41 @@ test "carving gives the plain version's scores and mesh, which is part of the wh
 
   whole = flatten(mesh.extract(field.fuse(views, scene.min_scans)))
   expect triangles_of(whole).has_all(triangles_of(found))
+}
+
+// Carves clean scans of a block that's about 10 mm across. Returns how far each outvoted point is
+// outside the block, and the scans' scores.
+fn carve_small_brick(seed: u64) -> (List<F64>, List<Score>) {
+  var rng = random.new(seed)
+  corner = vec3(4.0 + 2.0 * rng.float(), 4.0 + 2.0 * rng.float(), 6.0 + 4.0 * rng.float())
+  center = vec3(rng.float(), rng.float(), 0.0)
+  brick = Brick { center, corner, turn: if rng.chance(0.5) { 0.0 } else { rng.float() } }
+  count = one_of(edit rng, [12, 16, 24])
+  views = views_of(
+    List.filled_by(count, k => scan_on_bench(k, count, 24.0, 48, at => brick.distance(at)))
+  )
+
+  whole = field.fuse(views, 2)
+  var carved = copy whole, distances = List<F64>()
+  scores = carve(edit carved, views)
+  for k, block in whole.blocks {
+    block.sides().inside.without(carved.blocks[k].sides().inside).each_ranked((index, _) => {
+      at = block.at.times(grid.block_side).plus(grid.position_in_block(index)).to_vector()
+      distances.push(min(brick.distance(at), at.z))
+    })
+  }
+
+  (distances, scores)
+}
+
+test "clean scans never outvote a point that's really in a block or its bench" (seed: u64) {
+  set_time_limit(120s)
+  expect carve_small_brick(seed).0.all(distance => distance > 0.0)
+}
+
+// NOTES.md asks the owner about this. Three slanted scans take the air behind an edge for metal,
+// and four see past the edge to the bench.
+test "but they can outvote a bulge beside a sharp edge, and lose over 1% on a small block" {
+  expect carve_small_brick(3).0 is [distance] and distance.is_near(0.33, 0.01)
+  expect carve_small_brick(27).1.any(each => 100 * each.lost > each.votes)
 }

@@ -4,6 +4,7 @@ import vectors { Vec3, vec3 }
 import server/scenarios {
   CommandResult, check_all_or_nothing, read_file, read_file_bytes, run_command, write_file,
 }
+import ./bench { Brick, distance_to_dome, dome_scans, scan_on_bench }
 import ./plain { any_direction, one_of }
 import ./scan { Scan }
 import ./scanner
@@ -532,6 +533,46 @@ test "with --shrink, the shrunk scans vote" with scenarios {
       == ["edge,10.000,20.000,90.500,2.828,8.000,0.000,0.000,-1.000"]
     expect openings_of(run_carve(scans, "--shrink 3"))
       == ["edge,10.000,20.000,100.500,2.828,8.000,0.000,0.000,-1.000"]
+  })
+}
+
+test "a dome comes out without its bench or its clamp, and the clamp's scans are named"
+    with scenarios {
+  set_time_limit(120s)
+  with_tool(() => {
+    ran = run_carve(dome_scans(), "--box -100,-100,5,100,100,100")
+    expect openings_of(ran).map(line => line.cut(',').0) == ["cut"]
+    expect named_in(ran).map(line => line.cut(' ').0).sorted() == ["2.pgm", "3.pgm", "5.pgm"]
+    expect read_ply(saved_mesh()).vertices.all(at => distance_to_dome(at).abs() < 0.25)
+  })
+}
+
+test "clean scans of a 40 mm block on a bench lose nothing to --carve, and none is named"
+    with scenarios {
+  set_time_limit(120s)
+  brick = Brick {
+    center: vec3(0.3, 0.6, 0.0),
+    corner: vec3(20.0, 15.0, 20.4),
+    turn: each(0.0, 0.5),
+  }
+
+  scans = List.filled_by(24, index => scan_on_bench(index, 24, 80.0, 120, at => brick.distance(at)))
+  with_tool(() => {
+    whole = (run_command("fuse {save_scans(scans).join(" ")} -o out.ply"), saved_mesh())
+    expect run_carve(scans) == whole.0 and saved_mesh() == whole.1
+  })
+}
+
+test "two poses of 16 that are 5 mm off are named, and their skin goes unless it's inside"
+    with scenarios {
+  error = each(-5.0, 5.0)
+  var scans =
+    List.filled_by(16, k => coarse_floor(-10.0 + 0.01 * F64(k), if k < 2 { 6 } else { 10 }))
+  for edit taken in scans[..2] { taken.camera.pose.at.z += error }
+  with_tool(() => {
+    expect fused(scans).vertices.any(at => at.z.is_near(100.5 + error, 0.01))
+    expect named_in(run_carve(scans)).map(line => line.cut(' ').0) == ["0.pgm", "1.pgm"]
+    expect read_ply(saved_mesh()).vertices.all(at => at.z.is_near(100.5, 0.01)) == (error < 0.0)
   })
 }
 

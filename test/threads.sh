@@ -25,6 +25,15 @@ expect_same_results() {
 expect_same_results --voxel 0.5
 test "$(wc -c < one.ply)" -gt 80000000
 
+# Scans whose steps are 1% too short have a false skin, so the votes go both ways.
+for scan in scans/cover-00[0-2].pgm; do
+  { head -n 3 "$scan"; echo '# unit 0.0198'; tail -n +5 "$scan"; } > "${scan%.pgm}-off.pgm"
+done
+
+expect_same_results --voxel 0.5 --carve --box -150,-500,5,500,500,500
+test "$(head -n 3 one.log | grep -c 'off.pgm disagrees')" -eq 3
+rm scans/*-off.pgm
+
 # With a far longer lens, the same depths are too steep.
 for scan in scans/cover-00*.pgm; do
   { printf 'P5\n# lens 50000 50000 320 320\n'; tail -n +3 "$scan"; } > "${scan%.pgm}-steep.pgm"
