@@ -13,8 +13,8 @@ import ./grid { Point, PointSet, block_side, block_volume }
 import ./picture { Picture, Rater, head_on, lanes, larger, smaller }
 import ./scan { Camera }
 import ./tally {
-  MinScans, Reading, Sample, Subtotal, Sums, Tally, Vote, sums_of, band, corner_reach, max_distance,
-  max_subtotal_scans, steps_per_voxel,
+  Distance, MinScans, Reading, Sample, Subtotal, Sums, Tally, Vote, Weight, sums_of, band,
+  corner_reach, max_distance, max_subtotal_scans, steps_per_voxel,
 }
 import ./view { View }
 
@@ -160,11 +160,18 @@ inline fn Gauge.votes(self, groups: [Group], edit sightings: [Sighting]) -> List
   votes
 }
 
+// The votes are narrower than the readings, and one loop for both wouldn't be a vector's.
 inline fn Gauge.vote(self, seen: Sighting) -> [Vote; lanes] {
   surface = @look_up(seen)
+  var distances = [Distance(0); lanes], weights = [Weight(0); lanes]
+  for k in 0..lanes {
+    Reading { distance, weight } = @read_one(surface.lane(k), seen.lane(k, @has_facings))
+    (distances[k], weights[k]) = (distance, weight)
+  }
+
   var votes = [Vote.abstain; lanes]
   for k in 0..lanes {
-    votes[k] = @read_one(surface.lane(k), seen.lane(k, @has_facings)).vote()
+    votes[k] = Reading { distance: distances[k], weight: weights[k] }.vote()
   }
 
   votes
