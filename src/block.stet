@@ -108,8 +108,21 @@ pub fn Block.record(edit self, points: PointSet, samples: [Sample]) {
   }
 }
 
+// True if these points have become unknown, and nothing else has changed.
+pub spec fn Block.has_forgotten(self, before: Block, points: PointSet) -> Bool {
+  @at == before.at
+    and identical(@contents(), Contents { ..before.contents(), sides: @sides() })
+    and every index in 0..block_volume {
+      is_kept = not points.contains(index)
+      @sides().inside.contains(index) == (is_kept and before.sides().inside.contains(index))
+        and @sides().outside.contains(index) == (is_kept and before.sides().outside.contains(index))
+    }
+}
+
 // Makes some points unknown.
 pub fn Block.forget(edit self, points: PointSet) {
+  claim @has_forgotten(old self, points)
+
   if @storage is not :own(_) { @storage = :own(Box.of(copy @contents())) }
   if edit @storage is :own(contents) {
     edit sides = contents.value.sides

@@ -54,12 +54,24 @@ fn to_point(planes: Vec3<F64>) -> Point {
 
 // Returns those of a block's points that are within the bounds.
 pub fn Bounds.points_in(self, block: Point) -> PointSet {
+  claim every z in 0..block_side {
+    every y in 0..block_side {
+      every x in 0..block_side {
+        result.holds(x, y, z)
+          == (@low.x <= block.x * block_side + x <= @high.x
+            and @low.y <= block.y * block_side + y <= @high.y
+            and @low.z <= block.z * block_side + z <= @high.z)
+      }
+    }
+  }
+
   first = block.times(block_side)
   columns = masks.bitmask_x16(x => @low.x <= first.x + x <= @high.x)
   var points = PointSet {}
-  for z in max(@low.z - first.z, 0)..min(@high.z - first.z + 1, block_side) {
-    for y in max(@low.y - first.y, 0)..min(@high.y - first.y + 1, block_side) {
-      points.rows[z * block_side + y] = columns
+  for z in 0..block_side {
+    for y in 0..block_side {
+      is_within = @low.y <= first.y + y <= @high.y and @low.z <= first.z + z <= @high.z
+      points.rows[z * block_side + y] = if is_within { columns } else { 0 }
     }
   }
 

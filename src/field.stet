@@ -166,8 +166,22 @@ pub fn Field.new(take blocks: List<Block>) -> Field {
 // Makes some points of each block unknown.
 pub fn Field.forget(edit self, points: [PointSet]) {
   require points.size == @blocks.size
+  claim @blocks.size == points.size
+  claim every k, block in @blocks { block.has_forgotten((old @blocks)[k], points[k]) }
 
   for k in 0..points.size { @blocks[k].forget(points[k]) }
+}
+
+// What's left after carving has as much evidence as it had.
+pub proof fn forgetting_keeps_evidence(
+  before: Block,
+  after: Block,
+  points: PointSet,
+  views: [View],
+  min_scans: Int,
+) {
+  require has_evidence(before, views, min_scans), after.has_forgotten(before, points)
+  claim has_evidence(after, views, min_scans)
 }
 
 // Returns a block's index in `blocks`, or none if it isn't stored.

@@ -125,11 +125,16 @@ pub proof fn order_is_ignored(
 // can see through a block that's far from its surface.
 pub fn poll(views: [View], block: Point, chosen: PointSet) -> List<List<Vote>> {
   require block.is_within(grid.reach)
+  claim result.size == views.size
+  claim every k, view in views { is_ballot(result[k], view, block, chosen) }
 
   count = chosen.count()
   groups = group_points(block, chosen, count)
   var sightings = List.filled(groups.size, Sighting {}), ballots = List<List<Vote>>()
-  for view in views {
+  for done, view in views {
+    invariant ballots.size == done
+    invariant every k in 0..done { is_ballot(ballots[k], views[k], block, chosen) }
+
     var votes = votes_by(view, groups, edit sightings)
     votes.truncate(count)
     ballots.push(votes)
@@ -140,6 +145,9 @@ pub fn poll(views: [View], block: Point, chosen: PointSet) -> List<List<Vote>> {
 
 // Each kind of scan gets its own copy of the loops.
 simd fn votes_by(view: View, groups: [Group], edit sightings: [Sighting]) -> List<Vote> {
+  claim result.size == groups.size * lanes
+  claim every rank, vote in result { vote == reading_by(view, point_at(groups, rank)).vote() }
+
   simd.enable_gathers()
   simd512.enable()
   if view.picture.is_rated() {
@@ -151,17 +159,29 @@ simd fn votes_by(view: View, groups: [Group], edit sightings: [Sighting]) -> Lis
 
 inline fn Gauge.votes(self, groups: [Group], edit sightings: [Sighting]) -> List<Vote> {
   require sightings.size == groups.size
+  claim result.size == groups.size * lanes
+  claim every rank, vote in result { vote == @reading(point_at(groups, rank)).vote() }
 
   @sight_all(groups, edit sightings)
   for seen in sightings { @prefetch(seen) }
 
   var votes = List.filled(groups.size * lanes, Vote.abstain)
-  for index, seen in sightings { votes.chunk(index, lanes).copy_from(@vote(seen)) }
+  for index, seen in sightings {
+    invariant every rank in 0..index * lanes {
+      votes[rank] == @reading(point_at(groups, rank)).vote()
+    }
+
+    votes.chunk(index, lanes).copy_from(@vote(groups[index], seen))
+  }
+
   votes
 }
 
 // The votes are narrower than the readings, and one loop for both wouldn't be a vector's.
-inline fn Gauge.vote(self, seen: Sighting) -> [Vote; lanes] {
+inline fn Gauge.vote(self, group: Group, seen: Sighting) -> [Vote; lanes] {
+  proved require @sees(group, seen)
+  claim every k in 0..lanes { result[k] == @reading(group.point(k)).vote() }
+
   surface = @look_up(seen)
   var distances = [Distance(0); lanes], weights = [Weight(0); lanes]
   for k in 0..lanes {

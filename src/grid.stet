@@ -168,6 +168,10 @@ pub inline fn PointSet.plus(self, other: PointSet) -> PointSet {
 }
 
 pub inline fn PointSet.within(self, other: PointSet) -> PointSet {
+  claim every index in 0..block_volume {
+    result.contains(index) == (@contains(index) and other.contains(index))
+  }
+
   var both = PointSet {}
   for row in 0..@rows.size { both.rows[row] = @rows[row] & other.rows[row] }
   both

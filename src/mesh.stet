@@ -129,8 +129,9 @@ pub proof fn positions_differ(
 pub data RimEdge { from: Vertex, to: Vertex, opposite: Vertex }
 pub data Vertex { number: Size, position: Point }
 
-// No surface is made up. If a mesh's field is one that `field.fuse` returned, then enough scans saw
-// each corner of each cube that has triangles, and saw air at the corners that are outside.
+// No surface is made up. If a mesh's field is one that `field.fuse` returned, carved or not, then
+// enough scans saw each corner of each cube that has triangles, and saw air at the corners that are
+// outside.
 pub proof fn triangles_have_evidence(mesh: Mesh, views: [View], min_scans: Int, at: Point) {
   require every block in mesh.field.blocks { field.has_evidence(block, views, min_scans) }
   require is_near_grid(at.x, at.y, at.z), surface.is_cut_corner(mesh.field, at.x, at.y, at.z)

@@ -283,3 +283,12 @@ proof fn totals_add_up(
     )
   }
 }
+
+// True if these are a scan's votes on a block's chosen points, in order.
+pub spec fn is_ballot(votes: [Vote], view: View, block: Point, chosen: PointSet) -> Bool {
+  every index in 0..block_volume {
+    if chosen.contains(index) {
+      votes.get(chosen.rank(index)) == some(reading_by(view, position(block, index)).vote())
+    }
+  }
+}
