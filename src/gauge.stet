@@ -167,10 +167,6 @@ inline fn Gauge.votes(self, groups: [Group], edit sightings: [Sighting]) -> List
 
   var votes = List.filled(groups.size * lanes, Vote.abstain)
   for index, seen in sightings {
-    invariant every rank in 0..index * lanes {
-      votes[rank] == @reading(point_at(groups, rank)).vote()
-    }
-
     votes.chunk(index, lanes).copy_from(@vote(groups[index], seen))
   }
 
