@@ -15,6 +15,15 @@ fn disputed_scene(seed: u64) -> Scene {
     scene.scans.push(again)
   }
 
+  // The first scan gets a false skin in the air, which its own copies may tie with or outvote.
+  ahead = scene.scans[0].camera.pose.linear.z
+  for k in 0..2 * scene.min_scans - Int(rng.chance(0.25)) {
+    var again = scene.scans[0]
+    again.camera.pose.at += any_direction(edit rng) * 0.2
+    if k < scene.min_scans { again.camera.pose.at -= ahead * 5.0 }
+    scene.scans.push(again)
+  }
+
   scene.spread = 36
   scene
 }
