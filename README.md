@@ -25,9 +25,42 @@ outline of a sheet or an island.
 | `--voxel MM` | 1 | The grid's spacing. Keep it well above the scanner's noise, and at most half of any wall that's scanned from both sides, or a third where small stains matter. |
 | `--min-scans N` | 2 | How many scans have to measure a place for it to get a surface |
 | `--shrink N` | 1 | Makes one pixel of each N×N, for fine, noisy scans. N is odd, from 1 to 15. |
+| `--box X0,Y0,Z0,X1,Y1,Z1` | none | Keeps only what's within a box, given by its low and high corners in millimeters |
+| `--carve` | off | Takes away what more scans saw through than saw, and names the scans that disagree |
 | `--threads N` | one for each core | The most threads to use |
 
 It exits with 1 if there's no mesh to save, 2 for a bad scan or option, and 3 if output was lost.
+
+## The bench, clamps and misplaced scans
+Anything that enough scans saw is in the mesh. For an 80 mm dome on a bench at z = 0, with a clamp
+on it in three of 24 scans, start a box 5 mm above the bench, and carve:
+
+    tmp/main fuse dome/*.pgm --out dome.ply --box -100,-100,5,100,100,100 --carve
+
+That names the three scans on standard error, and lists one opening, where the box cut the dome. The
+summary then ends in `0 holes, 0 edges, 1 cut`.
+
+    scanfuse: dome/5.pgm disagrees with other scans, and lost 5.7% of its votes
+    scanfuse: dome/2.pgm disagrees with other scans, and lost 4.8% of its votes
+    scanfuse: dome/3.pgm disagrees with other scans, and lost 3.7% of its votes
+    kind,x,y,z,width,rim_length,facing_x,facing_y,facing_z
+    cut,0.300,-0.601,5.000,79.419,249.384,0.000,0.000,1.000
+
+Both options only take away. Each triangle that's left is where it would be without them.
+
+**`--box`** moves each face inward to a plane of the grid. Scanners and readings outside it still
+count. An opening whose whole rim is in those faces is a `cut`, which rescanning won't close.
+
+**`--carve`** holds a vote at each grid point that's just inside the surface. A scan is for the point
+if it measured it, and against if it saw a surface 3 voxels or more beyond it. One that has no
+reading there, or had its view blocked, has no vote. If more are against than for, the triangles
+around the point go, and any opening that this leaves is listed.
+
+A scan that's on the losing side of over 1% of its votes is named, worst first, and is still fused.
+Look for a clamp in it, or check its pose. It may also be the one that's right (see Limits).
+
+Carving adds about 15 to 70% to a run's time, and up to 10 MB, in the runs under How it works. Every
+scan is asked about every such point, so the cost goes by the number of scans times the mesh's size.
 
 ## Fine, noisy scans
 The surface between four neighboring pixels is a *patch*, and one that's tilted over about 73
@@ -80,6 +113,14 @@ These sizes are from simulated scans.
 - **On a wall of 3 voxels or more, a stain 4 voxels across is listed,** at any tilt. The exception
   is a wall that's square with the grid, and has very fine scans from all around at 70 degrees or
   more from head-on. There it can take a stain of 5 voxels.
+- **A clamp that most scans saw stays,** even with `--carve`, and so does one on a tie. It's then the
+  scans without it that may be named.
+- **A false skin inside the part stays,** since no scan can see through it. Leave out the named scans
+  and fuse again.
+- **`--carve` can nick a sharp edge, even with clean scans.** The mesh can bulge by half a voxel there,
+  and scans that see past the edge may outvote the bulge, which leaves a small hole. It's rare unless
+  the pixels are much finer than the voxels. On a block only 10 voxels across, those votes can also
+  get a clean scan named, at up to 3%.
 
 ## How it works
 | Step | Where, in src/ |
@@ -90,6 +131,7 @@ These sizes are from simulated scans.
 | The highest and lowest pixels near a block rule out a side for most of its points | window, slab |
 | Threads measure the other points' average signed distance, using integer sums | field, gauge, tally, block |
 | Each block copies its neighbors' borders to find the cubes that the surface cuts, and the rest of their corners are measured | halo, field |
+| `--box` leaves the points beyond it unknown, and `--carve` makes the outvoted ones so | bounds, carve, gauge, score |
 | Threads extract triangles by marching tetrahedra. One piece of a block owns each vertex, and others name it | tetrahedra, piece |
 | The pieces are stitched by turning those names into numbers, as the file is written | mesh, ply |
 | Open edges are grouped into holes | holes |
@@ -98,12 +140,12 @@ These times are for four cores with AVX-512, and include saving the mesh. Withou
 about half as long again, and gives the same bytes. All the cropped scans are in memory while the
 field is filled, at three bytes a pixel, or two where the pixels are much finer than the voxels.
 
-| Scans | Voxel | Triangles | Time | Memory |
-|-|-|-|-|-|
-| 24 of 512×512 | 1 mm | 1.2 million | 0.05 s | 40 MB |
-| 100 of 1500×1500 | 1 mm | 1.2 million | 0.2 s | 250 MB |
-| 100 of 1500×1500 | 0.25 mm | 19 million | 0.8 s | 390 MB |
-| 100 of 1500×1500 | 0.1 mm | 120 million | 6 s | 860 MB |
+| Scans | Voxel | Triangles | Time | Memory | With `--carve` |
+|-|-|-|-|-|-|
+| 24 of 512×512 | 1 mm | 1.2 million | 0.05 s | 40 MB | 0.06 s |
+| 100 of 1500×1500 | 1 mm | 1.2 million | 0.2 s | 250 MB | 0.25 s |
+| 100 of 1500×1500 | 0.25 mm | 19 million | 0.8 s | 390 MB | 1.35 s |
+| 100 of 1500×1500 | 0.1 mm | 120 million | 6 s | 860 MB | 7 s |
 
 With `--shrink`, only the shrunk scans are kept. The second row then takes 0.2 to 0.35 s.
 
@@ -126,6 +168,13 @@ src/proofs/ has the longer steps.
   `--min-scans` different scans. At a corner that's outside the part, that many have it in front of
   their surface or less than a voxel behind. This rests on the first two checks below. It doesn't
   say that those scans saw the surface inside that cube, or that the mesh is where the part is.
+- **Carving.** A point is made unknown just when it's an inside corner of a cube that the surface
+  cuts, and more scans are against it than for it, with every scan counted once. No other point's
+  side changes, and no sample does, so what's left keeps its evidence. The formula for one vote, and
+  the scans' scores and naming, are only tested.
+- **The box.** The points that are picked from a block are just those within its faces. Moving the
+  faces to the grid, leaving the other points out, and telling which openings are cuts are only
+  tested.
 - **No cracks.** The pieces list each cube that the surface cuts just once, and no other. Each side
   of a triangle is matched, the other way around, by one triangle of the same cube or of the next,
   unless that cube has an unknown corner. The sides that face such a cube are just those on a
@@ -157,8 +206,12 @@ If one of these fails, the program has a bug, and it panics.
   where too few scans looked.
 - The mesh is the same as that of a plain version in src/plain.tests, which measures every point
   with every scan, and has its own sums, tetrahedra, vertices and rim.
+- With `--box`, `--carve` or both, the mesh and the scores are the plain version's, each triangle is
+  one of the whole mesh's, and no vertex is unused. The dome above is within 0.25 mm of its shape. A
+  40 mm block on a bench loses nothing, and random blocks lose no point that's really inside them.
 - No triangle is flat or is in the mesh twice, and each faces outward.
-- The order of the scans and the number of threads change no byte of the mesh or the list.
+- The order of the scans and the number of threads change no byte of the mesh, the list or the named
+  scans.
 - No surface is made outside the scans' overlap, across a jump in depth, or on a face of a thin wall
   that too few scans saw.
 - The warning is given just when over a quarter of the patches are too steep, give or take the
