@@ -1,15 +1,12 @@
 # Notes
 
 ## Open questions
-- **Is it acceptable that `--carve` can nick a clean block's sharp edge?** The owner gave the rule for
-  the vote, and also wants clean scans of a square-edged block on a bench to lose no triangle and have
-  none named. That's the usual result, but the rule doesn't ensure it. Slanted scans can make a point
-  count as inside though it's up to about half a voxel out in the air beside an edge, and the scans
-  that see past the edge to the bench then rightly vote against it. If they win, the bulge goes and
-  leaves a small, listed hole. If they lose, a scan of a block only 10 voxels across can be named, at
-  up to 3%. Of 100 placements of a 40 mm block with 24 scans, none lost a triangle with pixels a
-  voxel apart, 3 did at half a voxel and 15 at a quarter, at most 0.06% of the mesh, and no scan was
-  named. The vote is kept exactly as it was given, since sparing such points needs a different rule.
+- **Is it acceptable that `--mirror` refuses a very distant plane?** The owner allows any finite
+  number. But the mesh file's 32-bit floats get coarser away from the origin, until they merge
+  vertices and flatten dents, against rules 2, 6 and 11. So a plane counts as a value that can't be
+  used if the file would move a vertex of the image by 1/512 of a voxel or more, which is half the
+  least gap between two. That never happens to an image within 32,000 voxels of the origin. Saving
+  the others would take 64-bit floats in the file.
 
 ## Rules that must always hold
 1. The mesh has no cracks: it is open only where the evidence ends or `--box` or `--carve` took
@@ -19,13 +16,17 @@
 4. The order of the scans and the number of threads never change a byte of the mesh, the list, the
    warning or the named scans.
 5. Every opening in the mesh is on the list of holes, even the part's own edge or a bolt hole.
-6. The mesh lies where the part is, dents included, and faces outward. What README.md gives under
-   Limits is accepted, including the stain that grazing scans can cover.
+6. The mesh lies where the part is, or with `--mirror` where its image is, dents included, and faces
+   outward. What README.md gives under Limits is accepted, including the stain that grazing scans can
+   cover, and that `--carve` can nick a sharp edge or name a clean scan of a very small block.
 7. A run never damages a scan, and never leaves half a mesh.
 8. If over a quarter of the scans' patches are dropped as too steep, the restorer is told.
 9. `--box` and `--carve` only take away. Each triangle that's left is one that a run without them
    has, exactly in its place, and no vertex is left unused.
-10. A run without those options pays nothing noticeable for them, in time or memory.
+10. A run without `--box`, `--carve` or `--mirror` pays nothing noticeable for it, in time or memory.
+11. With `--mirror`, the mesh is the mirror image of the one without it, with as many vertices and
+    triangles. The list differs only in that its centers and directions are mirrored, and the
+    warning, the named scans and the summary are the same.
 
 ## Other rules
 - A scan is evidence for a grid point from 3 voxels in front of the surface that it saw to 2 behind,
@@ -55,6 +56,12 @@
 - With `--carve`, a scan that's on the losing side of over 1% of its votes is named, and is still
   fused. That 1% and the order go by the exact shares. The printed share is rounded, with halves up,
   so it can be 1.0%. Equal shares go by the bytes of the names.
+- `--mirror` keeps the order of the vertices and triangles, and swaps each triangle's last two
+  corners. A position is mirrored before it's rounded for the file.
+- In the list, a mirrored coordinate that rounds to zero prints as `0.000`, never `-0.000`. The other
+  two axes print as they would without the option.
+- Whether a plane is too distant depends on the mesh, so it's refused only after the warning and the
+  named scans. A run with no surface exits with 1, wherever the plane is.
 - The same scan given twice, even as a copy, is refused, since it would count as two. So are two
   scans that are the same once they're shrunk.
 - Scanners and surfaces have to be within 32,000 voxels of the origin along each axis, so that the
