@@ -108,7 +108,7 @@ fn fuse(files: [cli.File], options: FuseOptions) {
   }
 
   file_changes.save_by_writer(options.out.path(), (edit writer) => {
-    ply.write(surface, options.voxel, bytes => writer.add(bytes))
+    ply.write(surface, options.voxel, none, bytes => writer.add(bytes))
   })
 
   openings = holes.find(surface.rim(), options.voxel, options.bounds())

@@ -5,6 +5,7 @@ import cpu/simd
 import cpu/simd512
 import ./grid { Point, Voxel }
 import ./mesh { Mesh, lanes }
+import ./mirror { Mirror }
 import ./tally { steps_per_voxel }
 
 // The file numbers its vertices with 32 bits.
@@ -18,8 +19,8 @@ const triangle_bytes = 13
 const part_size = 64
 const batch_size = 18
 
-// Passes the file to `add`, a part at a time.
-pub fn write<E>(mesh: Mesh, voxel: Voxel, add: nonblocking fn([u8]) fails E) {
+// Passes the file to `add`, a part at a time. With a plane, it has the mesh's mirror image.
+pub fn write<E>(mesh: Mesh, voxel: Voxel, plane: Mirror?, add: nonblocking fn([u8]) fails E) {
   require mesh.vertex_count <= max_vertices
 
   add(header(mesh))
@@ -28,15 +29,21 @@ pub fn write<E>(mesh: Mesh, voxel: Voxel, add: nonblocking fn([u8]) fails E) {
     start = part % parts * part_size
     end = min(start + part_size, mesh.piece_count())
     if part < parts {
-      encode_vertices(mesh, start, end, voxel, edit bytes)
+      encode_vertices(mesh, start, end, voxel, plane, edit bytes)
     } else {
-      encode_triangles(mesh, start, end, edit bytes)
+      encode_triangles(mesh, start, end, plane is not none, edit bytes)
     }
   }, add)
 }
 
 pub inline fn to_millimeters(position: Point, voxel: Voxel) -> Vec3<F64> {
   position.to_vector() * (voxel / steps_per_voxel)
+}
+
+// Rounding comes last, since doing it twice could merge two vertices.
+inline fn as_saved(position: Point, voxel: Voxel, plane: Mirror?) -> Vec3<F32> {
+  scanned = to_millimeters(position, voxel)
+  (plane?.image(scanned) else scanned).to_f32()
 }
 
 fn header(mesh: Mesh) -> Text {
@@ -80,7 +87,14 @@ fn resize(edit bytes: List<u8>, size: Size) {
   bytes.grow_to(size, 0)
 }
 
-simd fn encode_vertices(mesh: Mesh, start: Size, end: Size, voxel: Voxel, edit bytes: List<u8>) {
+simd fn encode_vertices(
+  mesh: Mesh,
+  start: Size,
+  end: Size,
+  voxel: Voxel,
+  plane: Mirror?,
+  edit bytes: List<u8>,
+) {
   simd.enable_gathers()
   simd512.enable()
   resize(edit bytes, vertex_bytes * mesh.vertices_in(start, end))
@@ -89,7 +103,7 @@ simd fn encode_vertices(mesh: Mesh, start: Size, end: Size, voxel: Voxel, edit b
     mesh.each_vertex_group(index, (group, count) => {
       var records = [u32(0); 3 * lanes]
       for k in 0..lanes {
-        Vec3 { x, y, z } = to_millimeters(group.position(k), voxel).to_f32()
+        Vec3 { x, y, z } = as_saved(group.position(k), voxel, plane)
         (records[3 * k], records[3 * k + 1], records[3 * k + 2]) = (x.bits(), y.bits(), z.bits())
       }
 
@@ -100,16 +114,18 @@ simd fn encode_vertices(mesh: Mesh, start: Size, end: Size, voxel: Voxel, edit b
   }
 }
 
-fn encode_triangles(mesh: Mesh, start: Size, end: Size, edit bytes: List<u8>) {
+fn encode_triangles(mesh: Mesh, start: Size, end: Size, is_mirrored: Bool, edit bytes: List<u8>) {
   resize(edit bytes, triangle_bytes * mesh.triangles_in(start, end))
   var at = 0
   for index in start..end {
     mesh.each_triangle(index, ([a, b, c]) => {
+      // A mirror image would be inside out if its corners ran the same way around.
+      (second, third) = if is_mirrored { (c, b) } else { (b, c) }
       edit record = bytes[at..at + triangle_bytes]
       record[0] = 3
       record.store_le32(1, u32(a))
-      record.store_le32(5, u32(b))
-      record.store_le32(9, u32(c))
+      record.store_le32(5, u32(second))
+      record.store_le32(9, u32(third))
       at += triangle_bytes
     })
   }

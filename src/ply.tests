@@ -1,10 +1,11 @@
 import ./grid { block_side, point }
+import ./mirror { Axis }
 import ./plain
 import ./shapes { field_from, field_of, read_ply, tangle }
 
-fn encode(mesh: Mesh, voxel: Voxel) -> List<u8> {
+fn encode(mesh: Mesh, voxel: Voxel, plane: Mirror? = none) -> List<u8> {
   var file = List<u8>()
-  write(mesh, voxel, bytes => file.extend(bytes))
+  write(mesh, voxel, plane, bytes => file.extend(bytes))
   file
 }
 
@@ -24,6 +25,20 @@ test "so does one of several parts" {
   expect surface.piece_count() > part_size
   expect model.vertices == flat.vertices.map(position => position.to_vector() / 256.0)
   expect model.triangles == flat.triangles
+}
+
+test "a mirrored file has the image of each vertex, and of each triangle's outward side" (
+  seed: u64,
+  axis: Axis,
+  quarters: i16,
+) {
+  surface = mesh.extract(field_from(tangle(seed, 2)))
+  plane = Mirror { axis, at: F64(quarters) / 4.0 }
+  (usual, image) = (read_ply(encode(surface, 1.0)), read_ply(encode(surface, 1.0, plane)))
+  expect image.vertices == usual.vertices.map(at => plane.image(at))
+  expect image.triangles == usual.triangles.map(([a, b, c]) => [a, c, b])
+  expect image.triangles.map(triangle => image.normal(triangle))
+    == usual.triangles.map(triangle => plane.turn(usual.normal(triangle)))
 }
 
 test "batches leave out no part, and keep their order" {
