@@ -4,9 +4,14 @@
 - **Is it acceptable that `--mirror` refuses a very distant plane?** The owner allows any finite
   number. But the mesh file's 32-bit floats get coarser away from the origin, until they merge
   vertices and flatten dents, against rules 2, 6 and 11. So a plane counts as a value that can't be
-  used if the file would move a vertex of the image by 1/512 of a voxel or more, which is half the
-  least gap between two. That never happens to an image within 32,000 voxels of the origin. Saving
-  the others would take 64-bit floats in the file.
+  used if the file would move a vertex of the image by over 1/512 of a voxel, which is half the
+  least gap between two, or would flatten a triangle or turn it over. For a part that was scanned
+  near the origin, that takes an image over 32,000 voxels away. Saving those would take 64-bit floats
+  in the file.
+- **Should a run without `--mirror` get that check too?** Near the grid's reach along two axes at
+  once, rounding can flatten a thin triangle, against rule 2. Made-up, tangled fields gave 70 such
+  triangles in 18,000 small meshes at 32,000 voxels, and none at 16,000. It has always been so, and
+  is left alone, since those runs have to keep their bytes and their speed.
 
 ## Rules that must always hold
 1. The mesh has no cracks: it is open only where the evidence ends or `--box` or `--carve` took

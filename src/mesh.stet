@@ -5,6 +5,7 @@
 // several threads can share that work, while another writes the file.
 part proofs/mesh
 
+import arrays
 import masks
 import parallel
 import ./field { Field }
@@ -182,6 +183,9 @@ fn find_pieces(field: Field) -> List<Box<Piece>> {
 }
 
 pub fn Mesh.piece_count(self) -> Size { @pieces.size }
+
+// The point of the grid at a piece's lowest corner.
+pub fn Mesh.first_point(self, index: Size) -> Point { @pieces[index].at.times(piece.side) }
 
 // These count the pieces from `start` up to `end`.
 pub fn Mesh.vertices_in(self, start: Size, end: Size) -> Size {
@@ -417,6 +421,16 @@ pub inline fn Mesh.each_triangle(self, index: Size, visit: fn([Size; 3])) {
         and numbers[1] == @number_on(left, front, bottom, b)
         and numbers[2] == @number_on(left, front, bottom, c)
       visit(numbers)
+    }
+  }
+}
+
+// The same triangles, by their corners' positions in steps.
+pub inline fn Mesh.each_placed_triangle(self, index: Size, visit: fn([Point; 3])) {
+  first = @first_point(index)
+  for cube in @pieces[index].cubes {
+    for triangle in cuts[cube.inside].triangles {
+      visit(arrays.map(triangle, edge => @vertex(first.plus(cube.position()), edge).position))
     }
   }
 }

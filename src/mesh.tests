@@ -43,6 +43,14 @@ test "the vertices, triangles and rim are in the plain version's order" (seed: u
   expect flatten(extract(field_from(samples))) == plain.triangulate(samples)
 }
 
+test "the triangles are the same by position as by number" (seed: u64) {
+  mesh = extract(field_from(tangle(seed, 2)))
+  flat = flatten(mesh)
+  var placed = List<[Point; 3]>()
+  for index in 0..mesh.piece_count() { mesh.each_placed_triangle(index, each => placed.push(each)) }
+  expect placed == flat.triangles.map(each => map_three(each, number => flat.vertices[number]))
+}
+
 test "nothing is there twice, is left unused or has no area" (seed: u64) {
   flat = flatten(extract(field_from(tangle(seed, 2))))
   expect Set.of(flat.vertices).size == flat.vertices.size

@@ -1,4 +1,5 @@
 // Writes a mesh as a binary PLY file, with positions in millimeters.
+import arrays
 import parallel
 import vectors { Vec3 }
 import cpu/simd
@@ -11,6 +12,10 @@ import ./tally { steps_per_voxel }
 // The file numbers its vertices with 32 bits.
 pub const max_vertices = 1 << 32
 
+// Within this many voxels of the origin, rounding moves a coordinate by about an eighth of a step
+// at most. It takes a sixth to line up vertices that are on three edges of a tetrahedron.
+const safe_reach = 8000.0
+
 const vertex_bytes = 12
 const triangle_bytes = 13
 
@@ -19,7 +24,8 @@ const triangle_bytes = 13
 const part_size = 64
 const batch_size = 18
 
-// Passes the file to `add`, a part at a time. With a plane, it has the mesh's mirror image.
+// Passes the file to `add`, a part at a time. With a plane, it has the mesh's mirror image, so ask
+// `can_hold_image` first.
 pub fn write<E>(mesh: Mesh, voxel: Voxel, plane: Mirror?, add: nonblocking fn([u8]) fails E) {
   require mesh.vertex_count <= max_vertices
 
@@ -44,6 +50,41 @@ pub inline fn to_millimeters(position: Point, voxel: Voxel) -> Vec3<F64> {
 inline fn as_saved(position: Point, voxel: Voxel, plane: Mirror?) -> Vec3<F32> {
   scanned = to_millimeters(position, voxel)
   (plane?.image(scanned) else scanned).to_f32()
+}
+
+// An image can be so far out that the file's floats are too coarse for it. This is true if rounding
+// moves no vertex by over half a step, and leaves no triangle flat or turned over.
+pub fn can_hold_image(mesh: Mesh, voxel: Voxel, plane: Mirror) -> Bool {
+  by_piece = parallel.filled_by(mesh.piece_count(), index => {
+    corner = plane.image(mesh.first_point(index).to_vector() * voxel)
+    if corner.max_abs_component() < safe_reach * voxel { return true }
+
+    var are_held = true
+    mesh.each_placed_triangle(index, corners => {
+      if not can_hold_triangle(corners, voxel, plane) { are_held = false }
+    })
+
+    are_held
+  })
+
+  not by_piece.has(false)
+}
+
+inline fn can_hold_triangle(corners: [Point; 3], voxel: Voxel, plane: Mirror) -> Bool {
+  exact = arrays.map(corners, at => plane.image(to_millimeters(at, voxel)))
+  saved = arrays.map(corners, at => as_saved(at, voxel, plane).to_f64())
+
+  // Each corner is mirrored back, since a plane can be too distant even for the floats of `exact`.
+  [0, 1, 2].all(k => nearest_steps(plane.image(saved[k]), voxel) == corners[k].to_vector())
+    and normal(saved).dot(normal(exact)) > 0.0
+}
+
+inline fn nearest_steps(position: Vec3<F64>, voxel: Voxel) -> Vec3<F64> {
+  (position * (steps_per_voxel / voxel)).map(steps => steps.round())
+}
+
+inline fn normal(corners: [Vec3<F64>; 3]) -> Vec3<F64> {
+  (corners[1] - corners[0]).cross(corners[2] - corners[0])
 }
 
 fn header(mesh: Mesh) -> Text {
