@@ -4,6 +4,7 @@ import vectors { Vec3 }
 import ./bounds { Bounds, everywhere }
 import ./grid { Voxel }
 import ./mesh { RimEdge }
+import ./mirror { Mirror }
 import ./ply { to_millimeters }
 
 // A hole has surface around its rim. An edge has the surface inside it: it's the outline of the
@@ -27,6 +28,21 @@ pub fn find(rim: [RimEdge], voxel: Voxel, bounds: Bounds = everywhere) -> List<H
   })
 
   holes.sorted_by(hole => -hole.width)
+}
+
+// Returns the same opening in the mesh's mirror image. Measuring that again could round
+// differently, and so reorder openings of one width.
+pub fn Hole.mirrored(self, plane: Mirror) -> Hole {
+  Hole {
+    ..self,
+    center: plane.axis.change(plane.image(@center), without_minus_zero),
+    facing: plane.axis.change(plane.turn(@facing), without_minus_zero),
+  }
+}
+
+// Rounding can leave a zero slightly negative, which would print as -0.000.
+fn without_minus_zero(number: F64) -> F64 {
+  if number.abs() < 0.0005 { 0.0 } else { number }
 }
 
 pub fn to_csv(holes: [Hole]) -> Text {

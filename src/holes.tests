@@ -27,6 +27,15 @@ test "a floor has an edge and its holes, widest first" {
     """
 }
 
+test "a mirrored zero prints without a sign, and the other axes print as they did" {
+  (number, mirrored) =
+    each((0.0, "0.000"), (-0.0, "0.000"), (1e-15, "0.000"), (0.00049, "0.000"), (0.0005, "-0.001"))
+  vector = vec3(number, -1e-15, 1.0)
+  hole = Hole { kind: :hole, center: vector, width: 2.0, rim_length: 7.0, facing: vector }
+  expect to_csv([hole.mirrored(Mirror { axis: :x, at: 0.0 })]).lines()[1]
+    == "hole,{mirrored},-0.000,1.000,2.000,7.000,{mirrored},-0.000,1.000"
+}
+
 test "holes that touch at a corner are listed as one" {
   gaps = [point(-1, -1, 0), point(1, 1, 0)]
   holes = holes_in(at => if gaps.has(at) { unknown } else { floor_sample(at) })

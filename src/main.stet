@@ -12,6 +12,7 @@ import ./field
 import ./grid { Voxel }
 import ./holes
 import ./mesh
+import ./mirror { Mirror }
 import ./ply
 import ./sample
 import ./readings { Readings }
@@ -56,6 +57,7 @@ data FuseOptions {
   shrink: Factor = 1,       // make one pixel of each N by N, for fine, noisy scans; N is odd
   box: Corners?,            // keep only what's within X0,Y0,Z0,X1,Y1,Z1, in millimeters
   carve: Bool,              // take away what more scans saw through than saw
+  mirror: Mirror?,          // save the mirror image about a plane, such as y=250, in millimeters
   threads: Count?,          // the most threads to use, in place of one for each core
 }
 
@@ -68,7 +70,10 @@ data SampleOptions {
 Command is cli.Cli
 
 FuseOptions is cli.Cli {
-  out as "-o --out FILE", voxel as "--voxel MM", box as "--box CORNERS"
+  out as "-o --out FILE",
+  voxel as "--voxel MM",
+  box as "--box CORNERS",
+  mirror as "--mirror AXIS=MM"
 }
 
 SampleOptions is cli.Cli { out as "-o --out FOLDER" }
@@ -93,6 +98,11 @@ fn no_surface(options: FuseOptions) -> Failure {
 }
 
 fn fuse(files: [cli.File], options: FuseOptions) {
+  // An image is saved only once it's known to survive rounding.
+  claim before file_changes.save_by_writer(_, _, _) {
+    options.mirror is none or ply.can_hold_image returned true
+  }
+
   if options.threads is some(count) { cores.at_most(count) }
   check_output(options.out, files)
 
@@ -107,11 +117,19 @@ fn fuse(files: [cli.File], options: FuseOptions) {
     fail Failure { trouble: :no_mesh, message: "the mesh is too large for PLY; raise --voxel" }
   }
 
+  if options.mirror is some(plane) and not ply.can_hold_image(surface, options.voxel, plane) {
+    fail bad_input(
+      "--mirror puts the mesh too far from the origin for the file to keep its shape; "
+        + "use a nearer plane, or raise --voxel"
+    )
+  }
+
   file_changes.save_by_writer(options.out.path(), (edit writer) => {
-    ply.write(surface, options.voxel, none, bytes => writer.add(bytes))
+    ply.write(surface, options.voxel, options.mirror, bytes => writer.add(bytes))
   })
 
   openings = holes.find(surface.rim(), options.voxel, options.bounds())
+    .map(each => if options.mirror is some(plane) { each.mirrored(plane) } else { each })
   io.write_stdout(holes.to_csv(openings))
   var counts: List<Text> = [
     surface.vertex_count.with_noun("vertex", "vertices"),
