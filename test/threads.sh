@@ -25,6 +25,9 @@ expect_same_results() {
 expect_same_results --voxel 0.5
 test "$(wc -c < one.ply)" -gt 80000000
 
+# This image is far enough out for its triangles to be checked.
+expect_same_results --mirror y=5000.3
+
 # Scans whose steps are 1% too short have a false skin, so the votes go both ways.
 for scan in scans/cover-00[0-2].pgm; do
   { head -n 3 "$scan"; echo '# unit 0.0198'; tail -n +5 "$scan"; } > "${scan%.pgm}-off.pgm"

@@ -39,6 +39,16 @@ def rim_lengths(vertices, open_sides):
     return lengths
 
 
+def volume(vertices, triangles):
+    """Returns the volume between the mesh and its first vertex. Turning it inside out negates it."""
+    moved = [[a - b for a, b in zip(vertex, vertices[0])] for vertex in vertices]
+    return sum(
+        moved[a][k] * (moved[b][k - 2] * moved[c][k - 1] - moved[b][k - 1] * moved[c][k - 2]) / 6
+        for a, b, c in triangles
+        for k in range(3)
+    )
+
+
 subprocess.run([PROGRAM, "sample", "--out", "scans", "--scans", "8", "--pixels", "256"], check=True)
 command = [PROGRAM, "fuse", *glob.glob("scans/*.pgm"), "--out", "cover.ply", "--voxel", "2"]
 holes = list(csv.DictReader(subprocess.check_output(command, text=True).splitlines()))
@@ -59,3 +69,22 @@ assert any(
     hole["kind"] == "hole" and math.dist([float(hole[axis]) for axis in "xyz"], OIL_STAIN) < 3
     for hole in holes
 ), "the oil stain isn't listed"
+
+usual_volume = volume(vertices, triangles)
+for k, (axis, at) in enumerate([("x", -0.37), ("y", 250), ("z", 40_000.3)]):
+    printed = subprocess.check_output([*command, "--mirror", f"{axis}={at}"], text=True)
+    image, image_triangles = read_ply("cover.ply")
+    assert len(set(image)) == len(image) == len(vertices), "the image has other vertices"
+    assert list(map(sorted, image_triangles)) == list(map(sorted, triangles))
+    assert abs(volume(image, image_triangles) / usual_volume - 1) < 0.001, "the image is inside out"
+    for usual, found in zip(vertices, image):
+        assert abs(2 * at - usual[k] - found[k]) <= abs(found[k]) * 2**-24, "a vertex is misplaced"
+        assert (usual[k - 1], usual[k - 2]) == (found[k - 1], found[k - 2])
+
+    image_holes = list(csv.DictReader(printed.splitlines()))
+    assert len(image_holes) == len(holes)
+    for usual, found in zip(holes, image_holes):
+        facing = f"facing_{axis}"
+        assert abs(2 * at - float(usual[axis]) - float(found[axis])) < 1e-6
+        assert float(found[facing]) == -float(usual[facing])
+        assert all(usual[column] == found[column] for column in usual.keys() - {axis, facing})
