@@ -33,6 +33,8 @@ pub fn find(rim: [RimEdge], voxel: Voxel, bounds: Bounds = everywhere) -> List<H
 // Returns the same opening in the mesh's mirror image. Measuring that again could round
 // differently, and so reorder openings of one width.
 pub fn Hole.mirrored(self, plane: Mirror) -> Hole {
+  claim identical((result.kind, result.width, result.rim_length), (@kind, @width, @rim_length))
+
   Hole {
     ..self,
     center: plane.axis.change(plane.image(@center), without_minus_zero),

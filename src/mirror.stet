@@ -23,6 +23,16 @@ pub inline fn Mirror.image(self, position: Vec3<F64>) -> Vec3<F64> {
   @axis.change(position, coordinate => 2.0 * @at - coordinate)
 }
 
+// An image is as far beyond the plane as its point is before it, and straight across from it.
+pub proof fn image_is_opposite(plane: Mirror, position: Vec3<F64>, axis: Axis) {
+  require plane.at.abs() <= 1e8
+  require position.x.abs() <= 1e8, position.y.abs() <= 1e8, position.z.abs() <= 1e8
+
+  (from, to) = (position.component(Int(axis)), plane.image(position).component(Int(axis)))
+  claim if axis == plane.axis { ((to - plane.at) - (plane.at - from)).abs() <= 1e-6 }
+  claim if axis != plane.axis { to == from }
+}
+
 pub fn Mirror.turn(self, direction: Vec3<F64>) -> Vec3<F64> {
   @axis.change(direction, coordinate => -coordinate)
 }
