@@ -62,7 +62,8 @@
   fused. That 1% and the order go by the exact shares. The printed share is rounded, with halves up,
   so it can be 1.0%. Equal shares go by the bytes of the names.
 - `--mirror` keeps the order of the vertices and triangles, and swaps each triangle's last two
-  corners. A position is mirrored before it's rounded for the file.
+  corners. A position is mirrored before it's rounded for the file. If the option is given twice,
+  only the last plane counts.
 - In the list, a mirrored coordinate that rounds to zero prints as `0.000`, never `-0.000`. The other
   two axes print as they would without the option.
 - Whether a plane is too distant depends on the mesh, so it's refused only after the warning and the

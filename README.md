@@ -27,6 +27,7 @@ outline of a sheet or an island.
 | `--shrink N` | 1 | Makes one pixel of each N×N, for fine, noisy scans. N is odd, from 1 to 15. |
 | `--box X0,Y0,Z0,X1,Y1,Z1` | none | Keeps only what's within a box, given by its low and high corners in millimeters |
 | `--carve` | off | Takes away what more scans saw through than saw, and names the scans that disagree |
+| `--mirror AXIS=MM` | none | Saves the mirror image, about the plane where `x`, `y` or `z` is MM millimeters |
 | `--threads N` | one for each core | The most threads to use |
 
 It exits with 1 if there's no mesh to save, 2 for a bad scan or option, and 3 if output was lost.
@@ -61,6 +62,26 @@ Look for a clamp in it, or check its pose. It may also be the one that's right (
 
 Carving adds about 15 to 70% to a run's time, and up to 10 MB, in the runs under How it works. Every
 scan is asked about every such point, so the cost goes by the number of scans times the mesh's size.
+
+## The other side's part
+To make the right cover from scans of the left one, mirror it about the aircraft's center line:
+
+    tmp/main fuse tmp/scans/*.pgm --out tmp/right.ply --mirror y=250
+
+That takes a point at y = 40 to y = 460, and leaves its x and z alone. MM may be negative, and the
+plane needn't be on the grid or pass through the part. The mesh still faces outward. The list has
+the same openings in the same order, with their centers and directions mirrored:
+
+    kind,x,y,z,width,rim_length,facing_x,facing_y,facing_z
+    hole,0.957,494.497,1.267,413.014,1433.762,0.000,-0.001,-1.000
+    hole,-89.609,569.567,77.962,31.810,111.166,-0.282,0.518,0.808
+
+**Plan rescans from a run without `--mirror`,** since this list describes the saved mesh and not the
+part on the bench. The scans are fused as usual, so give `--box` where the part was scanned. The
+warning, the named scans and the summary don't change.
+
+Mirroring costs nothing noticeable, unless the image is over 8,000 voxels from the origin. There its
+triangles are checked before they're saved (see Limits), which about doubles a run's time.
 
 ## Fine, noisy scans
 The surface between four neighboring pixels is a *patch*, and one that's tilted over about 73
@@ -121,6 +142,12 @@ These sizes are from simulated scans.
   and scans that see past the edge may outvote the bulge, which leaves a small hole. It's rare unless
   the pixels are much finer than the voxels. On a block only 10 voxels across, those votes can also
   get a clean scan named, at up to 3%.
+- **`--mirror` refuses a plane that's too distant for the file's 32-bit floats,** and exits with 2.
+  That's when they'd move a vertex by over 1/512 of a voxel, or flatten a triangle or turn it over.
+  For a part that was scanned near the origin, it takes an image over 32,000 voxels away, which is
+  3.2 m at `--voxel 0.1`. A nearer plane gives the same shape in another place.
+- **Near 32,000 voxels from the origin along two axes at once, rounding can flatten a thin triangle.**
+  It's rare, and only a run with `--mirror` checks for it.
 
 ## How it works
 | Step | Where, in src/ |
@@ -186,6 +213,10 @@ src/proofs/ has the longer steps.
 - **A vertex's place.** It's on its own edge of the grid. Given the samples at that edge's ends,
   it's within 1/256 of the length from where the field passes through 0. Storing those samples and
   finding them again is only tested.
+- **Mirroring.** Before it's rounded for the file, a point's image is straight across the plane and as
+  far from it, to a millionth of a millimeter, if both are within 100 km of the origin. Mirroring an
+  opening keeps its kind, width and rim length. That the file and the list have those images, the
+  mirrored directions, and that the triangles still face outward, are only tested.
 - **Saving.** The mesh is saved only after its name was found not to be any of the scans that are
   being fused. That it replaces no other scan is only tested. The only other changes to files are
   `sample`'s, which make folders and save under names that are free.
@@ -209,7 +240,9 @@ If one of these fails, the program has a bug, and it panics.
 - With `--box`, `--carve` or both, the mesh and the scores are the plain version's, each triangle is
   one of the whole mesh's, and no vertex is unused. The dome above is within 0.25 mm of its shape. A
   40 mm block on a bench loses nothing, and random blocks lose no point that's really inside them.
-- No triangle is flat or is in the mesh twice, and each faces outward.
+- No triangle is flat or is in the mesh twice, and each faces outward, within the limits above.
+- `--mirror` refuses just the images that rounding would spoil. It's proved only that none is saved
+  without passing that check.
 - The order of the scans and the number of threads change no byte of the mesh, the list or the named
   scans.
 - No surface is made outside the scans' overlap, across a jump in depth, or on a face of a thin wall
