@@ -5,7 +5,6 @@
 // several threads can share that work, while another writes the file.
 part proofs/mesh
 
-import arrays
 import masks
 import parallel
 import ./field { Field }
@@ -15,7 +14,9 @@ import ./ones
 import ./piece { CutCube, EdgeRow, Piece, edge_number }
 import ./surface
 import ./tally { Sample, unknown }
-import ./tetrahedra { Direction, Edge, Fraction, Triangle, crossing, cuts, is_crossed, offset }
+import ./tetrahedra {
+  Direction, Edge, Fraction, Triangle, crossing, cuts, is_crossed, map_corners, offset,
+}
 import ./view { View }
 
 // The pieces are sorted by position, which owes nothing to the order of the scans or to which
@@ -430,7 +431,7 @@ pub inline fn Mesh.each_placed_triangle(self, index: Size, visit: fn([Point; 3])
   first = @first_point(index)
   for cube in @pieces[index].cubes {
     for triangle in cuts[cube.inside].triangles {
-      visit(arrays.map(triangle, edge => @vertex(first.plus(cube.position()), edge).position))
+      visit(map_corners(triangle, edge => @vertex(first.plus(cube.position()), edge).position))
     }
   }
 }

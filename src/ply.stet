@@ -1,5 +1,4 @@
 // Writes a mesh as a binary PLY file, with positions in millimeters.
-import arrays
 import parallel
 import vectors { Vec3 }
 import cpu/simd
@@ -8,6 +7,7 @@ import ./grid { Point, Voxel }
 import ./mesh { Mesh, lanes }
 import ./mirror { Mirror }
 import ./tally { steps_per_voxel }
+import ./tetrahedra { map_corners }
 
 // The file numbers its vertices with 32 bits.
 pub const max_vertices = 1 << 32
@@ -71,8 +71,8 @@ pub fn can_hold_image(mesh: Mesh, voxel: Voxel, plane: Mirror) -> Bool {
 }
 
 inline fn can_hold_triangle(corners: [Point; 3], voxel: Voxel, plane: Mirror) -> Bool {
-  exact = arrays.map(corners, at => plane.image(to_millimeters(at, voxel)))
-  saved = arrays.map(corners, at => as_saved(at, voxel, plane).to_f64())
+  exact = map_corners(corners, at => plane.image(to_millimeters(at, voxel)))
+  saved = map_corners(corners, at => as_saved(at, voxel, plane).to_f64())
 
   // Each corner is mirrored back, since a plane can be too distant even for the floats of `exact`.
   [0, 1, 2].all(k => nearest_steps(plane.image(saved[k]), voxel) == corners[k].to_vector())

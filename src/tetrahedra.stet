@@ -50,6 +50,10 @@ const tetrahedra: [[Corner; 4]; 6] = [
   [0, 4, 6, 7],
 ]
 
+pub inline fn map_corners<T, U>(triangle: [T; 3], f: fn(T) -> U) -> [U; 3] {
+  [f(triangle[0]), f(triangle[1]), f(triangle[2])]
+}
+
 pub inline fn offset(corner: Corner) -> Point {
   point(Int(corner) % 2, Int(corner) / 2 % 2, Int(corner) / 4)
 }
