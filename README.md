@@ -180,46 +180,51 @@ With `--shrink`, only the shrunk scans are kept. The second row then takes 0.2 t
 The claims are beside the code. src/surface.stet says what the mesh should be, with no blocks, and
 src/proofs/ has the longer steps.
 
-- **Reading a scan.** No file, however damaged, makes loading it panic, from its header through its
-  pixels and their ratings to its list of blocks. That leaves out running out of memory or stack.
-  Cropping keeps every pixel's depth, at its own column and row. Cutting a large file into pieces
-  to read it is only tested.
+Each rule is proved for its own step of a run. These jobs, which several rules rely on, are only
+tested:
+
+- handing your options, and each step's result, to the next step
+- working out one scan's reading or vote at a grid point, including whether it has one
+- writing every vertex and triangle to the file, with the positions rounded, and listing the openings
+
+The rules are:
+
+- **Reading a scan.** No file, however damaged, makes loading it panic, unless memory or stack runs
+  out. Cropping keeps every pixel's depth, at its own column and row. Accepting a good file, getting
+  its lens, pose and unit right, and reading it in pieces are only tested.
 - **Shrinking.** A shrunk pixel has a reading just when over half of its square does, and that's the
   median of those readings, or the nearer of the middle two. The shrunk lens, the refusals, and that
   a whole run matches one on shrunk files, are only tested.
-- **Order.** A measured point's sample is the weighted average of the readings from the scans that
-  it's measured with, each counted once, or is unknown if too few are evidence or that average is
-  over 2 voxels. So it's the same in any order, for any number of scans of either kind. Choosing the
-  points and the scans for them, and the formula for one reading, are only tested.
+- **Averaging.** A grid point's distance from the surface is the weighted average of the readings
+  from the scans that were chosen for it, each counted once, and is the same in any order. It's
+  unknown if too few scans are evidence, or the average is over 2 voxels. Choosing the points and
+  their scans is only tested. So is getting the same whole mesh for any order or number of threads.
 - **Evidence.** Each corner of each cube that gets triangles has readings from at least
-  `--min-scans` different scans. At a corner that's outside the part, that many have it in front of
-  their surface or less than a voxel behind. This rests on the first two checks below. It doesn't
-  say that those scans saw the surface inside that cube, or that the mesh is where the part is.
-- **Carving.** A point is made unknown just when it's an inside corner of a cube that the surface
-  cuts, and more scans are against it than for it, with every scan counted once. No other point's
-  side changes, and no sample does, so what's left keeps its evidence. The formula for one vote, and
-  the scans' scores and naming, are only tested.
-- **The box.** The points that are picked from a block are just those within its faces. Moving the
-  faces to the grid, leaving the other points out, and telling which openings are cuts are only
-  tested.
-- **No cracks.** The pieces list each cube that the surface cuts just once, and no other. Each side
-  of a triangle is matched, the other way around, by one triangle of the same cube or of the next,
-  unless that cube has an unknown corner. The sides that face such a cube are just those on a
-  piece's rim. The build checks the table of 256 cuts that this rests on. Turning the rims into the
-  list of holes is only tested.
-- **No duplicate vertices.** Each vertex that a triangle names is made by one piece. It has the same
-  number in every piece, and no other vertex has that number or the same position. Writing those
-  numbers to the file, and rounding the positions for it, are only tested.
-- **A vertex's place.** It's on its own edge of the grid. Given the samples at that edge's ends,
-  it's within 1/256 of the length from where the field passes through 0. Storing those samples and
-  finding them again is only tested.
-- **Mirroring.** Before it's rounded for the file, a point's image is straight across the plane and as
-  far from it, to a millionth of a millimeter, if both are within 100 km of the origin. Mirroring an
-  opening keeps its kind, width and rim length. That the file and the list have those images, the
-  mirrored directions, and that the triangles still face outward, are only tested.
+  `--min-scans` of the scans. At a corner that's outside the part, that many have it in front of
+  their surface or less than a voxel behind. This rests on the first two checks below, and refusing a
+  copy of a scan is only tested. It doesn't say that those scans saw the surface inside that cube, or
+  that the mesh is where the part is. A small bolt hole or stain can be covered over (see REVIEWS.md).
+- **Carving.** A grid point is taken away just when it's inside the part, is a corner of a cube that
+  would get triangles, and has more scans against it than for it, with every scan counted once. No
+  other point changes, so what's left keeps its evidence. Scoring and naming the scans are only tested.
+- **The box.** The grid points that are picked to be kept are just those within the box's faces.
+  Moving the faces to the grid, and leaving the other points out of the mesh, are only tested.
+- **No cracks.** The mesh has each cube that the surface cuts just once, and no other. Each side of a
+  triangle meets one other triangle, unless the cube beyond it has an unknown corner. Just those
+  sides are recorded as the rims of openings. The build checks the table of 256 ways to cut a cube
+  that this rests on.
+- **No duplicate vertices.** Each vertex that a triangle uses is made once, and has the same number
+  in every block. No other vertex has that number or, before rounding, the same position.
+- **A vertex's place.** It's on its own edge of the grid, within 1/256 of that edge's length from
+  where the distances at the two ends put the surface. Storing those distances and finding them again
+  is only tested.
+- **Mirroring.** Before rounding, a point's image is straight across the plane and as far from it, to
+  a millionth of a millimeter, if the point and the plane are within 100 km of the origin. Mirroring
+  an opening keeps its kind, width and rim length. Its new center and direction, that every vertex is
+  mirrored, and that the triangles still face outward, are only tested.
 - **Saving.** The mesh is saved only after its name was found not to be any of the scans that are
-  being fused. That it replaces no other scan is only tested. The only other changes to files are
-  `sample`'s, which make folders and save under names that are free.
+  being fused. That it replaces no other valid scan is only tested, and a damaged one isn't protected.
+  The only other changes to files are `sample`'s, which make folders and save under names that are free.
 
 ## What's checked on every run
 If one of these fails, the program has a bug, and it panics.
