@@ -61,3 +61,75 @@ r = √(1 − z²) and a = 2.39996323 i radians.
   replaced during a run. An `--out` that's a link, a pipe or a folder. Four runs saving to one name,
   40 kills, and a full standard output.
 - 1,000 scans (1 s), one of 32768×32768 (8 s), and 120 million triangles, carved and mirrored (19 s).
+
+## 2027-01-08, a second look, of 6f1674d
+This one tried noise on thin walls, parts with pins, ribs and inside corners, slightly wrong poses,
+and rescanning as the list says. Three more bugs turned up. The two above are still open.
+
+### Bugs
+The scans are simulated as above, with N and LOW as there. They're noiseless, and the options are the
+defaults, unless a line says otherwise.
+
+**3. A little noise thickens a whole wall, with no warning.**
+- **Input:** a 60×60×2 mm plate, centered on the origin. Its top has N = 24 scans with LOW = 0.1. Its
+  underside has N = 4 with LOW = 0.8, and z negated. Each is 900×900 pixels with focal lengths of
+  5000, so its pixels are 0.1 mm apart. The depths have Gaussian noise with a deviation of 0.05 mm.
+- **Right answer:** a wall 2 mm thick, by NOTES rule 6, since the noise averages to zero. README
+  allows a voxel of half the wall, and says that the mesh matches walls with any share of the scans
+  on each face. The noise is half the gap between pixels, so its rule for choosing `--shrink` gives 1.
+- **What it did:** exit 0, no warning, and a wall 2.29 mm thick on average over the middle 50×50 mm,
+  where nothing is listed. The underside is at z = −1.25, which is five times the noise out of place.
+- With two scans below, it's 2.39 mm. With those two and 0.07 mm of noise it's 2.60, with some surface
+  at z = −3.55, and there's still no warning. The first input gives 1.99 without its noise, 2.00 with
+  `--shrink 3`, and 2.02 at `--voxel 0.66`. `--carve` changes nothing.
+
+**4. A pin 15 mm tall is left out, the mesh is closed over its root, and nothing is listed.**
+- **Input:** a block from (−20, −20, −10) to (20, 20, 0), with a round pin 2 mm across that rises from
+  (0.5, 0.5, 0) to z = 15. N = 100 and LOW = −1. Each scan is 108×108 pixels with focal lengths of 750.
+  Fuse with `--shrink 3`, whose squares are then 2 mm wide.
+- **Right answer:** the pin, or an opening where it stands. No scan saw a surface across its root, and
+  the spec makes none without evidence. README warns only of detail that's under half a square wide.
+- **What it did:** exit 0, no warning, and `19,716 vertices, 39,428 triangles, 0 holes, 0 edges`. The
+  highest vertex is at z = 1.93. Without `--shrink`, the pin has its full height.
+- At 20 random tilts the pin was lost every time, and 17 listed nothing near it. It's also lost and
+  unlisted with no `--shrink`, from 36×36 pixels with focal lengths of 250. Of those 100 scans, 76 have
+  readings on the lost length.
+
+**5. Flat faces beside an inside corner get holes that rescanning doesn't close.**
+- **Input:** an angle bracket made of two boxes, from (−4, −4, −15) to (26, 0, 15) and to (0, 26, 15),
+  and then turned 45 degrees about z, so that it opens toward +y. N = 60 and LOW = −1. Each scan is
+  150×150 pixels with focal lengths of 1000. For each listed opening, add two scans of its center
+  from about 500 mm away in the listed direction, and fuse again. Do that five times.
+- **Right answer:** a closed mesh, at least after the rescans. The spec's list is of holes that need
+  rescanning, and by NOTES rule 1 the mesh is open only where the evidence ends.
+- **What it did:** it listed 3 holes at first, the widest 0.676 mm. After 36 rescans it listed 4, the
+  widest 1.372 mm at (1.974, 2.036, −13.689). That's in plain view, just under 3 voxels from the corner.
+- At 20 random tilts, 8 still had openings after five rounds, and 3 had more than at first. One went
+  from 3 to 9.
+
+**Bug 1 also closes a long slot.** Cut one that's 3×30 mm through the middle of a 50×50×4 mm plate,
+and use the first 60 scans of bug 5. A web fills about 23 mm of its length, and the list has only
+three holes, each under 3 mm wide.
+
+### For the owner to decide
+- **Should a scan that's 2 or 3 voxels out of place be named?** Take an 80 mm ball, with N = 24,
+  LOW = −1, and 200×200 pixels with focal lengths of 1000. That's closed and within 0.02 mm. Lower the
+  pose of scan 0 by 3 mm, and it has 652 holes and surface 1.5 mm too deep. `--carve` changes nothing
+  and names no scan, though it does at 3.5 mm. More scans don't help: N = 100 gives 785 holes. At
+  1.5 mm, the surface is up to 1.1 mm too deep, and just one pinhole is listed. The vote is the one
+  that you asked for, but it leaves the restorer no way to find that scan.
+- **Is it acceptable that `--carve` names a clean scan of a large part?** The accepted limit is for a
+  very small block. It also happens on an 84×80×6 mm plate with nine ribs, 4 mm wide, 6 high and 10
+  apart, and pixels 0.25 mm apart. In two of five placements, one of 24 scans was named, at up to 1.8%.
+- **Should `width` be the distance across an opening?** README calls it the size, but it can be more
+  than any distance within the rim. A keyhole-shaped stain whose rim spans 102 mm was listed at 117,
+  and a comb-shaped one that spans 105 mm at 140.
+
+### What else was tried, with no fault
+- Running without AVX-512, under valgrind, gave the same bytes, also with `--carve`, `--box`,
+  `--shrink` and `--mirror`.
+- Wide lenses inside a hollow ball, a curved shell, a lap joint, and 3,000 scans from one pose.
+- A save that hits a limit on file size, few file descriptors, a closed standard output or error, a
+  255-byte name, names that aren't UTF-8, and an `--out` that's private or has a second hard link.
+- 10,000 scans with `--carve` (6 s), a 3 m bench boxed out at `--voxel 0.15` (1 s, 750 MB), and a mesh
+  with 54,000 openings (0.4 s).
