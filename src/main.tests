@@ -9,7 +9,8 @@ import ./plain { any_direction, one_of }
 import ./scan { Scan }
 import ./scanner
 import ./shapes {
-  Model, ball_center, ball_scans, distance_to_ball, distance_to_box, read_ply, scan_of,
+  Model, ball_center, ball_scans, distance_to_ball, distance_to_box, distance_to_drilled_plate,
+  distance_to_slotted_plate, level_camera, read_ply, scan_of, scans_around,
 }
 
 fn with_tool(scene: fn()) { scenarios.run(main, autostart: false, scene) }
@@ -145,6 +146,46 @@ test "a solid block comes out closed, with nothing in the air beside its edges" 
 
 fn distance_to_block(at: Vec3<F64>) -> F64 {
   distance_to_box(at - sheet_center, vec3(5.5, 5.5, 5.5))
+}
+
+test "a bolt hole goes through its plate" with scenarios {
+  set_time_limit(120s)
+  with_tool(() => {
+    model = fused(scans_around(60, 100, 0.5, at => distance_to_drilled_plate(at, 15.0)))
+    expect model.vertices.all(at => distance_to_drilled_plate(at, 15.0).abs() <= 1.2)
+    expect model.vertices.any(at => at.xy().length() < 2.2 and at.z.abs() < 0.5)
+  })
+}
+
+test "so does a long slot" with scenarios {
+  set_time_limit(120s)
+  with_tool(() => {
+    model = fused(scans_around(60, 150, 0.5, at => distance_to_slotted_plate(at, 25.0, 30.0)))
+    expect model.vertices.all(at => distance_to_slotted_plate(at, 25.0, 30.0).abs() <= 1.2)
+    expect model.vertices.any(at => at.xy().length() < 1.7 and at.z.abs() < 0.5)
+  })
+}
+
+test "a box in the middle of a bolt hole or a slot has nothing in it" with scenarios {
+  (is_slot, count, box) = each((false, 50, "0,0,-2,1,1,2"), (true, 26, "-1,0,-2,2,1,2"))
+  middle = vec3(0.5, 0.5, 0.0)
+  scans = List.filled_by(count, index => {
+    camera = level_camera(scanner.spiral_direction(index, count, -1.0), 16, 0.5, middle, 25.0)
+    scanner.capture(
+      camera,
+      at => if is_slot {
+        distance_to_slotted_plate(at - middle, 25.0, 30.0)
+      } else {
+        distance_to_drilled_plate(at - middle, 15.0)
+      },
+      _ => true,
+    )
+  })
+
+  with_tool(() => {
+    ran = run_command("fuse {save_scans(scans).join(" ")} -o out.ply --box {box}")
+    expect ran.exit_code == 1 and ran.stdout == "" and ran.stderr.contains("--box")
+  })
 }
 
 test "there's a surface only where enough scans overlap" with scenarios {

@@ -24,6 +24,58 @@ pub fn distance_to_box(at: Vec3<F64>, corner: Vec3<F64>) -> F64 {
   beyond.max(Vec3.zero()).length() + min(max(beyond.x, max(beyond.y, beyond.z)), 0.0)
 }
 
+// Makes a solid of an outline, from the distance to that and the distance beyond the two faces.
+pub fn distance_to_prism(to_outline: F64, to_faces: F64) -> F64 {
+  max(to_outline, 0.0).hypot(max(to_faces, 0.0)) + min(max(to_outline, to_faces), 0.0)
+}
+
+// Plates that are 4 mm thick, and go to `corner` along x and y. The cut is centered on the z axis.
+pub fn distance_to_drilled_plate(at: Vec3<F64>, corner: F64, across: F64 = 4.0) -> F64 {
+  to_sides = max(at.x.abs(), at.y.abs()) - corner
+  distance_to_prism(max(to_sides, across / 2.0 - at.xy().length()), at.z.abs() - 2.0)
+}
+
+pub fn distance_to_slotted_plate(
+  at: Vec3<F64>,
+  corner: F64,
+  length: F64,
+  across: F64 = 3.0,
+) -> F64 {
+  to_sides = max(at.x.abs(), at.y.abs()) - corner
+  to_slot = distance_to_prism(at.x.abs() - length / 2.0, at.y.abs() - across / 2.0)
+  distance_to_prism(max(to_sides, -to_slot), at.z.abs() - 2.0)
+}
+
+// A camera whose rows are level. It's `range` from `target`, where its pixels are `gap` apart.
+pub fn level_camera(
+  direction: Vec3<F64>,
+  side: Side,
+  gap: F64,
+  target: Vec3<F64> = Vec3.zero(),
+  range: F64 = 500.0,
+) -> Camera {
+  var camera = scanner.aim(target + direction * range, target, F64(side) * gap, side, side)
+  ahead = camera.pose.linear.z
+  if ahead.cross(vec3(0.0, 0.0, 1.0)).normalize() is some(right) {
+    camera.pose.linear = Mat3 { x: right, y: ahead.cross(right), z: ahead }
+  }
+
+  camera
+}
+
+// Returns clean scans from all around a shape that's near the origin.
+pub fn scans_around(
+  count: Size,
+  side: Side,
+  gap: F64,
+  distance: fn(Vec3<F64>) -> F64,
+) -> List<Scan> {
+  List.filled_by(count, index => {
+    camera = level_camera(scanner.spiral_direction(index, count, -1.0), side, gap)
+    scanner.capture(camera, distance, _ => true)
+  })
+}
+
 // Returns scans of the ball from all around it.
 pub fn ball_scans(count: Size, side: Side) -> List<Scan> {
   List.filled_by(count, index => {
