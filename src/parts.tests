@@ -11,7 +11,9 @@ import ./mesh
 import ./plain { any_direction, one_of }
 import ./scan { Scan, Side }
 import ./scanner
-import ./shapes { distance_to_box, views_of }
+import ./shapes {
+  distance_to_box, distance_to_drilled_plate, distance_to_slotted_plate, scans_around, views_of,
+}
 import ./tally { MinScans, steps_per_voxel }
 
 fn vertices_of(scans: [Scan], min_scans: MinScans) -> List<Vec3<F64>> {
@@ -150,4 +152,43 @@ test "the mesh stays near a box's sharp edges, however many scans there are" (se
   vertices = vertices_of(scans, 2).map(at => turn.apply(at - center))
   expect vertices.any(at => at.z > 0.5) and vertices.any(at => at.z < -0.5)
   expect vertices.all(at => distance_to_box(at, corner).abs() < limit)
+}
+
+// Where a part is in the grid.
+data Placing { turn: Mat3<F64>, center: Vec3<F64> }
+
+// A part is often square with the grid, or only turned on the bench.
+fn any_placing(edit rng: Rng) -> Placing {
+  z = if rng.chance(0.4) { vec3(0.0, 0.0, 1.0) } else { any_direction(edit rng) }
+  y = z.cross(if rng.chance(0.3) { vec3(1.0, 0.0, 0.0) } else { any_direction(edit rng) })
+    .normalize_or_zero()
+  Placing {
+    turn: Mat3 { x: y.cross(z), y, z }.transpose(),
+    center: vec3(rng.float(), rng.float(), rng.float()),
+  }
+}
+
+// Takes a point of the grid to the part's own space.
+fn Placing.to_part(self, at: Vec3<F64>) -> Vec3<F64> { @turn.apply(at - @center) }
+
+test "no surface is made in the air of a hole or a slot, at any size or tilt" (seed: u64) {
+  set_time_limit(120s)
+  var rng = random.new(seed)
+  (placing, is_slot, wider) =
+    (any_placing(edit rng), rng.chance(0.5), one_of(edit rng, [0.0, 2.0]) * rng.float())
+  scans =
+    scans_around(60, 56, 0.5, at => distance_to_cut_plate(placing.to_part(at), is_slot, wider))
+  vertices = vertices_of(scans, 2).map(at => placing.to_part(at))
+  expect vertices.all(at => distance_to_cut_plate(at, is_slot, wider).abs() <= 1.2)
+
+  // Leaving out the cut's walls won't do.
+  expect vertices.any(at => at.z.abs() < 0.5 and at.xy().length() < 3.5)
+}
+
+fn distance_to_cut_plate(at: Vec3<F64>, is_slot: Bool, wider: F64) -> F64 {
+  if is_slot {
+    distance_to_slotted_plate(at, 9.0, 10.0, 3.0 + wider)
+  } else {
+    distance_to_drilled_plate(at, 9.0, 4.0 + wider)
+  }
 }
