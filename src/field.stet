@@ -109,7 +109,7 @@ fn measure(
   proved require has_evidence(block, views, min_scans)
   claim has_evidence(block, views, min_scans)
 
-  block.record(points, gauge.measure(views, visitors, block.at, points, min_scans))
+  block.record(points, gauge.measure(views, visitors, block.at, points, min_scans).samples)
   prove every index in 0..block_volume {
     at = gauge.position(block.at, index)
     sums = sums_of(gauge.readings_by(views, visitors, at))

@@ -35,6 +35,8 @@ data Group {
   weights: Ints = [0; lanes],
   scans: Ints = [0; lanes],
   witnesses: Ints = [0; lanes],
+  outside_anchors: Ints = [0; lanes],
+  inside_anchors: Ints = [0; lanes],
 }
 
 // Where a scanner sees a group's points.
@@ -49,20 +51,23 @@ data Sighting {
   middle_ys: Floats = [0.0; lanes],
 }
 
-// Returns the sample at each of a block's chosen points, in order. `visitors` has the indexes of
-// all the views that may have a reading for one.
+// The samples of some of a block's points, in order, and which of those points are anchored.
+pub data Survey { samples: List<Sample> = [], anchored: PointSet = PointSet {} }
+
+// Measures a block's chosen points. `visitors` has the indexes of all the views that may have a
+// reading for one.
 pub fn measure(
   views: [View],
   visitors: [u32],
   block: Point,
   chosen: PointSet,
   min_scans: MinScans,
-) -> List<Sample> {
+) -> Survey {
   require block.is_within(grid.reach)
-  claim result.size == chosen.rank(block_volume)
+  claim result.samples.size == chosen.rank(block_volume)
   claim every index in 0..block_volume {
     if chosen.contains(index) {
-      result.get(chosen.rank(index)) is some(sample)
+      result.samples.get(chosen.rank(index)) is some(sample)
         and sample
           == sums_of(readings_by(views, visitors, position(block, index))).sample(min_scans)
     }
@@ -74,7 +79,7 @@ pub fn measure(
       grid.ranks_rise(chosen, index, block_volume)
     }
 
-    return []
+    return Survey {}
   }
 
   var groups = group_points(block, chosen, count), tallies = List<Tally>(), done = 0
@@ -94,7 +99,10 @@ pub fn measure(
 
   add_readings(views, visitors[done..], edit groups)
   proof totals_add_up(tallies, count, blank, groups, views, visitors, done, visitors.size)
-  List.filled_by(count, index => total(tallies, groups, index).sample(min_scans))
+  Survey {
+    samples: List.filled_by(count, index => total(tallies, groups, index).sample(min_scans)),
+    anchored: find_anchored(tallies, groups, chosen),
+  }
 }
 
 // A point's sample is the same for any order of the scans, and whichever other points are chosen.
@@ -205,6 +213,14 @@ inline fn total(earlier: [Tally], groups: [Group], index: Size) -> Tally {
   }
 }
 
+fn find_anchored(earlier: [Tally], groups: [Group], chosen: PointSet) -> PointSet {
+  var anchored = PointSet {}
+  chosen.each_ranked(
+    (index, rank) => anchored.add_if(index, total(earlier, groups, rank).is_anchored())
+  )
+  anchored
+}
+
 // The last group's spare lanes are at the block's first point, and their sums are never read.
 simd fn group_points(block: Point, chosen: PointSet, count: Size) -> List<Group> {
   proved require count == chosen.rank(block_volume), block.is_within(grid.reach)
@@ -258,6 +274,8 @@ inline fn Group.subtotal(self, k: Int) -> Subtotal {
     weight: @weights[k],
     scans: @scans[k],
     witnesses: @witnesses[k],
+    outside_anchors: @outside_anchors[k],
+    inside_anchors: @inside_anchors[k],
   }
 }
 
@@ -605,14 +623,17 @@ inline fn Gauge.add(self, surface: Surface, seen: Sighting, edit group: Group) {
 
   var weighted_distances: Ints = [0; lanes], weights: Ints = [0; lanes]
   var scans: Ints = [0; lanes], witnesses: Ints = [0; lanes]
+  var outside_anchors: Ints = [0; lanes], inside_anchors: Ints = [0; lanes]
   for k in 0..lanes {
     sums = group.subtotal(k).plus(@read_one(surface.lane(k), seen.lane(k, @has_facings)))
     (weighted_distances[k], weights[k]) = (sums.weighted_distance, sums.weight)
     (scans[k], witnesses[k]) = (sums.scans, sums.witnesses)
+    (outside_anchors[k], inside_anchors[k]) = (sums.outside_anchors, sums.inside_anchors)
   }
 
   (group.weighted_distances, group.weights) = (weighted_distances, weights)
   (group.scans, group.witnesses) = (scans, witnesses)
+  (group.outside_anchors, group.inside_anchors) = (outside_anchors, inside_anchors)
 }
 
 inline fn Gauge.read_one(self, spot: Spot, seen: Sight) -> Reading {

@@ -23,7 +23,10 @@ test "a reading is the distance to the surface, even from a slanted scan" {
   })
 }
 
-test "each chosen point of a block gets the plain version's sample" (seed: u64, gap: u8) {
+test "each chosen point of a block gets the plain version's sample and anchor" (
+  seed: u64,
+  gap: u8,
+) {
   set_time_limit(120s)
   scene = any_scene(seed)
   (block, _) = scene.center.divide(block_side)
@@ -33,10 +36,17 @@ test "each chosen point of a block gets the plain version's sample" (seed: u64, 
 
   views = views_of(scene.scans, scene.voxel)
   visitors = List.filled_by(views.size, index => u32(index))
-  samples = scene.samples()
-  expect measure(views, visitors, block, chosen, scene.min_scans) == indexes.map(index => {
-    samples.get(block.times(block_side).plus(position_in_block(index))) else unknown
-  })
+  evidence = scene.evidence()
+  Survey { samples, anchored } = measure(views, visitors, block, chosen, scene.min_scans)
+  expect samples.size == indexes.size and chosen.has_all(anchored)
+  for rank, index in indexes {
+    if evidence.get(block.times(block_side).plus(position_in_block(index))) is some(readings) {
+      expect samples[rank] == plain.average(readings)
+      expect anchored.has(index) == plain.is_anchored(readings)
+    } else {
+      expect samples[rank] == unknown
+    }
+  }
 }
 
 test "a scan says nothing far from its surface, out of its sight or behind its back" {

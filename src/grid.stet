@@ -157,6 +157,11 @@ pub inline fn PointSet.has(self, index: Index) -> Bool {
 
 pub inline fn PointSet.add(edit self, index: Index) { @rows[index / 16] |= u16(1) << (index % 16) }
 
+// This has no branch, for when the answer is hard to predict.
+pub inline fn PointSet.add_if(edit self, index: Index, is_wanted: Bool) {
+  @rows[index / 16] |= u16(Int(is_wanted)) << (index % 16)
+}
+
 pub inline fn PointSet.plus(self, other: PointSet) -> PointSet {
   claim every index in 0..block_volume {
     result.contains(index) == (@contains(index) or other.contains(index))

@@ -130,8 +130,8 @@ pub fn vote(scan: Scan, voxel: Voxel, at: Point) -> Vote {
 // Scans whose readings are all for points that are within `spread` of `center` along each axis.
 pub data Scene { scans: List<Scan>, voxel: Voxel, min_scans: MinScans, center: Point, spread: Int }
 
-// Returns the known points.
-pub fn Scene.samples(self) -> Map<Point, Sample> {
+// Returns the readings of each point that enough scans measured.
+pub fn Scene.evidence(self) -> Map<Point, List<Reading>> {
   corner = point(@spread, @spread, @spread)
   (low, high) = (@center.plus(corner.times(-1)), @center.plus(corner))
   var readings = Map<Point, List<Reading>>()
@@ -145,10 +145,20 @@ pub fn Scene.samples(self) -> Map<Point, Sample> {
       and average(found) <= 512
   })
 
-  Map.of_pairs(readings.map((at, found) => (at, average(found))))
+  readings
 }
 
-fn average(readings: [Reading]) -> Sample {
+// Returns the known points.
+pub fn Scene.samples(self) -> Map<Point, Sample> {
+  Map.of_pairs(@evidence().map((at, found) => (at, average(found))))
+}
+
+pub fn is_anchored(readings: [Reading]) -> Bool {
+  (low, high) = if average(readings) < 0 { (-160, 224) } else { (0, 160) }
+  readings.any(each => low <= each.distance <= high)
+}
+
+pub fn average(readings: [Reading]) -> Sample {
   total = readings.sum(each => Int(each.distance) * Int(each.weight))
   i16(total / readings.sum(each => Int(each.weight)))
 }

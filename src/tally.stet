@@ -31,6 +31,23 @@ pub data Reading { distance: Distance, weight: Weight }
 // deeper may be looking at the other face of a thin wall, and can't tell where that ends.
 pub inline fn Reading.is_witness(self) -> Bool { (@weight > 0) & (@distance > -steps_per_voxel) }
 
+// A point is *anchored* if some scan has it right beside the surface. A surface that passes between
+// two neighbors is within half a voxel of one, and the rest of this allows for error.
+const anchor_reach = 5 * steps_per_voxel / 8
+
+// A wall that's too thin for the voxel swells, so its inside points can be this far into the air.
+const swelling = 7 * steps_per_voxel / 8
+
+// A reading from behind the surface can't anchor a point that turns out to be outside, since it's
+// from a scan that took air for metal.
+pub inline fn Reading.anchors_outside(self) -> Bool {
+  (@weight > 0) & (@distance >= 0) & (@distance <= anchor_reach)
+}
+
+pub inline fn Reading.anchors_inside(self) -> Bool {
+  (@weight > 0) & (@distance >= -anchor_reach) & (@distance <= swelling)
+}
+
 // What one scan says about whether a point that's inside the part is really there.
 pub type Vote = abstain | in_favor | against
 
@@ -45,8 +62,16 @@ pub type MinScans = Int where it >= 1
 pub type Sample = i16
 pub const unknown: Sample = 32_767
 
-pub type Tally { weighted_distance: Int = 0, weight: Int = 0, scans: Int = 0, witnesses: Int = 0 }
+pub type Tally {
+  weighted_distance: Int = 0,
+  weight: Int = 0,
+  scans: Int = 0,
+  witnesses: Int = 0,
+  outside_anchors: Int = 0,
+  inside_anchors: Int = 0,
+}
   claim 0 <= @witnesses <= @scans <= @weight
+  claim 0 <= @outside_anchors <= @scans and 0 <= @inside_anchors <= @scans
   claim -max_distance * @weight <= @weighted_distance <= max_distance * @weight
 
 pub fn Tally.new() -> Tally { Tally {} }
@@ -57,6 +82,8 @@ pub inline fn Tally.plus(self, reading: Reading) -> Tally {
     weight: @weight + Int(reading.weight),
     scans: @scans + Int(reading.weight > 0),
     witnesses: @witnesses + Int(reading.is_witness()),
+    outside_anchors: @outside_anchors + Int(reading.anchors_outside()),
+    inside_anchors: @inside_anchors + Int(reading.anchors_inside()),
   }
 }
 
@@ -66,6 +93,8 @@ pub data Subtotal {
   weight: i32 = 0,
   scans: i32 = 0,
   witnesses: i32 = 0,
+  outside_anchors: i32 = 0,
+  inside_anchors: i32 = 0,
 }
 
 pub const max_subtotal_scans = 256
@@ -77,12 +106,16 @@ pub inline fn Subtotal.plus(self, reading: Reading) -> Subtotal {
     weight: @weight +% reading.weight,
     scans: @scans +% min(reading.weight, 1),
     witnesses: @witnesses +% i32(reading.is_witness()),
+    outside_anchors: @outside_anchors +% i32(reading.anchors_outside()),
+    inside_anchors: @inside_anchors +% i32(reading.anchors_inside()),
   }
 }
 
 pub inline fn Subtotal.is_sound(self) -> Bool {
   (weighted_distance, weight, scans) = (Int(@weighted_distance), Int(@weight), Int(@scans))
   0 <= @witnesses <= scans <= weight <= max_weight * scans
+    and 0 <= @outside_anchors <= scans
+    and 0 <= @inside_anchors <= scans
     and -max_distance * weight <= weighted_distance <= max_distance * weight
 }
 
@@ -95,6 +128,8 @@ pub inline fn Tally.plus_all(self, subtotal: Subtotal) -> Tally {
     weight: @weight + subtotal.weight,
     scans: @scans + subtotal.scans,
     witnesses: @witnesses + subtotal.witnesses,
+    outside_anchors: @outside_anchors + subtotal.outside_anchors,
+    inside_anchors: @inside_anchors + subtotal.inside_anchors,
   }
 }
 
@@ -119,8 +154,22 @@ pub inline fn Tally.sample(self, min_scans: MinScans) -> Sample {
   }
 }
 
+// The average is rounded toward 0, so a point is inside only from a whole step behind the surface.
+pub inline fn Tally.is_anchored(self) -> Bool {
+  claim result == @sums().is_anchored()
+
+  (if @weighted_distance <= -@weight { @inside_anchors } else { @outside_anchors }) > 0
+}
+
 // The exact sums of some readings.
-pub spec data Sums { weighted_distance: Int, weight: Int, scans: Int, witnesses: Int }
+pub spec data Sums {
+  weighted_distance: Int,
+  weight: Int,
+  scans: Int,
+  witnesses: Int,
+  outside_anchors: Int,
+  inside_anchors: Int,
+}
 
 pub spec fn sums_of(readings: [Reading]) -> Sums {
   Sums {
@@ -128,6 +177,8 @@ pub spec fn sums_of(readings: [Reading]) -> Sums {
     weight: readings.sum(each => each.weight),
     scans: readings.count(each => each.weight > 0),
     witnesses: readings.count(each => each.is_witness()),
+    outside_anchors: readings.count(each => each.anchors_outside()),
+    inside_anchors: readings.count(each => each.anchors_inside()),
   }
 }
 
@@ -137,6 +188,8 @@ pub spec fn Sums.plus(self, other: Sums) -> Sums {
     weight: @weight + other.weight,
     scans: @scans + other.scans,
     witnesses: @witnesses + other.witnesses,
+    outside_anchors: @outside_anchors + other.outside_anchors,
+    inside_anchors: @inside_anchors + other.inside_anchors,
   }
 }
 
@@ -146,6 +199,8 @@ pub spec fn Tally.sums(self) -> Sums {
     weight: @weight,
     scans: @scans,
     witnesses: @witnesses,
+    outside_anchors: @outside_anchors,
+    inside_anchors: @inside_anchors,
   }
 }
 
@@ -155,6 +210,8 @@ pub spec fn Subtotal.sums(self) -> Sums {
     weight: @weight,
     scans: @scans,
     witnesses: @witnesses,
+    outside_anchors: @outside_anchors,
+    inside_anchors: @inside_anchors,
   }
 }
 
@@ -164,6 +221,12 @@ pub spec fn Sums.sample(self, min_scans: Int) -> Int {
 
   average = @weighted_distance / @weight
   if average > max_sample or average >= 0 and @witnesses < min_scans { unknown } else { average }
+}
+
+// True if a reading anchors the point on the side where the average puts it.
+pub spec fn Sums.is_anchored(self) -> Bool {
+  is_inside = @weight > 0 and @weighted_distance / @weight < 0
+  (if is_inside { @inside_anchors } else { @outside_anchors }) > 0
 }
 
 // The order of any number of readings changes nothing.

@@ -1,7 +1,11 @@
-fn average(readings: [Reading], min_scans: MinScans) -> Sample {
+fn tally_of(readings: [Reading]) -> Tally {
   var tally = Tally.new()
   for reading in readings { tally = tally.plus(reading) }
-  tally.sample(min_scans)
+  tally
+}
+
+fn average(readings: [Reading], min_scans: MinScans) -> Sample {
+  tally_of(readings).sample(min_scans)
 }
 
 test "a surer reading counts for more" {
@@ -20,6 +24,26 @@ test "a scan that has a point deep inside counts toward its being inside, but no
   deep = Reading { distance: -400, weight: 1 }
   expect average([Reading { distance: -50, weight: 999 }, deep], 2) == -50
   expect average([Reading { distance: 50, weight: 999 }, deep], 2) == unknown
+}
+
+test "one reading beside the surface anchors a point, unless it took air for metal" {
+  (inside, outside) =
+    (Reading { distance: -400, weight: 999 }, Reading { distance: 400, weight: 999 })
+  (distance, as_inside, as_outside) = each(
+    (-161, false, false),
+    (-160, true, false),
+    (-1, true, false),
+    (0, true, true),
+    (160, true, true),
+    (161, true, false),
+    (224, true, false),
+    (225, false, false),
+  )
+
+  reading = Reading { distance: i32(distance), weight: 1 }
+  expect tally_of([inside, reading]).is_anchored() == as_inside
+  expect tally_of([outside, reading]).is_anchored() == as_outside
+  expect not tally_of([inside, Reading { ..reading, weight: 0 }]).is_anchored()
 }
 
 test "the average is among the readings, in any order" (readings: List<Reading>) {

@@ -228,7 +228,15 @@ spec fn are_blank(groups: [Group]) -> Bool {
 }
 
 spec fn total_sums(earlier: [Tally], groups: [Group], rank: Int) -> Sums {
-  none_yet = Sums { weighted_distance: 0, weight: 0, scans: 0, witnesses: 0 }
+  none_yet = Sums {
+    weighted_distance: 0,
+    weight: 0,
+    scans: 0,
+    witnesses: 0,
+    outside_anchors: 0,
+    inside_anchors: 0,
+  }
+
   (if 0 <= rank < earlier.size { earlier[rank].sums() } else { none_yet }).plus(
     if 0 <= rank < groups.size * lanes {
       groups[rank / lanes].subtotal(rank % lanes).sums()
