@@ -40,6 +40,7 @@ pub spec fn Sides.follow(
 type Contents {
   sides: Sides = Sides {},
   measured: PointSet = PointSet {},
+  anchored: PointSet = PointSet {},
   ranks: [u16; word_count] = [0; word_count],  // How many points were measured before each word.
   samples: List<Sample> = [],
 }
@@ -84,9 +85,16 @@ inline fn Block.contents(self) -> read Contents {
 
 pub inline fn Block.sides(self) -> read Sides { @contents().sides }
 pub inline fn Block.measured(self) -> read PointSet { @contents().measured }
+pub inline fn Block.anchored(self) -> read PointSet { @contents().anchored }
 
-// Adds the samples of some points that haven't been measured yet, and sets their sides.
-pub fn Block.record(edit self, points: PointSet, samples: [Sample]) {
+// Adds the samples of some points that haven't been measured yet, and sets their sides. `anchored`
+// has those of the points that are.
+pub fn Block.record(
+  edit self,
+  points: PointSet,
+  samples: [Sample],
+  anchored: PointSet = PointSet {},
+) {
   proved require samples.size == points.rank(block_volume)
   claim @at == old @at and @sides().follow((old self).sides(), points, samples, block_volume)
   claim every index in 0..block_volume {
@@ -105,6 +113,7 @@ pub fn Block.record(edit self, points: PointSet, samples: [Sample]) {
   if edit @storage is :own(contents) {
     contents.value.set_sides(points, samples)
     contents.value.merge(points, samples)
+    contents.value.anchored = contents.value.anchored.plus(anchored)
   }
 }
 

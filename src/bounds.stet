@@ -52,6 +52,11 @@ fn to_point(planes: Vec3<F64>) -> Point {
   )
 }
 
+// Moves each face out to the next plane of the grid.
+pub fn Bounds.with_border(self) -> Bounds {
+  Bounds { low: @low.plus(point(-1, -1, -1)), high: @high.plus(point(1, 1, 1)) }
+}
+
 // Returns those of a block's points that are within the bounds.
 pub fn Bounds.points_in(self, block: Point) -> PointSet {
   claim every z in 0..block_side {

@@ -52,9 +52,12 @@ pub spec fn has_evidence(block: Block, views: [View], min_scans: Int) -> Bool {
 // The mesh depends only on the corners of the cubes that the surface cuts, and on which side the
 // other points are. So the first round measures just the points whose side is in doubt. Then the
 // blocks exchange borders to find the cut cubes, and the second round measures the rest of their
-// corners. Any other point is left on the side that it would have if it's known.
+// corners, and both ends of each crossing along an axis. Any other point is left on the side that
+// it would have if it's known.
 //
-// A point beyond the bounds is left unknown, so no cube with it as a corner gets triangles.
+// Last, a point that's adrift or beyond the bounds is made unknown, so no cube with it as a corner
+// gets triangles. Being adrift depends on a point's neighbors, so the bounds' border is measured
+// too.
 pub fn fuse(views: [View], min_scans: MinScans, bounds: Bounds = everywhere) -> Field {
   claim every block in result.blocks { has_evidence(block, views, min_scans) }
 
@@ -63,13 +66,13 @@ pub fn fuse(views: [View], min_scans: MinScans, bounds: Bounds = everywhere) -> 
   parallel.each_index(blocks.size, k => {
     invariant every block in blocks { has_evidence(block, views, min_scans) }
 
-    blocks[k] = find_sides(views, edit visits[k], min_scans, bounds)
+    blocks[k] = find_sides(views, edit visits[k], min_scans, bounds.with_border())
   })
 
   field = Field.new(blocks)
   corners = parallel.map(field.blocks, block => {
-    wanted = halo.gather(field, block.at).cut_corners().without(block.measured())
-    if wanted.count() > 0 { some(Box.of(wanted)) } else { none }
+    around = halo.gather(field, block.at)
+    boxed(around.cut_corners().plus(around.crossing_ends(block)).without(block.measured()))
   })
 
   blocks = take field.blocks
@@ -78,7 +81,27 @@ pub fn fuse(views: [View], min_scans: MinScans, bounds: Bounds = everywhere) -> 
     measure(edit block, wanted.value, views, visits[k].visitors, min_scans)
   })
 
-  Field.new(blocks.into_filtered(Block.has_known_sample))
+  Field.new(forget_strays(Field.new(blocks.into_filtered(Block.has_known_sample)), bounds))
+}
+
+// Most blocks have no points to list, and so take no room.
+inline fn boxed(points: PointSet) -> Box<PointSet>? {
+  if points.count() > 0 { Box.of(points) } else { none }
+}
+
+// Returns the field's blocks, with each point that's adrift or beyond the bounds made unknown.
+fn forget_strays(take field: Field, bounds: Bounds) -> List<Block> {
+  strays = parallel.map(field.blocks, block => {
+    beyond = block.sides().inside.plus(block.sides().outside).without(bounds.points_in(block.at))
+    boxed(halo.find_adrift(field, block).plus(beyond))
+  })
+
+  var blocks = take field.blocks
+  for k, points in strays {
+    if points is some(found) { blocks[k].forget(found.value) }
+  }
+
+  blocks
 }
 
 fn find_sides(views: [View], edit visit: Visit, min_scans: MinScans, bounds: Bounds) -> Block {
@@ -109,7 +132,8 @@ fn measure(
   proved require has_evidence(block, views, min_scans)
   claim has_evidence(block, views, min_scans)
 
-  block.record(points, gauge.measure(views, visitors, block.at, points, min_scans).samples)
+  survey = gauge.measure(views, visitors, block.at, points, min_scans)
+  block.record(points, survey.samples, survey.anchored)
   prove every index in 0..block_volume {
     at = gauge.position(block.at, index)
     sums = sums_of(gauge.readings_by(views, visitors, at))

@@ -101,7 +101,7 @@ pub fn measure(
   proof totals_add_up(tallies, count, blank, groups, views, visitors, done, visitors.size)
   Survey {
     samples: List.filled_by(count, index => total(tallies, groups, index).sample(min_scans)),
-    anchored: find_anchored(tallies, groups, chosen),
+    anchored: chosen.filter_by_rank(index => total(tallies, groups, index).is_anchored()),
   }
 }
 
@@ -203,6 +203,7 @@ inline fn Gauge.vote(self, group: Group, seen: Sighting) -> [Vote; lanes] {
 
 // `earlier` is empty unless there are too many scans for one Subtotal.
 inline fn total(earlier: [Tally], groups: [Group], index: Size) -> Tally {
+  proved require are_sound(groups)
   claim result.sums() == total_sums(earlier, groups, index)
 
   subtotal = groups[index / lanes].subtotal(index % lanes)
@@ -211,14 +212,6 @@ inline fn total(earlier: [Tally], groups: [Group], index: Size) -> Tally {
   } else {
     earlier[index].plus_all(subtotal)
   }
-}
-
-fn find_anchored(earlier: [Tally], groups: [Group], chosen: PointSet) -> PointSet {
-  var anchored = PointSet {}
-  chosen.each_ranked(
-    (index, rank) => anchored.add_if(index, total(earlier, groups, rank).is_anchored())
-  )
-  anchored
 }
 
 // The last group's spare lanes are at the block's first point, and their sums are never read.

@@ -157,11 +157,6 @@ pub inline fn PointSet.has(self, index: Index) -> Bool {
 
 pub inline fn PointSet.add(edit self, index: Index) { @rows[index / 16] |= u16(1) << (index % 16) }
 
-// This has no branch, for when the answer is hard to predict.
-pub inline fn PointSet.add_if(edit self, index: Index, is_wanted: Bool) {
-  @rows[index / 16] |= u16(Int(is_wanted)) << (index % 16)
-}
-
 pub inline fn PointSet.plus(self, other: PointSet) -> PointSet {
   claim every index in 0..block_volume {
     result.contains(index) == (@contains(index) or other.contains(index))
@@ -257,6 +252,23 @@ pub inline fn PointSet.each_ranked(self, visit: fn(Index, Size)) {
       (bits, rank) = (bits & (bits - 1), rank + 1)
     }
   }
+}
+
+// Returns the points whose rank passes a test, with no branch on its answer.
+pub inline fn PointSet.filter_by_rank(self, is_kept: fn(Size) -> Bool) -> PointSet {
+  var kept = PointSet {}, rank = 0
+  for word in 0..word_count {
+    var bits = @word(word), found = u64(0)
+    while bits != 0 {
+      rest = masks.clear_first_set_bit(bits)
+      found |= (bits ^ rest) * u64(Int(is_kept(rank)))
+      (bits, rank) = (rest, rank + 1)
+    }
+
+    kept.set_word(word, found)
+  }
+
+  kept
 }
 
 // Calls `visit` with each point of a box, including `low` and `high`.

@@ -5,6 +5,7 @@
 part proofs/halo
 
 import cpu/simd512
+import ./block { Block }
 import ./field { Field }
 import ./surface { any_corner }
 import ./tetrahedra
@@ -196,6 +197,51 @@ pub simd fn Halo.cut_corners(self) -> PointSet {
   }
 
   corners
+}
+
+// Returns the block's own points that are next to one on the other side, along an axis.
+pub simd fn Halo.crossing_ends(self, block: Block) -> PointSet {
+  simd512.enable()
+  sides = block.sides()
+  next_to(@outside).within(sides.inside).plus(next_to(@inside).within(sides.outside))
+}
+
+const same_and_adjacent = [
+  point(0, 0, 0),
+  point(-1, 0, 0),
+  point(1, 0, 0),
+  point(0, -1, 0),
+  point(0, 1, 0),
+  point(0, 0, -1),
+  point(0, 0, 1),
+]
+
+// Returns the block's inside points that are next to an outside one along an axis, where neither is
+// anchored. No scan saw a surface between the two, so the inside one is air that a slanted scan
+// took for metal, as in a bolt hole. Every crossing's ends have to have been measured.
+pub simd fn find_adrift(field: Field, block: Block) -> PointSet {
+  simd512.enable()
+  var open_air: Rows = [0; row_count]
+  for step in same_and_adjacent {
+    other = field.find(block.at.plus(step)) else continue
+    copy_overlap(other.sides().outside.without(other.anchored()), step, edit open_air)
+  }
+
+  next_to(open_air).within(block.sides().inside).without(block.anchored())
+}
+
+// Returns the block's own points that are one step from any of these, along an axis.
+inline fn next_to(rows: Rows) -> PointSet {
+  var points = PointSet {}
+  for z in 0..block_side {
+    for y in 0..block_side {
+      at = row_index(y, z)
+      across = rows[at - 1] | rows[at + 1] | rows[at - layer] | rows[at + layer]
+      points.rows[z * block_side + y] = u16.wrap(rows[at] | (rows[at] >> 2) | (across >> 1))
+    }
+  }
+
+  points
 }
 
 pub inline fn Halo.is_known(self, cube: Point) -> Bool {

@@ -5,7 +5,7 @@
 // tetrahedra and vertices, so that no slip in the real ones can change both sides.
 import random { Rng }
 import vectors { Vec3, vec3 }
-import ./bounds { Bounds }
+import ./bounds { Bounds, everywhere }
 import ./field
 import ./grid { Point, Voxel, point }
 import ./mesh { Mesh, RimEdge, Vertex }
@@ -13,7 +13,7 @@ import ./sample
 import ./scan { Camera, Scan }
 import ./scanner
 import ./score { Score }
-import ./shapes { map_three, views_of }
+import ./shapes { distance_to_slotted_plate, map_three, scans_around, views_of }
 import ./tally { MinScans, Reading, Sample, Vote }
 
 // Returns the scan that `--shrink n` stands for.
@@ -150,7 +150,17 @@ pub fn Scene.evidence(self) -> Map<Point, List<Reading>> {
 
 // Returns the known points.
 pub fn Scene.samples(self) -> Map<Point, Sample> {
-  Map.of_pairs(@evidence().map((at, found) => (at, average(found))))
+  evidence = @evidence()
+  var samples = Map.of_pairs(evidence.map((at, found) => (at, average(found))))
+  unanchored = evidence.filter_map((at, found) => if is_anchored(found) { none } else { some(at) })
+  open_air = Set.of(unanchored.filter(at => sample_at(samples, at) >= 0))
+  steps = [point(1, 0, 0), point(0, 1, 0), point(0, 0, 1)].flat_map(axis => [axis, axis.times(-1)])
+  adrift = Set.of(unanchored.filter(at => {
+    not open_air.has(at) and steps.any(step => open_air.has(at.plus(step)))
+  }))
+
+  samples.retain((at, _) => not adrift.has(at))
+  samples
 }
 
 pub fn is_anchored(readings: [Reading]) -> Bool {
@@ -392,6 +402,36 @@ fn expect_plain_mesh(scene: Scene) -> Size {
 test "awkward scans give the plain version's mesh" (seed: u64) {
   set_time_limit(120s)
   _ = expect_plain_mesh(any_scene(seed))
+}
+
+// A plate with a slot, near the corner where eight blocks meet, so that its air is at their
+// borders.
+fn slotted_scene(seed: u64) -> Scene {
+  var rng = random.new(seed)
+  middle = any_direction(edit rng) - vec3(0.5, 0.5, 0.5)
+  (turn, scale) = (rng.below(3), 0.7 + 0.6 * rng.float())
+  scans = scans_around(24, 36, 0.5, at => {
+    Vec3 { x, y, z } = (at - middle) / scale
+    turned = [vec3(x, y, z), vec3(y, z, x), vec3(z, x, y)][turn]
+    distance_to_slotted_plate(turned, 5.0, 7.0) * scale
+  })
+
+  Scene { scans, voxel: 1.0, min_scans: 2, center: point(0, 0, 0), spread: 18 }
+}
+
+test "so does a slot, whose points are adrift wherever a box's faces are" (seed: u64) {
+  set_time_limit(120s)
+  scene = slotted_scene(seed)
+  (views, samples) = (views_of(scene.scans), scene.samples())
+  var rng = random.new(~seed)
+  low = point(rng.below(4) - 3, rng.below(4) - 3, rng.below(4) - 3)
+  for faces in [
+    everywhere,
+    Bounds { low, high: low.plus(point(1 + rng.below(3), 1 + rng.below(3), 1 + rng.below(3))) },
+  ] {
+    found = flatten(mesh.extract(field.fuse(views, scene.min_scans, faces)))
+    expect found == triangulate_cubes(samples, cut_cubes(samples, faces))
+  }
 }
 
 test "so does the sample cover" {

@@ -120,7 +120,7 @@ pub inline fn Subtotal.is_sound(self) -> Bool {
 }
 
 pub inline fn Tally.plus_all(self, subtotal: Subtotal) -> Tally {
-  require subtotal.is_sound()
+  proved require subtotal.is_sound()
   claim result.sums() == @sums().plus(subtotal.sums())
 
   Tally {

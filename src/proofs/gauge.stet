@@ -227,6 +227,12 @@ spec fn are_blank(groups: [Group]) -> Bool {
   }
 }
 
+spec fn are_sound(groups: [Group]) -> Bool {
+  every group in groups {
+    every k in 0..lanes { group.subtotal(k).is_sound() }
+  }
+}
+
 spec fn total_sums(earlier: [Tally], groups: [Group], rank: Int) -> Sums {
   none_yet = Sums {
     weighted_distance: 0,
