@@ -276,6 +276,67 @@ test "there's a warning just when over a quarter of all the patches are too stee
   })
 }
 
+// The warnings that a run gave, each by its own word.
+fn warnings_of(ran: CommandResult) -> List<Text> {
+  ran.stderr.lines().filter(line => line.starts_with("scanfuse: warning: ")).map(line => {
+    expect line.contains("--shrink")
+    [word] = ["steep", "noise", "coarse"].filter(word => line.contains(word))
+      else panic("a warning has one of these words")
+    "{word}"
+  })
+}
+
+// A 2 mm plate with 24 scans above and 4 below, in pixels that are 0.1 mm apart and have 0.05 mm of
+// noise.
+fn noisy_plate_scans() -> List<Scan> {
+  directions = List.filled_by(24, index => scanner.spiral_direction(index, 24, 0.1))
+    + List
+      .filled_by(4, index => scanner.spiral_direction(index, 4, 0.8))
+      .map(up => vec3(up.x, up.y, -up.z))
+  List.filled_by(directions.size, index => {
+    camera = level_camera(directions[index], 300, 0.1)
+    var taken = scanner.capture(camera, at => distance_to_box(at, vec3(10.0, 10.0, 1.0)), _ => true)
+    scanner.add_noise(edit taken, 0.05, u64(index))
+    taken
+  })
+}
+
+test "noise that would thicken a wall gets a warning, and --shrink 3 cures both" with scenarios {
+  set_time_limit(120s)
+  with_tool(() => {
+    command = "fuse {save_scans(noisy_plate_scans()).join(" ")} -o out.ply"
+    expect warnings_of(run_command(command)) == ["noise"]
+    expect warnings_of(run_command("{command} --shrink 3")).is_empty()
+    heights = read_ply(saved_mesh()).vertices.filter(at => at.xy().length() < 6.0).map(at => at.z)
+    for face in [heights.filter(z => z > 0.0), heights.filter(z => z < 0.0)] {
+      expect (face.sum() / F64(face.size)).abs().is_near(1.0, 0.05)
+    }
+  })
+}
+
+// Its pixels are 0.1 mm apart, and have 0.06 mm of noise except around the grid's points.
+fn noisy_floor() -> Scan {
+  var rng = random.new(0)
+  scan_of(40, 40, (x, y) => {
+    is_clean = (x + 2) % 10 < 4 and (y + 2) % 10 < 4
+    if is_clean { 10_050 } else { 10_050 + (6.0 * rng.normal()).round().to_int_clamped() }
+  })
+}
+
+test "the warning about noise changes nothing else, and comes before a failure" with scenarios {
+  with_tool(() => {
+    ran = fuse_pair(noisy_floor())
+    expect warnings_of(ran) == ["noise"] and ran.stderr.lines().size == 2
+    expect openings_of(ran) == ["edge,10.000,20.000,100.500,2.828,8.000,0.000,0.000,-1.000"]
+
+    failed = fuse_pair(noisy_floor(), "--min-scans 3")
+    expect failed.exit_code == 1 and failed.stdout == ""
+    expect failed.stderr.lines() is [first, second]
+      and first == ran.stderr.lines()[0]
+      and second.contains("too little evidence")
+  })
+}
+
 test "--shrink does just what the shrunk scans would as files" (seed: u64) with scenarios {
   set_time_limit(120s)
   var rng = random.new(seed)
