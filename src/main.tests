@@ -9,8 +9,9 @@ import ./plain { any_direction, one_of }
 import ./scan { Scan }
 import ./scanner
 import ./shapes {
-  Model, ball_center, ball_scans, distance_to_ball, distance_to_box, distance_to_drilled_plate,
-  distance_to_slotted_plate, level_camera, read_ply, scan_of, scans_around,
+  Model, any_relief_scan, ball_center, ball_scans, distance_to_ball, distance_to_box,
+  distance_to_drilled_plate, distance_to_slotted_plate, level_camera, read_ply, scan_of,
+  scans_around,
 }
 
 fn with_tool(scene: fn()) { scenarios.run(main, autostart: false, scene) }
@@ -334,6 +335,24 @@ test "the warning about noise changes nothing else, and comes before a failure" 
     expect failed.stderr.lines() is [first, second]
       and first == ran.stderr.lines()[0]
       and second.contains("too little evidence")
+  })
+}
+
+test "noise of over a third of the gap gets a warning, and under a fifth never does, on any shape" (
+  seed: u64,
+) with scenarios {
+  set_time_limit(120s)
+  var rng = random.new(seed)
+  noise = one_of(edit rng, [0.0, 0.1, 0.195, 0.195, 0.34, 0.34, 0.6, 1.0, 2.0])
+  scans =
+    List.filled_by(2 + rng.below(3), k => any_relief_scan(edit rng, noise, vec3(F64(k), 0.0, 0.0)))
+  with_tool(() => {
+    found = warnings_of(run_command("fuse {save_scans(scans).join(" ")} -o out.ply"))
+    if found.has("steep") {
+      expect found.size == 1
+    } else {
+      expect found == if noise > 0.3 { ["noise"] } else { List<Text>() }
+    }
   })
 }
 

@@ -1,5 +1,6 @@
 // Scans and fields whose true contents are known, for the tests of several modules.
-import random
+import math { pi, tau }
+import random { Rng }
 import vectors { Vec3, vec3 }
 import extra/space { Affine, Mat3 }
 import ./block { Block }
@@ -106,6 +107,35 @@ pub fn scan_of(
     unit: 0.01,
     depths: List.filled_by(width * height, at => u16(depth_at(at % width, at / width))),
   }
+}
+
+// Returns a scan of a slope, with waves, grooves, ribs or domes that are at least 6 pixels wide and
+// run in any direction. `noise` is the deviation of its depths, in gaps between pixels.
+pub fn any_relief_scan(edit rng: Rng, noise: F64, eye: Vec3<F64>) -> Scan {
+  (kind, width, turn) = (rng.below(5), 6.0 + 14.0 * rng.float(), tau * rng.float())
+  (slope_x, slope_y, height) = (2.0 * rng.float() - 1.0, 2.0 * rng.float() - 1.0, rng.float())
+  missing = if rng.chance(0.3) { 0.05 } else { 0.0 }
+  scan_of(
+    40 + rng.below(60),
+    40 + rng.below(60),
+    (column, row) => {
+      (x, y) = (F64(column), F64(row))
+      along = (x * turn.cos() + y * turn.sin()).floor_mod(2.0 * width) - width
+      across = (y * turn.cos() - x * turn.sin()).floor_mod(2.0 * width) - width
+      detail = match kind {
+        0 => 0.0
+        1 => width / 2.0 * (along / width * pi).sin()
+        2 => 1.5 * along.abs()
+        3 => if along < 0.0 { 8.0 * height } else { 0.0 }
+        else => -max(width * width - along * along - across * across, 0.0).sqrt()
+      }
+
+      depth = 10_000.0 + 10.0 * (slope_x * x + slope_y * y + height * detail)
+      found = depth + noise * depth / 1000.0 * rng.normal()
+      if rng.chance(missing) { 0 } else { found.round().to_int_clamped() }
+    },
+    eye,
+  )
 }
 
 pub fn picture_of(taken: Scan, voxel: F64 = 1.0) -> Picture {
