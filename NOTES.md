@@ -19,19 +19,20 @@
 2. No vertex or triangle is in the mesh twice, and no triangle has zero area.
 3. No surface is made up where too few scans measured the part.
 4. The order of the scans and the number of threads never change a byte of the mesh, the list, the
-   warning or the named scans.
+   warnings or the named scans.
 5. Every opening in the mesh is on the list of holes, even the part's own edge or a bolt hole.
 6. The mesh lies where the part is, or with `--mirror` where its image is, dents included, and faces
    outward. What README.md gives under Limits is accepted, including the stain that grazing scans can
    cover, and that `--carve` can nick a sharp edge or name a clean scan of a very small block.
 7. A run never damages a scan, and never leaves half a mesh.
-8. If over a quarter of the scans' patches are dropped as too steep, the restorer is told.
+8. If over a quarter of the scans' patches are dropped as too steep, the restorer is told. Otherwise
+   they're told of noise that's over a third of the gap between pixels, and never of under a fifth.
 9. `--box` and `--carve` only take away. Each triangle that's left is one that a run without them
    has, exactly in its place, and no vertex is left unused.
 10. A run without `--box`, `--carve` or `--mirror` pays nothing noticeable for it, in time or memory.
 11. With `--mirror`, the mesh is the mirror image of the one without it, with as many vertices and
     triangles. The list differs only in that its centers and directions are mirrored, and the
-    warning, the named scans and the summary are the same.
+    warnings, the named scans and the summary are the same.
 
 ## Other rules
 - A scan is evidence for a grid point from 3 voxels in front of the surface that it saw to 2 behind,
@@ -44,10 +45,16 @@
 - Surface counts only between four neighboring pixels that all have readings, are at most 8 voxels
   apart and are tilted less than about 73 degrees from the scanner.
 - Scans are shrunk only when `--shrink` asks, since only the restorer can tell noise from detail.
-- The warning's share is exact for a scan with up to 2,048 patches, and is estimated from that many
+- The steep share is exact for a scan with up to 2,048 patches, and is estimated from that many
   of a larger one's, so a share within a point or two of a quarter can go either way. Each scan
   counts for as many patches as it has. A steep patch counts even if its pixels are also too far
   apart, so `--voxel` doesn't change the warning. There's none if a scan is refused.
+- Noise is the deviation of the depths, as a share of the gap between pixels, which is measured as
+  for the limit of 8 voxels. It's estimated at up to 512 of each scan's patches, and averaged over
+  all the scans' patches, so a few noisy scans among many clean ones may get no warning. The line is
+  drawn at 26%. A patch counts only if its first pixel is in four squares of 3×3 readings, so scans with very
+  few such patches can go either way. Detail of 3 pixels or less that covers the part, such as
+  fine knurling, can pass for noise.
 - A slanted reading weighs less than a head-on one. So does one from over half a voxel behind the
   surface, and from 1.5 voxels it weighs almost nothing, which keeps a thin wall from swelling.
 - A pixel with no reading never votes for empty space, since a stain gives no reading either.

@@ -91,17 +91,24 @@ have four readings are too steep, a line on standard error says so, and changes 
 
     scanfuse: warning: about 79% of the scans' patches were dropped as too steep; if they're noisy, try a larger --shrink
 
+Less noise than that still makes patches look slanted, which can thicken a thin wall by a third of a
+voxel or more. So a run without that warning gets another if the noise is over a third of the gap
+between pixels, and never if it's under a fifth. It goes by all the scans, after any shrinking.
+Slopes, curves and edges don't count as noise.
+
+    scanfuse: warning: the scans' noise is about 50% of the gap between pixels, which can thicken a wall; try a larger --shrink
+
 `--shrink N` cuts each scan into squares of N×N pixels from its first pixel, and drops what's left
 over at the right and the bottom. Each square becomes one pixel, on the ray of its middle one. It
 has a reading only if over half of the square does. That's their median, or the nearer of the middle
 two, so it's never a blend of an edge and what's behind it. All else is as if the shrunk scans had
 been given as files. One that's left with no pixels, or a focal length under one pixel, is refused.
 
-**To choose N,** start with the smallest for which N times the gap between pixels on the part is
-more than the noise, and raise it while the warning stays. For pixels 0.07 mm apart with 0.15 mm of
-noise, that's 3. Go no higher than you need, since detail, or a gap in the readings, that's under
-half a square wide can be lost. Scans that only glance along the part get the warning too, and
-shrinking doesn't help those.
+**To choose N,** start with the smallest for which N² times the gap between pixels on the part is
+over three times the noise, and raise it while either warning stays. That's 3 for pixels 0.1 mm apart
+with 0.05 mm of noise. Go no higher than you need, since detail, or a gap in the readings, that's
+under half a square wide can be lost. Scans that only glance along the part get the first warning
+too, and shrinking doesn't help those.
 
 ## A scan
 A real scanner's files need converting. A scan is a binary 16-bit PGM picture with three comments in
@@ -153,7 +160,7 @@ These sizes are from simulated scans.
 | Step | Where, in src/ |
 |-|-|
 | Each scan is cropped to its readings as it's read and is shrunk if asked, and its pixels are rated | scan, readings, shrink, picture |
-| A fixed sample of its patches shows how many are too steep | census |
+| A fixed sample of its patches shows how many are too steep, and how noisy they are | census, noise |
 | It lists the blocks of 16×16×16 grid points near its surface | relief, coverage, view |
 | The highest and lowest pixels near a block rule out a side for most of its points | window, slab |
 | Threads measure the other points' average signed distance, using integer sums | field, gauge, tally, block |

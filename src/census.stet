@@ -1,16 +1,26 @@
-// Counts the patches that are dropped as too steep, so that the restorer can be told.
+// Finds what's wrong with the scans as a whole, from a sample of their patches, so that the
+// restorer can be told.
 import masks
 import random
 import cpu/simd512
+import ./noise { whole_gap }
 import ./ones
 import ./picture { Picture }
 
 // How many of a scan's patches are rated. That gives their share to about one in a hundred.
 const sample_size = 2048
 
+// The noise is estimated at up to this many of those, which gives it to about one part in thirty.
+const noise_sample_size = 512
+
+// Noise has to get a warning at a third of the gap between pixels, and none at a fifth. This is as
+// far as it can be from both, since it's compared with an estimate.
+const max_noise = 260
+
 // `whole` counts the patches whose four pixels have readings, and `steep` those of them that are
-// too steep.
-pub data Census { whole: Size, steep: Size }
+// too steep. `gauged` counts those that have enough readings around them to show their noise, and
+// `noise` is the total of that.
+pub data Census { whole: Size = 0, steep: Size = 0, gauged: Size = 0, noise: Size = 0 }
 
 // The sample is drawn from the whole patches, so it's as large however thinly they're spread.
 pub simd fn Census.new(picture: Picture) -> Census {
@@ -19,21 +29,32 @@ pub simd fn Census.new(picture: Picture) -> Census {
   simd512.enable()
   groups = whole_patches(picture)
   whole = groups.sum(group => group.count_ones())
-  if whole == 0 { return Census { whole, steep: 0 } }
+  if whole == 0 { return Census {} }
 
   ranks = sample_ranks(whole)
-  var passed = 0, rated = 0, steep = 0
+  stride = ranks.size.ceil_div(noise_sample_size)
+  var passed = 0, rated = 0, steep = 0, gauged = 0, total_noise = 0
   for index, group in groups {
     while ranks.get(rated) is some(rank) and rank < passed + group.count_ones() {
       patch = 32 * index + ones.find(group, rank - passed)
-      steep += Int(picture.is_steep(patch % picture.width, patch / picture.width))
+      (column, row) = (patch % picture.width, patch / picture.width)
+      steep += Int(picture.is_steep(column, row))
+      if rated % stride == 0 and noise.near(picture, column, row) is some(found) {
+        (gauged, total_noise) = (gauged + stride, total_noise + stride * found)
+      }
+
       rated += 1
     }
 
     passed += group.count_ones()
   }
 
-  Census { whole, steep: steep * whole / ranks.size }
+  Census {
+    whole,
+    steep: steep * whole / ranks.size,
+    gauged: gauged * whole / ranks.size,
+    noise: total_noise * whole / ranks.size,
+  }
 }
 
 // Returns a bit for each patch, which is set if its four pixels have readings. The last row of
@@ -68,7 +89,14 @@ fn sample_ranks(count: Size) -> List<Size> {
 }
 
 // Returns the percentage of all the scans' patches that are too steep, if that's over a quarter.
-pub fn percent_to_warn_of(scans: [Census]) -> Int? {
+pub fn steep_percent(scans: [Census]) -> Int? {
   (whole, steep) = (scans.sum(each => each.whole), scans.sum(each => each.steep))
   if 4 * steep > whole { (100 * steep + whole / 2) / whole } else { none }
+}
+
+// Returns the average noise of all the scans' patches, as a percentage of the gap between pixels,
+// if that's enough to move the surface.
+pub fn noise_percent(scans: [Census]) -> Int? {
+  (gauged, total) = (scans.sum(each => each.gauged), scans.sum(each => each.noise))
+  if total > max_noise * gauged { 100 * (total / gauged) / whole_gap } else { none }
 }

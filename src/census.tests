@@ -1,5 +1,7 @@
+import vectors { vec3 }
 import ./plain { one_of }
-import ./shapes { picture_of, scan_of }
+import ./scan { Scan }
+import ./shapes { distance_to_ball, distance_to_box, scans_around, picture_of, scan_of }
 
 // Next to its neighbors, this is far too steep.
 fn rough(column: Int, row: Int) -> Int { 10_000 + 100 * ((column + row) % 2) }
@@ -28,14 +30,63 @@ test "a large scan's share is nearly right, whatever its pattern and however few
 test "a patch isn't steep for being too wide, and a steep one that's too wide still counts" {
   voxel = each(1.0, 0.01)
   expect Census.new(picture_of(scan_of(5, 5, (_, _) => 10_000), voxel))
-    == Census { whole: 16, steep: 0 }
-  expect Census.new(picture_of(scan_of(5, 5, rough), voxel)) == Census { whole: 16, steep: 16 }
+    is Census { whole: 16, steep: 0, .. }
+  expect Census.new(picture_of(scan_of(5, 5, rough), voxel)) is Census { whole: 16, steep: 16, .. }
 }
 
 test "the share is of all the scans' patches together, and has to be over a quarter" {
   small = Census { whole: 100, steep: 100 }
-  expect percent_to_warn_of([small]) == 100
-  expect percent_to_warn_of([small, Census { whole: 299, steep: 0 }]) == 25
-  expect percent_to_warn_of([small, Census { whole: 300, steep: 0 }]) == none
-  expect percent_to_warn_of([Census { whole: 0, steep: 0 }]) == none
+  expect steep_percent([small]) == 100
+  expect steep_percent([small, Census { whole: 299, steep: 0 }]) == 25
+  expect steep_percent([small, Census { whole: 300, steep: 0 }]) == none
+  expect steep_percent([Census { whole: 0, steep: 0 }]) == none
+}
+
+fn noise_in(scans: [Scan]) -> Int? {
+  noise_percent(scans.map(taken => Census.new(picture_of(taken))))
+}
+
+// Its pixels are 10 steps apart.
+fn floor_with_noise(side: scan.Side, deviation_at: fn(Int) -> F64) -> Scan {
+  var rng = random.new(u64(side))
+  scan_of(side, side, (x, _) => 10_000 + (deviation_at(x) * rng.normal()).round().to_int_clamped())
+}
+
+test "the noise is of all the scans' patches together, wherever in a scan it is" {
+  deviation = each(8.0, 14.0)
+  (small, large) = (floor_with_noise(30, _ => 5.0), floor_with_noise(200, _ => 5.0))
+  expect noise_in([small]) is some(45..=55) and noise_in([large]) is some(45..=55)
+  expect noise_in([small, floor_with_noise(200, _ => 0.0)]) == none
+  expect noise_in([large, floor_with_noise(30, _ => 0.0), floor_with_noise(31, _ => 0.0)])
+    is not none
+  expect noise_in([floor_with_noise(200, x => if x < 100 { 0.0 } else { deviation })]) is not none
+  expect noise_in([]) == none and noise_in([floor_with_noise(2, _ => 9.0)]) == none
+}
+
+test "clean spots between noisy ones don't hide them" {
+  var rng = random.new(0)
+  expect noise_in([
+    scan_of(200, 200, (x, y) => {
+      if x % 10 < 4 and y % 10 < 4 {
+        10_000
+      } else {
+        10_000 + (4.0 * rng.normal()).round().to_int_clamped()
+      }
+    }),
+  ]) is not none
+}
+
+test "a few stray pixels aren't noise" {
+  var rng = random.new(0)
+  expect noise_in([scan_of(99, 99, (_, _) => if rng.chance(0.02) { 30_000 } else { 10_000 })])
+    == none
+}
+
+test "nor are the curves and edges of a part that's only a few pixels across" {
+  (gap, is_ball) = (each(0.5, 1.0, 1.5, 2.0, 3.0, 4.0), each(true, false))
+  scans = scans_around(24, 44, gap, at => {
+    if is_ball { distance_to_ball(at) } else { distance_to_box(at, vec3(6.0, 5.0, 4.0)) }
+  })
+
+  expect noise_in(scans) == none
 }

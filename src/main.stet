@@ -6,7 +6,7 @@ import io
 import system
 import ./bounds { Bounds, Corners, everywhere }
 import ./carve { carve }
-import ./census
+import ./census { Census }
 import ./coverage
 import ./field
 import ./grid { Voxel }
@@ -183,16 +183,24 @@ fn fill_field(files: [cli.File], options: FuseOptions) -> field.Field {
     }
   }
 
-  if census.percent_to_warn_of(views.map(each => each.census)) is some(percent) {
+  warn_about(views.map(each => each.census))
+  var fused = field.fuse(views, options.min_scans, options.bounds())
+  if options.carve { name_dissenters(files, carve(edit fused, views)) }
+  fused
+}
+
+fn warn_about(scans: [Census]) {
+  if census.steep_percent(scans) is some(percent) {
     io.print_error(
       "scanfuse: warning: about {percent}% of the scans' patches were dropped as too steep; "
         + "if they're noisy, try a larger --shrink"
     )
+  } else if census.noise_percent(scans) is some(percent) {
+    io.print_error(
+      "scanfuse: warning: the scans' noise is about {percent}% of the gap between pixels, "
+        + "which can thicken a wall; try a larger --shrink"
+    )
   }
-
-  var fused = field.fuse(views, options.min_scans, options.bounds())
-  if options.carve { name_dissenters(files, carve(edit fused, views)) }
-  fused
 }
 
 fn name_dissenters(files: [cli.File], scores: [Score]) {

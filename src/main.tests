@@ -273,7 +273,7 @@ test "there's a warning just when over a quarter of all the patches are too stee
   with_tool(() => {
     ran = run_command("fuse {save_scans(scans).join(" ")} -o out.ply --voxel {voxel}")
     expect has_warning(ran) == is_due
-    expect ran.stderr.lines().size == 1 + Int(is_due)
+    expect ran.stderr.lines().size == 1 + Int(is_due or warnings_of(ran) == ["noise"])
   })
 }
 

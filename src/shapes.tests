@@ -115,27 +115,22 @@ pub fn any_relief_scan(edit rng: Rng, noise: F64, eye: Vec3<F64>) -> Scan {
   (kind, width, turn) = (rng.below(5), 6.0 + 14.0 * rng.float(), tau * rng.float())
   (slope_x, slope_y, height) = (2.0 * rng.float() - 1.0, 2.0 * rng.float() - 1.0, rng.float())
   missing = if rng.chance(0.3) { 0.05 } else { 0.0 }
-  scan_of(
-    40 + rng.below(60),
-    40 + rng.below(60),
-    (column, row) => {
-      (x, y) = (F64(column), F64(row))
-      along = (x * turn.cos() + y * turn.sin()).floor_mod(2.0 * width) - width
-      across = (y * turn.cos() - x * turn.sin()).floor_mod(2.0 * width) - width
-      detail = match kind {
-        0 => 0.0
-        1 => width / 2.0 * (along / width * pi).sin()
-        2 => 1.5 * along.abs()
-        3 => if along < 0.0 { 8.0 * height } else { 0.0 }
-        else => -max(width * width - along * along - across * across, 0.0).sqrt()
-      }
+  scan_of(40 + rng.below(60), 40 + rng.below(60), (column, row) => {
+    (x, y) = (F64(column), F64(row))
+    along = (x * turn.cos() + y * turn.sin()).floor_mod(2.0 * width) - width
+    across = (y * turn.cos() - x * turn.sin()).floor_mod(2.0 * width) - width
+    detail = match kind {
+      0 => 0.0
+      1 => width / 2.0 * (along / width * pi).sin()
+      2 => 1.5 * along.abs()
+      3 => if along < 0.0 { 8.0 * height } else { 0.0 }
+      else => -max(width * width - along * along - across * across, 0.0).sqrt()
+    }
 
-      depth = 10_000.0 + 10.0 * (slope_x * x + slope_y * y + height * detail)
-      found = depth + noise * depth / 1000.0 * rng.normal()
-      if rng.chance(missing) { 0 } else { found.round().to_int_clamped() }
-    },
-    eye,
-  )
+    depth = 10_000.0 + 10.0 * (slope_x * x + slope_y * y + height * detail)
+    found = depth + noise * depth / 1000.0 * rng.normal()
+    if rng.chance(missing) { 0 } else { found.round().to_int_clamped() }
+  }, eye)
 }
 
 pub fn picture_of(taken: Scan, voxel: F64 = 1.0) -> Picture {
