@@ -9,9 +9,9 @@ import ./plain { any_direction, one_of }
 import ./scan { Scan }
 import ./scanner
 import ./shapes {
-  Model, any_relief_scan, ball_center, ball_scans, distance_to_ball, distance_to_box,
-  distance_to_drilled_plate, distance_to_slotted_plate, level_camera, read_ply, scan_of,
-  scans_around,
+  Model, distance_to_prism, any_relief_scan, ball_center, ball_scans, distance_to_ball,
+  distance_to_box, distance_to_drilled_plate, distance_to_slotted_plate, level_camera, read_ply,
+  scan_of, scans_around,
 }
 
 fn with_tool(scene: fn()) { scenarios.run(main, autostart: false, scene) }
@@ -352,6 +352,74 @@ test "noise of over a third of the gap gets a warning, and under a fifth never d
       expect found.size == 1
     } else {
       expect found == if noise > 0.3 { ["noise"] } else { List<Text>() }
+    }
+  })
+}
+
+// A block with a pin on it that's 2 mm across and 15 tall.
+fn distance_to_pinned_block(at: Vec3<F64>) -> F64 {
+  pin = distance_to_prism((at - vec3(0.5, 0.5, 0.0)).xy().length() - 1.0, (at.z - 7.0).abs() - 8.0)
+  min(pin, distance_to_box(at - vec3(0.0, 0.0, -5.0), vec3(20.0, 20.0, 5.0)))
+}
+
+test "scans whose pixels are too far apart to show a pin get a warning" with scenarios {
+  set_time_limit(120s)
+  factor = each(1, 3)
+  scans = scans_around(100, 36 * factor, 2.0 / F64(factor), distance_to_pinned_block)
+  with_tool(() => {
+    command = "fuse {save_scans(scans).join(" ")} -o out.ply"
+    expect warnings_of(run_command("{command} --shrink {factor}")) == ["coarse"]
+    if factor == 3 {
+      expect warnings_of(run_command(command)).is_empty()
+      expect read_ply(saved_mesh()).vertices.any(at => at.z > 14.5)
+    }
+  })
+}
+
+test "so do those that are too far apart to show a stain" with scenarios {
+  scans = List.filled_by(24, index => {
+    camera = level_camera(scanner.spiral_direction(index, 24, 0.1), 20, 2.0)
+    scanner.capture(camera, at => at.z - 0.3, at => at.xy().length() > 2.0)
+  })
+
+  with_tool(() => {
+    expect warnings_of(run_command("fuse {save_scans(scans).join(" ")} -o out.ply")) == ["coarse"]
+  })
+}
+
+test "the warning about coarse scans goes by the voxel and --shrink, and changes nothing else"
+    with scenarios {
+  (focal, side, depth, options, opening) = each(
+    (48.0, 6, 10_050, "", "edge,10.000,20.000,100.500,14.142,40.000,0.000,0.000,-1.000"),
+    (
+      144.0,
+      18,
+      10_050,
+      "--shrink 3",
+      "edge,10.000,20.000,100.500,14.142,40.000,0.000,0.000,-1.000",
+    ),
+    (
+      98.0,
+      10,
+      10_025,
+      "--voxel 0.5",
+      "edge,10.000,20.000,100.250,12.728,36.000,0.000,0.000,-1.000",
+    ),
+    (48.0, 6, 10_050, "--voxel 0.2", ""),
+  )
+
+  var floor = scan_of(side, side, (_, _) => depth)
+  (floor.camera.lens.focal_x, floor.camera.lens.focal_y) = (focal, focal)
+  with_tool(() => {
+    ran = fuse_pair(floor, options)
+    expect warnings_of(ran) == ["coarse"]
+    expect ran.stderr.lines() is [first, _]
+      and first.contains("unlisted")
+      and first.contains("finer")
+    if opening == "" {
+      expect ran.exit_code == 1 and ran.stdout == ""
+    } else {
+      expect openings_of(ran) == [opening]
     }
   })
 }
