@@ -424,6 +424,69 @@ test "the warning about coarse scans goes by the voxel and --shrink, and changes
   })
 }
 
+test "a 2 mm pin or a 4 mm stain is never lost in silence, however coarse the scans" (seed: u64)
+    with scenarios {
+  set_time_limit(120s)
+  var rng = random.new(seed)
+  (up, spot) = (any_direction(edit rng), any_direction(edit rng))
+  (gap, has_pin) = (0.8 + 2.2 * rng.float() * rng.float(), rng.chance(0.5))
+  scans = List.filled_by(24, index => {
+    side = (24.0 / gap).to_int_clamped(8, 30)
+    scanner.capture(
+      level_camera(scanner.spiral_direction(index, 24, -1.0), side, gap, any_direction(edit rng)),
+      at => {
+        (height, aside) = ((at - spot).dot(up), (at - spot).cross(up).length())
+        slab = distance_to_prism(aside - 10.0, (height + 2.0).abs() - 2.0)
+        if has_pin {
+          min(slab, distance_to_prism(aside - 1.0, (height - 3.0).abs() - 5.0))
+        } else {
+          slab
+        }
+      },
+      at => has_pin or (at - spot).length() > 2.0,
+    )
+  })
+
+  with_tool(() => {
+    ran = run_command("fuse {save_scans(scans).join(" ")} -o out.ply")
+    is_listed = openings_of(ran).any(line => {
+      [x, y, z] = line.split(',').list()[1..4].filter_map(number => number.to_float())
+        else panic("a center has three numbers")
+      (vec3(x, y, z) - spot).cross(up).length() < 3.0 and (vec3(x, y, z) - spot).dot(up) > -2.0
+    })
+
+    is_meshed = has_pin and read_ply(saved_mesh()).vertices.any(at => (at - spot).dot(up) > 6.0)
+    expect is_listed or is_meshed or warnings_of(ran).has("coarse")
+  })
+}
+
+test "that warning is given just when over a quarter of all the patches are coarse" (seed: u64)
+    with scenarios {
+  var rng = random.new(seed)
+  voxel = one_of(edit rng, [0.3, 1.0, 2.0])
+  scans = List.filled_by(2 + rng.below(3), k => {
+    (rise, missing) = (rng.below(60), one_of(edit rng, [0.0, 0.3]))
+    var taken = scan_of(
+      2 + rng.below(30),
+      2 + rng.below(30),
+      (x, _) => if rng.chance(missing) { 0 } else { 9500 + rise * x },
+      vec3(F64(k), 0.0, 0.0),
+    )
+    focal = (76.0 + 14.0 * rng.float()) / voxel
+    edit lens = taken.camera.lens
+    (lens.focal_x, lens.focal_y) =
+      one_of(edit rng, [(focal, focal), (focal, 2.0 * focal), (2.0 * focal, focal)])
+    taken
+  })
+
+  whole = scans.sum(taken => plain.count_patches(taken).0)
+  is_due = 4 * scans.sum(taken => plain.count_coarse(taken, voxel)) > whole
+  with_tool(() => {
+    ran = run_command("fuse {save_scans(scans).join(" ")} -o out.ply --voxel {voxel}")
+    expect warnings_of(ran).has("coarse") == is_due
+  })
+}
+
 test "--shrink does just what the shrunk scans would as files" (seed: u64) with scenarios {
   set_time_limit(120s)
   var rng = random.new(seed)

@@ -112,7 +112,7 @@ test "a stain 4 voxels across is listed on a wall of 3 voxels or more, at any ti
   wall = Wall { up, middle: stain.dot(up) - thickness / 2.0, thickness }
   count = one_of(edit rng, [24, 60])
   directions = List.filled_by(count, index => scanner.spiral_direction(index, count, -1.0))
-  expect wall.lists_stain(stain, 4.0, directions, one_of(edit rng, [28, 56, 96]))
+  expect wall.lists_stain(stain, 4.0, directions, one_of(edit rng, [12, 14, 28, 56, 96]))
 }
 
 // README.md gives this limit. The stain is in the middle of a cube, and the scans reach that cube's

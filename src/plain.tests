@@ -72,6 +72,21 @@ pub fn count_patches(scan: Scan) -> (Int, Int) {
   (whole, steep)
 }
 
+// Returns how many of a scan's patches have four readings, and pixels over 1.25 voxels apart.
+pub fn count_coarse(scan: Scan, voxel: Voxel) -> Int {
+  Camera { lens, width, height, .. } = scan.camera
+  var count = 0
+  for row in 0..height - 1 {
+    for column in 0..width - 1 {
+      depths = corner_depths(scan, column, row)
+      gap = F64(depths.sum()) / 4.0 * scan.unit / min(lens.focal_x, lens.focal_y)
+      if not depths.has(0.0) and gap > 1.25 * voxel { count += 1 }
+    }
+  }
+
+  count
+}
+
 fn corner_depths(scan: Scan, column: Int, row: Int) -> [F32; 4] {
   upper = scan.depths[row * scan.camera.width + column..]
   lower = upper[scan.camera.width..]
