@@ -27,6 +27,7 @@
 7. A run never damages a scan, and never leaves half a mesh.
 8. If over a quarter of the scans' patches are dropped as too steep, the restorer is told. Otherwise
    they're told of noise that's over a third of the gap between pixels, and never of under a fifth.
+   They're also told if over a quarter of the patches have pixels over 1.25 voxels apart.
 9. `--box` and `--carve` only take away. Each triangle that's left is one that a run without them
    has, exactly in its place, and no vertex is left unused.
 10. A run without `--box`, `--carve` or `--mirror` pays nothing noticeable for it, in time or memory.
@@ -45,12 +46,14 @@
 - Surface counts only between four neighboring pixels that all have readings, are at most 8 voxels
   apart and are tilted less than about 73 degrees from the scanner.
 - Scans are shrunk only when `--shrink` asks, since only the restorer can tell noise from detail.
-- The steep share is exact for a scan with up to 2,048 patches, and is estimated from that many
-  of a larger one's, so a share within a point or two of a quarter can go either way. Each scan
-  counts for as many patches as it has. A steep patch counts even if its pixels are also too far
-  apart, so `--voxel` doesn't change the warning. There's none if a scan is refused.
-- Noise is the deviation of the depths, as a share of the gap between pixels, which is measured as
-  for the limit of 8 voxels. It's estimated at up to 512 of each scan's patches, and averaged over
+- The steep and coarse shares are exact for a scan with up to 2,048 patches, and are estimated from
+  that many of a larger one's, so a share within a point or two of a quarter can go either way. Each
+  scan counts for as many patches as it has. A patch counts toward each even if it's dropped for the
+  other reason, so `--voxel` changes only the coarse share. There's no warning if a scan is refused.
+- The gap between a patch's pixels is its average depth over the shorter focal length, whatever its
+  tilt.
+- Noise is the deviation of the depths, as a share of the gap between pixels. It's
+  estimated at up to 512 of each scan's patches, and averaged over
   all the scans' patches, so a few noisy scans among many clean ones may get no warning. The line is
   drawn at 26%. A patch counts only if its first pixel is in four squares of 3×3 readings, so scans with very
   few such patches can go either way. Detail of 3 pixels or less that covers the part, such as

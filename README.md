@@ -106,9 +106,24 @@ been given as files. One that's left with no pixels, or a focal length under one
 
 **To choose N,** start with the smallest for which N² times the gap between pixels on the part is
 over three times the noise, and raise it while either warning stays. That's 3 for pixels 0.1 mm apart
-with 0.05 mm of noise. Go no higher than you need, since detail, or a gap in the readings, that's
-under half a square wide can be lost. Scans that only glance along the part get the first warning
-too, and shrinking doesn't help those.
+with 0.05 mm of noise. Go no higher than you need, since shrunk scans can be too coarse (see
+below). Scans that only glance along the part get the first warning too, and shrinking doesn't help
+those.
+
+## Coarse scans
+A patch is *coarse* if its pixels are over 1.25 voxels apart on a face that's square to the scanner.
+If over a quarter of all the patches that have four readings are, after any shrinking, a line says so:
+
+    scanfuse: warning: about 100% of the scans' patches are coarse, with pixels over 1.25 voxels apart, so detail can be lost unlisted; try finer scans or a smaller --shrink
+
+**A pin that's under two gaps between pixels across, or a stain that's under three, can be lost with
+nothing listed.** With pixels 2 mm apart, that's a 4 mm pin or a 6 mm stain. So keep N small enough
+that N times the gap is at most 1.25 voxels, which shows a pin of 2 voxels and a stain of 4. If the
+noise needs a larger N, only better scans will do, since a larger voxel quiets the warning but shows
+no more. At `--voxel 0.5`, pixels have to be within 0.625 mm.
+
+Each warning is one line on standard error, and changes nothing else. The one about steep patches or
+noise comes first, then this one, then the named scans, and then the summary or the failure.
 
 ## A scan
 A real scanner's files need converting. A scan is a binary 16-bit PGM picture with three comments in
@@ -138,9 +153,11 @@ These sizes are from simulated scans.
   is scanned from both sides. That's a stain of about 4 voxels across, whose cover can be 0.75 of a
   voxel out of place, or one of about 6 with many very slanted scans. Where such stains matter, use
   a voxel of at most a third of the wall.
-- **On a wall of 3 voxels or more, a stain 4 voxels across is listed,** at any tilt. The exception
-  is a wall that's square with the grid, and has very fine scans from all around at 70 degrees or
-  more from head-on. There it can take a stain of 5 voxels.
+- **On a wall of 3 voxels or more, a stain 4 voxels across is listed if the pixels there are at most
+  1.25 voxels apart,** at any tilt. The exception is a wall that's square with the grid, and has very
+  fine scans from all around at 70 degrees or more from head-on. There it can take a stain of 5 voxels.
+- **Coarser pixels can lose a pin or a stain, with nothing listed** (see Coarse scans). The warning
+  goes by all the scans, so there's none if only a few of their patches are coarse.
 - **A clamp that most scans saw stays,** even with `--carve`, and so does one on a tie. It's then the
   scans without it that may be named.
 - **A false skin inside the part stays,** since no scan can see through it. Leave out the named scans
@@ -160,7 +177,7 @@ These sizes are from simulated scans.
 | Step | Where, in src/ |
 |-|-|
 | Each scan is cropped to its readings as it's read and is shrunk if asked, and its pixels are rated | scan, readings, shrink, picture |
-| A fixed sample of its patches shows how many are too steep, and how noisy they are | census, noise |
+| A fixed sample of its patches shows how many are too steep or coarse, and their noise | census, noise |
 | It lists the blocks of 16×16×16 grid points near its surface | relief, coverage, view |
 | The highest and lowest pixels near a block rule out a side for most of its points | window, slab |
 | Threads measure the other points' average signed distance, using integer sums | field, gauge, tally, block |

@@ -17,13 +17,24 @@ const noise_sample_size = 512
 // far as it can be from both, since it's compared with an estimate.
 const max_noise = 260
 
-// `whole` counts the patches whose four pixels have readings, and `steep` those of them that are
-// too steep. `gauged` counts those that have enough readings around them to show their noise, and
-// `noise` is the total of that.
-pub data Census { whole: Size = 0, steep: Size = 0, gauged: Size = 0, noise: Size = 0 }
+// A patch is coarse if its pixels are over this many voxels apart. A stain 4 voxels across can then
+// be covered over.
+pub const max_fine_gap = 1.25
+
+// `whole` counts the patches whose four pixels have readings, and `steep` and `coarse` those of
+// them that are so. `gauged` counts those that have enough readings around them to show their
+// noise, and `noise` is the total of that.
+pub data Census {
+  whole: Size = 0,
+  steep: Size = 0,
+  coarse: Size = 0,
+  gauged: Size = 0,
+  noise: Size = 0,
+}
 
 // The sample is drawn from the whole patches, so it's as large however thinly they're spread.
-pub simd fn Census.new(picture: Picture) -> Census {
+// `gap` is the voxels between pixels at a depth of one step.
+pub simd fn Census.new(picture: Picture, gap: F64) -> Census {
   claim never panics
 
   simd512.enable()
@@ -32,13 +43,15 @@ pub simd fn Census.new(picture: Picture) -> Census {
   if whole == 0 { return Census {} }
 
   ranks = sample_ranks(whole)
+  max_fine_depth = F32(max_fine_gap / gap)
   stride = ranks.size.ceil_div(noise_sample_size)
-  var passed = 0, rated = 0, steep = 0, gauged = 0, total_noise = 0
+  var passed = 0, rated = 0, steep = 0, coarse = 0, gauged = 0, total_noise = 0
   for index, group in groups {
     while ranks.get(rated) is some(rank) and rank < passed + group.count_ones() {
       patch = 32 * index + ones.find(group, rank - passed)
       (column, row) = (patch % picture.width, patch / picture.width)
       steep += Int(picture.is_steep(column, row))
+      coarse += Int(picture.patch_depth(column, row) > max_fine_depth)
       if rated % stride == 0 and noise.near(picture, column, row) is some(found) {
         (gauged, total_noise) = (gauged + stride, total_noise + stride * found)
       }
@@ -52,6 +65,7 @@ pub simd fn Census.new(picture: Picture) -> Census {
   Census {
     whole,
     steep: steep * whole / ranks.size,
+    coarse: coarse * whole / ranks.size,
     gauged: gauged * whole / ranks.size,
     noise: total_noise * whole / ranks.size,
   }
@@ -89,9 +103,14 @@ fn sample_ranks(count: Size) -> List<Size> {
 }
 
 // Returns the percentage of all the scans' patches that are too steep, if that's over a quarter.
-pub fn steep_percent(scans: [Census]) -> Int? {
-  (whole, steep) = (scans.sum(each => each.whole), scans.sum(each => each.steep))
-  if 4 * steep > whole { (100 * steep + whole / 2) / whole } else { none }
+pub fn steep_percent(scans: [Census]) -> Int? { over_a_quarter(scans, each => each.steep) }
+
+// Does the same for those that are coarse.
+pub fn coarse_percent(scans: [Census]) -> Int? { over_a_quarter(scans, each => each.coarse) }
+
+fn over_a_quarter(scans: [Census], count_in: fn(Census) -> Size) -> Int? {
+  (whole, count) = (scans.sum(each => each.whole), scans.sum(each => count_in(each)))
+  if 4 * count > whole { (100 * count + whole / 2) / whole } else { none }
 }
 
 // Returns the average noise of all the scans' patches, as a percentage of the gap between pixels,

@@ -1,7 +1,9 @@
 import vectors { vec3 }
 import ./plain { one_of }
 import ./scan { Scan }
-import ./shapes { distance_to_ball, distance_to_box, scans_around, picture_of, scan_of }
+import ./shapes { distance_to_ball, distance_to_box, scans_around, scan_of, views_of }
+
+fn census_of(taken: Scan, voxel: F64 = 1.0) -> Census { views_of([taken], voxel)[0].census }
 
 // Next to its neighbors, this is far too steep.
 fn rough(column: Int, row: Int) -> Int { 10_000 + 100 * ((column + row) % 2) }
@@ -22,16 +24,15 @@ test "a large scan's share is nearly right, whatever its pattern and however few
   })
 
   (whole, steep) = plain.count_patches(taken)
-  found = Census.new(picture_of(taken))
+  found = census_of(taken)
   expect found.whole == whole
   expect (found.steep - steep).abs() <= if whole <= 2048 { 0 } else { whole / 20 }
 }
 
 test "a patch isn't steep for being too wide, and a steep one that's too wide still counts" {
   voxel = each(1.0, 0.01)
-  expect Census.new(picture_of(scan_of(5, 5, (_, _) => 10_000), voxel))
-    is Census { whole: 16, steep: 0, .. }
-  expect Census.new(picture_of(scan_of(5, 5, rough), voxel)) is Census { whole: 16, steep: 16, .. }
+  expect census_of(scan_of(5, 5, (_, _) => 10_000), voxel) is Census { whole: 16, steep: 0, .. }
+  expect census_of(scan_of(5, 5, rough), voxel) is Census { whole: 16, steep: 16, .. }
 }
 
 test "the share is of all the scans' patches together, and has to be over a quarter" {
@@ -42,9 +43,20 @@ test "the share is of all the scans' patches together, and has to be over a quar
   expect steep_percent([Census { whole: 0, steep: 0 }]) == none
 }
 
-fn noise_in(scans: [Scan]) -> Int? {
-  noise_percent(scans.map(taken => Census.new(picture_of(taken))))
+test "a patch is coarse only past 1.25 voxels, and still counts if it's dropped" {
+  (voxel, depth, coarse) =
+    each((0.1, 12_500, 0), (0.1, 12_501, 16), (0.08, 10_000, 0), (0.01, 10_000, 16))
+  expect census_of(scan_of(5, 5, (_, _) => depth), voxel).coarse == coarse
+  expect census_of(scan_of(5, 5, rough), 0.05) is Census { whole: 16, steep: 16, coarse: 16, .. }
 }
+
+test "a large scan's share of coarse patches is nearly right" {
+  taken = scan_of(300, 200, (x, y) => 10_000 + x + 2 * y)
+  voxel = each(0.081, 0.082, 0.084)
+  expect (census_of(taken, voxel).coarse - plain.count_coarse(taken, voxel)).abs() < 299 * 199 / 50
+}
+
+fn noise_in(scans: [Scan]) -> Int? { noise_percent(scans.map(taken => census_of(taken))) }
 
 // Its pixels are 10 steps apart.
 fn floor_with_noise(side: scan.Side, deviation_at: fn(Int) -> F64) -> Scan {

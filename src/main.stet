@@ -201,6 +201,14 @@ fn warn_about(scans: [Census]) {
         + "which can thicken a wall; try a larger --shrink"
     )
   }
+
+  if census.coarse_percent(scans) is some(percent) {
+    io.print_error(
+      "scanfuse: warning: about {percent}% of the scans' patches are coarse, with pixels over "
+        + "{census.max_fine_gap} voxels apart, so detail can be lost unlisted; "
+        + "try finer scans or a smaller --shrink"
+    )
+  }
 }
 
 fn name_dissenters(files: [cli.File], scores: [Score]) {

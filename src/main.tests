@@ -774,6 +774,22 @@ test "scans are named as given, each on one line, after the warning and before t
   })
 }
 
+test "the warnings come in their order, before the named scans, whatever the scans' order"
+    with scenarios {
+  with_tool(() => {
+    (first, word) = each((scan_of(30, 30, rough_floor), "steep"), (noisy_floor(), "noise"))
+    var scans = floor_and_clamp(3) + [first]
+    for k in 0..8 { scans.push(coarse_floor(100.0 + F64(k), 10, 15_050)) }
+    ran = run_carve(scans)
+    expect warnings_of(ran) == [word, "coarse"]
+    expect ran.stderr.lines() is [_, _, third, fourth, last]
+      and third.contains("3.pgm")
+      and fourth.contains("4.pgm")
+      and last.contains("vertices")
+    expect run_carve(scans.reversed()).stderr.lines()[..2] == ran.stderr.lines()[..2]
+  })
+}
+
 test "with --shrink, the shrunk scans vote" with scenarios {
   with_tool(() => {
     scans = List.filled_by(5, k => {

@@ -129,6 +129,15 @@ pub inline fn Picture.is_steep(self, column: Size, row: Size) -> Bool {
   @facing_by(Rater { ..@rater, max_depth: F32.infinity() }, column, row) == 0
 }
 
+// The depth that the gap between a patch's pixels goes by, in the scan's own steps.
+pub inline fn Picture.patch_depth(self, column: Size, row: Size) -> F32 {
+  require column < @width, row < @height - 1
+
+  at = row * @width + column
+  (a, b, c, d) = (@depths[at], @depths[at + 1], @depths[at + @width], @depths[at + @width + 1])
+  (F32(a) + F32(b) + F32(c) + F32(d)) / 4.0
+}
+
 inline fn Picture.facing_by(self, rater: Rater, column: Size, row: Size) -> u8 {
   require column < @width, row < @height - 1
 

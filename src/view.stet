@@ -50,8 +50,9 @@ pub fn View.new(preface: Preface, readings: Readings, voxel: Voxel) -> View {
   (camera, unit) = (Camera { ..preface.camera, pose }, preface.unit / voxel)
   to_scanner = preface.to_scanner
   var cropped = Picture.new(readings, camera.lens, unit)
-  counts = Census.new(cropped)
-  cell_side = fine_cell_side(cropped, unit / min(camera.lens.focal_x, camera.lens.focal_y))
+  gap = unit / min(camera.lens.focal_x, camera.lens.focal_y)
+  counts = Census.new(cropped, gap)
+  cell_side = fine_cell_side(cropped, gap)
 
   // Only a few of very fine patches are ever read, so those are rated one by one.
   if cell_side is some(side) {

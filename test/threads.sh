@@ -34,7 +34,8 @@ for scan in scans/cover-00[0-2].pgm; do
 done
 
 expect_same_results --voxel 0.5 --carve --box -150,-500,5,500,500,500
-test "$(head -n 3 one.log | grep -c 'off.pgm disagrees')" -eq 3
+head -n 1 one.log | grep -q 'coarse'  # The pixels are about 0.65 mm apart.
+test "$(sed -n 2,4p one.log | grep -c 'off.pgm disagrees')" -eq 3
 rm scans/*-off.pgm
 
 # With a far longer lens, the same depths are too steep.
@@ -44,3 +45,4 @@ done
 
 expect_same_results --shrink 3
 grep -q 'too steep' one.log
+grep -q 'coarse' one.log
