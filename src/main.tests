@@ -9,9 +9,9 @@ import ./plain { any_direction, one_of }
 import ./scan { Scan }
 import ./scanner
 import ./shapes {
-  Model, distance_to_prism, any_relief_scan, ball_center, ball_scans, distance_to_ball,
-  distance_to_box, distance_to_drilled_plate, distance_to_slotted_plate, level_camera, read_ply,
-  scan_of, scans_around,
+  Model, distance_to_bracket, distance_to_prism, any_relief_scan, ball_center, ball_scans,
+  distance_to_ball, distance_to_box, distance_to_drilled_plate, distance_to_slotted_plate,
+  level_camera, read_ply, scan_of, scans_around,
 }
 
 fn with_tool(scene: fn()) { scenarios.run(main, autostart: false, scene) }
@@ -186,6 +186,21 @@ test "a box in the middle of a bolt hole or a slot has nothing in it" with scena
   with_tool(() => {
     ran = run_command("fuse {save_scans(scans).join(" ")} -o out.ply --box {box}")
     expect ran.exit_code == 1 and ran.stdout == "" and ran.stderr.contains("--box")
+  })
+}
+
+test "an angle bracket that's turned 45 degrees comes out closed" with scenarios {
+  set_time_limit(120s)
+  scans = scans_around(60, 150, 0.5, at => {
+    distance_to_bracket(
+      vec3(at.x + at.y, at.y - at.x, at.z * F64(2).sqrt()) / F64(2).sqrt(),
+      26.0,
+      30.0,
+    )
+  })
+
+  with_tool(() => {
+    expect openings_of(run_command("fuse {save_scans(scans).join(" ")} -o out.ply")).is_empty()
   })
 }
 

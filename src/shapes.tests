@@ -47,6 +47,16 @@ pub fn distance_to_slotted_plate(
   distance_to_prism(max(to_sides, -to_slot), at.z.abs() - 2.0)
 }
 
+// An angle bracket that's 4 mm thick. Its inside corner is on the z axis, its legs go `length` along
+// x and y, and it's `height` tall.
+pub fn distance_to_bracket(at: Vec3<F64>, length: F64, height: F64) -> F64 {
+  (middle, half) = (length / 2.0 - 2.0, length / 2.0 + 2.0)
+  min(
+    distance_to_box(at - vec3(middle, -2.0, 0.0), vec3(half, 2.0, height / 2.0)),
+    distance_to_box(at - vec3(-2.0, middle, 0.0), vec3(2.0, half, height / 2.0)),
+  )
+}
+
 // A camera whose rows are level. It's `range` from `target`, where its pixels are `gap` apart.
 pub fn level_camera(
   direction: Vec3<F64>,
