@@ -12,9 +12,11 @@ import ./plain { any_direction, one_of }
 import ./scan { Scan, Side }
 import ./scanner
 import ./shapes {
-  distance_to_box, distance_to_drilled_plate, distance_to_slotted_plate, scans_around, views_of,
+  distance_to_box, distance_to_bracket, level_camera, distance_to_drilled_plate,
+  distance_to_slotted_plate, scans_around, views_of,
 }
 import ./tally { MinScans, steps_per_voxel }
+import ./grid
 
 fn vertices_of(scans: [Scan], min_scans: MinScans) -> List<Vec3<F64>> {
   found = plain.flatten(mesh.extract(field.fuse(views_of(scans), min_scans)))
@@ -191,4 +193,36 @@ fn distance_to_cut_plate(at: Vec3<F64>, is_slot: Bool, wider: F64) -> F64 {
   } else {
     distance_to_drilled_plate(at, 9.0, 4.0 + wider)
   }
+}
+
+test "the faces beside an inside corner are closed, at any tilt and however the scans lean" (
+  seed: u64,
+) {
+  set_time_limit(120s)
+  var rng = random.new(seed)
+  placing = any_placing(edit rng)
+  gap = one_of(edit rng, [0.5, 1.0])
+
+  // Rescans come from about one direction, and have the same face behind most of the corner's air.
+  lean = one_of(edit rng, [vec3(1.0, 0.4, 0.0), vec3(0.4, 1.0, 0.0), vec3(1.0, 1.0, 0.0)])
+  rescans = List.filled_by(one_of(edit rng, [0, 10, 40]), _ => {
+    placing.turn.transpose().apply(lean + any_direction(edit rng) * 0.3).normalize_or_zero()
+  })
+
+  scans = (List.filled_by(60, index => scanner.spiral_direction(index, 60, -1.0)) + rescans).map(
+    direction => {
+      camera = level_camera(direction, (24.0 / gap).to_int_clamped(1, 48), gap)
+      scanner.capture(camera, at => distance_to_bracket(placing.to_part(at), 10.0, 14.0), _ => true)
+    }
+  )
+
+  // The bracket's outer corners are seen by too few of the scans to be sure of closing.
+  found = plain.flatten(mesh.extract(field.fuse(views_of(scans), 2)))
+  expect found.vertices.any(at => placing.is_beside_corner(at))
+  expect not found.rim.any(edge => placing.is_beside_corner(edge.from.position))
+}
+
+fn Placing.is_beside_corner(self, position: grid.Point) -> Bool {
+  at = @to_part(position.to_vector() / steps_per_voxel)
+  -1.0 < at.x < 6.0 and -1.0 < at.y < 6.0 and at.z.abs() < 6.0
 }
