@@ -38,7 +38,8 @@
 ## Other rules
 - A scan is evidence for a grid point from 3 voxels in front of the surface that it saw to 2 behind,
   or to 1 behind if the point is outside the part. A cube of the grid gets triangles only if all
-  eight corners have enough evidence, and the average puts none over 2 voxels from the surface.
+  eight corners have enough evidence. A corner whose average is over 2 voxels in front needs
+  `--min-scans` scans that have it within 2, as beside an inside corner, and then counts as 2.
 - Where an inside point is next to an outside one along an axis, some scan has to have one of them
   right beside the surface: the outside one at most 5/8 of a voxel in front, or the inside one from
   5/8 behind to 7/8 in front. Otherwise the inside one gets no triangles around it, and any opening

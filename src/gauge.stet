@@ -35,6 +35,7 @@ data Group {
   weights: Ints = [0; lanes],
   scans: Ints = [0; lanes],
   witnesses: Ints = [0; lanes],
+  near_witnesses: Ints = [0; lanes],
   outside_anchors: Ints = [0; lanes],
   inside_anchors: Ints = [0; lanes],
 }
@@ -267,6 +268,7 @@ inline fn Group.subtotal(self, k: Int) -> Subtotal {
     weight: @weights[k],
     scans: @scans[k],
     witnesses: @witnesses[k],
+    near_witnesses: @near_witnesses[k],
     outside_anchors: @outside_anchors[k],
     inside_anchors: @inside_anchors[k],
   }
@@ -615,17 +617,17 @@ inline fn Gauge.add(self, surface: Surface, seen: Sighting, edit group: Group) {
   claim @adds(old group, group)
 
   var weighted_distances: Ints = [0; lanes], weights: Ints = [0; lanes]
-  var scans: Ints = [0; lanes], witnesses: Ints = [0; lanes]
+  var scans: Ints = [0; lanes], witnesses: Ints = [0; lanes], near_witnesses: Ints = [0; lanes]
   var outside_anchors: Ints = [0; lanes], inside_anchors: Ints = [0; lanes]
   for k in 0..lanes {
     sums = group.subtotal(k).plus(@read_one(surface.lane(k), seen.lane(k, @has_facings)))
     (weighted_distances[k], weights[k]) = (sums.weighted_distance, sums.weight)
-    (scans[k], witnesses[k]) = (sums.scans, sums.witnesses)
+    (scans[k], witnesses[k], near_witnesses[k]) = (sums.scans, sums.witnesses, sums.near_witnesses)
     (outside_anchors[k], inside_anchors[k]) = (sums.outside_anchors, sums.inside_anchors)
   }
 
   (group.weighted_distances, group.weights) = (weighted_distances, weights)
-  (group.scans, group.witnesses) = (scans, witnesses)
+  (group.scans, group.witnesses, group.near_witnesses) = (scans, witnesses, near_witnesses)
   (group.outside_anchors, group.inside_anchors) = (outside_anchors, inside_anchors)
 }
 

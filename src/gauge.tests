@@ -41,7 +41,7 @@ test "each chosen point of a block gets the plain version's sample and anchor" (
   expect samples.size == indexes.size and chosen.has_all(anchored)
   for rank, index in indexes {
     if evidence.get(block.times(block_side).plus(position_in_block(index))) is some(readings) {
-      expect samples[rank] == plain.average(readings)
+      expect samples[rank] == plain.sample_of(readings)
       expect anchored.has(index) == plain.is_anchored(readings)
     } else {
       expect samples[rank] == unknown

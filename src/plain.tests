@@ -155,9 +155,10 @@ pub fn Scene.evidence(self) -> Map<Point, List<Reading>> {
   }
 
   readings.retain((_, found) => {
-    witnesses = found.count(each => each.distance > -256)
-    (if average(found) < 0 { found.size } else { witnesses }) >= @min_scans
-      and average(found) <= 512
+    witnesses = found.filter(each => each.distance > -256)
+    if average(found) < 0 { return found.size >= @min_scans }
+    if average(found) <= 512 { return witnesses.size >= @min_scans }
+    witnesses.count(each => each.distance <= 512) >= @min_scans
   })
 
   readings
@@ -166,7 +167,7 @@ pub fn Scene.evidence(self) -> Map<Point, List<Reading>> {
 // Returns the known points.
 pub fn Scene.samples(self) -> Map<Point, Sample> {
   evidence = @evidence()
-  var samples = Map.of_pairs(evidence.map((at, found) => (at, average(found))))
+  var samples = Map.of_pairs(evidence.map((at, found) => (at, sample_of(found))))
   unanchored = evidence.filter_map((at, found) => if is_anchored(found) { none } else { some(at) })
   open_air = Set.of(unanchored.filter(at => sample_at(samples, at) >= 0))
   steps = [point(1, 0, 0), point(0, 1, 0), point(0, 0, 1)].flat_map(axis => [axis, axis.times(-1)])
@@ -183,7 +184,9 @@ pub fn is_anchored(readings: [Reading]) -> Bool {
   readings.any(each => low <= each.distance <= high)
 }
 
-pub fn average(readings: [Reading]) -> Sample {
+pub fn sample_of(readings: [Reading]) -> Sample { min(average(readings), 512) }
+
+fn average(readings: [Reading]) -> Sample {
   total = readings.sum(each => Int(each.distance) * Int(each.weight))
   i16(total / readings.sum(each => Int(each.weight)))
 }

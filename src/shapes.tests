@@ -47,8 +47,8 @@ pub fn distance_to_slotted_plate(
   distance_to_prism(max(to_sides, -to_slot), at.z.abs() - 2.0)
 }
 
-// An angle bracket that's 4 mm thick. Its inside corner is on the z axis, its legs go `length` along
-// x and y, and it's `height` tall.
+// An angle bracket that's 4 mm thick. Its inside corner is on the z axis, its legs go `length`
+// along x and y, and it's `height` tall.
 pub fn distance_to_bracket(at: Vec3<F64>, length: F64, height: F64) -> F64 {
   (middle, half) = (length / 2.0 - 2.0, length / 2.0 + 2.0)
   min(

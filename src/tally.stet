@@ -6,8 +6,8 @@
 pub const steps_per_voxel = 256
 
 // A cube that the surface cuts has corners up to 1.73 voxels from it, and the rest allows for
-// noise. So the field has no use for a point that's farther than this, and near a sharp edge it
-// would do harm: a slanted scan takes the air behind the edge for metal, and a surface would be
+// noise. So the field has no use for a point that the scans put farther out, and near a sharp edge
+// it would do harm: a slanted scan takes the air behind the edge for metal, and a surface would be
 // made between that and the air which the other scans saw.
 pub const corner_reach = 2
 const max_sample = corner_reach * steps_per_voxel
@@ -30,6 +30,9 @@ pub data Reading { distance: Distance, weight: Weight }
 // True if the scan saw that the point is in the air, give or take a voxel. A scan that has it
 // deeper may be looking at the other face of a thin wall, and can't tell where that ends.
 pub inline fn Reading.is_witness(self) -> Bool { (@weight > 0) & (@distance > -steps_per_voxel) }
+
+// True if the scan also has the point near enough to its surface to be a corner of a cut cube.
+pub inline fn Reading.is_near_witness(self) -> Bool { @is_witness() & (@distance <= max_sample) }
 
 // A point is *anchored* if some scan has it right beside the surface. A surface that passes between
 // two neighbors is within half a voxel of one, and the rest of this allows for error.
@@ -67,10 +70,11 @@ pub type Tally {
   weight: Int = 0,
   scans: Int = 0,
   witnesses: Int = 0,
+  near_witnesses: Int = 0,
   outside_anchors: Int = 0,
   inside_anchors: Int = 0,
 }
-  claim 0 <= @witnesses <= @scans <= @weight
+  claim 0 <= @near_witnesses <= @witnesses <= @scans <= @weight
   claim 0 <= @outside_anchors <= @scans and 0 <= @inside_anchors <= @scans
   claim -max_distance * @weight <= @weighted_distance <= max_distance * @weight
 
@@ -82,6 +86,7 @@ pub inline fn Tally.plus(self, reading: Reading) -> Tally {
     weight: @weight + Int(reading.weight),
     scans: @scans + Int(reading.weight > 0),
     witnesses: @witnesses + Int(reading.is_witness()),
+    near_witnesses: @near_witnesses + Int(reading.is_near_witness()),
     outside_anchors: @outside_anchors + Int(reading.anchors_outside()),
     inside_anchors: @inside_anchors + Int(reading.anchors_inside()),
   }
@@ -93,6 +98,7 @@ pub data Subtotal {
   weight: i32 = 0,
   scans: i32 = 0,
   witnesses: i32 = 0,
+  near_witnesses: i32 = 0,
   outside_anchors: i32 = 0,
   inside_anchors: i32 = 0,
 }
@@ -106,6 +112,7 @@ pub inline fn Subtotal.plus(self, reading: Reading) -> Subtotal {
     weight: @weight +% reading.weight,
     scans: @scans +% min(reading.weight, 1),
     witnesses: @witnesses +% i32(reading.is_witness()),
+    near_witnesses: @near_witnesses +% i32(reading.is_near_witness()),
     outside_anchors: @outside_anchors +% i32(reading.anchors_outside()),
     inside_anchors: @inside_anchors +% i32(reading.anchors_inside()),
   }
@@ -113,7 +120,7 @@ pub inline fn Subtotal.plus(self, reading: Reading) -> Subtotal {
 
 pub inline fn Subtotal.is_sound(self) -> Bool {
   (weighted_distance, weight, scans) = (Int(@weighted_distance), Int(@weight), Int(@scans))
-  0 <= @witnesses <= scans <= weight <= max_weight * scans
+  0 <= @near_witnesses <= @witnesses <= scans <= weight <= max_weight * scans
     and 0 <= @outside_anchors <= scans
     and 0 <= @inside_anchors <= scans
     and -max_distance * weight <= weighted_distance <= max_distance * weight
@@ -128,6 +135,7 @@ pub inline fn Tally.plus_all(self, subtotal: Subtotal) -> Tally {
     weight: @weight + subtotal.weight,
     scans: @scans + subtotal.scans,
     witnesses: @witnesses + subtotal.witnesses,
+    near_witnesses: @near_witnesses + subtotal.near_witnesses,
     outside_anchors: @outside_anchors + subtotal.outside_anchors,
     inside_anchors: @inside_anchors + subtotal.inside_anchors,
   }
@@ -135,23 +143,28 @@ pub inline fn Tally.plus_all(self, subtotal: Subtotal) -> Tally {
 
 // Returns the weighted average, if enough scans measured the point and it's near the surface. A
 // surface is where the air begins, so for a point outside the part, only witnesses count.
+//
+// Beside an inside corner, the scans that have the other face behind a point pull its average past
+// `corner_reach`. If enough scans have it nearer, it's at that reach, however many of those there
+// are.
 pub inline fn Tally.sample(self, min_scans: MinScans) -> Sample {
   claim if @scans < min_scans { result == unknown }
   claim if @witnesses >= min_scans and @weighted_distance <= max_sample * @weight {
     result != unknown
   }
 
+  claim if @near_witnesses >= min_scans { result != unknown }
   claim result == unknown or -max_distance <= result <= max_sample
   claim result == @sums().sample(min_scans)
 
   if @scans < min_scans { return unknown }
 
   average = @weighted_distance / @weight
-  if average > max_sample or average >= 0 and @witnesses < min_scans {
-    unknown
-  } else {
-    i16(average)
+  if average > max_sample {
+    return if @near_witnesses >= min_scans { max_sample } else { unknown }
   }
+
+  if average >= 0 and @witnesses < min_scans { unknown } else { i16(average) }
 }
 
 // The average is rounded toward 0, so a point is inside only from a whole step behind the surface.
@@ -167,6 +180,7 @@ pub spec data Sums {
   weight: Int,
   scans: Int,
   witnesses: Int,
+  near_witnesses: Int,
   outside_anchors: Int,
   inside_anchors: Int,
 }
@@ -177,6 +191,7 @@ pub spec fn sums_of(readings: [Reading]) -> Sums {
     weight: readings.sum(each => each.weight),
     scans: readings.count(each => each.weight > 0),
     witnesses: readings.count(each => each.is_witness()),
+    near_witnesses: readings.count(each => each.is_near_witness()),
     outside_anchors: readings.count(each => each.anchors_outside()),
     inside_anchors: readings.count(each => each.anchors_inside()),
   }
@@ -188,6 +203,7 @@ pub spec fn Sums.plus(self, other: Sums) -> Sums {
     weight: @weight + other.weight,
     scans: @scans + other.scans,
     witnesses: @witnesses + other.witnesses,
+    near_witnesses: @near_witnesses + other.near_witnesses,
     outside_anchors: @outside_anchors + other.outside_anchors,
     inside_anchors: @inside_anchors + other.inside_anchors,
   }
@@ -199,6 +215,7 @@ pub spec fn Tally.sums(self) -> Sums {
     weight: @weight,
     scans: @scans,
     witnesses: @witnesses,
+    near_witnesses: @near_witnesses,
     outside_anchors: @outside_anchors,
     inside_anchors: @inside_anchors,
   }
@@ -210,6 +227,7 @@ pub spec fn Subtotal.sums(self) -> Sums {
     weight: @weight,
     scans: @scans,
     witnesses: @witnesses,
+    near_witnesses: @near_witnesses,
     outside_anchors: @outside_anchors,
     inside_anchors: @inside_anchors,
   }
@@ -220,7 +238,15 @@ pub spec fn Sums.sample(self, min_scans: Int) -> Int {
   if @scans < min_scans or @weight <= 0 { return unknown }
 
   average = @weighted_distance / @weight
-  if average > max_sample or average >= 0 and @witnesses < min_scans { unknown } else { average }
+  needed = if average > max_sample {
+    @near_witnesses
+  } else if average >= 0 {
+    @witnesses
+  } else {
+    @scans
+  }
+
+  if needed < min_scans { unknown } else { min(average, max_sample) }
 }
 
 // True if a reading anchors the point on the side where the average puts it.

@@ -26,6 +26,12 @@ test "a scan that has a point deep inside counts toward its being inside, but no
   expect average([Reading { distance: 50, weight: 999 }, deep], 2) == unknown
 }
 
+test "no number of scans that have a point far from another face make it unknown" {
+  (near, far) = (Reading { distance: 440, weight: 2000 }, Reading { distance: 760, weight: 8000 })
+  expect average([near, near] + List.filled(each(1, 500), far), 2) == max_sample
+  expect average([near, far, far], 2) == unknown
+}
+
 test "one reading beside the surface anchors a point, unless it took air for metal" {
   (inside, outside) =
     (Reading { distance: -400, weight: 999 }, Reading { distance: 400, weight: 999 })
@@ -52,7 +58,8 @@ test "the average is among the readings, in any order" (readings: List<Reading>)
   counted = readings.filter(reading => reading.weight > 0)
   if counted.is_empty() { return }
   if counted.sum(each => Int(each.distance - max_sample - 1) * Int(each.weight)) >= 0 {
-    expect result == unknown
+    is_near = counted.any(each => -steps_per_voxel < each.distance <= max_sample)
+    expect result == if is_near { max_sample } else { unknown }
     return
   }
 

@@ -239,6 +239,7 @@ spec fn total_sums(earlier: [Tally], groups: [Group], rank: Int) -> Sums {
     weight: 0,
     scans: 0,
     witnesses: 0,
+    near_witnesses: 0,
     outside_anchors: 0,
     inside_anchors: 0,
   }
