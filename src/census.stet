@@ -47,13 +47,17 @@ pub simd fn Census.new(picture: Picture, gap: F64) -> Census {
   stride = ranks.size.ceil_div(noise_sample_size)
   var passed = 0, rated = 0, steep = 0, coarse = 0, gauged = 0, total_noise = 0
   for index, group in groups {
+    invariant 0 <= gauged <= rated and 0 <= total_noise <= whole_gap * gauged
+
     while ranks.get(rated) is some(rank) and rank < passed + group.count_ones() {
+      invariant 0 <= gauged <= rated and 0 <= total_noise <= whole_gap * gauged
+
       patch = 32 * index + ones.find(group, rank - passed)
       (column, row) = (patch % picture.width, patch / picture.width)
       steep += Int(picture.is_steep(column, row))
       coarse += Int(picture.patch_depth(column, row) > max_fine_depth)
       if rated % stride == 0 and noise.near(picture, column, row) is some(found) {
-        (gauged, total_noise) = (gauged + stride, total_noise + stride * found)
+        (gauged, total_noise) = (gauged + 1, total_noise + found)
       }
 
       rated += 1
@@ -66,8 +70,8 @@ pub simd fn Census.new(picture: Picture, gap: F64) -> Census {
     whole,
     steep: steep * whole / ranks.size,
     coarse: coarse * whole / ranks.size,
-    gauged: gauged * whole / ranks.size,
-    noise: total_noise * whole / ranks.size,
+    gauged: gauged * stride * whole / ranks.size,
+    noise: total_noise * stride * whole / ranks.size,
   }
 }
 

@@ -81,7 +81,19 @@ pub fn fuse(views: [View], min_scans: MinScans, bounds: Bounds = everywhere) -> 
     measure(edit block, wanted.value, views, visits[k].visitors, min_scans)
   })
 
-  Field.new(forget_strays(Field.new(blocks.into_filtered(Block.has_known_sample)), bounds))
+  measured = Field.new(blocks.into_filtered(Block.has_known_sample))
+  strays = measured.strays(bounds)
+  blocks = take measured.blocks
+  for k in 0..blocks.size {
+    invariant every block in blocks { has_evidence(block, views, min_scans) }
+
+    points = strays[k] else continue
+    spec before = blocks[k]
+    blocks[k].forget(points.value)
+    proof forgetting_keeps_evidence(before, blocks[k], points.value, views, min_scans)
+  }
+
+  Field.new(blocks)
 }
 
 // Most blocks have no points to list, and so take no room.
@@ -89,19 +101,12 @@ inline fn boxed(points: PointSet) -> Box<PointSet>? {
   if points.count() > 0 { Box.of(points) } else { none }
 }
 
-// Returns the field's blocks, with each point that's adrift or beyond the bounds made unknown.
-fn forget_strays(take field: Field, bounds: Bounds) -> List<Block> {
-  strays = parallel.map(field.blocks, block => {
+// Returns each block's points that are adrift or beyond the bounds.
+fn Field.strays(self, bounds: Bounds) -> List<Box<PointSet>?> {
+  parallel.map(@blocks, block => {
     beyond = block.sides().inside.plus(block.sides().outside).without(bounds.points_in(block.at))
-    boxed(halo.find_adrift(field, block).plus(beyond))
+    boxed(halo.find_adrift(self, block).plus(beyond))
   })
-
-  var blocks = take field.blocks
-  for k, points in strays {
-    if points is some(found) { blocks[k].forget(found.value) }
-  }
-
-  blocks
 }
 
 fn find_sides(views: [View], edit visit: Visit, min_scans: MinScans, bounds: Bounds) -> Block {
@@ -196,7 +201,7 @@ pub fn Field.forget(edit self, points: [PointSet]) {
   for k in 0..points.size { @blocks[k].forget(points[k]) }
 }
 
-// What's left after carving has as much evidence as it had.
+// What's left after forgetting some points has as much evidence as it had.
 pub proof fn forgetting_keeps_evidence(
   before: Block,
   after: Block,
