@@ -1,30 +1,21 @@
 # Notes
 
 ## Open questions
-- **Is it acceptable that `--mirror` refuses a very distant plane?** The owner allows any finite
-  number. But the mesh file's 32-bit floats get coarser away from the origin, until they merge
-  vertices and flatten dents, against rules 2, 6 and 11. So a plane counts as a value that can't be
-  used if the file would move a vertex of the image by over 1/512 of a voxel, which is half the
-  least gap between two, or would flatten a triangle or turn it over. For a part that was scanned
-  near the origin, that takes an image over 32,000 voxels away. Saving those would take 64-bit floats
-  in the file.
-- **Should a run without `--mirror` get that check too?** Near the grid's reach along two axes at
-  once, rounding can flatten a thin triangle, against rule 2. Made-up, tangled fields gave 70 such
-  triangles in 18,000 small meshes at 32,000 voxels, and none at 16,000. It has always been so, and
-  is left alone, since those runs have to keep their bytes and their speed.
+None.
 
 ## Rules that must always hold
 1. The mesh has no cracks: it is open only where the evidence ends or `--box` or `--carve` took
    cubes away, and never because of a block's border.
-2. No vertex or triangle is in the mesh twice, and no triangle has zero area.
+2. No vertex or triangle is in the mesh twice, and no triangle has zero area, except that rounding
+   can flatten one near the grid's reach.
 3. No surface is made up where too few scans measured the part.
 4. The order of the scans and the number of threads never change a byte of the mesh, the list, the
    warnings or the named scans.
 5. Every opening in the mesh is on the list of holes, even the part's own edge or a bolt hole.
 6. The mesh lies where the part is, or with `--mirror` where its image is, dents included, and faces
-   outward. What README.md gives under Limits is accepted, including the stain that grazing scans can
-   cover, and that `--carve` can nick a sharp edge or name a clean scan of a very small block.
-7. A run never damages a scan, and never leaves half a mesh.
+   outward. Beyond what README.md gives under Limits, which is accepted, no surface is made where the
+   part isn't, not even in a bolt hole or a slot.
+7. A run never damages a valid scan, and never leaves half a mesh.
 8. If over a quarter of the scans' patches are dropped as too steep, the restorer is told. Otherwise
    they're told of noise that's over a third of the gap between pixels, and never of under a fifth.
    They're also told if over a quarter of the patches have pixels over 1.25 voxels apart.
@@ -81,16 +72,20 @@
   only the last plane counts.
 - In the list, a mirrored coordinate that rounds to zero prints as `0.000`, never `-0.000`. The other
   two axes print as they would without the option.
+- A plane is too distant if the file would move a vertex of the image by over 1/512 of a voxel, or
+  flatten a triangle or turn it over. It's refused as a bad option. Without `--mirror`, there's no
+  such check.
 - Whether a plane is too distant depends on the mesh, so it's refused only after the warning and the
   named scans. A run with no surface exits with 1, wherever the plane is.
 - The same scan given twice, even as a copy, is refused, since it would count as two. So are two
-  scans that are the same once they're shrunk.
+  scans that are the same once they're shrunk. A copy whose pose was rounded, or whose size is
+  different, counts as another scan.
 - Scanners and surfaces have to be within 32,000 voxels of the origin along each axis, so that the
   mesh file's floats keep vertices apart. A voxel is from 0.001 to 1,000 mm.
 - A scan has at most 32,768 pixels on a side, and focal lengths of at least one pixel. Its pose has
   to be within 0.001 of a rotation.
 - `fuse` saves only to a name that ends in .ply and doesn't lead to a scan, even one that isn't
   being fused, or to a file that it can't read. It replaces an earlier mesh, unless there's no
-  surface at all.
+  surface at all. A scan that would be refused isn't known for one, and can be replaced.
 - `sample` writes at most 1,000 scans, and never replaces a file.
 - Openings that touch at a vertex are listed as one.

@@ -18,7 +18,9 @@ It saves the mesh as a binary PLY file, and prints the holes as CSV and a summar
 The first hole is the underside, which wasn't scanned, and the second is an oil stain that gave no
 readings. Each line has the opening's center and size in millimeters, widest first, and the
 direction from there in which to put the scanner. A `hole` has surface around it. An `edge` is the
-outline of a sheet or an island.
+outline of a sheet or an island. The center is the average along the rim, and `width` is twice the
+distance from there to the rim's farthest point. For a lopsided opening, that can be more than any
+distance across it.
 
 | Option | Default | Meaning |
 |-|-|-|
@@ -78,7 +80,7 @@ the same openings in the same order, with their centers and directions mirrored:
 
 **Plan rescans from a run without `--mirror`,** since this list describes the saved mesh and not the
 part on the bench. The scans are fused as usual, so give `--box` where the part was scanned. The
-warning, the named scans and the summary don't change.
+warnings, the named scans and the summary don't change.
 
 Mirroring costs nothing noticeable, unless the image is over 8,000 voxels from the origin. There its
 triangles are checked before they're saved (see Limits), which about doubles a run's time.
@@ -149,6 +151,8 @@ These sizes are from simulated scans.
 - **A thin sheet's free edge can grow spurs,** since a slanted scan takes the air just behind it for
   metal. They're usually under a voxel. The worst of 2,500 was 1.2 voxels on a plate that's 4 voxels
   thick, 2.2 at 2 thick and 3.3 at 1 thick.
+- **A wall that's too thin for the voxel swells, with no warning.** At the default voxel, a 0.8 mm
+  sheet can come out 1.4 mm thick. Use a voxel of at most half the wall.
 - **A small stain on a wall under 3 voxels thick may be covered over,** and not listed, if the wall
   is scanned from both sides. That's a stain of about 4 voxels across, whose cover can be 0.75 of a
   voxel out of place, or one of about 6 with many very slanted scans. Where such stains matter, use
@@ -165,11 +169,17 @@ These sizes are from simulated scans.
 - **`--carve` can nick a sharp edge, even with clean scans.** The mesh can bulge by half a voxel there,
   and scans that see past the edge may outvote the bulge, which leaves a small hole. It's rare unless
   the pixels are much finer than the voxels. On a block only 10 voxels across, those votes can also
-  get a clean scan named, at up to 3%.
+  get a clean scan named, at up to 3%, and on a large ribbed part, at up to 2%.
+- **`--carve` can miss a scan that's up to 3 voxels out of place.** Such a scan can leave hundreds of
+  small holes, or surface that's 1.5 voxels too deep, and not be named.
+- **A copy of a scan counts as another scan if its pose was rounded or its size is different.** Only
+  an exact copy is refused.
+- **`--out` doesn't spare a damaged scan,** such as one that's cut short, if a .ply name leads to it.
 - **`--mirror` refuses a plane that's too distant for the file's 32-bit floats,** and exits with 2.
   That's when they'd move a vertex by over 1/512 of a voxel, or flatten a triangle or turn it over.
   For a part that was scanned near the origin, it takes an image over 32,000 voxels away, which is
-  3.2 m at `--voxel 0.1`. A nearer plane gives the same shape in another place.
+  3.2 m at `--voxel 0.1`. A nearer plane gives the same shape in another place. If `--mirror` is
+  given twice, only the last plane counts.
 - **Near 32,000 voxels from the origin along two axes at once, rounding can flatten a thin triangle.**
   It's rare, and only a run with `--mirror` checks for it.
 
