@@ -40,7 +40,6 @@ pub spec fn Sides.follow(
 type Contents {
   sides: Sides = Sides {},
   measured: PointSet = PointSet {},
-  anchored: PointSet = PointSet {},
   ranks: [u16; word_count] = [0; word_count],  // How many points were measured before each word.
   samples: List<Sample> = [],
 }
@@ -53,8 +52,13 @@ const all_outside = Contents { sides: Sides { outside: every_point } }
 
 type Storage = unknown | inside | outside | own(Box<Contents>)
 
-// `at` counts blocks, so the block's first point is at 16 times that.
-pub type Block { pub readonly at: Point, storage: Storage = :unknown }
+// `at` counts blocks, so the block's first point is at 16 times that. `anchors` has the points that
+// are anchored, and is kept only while the field is filled.
+pub type Block {
+  pub readonly at: Point,
+  storage: Storage = :unknown,
+  anchors: Box<PointSet>? = none,
+}
 
 pub spec fn Block.is_unmeasured(self) -> Bool {
   every index in 0..block_volume { not @measured().contains(index) }
@@ -85,16 +89,29 @@ inline fn Block.contents(self) -> read Contents {
 
 pub inline fn Block.sides(self) -> read Sides { @contents().sides }
 pub inline fn Block.measured(self) -> read PointSet { @contents().measured }
-pub inline fn Block.anchored(self) -> read PointSet { @contents().anchored }
 
-// Adds the samples of some points that haven't been measured yet, and sets their sides. `anchored`
-// has those of the points that are.
-pub fn Block.record(
-  edit self,
-  points: PointSet,
-  samples: [Sample],
-  anchored: PointSet = PointSet {},
-) {
+pub inline fn Block.unanchored(self, points: PointSet) -> PointSet {
+  if @anchors is some(anchors) { points.without(anchors.value) } else { points }
+}
+
+pub fn Block.add_anchors(edit self, points: PointSet) {
+  claim @at == old @at and identical(@contents(), (old self).contents())
+
+  if edit @anchors is some(anchors) {
+    anchors.value = anchors.value.plus(points)
+  } else if points.count() > 0 {
+    @anchors = Box.of(points)
+  }
+}
+
+pub fn Block.drop_anchors(edit self) {
+  claim @at == old @at and identical(@contents(), (old self).contents())
+
+  @anchors = none
+}
+
+// Adds the samples of some points that haven't been measured yet, and sets their sides.
+pub fn Block.record(edit self, points: PointSet, samples: [Sample]) {
   proved require samples.size == points.rank(block_volume)
   claim @at == old @at and @sides().follow((old self).sides(), points, samples, block_volume)
   claim every index in 0..block_volume {
@@ -113,7 +130,6 @@ pub fn Block.record(
   if edit @storage is :own(contents) {
     contents.value.set_sides(points, samples)
     contents.value.merge(points, samples)
-    contents.value.anchored = contents.value.anchored.plus(anchored)
   }
 }
 

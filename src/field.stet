@@ -87,6 +87,7 @@ pub fn fuse(views: [View], min_scans: MinScans, bounds: Bounds = everywhere) -> 
   for k in 0..blocks.size {
     invariant every block in blocks { has_evidence(block, views, min_scans) }
 
+    blocks[k].drop_anchors()
     points = strays[k] else continue
     spec before = blocks[k]
     blocks[k].forget(points.value)
@@ -138,7 +139,8 @@ fn measure(
   claim has_evidence(block, views, min_scans)
 
   survey = gauge.measure(views, visitors, block.at, points, min_scans)
-  block.record(points, survey.samples, survey.anchored)
+  block.add_anchors(survey.anchored)
+  block.record(points, survey.samples)
   prove every index in 0..block_volume {
     at = gauge.position(block.at, index)
     sums = sums_of(gauge.readings_by(views, visitors, at))

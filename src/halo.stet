@@ -224,10 +224,10 @@ pub simd fn find_adrift(field: Field, block: Block) -> PointSet {
   var open_air: Rows = [0; row_count]
   for step in same_and_adjacent {
     other = field.find(block.at.plus(step)) else continue
-    copy_overlap(other.sides().outside.without(other.anchored()), step, edit open_air)
+    copy_overlap(other.unanchored(other.sides().outside), step, edit open_air)
   }
 
-  next_to(open_air).within(block.sides().inside).without(block.anchored())
+  next_to(open_air).within(block.unanchored(block.sides().inside))
 }
 
 // Returns the block's own points that are one step from any of these, along an axis.
