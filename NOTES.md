@@ -44,12 +44,10 @@ None.
   other reason, so `--voxel` changes only the coarse share. There's no warning if a scan is refused.
 - The gap between a patch's pixels is its average depth over the shorter focal length, whatever its
   tilt.
-- Noise is the deviation of the depths, as a share of the gap between pixels. It's
-  estimated at up to 512 of each scan's patches, and averaged over
-  all the scans' patches, so a few noisy scans among many clean ones may get no warning. The line is
-  drawn at 26%. A patch counts only if its first pixel is in four squares of 3×3 readings, so scans with very
-  few such patches can go either way. Detail of 3 pixels or less that covers the part, such as
-  fine knurling, can pass for noise.
+- Noise is the deviation of the depths, as a share of the gap between pixels. It's estimated at up to
+  512 of each scan's patches, and averaged over all the scans' patches, so a few noisy scans among
+  many clean ones may get no warning. The line is drawn at 26%. A patch counts only if its first pixel
+  is in four squares of 3×3 readings, so scans with very few such patches can go either way.
 - A slanted reading weighs less than a head-on one. So does one from over half a voxel behind the
   surface, and from 1.5 voxels it weighs almost nothing, which keeps a thin wall from swelling.
 - A pixel with no reading never votes for empty space, since a stain gives no reading either.
@@ -57,7 +55,7 @@ None.
   the mesh.
 - Each face of `--box` moves inward to a plane of the grid, unless it's within a millionth of a voxel
   of one, and only cubes within those faces get triangles. A box too thin to hold a cube leaves
-  nothing, and exits with 1. Scanners and readings outside it still count, toward the warning and the
+  nothing, and exits with 1. Scanners and readings outside it still count, toward the warnings and the
   grid's reach too.
 - An opening is a `cut` if each side of its rim lies in a face of the box, not always the same one.
   It faces the way that it would as a `hole` or an `edge`.
@@ -75,7 +73,7 @@ None.
 - A plane is too distant if the file would move a vertex of the image by over 1/512 of a voxel, or
   flatten a triangle or turn it over. It's refused as a bad option. Without `--mirror`, there's no
   such check.
-- Whether a plane is too distant depends on the mesh, so it's refused only after the warning and the
+- Whether a plane is too distant depends on the mesh, so it's refused only after the warnings and the
   named scans. A run with no surface exits with 1, wherever the plane is.
 - The same scan given twice, even as a copy, is refused, since it would count as two. So are two
   scans that are the same once they're shrunk. A copy whose pose was rounded, or whose size is

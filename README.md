@@ -96,7 +96,8 @@ have four readings are too steep, a line on standard error says so, and changes 
 Less noise than that still makes patches look slanted, which can thicken a thin wall by a third of a
 voxel or more. So a run without that warning gets another if the noise is over a third of the gap
 between pixels, and never if it's under a fifth. It goes by all the scans, after any shrinking.
-Slopes, curves and edges don't count as noise.
+Slopes, curves and edges don't count as noise, unless the part is covered in detail that's only about
+3 pixels wide.
 
     scanfuse: warning: the scans' noise is about 50% of the gap between pixels, which can thicken a wall; try a larger --shrink
 
@@ -149,8 +150,14 @@ its header:
 These sizes are from simulated scans.
 
 - **A thin sheet's free edge can grow spurs,** since a slanted scan takes the air just behind it for
-  metal. They're usually under a voxel. The worst of 2,500 was 1.2 voxels on a plate that's 4 voxels
-  thick, 2.2 at 2 thick and 3.3 at 1 thick.
+  metal. They're usually under a voxel. The worst of 2,500 was 1.2 voxels on a plate that's 2 or 4
+  voxels thick, and 1.8 at 1 thick.
+- **The walls of a bolt hole or a slot can bulge, or have listed openings,** since few scans see into
+  it. In a plate 4 voxels thick, a hole of 4 or a slot of 3 goes through. With pixels half a voxel
+  apart, none of 5,000 had surface over 1.2 voxels from metal. With pixels a voxel apart, or a thinner
+  plate or a narrower cut, a bulge can reach 1.5.
+- **The tip of a sharp outer corner can keep a hole of up to about a voxel,** even after rescans, since
+  few scans have any surface behind the air there. That happened to one angle bracket in 50.
 - **A wall that's too thin for the voxel swells, with no warning.** At the default voxel, a 0.8 mm
   sheet can come out 1.4 mm thick. Use a voxel of at most half the wall.
 - **A small stain on a wall under 3 voxels thick may be covered over,** and not listed, if the wall
@@ -192,7 +199,8 @@ These sizes are from simulated scans.
 | The highest and lowest pixels near a block rule out a side for most of its points | window, slab |
 | Threads measure the other points' average signed distance, using integer sums | field, gauge, tally, block |
 | Each block copies its neighbors' borders to find the cubes that the surface cuts, and the rest of their corners are measured | halo, field |
-| `--box` leaves the points beyond it unknown, and `--carve` makes the outvoted ones so | bounds, carve, gauge, score |
+| An inside point is made unknown if no scan saw a surface between it and an outside one next to it | tally, halo, field |
+| `--box` makes the points beyond it unknown, and `--carve` the outvoted ones | bounds, carve, gauge, score |
 | Threads extract triangles by marching tetrahedra. One piece of a block owns each vertex, and others name it | tetrahedra, piece |
 | The pieces are stitched by turning those names into numbers, as the file is written | mesh, ply |
 | Open edges are grouped into holes | holes |
@@ -206,7 +214,7 @@ field is filled, at three bytes a pixel, or two where the pixels are much finer 
 | 24 of 512×512 | 1 mm | 1.2 million | 0.05 s | 40 MB | 0.06 s |
 | 100 of 1500×1500 | 1 mm | 1.2 million | 0.2 s | 250 MB | 0.25 s |
 | 100 of 1500×1500 | 0.25 mm | 19 million | 0.8 s | 390 MB | 1.35 s |
-| 100 of 1500×1500 | 0.1 mm | 120 million | 6 s | 860 MB | 7 s |
+| 100 of 1500×1500 | 0.1 mm | 120 million | 6 s | 900 MB | 7 s |
 
 With `--shrink`, only the shrunk scans are kept. The second row then takes 0.2 to 0.35 s.
 
@@ -231,13 +239,15 @@ The rules are:
   a whole run matches one on shrunk files, are only tested.
 - **Averaging.** A grid point's distance from the surface is the weighted average of the readings
   from the scans that were chosen for it, each counted once, and is the same in any order. It's
-  unknown if too few scans are evidence, or the average is over 2 voxels. Choosing the points and
+  unknown if too few scans are evidence. An average over 2 voxels counts as 2 if enough scans have
+  the point within that, whatever the others say, and is otherwise unknown. Choosing the points and
   their scans is only tested. So is getting the same whole mesh for any order or number of threads.
 - **Evidence.** Each corner of each cube that gets triangles has readings from at least
   `--min-scans` of the scans. At a corner that's outside the part, that many have it in front of
   their surface or less than a voxel behind. This rests on the first two checks below, and refusing a
   copy of a scan is only tested. It doesn't say that those scans saw the surface inside that cube, or
-  that the mesh is where the part is. A small bolt hole or stain can be covered over (see REVIEWS.md).
+  that the mesh is where the part is. Leaving out a surface that no scan saw, as across a bolt hole,
+  is only tested.
 - **Carving.** A grid point is taken away just when it's inside the part, is a corner of a cube that
   would get triangles, and has more scans against it than for it, with every scan counted once. No
   other point changes, so what's left keeps its evidence. Scoring and naming the scans are only tested.
@@ -282,12 +292,15 @@ If one of these fails, the program has a bug, and it panics.
 - No triangle is flat or is in the mesh twice, and each faces outward, within the limits above.
 - `--mirror` refuses just the images that rounding would spoil. It's proved only that none is saved
   without passing that check.
-- The order of the scans and the number of threads change no byte of the mesh, the list or the named
-  scans.
+- The order of the scans and the number of threads change no byte of the mesh, the list, the
+  warnings or the named scans.
 - No surface is made outside the scans' overlap, across a jump in depth, or on a face of a thin wall
   that too few scans saw.
-- The warning is given just when over a quarter of the patches are too steep, give or take the
-  sample's error on large scans.
+- Bolt holes and slots go through, and the faces beside an inside corner are closed, at any tilt.
+- The warnings about steep and coarse patches are given just when over a quarter are so, give or take
+  the sample's error on large scans. A pin of 2 voxels or a stain of 4 is meshed, listed or warned of.
+- Noise of over a third of the gap between pixels gets a warning, and under a fifth doesn't, on slopes
+  with waves, grooves, ribs or domes that are at least 6 pixels wide.
 - Every opening is listed, and so is a stain, within the limits above.
 - The mesh matches a ball, boxes, walls with any share of the scans on each face, and the sample
   cover. With `--shrink 3` or `5`, fine, noisy scans of a 16 mm ball give a closed mesh that's

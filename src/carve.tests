@@ -84,7 +84,7 @@ test "clean scans never outvote a point that's really in a block or its bench" (
   expect carve_small_brick(seed).0.all(distance => distance > 0.0)
 }
 
-// NOTES.md asks the owner about this. Three slanted scans take the air behind an edge for metal,
+// README.md gives this limit. Three slanted scans take the air behind an edge for metal,
 // and four see past the edge to the bench.
 test "but they can outvote a bulge beside a sharp edge, and lose over 1% on a small block" {
   expect carve_small_brick(3).0 is [distance] and distance.is_near(0.33, 0.01)

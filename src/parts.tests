@@ -142,7 +142,7 @@ test "the mesh stays near a box's sharp edges, however many scans there are" (se
   center = vec3(rng.float(), rng.float(), rng.float())
 
   // A thin plate's narrow face is hardly seen, so its edges are the least sure.
-  (thickness, limit) = one_of(edit rng, [(2.0, 2.5), (4.0, 1.5), (10.0, 1.5)])
+  (thickness, limit) = one_of(edit rng, [(2.0, 1.5), (4.0, 1.5), (10.0, 1.5)])
   corner = vec3(4.0 + 2.0 * rng.float(), 4.0 + 2.0 * rng.float(), thickness / 2.0)
   count = one_of(edit rng, [12, 24, 60])
   scans = List.filled_by(count, index => {
