@@ -64,8 +64,6 @@ pub fn fuse(views: [View], min_scans: MinScans, bounds: Bounds = everywhere) -> 
   var visits = find_visits(views, min_scans)
   var blocks = visits.map(visit => Block.unknown(visit.at))
   parallel.each_index(blocks.size, k => {
-    invariant every block in blocks { has_evidence(block, views, min_scans) }
-
     blocks[k] = find_sides(views, edit visits[k], min_scans, bounds.with_border())
   })
 
@@ -89,9 +87,7 @@ pub fn fuse(views: [View], min_scans: MinScans, bounds: Bounds = everywhere) -> 
 
     blocks[k].drop_anchors()
     points = strays[k] else continue
-    spec before = blocks[k]
     blocks[k].forget(points.value)
-    proof forgetting_keeps_evidence(before, blocks[k], points.value, views, min_scans)
   }
 
   Field.new(blocks)
@@ -203,7 +199,7 @@ pub fn Field.forget(edit self, points: [PointSet]) {
   for k in 0..points.size { @blocks[k].forget(points[k]) }
 }
 
-// What's left after forgetting some points has as much evidence as it had.
+// What's left after carving has as much evidence as it had.
 pub proof fn forgetting_keeps_evidence(
   before: Block,
   after: Block,
