@@ -27,3 +27,19 @@ test "the masks find the same cubes as a look at each corner" {
     }
   })
 }
+
+test "a crossing's ends are found across borders, even where no cube is known" {
+  samples = tangle(u64(each(0..4)), 18)
+  field = field_from(samples)
+  block = field.find(point(0, 0, 0)) else panic("the tangle fills this block")
+  ends = gather(field, block.at).crossing_ends(block)
+  grid.each_point(point(0, 0, 0), point(15, 15, 15), at => {
+    is_end = same_and_adjacent.any(step => {
+      samples.get(at) is some(here)
+        and samples.get(at.plus(step)) is some(there)
+        and (here < 0) != (there < 0)
+    })
+
+    expect ends.has(grid.index_in_block(at.x, at.y, at.z)) == is_end
+  })
+}

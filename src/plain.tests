@@ -437,16 +437,27 @@ fn slotted_scene(seed: u64) -> Scene {
   Scene { scans, voxel: 1.0, min_scans: 2, center: point(0, 0, 0), spread: 18 }
 }
 
-test "so does a slot, whose points are adrift wherever a box's faces are" (seed: u64) {
+// In scene 22, a point is adrift only because of a neighbor that's beyond one of the boxes.
+test "so does a slot, whose points are adrift wherever a box's faces are" {
   set_time_limit(120s)
-  scene = slotted_scene(seed)
+  scene = slotted_scene(u64(each(12..24)))
   (views, samples) = (views_of(scene.scans), scene.samples())
-  var rng = random.new(~seed)
-  low = point(rng.below(4) - 3, rng.below(4) - 3, rng.below(4) - 3)
-  for faces in [
-    everywhere,
-    Bounds { low, high: low.plus(point(1 + rng.below(3), 1 + rng.below(3), 1 + rng.below(3))) },
-  ] {
+  var boxes: List<Bounds> = [everywhere]
+  for axis in [point(1, 0, 0), point(0, 1, 0), point(0, 0, 1)] {
+    for plane in -2..=1 {
+      boxes.push(Bounds {
+        low: point(-4, -4, -4).plus(axis.times(plane + 4)),
+        high: point(4, 4, 4),
+      })
+
+      boxes.push(Bounds {
+        low: point(-4, -4, -4),
+        high: point(4, 4, 4).plus(axis.times(plane - 4)),
+      })
+    }
+  }
+
+  for faces in boxes {
     found = flatten(mesh.extract(field.fuse(views, scene.min_scans, faces)))
     expect found == triangulate_cubes(samples, cut_cubes(samples, faces))
   }
