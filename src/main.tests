@@ -216,6 +216,15 @@ test "there's a surface only where enough scans overlap" with scenarios {
   })
 }
 
+test "one scan makes a surface at --min-scans 1" with scenarios {
+  scans = [coarse_floor(-10.0)]
+  with_tool(() => {
+    ran = run_command("fuse {save_scans(scans).join(" ")} -o out.ply --min-scans 1 --threads 3")
+    expect openings_of(ran) == [floor_edge]
+    expect ran.stderr == "289 vertices, 512 triangles, 0 holes, 1 edge\n"
+  })
+}
+
 test "no wall is made up between a near edge and what's behind it" with scenarios {
   with_tool(() => {
     // A thin shelf at z = 12 covers the half of the floor where x is negative.
@@ -916,6 +925,21 @@ test "--mirror keeps the openings' order, the named scans and the warning" with 
   })
 }
 
+test "if --mirror is given twice, only the last plane counts" with scenarios {
+  with_tool(() => {
+    ran = fuse_pair(coarse_floor(-10.0), "--mirror x=0 --mirror y=250")
+    expect openings_of(ran) == ["edge,-10.000,480.000,100.500,11.314,32.000,0.000,0.000,-1.000"]
+    expect ran.stderr == "289 vertices, 512 triangles, 0 holes, 1 edge\n"
+  })
+}
+
+test "a plane so distant that a floor's vertices would merge is refused" with scenarios {
+  with_tool(() => {
+    ran = fuse_pair(coarse_floor(-10.0), "--mirror x=1e7")
+    expect ran.exit_code == 2 and ran.stdout == "" and ran.stderr.contains("--mirror")
+  })
+}
+
 test "--mirror takes only an axis and a finite number" with scenarios {
   with_tool(() => {
     planes = [
@@ -983,6 +1007,23 @@ test "a scan that's given twice isn't taken for two" with scenarios {
     _ = save_scans([scans[0], scans[1], scans[0]])
     expect run_command("fuse 0.pgm 1.pgm 2.pgm -o out.ply")
       == refusal(2, "0.pgm and 2.pgm are the same scan")
+  })
+}
+
+test "a copy of a scan with its last row cut off counts as another scan" with scenarios {
+  whole = coarse_floor(-10.0)
+  shorter = Scan {
+    ..whole,
+    camera: Camera { ..whole.camera, height: 9 },
+    depths: whole.depths[..90],
+  }
+
+  with_tool(() => {
+    ran = run_command("fuse {save_scans([whole, shorter]).join(" ")} -o out.ply")
+    expect openings_of(ran) == ["edge,-10.000,19.500,100.500,10.630,30.000,0.000,0.000,-1.000"]
+    expect ran.stderr == "255 vertices, 448 triangles, 0 holes, 1 edge\n"
+    expect run_command("fuse {save_scans([whole, whole]).join(" ")} -o out.ply")
+      == refusal(2, "0.pgm and 1.pgm are the same scan")
   })
 }
 
@@ -1088,7 +1129,8 @@ test "sample writes scans that can be read" with scenarios {
 test "sample never replaces a scan" with scenarios {
   with_tool(() => {
     write_file("cover-000.pgm", "a real scan")
-    expect run_command("sample --out . --scans 1 --pixels 8").exit_code == 3
+    ran = run_command("sample --out . --scans 1 --pixels 8")
+    expect ran.exit_code == 3 and ran.stdout == "" and ran.stderr.contains("cover-000.pgm")
     expect read_file("cover-000.pgm") == "a real scan"
   })
 }
