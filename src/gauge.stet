@@ -208,11 +208,7 @@ inline fn total(earlier: [Tally], groups: [Group], index: Size) -> Tally {
   claim result.sums() == total_sums(earlier, groups, index)
 
   subtotal = groups[index / lanes].subtotal(index % lanes)
-  if earlier.is_empty() {
-    Tally.new().plus_all(subtotal)
-  } else {
-    earlier[index].plus_all(subtotal)
-  }
+  if earlier.is_empty() { Tally.new().plus(subtotal) } else { earlier[index].plus(subtotal) }
 }
 
 // The last group's spare lanes are at the block's first point, and their sums are never read.

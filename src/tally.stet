@@ -78,18 +78,10 @@ pub type Tally {
   claim 0 <= @outside_anchors <= @scans and 0 <= @inside_anchors <= @scans
   claim -max_distance * @weight <= @weighted_distance <= max_distance * @weight
 
-pub fn Tally.new() -> Tally { Tally {} }
+pub fn Tally.new() -> Tally {
+  claim result.sums() == sums_of([])
 
-pub inline fn Tally.plus(self, reading: Reading) -> Tally {
-  Tally {
-    weighted_distance: @weighted_distance + Int(reading.distance) * Int(reading.weight),
-    weight: @weight + Int(reading.weight),
-    scans: @scans + Int(reading.weight > 0),
-    witnesses: @witnesses + Int(reading.is_witness()),
-    near_witnesses: @near_witnesses + Int(reading.is_near_witness()),
-    outside_anchors: @outside_anchors + Int(reading.anchors_outside()),
-    inside_anchors: @inside_anchors + Int(reading.anchors_inside()),
-  }
+  Tally {}
 }
 
 // A Tally of a few scans, whose sums are narrow enough for the lanes of a vector.
@@ -105,7 +97,7 @@ pub data Subtotal {
 
 pub const max_subtotal_scans = 256
 
-// Up to `max_subtotal_scans` readings can't make these wrap, as `subtotals_lose_nothing` proves.
+// Up to `max_subtotal_scans` readings can't make these wrap, as `subtotals_are_exact` proves.
 pub inline fn Subtotal.plus(self, reading: Reading) -> Subtotal {
   Subtotal {
     weighted_distance: @weighted_distance +% reading.distance * reading.weight,
@@ -126,7 +118,7 @@ pub inline fn Subtotal.is_sound(self) -> Bool {
     and -max_distance * weight <= weighted_distance <= max_distance * weight
 }
 
-pub inline fn Tally.plus_all(self, subtotal: Subtotal) -> Tally {
+pub inline fn Tally.plus(self, subtotal: Subtotal) -> Tally {
   proved require subtotal.is_sound()
   claim result.sums() == @sums().plus(subtotal.sums())
 
@@ -273,28 +265,16 @@ pub proof fn some_scan_has_the_side(readings: [Reading], min_scans: MinScans) {
   }
 }
 
-// Any order of scans can be reached by swapping neighbors, and no such swap changes the tally.
-pub proof fn order_is_ignored(tally: Tally, first: Reading, second: Reading) {
-  claim tally.plus(first).plus(second) == tally.plus(second).plus(first)
-}
-
 // A scan that didn't measure a point is no evidence, and one that did counts once, however sure.
-pub proof fn each_scan_counts_once(tally: Tally, reading: Reading) {
-  claim Tally.new().scans == 0
-  claim if reading.weight == 0 { tally.plus(reading) == tally }
-  claim if reading.weight > 0 { tally.plus(reading).scans == tally.scans + 1 }
+pub proof fn each_scan_counts_once(reading: Reading) {
+  claim if reading.weight == 0 { sums_of([reading]) == sums_of([]) }
+  claim if reading.weight > 0 { sums_of([reading]).scans == 1 }
 }
 
-// Adding a reading by way of a Subtotal is the same as adding it to the Tally itself.
-pub proof fn subtotals_lose_nothing(tally: Tally, subtotal: Subtotal, reading: Reading) {
-  require subtotal.is_sound(), subtotal.scans < max_subtotal_scans
-  claim Subtotal {}.is_sound() and tally.plus_all(Subtotal {}) == tally
-  claim subtotal.plus(reading).is_sound() and subtotal.plus(reading).scans <= subtotal.scans + 1
-  claim tally.plus_all(subtotal.plus(reading)) == tally.plus_all(subtotal).plus(reading)
-}
-
+// A Subtotal starts with nothing, and each reading adds just its own sums.
 pub proof fn subtotals_are_exact(subtotal: Subtotal, reading: Reading) {
   require subtotal.is_sound(), subtotal.scans < max_subtotal_scans
+  claim Subtotal {}.is_sound() and Subtotal {}.sums() == sums_of([])
   claim subtotal.plus(reading).is_sound() and subtotal.plus(reading).scans <= subtotal.scans + 1
   claim subtotal.plus(reading).sums() == subtotal.sums().plus(sums_of([reading]))
 }

@@ -1,6 +1,13 @@
+// The readings are added as the program adds them, by way of Subtotals.
 fn tally_of(readings: [Reading]) -> Tally {
   var tally = Tally.new()
-  for reading in readings { tally = tally.plus(reading) }
+  for batch in readings.chunks(max_subtotal_scans) {
+    var subtotal = Subtotal {}
+    for reading in batch { subtotal = subtotal.plus(reading) }
+    expect subtotal.is_sound()
+    tally = tally.plus(subtotal)
+  }
+
   tally
 }
 
