@@ -14,7 +14,7 @@ import ./picture { Picture, Rater, head_on, lanes, larger, smaller }
 import ./scan { Camera }
 import ./tally {
   Distance, MinScans, Reading, Sample, Subtotal, Sums, Tally, Vote, Weight, sums_of, band,
-  corner_reach, max_distance, max_subtotal_scans, steps_per_voxel,
+  corner_reach, max_distance, max_subtotal_scans, steps_per_voxel, sum_count,
 }
 import ./view { View }
 
@@ -26,18 +26,12 @@ const full_trust = 32.0
 type Floats = [F32; lanes]
 type Ints = [i32; lanes]
 
-// Some points, and the parts of their Subtotals.
+// Some points, and their Subtotals, with a vector for each sum.
 data Group {
   xs: Floats = [0.0; lanes],
   ys: Floats = [0.0; lanes],
   zs: Floats = [0.0; lanes],
-  weighted_distances: Ints = [0; lanes],
-  weights: Ints = [0; lanes],
-  scans: Ints = [0; lanes],
-  witnesses: Ints = [0; lanes],
-  near_witnesses: Ints = [0; lanes],
-  outside_anchors: Ints = [0; lanes],
-  inside_anchors: Ints = [0; lanes],
+  sums: [Ints; sum_count] = [[0; lanes]; sum_count],
 }
 
 // Where a scanner sees a group's points.
@@ -100,10 +94,13 @@ pub fn measure(
 
   add_readings(views, visitors[done..], edit groups)
   proof totals_add_up(tallies, count, blank, groups, views, visitors, done, visitors.size)
-  Survey {
-    samples: List.filled_by(count, index => total(tallies, groups, index).sample(min_scans)),
-    anchored: chosen.filter_by_rank(index => total(tallies, groups, index).is_anchored()),
+  var samples = List.filled(count, tally.unknown), is_anchored = List.filled(count, false)
+  for rank in 0..count {
+    sums = total(tallies, groups, rank)
+    (samples[rank], is_anchored[rank]) = (sums.sample(min_scans), sums.is_anchored())
   }
+
+  Survey { samples, anchored: chosen.filter_by_rank(rank => is_anchored[rank]) }
 }
 
 // A point's sample is the same for any order of the scans, and whichever other points are chosen.
@@ -259,15 +256,13 @@ inline fn moved(first: Vec3<F32>, number: u16) -> Vec3<F32> {
 }
 
 inline fn Group.subtotal(self, k: Int) -> Subtotal {
-  Subtotal {
-    weighted_distance: @weighted_distances[k],
-    weight: @weights[k],
-    scans: @scans[k],
-    witnesses: @witnesses[k],
-    near_witnesses: @near_witnesses[k],
-    outside_anchors: @outside_anchors[k],
-    inside_anchors: @inside_anchors[k],
-  }
+  require 0 <= k < lanes
+  claim never panics
+  claim every sum in 0..sum_count { result.values[sum] == @sums[sum][k] }
+
+  var subtotal = Subtotal {}
+  for sum in 0..sum_count { subtotal.values[sum] = @sums[sum][k] }
+  subtotal
 }
 
 fn add_readings(views: [View], visitors: [u32], edit groups: [Group]) {
@@ -612,19 +607,19 @@ inline fn Gauge.add(self, surface: Surface, seen: Sighting, edit group: Group) {
   proved require @sees(group, seen), @looks_up(seen, surface)
   claim @adds(old group, group)
 
-  var weighted_distances: Ints = [0; lanes], weights: Ints = [0; lanes]
-  var scans: Ints = [0; lanes], witnesses: Ints = [0; lanes], near_witnesses: Ints = [0; lanes]
-  var outside_anchors: Ints = [0; lanes], inside_anchors: Ints = [0; lanes]
+  var sums: [Ints; sum_count] = [[0; lanes]; sum_count]
   for k in 0..lanes {
-    sums = group.subtotal(k).plus(@read_one(surface.lane(k), seen.lane(k, @has_facings)))
-    (weighted_distances[k], weights[k]) = (sums.weighted_distance, sums.weight)
-    (scans[k], witnesses[k], near_witnesses[k]) = (sums.scans, sums.witnesses, sums.near_witnesses)
-    (outside_anchors[k], inside_anchors[k]) = (sums.outside_anchors, sums.inside_anchors)
+    invariant every lane in 0..k {
+      expected = group.subtotal(lane).plus(@reading(group.point(lane)))
+      every sum in 0..sum_count { sums[sum][lane] == expected.values[sum] }
+    }
+
+    subtotal = group.subtotal(k).plus(@read_one(surface.lane(k), seen.lane(k, @has_facings)))
+    for sum in 0..sum_count { sums[sum][k] = subtotal.values[sum] }
   }
 
-  (group.weighted_distances, group.weights) = (weighted_distances, weights)
-  (group.scans, group.witnesses, group.near_witnesses) = (scans, witnesses, near_witnesses)
-  (group.outside_anchors, group.inside_anchors) = (outside_anchors, inside_anchors)
+  // Assigning the whole array at once would keep it out of the registers.
+  for sum in 0..sum_count { group.sums[sum] = sums[sum] }
 }
 
 inline fn Gauge.read_one(self, spot: Spot, seen: Sight) -> Reading {

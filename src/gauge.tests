@@ -11,14 +11,14 @@ fn subtotal_at(view: View, at: Point, lift: F32 = 0.0) -> Subtotal {
   groups[0].subtotal(0)
 }
 
-fn weight_at(view: View, at: Point) -> i32 { subtotal_at(view, at).weight }
+fn weight_at(view: View, at: Point) -> Int { subtotal_at(view, at).get(:weight) }
 
 test "a reading is the distance to the surface, even from a slanted scan" {
   view = view_of(floor_scan(each(0.0, 30.0, 60.0)))
   grid.each_point(point(-1, -1, -2), point(1, 1, 2), at => {
     sums = subtotal_at(view, at, 0.125)
-    expect sums.weight > 0
-    expect (sums.weighted_distance / sums.weight - (at.z * steps_per_voxel + 32)).abs()
+    expect sums.get(:weight) > 0
+    expect (sums.get(:weighted_distance) / sums.get(:weight) - (at.z * steps_per_voxel + 32)).abs()
       <= steps_per_voxel / 16
   })
 }
@@ -62,7 +62,7 @@ test "a slanted reading, or one from behind the surface, weighs less" {
   full = weight_at(above, point(0, 0, 1))
   expect (F64(weight_at(slanted, point(0, 0, 1))) / F64(full)).is_near(0.5, 0.02)
   expect weight_at(above, point(0, 0, -1)) == full / 2
-  expect subtotal_at(above, point(0, 0, -2), 0.125).weight == 1
+  expect subtotal_at(above, point(0, 0, -2), 0.125).get(:weight) == 1
 }
 
 test "each scan casts the plain version's vote on each chosen point" (seed: u64, gap: u8) {

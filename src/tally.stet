@@ -65,18 +65,51 @@ pub type MinScans = Int where it >= 1
 pub type Sample = i16
 pub const unknown: Sample = 32_767
 
-pub type Tally {
-  weighted_distance: Int = 0,
-  weight: Int = 0,
-  scans: Int = 0,
-  witnesses: Int = 0,
-  near_witnesses: Int = 0,
-  outside_anchors: Int = 0,
-  inside_anchors: Int = 0,
+// What's added up for each point. Everything that stores or adds these has an array, with one
+// number for each of them.
+pub type Sum =
+  | weighted_distance
+  | weight
+  | scans
+  | witnesses
+  | near_witnesses
+  | outside_anchors
+  | inside_anchors
+
+pub const sum_count = Sum.all.size
+
+// What a reading adds to one of the sums.
+inline fn Reading.term(self, sum: Sum) -> i32 {
+  match sum {
+    :weighted_distance => @distance * @weight
+    :weight => @weight
+    :scans => min(@weight, 1)
+    :witnesses => i32(@is_witness())
+    :near_witnesses => i32(@is_near_witness())
+    :outside_anchors => i32(@anchors_outside())
+    :inside_anchors => i32(@anchors_inside())
+  }
 }
-  claim 0 <= @near_witnesses <= @witnesses <= @scans <= @weight
-  claim 0 <= @outside_anchors <= @scans and 0 <= @inside_anchors <= @scans
-  claim -max_distance * @weight <= @weighted_distance <= max_distance * @weight
+
+// The sums of a few scans' readings, which are narrow enough for the lanes of a vector.
+pub data Subtotal { values: [i32; sum_count] = [0; sum_count] }
+
+pub const max_subtotal_scans = 256
+
+pub inline fn Subtotal.get(self, sum: Sum) -> Int { @values[Int(sum)] }
+
+// Up to `max_subtotal_scans` readings can't make these wrap, as `subtotals_are_exact` proves.
+pub inline fn Subtotal.plus(self, reading: Reading) -> Subtotal {
+  var values = @values
+  for k in 0..sum_count { values[k] +%= reading.term(Sum.all[k]) }
+  Subtotal { values }
+}
+
+pub spec fn Subtotal.is_sound(self) -> Bool { @sums().are_possible() }
+
+// The sums of any number of Subtotals.
+pub type Tally { values: [Int; sum_count] = [0; sum_count] }
+  claim sums_from(sum => @values[Int(sum)]).are_possible()
 
 pub fn Tally.new() -> Tally {
   claim result.sums() == sums_of([])
@@ -84,53 +117,15 @@ pub fn Tally.new() -> Tally {
   Tally {}
 }
 
-// A Tally of a few scans, whose sums are narrow enough for the lanes of a vector.
-pub data Subtotal {
-  weighted_distance: i32 = 0,
-  weight: i32 = 0,
-  scans: i32 = 0,
-  witnesses: i32 = 0,
-  near_witnesses: i32 = 0,
-  outside_anchors: i32 = 0,
-  inside_anchors: i32 = 0,
-}
-
-pub const max_subtotal_scans = 256
-
-// Up to `max_subtotal_scans` readings can't make these wrap, as `subtotals_are_exact` proves.
-pub inline fn Subtotal.plus(self, reading: Reading) -> Subtotal {
-  Subtotal {
-    weighted_distance: @weighted_distance +% reading.distance * reading.weight,
-    weight: @weight +% reading.weight,
-    scans: @scans +% min(reading.weight, 1),
-    witnesses: @witnesses +% i32(reading.is_witness()),
-    near_witnesses: @near_witnesses +% i32(reading.is_near_witness()),
-    outside_anchors: @outside_anchors +% i32(reading.anchors_outside()),
-    inside_anchors: @inside_anchors +% i32(reading.anchors_inside()),
-  }
-}
-
-pub inline fn Subtotal.is_sound(self) -> Bool {
-  (weighted_distance, weight, scans) = (Int(@weighted_distance), Int(@weight), Int(@scans))
-  0 <= @near_witnesses <= @witnesses <= scans <= weight <= max_weight * scans
-    and 0 <= @outside_anchors <= scans
-    and 0 <= @inside_anchors <= scans
-    and -max_distance * weight <= weighted_distance <= max_distance * weight
-}
+inline fn Tally.get(self, sum: Sum) -> Int { @values[Int(sum)] }
 
 pub inline fn Tally.plus(self, subtotal: Subtotal) -> Tally {
   proved require subtotal.is_sound()
   claim result.sums() == @sums().plus(subtotal.sums())
 
-  Tally {
-    weighted_distance: @weighted_distance + subtotal.weighted_distance,
-    weight: @weight + subtotal.weight,
-    scans: @scans + subtotal.scans,
-    witnesses: @witnesses + subtotal.witnesses,
-    near_witnesses: @near_witnesses + subtotal.near_witnesses,
-    outside_anchors: @outside_anchors + subtotal.outside_anchors,
-    inside_anchors: @inside_anchors + subtotal.inside_anchors,
-  }
+  var values = @values
+  for k in 0..sum_count { values[k] += subtotal.values[k] }
+  Tally { values }
 }
 
 // Returns the weighted average, if enough scans measured the point and it's near the surface. A
@@ -140,30 +135,35 @@ pub inline fn Tally.plus(self, subtotal: Subtotal) -> Tally {
 // `corner_reach`. If enough scans have it nearer, it's at that reach, however many of those there
 // are.
 pub inline fn Tally.sample(self, min_scans: MinScans) -> Sample {
-  claim if @scans < min_scans { result == unknown }
-  claim if @witnesses >= min_scans and @weighted_distance <= max_sample * @weight {
+  claim if @get(:scans) < min_scans { result == unknown }
+  claim if @get(:witnesses) >= min_scans
+      and @get(:weighted_distance) <= max_sample * @get(:weight) {
     result != unknown
   }
 
-  claim if @near_witnesses >= min_scans { result != unknown }
+  claim if @get(:near_witnesses) >= min_scans { result != unknown }
   claim result == unknown or -max_distance <= result <= max_sample
   claim result == @sums().sample(min_scans)
 
-  if @scans < min_scans { return unknown }
+  if @get(:scans) < min_scans { return unknown }
 
-  average = @weighted_distance / @weight
+  average = @get(:weighted_distance) / @get(:weight)
   if average > max_sample {
-    return if @near_witnesses >= min_scans { max_sample } else { unknown }
+    return if @get(:near_witnesses) >= min_scans { max_sample } else { unknown }
   }
 
-  if average >= 0 and @witnesses < min_scans { unknown } else { i16(average) }
+  if average >= 0 and @get(:witnesses) < min_scans { unknown } else { i16(average) }
 }
 
 // The average is rounded toward 0, so a point is inside only from a whole step behind the surface.
 pub inline fn Tally.is_anchored(self) -> Bool {
   claim result == @sums().is_anchored()
 
-  (if @weighted_distance <= -@weight { @inside_anchors } else { @outside_anchors }) > 0
+  (if @get(:weighted_distance) <= -@get(:weight) {
+    @get(:inside_anchors)
+  } else {
+    @get(:outside_anchors)
+  }) > 0
 }
 
 // The exact sums of some readings.
@@ -201,29 +201,28 @@ pub spec fn Sums.plus(self, other: Sums) -> Sums {
   }
 }
 
-pub spec fn Tally.sums(self) -> Sums {
+// What's true of the sums of any readings.
+pub spec fn Sums.are_possible(self) -> Bool {
+  0 <= @near_witnesses <= @witnesses <= @scans <= @weight <= max_weight * @scans
+    and 0 <= @outside_anchors <= @scans
+    and 0 <= @inside_anchors <= @scans
+    and -max_distance * @weight <= @weighted_distance <= max_distance * @weight
+}
+
+spec fn sums_from(value_of: fn(Sum) -> Int) -> Sums {
   Sums {
-    weighted_distance: @weighted_distance,
-    weight: @weight,
-    scans: @scans,
-    witnesses: @witnesses,
-    near_witnesses: @near_witnesses,
-    outside_anchors: @outside_anchors,
-    inside_anchors: @inside_anchors,
+    weighted_distance: value_of(:weighted_distance),
+    weight: value_of(:weight),
+    scans: value_of(:scans),
+    witnesses: value_of(:witnesses),
+    near_witnesses: value_of(:near_witnesses),
+    outside_anchors: value_of(:outside_anchors),
+    inside_anchors: value_of(:inside_anchors),
   }
 }
 
-pub spec fn Subtotal.sums(self) -> Sums {
-  Sums {
-    weighted_distance: @weighted_distance,
-    weight: @weight,
-    scans: @scans,
-    witnesses: @witnesses,
-    near_witnesses: @near_witnesses,
-    outside_anchors: @outside_anchors,
-    inside_anchors: @inside_anchors,
-  }
-}
+pub spec fn Tally.sums(self) -> Sums { sums_from(sum => @get(sum)) }
+pub spec fn Subtotal.sums(self) -> Sums { sums_from(sum => @get(sum)) }
 
 // The sample that a point with these sums should have.
 pub spec fn Sums.sample(self, min_scans: Int) -> Int {
@@ -273,8 +272,9 @@ pub proof fn each_scan_counts_once(reading: Reading) {
 
 // A Subtotal starts with nothing, and each reading adds just its own sums.
 pub proof fn subtotals_are_exact(subtotal: Subtotal, reading: Reading) {
-  require subtotal.is_sound(), subtotal.scans < max_subtotal_scans
+  require subtotal.is_sound(), subtotal.get(:scans) < max_subtotal_scans
   claim Subtotal {}.is_sound() and Subtotal {}.sums() == sums_of([])
-  claim subtotal.plus(reading).is_sound() and subtotal.plus(reading).scans <= subtotal.scans + 1
+  claim subtotal.plus(reading).is_sound()
+    and subtotal.plus(reading).get(:scans) <= subtotal.get(:scans) + 1
   claim subtotal.plus(reading).sums() == subtotal.sums().plus(sums_of([reading]))
 }

@@ -4,7 +4,6 @@ fn tally_of(readings: [Reading]) -> Tally {
   for batch in readings.chunks(max_subtotal_scans) {
     var subtotal = Subtotal {}
     for reading in batch { subtotal = subtotal.plus(reading) }
-    expect subtotal.is_sound()
     tally = tally.plus(subtotal)
   }
 

@@ -71,7 +71,7 @@ pub spec fn readings_by(views: [View], visitors: [u32], at: Vec3<F32>) -> [Readi
 spec fn have_room(groups: [Group], count: Int) -> Bool {
   every group in groups {
     every k in 0..lanes {
-      group.subtotal(k).is_sound() and group.scans[k] + count <= max_subtotal_scans
+      group.subtotal(k).is_sound() and group.subtotal(k).get(:scans) + count <= max_subtotal_scans
     }
   }
 }
@@ -91,7 +91,7 @@ spec fn all_gain(before: [Group], after: [Group], views: [View], visitors: [u32]
 
 spec fn gains(before: Subtotal, after: Subtotal, readings: [Reading]) -> Bool {
   after.is_sound()
-    and after.scans <= before.scans + readings.size
+    and after.get(:scans) <= before.get(:scans) + readings.size
     and after.sums() == before.sums().plus(sums_of(readings))
 }
 
@@ -145,7 +145,7 @@ proof fn lane_gains_one_more(
 ) {
   require 0 <= done < visitors.size,
     visitors[done] < views.size,
-    first.scans + done < max_subtotal_scans
+    first.get(:scans) + done < max_subtotal_scans
   require gains(first, before, readings_by(views, visitors[..done], at))
   claim gains(
     first,
@@ -234,21 +234,11 @@ spec fn are_sound(groups: [Group]) -> Bool {
 }
 
 spec fn total_sums(earlier: [Tally], groups: [Group], rank: Int) -> Sums {
-  none_yet = Sums {
-    weighted_distance: 0,
-    weight: 0,
-    scans: 0,
-    witnesses: 0,
-    near_witnesses: 0,
-    outside_anchors: 0,
-    inside_anchors: 0,
-  }
-
-  (if 0 <= rank < earlier.size { earlier[rank].sums() } else { none_yet }).plus(
+  (if 0 <= rank < earlier.size { earlier[rank].sums() } else { sums_of([]) }).plus(
     if 0 <= rank < groups.size * lanes {
       groups[rank / lanes].subtotal(rank % lanes).sums()
     } else {
-      none_yet
+      sums_of([])
     }
   )
 }
