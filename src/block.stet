@@ -52,13 +52,8 @@ const all_outside = Contents { sides: Sides { outside: every_point } }
 
 type Storage = unknown | inside | outside | own(Box<Contents>)
 
-// `at` counts blocks, so the block's first point is at 16 times that. `anchors` has the points that
-// are anchored, and is kept only while the field is filled.
-pub type Block {
-  pub readonly at: Point,
-  storage: Storage = :unknown,
-  anchors: Box<PointSet>? = none,
-}
+// `at` counts blocks, so the block's first point is at 16 times that.
+pub type Block { pub readonly at: Point, storage: Storage = :unknown }
 
 pub spec fn Block.is_unmeasured(self) -> Bool {
   every index in 0..block_volume { not @measured().contains(index) }
@@ -89,26 +84,6 @@ inline fn Block.contents(self) -> read Contents {
 
 pub inline fn Block.sides(self) -> read Sides { @contents().sides }
 pub inline fn Block.measured(self) -> read PointSet { @contents().measured }
-
-pub inline fn Block.unanchored(self, points: PointSet) -> PointSet {
-  if @anchors is some(anchors) { points.without(anchors.value) } else { points }
-}
-
-pub fn Block.add_anchors(edit self, points: PointSet) {
-  claim @at == old @at and identical(@contents(), (old self).contents())
-
-  if edit @anchors is some(anchors) {
-    anchors.value = anchors.value.plus(points)
-  } else if points.count() > 0 {
-    @anchors = Box.of(points)
-  }
-}
-
-pub fn Block.drop_anchors(edit self) {
-  claim @at == old @at and identical(@contents(), (old self).contents())
-
-  @anchors = none
-}
 
 // Adds the samples of some points that haven't been measured yet, and sets their sides.
 pub fn Block.record(edit self, points: PointSet, samples: [Sample]) {

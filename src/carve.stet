@@ -3,7 +3,7 @@ import parallel
 import ./block { Block }
 import ./field { Field }
 import ./gauge
-import ./grid { PointSet, block_side, block_volume }
+import ./grid { PointSet, SparseSet, block_side, block_volume }
 import ./halo
 import ./score { Score }
 import ./surface
@@ -13,7 +13,7 @@ import ./view { View }
 // Each block's Outcome has a Score for every scan, so only this many are kept at a time.
 const batch_size = 1024
 
-data Outcome { outvoted: PointSet, scores: List<Score> }
+data Outcome { outvoted: SparseSet, scores: List<Score> }
 
 // True if the point is inside the part, and is a corner of a cube that gets triangles.
 spec fn is_candidate(field: Field, block: Block, index: Int) -> Bool {
@@ -54,16 +54,18 @@ pub fn carve(edit field: Field, views: [View]) -> List<Score> {
     }
   }
 
-  var outvoted = List<PointSet>(), scores = List.filled(views.size, Score {})
+  var outvoted = List<SparseSet>(), scores = List.filled(views.size, Score {})
   while outvoted.size < field.blocks.size {
     invariant outvoted.size <= field.blocks.size
-    invariant every k, points in outvoted { are_outvoted(points, field, field.blocks[k], views) }
+    invariant every k, set in outvoted { are_outvoted(set.points(), field, field.blocks[k], views) }
 
     spec start = outvoted.size
     batch = field.blocks[outvoted.size..].first_items(batch_size)
     for done, outcome in parallel.map(batch, block => hold_vote(field, block, views)) {
       invariant outvoted.size == start + done
-      invariant every k, points in outvoted { are_outvoted(points, field, field.blocks[k], views) }
+      invariant every k, set in outvoted {
+        are_outvoted(set.points(), field, field.blocks[k], views)
+      }
 
       outvoted.push(outcome.outvoted)
       for k, score in outcome.scores { scores[k] = scores[k].plus(score) }
@@ -75,7 +77,7 @@ pub fn carve(edit field: Field, views: [View]) -> List<Score> {
 }
 
 fn hold_vote(field: Field, block: Block, views: [View]) -> Outcome {
-  claim are_outvoted(result.outvoted, field, block, views)
+  claim are_outvoted(result.outvoted.points(), field, block, views)
 
   candidates = find_candidates(field, block)
   ballots = gauge.poll(views, block.at, candidates)
@@ -92,7 +94,10 @@ fn hold_vote(field: Field, block: Block, views: [View]) -> Outcome {
     grid.ranks_rise(candidates, index, block_volume)
   }
 
-  Outcome { outvoted, scores: ballots.map(ballot => Score.new(ballot, losers)) }
+  Outcome {
+    outvoted: SparseSet.of(outvoted),
+    scores: ballots.map(ballot => Score.new(ballot, losers)),
+  }
 }
 
 fn find_candidates(field: Field, block: Block) -> PointSet {

@@ -8,7 +8,7 @@ import ./bounds { Bounds, everywhere }
 import ./coverage { Cluster }
 import ./gauge
 import ./grid {
-  Point, PointIndex, PointSet, block_side, block_volume, index_in_block, is_near_grid,
+  Point, PointIndex, PointSet, SparseSet, block_side, block_volume, index_in_block, is_near_grid,
 }
 import ./halo
 import ./slab
@@ -49,64 +49,93 @@ pub spec fn has_evidence(block: Block, views: [View], min_scans: Int) -> Bool {
 
 // Each thread fills whole blocks, from all the scans that come near them, so none needs a lock.
 //
-// The mesh depends only on the corners of the cubes that the surface cuts, and on which side the
-// other points are. So the first round measures just the points whose side is in doubt. Then the
-// blocks exchange borders to find the cut cubes, and the second round measures the rest of their
-// corners, and both ends of each crossing along an axis. Any other point is left on the side that
-// it would have if it's known.
-//
-// Last, a point that's adrift or beyond the bounds is made unknown, so no cube with it as a corner
-// gets triangles. Being adrift depends on a point's neighbors, so the bounds' border is measured
-// too.
+// The mesh depends only on the points beside the surface, and on which side the others are. So only
+// those are measured, and any other point is left on the side that it would have if it's known.
 pub fn fuse(views: [View], min_scans: MinScans, bounds: Bounds = everywhere) -> Field {
   claim every block in result.blocks { has_evidence(block, views, min_scans) }
 
+  // These two have an item for each of the field's blocks, in the same order.
   var visits = find_visits(views, min_scans)
+  var anchored = List.filled(visits.size, SparseSet.empty())
+
+  // Whether a point is kept depends on its neighbors, so the bounds' border is measured too.
+  var field = find_all_sides(views, edit visits, edit anchored, min_scans, bounds.with_border())
+  field.measure_beside_surface(views, visits, edit anchored, min_scans)
+  field.forget(field.unwanted_points(anchored, bounds))
+  Field.new((take field.blocks).into_filtered(Block.has_known_sample))
+}
+
+// The first round measures just the points whose side is in doubt.
+fn find_all_sides(
+  views: [View],
+  edit visits: [Visit],
+  edit anchored: [SparseSet],
+  min_scans: MinScans,
+  bounds: Bounds,
+) -> Field {
+  claim every block in result.blocks { has_evidence(block, views, min_scans) }
+
   var blocks = visits.map(visit => Block.unknown(visit.at))
   parallel.each_index(blocks.size, k => {
-    blocks[k] = find_sides(views, edit visits[k], min_scans, bounds.with_border())
+    blocks[k] = find_sides(views, edit visits[k], edit anchored[k], min_scans, bounds)
   })
-
-  field = Field.new(blocks)
-  corners = parallel.map(field.blocks, block => {
-    around = halo.gather(field, block.at)
-    boxed(around.cut_corners().plus(around.crossing_ends(block)).without(block.measured()))
-  })
-
-  blocks = take field.blocks
-  blocks.parallel_each((k, edit block) => {
-    wanted = corners[k] else return
-    measure(edit block, wanted.value, views, visits[k].visitors, min_scans)
-  })
-
-  measured = Field.new(blocks.into_filtered(Block.has_known_sample))
-  strays = measured.strays(bounds)
-  blocks = take measured.blocks
-  for k in 0..blocks.size {
-    invariant every block in blocks { has_evidence(block, views, min_scans) }
-
-    blocks[k].drop_anchors()
-    points = strays[k] else continue
-    blocks[k].forget(points.value)
-  }
 
   Field.new(blocks)
 }
 
-// Most blocks have no points to list, and so take no room.
-inline fn boxed(points: PointSet) -> Box<PointSet>? {
-  if points.count() > 0 { Box.of(points) } else { none }
-}
+// In the second round the blocks exchange borders, and measure the rest of the cut cubes' corners
+// and of the points that are next to one on the other side.
+fn Field.measure_beside_surface(
+  edit self,
+  views: [View],
+  visits: [Visit],
+  edit anchored: [SparseSet],
+  min_scans: MinScans,
+) {
+  proved require every block in @blocks { has_evidence(block, views, min_scans) }
+  claim every block in @blocks { has_evidence(block, views, min_scans) }
 
-// Returns each block's points that are adrift or beyond the bounds.
-fn Field.strays(self, bounds: Bounds) -> List<Box<PointSet>?> {
-  parallel.map(@blocks, block => {
-    beyond = block.sides().inside.plus(block.sides().outside).without(bounds.points_in(block.at))
-    boxed(halo.find_adrift(self, block).plus(beyond))
+  unmeasured = parallel.map(@blocks, block => {
+    around = halo.gather(self, block.at)
+    SparseSet.of(around.cut_corners().plus(around.crossing_ends(block)).without(block.measured()))
+  })
+
+  edit blocks = @blocks[..]
+  parallel.each_index(blocks.size, k => {
+    if not unmeasured[k].is_empty() {
+      measure(
+        edit blocks[k],
+        edit anchored[k],
+        unmeasured[k].points(),
+        views,
+        visits[k].visitors,
+        min_scans,
+      )
+    }
+
+    // Such a block will be left out, so its neighbors mustn't go by its sides.
+    if not blocks[k].has_known_sample() { blocks[k] = Block.unknown(blocks[k].at) }
   })
 }
 
-fn find_sides(views: [View], edit visit: Visit, min_scans: MinScans, bounds: Bounds) -> Block {
+// The last round finds each block's points that are adrift or beyond the bounds.
+fn Field.unwanted_points(self, anchored: [SparseSet], bounds: Bounds) -> List<SparseSet> {
+  parallel.filled_by(@blocks.size, k => {
+    block = @blocks[k]
+    if not block.has_known_sample() { return SparseSet.empty() }
+
+    beyond = block.sides().inside.plus(block.sides().outside).without(bounds.points_in(block.at))
+    SparseSet.of(halo.find_adrift(self, anchored, k).plus(beyond))
+  })
+}
+
+fn find_sides(
+  views: [View],
+  edit visit: Visit,
+  edit anchored: SparseSet,
+  min_scans: MinScans,
+  bounds: Bounds,
+) -> Block {
   claim has_evidence(result, views, min_scans)
 
   wanted = bounds.points_in(visit.at)
@@ -118,13 +147,15 @@ fn find_sides(views: [View], edit visit: Visit, min_scans: MinScans, bounds: Bou
   sides = found.sides().within(wanted)
   doubtful = sides.inside.within(sides.outside)
   var block = Block.new(visit.at, sides)
-  measure(edit block, doubtful, views, visit.visitors, min_scans)
+  measure(edit block, edit anchored, doubtful, views, visit.visitors, min_scans)
   block
 }
 
 // The visitors are in order, so that no scan is counted twice.
+// allow(slow-guard): that's one comparison for each scan, which then reads many points.
 fn measure(
   edit block: Block,
+  edit anchored: SparseSet,
   points: PointSet,
   views: [View],
   visitors: [u32],
@@ -132,10 +163,10 @@ fn measure(
 ) {
   require every k in 1..visitors.size { visitors[k - 1] < visitors[k] }
   proved require has_evidence(block, views, min_scans)
-  claim has_evidence(block, views, min_scans)
+  claim block.at == old block.at and has_evidence(block, views, min_scans)
 
   survey = gauge.measure(views, visitors, block.at, points, min_scans)
-  block.add_anchors(survey.anchored)
+  anchored.add_all(survey.anchored)
   block.record(points, survey.samples)
   prove every index in 0..block_volume {
     at = gauge.position(block.at, index)
@@ -190,13 +221,15 @@ pub fn Field.new(take blocks: List<Block>) -> Field {
   Field { blocks, indexes }
 }
 
-// Makes some points of each block unknown.
-pub fn Field.forget(edit self, points: [PointSet]) {
-  require points.size == @blocks.size
-  claim @blocks.size == points.size
-  claim every k, block in @blocks { block.has_forgotten((old @blocks)[k], points[k]) }
+// Makes some points of each block unknown, so that no cube with one as a corner gets triangles.
+pub fn Field.forget(edit self, sets: [SparseSet]) {
+  require sets.size == @blocks.size
+  claim @blocks.size == sets.size
+  claim every k, block in @blocks { block.has_forgotten((old @blocks)[k], sets[k].points()) }
 
-  for k in 0..points.size { @blocks[k].forget(points[k]) }
+  for k, set in sets {
+    if not set.is_empty() { @blocks[k].forget(set.points()) }
+  }
 }
 
 // What's left after carving has as much evidence as it had.

@@ -271,6 +271,33 @@ pub inline fn PointSet.filter_by_rank(self, is_kept: fn(Size) -> Bool) -> PointS
   kept
 }
 
+// A PointSet that takes no room while it's empty, for a list with one for each block.
+pub type SparseSet { stored: Box<PointSet>? = none }
+
+pub inline fn SparseSet.empty() -> SparseSet { SparseSet {} }
+
+pub inline fn SparseSet.of(points: PointSet) -> SparseSet {
+  claim result.points() == points
+
+  SparseSet { stored: if points == no_points { none } else { Box.of(points) } }
+}
+
+pub inline fn SparseSet.is_empty(self) -> Bool { @stored is none }
+
+const no_points = PointSet {}
+
+pub inline fn SparseSet.points(self) -> read PointSet {
+  if @stored is some(points) { points.value } else { no_points }
+}
+
+pub fn SparseSet.add_all(edit self, points: PointSet) {
+  if edit @stored is some(mine) {
+    mine.value = mine.value.plus(points)
+  } else {
+    self = SparseSet.of(points)
+  }
+}
+
 // Calls `visit` with each point of a box, including `low` and `high`.
 pub inline fn each_point(low: Point, high: Point, visit: fn(Point)) {
   for z in low.z..=high.z {
