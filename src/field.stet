@@ -3,6 +3,7 @@ part proofs/field
 
 import parallel
 import vectors { Vec3 }
+import ./anchors
 import ./block { Block }
 import ./bounds { Bounds, everywhere }
 import ./coverage { Cluster }
@@ -58,7 +59,7 @@ pub fn fuse(views: [View], min_scans: MinScans, bounds: Bounds = everywhere) -> 
   var visits = find_visits(views, min_scans)
   var anchored = List.filled(visits.size, SparseSet.empty())
 
-  // Whether a point is kept depends on its neighbors, so the bounds' border is measured too.
+  // The rule in anchors.stet goes by a point's neighbors, so the bounds' border is measured too.
   var field = find_all_sides(views, edit visits, edit anchored, min_scans, bounds.with_border())
   field.measure_beside_surface(views, visits, edit anchored, min_scans)
   field.forget(field.unwanted_points(anchored, bounds))
@@ -81,6 +82,28 @@ fn find_all_sides(
   })
 
   Field.new(blocks)
+}
+
+fn find_sides(
+  views: [View],
+  edit visit: Visit,
+  edit anchored: SparseSet,
+  min_scans: MinScans,
+  bounds: Bounds,
+) -> Block {
+  claim has_evidence(result, views, min_scans)
+
+  wanted = bounds.points_in(visit.at)
+  if wanted.count() == 0 { return Block.unknown(visit.at) }
+
+  found = slab.find(views, visit.at, edit visit.visitors) else return Block.unknown(visit.at)
+  if visit.visitors.size < min_scans { return Block.unknown(visit.at) }
+
+  sides = found.sides().within(wanted)
+  doubtful = sides.inside.within(sides.outside)
+  var block = Block.new(visit.at, sides)
+  measure(edit block, edit anchored, doubtful, views, visit.visitors, min_scans)
+  block
 }
 
 // In the second round the blocks exchange borders, and measure the rest of the cut cubes' corners
@@ -113,42 +136,20 @@ fn Field.measure_beside_surface(
       )
     }
 
-    // Such a block will be left out, so its neighbors mustn't go by its sides.
+    // A block with no known sample will be left out, so its neighbors mustn't go by its sides.
     if not blocks[k].has_known_sample() { blocks[k] = Block.unknown(blocks[k].at) }
   })
 }
 
-// The last round finds each block's points that are adrift or beyond the bounds.
+// The last round finds each block's points that are false metal or beyond the bounds.
 fn Field.unwanted_points(self, anchored: [SparseSet], bounds: Bounds) -> List<SparseSet> {
   parallel.filled_by(@blocks.size, k => {
     block = @blocks[k]
     if not block.has_known_sample() { return SparseSet.empty() }
 
     beyond = block.sides().inside.plus(block.sides().outside).without(bounds.points_in(block.at))
-    SparseSet.of(halo.find_adrift(self, anchored, k).plus(beyond))
+    SparseSet.of(anchors.find_false_metal(self, anchored, k).plus(beyond))
   })
-}
-
-fn find_sides(
-  views: [View],
-  edit visit: Visit,
-  edit anchored: SparseSet,
-  min_scans: MinScans,
-  bounds: Bounds,
-) -> Block {
-  claim has_evidence(result, views, min_scans)
-
-  wanted = bounds.points_in(visit.at)
-  if wanted.count() == 0 { return Block.unknown(visit.at) }
-
-  found = slab.find(views, visit.at, edit visit.visitors) else return Block.unknown(visit.at)
-  if visit.visitors.size < min_scans { return Block.unknown(visit.at) }
-
-  sides = found.sides().within(wanted)
-  doubtful = sides.inside.within(sides.outside)
-  var block = Block.new(visit.at, sides)
-  measure(edit block, edit anchored, doubtful, views, visit.visitors, min_scans)
-  block
 }
 
 // The visitors are in order, so that no scan is counted twice.

@@ -9,7 +9,7 @@ import ./block { Block }
 import ./field { Field }
 import ./surface { any_corner }
 import ./tetrahedra
-import ./grid { Point, PointSet, SparseSet, block_side, point }
+import ./grid { Point, PointSet, block_side, point }
 
 // The points go from -1 to 17.
 const side = block_side + 3
@@ -216,19 +216,20 @@ const same_and_adjacent = [
   point(0, 0, 1),
 ]
 
-// Returns the block's inside points that are next to an outside one along an axis, where neither is
-// anchored. No scan saw a surface between the two, so the inside one is air that a slanted scan
-// took for metal, as in a bolt hole. Every crossing's ends have to have been measured.
-pub simd fn find_adrift(field: Field, anchored: [SparseSet], index: Size) -> PointSet {
-  simd512.enable()
-  block = field.blocks[index]
-  var open_air: Rows = [0; row_count]
+// Returns the points of the block `center` that are one step from a chosen one, along an axis.
+// `chosen_in` takes the index of one of the field's blocks.
+pub inline fn points_next_to(
+  field: Field,
+  center: Point,
+  chosen_in: fn(Size) -> PointSet,
+) -> PointSet {
+  var chosen: Rows = [0; row_count]
   for step in same_and_adjacent {
-    k = field.index_of(block.at.plus(step)) else continue
-    copy_overlap(field.blocks[k].sides().outside.without(anchored[k].points()), step, edit open_air)
+    index = field.index_of(center.plus(step)) else continue
+    copy_overlap(chosen_in(index), step, edit chosen)
   }
 
-  next_to(open_air).within(block.sides().inside.without(anchored[index].points()))
+  next_to(chosen)
 }
 
 // Returns the block's own points that are one step from any of these, along an axis.

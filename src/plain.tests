@@ -171,11 +171,11 @@ pub fn Scene.samples(self) -> Map<Point, Sample> {
   unanchored = evidence.filter_map((at, found) => if is_anchored(found) { none } else { some(at) })
   open_air = Set.of(unanchored.filter(at => sample_at(samples, at) >= 0))
   steps = [point(1, 0, 0), point(0, 1, 0), point(0, 0, 1)].flat_map(axis => [axis, axis.times(-1)])
-  adrift = Set.of(unanchored.filter(at => {
+  false_metal = Set.of(unanchored.filter(at => {
     not open_air.has(at) and steps.any(step => open_air.has(at.plus(step)))
   }))
 
-  samples.retain((at, _) => not adrift.has(at))
+  samples.retain((at, _) => not false_metal.has(at))
   samples
 }
 
@@ -437,8 +437,8 @@ fn slotted_scene(seed: u64) -> Scene {
   Scene { scans, voxel: 1.0, min_scans: 2, center: point(0, 0, 0), spread: 18 }
 }
 
-// In scene 22, a point is adrift only because of a neighbor that's beyond one of the boxes.
-test "so does a slot, whose points are adrift wherever a box's faces are" {
+// In scene 22, a point is false metal only because of a neighbor that's beyond one of the boxes.
+test "a slot loses the plain version's false metal, wherever a box's faces are" {
   set_time_limit(120s)
   scene = slotted_scene(u64(each(12..24)))
   (views, samples) = (views_of(scene.scans), scene.samples())

@@ -1,6 +1,7 @@
 // Averages the scans' readings at one point of the grid.
 //
 // The sums are integers. Unlike sums of floats, they come out the same in any order.
+import ./anchors
 
 // Distances are whole numbers of steps, and a voxel is this many steps wide.
 pub const steps_per_voxel = 256
@@ -33,23 +34,6 @@ pub inline fn Reading.is_witness(self) -> Bool { (@weight > 0) & (@distance > -s
 
 // True if the scan also has the point near enough to its surface to be a corner of a cut cube.
 pub inline fn Reading.is_near_witness(self) -> Bool { @is_witness() & (@distance <= max_sample) }
-
-// A point is *anchored* if some scan has it right beside the surface. A surface that passes between
-// two neighbors is within half a voxel of one, and the rest of this allows for error.
-const anchor_reach = 5 * steps_per_voxel / 8
-
-// A wall that's too thin for the voxel swells, so its inside points can be this far into the air.
-const swelling = 7 * steps_per_voxel / 8
-
-// A reading from behind the surface can't anchor a point that turns out to be outside, since it's
-// from a scan that took air for metal.
-pub inline fn Reading.anchors_outside(self) -> Bool {
-  (@weight > 0) & (@distance >= 0) & (@distance <= anchor_reach)
-}
-
-pub inline fn Reading.anchors_inside(self) -> Bool {
-  (@weight > 0) & (@distance >= -anchor_reach) & (@distance <= swelling)
-}
 
 // What one scan says about whether a point that's inside the part is really there.
 pub type Vote = abstain | in_favor | against
@@ -86,8 +70,8 @@ inline fn Reading.term(self, sum: Sum) -> i32 {
     :scans => min(@weight, 1)
     :witnesses => i32(@is_witness())
     :near_witnesses => i32(@is_near_witness())
-    :outside_anchors => i32(@anchors_outside())
-    :inside_anchors => i32(@anchors_inside())
+    :outside_anchors => i32(anchors.holds_outside(self))
+    :inside_anchors => i32(anchors.holds_inside(self))
   }
 }
 
@@ -155,7 +139,8 @@ pub inline fn Tally.sample(self, min_scans: MinScans) -> Sample {
   if average >= 0 and @get(:witnesses) < min_scans { unknown } else { i16(average) }
 }
 
-// The average is rounded toward 0, so a point is inside only from a whole step behind the surface.
+// True if a reading anchors the point on its own side, as anchors.stet explains. The average is
+// rounded toward 0, so a point is inside only from a whole step behind the surface.
 pub inline fn Tally.is_anchored(self) -> Bool {
   claim result == @sums().is_anchored()
 
@@ -184,8 +169,8 @@ pub spec fn sums_of(readings: [Reading]) -> Sums {
     scans: readings.count(each => each.weight > 0),
     witnesses: readings.count(each => each.is_witness()),
     near_witnesses: readings.count(each => each.is_near_witness()),
-    outside_anchors: readings.count(each => each.anchors_outside()),
-    inside_anchors: readings.count(each => each.anchors_inside()),
+    outside_anchors: readings.count(each => anchors.holds_outside(each)),
+    inside_anchors: readings.count(each => anchors.holds_inside(each)),
   }
 }
 
