@@ -8,14 +8,14 @@ import ./bounds { Bounds, Corners, everywhere }
 import ./carve { carve }
 import ./census { Census }
 import ./coverage
+import ./depth_map { DepthMap }
 import ./field
 import ./grid { Voxel }
-import ./holes
 import ./mesh
 import ./mirror { Mirror }
+import ./openings
 import ./ply
 import ./sample
-import ./readings { Readings }
 import ./scan { Camera, Preface, Side }
 import ./score { Score, Voter }
 import ./shrink { Factor }
@@ -128,18 +128,18 @@ fn fuse(files: [cli.File], options: FuseOptions) {
     ply.write(surface, options.voxel, options.mirror, bytes => writer.add(bytes))
   })
 
-  openings = holes.find(surface.rim(), options.voxel, options.bounds())
+  listed = openings.find(surface.rim(), options.voxel, options.bounds())
     .map(each => if options.mirror is some(plane) { each.mirrored(plane) } else { each })
-  io.write_stdout(holes.to_csv(openings))
+  io.write_stdout(openings.to_csv(listed))
   var counts: List<Text> = [
     surface.vertex_count.with_noun("vertex", "vertices"),
     surface.triangle_count.with_noun("triangle", "triangles"),
-    openings.count(each => each.kind == :hole).with_noun("hole", "holes"),
-    openings.count(each => each.kind == :edge).with_noun("edge", "edges"),
+    listed.count(each => each.kind == :hole).with_noun("hole", "holes"),
+    listed.count(each => each.kind == :edge).with_noun("edge", "edges"),
   ]
 
   if options.box is not none {
-    counts.push(openings.count(each => each.kind == :cut).with_noun("cut", "cuts"))
+    counts.push(listed.count(each => each.kind == :cut).with_noun("cut", "cuts"))
   }
 
   io.print_error(counts.join(", "))
@@ -242,7 +242,7 @@ fn read_view(path: Path, voxel: Voxel, factor: Factor) -> View {
 
 // A piece is small enough to still be in the cache when its rows are trimmed. The readings stop
 // early if the file does.
-fn read_in_pieces(path: Path) -> (Preface, Readings)? {
+fn read_in_pieces(path: Path) -> (Preface, DepthMap)? {
   if io.stat(path)?.kind != :file { return none }
 
   file = io.open(path)
@@ -251,7 +251,7 @@ fn read_in_pieces(path: Path) -> (Preface, Readings)? {
     start = file.read_exact(0, min(size, usual_header_bytes)) else return none
     preface = scan.parse(start, size)
     Camera { width, height, .. } = preface.camera
-    var found = Readings.new(width, height)
+    var found = DepthMap.new(width, height)
     piece_rows = min(piece_bytes.ceil_div(2 * width), height)
     var piece = List.filled(2 * width * piece_rows, u8(0))
     while found.row_count() < height {

@@ -6,7 +6,7 @@ import random { Rng }
 import vectors { Vec3, vec3 }
 import extra/space { Mat3 }
 import ./field
-import ./holes
+import ./openings
 import ./mesh
 import ./plain { any_direction, one_of }
 import ./scan { Scan, Side }
@@ -97,8 +97,10 @@ fn Wall.lists_stain(
     )
   })
 
-  holes.find(mesh.extract(field.fuse(views_of(scans), 2)).rim(), 1.0).any(hole => {
-    hole.kind == :hole and (hole.center - stain).length() < 1.5 and hole.facing.dot(@up) > 0.9
+  openings.find(mesh.extract(field.fuse(views_of(scans), 2)).rim(), 1.0).any(opening => {
+    opening.kind == :hole
+      and (opening.center - stain).length() < 1.5
+      and opening.facing.dot(@up) > 0.9
   })
 }
 

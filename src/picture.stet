@@ -7,7 +7,7 @@ must not panic
 import masks
 import vectors { Vec3, vec3 }
 import cpu/simd512
-import ./readings { Readings }
+import ./depth_map { DepthMap }
 import ./scan { Lens }
 
 // A patch's facing is the cosine of its angle to the scanner's ray, from 0 to this.
@@ -67,13 +67,13 @@ pub spec fn Picture.fits(self, width: Int, height: Int) -> Bool {
 }
 
 // `unit` is the scan's step of depth, in voxels.
-pub fn Picture.new(readings: Readings, lens: Lens, unit: F64) -> Picture {
-  claim result.fits(readings.width, readings.height)
-  claim every row in 0..readings.height {
-    every column in 0..readings.width { result.depth(column, row) == readings.depth(column, row) }
+pub fn Picture.new(depth_map: DepthMap, lens: Lens, unit: F64) -> Picture {
+  claim result.fits(depth_map.width, depth_map.height)
+  claim every row in 0..depth_map.height {
+    every column in 0..depth_map.width { result.depth(column, row) == depth_map.depth(column, row) }
   }
 
-  Readings { columns, rows, .. } = readings
+  DepthMap { columns, rows, .. } = depth_map
   (left, top) = (columns.start - 1, rows.start - 1)
   (width, height) = ((columns.size() + 2).round_up(lanes), rows.size() + 2)
   ray_xs = List.filled_by(width, column => F32(lens.ray(F64(left + column) + 0.5, 0.0).x))
@@ -90,12 +90,12 @@ pub fn Picture.new(readings: Readings, lens: Lens, unit: F64) -> Picture {
   for row in 0..height {
     invariant depths.size == row * width
     invariant every y in 0..row {
-      every x in 0..width { depths[y * width + x] == readings.depth(left + x, top + y) }
+      every x in 0..width { depths[y * width + x] == depth_map.depth(left + x, top + y) }
     }
 
     depths.grow_by(width, 0)
     if 0 < row < height - 1 {
-      readings.copy_row(top + row, edit depths.chunk(row, width)[1..])
+      depth_map.copy_row(top + row, edit depths.chunk(row, width)[1..])
     }
   }
 

@@ -4,11 +4,11 @@ import random { Rng }
 import vectors { Vec3, vec3 }
 import extra/space { Affine, Mat3 }
 import ./block { Block }
+import ./depth_map { DepthMap }
 import ./field { Field }
 import ./grid { Point, PointSet, block_side, point }
 import ./tally { Sample, unknown }
 import ./picture { Picture }
-import ./readings { Readings }
 import ./scan { Camera, Lens, Scan, Side }
 import ./scanner
 import ./view { View }
@@ -144,9 +144,9 @@ pub fn any_relief_scan(edit rng: Rng, noise: F64, eye: Vec3<F64>) -> Scan {
 }
 
 pub fn picture_of(taken: Scan, voxel: F64 = 1.0) -> Picture {
-  var readings = Readings.new(taken.camera.width, taken.camera.height)
-  readings.add_rows(taken.encode().last_items(2 * taken.depths.size))
-  var cropped = Picture.new(readings, taken.camera.lens, taken.unit / voxel)
+  var depth_map = DepthMap.new(taken.camera.width, taken.camera.height)
+  depth_map.add_rows(taken.encode().last_items(2 * taken.depths.size))
+  var cropped = Picture.new(depth_map, taken.camera.lens, taken.unit / voxel)
   cropped.rate_all()
   cropped
 }

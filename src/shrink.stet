@@ -1,7 +1,7 @@
 // Shrinks a scan, by making one pixel of each square of pixels.
 must not panic
 
-import ./readings { Readings, pixel }
+import ./depth_map { DepthMap, pixel }
 import ./scan { Camera, Lens, Side }
 
 // How many pixels are on a square's side. It's odd, so that a square has a middle pixel.
@@ -46,12 +46,12 @@ pub fn camera(full: Camera, factor: Factor) -> Camera {
 
 // A square's pixels, row by row. The squares start at the file's first pixel, wherever the readings
 // do.
-pub spec fn square_at(full: Readings, factor: Factor, column: Int, row: Int) -> [Int] {
+pub spec fn square_at(full: DepthMap, factor: Factor, column: Int, row: Int) -> [Int] {
   range_list(0, factor * factor)
     .map(at => full.depth(column * factor + at % factor, row * factor + at / factor))
 }
 
-pub fn pixels(full: Readings, factor: Factor) -> Readings {
+pub fn pixels(full: DepthMap, factor: Factor) -> DepthMap {
   require full.row_count() == full.height, factor <= full.width, factor <= full.height
   claim result.width == full.width / factor and result.height == full.height / factor
   claim result.row_count() == result.height
@@ -62,7 +62,7 @@ pub fn pixels(full: Readings, factor: Factor) -> Readings {
   }
 
   (width, height) = (full.width / factor, full.height / factor)
-  var shrunk = Readings.new(width, height)
+  var shrunk = DepthMap.new(width, height)
   for row in 0..height {
     invariant shrunk.width == width and shrunk.height == height and shrunk.row_count() == row
 
@@ -73,7 +73,7 @@ pub fn pixels(full: Readings, factor: Factor) -> Readings {
 }
 
 // Returns one of the new rows, as it would be in a file.
-fn shrunk_row(full: Readings, factor: Factor, row: Size) -> List<u8> {
+fn shrunk_row(full: DepthMap, factor: Factor, row: Size) -> List<u8> {
   require row < full.row_count() / factor
   claim result.size == 2 * (full.width / factor)
   claim every column in 0..full.width / factor {
@@ -103,7 +103,7 @@ fn shrunk_row(full: Readings, factor: Factor, row: Size) -> List<u8> {
   bytes
 }
 
-fn whole_row(full: Readings, row: Size) -> List<u16> {
+fn whole_row(full: DepthMap, row: Size) -> List<u16> {
   require row < full.row_count()
   claim result.size == full.width and every at, depth in result { depth == full.depth(at, row) }
 

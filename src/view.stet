@@ -2,9 +2,9 @@
 import extra/space { Affine, Mat3 }
 import ./census { Census }
 import ./coverage { Cluster }
+import ./depth_map { DepthMap, pixel }
 import ./grid { Voxel }
 import ./picture { Picture }
-import ./readings { Readings, pixel }
 import ./relief { CellSide, Relief }
 import ./scan { Camera, Preface }
 import ./shrink { Factor }
@@ -34,14 +34,14 @@ pub spec fn View.has_pixels(self, bytes: [u8]) -> Bool {
   }
 }
 
-pub fn View.new(preface: Preface, readings: Readings, voxel: Voxel) -> View {
-  require readings.is_all_of(preface.camera)
+pub fn View.new(preface: Preface, depth_map: DepthMap, voxel: Voxel) -> View {
+  require depth_map.is_all_of(preface.camera)
   claim if succeeds {
-    result.camera.width == readings.width
-      and result.camera.height == readings.height
-      and every row in 0..readings.height {
-        every column in 0..readings.width {
-          result.picture.depth(column, row) == readings.depth(column, row)
+    result.camera.width == depth_map.width
+      and result.camera.height == depth_map.height
+      and every row in 0..depth_map.height {
+        every column in 0..depth_map.width {
+          result.picture.depth(column, row) == depth_map.depth(column, row)
         }
       }
   }
@@ -49,7 +49,7 @@ pub fn View.new(preface: Preface, readings: Readings, voxel: Voxel) -> View {
   pose = Affine { ..preface.camera.pose, at: preface.camera.pose.at / voxel }
   (camera, unit) = (Camera { ..preface.camera, pose }, preface.unit / voxel)
   to_scanner = preface.to_scanner
-  var cropped = Picture.new(readings, camera.lens, unit)
+  var cropped = Picture.new(depth_map, camera.lens, unit)
   gap = unit / min(camera.lens.focal_x, camera.lens.focal_y)
   counts = Census.new(cropped, gap)
   cell_side = fine_cell_side(cropped, gap)
@@ -75,13 +75,13 @@ pub fn View.new(preface: Preface, readings: Readings, voxel: Voxel) -> View {
 }
 
 // Places a scan as if its file had been shrunk.
-pub fn shrunk(preface: Preface, readings: Readings, voxel: Voxel, factor: Factor) -> View {
-  require readings.is_all_of(preface.camera)
+pub fn shrunk(preface: Preface, depth_map: DepthMap, voxel: Voxel, factor: Factor) -> View {
+  require depth_map.is_all_of(preface.camera)
 
-  if factor == 1 { return View.new(preface, readings, voxel) }
+  if factor == 1 { return View.new(preface, depth_map, voxel) }
 
   camera = shrink.camera(preface.camera, factor)
-  View.new(Preface { ..preface, camera }, shrink.pixels(readings, factor), voxel)
+  View.new(Preface { ..preface, camera }, shrink.pixels(depth_map, factor), voxel)
 }
 
 // Returns the side of the largest cells that are about a voxel wide, unless the pixels are too
@@ -113,7 +113,7 @@ pub fn parse(file: [u8], voxel: Voxel, factor: Factor = 1) -> View {
   }
 
   preface = scan.parse(file, file.size)
-  var readings = Readings.new(preface.camera.width, preface.camera.height)
-  readings.add_rows(file[preface.size..])
-  shrunk(preface, readings, voxel, factor)
+  var depth_map = DepthMap.new(preface.camera.width, preface.camera.height)
+  depth_map.add_rows(file[preface.size..])
+  shrunk(preface, depth_map, voxel, factor)
 }

@@ -1,4 +1,4 @@
-// Groups the mesh's open edges into holes, and says where to point the scanner for each.
+// Groups the mesh's open edges into openings, and says where to point the scanner for each.
 import graph { UnionFind }
 import vectors { Vec3 }
 import ./bounds { Bounds, everywhere }
@@ -13,29 +13,29 @@ import ./ply { to_millimeters }
 pub type Kind = hole | edge | cut
 
 // Lengths are in millimeters. `facing` points from the center to where the scanner should stand.
-pub data Hole { kind: Kind, center: Vec3<F64>, width: F64, rim_length: F64, facing: Vec3<F64> }
+pub data Opening { kind: Kind, center: Vec3<F64>, width: F64, rim_length: F64, facing: Vec3<F64> }
 
 // At the end of a tube, the surface is neither around the rim nor inside it. That's a hole, to be
 // scanned from beyond the end. So an edge's surface has to lean inward by at least this sine.
 const min_lean = 0.1
 
-// Returns the holes, widest first. Rims that touch at a vertex count as one.
-pub fn find(rim: [RimEdge], voxel: Voxel, bounds: Bounds = everywhere) -> List<Hole> {
-  holes = connected_rims(rim).map(edges => {
-    hole = describe(edges, voxel)
+// Returns the openings, widest first. Rims that touch at a vertex count as one.
+pub fn find(rim: [RimEdge], voxel: Voxel, bounds: Bounds = everywhere) -> List<Opening> {
+  openings = connected_rims(rim).map(edges => {
+    opening = describe(edges, voxel)
     is_cut = edges.all(edge => bounds.has_in_face(edge.from.position, edge.to.position))
-    if is_cut { Hole { ..hole, kind: :cut } } else { hole }
+    if is_cut { Opening { ..opening, kind: :cut } } else { opening }
   })
 
-  holes.sorted_by(hole => -hole.width)
+  openings.sorted_by(opening => -opening.width)
 }
 
 // Returns the same opening in the mesh's mirror image. Measuring that again could round
 // differently, and so reorder openings of one width.
-pub fn Hole.mirrored(self, plane: Mirror) -> Hole {
+pub fn Opening.mirrored(self, plane: Mirror) -> Opening {
   claim identical((result.kind, result.width, result.rim_length), (@kind, @width, @rim_length))
 
-  Hole {
+  Opening {
     ..self,
     center: plane.axis.change(plane.image(@center), without_minus_zero),
     facing: plane.axis.change(plane.turn(@facing), without_minus_zero),
@@ -47,9 +47,9 @@ fn without_minus_zero(number: F64) -> F64 {
   if number.abs() < 0.0005 { 0.0 } else { number }
 }
 
-pub fn to_csv(holes: [Hole]) -> Text {
+pub fn to_csv(openings: [Opening]) -> Text {
   var csv = "kind,x,y,z,width,rim_length,facing_x,facing_y,facing_z\n"
-  for Hole { kind, center, width, rim_length, facing } in holes {
+  for Opening { kind, center, width, rim_length, facing } in openings {
     numbers = [center.x, center.y, center.z, width, rim_length, facing.x, facing.y, facing.z]
     csv.add("{kind.name},{numbers.map(number => number.to_fixed(3)).join(",")}\n")
   }
@@ -75,7 +75,7 @@ fn connected_rims(rim: [RimEdge]) -> List<List<RimEdge>> {
   rims.values()
 }
 
-fn describe(edges: [RimEdge], voxel: Voxel) -> Hole {
+fn describe(edges: [RimEdge], voxel: Voxel) -> Opening {
   require edges.size > 0
 
   // These are sums along the rim. `lid` is the normal of a patch that would close it, and `around`
@@ -102,7 +102,7 @@ fn describe(edges: [RimEdge], voxel: Voxel) -> Hole {
   // A rim that encloses no area has no lid.
   facing = lid.normalize() else around.normalize_or_zero()
   is_edge = facing.dot(around) < -min_lean * rim_length
-  Hole {
+  Opening {
     kind: if is_edge { :edge } else { :hole },
     center,
     width: 2.0 * radius,

@@ -33,7 +33,7 @@ fn Range.including(self, other: Range) -> Range {
   }
 }
 
-pub type Readings {
+pub type DepthMap {
   pub readonly width: Side,
   pub readonly height: Side,
   spans: List<Span> = [],
@@ -48,20 +48,20 @@ pub type Readings {
         and 2 * span.first_column + span.bytes.size <= 2 * @columns.end
   }
 
-pub fn Readings.new(width: Side, height: Side) -> Readings { Readings { width, height } }
+pub fn DepthMap.new(width: Side, height: Side) -> DepthMap { DepthMap { width, height } }
 
-pub inline fn Readings.row_count(self) -> Size { @spans.size }
+pub inline fn DepthMap.row_count(self) -> Size { @spans.size }
 
-pub inline fn Readings.is_all_of(self, camera: Camera) -> Bool {
+pub inline fn DepthMap.is_all_of(self, camera: Camera) -> Bool {
   @width == camera.width and @height == camera.height and @row_count() == @height
 }
 
 // The depth at any column and row, which is 0 where there's no reading.
-pub spec fn Readings.depth(self, column: Int, row: Int) -> Int {
+pub spec fn DepthMap.depth(self, column: Int, row: Int) -> Int {
   if 0 <= row < @spans.size { @spans[row].depth(column) } else { 0 }
 }
 
-pub simd fn Readings.add_rows(edit self, pixels: [u8]) {
+pub simd fn DepthMap.add_rows(edit self, pixels: [u8]) {
   require pixels.size % (2 * @width) == 0, @row_count() + pixels.size / (2 * @width) <= @height
   claim @width == old @width and @height == old @height
   claim @row_count() == old @row_count() + pixels.size / (2 * @width)
@@ -80,7 +80,7 @@ pub simd fn Readings.add_rows(edit self, pixels: [u8]) {
   for number in 0..pixels.size / (2 * @width) { @add_row(pixels.chunk(number, 2 * @width)) }
 }
 
-inline fn Readings.add_row(edit self, row: [u8]) {
+inline fn DepthMap.add_row(edit self, row: [u8]) {
   require row.size == 2 * @width, @spans.size < @height
   claim @width == old @width and @height == old @height
   claim @spans.size == old @spans.size + 1 and @spans[..old @spans.size] == old @spans
@@ -125,7 +125,7 @@ inline fn skip_zeros_back(bytes: [u8]) -> Size {
 }
 
 // Writes a row's readings into `depths`, which has a 0 for each of `columns`.
-pub simd fn Readings.copy_row(self, row: Size, edit depths: [u16]) {
+pub simd fn DepthMap.copy_row(self, row: Size, edit depths: [u16]) {
   require row < @row_count(), depths.size >= @columns.size()
   proved require every depth in depths { depth == 0 }
   claim every at, depth in depths { depth == @depth(@columns.start + at, row) }
