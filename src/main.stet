@@ -11,7 +11,7 @@ import ./coverage
 import ./depth_map { DepthMap }
 import ./field
 import ./grid { Voxel }
-import ./mesh
+import ./mesh { Mesh }
 import ./mirror { Mirror }
 import ./openings
 import ./ply
@@ -26,7 +26,7 @@ import ./view { View }
 // against the scans, and a sample is saved only under a name that's free.
 claim before file_changes.save_by_writer(path, _, _) {
   any check_output(out, scans) returned _ {
-    identical(path, out.path()) and fill_field(files: scans) returned _
+    identical(path, out.path()) and load_scans(files: scans) returned _
   }
 }
 
@@ -106,13 +106,22 @@ fn fuse(files: [cli.File], options: FuseOptions) {
   if options.threads is some(count) { cores.at_most(count) }
   check_output(options.out, files)
 
-  // The scans are many lists of a megabyte or two, which are read all over.
-  cores.use_huge_pages()
+  views = load_scans(files, options)
+  refuse_copies(files, views)
+  warn_about(views.map(each => each.census))
 
-  // The scans are freed once the field is filled.
-  surface = mesh.extract(fill_field(files, options))
+  var fused = field.fuse(views, options.min_scans, options.bounds())
+  if options.carve { name_dissenters(files, carve(edit fused, views)) }
+  drop(views)  // This makes room for the mesh.
+
+  surface = mesh.extract(fused)
   if surface.triangle_count == 0 { fail no_surface(options) }
 
+  save_mesh(surface, options)
+  print_results(surface, options)
+}
+
+fn save_mesh(surface: Mesh, options: FuseOptions) {
   if surface.vertex_count > ply.max_vertices {
     fail Failure { trouble: :no_mesh, message: "the mesh is too large for PLY; raise --voxel" }
   }
@@ -127,7 +136,10 @@ fn fuse(files: [cli.File], options: FuseOptions) {
   file_changes.save_by_writer(options.out.path(), (edit writer) => {
     ply.write(surface, options.voxel, options.mirror, bytes => writer.add(bytes))
   })
+}
 
+// The list of openings goes to standard output, and the summary to standard error.
+fn print_results(surface: Mesh, options: FuseOptions) {
   listed = openings.find(surface.rim(), options.voxel, options.bounds())
     .map(each => if options.mirror is some(plane) { each.mirrored(plane) } else { each })
   io.write_stdout(openings.to_csv(listed))
@@ -173,20 +185,19 @@ fn holds_a_scan(path: Path) -> Bool {
   true
 }
 
-fn fill_field(files: [cli.File], options: FuseOptions) -> field.Field {
-  views = cores.map(files, file => load(file, options.voxel, options.shrink))
+fn load_scans(files: [cli.File], options: FuseOptions) -> List<View> {
+  // The scans are many lists of a megabyte or two, which are read all over.
+  cores.use_huge_pages()
+  cores.map(files, file => load(file, options.voxel, options.shrink))
+}
 
-  // A copy of a scan isn't a second opinion.
+// A copy of a scan isn't a second opinion.
+fn refuse_copies(files: [cli.File], views: [View]) {
   for index, each in views {
     if views[..index].find_where(other => other.is_same_scan(each)) is some(earlier) {
       fail bad_input("{files[earlier].text()} and {files[index].text()} are the same scan")
     }
   }
-
-  warn_about(views.map(each => each.census))
-  var fused = field.fuse(views, options.min_scans, options.bounds())
-  if options.carve { name_dissenters(files, carve(edit fused, views)) }
-  fused
 }
 
 fn warn_about(scans: [Census]) {
