@@ -22,57 +22,85 @@ const max_noise = 260
 pub const max_fine_gap = 1.25
 
 // `whole` counts the patches whose four pixels have readings, and `steep` and `coarse` those of
-// them that are so. `gauged` counts those that have enough readings around them to show their
-// noise, and `noise` is the total of that.
+// them that are so.
 pub data Census {
   whole: Size = 0,
   steep: Size = 0,
   coarse: Size = 0,
-  gauged: Size = 0,
-  noise: Size = 0,
+  noise: NoiseSum = NoiseSum {},
 }
 
-// The sample is drawn from the whole patches, so it's as large however thinly they're spread.
+// How many patches have enough readings around them to show their noise, and the total of that.
+pub data NoiseSum { patches: Size = 0, total: Size = 0 }
+
+data Patch { column: Size, row: Size }
+
+spec fn are_in(picture: Picture, patches: [Patch]) -> Bool {
+  every patch in patches {
+    patch.column < picture.width and patch.row < picture.height - 1
+  }
+}
+
 // `gap` is the voxels between pixels at a depth of one step.
 pub simd fn Census.new(picture: Picture, gap: F64) -> Census {
   claim never panics
 
   simd512.enable()
+  (whole, sample) = sample_whole_patches(picture)
+  if sample.is_empty() { return Census {} }
+
+  max_fine_depth = F32(max_fine_gap / gap)
+  steep = sample.count(patch => picture.is_steep(patch.column, patch.row))
+  coarse = sample.count(patch => picture.patch_depth(patch.column, patch.row) > max_fine_depth)
+  Census {
+    whole,
+    steep: steep * whole / sample.size,
+    coarse: coarse * whole / sample.size,
+    noise: estimate_noise(picture, sample, whole),
+  }
+}
+
+// Returns the noise of all the `whole` patches that the sample stands for.
+inline fn estimate_noise(picture: Picture, sample: [Patch], whole: Size) -> NoiseSum {
+  stride = sample.size.ceil_div(noise_sample_size)
+  var found = List<noise.Noise>()
+  for index in 0..sample.size by stride {
+    if noise.near(picture, sample[index].column, sample[index].row) is some(each) {
+      found.push(each)
+    }
+  }
+
+  NoiseSum {
+    patches: found.size * stride * whole / sample.size,
+    total: found.sum() * stride * whole / sample.size,
+  }
+}
+
+// Returns how many patches are whole, and a sample of just those, so that it's as large however
+// thinly they're spread.
+inline fn sample_whole_patches(picture: Picture) -> (Size, List<Patch>) {
+  claim result.0 <= picture.width * picture.height
+  claim result.1.size <= sample_size and are_in(picture, result.1)
+
   groups = whole_patches(picture)
   whole = groups.sum(group => group.count_ones())
-  if whole == 0 { return Census {} }
-
   ranks = sample_ranks(whole)
-  max_fine_depth = F32(max_fine_gap / gap)
-  stride = ranks.size.ceil_div(noise_sample_size)
-  var passed = 0, rated = 0, steep = 0, coarse = 0, gauged = 0, total_noise = 0
+  var sample = List<Patch>(), passed = 0
+  sample.reserve(ranks.size)
   for index, group in groups {
-    invariant 0 <= gauged <= rated and 0 <= total_noise <= whole_gap * gauged
+    invariant are_in(picture, sample)
 
-    while ranks.get(rated) is some(rank) and rank < passed + group.count_ones() {
-      invariant 0 <= gauged <= rated and 0 <= total_noise <= whole_gap * gauged
+    while ranks.get(sample.size) is some(rank) and rank < passed + group.count_ones() {
+      invariant are_in(picture, sample)
 
-      patch = 32 * index + ones.find(group, rank - passed)
-      (column, row) = (patch % picture.width, patch / picture.width)
-      steep += Int(picture.is_steep(column, row))
-      coarse += Int(picture.patch_depth(column, row) > max_fine_depth)
-      if rated % stride == 0 and noise.near(picture, column, row) is some(found) {
-        (gauged, total_noise) = (gauged + 1, total_noise + found)
-      }
-
-      rated += 1
+      at = 32 * index + ones.find(group, rank - passed)
+      sample.push(Patch { column: at % picture.width, row: at / picture.width })
     }
 
     passed += group.count_ones()
   }
 
-  Census {
-    whole,
-    steep: steep * whole / ranks.size,
-    coarse: coarse * whole / ranks.size,
-    gauged: gauged * stride * whole / ranks.size,
-    noise: total_noise * stride * whole / ranks.size,
-  }
+  (whole, sample)
 }
 
 // Returns a bit for each patch, which is set if its four pixels have readings. The last row of
@@ -120,6 +148,6 @@ fn over_a_quarter(scans: [Census], count_in: fn(Census) -> Size) -> Int? {
 // Returns the average noise of all the scans' patches, as a percentage of the gap between pixels,
 // if that's enough to move the surface.
 pub fn noise_percent(scans: [Census]) -> Int? {
-  (gauged, total) = (scans.sum(each => each.gauged), scans.sum(each => each.noise))
-  if total > max_noise * gauged { 100 * (total / gauged) / whole_gap } else { none }
+  (patches, total) = (scans.sum(each => each.noise.patches), scans.sum(each => each.noise.total))
+  if total > max_noise * patches { 100 * (total / patches) / whole_gap } else { none }
 }
