@@ -22,8 +22,7 @@ pub type Triangle = [Edge; 3]
 // beyond that face, which has the triangle that continues the surface.
 pub data Seam { toward: Point, triangle: Triangle }
 
-// `crossed` has a set of directions for each corner: its edges that have a vertex.
-pub data Cut { triangles: List<Triangle>, seams: List<Seam>, crossed: [u8; 8] }
+pub data Cut { triangles: List<Triangle>, seams: List<Seam> }
 
 // The cut for each set of inside corners. The build tests this rule on the table below.
 pub type Cuts = List<Cut>
@@ -123,12 +122,7 @@ pub proof fn edges_never_share_a_vertex(
 
 fn cut_cube(inside: u8) -> Cut {
   triangles = tetrahedra.flat_map(corners => cut_tetrahedron(corners, inside))
-  var crossed = [u8(0); 8]
-  for triangle in triangles {
-    for edge in triangle { crossed[edge.start] |= u8(1) << edge.direction }
-  }
-
-  Cut { triangles, seams: triangles.flat_map(seams_of), crossed }
+  Cut { triangles, seams: triangles.flat_map(seams_of) }
 }
 
 fn cut_tetrahedron(corners: [Corner; 4], inside: u8) -> List<Triangle> {

@@ -11,11 +11,12 @@ fn sides_of(cut: Cut) -> List<(Edge, Edge)> {
 
 test "an edge has a vertex exactly if one end is inside" {
   for inside, cut in cuts {
+    with_vertex = cut.triangles.flat_map(triangle => triangle)
     for start in u8(0)..8 {
       for direction in u8(1)..8 {
         is_crossed = (start & direction) == 0
           and has_corner(inside, start) != has_corner(inside, start | direction)
-        expect has_corner(cut.crossed[start], direction) == is_crossed
+        expect with_vertex.has(Edge { start, direction }) == is_crossed
       }
     }
   }

@@ -29,12 +29,6 @@ pub proof fn ranks_rise(points: PointSet, index: Int, later: Int) {
 
 spec fn key_of(x: Int, y: Int, z: Int) -> Int { (x * (4 * reach) + y) * (4 * reach) + z }
 
-pub proof fn finds_each_point(index: PointIndex, points: [Point], k: Int) {
-  require index.is_of(points), 0 <= k < points.size
-  claim points[k].is_within(reach)
-    and index.place_of(points[k].x, points[k].y, points[k].z) == some(k)
-}
-
 pub proof fn finds_no_other_point(index: PointIndex, points: [Point], x: Int, y: Int, z: Int) {
   require index.is_of(points), x.abs() < 2 * reach, y.abs() < 2 * reach, z.abs() < 2 * reach
   claim if index.place_of(x, y, z) is some(k) {

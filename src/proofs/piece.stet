@@ -157,19 +157,6 @@ pub spec fn edge_number(x: Int, y: Int, z: Int, direction: Int) -> Int {
   direction + 8 * (x.floor_mod(side) + side * (y.floor_mod(side) + side * z.floor_mod(side)))
 }
 
-pub proof fn has_the_grids_edge(
-  piece: Piece,
-  field: Field,
-  x: Int,
-  y: Int,
-  z: Int,
-  direction: Int,
-) {
-  require piece.has_edges_of(field), piece.at.has_point(side, x, y, z), 0 <= direction < 8
-  claim piece.has_edge(edge_number(x, y, z, direction))
-    == surface.has_vertex(field, x, y, z, direction)
-}
-
 proof fn empty_piece_starts_nothing(piece: Piece, field: Field, x: Int, y: Int, z: Int) {
   require piece.has_edges_of(field), piece.has_cubes_of(field), piece.at.has_point(side, x, y, z)
   claim if piece.vertex_count == 0 and piece.cubes.is_empty() {

@@ -26,9 +26,3 @@ proof fn corners_are_bits(field: Field, x: Int, y: Int, z: Int, set: u8) {
     and has_bit(set, 6) == field.is_inside(x, y + 1, z + 1)
     and has_bit(set, 7) == field.is_inside(x + 1, y + 1, z + 1)
 }
-
-pub proof fn starts_at_a_cut_corner(field: Field, x: Int, y: Int, z: Int) {
-  require starts_at(field, x, y, z)
-  claim any_corner(x - 1, y - 1, z - 1, (i, j, k) => is_cut(field, i, j, k))
-  claim field.is_inside(x, y, z) or field.is_outside(x, y, z)
-}

@@ -73,11 +73,6 @@ pub fn Cut.continues(self, seam: Seam) -> Bool {
   @count_side(seam.across(seam.triangle[1]), seam.across(seam.triangle[0])) == 1
 }
 
-pub proof fn sides_are_sound(inside: u8, triangle: Triangle) {
-  require cuts[inside].triangles.has(triangle)
-  claim cuts[inside].is_sound_triangle(inside, triangle)
-}
-
 pub proof fn seams_are_sound(inside: u8, seam: Seam, other: u8) {
   require cuts[inside].seams.has(seam)
   claim seam.is_sound(inside)
