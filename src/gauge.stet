@@ -10,8 +10,9 @@ import cpu/simd
 import cpu/simd512
 import extra/space { Mat3 }
 import ./grid { Point, PointSet, block_side, block_volume }
-import ./picture { Picture, Rater, head_on, lanes, larger, smaller }
+import ./picture { Picture, Rater, head_on, larger, smaller }
 import ./scan { Camera }
+import ./simd_width { lanes }
 import ./tally {
   Distance, MinScans, Reading, Sample, Subtotal, Sums, Tally, Vote, Weight, sums_of, band,
   corner_reach, max_distance, max_subtotal_scans, steps_per_voxel, sum_count,

@@ -7,6 +7,7 @@ part proofs/halo
 import cpu/simd512
 import ./block { Block }
 import ./field { Field }
+import ./simd_width { lanes }
 import ./surface { any_corner }
 import ./tetrahedra
 import ./grid { Point, PointSet, block_side, point }
@@ -19,8 +20,8 @@ pub type Row = u32
 
 // How far apart the rows are for a step along z. Spare ones at the end fill the last vector.
 pub const layer = side
-const cube_rows = ((side - 1) * layer + 15) / 16 * 16
-const row_count = cube_rows + 2 * 16
+const cube_rows = ((side - 1) * layer + lanes - 1) / lanes * lanes
+const row_count = cube_rows + 2 * lanes
 pub type Rows = [Row; row_count]
 
 pub data Halo {

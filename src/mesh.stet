@@ -12,6 +12,7 @@ import ./gauge
 import ./grid { Point, PointIndex, block_side, is_near_grid, point }
 import ./ones
 import ./piece { CutCube, EdgeRow, Piece, edge_number }
+import ./simd_width { lanes }
 import ./surface
 import ./tally { Sample, unknown }
 import ./tetrahedra {
@@ -198,7 +199,6 @@ pub fn Mesh.triangles_in(self, start: Size, end: Size) -> Size {
 }
 
 // The positions of as many vertices as a vector holds, in steps.
-pub const lanes = 16
 pub data VertexGroup { xs: [i32; lanes], ys: [i32; lanes], zs: [i32; lanes] }
 
 pub inline fn VertexGroup.position(self, k: Int) -> Point { point(@xs[k], @ys[k], @zs[k]) }

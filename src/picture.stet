@@ -9,6 +9,7 @@ import vectors { Vec3, vec3 }
 import cpu/simd512
 import ./depth_map { DepthMap }
 import ./scan { Lens }
+import ./simd_width { lanes }
 
 // A patch's facing is the cosine of its angle to the scanner's ray, from 0 to this.
 pub const head_on = 255.0
@@ -23,9 +24,6 @@ pub const max_pixel_gap = 8.0
 // The depths at the corners of a patch that's evidence differ by at most this many times the gap
 // between its pixels.
 pub const max_rise = 1.42 / min_facing
-
-// How many pixels a vector holds.
-pub const lanes = 16
 
 // The most pixels on a side, with the border.
 pub const max_side = scan.max_side + lanes

@@ -12,6 +12,7 @@ import ./field { Field }
 import ./grid { Point, block_side, point }
 import ./halo { Halo, row_index }
 import ./ones
+import ./simd_width { lanes }
 import ./surface
 import ./tetrahedra { Corner, Seam, Triangle, cuts, offset }
 
@@ -487,6 +488,6 @@ pub inline fn Piece.list_edges(self, edit numbers: [u16; edge_count]) {
 
   if count > 0 {
     last = numbers[count - 1]
-    numbers[count..count + 16].fill(last)
+    numbers[count..count + lanes].fill(last)
   }
 }

@@ -4,8 +4,9 @@ import vectors { Vec3 }
 import cpu/simd
 import cpu/simd512
 import ./grid { Point, Voxel }
-import ./mesh { Mesh, lanes }
+import ./mesh { Mesh }
 import ./mirror { Mirror }
+import ./simd_width { lanes }
 import ./tally { steps_per_voxel }
 import ./tetrahedra { map_corners }
 

@@ -2,7 +2,8 @@
 must not panic
 
 import cpu/simd512
-import ./picture { Picture, head_on, lanes, max_rise, min_facing }
+import ./picture { Picture, head_on, max_rise, min_facing }
+import ./simd_width { lanes }
 
 // The range of depths and the lowest facing, among some patches that are evidence.
 pub data Summary { nearest: u16, farthest: u16, facing: u16 }

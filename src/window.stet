@@ -2,8 +2,9 @@
 import vectors { Vec3 }
 import extra/space { Mat3 }
 import ./grid { block_side }
-import ./picture { Picture, lanes, larger, max_pixel_gap, max_rise, min_facing, smaller }
+import ./picture { Picture, larger, max_pixel_gap, max_rise, min_facing, smaller }
 import ./relief { Relief }
+import ./simd_width { lanes }
 import ./tally { band }
 import ./view { View }
 
