@@ -1,4 +1,4 @@
-import ./grid { Index, block_volume, point }
+import ./grid { point }
 
 test "a block has the samples and sides that were recorded" (rounds: [List<(Index, i8)>; 3]) {
   var block = Block.unknown(point(0, 0, 0)), model = Map<Int, Sample>()

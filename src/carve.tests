@@ -1,10 +1,11 @@
 import random
 import vectors { vec3 }
-import ./bench { Brick, scan_on_bench }
 import ./bounds { everywhere }
 import ./mesh
 import ./plain { Scene, any_direction, any_scene, flatten, one_of }
-import ./shapes { map_three, views_of }
+import ./testing/meshes { map_three }
+import ./testing/scans { scan_on_bench, views_of }
+import ./testing/shapes { Brick }
 
 // Awkward scans, some of which are repeated from a pose that's right or is well off.
 fn disputed_scene(seed: u64) -> Scene {

@@ -1,7 +1,8 @@
 import vectors { vec3 }
 import ./plain { one_of }
 import ./scan { Scan }
-import ./shapes { distance_to_ball, distance_to_box, scans_around, scan_of, views_of }
+import ./testing/scans { scan_of, scans_around, views_of }
+import ./testing/shapes { distance_to_ball, distance_to_box }
 
 fn census_of(taken: Scan, voxel: F64 = 1.0) -> Census { views_of([taken], voxel)[0].census }
 

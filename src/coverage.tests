@@ -1,5 +1,5 @@
 import ./plain { any_scene }
-import ./shapes { floor_scan, view_of, views_of }
+import ./testing/scans { floor_scan, view_of, views_of }
 
 fn blocks_of(clusters: [Cluster]) -> Set<Point> {
   var blocks = Set<Point>()

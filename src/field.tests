@@ -2,12 +2,12 @@ import random
 import vectors { vec3 }
 import ./grid { point }
 import ./mesh
-import ./plain { Flat, Scene }
+import ./plain { Scene }
 import ./scan { Scan }
 import ./scanner
-import ./shapes { ball_scans, views_of }
+import ./testing/scans { ball_scans, views_of }
 
-fn mesh_of(views: [View], min_scans: MinScans) -> Flat {
+fn mesh_of(views: [View], min_scans: MinScans) -> plain.Flat {
   plain.flatten(mesh.extract(fuse(views, min_scans)))
 }
 

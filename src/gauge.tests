@@ -1,7 +1,7 @@
-import ./grid { block_volume, point, position_in_block }
+import ./grid { point, position_in_block }
 import ./plain { any_scene }
-import ./shapes { floor_scan, scan_of, view_of, views_of }
 import ./tally { unknown }
+import ./testing/scans { floor_scan, scan_of, view_of, views_of }
 
 // Measures the place that's `lift` above a point of the grid.
 fn subtotal_at(view: View, at: Point, lift: F32 = 0.0) -> Subtotal {

@@ -1,5 +1,5 @@
 import ./plain
-import ./shapes { field_from, tangle }
+import ./testing/fields { field_from, tangle }
 
 fn has(rows: Rows, at: Point) -> Bool { (rows[row_index(at.y, at.z)] >> (at.x + 1)) & 1 == 1 }
 

@@ -4,14 +4,16 @@ import vectors { Vec3, vec3 }
 import server/scenarios {
   CommandResult, check_all_or_nothing, read_file, read_file_bytes, run_command, write_file,
 }
-import ./bench { Brick, distance_to_dome, dome_scans, scan_on_bench }
 import ./plain { any_direction, one_of }
 import ./scan { Scan }
 import ./scanner
-import ./shapes {
-  Model, distance_to_bracket, distance_to_prism, any_relief_scan, ball_center, ball_scans,
-  distance_to_ball, distance_to_box, distance_to_drilled_plate, distance_to_slotted_plate,
-  level_camera, read_ply, scan_of, scans_around,
+import ./testing/meshes { Model, read_ply }
+import ./testing/scans {
+  any_relief_scan, ball_scans, dome_scans, level_camera, scan_of, scan_on_bench, scans_around,
+}
+import ./testing/shapes {
+  Brick, ball_center, ball_radius, distance_to_ball, distance_to_box, distance_to_bracket,
+  distance_to_dome, distance_to_drilled_plate, distance_to_prism, distance_to_slotted_plate,
 }
 
 fn with_tool(scene: fn()) { scenarios.run(main, autostart: false, scene) }
@@ -895,7 +897,7 @@ test "a mirrored ball is closed, in its image's place and facing outward" with s
   with_tool(() => {
     model = fused(ball_scans(20, 32), "--voxel 0.5 --mirror {plane}")
     expect model.vertices.size - model.triangles.size / 2 == 2
-    expect model.vertices.all(at => (at - center).length().is_near(shapes.ball_radius, 0.075))
+    expect model.vertices.all(at => (at - center).length().is_near(ball_radius, 0.075))
     for triangle in model.triangles {
       expect model.normal(triangle).dot(model.vertices[triangle[0]] - center) > 0.0
     }

@@ -9,10 +9,10 @@ import ./coverage
 import ./grid { Point, block_side, point }
 import ./plain { any_direction, one_of }
 import ./scan { Camera, Lens, Scan }
-import ./shapes { views_of }
 import ./slab { Slab }
 import ./view { View }
 import ./window { Window, half_side }
+import ./testing/scans { views_of }
 
 // A scan of a small piece of a plane, and a block near it. A voxel is 1 mm.
 data Encounter { scan: Scan, block: Point, normal: Vec3<F64> }

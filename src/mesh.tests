@@ -3,8 +3,8 @@ import tasks
 import ./block { Block, Sides }
 import ./grid { PointSet }
 import ./plain { Flat, flatten }
-import ./shapes { field_from, map_three, tangle }
-import ./tally { Sample }
+import ./testing/fields { field_from, tangle }
+import ./testing/meshes { map_three }
 
 fn sides_of(flat: Flat) -> List<(Size, Size)> {
   flat.triangles.flat_map(([a, b, c]) => [(a, b), (b, c), (c, a)])

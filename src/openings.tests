@@ -1,7 +1,7 @@
 import vectors { vec3 }
 import ./grid { Point, point }
-import ./shapes { field_from, field_of, tangle }
 import ./tally { Sample, unknown }
+import ./testing/fields { field_from, field_of, tangle }
 
 // The openings in a field that goes from -8 to 7 on each axis, with 2 mm voxels.
 fn openings_in(sample_at: fn(Point) -> Sample) -> List<Opening> {

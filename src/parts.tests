@@ -6,17 +6,17 @@ import random { Rng }
 import vectors { Vec3, vec3 }
 import extra/space { Mat3 }
 import ./field
-import ./openings
+import ./grid
 import ./mesh
+import ./openings
 import ./plain { any_direction, one_of }
 import ./scan { Scan, Side }
 import ./scanner
-import ./shapes {
-  distance_to_box, distance_to_bracket, level_camera, distance_to_drilled_plate,
-  distance_to_slotted_plate, scans_around, views_of,
-}
 import ./tally { MinScans, steps_per_voxel }
-import ./grid
+import ./testing/scans { level_camera, scans_around, views_of }
+import ./testing/shapes {
+  distance_to_box, distance_to_bracket, distance_to_drilled_plate, distance_to_slotted_plate,
+}
 
 fn vertices_of(scans: [Scan], min_scans: MinScans) -> List<Vec3<F64>> {
   found = plain.flatten(mesh.extract(field.fuse(views_of(scans), min_scans)))

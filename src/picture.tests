@@ -1,6 +1,6 @@
 import ./plain { any_scene }
 import ./scan { Camera }
-import ./shapes { floor_scan, picture_of }
+import ./testing/scans { floor_scan, picture_of }
 
 // Returns the depth and the facing at one of the scan's own columns and rows.
 fn Picture.at(self, column: Int, row: Int) -> (u16, u8) {

@@ -13,8 +13,10 @@ import ./sample
 import ./scan { Camera, Scan }
 import ./scanner
 import ./score { Score }
-import ./shapes { distance_to_slotted_plate, map_three, scans_around, views_of }
 import ./tally { MinScans, Reading, Sample, Vote }
+import ./testing/meshes { map_three }
+import ./testing/scans { scans_around, views_of }
+import ./testing/shapes { distance_to_slotted_plate }
 
 // Returns the scan that `--shrink n` stands for.
 pub fn shrunk(scan: Scan, n: Int) -> Scan {

@@ -1,7 +1,8 @@
 import ./grid { block_side, point }
 import ./mirror { Axis }
 import ./plain
-import ./shapes { Model, field_from, field_of, read_ply, tangle }
+import ./testing/fields { field_from, field_of, tangle }
+import ./testing/meshes { Model, read_ply }
 
 fn encode(mesh: Mesh, voxel: Voxel, plane: Mirror? = none) -> List<u8> {
   var file = List<u8>()

@@ -2,7 +2,7 @@ import ./field
 import ./mesh
 import ./plain
 import ./ply
-import ./shapes { views_of }
+import ./testing/scans { views_of }
 
 // `distance` understates the true distance, and dividing by its slope makes up for that.
 fn error_at(at: Vec3<F64>) -> F64 {

@@ -1,5 +1,5 @@
 import ./plain
-import ./shapes { map_three }
+import ./testing/meshes { map_three }
 
 fn has_corner(set: Int, corner: Corner) -> Bool { (set >> corner) & 1 == 1 }
 

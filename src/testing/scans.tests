@@ -1,0 +1,140 @@
+// Simulated scans, and what the program makes of them as it loads them.
+import math { pi, tau }
+import random { Rng }
+import vectors { Vec3, vec3 }
+import extra/space { Affine, Mat3 }
+import ../depth_map { DepthMap }
+import ../picture { Picture }
+import ../scan { Camera, Lens, Scan, Side }
+import ../scanner
+import ../view { View }
+import ./shapes { ball_center, distance_to_ball, distance_to_box, distance_to_dome }
+
+// A camera whose rows are level. It's `range` from `target`, where its pixels are `gap` apart.
+pub fn level_camera(
+  direction: Vec3<F64>,
+  side: Side,
+  gap: F64,
+  target: Vec3<F64> = Vec3.zero(),
+  range: F64 = 500.0,
+) -> Camera {
+  var camera = scanner.aim(target + direction * range, target, F64(side) * gap, side, side)
+  ahead = camera.pose.linear.z
+  if ahead.cross(vec3(0.0, 0.0, 1.0)).normalize() is some(right) {
+    camera.pose.linear = Mat3 { x: right, y: ahead.cross(right), z: ahead }
+  }
+
+  camera
+}
+
+// Returns clean scans from all around a shape that's near the origin.
+pub fn scans_around(
+  count: Size,
+  side: Side,
+  gap: F64,
+  distance: fn(Vec3<F64>) -> F64,
+) -> List<Scan> {
+  List.filled_by(count, index => {
+    camera = level_camera(scanner.spiral_direction(index, count, -1.0), side, gap)
+    scanner.capture(camera, distance, _ => true)
+  })
+}
+
+// Returns scans of the ball from all around it.
+pub fn ball_scans(count: Size, side: Side) -> List<Scan> {
+  List.filled_by(count, index => {
+    eye = ball_center + scanner.spiral_direction(index, count, -1.0) * 80.0
+    scanner.capture(scanner.aim(eye, ball_center, 14.0, side, side), distance_to_ball, _ => true)
+  })
+}
+
+// Returns one of `count` scans from above a bench at z = 0, each of which takes in `span` mm.
+pub fn scan_on_bench(
+  index: Size,
+  count: Size,
+  span: F64,
+  side: Side,
+  distance: fn(Vec3<F64>) -> F64,
+) -> Scan {
+  target = vec3(0.0, 0.0, span / 8.0)
+  eye = target + scanner.spiral_direction(index, count, 0.1) * 400.0
+  camera = scanner.aim(eye, target, span, side, side)
+  scanner.capture(camera, at => min(at.z, distance(at)), at => at.length() < span)
+}
+
+// Scans 2, 3 and 5 of these 24 have a clamp on top of the dome.
+pub fn dome_scans() -> List<Scan> {
+  List.filled_by(24, index => {
+    var taken = scan_on_bench(index, 24, 120.0, 160, at => {
+      if index is not (2 | 3 | 5) { return distance_to_dome(at) }
+      min(distance_to_dome(at), distance_to_box(at - vec3(0.0, 0.0, 45.0), vec3(8.0, 6.0, 10.0)))
+    })
+
+    scanner.add_noise(edit taken, 0.03, u64(index))
+    taken
+  })
+}
+
+// A scan of the floor z = 0 around the origin, from 200 mm away and this many degrees off vertical.
+pub fn floor_scan(degrees: F64) -> Scan {
+  eye = vec3(0.6, 0.8, 0.0) * degrees.to_radians().sin()
+    + vec3(0.0, 0.0, degrees.to_radians().cos())
+  scanner.capture(scanner.aim(eye * 200.0, Vec3.zero(), 24.0, 24, 20), at => at.z, _ => true)
+}
+
+// A scan that looks along z from `eye`, in steps of 0.01 mm. At 100 mm, its pixels are 0.1 mm
+// apart.
+pub fn scan_of(
+  width: Side,
+  height: Side,
+  depth_at: fn(Int, Int) -> Int,
+  eye: Vec3<F64> = vec3(10.0, 20.0, 0.0),
+) -> Scan {
+  (center_x, center_y) = (F64(width - 1) / 2.0, F64(height - 1) / 2.0)
+  lens = Lens { focal_x: 1000.0, focal_y: 1000.0, center_x, center_y }
+  Scan {
+    camera: Camera { lens, pose: Affine { linear: Mat3.identity(), at: eye }, width, height },
+    unit: 0.01,
+    depths: List.filled_by(width * height, at => u16(depth_at(at % width, at / width))),
+  }
+}
+
+// Returns a scan of a slope, with waves, grooves, ribs or domes that are at least 6 pixels wide and
+// run in any direction. `noise` is the deviation of its depths, in gaps between pixels.
+pub fn any_relief_scan(edit rng: Rng, noise: F64, eye: Vec3<F64>) -> Scan {
+  (kind, width, turn) = (rng.below(5), 6.0 + 14.0 * rng.float(), tau * rng.float())
+  (slope_x, slope_y, height) = (2.0 * rng.float() - 1.0, 2.0 * rng.float() - 1.0, rng.float())
+  missing = if rng.chance(0.3) { 0.05 } else { 0.0 }
+  scan_of(40 + rng.below(60), 40 + rng.below(60), (column, row) => {
+    (x, y) = (F64(column), F64(row))
+    along = (x * turn.cos() + y * turn.sin()).floor_mod(2.0 * width) - width
+    across = (y * turn.cos() - x * turn.sin()).floor_mod(2.0 * width) - width
+    detail = match kind {
+      0 => 0.0
+      1 => width / 2.0 * (along / width * pi).sin()
+      2 => 1.5 * along.abs()
+      3 => if along < 0.0 { 8.0 * height } else { 0.0 }
+      else => -max(width * width - along * along - across * across, 0.0).sqrt()
+    }
+
+    depth = 10_000.0 + 10.0 * (slope_x * x + slope_y * y + height * detail)
+    found = depth + noise * depth / 1000.0 * rng.normal()
+    if rng.chance(missing) { 0 } else { found.round().to_int_clamped() }
+  }, eye)
+}
+
+pub fn picture_of(taken: Scan, voxel: F64 = 1.0) -> Picture {
+  var depth_map = DepthMap.new(taken.camera.width, taken.camera.height)
+  depth_map.add_rows(taken.encode().last_items(2 * taken.depths.size))
+  var cropped = Picture.new(depth_map, taken.camera.lens, taken.unit / voxel)
+  cropped.rate_all()
+  cropped
+}
+
+pub fn view_of(taken: Scan, voxel: F64 = 1.0) -> View {
+  view.parse(taken.encode(), voxel) catch scan.Problem(_) { panic("an encoded scan can be read") }
+}
+
+pub fn views_of(scans: [Scan], voxel: F64 = 1.0) -> List<View> {
+  scans.map(taken => view_of(taken, voxel) catch _ { panic("the tests' shapes are within reach") })
+}
