@@ -2,9 +2,11 @@ import random
 import vectors { vec3 }
 import ./bounds { everywhere }
 import ./mesh
-import ./plain { Scene, any_direction, any_scene, flatten, one_of }
-import ./testing/meshes { map_three }
+import ./plain { Scene }
+import ./testing/chance { any_direction, one_of }
+import ./testing/meshes { Flat, flatten, map_three }
 import ./testing/scans { scan_on_bench, views_of }
+import ./testing/scenes { any_bounds, any_scene }
 import ./testing/shapes { Brick }
 
 // Awkward scans, some of which are repeated from a pose that's right or is well off.
@@ -29,7 +31,7 @@ fn disputed_scene(seed: u64) -> Scene {
   scene
 }
 
-fn triangles_of(flat: plain.Flat) -> Set<[grid.Point; 3]> {
+fn triangles_of(flat: Flat) -> Set<[grid.Point; 3]> {
   Set.of(flat.triangles.map(triangle => map_three(triangle, number => flat.vertices[number])))
 }
 
@@ -39,7 +41,7 @@ test "carving gives the plain version's scores and mesh, which is part of the wh
 ) {
   set_time_limit(120s)
   scene = disputed_scene(seed)
-  faces = if has_box { scene.any_bounds(seed) } else { everywhere }
+  faces = if has_box { any_bounds(scene, seed) } else { everywhere }
   views = views_of(scene.scans, scene.voxel)
   var fused = field.fuse(views, scene.min_scans, faces)
   scores = carve(edit fused, views)

@@ -1,6 +1,7 @@
 import vectors { vec3 }
-import ./plain { one_of }
+import ./plain
 import ./scan { Scan }
+import ./testing/chance { one_of }
 import ./testing/scans { scan_of, scans_around, views_of }
 import ./testing/shapes { distance_to_ball, distance_to_box }
 

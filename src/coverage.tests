@@ -1,5 +1,6 @@
-import ./plain { any_scene }
+import ./plain
 import ./testing/scans { floor_scan, view_of, views_of }
+import ./testing/scenes { any_scene }
 
 fn blocks_of(clusters: [Cluster]) -> Set<Point> {
   var blocks = Set<Point>()

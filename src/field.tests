@@ -2,31 +2,12 @@ import random
 import vectors { vec3 }
 import ./grid { point }
 import ./mesh
-import ./plain { Scene }
-import ./scan { Scan }
 import ./scanner
+import ./testing/meshes { Flat, flatten }
 import ./testing/scans { ball_scans, views_of }
 
-fn mesh_of(views: [View], min_scans: MinScans) -> plain.Flat {
-  plain.flatten(mesh.extract(fuse(views, min_scans)))
-}
-
-// The plain version asks every scan about every point of a box that's larger than the ball.
-fn expect_plain_mesh(scans: [Scan], voxel: F64, min_scans: MinScans) {
-  scene = Scene { scans, voxel, min_scans, center: point(0, 0, 0), spread: 24 }
-  found = mesh_of(views_of(scans, voxel), min_scans)
-  expect found.triangles.size > 0 and found == plain.triangulate(scene.samples())
-}
-
-test "leaving out the blocks far from the surface loses nothing" {
-  var scans = ball_scans(5, each(7, 20))
-  scanner.add_noise(edit scans[0], 0.4, 1)
-  expect_plain_mesh(scans, 0.5, each(1, 2))
-}
-
-test "nor does it with a wide lens close up" {
-  camera = scanner.aim(vec3(3.0, each(0.0, 5.0), 6.0), vec3(0.0, 0.0, 0.0), 30.0, each(6, 31), 17)
-  expect_plain_mesh([scanner.capture(camera, at => at.z, at => at.length() < 12.0)], 1.0, 1)
+fn mesh_of(views: [View], min_scans: MinScans) -> Flat {
+  flatten(mesh.extract(fuse(views, min_scans)))
 }
 
 test "only a layer of blocks along a floor is stored" {
@@ -82,15 +63,4 @@ test "a file with any pixels, and any byte damaged, is fused or refused" (
   file[Int(place) % file.size] = byte
   placed = view.parse(file, 1.0) catch _ { return }
   _ = mesh.extract(fuse([placed], 1))
-}
-
-test "a scan whose unit is almost nothing has a surface at its scanner, as in the plain version" {
-  camera = scanner.aim(vec3(0.0, 0.0, 1.5), vec3(0.0, 0.0, -10.0), 2.0, 400, 400)
-  odd = Scan { camera, unit: each(1e-30, 1e-300, 5e-324), depths: List.filled(400 * 400, u16(9)) }
-  floor = scanner.capture(
-    scanner.aim(vec3(0.0, 0.0, 99.0), vec3(0.0, 0.0, 0.0), 20.0, 20, 20),
-    at => at.z + 2.5,
-    _ => true,
-  )
-  expect_plain_mesh([odd, floor], 2.0, 1)
 }

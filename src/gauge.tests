@@ -1,7 +1,8 @@
 import ./grid { point, position_in_block }
-import ./plain { any_scene }
+import ./plain
 import ./tally { unknown }
 import ./testing/scans { floor_scan, scan_of, view_of, views_of }
+import ./testing/scenes { any_scene }
 
 // Measures the place that's `lift` above a point of the grid.
 fn subtotal_at(view: View, at: Point, lift: F32 = 0.0) -> Subtotal {

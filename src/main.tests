@@ -4,9 +4,10 @@ import vectors { Vec3, vec3 }
 import server/scenarios {
   CommandResult, check_all_or_nothing, read_file, read_file_bytes, run_command, write_file,
 }
-import ./plain { any_direction, one_of }
+import ./plain
 import ./scan { Scan }
 import ./scanner
+import ./testing/chance { any_direction, one_of }
 import ./testing/meshes { Model, read_ply }
 import ./testing/scans {
   any_relief_scan, ball_scans, dome_scans, level_camera, scan_of, scan_on_bench, scans_around,

@@ -7,11 +7,12 @@ import vectors { Vec3, vec3 }
 import extra/space { Affine, Mat3 }
 import ./coverage
 import ./grid { Point, block_side, point }
-import ./plain { any_direction, one_of }
+import ./plain
 import ./scan { Camera, Lens, Scan }
 import ./slab { Slab }
 import ./view { View }
 import ./window { Window, half_side }
+import ./testing/chance { any_direction, one_of }
 import ./testing/scans { views_of }
 
 // A scan of a small piece of a plane, and a block near it. A voxel is 1 mm.

@@ -2,9 +2,9 @@ import sim
 import tasks
 import ./block { Block, Sides }
 import ./grid { PointSet }
-import ./plain { Flat, flatten }
+import ./plain
 import ./testing/fields { field_from, tangle }
-import ./testing/meshes { map_three }
+import ./testing/meshes { Flat, flatten, map_three }
 
 fn sides_of(flat: Flat) -> List<(Size, Size)> {
   flat.triangles.flat_map(([a, b, c]) => [(a, b), (b, c), (c, a)])

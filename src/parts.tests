@@ -9,17 +9,18 @@ import ./field
 import ./grid
 import ./mesh
 import ./openings
-import ./plain { any_direction, one_of }
 import ./scan { Scan, Side }
 import ./scanner
 import ./tally { MinScans, steps_per_voxel }
+import ./testing/chance { any_direction, one_of }
+import ./testing/meshes { flatten }
 import ./testing/scans { level_camera, scans_around, views_of }
 import ./testing/shapes {
   distance_to_box, distance_to_bracket, distance_to_drilled_plate, distance_to_slotted_plate,
 }
 
 fn vertices_of(scans: [Scan], min_scans: MinScans) -> List<Vec3<F64>> {
-  found = plain.flatten(mesh.extract(field.fuse(views_of(scans), min_scans)))
+  found = flatten(mesh.extract(field.fuse(views_of(scans), min_scans)))
   found.vertices.map(at => at.to_vector() / steps_per_voxel)
 }
 
@@ -219,7 +220,7 @@ test "the faces beside an inside corner are closed, at any tilt and however the 
   )
 
   // The bracket's outer corners are seen by too few of the scans to be sure of closing.
-  found = plain.flatten(mesh.extract(field.fuse(views_of(scans), 2)))
+  found = flatten(mesh.extract(field.fuse(views_of(scans), 2)))
   expect found.vertices.any(at => placing.is_beside_corner(at))
   expect not found.rim.any(edge => placing.is_beside_corner(edge.from.position))
 }

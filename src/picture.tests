@@ -1,6 +1,7 @@
-import ./plain { any_scene }
+import ./plain
 import ./scan { Camera }
 import ./testing/scans { floor_scan, picture_of }
+import ./testing/scenes { any_scene }
 
 // Returns the depth and the facing at one of the scan's own columns and rows.
 fn Picture.at(self, column: Int, row: Int) -> (u16, u8) {

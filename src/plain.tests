@@ -1,22 +1,16 @@
-// The plain version of the whole job, and tests that the real one gives exactly its mesh.
+// The plain version of the whole job, which states its rules in the order that a run applies them.
 //
 // It asks every scan about every point, one at a time, and skips nothing. Its floats are rounded in
 // the same order as the real one's, so the two have to agree to the last bit. It has its own sums,
 // tetrahedra and vertices, so that no slip in the real ones can change both sides.
-import random { Rng }
 import vectors { Vec3, vec3 }
-import ./bounds { Bounds, everywhere }
-import ./field
+import ./bounds { Bounds }
 import ./grid { Point, Voxel, point }
-import ./mesh { Mesh, RimEdge, Vertex }
-import ./sample
+import ./mesh { RimEdge, Vertex }
 import ./scan { Camera, Scan }
-import ./scanner
 import ./score { Score }
 import ./tally { MinScans, Reading, Sample, Vote }
-import ./testing/meshes { map_three }
-import ./testing/scans { scans_around, views_of }
-import ./testing/shapes { distance_to_slotted_plate }
+import ./testing/meshes { Flat, map_three }
 
 // Returns the scan that `--shrink n` stands for.
 pub fn shrunk(scan: Scan, n: Int) -> Scan {
@@ -42,6 +36,12 @@ pub fn shrunk(scan: Scan, n: Int) -> Scan {
   Scan { camera, unit: scan.unit, depths }
 }
 
+fn corner_depths(scan: Scan, column: Int, row: Int) -> [F32; 4] {
+  upper = scan.depths[row * scan.camera.width + column..]
+  lower = upper[scan.camera.width..]
+  [F32(upper[0]), F32(upper[1]), F32(lower[0]), F32(lower[1])]
+}
+
 // Returns the facing of the patch whose top left pixel is here, or 0 if it isn't evidence.
 pub fn facing(scan: Scan, voxel: Voxel, column: Int, row: Int) -> u8 {
   lens = scan.camera.lens
@@ -56,6 +56,10 @@ pub fn facing(scan: Scan, voxel: Voxel, column: Int, row: Int) -> u8 {
   second = steepness(ray, depth, (d - c) * F32(lens.focal_x), (d - b) * F32(lens.focal_y))
   cosine = depth / ((if first > second { first } else { second }) * ray.length_squared()).sqrt()
   if cosine >= 0.3 { u8((cosine * 255.0 + 0.5).to_int_clamped(0, 255)) } else { 0 }
+}
+
+fn steepness(ray: Vec3<F32>, depth: F32, slope_x: F32, slope_y: F32) -> F32 {
+  vec3(-slope_x, -slope_y, depth + ray.x * slope_x + ray.y * slope_y).length_squared()
 }
 
 // Returns how many of a scan's patches have four readings, and how many of those are too steep.
@@ -87,16 +91,6 @@ pub fn count_coarse(scan: Scan, voxel: Voxel) -> Int {
   }
 
   count
-}
-
-fn corner_depths(scan: Scan, column: Int, row: Int) -> [F32; 4] {
-  upper = scan.depths[row * scan.camera.width + column..]
-  lower = upper[scan.camera.width..]
-  [F32(upper[0]), F32(upper[1]), F32(lower[0]), F32(lower[1])]
-}
-
-fn steepness(ray: Vec3<F32>, depth: F32, slope_x: F32, slope_y: F32) -> F32 {
-  vec3(-slope_x, -slope_y, depth + ray.x * slope_x + ray.y * slope_y).length_squared()
 }
 
 // Calls `visit` with each point from `low` to `high` that's in line with a patch that's evidence,
@@ -135,17 +129,14 @@ pub fn each_reading(scan: Scan, voxel: Voxel, low: Point, high: Point, visit: fn
   })
 }
 
-pub fn vote(scan: Scan, voxel: Voxel, at: Point) -> Vote {
-  var cast = Vote.abstain
-  each_in_sight(scan, voxel, at, at, (_, distance, _) => {
-    if distance >= 3.0 { cast = :against } else if distance > -2.0 { cast = :in_favor }
-  })
-
-  cast
-}
-
 // Scans whose readings are all for points that are within `spread` of `center` along each axis.
-pub data Scene { scans: List<Scan>, voxel: Voxel, min_scans: MinScans, center: Point, spread: Int }
+pub data Scene {
+  scans: List<Scan>,
+  voxel: Voxel,
+  min_scans: MinScans,
+  center: Point = point(0, 0, 0),
+  spread: Int,
+}
 
 // Returns the readings of each point that enough scans measured.
 pub fn Scene.evidence(self) -> Map<Point, List<Reading>> {
@@ -166,7 +157,21 @@ pub fn Scene.evidence(self) -> Map<Point, List<Reading>> {
   readings
 }
 
-// Returns the known points.
+fn average(readings: [Reading]) -> Sample {
+  total = readings.sum(each => Int(each.distance) * Int(each.weight))
+  i16(total / readings.sum(each => Int(each.weight)))
+}
+
+pub fn sample_of(readings: [Reading]) -> Sample { min(average(readings), 512) }
+
+// True if some scan has the point right beside the surface.
+pub fn is_anchored(readings: [Reading]) -> Bool {
+  (low, high) = if average(readings) < 0 { (-160, 224) } else { (0, 160) }
+  readings.any(each => low <= each.distance <= high)
+}
+
+// Returns the known points. An inside one isn't if it's next to an outside one, and neither of them
+// is anchored.
 pub fn Scene.samples(self) -> Map<Point, Sample> {
   evidence = @evidence()
   var samples = Map.of_pairs(evidence.map((at, found) => (at, sample_of(found))))
@@ -181,27 +186,8 @@ pub fn Scene.samples(self) -> Map<Point, Sample> {
   samples
 }
 
-pub fn is_anchored(readings: [Reading]) -> Bool {
-  (low, high) = if average(readings) < 0 { (-160, 224) } else { (0, 160) }
-  readings.any(each => low <= each.distance <= high)
-}
-
-pub fn sample_of(readings: [Reading]) -> Sample { min(average(readings), 512) }
-
-fn average(readings: [Reading]) -> Sample {
-  total = readings.sum(each => Int(each.distance) * Int(each.weight))
-  i16(total / readings.sum(each => Int(each.weight)))
-}
-
-pub data Flat {
-  vertices: List<Point> = [],
-  triangles: List<[Size; 3]> = [],
-  rim: List<RimEdge> = [],
-}
-
-// The file lists vertices and triangles by block, and then by z, y and x.
-fn file_order(at: Point) -> (Point, Point) {
-  (point(at.x.floor_div(8), at.y.floor_div(8), at.z.floor_div(8)), point(at.z, at.y, at.x))
+fn sample_at(samples: Map<Point, Sample>, at: Point) -> Sample {
+  samples.get(at) else panic("a known cube's corners are known")
 }
 
 // Returns the set of a cube's corners that are inside, or none if one of them is unknown.
@@ -213,6 +199,57 @@ pub fn inside_corners(samples: Map<Point, Sample>, cube: Point) -> Int? {
   }
 
   inside
+}
+
+// Returns the cubes that would get triangles, and are within a box's faces.
+pub fn cut_cubes(samples: Map<Point, Sample>, faces: Bounds) -> List<Point> {
+  Bounds { low, high } = faces
+  samples.keys().filter(cube => {
+    low.x <= cube.x < high.x
+      and low.y <= cube.y < high.y
+      and low.z <= cube.z < high.z
+      and inside_corners(samples, cube) is some(1..=254)
+  })
+}
+
+fn corners_of(cube: Point) -> List<Point> {
+  List.filled_by(8, corner => cube.plus(point(corner & 1, (corner >> 1) & 1, corner >> 2)))
+}
+
+pub fn vote(scan: Scan, voxel: Voxel, at: Point) -> Vote {
+  var cast = Vote.abstain
+  each_in_sight(scan, voxel, at, at, (_, distance, _) => {
+    if distance >= 3.0 { cast = :against } else if distance > -2.0 { cast = :in_favor }
+  })
+
+  cast
+}
+
+// Returns each scan's vote at each of the cubes' corners that's inside the part.
+pub fn Scene.votes(self, samples: Map<Point, Sample>, cubes: [Point]) -> Map<Point, List<Vote>> {
+  points = Set.of(cubes.flat_map(corners_of)).keys().filter(at => sample_at(samples, at) < 0)
+  Map.of(points, at => (at, @scans.map(each => vote(each, @voxel, at))))
+}
+
+fn is_outvoted(votes: [Vote]) -> Bool {
+  votes.count(each => each == :against) > votes.count(each => each == :in_favor)
+}
+
+// Returns the cubes that have no outvoted corner.
+pub fn standing(cubes: [Point], votes: Map<Point, List<Vote>>) -> List<Point> {
+  cubes.filter(
+    cube => not corners_of(cube).any(at => votes.get(at) is some(cast) and is_outvoted(cast))
+  )
+}
+
+pub fn score_of(votes: Map<Point, List<Vote>>, voter: Size) -> Score {
+  Score {
+    votes: votes.count((_, cast) => cast[voter] != :abstain),
+    lost: votes.count((_, cast) => {
+      cast[voter] == :in_favor and is_outvoted(cast)
+        or cast[voter] == :against and not is_outvoted(cast)
+    }),
+  }
 }
 
 // The grid points at an edge's ends, with the lower one first.
@@ -265,54 +302,13 @@ pub fn crossing(start: Sample, end: Sample) -> u8 {
   u8(((near * 256 + (near + far) / 2) / (near + far)).clamp(1, 255))
 }
 
-fn sample_at(samples: Map<Point, Sample>, at: Point) -> Sample {
-  samples.get(at) else panic("a known cube's corners are known")
+// The file lists vertices and triangles by block, and then by z, y and x.
+fn file_order(at: Point) -> (Point, Point) {
+  (point(at.x.floor_div(8), at.y.floor_div(8), at.z.floor_div(8)), point(at.z, at.y, at.x))
 }
 
 pub fn triangulate(samples: Map<Point, Sample>) -> Flat {
   triangulate_cubes(samples, samples.keys())
-}
-
-// Returns the cubes that would get triangles, and are within a box's faces.
-pub fn cut_cubes(samples: Map<Point, Sample>, faces: Bounds) -> List<Point> {
-  Bounds { low, high } = faces
-  samples.keys().filter(cube => {
-    low.x <= cube.x < high.x
-      and low.y <= cube.y < high.y
-      and low.z <= cube.z < high.z
-      and inside_corners(samples, cube) is some(1..=254)
-  })
-}
-
-fn corners_of(cube: Point) -> List<Point> {
-  List.filled_by(8, corner => cube.plus(point(corner & 1, (corner >> 1) & 1, corner >> 2)))
-}
-
-// Returns each scan's vote at each of the cubes' corners that's inside the part.
-pub fn Scene.votes(self, samples: Map<Point, Sample>, cubes: [Point]) -> Map<Point, List<Vote>> {
-  points = Set.of(cubes.flat_map(corners_of)).keys().filter(at => sample_at(samples, at) < 0)
-  Map.of(points, at => (at, @scans.map(each => vote(each, @voxel, at))))
-}
-
-fn is_outvoted(votes: [Vote]) -> Bool {
-  votes.count(each => each == :against) > votes.count(each => each == :in_favor)
-}
-
-// Returns the cubes that have no outvoted corner.
-pub fn standing(cubes: [Point], votes: Map<Point, List<Vote>>) -> List<Point> {
-  cubes.filter(
-    cube => not corners_of(cube).any(at => votes.get(at) is some(cast) and is_outvoted(cast))
-  )
-}
-
-pub fn score_of(votes: Map<Point, List<Vote>>, voter: Size) -> Score {
-  Score {
-    votes: votes.count((_, cast) => cast[voter] != :abstain),
-    lost: votes.count((_, cast) => {
-      cast[voter] == :in_favor and is_outvoted(cast)
-        or cast[voter] == :against and not is_outvoted(cast)
-    }),
-  }
 }
 
 pub fn triangulate_cubes(samples: Map<Point, Sample>, cubes: [Point]) -> Flat {
@@ -338,164 +334,4 @@ pub fn triangulate_cubes(samples: Map<Point, Sample>, cubes: [Point]) -> Flat {
   })
 
   flat
-}
-
-pub fn flatten(surface: Mesh) -> Flat {
-  var flat = Flat { rim: surface.rim() }
-  for index in 0..surface.piece_count() {
-    surface.each_vertex_group(index, (group, count) => {
-      for k in 0..count { flat.vertices.push(group.position(k)) }
-    })
-
-    surface.each_triangle(index, triangle => flat.triangles.push(triangle))
-  }
-
-  expect flat.vertices.size == surface.vertex_count
-  expect flat.triangles.size == surface.triangle_count
-  flat
-}
-
-// Returns a few scans of a small shape, with whatever makes scans hard to fuse: lenses that are
-// wide or off center, coarse or fine pixels, noise, stray pixels and poses that are a little wrong.
-pub fn any_scene(seed: u64) -> Scene {
-  var rng = random.new(seed)
-  shape = rng.below(5)
-  tilt = any_direction(edit rng)
-  far = one_of(edit rng, [0, 0, 0, 30_000])
-  center = point(rng.below(16) + far, rng.below(16) - far, rng.below(16) - 8)
-  voxel = one_of(edit rng, [1.0, 1.0, 0.7, 1.3])
-  scans = List.filled_by(2 + rng.below(3), index => {
-    range = one_of(edit rng, [11.0, 25.0, 80.0, 900.0])
-    eye = (tilt * one_of(edit rng, [0.0, 1.0, 2.0]) + any_direction(edit rng)).normalize_or_zero()
-    side = one_of(edit rng, [6, 14, 27, 50, 75, 130])
-    var camera = scanner.aim(eye * range, Vec3.zero(), 22.0, side, side + rng.below(9))
-    camera.lens.focal_y *= one_of(edit rng, [1.0, 1.0, 0.6, 1.5])
-    camera.lens.center_x += F64(side) * one_of(edit rng, [0.0, 0.0, 0.3])
-
-    var scan = scanner.capture(camera, at => distance_to(shape, tilt, at), at => at.length() < 9.0)
-    scanner.add_noise(edit scan, one_of(edit rng, [0.0, 0.03, 0.2]), seed +% u64(index))
-    for _ in 0..rng.below(4) {
-      scan.depths[rng.below(scan.depths.size)] = u16.wrap(rng.next())
-    }
-
-    error = any_direction(edit rng) * one_of(edit rng, [0.0, 0.0, 0.3, 2.0])
-    scan.camera.pose.at += center.to_vector() * voxel + error
-    scan
-  })
-
-  Scene { scans, voxel, min_scans: one_of(edit rng, [1, 2]), center, spread: 27 }
-}
-
-// Returns a box whose faces often cut the scene's shape, and are sometimes a block's border.
-pub fn Scene.any_bounds(self, seed: u64) -> Bounds {
-  var rng = random.new(~seed)
-  Bounds {
-    low: @center.plus(point(1 - rng.below(14), 1 - rng.below(14), 1 - rng.below(14))),
-    high: @center.plus(point(rng.below(14), rng.below(14), rng.below(14))),
-  }
-}
-
-fn distance_to(shape: Int, up: Vec3<F64>, at: Vec3<F64>) -> F64 {
-  height = at.dot(up)
-  match shape {
-    0 => at.length() - 7.0                                  // A ball
-    1 => height                                             // A floor
-    2 => height.abs() - 0.8                                 // A thin wall
-    3 => min(height + 3.0, (at - up * 2.0).length() - 2.5)  // A ball that hides part of a floor
-    else => 0.6 * (height + 1.5 * (0.7 * at.x).sin())       // Ribs
-  }
-}
-
-pub fn any_direction(edit rng: Rng) -> Vec3<F64> {
-  vec3(rng.normal(), rng.normal(), rng.normal()).normalize_or_zero()
-}
-
-pub fn one_of<T: Copy>(edit rng: Rng, choices: [T]) -> T { choices[rng.below(choices.size)] }
-
-// Returns how many triangles the scene has.
-fn expect_plain_mesh(scene: Scene) -> Size {
-  found = flatten(mesh.extract(field.fuse(views_of(scene.scans, scene.voxel), scene.min_scans)))
-  expect found == triangulate(scene.samples())
-  found.triangles.size
-}
-
-test "awkward scans give the plain version's mesh" (seed: u64) {
-  set_time_limit(120s)
-  _ = expect_plain_mesh(any_scene(seed))
-}
-
-// A plate with a slot, near the corner where eight blocks meet, so that its air is at their
-// borders.
-fn slotted_scene(seed: u64) -> Scene {
-  var rng = random.new(seed)
-  middle = any_direction(edit rng) - vec3(0.5, 0.5, 0.5)
-  (turn, scale) = (rng.below(3), 0.7 + 0.6 * rng.float())
-  scans = scans_around(24, 36, 0.5, at => {
-    Vec3 { x, y, z } = (at - middle) / scale
-    turned = [vec3(x, y, z), vec3(y, z, x), vec3(z, x, y)][turn]
-    distance_to_slotted_plate(turned, 5.0, 7.0) * scale
-  })
-
-  Scene { scans, voxel: 1.0, min_scans: 2, center: point(0, 0, 0), spread: 18 }
-}
-
-// In scene 22, a point is false metal only because of a neighbor that's beyond one of the boxes.
-test "a slot loses the plain version's false metal, wherever a box's faces are" {
-  set_time_limit(120s)
-  scene = slotted_scene(u64(each(12..24)))
-  (views, samples) = (views_of(scene.scans), scene.samples())
-  var boxes: List<Bounds> = [everywhere]
-  for axis in [point(1, 0, 0), point(0, 1, 0), point(0, 0, 1)] {
-    for plane in -2..=1 {
-      boxes.push(Bounds {
-        low: point(-4, -4, -4).plus(axis.times(plane + 4)),
-        high: point(4, 4, 4),
-      })
-
-      boxes.push(Bounds {
-        low: point(-4, -4, -4),
-        high: point(4, 4, 4).plus(axis.times(plane - 4)),
-      })
-    }
-  }
-
-  for faces in boxes {
-    found = flatten(mesh.extract(field.fuse(views, scene.min_scans, faces)))
-    expect found == triangulate_cubes(samples, cut_cubes(samples, faces))
-  }
-}
-
-test "so does the sample cover" {
-  set_time_limit(120s)
-  scans = List.filled_by(6, index => sample.cover_scan(index, 6, 120))
-  expect expect_plain_mesh(Scene {
-    scans,
-    voxel: 6.0,
-    min_scans: 2,
-    center: point(0, 0, 0),
-    spread: 40,
-  }) > 10_000
-}
-
-test "so do hundreds of scans of one place, whose sums outgrow 32 bits" {
-  set_time_limit(120s)
-  camera = scanner.aim(vec3(0.0, 0.0, 100.0), Vec3.zero(), 3.0, 4, 4)
-  near = scanner.capture(camera, at => at.z - 1.9, _ => true)
-  far = scanner.capture(camera, at => at.z + 1.9, _ => true)
-  scans = List.filled(700, far) + List.filled(20, near)
-  expect expect_plain_mesh(Scene {
-    scans,
-    voxel: 1.0,
-    min_scans: 2,
-    center: point(0, 0, 0),
-    spread: 7,
-  }) > 0
-}
-
-test "a box leaves just those of the plain version's cubes that are within it" (seed: u64) {
-  set_time_limit(120s)
-  scene = any_scene(seed)
-  (faces, samples) = (scene.any_bounds(seed), scene.samples())
-  fused = field.fuse(views_of(scene.scans, scene.voxel), scene.min_scans, faces)
-  expect flatten(mesh.extract(fused)) == triangulate_cubes(samples, cut_cubes(samples, faces))
 }

@@ -1,8 +1,7 @@
 import ./grid { block_side, point }
 import ./mirror { Axis }
-import ./plain
 import ./testing/fields { field_from, field_of, tangle }
-import ./testing/meshes { Model, read_ply }
+import ./testing/meshes { Model, flatten, read_ply }
 
 fn encode(mesh: Mesh, voxel: Voxel, plane: Mirror? = none) -> List<u8> {
   var file = List<u8>()
@@ -12,7 +11,7 @@ fn encode(mesh: Mesh, voxel: Voxel, plane: Mirror? = none) -> List<u8> {
 
 test "the file has the mesh's vertices in millimeters, and its triangles" (seed: u64) {
   surface = mesh.extract(field_from(tangle(seed, 2)))
-  flat = plain.flatten(surface)
+  flat = flatten(surface)
   model = read_ply(encode(surface, 0.5))
   expect model.vertices == flat.vertices.map(position => position.to_vector() / 512.0)
   expect model.triangles == flat.triangles
@@ -21,7 +20,7 @@ test "the file has the mesh's vertices in millimeters, and its triangles" (seed:
 test "so does one of several parts" {
   surface =
     mesh.extract(field_of(point(0, 0, 0), point(80, 80, 1), at => i16(at.x % 9 + 50 - 99 * at.z)))
-  flat = plain.flatten(surface)
+  flat = flatten(surface)
   model = read_ply(encode(surface, 1.0))
   expect surface.piece_count() > part_size
   expect model.vertices == flat.vertices.map(position => position.to_vector() / 256.0)
@@ -87,7 +86,7 @@ test "an image is held just when the file has each vertex in its place, and each
 ) {
   for center in [point(0, 0, 0), point(499, -499, 499), far_corner] {
     surface = mesh.extract(field_from(tangle(seed, 2, center)))
-    positions = plain.flatten(surface).vertices
+    positions = flatten(surface).vertices
     from = center.times(block_side).to_vector().component(Int(axis))
     for voxel in [0.13, 1.0, 1.03] {
       for to in [7980.3, -15_990.1, 31_990.7, -50_000.3, 65_536.1, 80_000.1, -1_000_000.3] {

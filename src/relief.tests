@@ -1,5 +1,5 @@
-import ./plain { any_scene }
 import ./testing/scans { picture_of }
+import ./testing/scenes { any_scene }
 
 test "a tile's summary is the same from its cells as from its patches" (seed: u64) {
   scene = any_scene(seed)

@@ -1,6 +1,7 @@
 import ./grid { index_in_block }
-import ./plain { any_scene }
+import ./plain
 import ./testing/scans { floor_scan, view_of, views_of }
+import ./testing/scenes { any_scene }
 
 test "no scan has a reading on a side that its own slab rules out" (seed: u64) {
   set_time_limit(120s)

@@ -1,5 +1,29 @@
 // Meshes as plain lists, which a test can compare and measure.
 import vectors { Vec3, vec3 }
+import ../grid { Point }
+import ../mesh { Mesh, RimEdge }
+
+// A mesh with no pieces. Its positions are in 256ths of a voxel.
+pub data Flat {
+  vertices: List<Point> = [],
+  triangles: List<[Size; 3]> = [],
+  rim: List<RimEdge> = [],
+}
+
+pub fn flatten(surface: Mesh) -> Flat {
+  var flat = Flat { rim: surface.rim() }
+  for index in 0..surface.piece_count() {
+    surface.each_vertex_group(index, (group, count) => {
+      for k in 0..count { flat.vertices.push(group.position(k)) }
+    })
+
+    surface.each_triangle(index, triangle => flat.triangles.push(triangle))
+  }
+
+  expect flat.vertices.size == surface.vertex_count
+  expect flat.triangles.size == surface.triangle_count
+  flat
+}
 
 // A mesh as it's read back from a PLY file.
 pub data Model { vertices: List<Vec3<F64>>, triangles: List<[Size; 3]> }
