@@ -5,7 +5,7 @@ import ./mesh
 import ./plain { Scene }
 import ./testing/chance { any_direction, one_of }
 import ./testing/meshes { Flat, flatten, map_three }
-import ./testing/scans { scan_on_bench, views_of }
+import ./testing/scans { bench_scans, spiral, views_of }
 import ./testing/scenes { any_bounds, any_scene }
 import ./testing/shapes { Brick }
 
@@ -65,9 +65,7 @@ fn carve_small_brick(seed: u64) -> (List<F64>, List<Score>) {
   center = vec3(rng.float(), rng.float(), 0.0)
   brick = Brick { center, corner, turn: if rng.chance(0.5) { 0.0 } else { rng.float() } }
   count = one_of(edit rng, [12, 16, 24])
-  views = views_of(
-    List.filled_by(count, k => scan_on_bench(k, count, 24.0, 48, at => brick.distance(at)))
-  )
+  views = views_of(bench_scans(spiral(count, 0.1), 48, 24.0, at => brick.distance(at)))
 
   whole = field.fuse(views, 2)
   var carved = copy whole, distances = List<F64>()

@@ -2,7 +2,7 @@ import vectors { vec3 }
 import ./plain
 import ./scan { Scan }
 import ./testing/chance { one_of }
-import ./testing/scans { scan_of, scans_around, views_of }
+import ./testing/scans { level_rig, scan_of, spiral, views_of }
 import ./testing/shapes { distance_to_ball, distance_to_box }
 
 fn census_of(taken: Scan, voxel: F64 = 1.0) -> Census { views_of([taken], voxel)[0].census }
@@ -98,7 +98,7 @@ test "a few stray pixels aren't noise" {
 
 test "nor are the curves and edges of a part that's only a few pixels across" {
   (gap, is_ball) = (each(0.5, 1.0, 1.5, 2.0, 3.0, 4.0), each(true, false))
-  scans = scans_around(24, 44, gap, at => {
+  scans = level_rig(44, gap).scan(spiral(24), at => {
     if is_ball { distance_to_ball(at) } else { distance_to_box(at, vec3(6.0, 5.0, 4.0)) }
   })
 

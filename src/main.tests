@@ -10,7 +10,7 @@ import ./scanner
 import ./testing/chance { any_direction, one_of }
 import ./testing/meshes { Model, read_ply }
 import ./testing/scans {
-  any_relief_scan, ball_scans, dome_scans, level_camera, scan_of, scan_on_bench, scans_around,
+  Rig, any_relief_scan, ball_scans, bench_scans, dome_scans, level_rig, scan_of, spiral, with_noise,
 }
 import ./testing/shapes {
   Brick, ball_center, ball_radius, distance_to_ball, distance_to_box, distance_to_bracket,
@@ -66,9 +66,8 @@ test "gaps in the evidence are listed, and more scans close them" with scenarios
 
 test "averaging takes out most of the scans' noise" with scenarios {
   with_tool(() => {
-    var scans = List.filled(16, scan_from(vec3(0.0, 0.0, 100.0), at => at.z - 0.4))
-    for index in 0..scans.size { scanner.add_noise(edit scans[index], 0.1, u64(index)) }
-    errors = fused(scans).vertices.map(at => (at.z - 0.4).abs())
+    floor = scan_from(vec3(0.0, 0.0, 100.0), at => at.z - 0.4)
+    errors = fused(with_noise(List.filled(16, floor), 0.1)).vertices.map(at => (at.z - 0.4).abs())
     expect errors.sum() / F64(errors.size) < 0.03
   })
 }
@@ -91,7 +90,7 @@ test "a thin wall that's scanned from both sides keeps its thickness" with scena
 
 test "so does one that has many more scans of its front than of its back" with scenarios {
   with_tool(() => {
-    eyes = List.filled_by(40, index => scanner.spiral_direction(index, 40, 0.9) * 100.0)
+    eyes = spiral(40, 0.9).map(direction => direction * 100.0)
       + [vec3(9.0, 0.0, -99.0), vec3(0.0, 9.0, -99.0)]
     model = fused(eyes.map(eye => scan_from(eye, at => (at.z - 0.3).abs() - 0.75)))
     heights = model.vertices.filter(at => at.xy().length() < 8.0).map(at => at.z - 0.3)
@@ -120,11 +119,7 @@ test "a thin sheet's mesh is on its faces, and within half a voxel of its free e
   set_time_limit(120s)
   (count, voxel) = each((6, 1.0), (24, 0.5), (24, 1.0), (60, 0.5), (60, 1.0))
   with_tool(() => {
-    scans = List.filled_by(count, index => {
-      eye = scanner.spiral_direction(index, count, -1.0) * 200.0
-      scanner.capture(scanner.aim(eye, Vec3.zero(), 22.0, 110, 110), distance_to_sheet, _ => true)
-    })
-
+    scans = Rig { side: 110, span: 22.0 }.scan(spiral(count), distance_to_sheet)
     vertices = fused(scans, "--voxel {voxel}").vertices
     expect vertices.all(at => distance_to_sheet(at).abs() < voxel / 2.0)
 
@@ -137,12 +132,7 @@ test "a thin sheet's mesh is on its faces, and within half a voxel of its free e
 test "a solid block comes out closed, with nothing in the air beside its edges" with scenarios {
   set_time_limit(120s)
   with_tool(() => {
-    scans = List.filled_by(60, index => {
-      eye = scanner.spiral_direction(index, 60, -1.0) * 200.0
-      scanner.capture(scanner.aim(eye, Vec3.zero(), 22.0, 44, 44), distance_to_block, _ => true)
-    })
-
-    model = fused(scans)
+    model = fused(Rig { side: 44, span: 22.0 }.scan(spiral(60), distance_to_block))
     expect model.vertices.all(at => distance_to_block(at).abs() < 0.5)
     expect model.vertices.size - model.triangles.size / 2 == 2
   })
@@ -155,7 +145,7 @@ fn distance_to_block(at: Vec3<F64>) -> F64 {
 test "a bolt hole goes through its plate" with scenarios {
   set_time_limit(120s)
   with_tool(() => {
-    model = fused(scans_around(60, 100, 0.5, at => distance_to_drilled_plate(at, 15.0)))
+    model = fused(level_rig(100, 0.5).scan(spiral(60), at => distance_to_drilled_plate(at, 15.0)))
     expect model.vertices.all(at => distance_to_drilled_plate(at, 15.0).abs() <= 1.2)
     expect model.vertices.any(at => at.xy().length() < 2.2 and at.z.abs() < 0.5)
   })
@@ -164,7 +154,8 @@ test "a bolt hole goes through its plate" with scenarios {
 test "so does a long slot" with scenarios {
   set_time_limit(120s)
   with_tool(() => {
-    model = fused(scans_around(60, 150, 0.5, at => distance_to_slotted_plate(at, 25.0, 30.0)))
+    model =
+      fused(level_rig(150, 0.5).scan(spiral(60), at => distance_to_slotted_plate(at, 25.0, 30.0)))
     expect model.vertices.all(at => distance_to_slotted_plate(at, 25.0, 30.0).abs() <= 1.2)
     expect model.vertices.any(at => at.xy().length() < 1.7 and at.z.abs() < 0.5)
   })
@@ -173,17 +164,11 @@ test "so does a long slot" with scenarios {
 test "a box in the middle of a bolt hole or a slot has nothing in it" with scenarios {
   (is_slot, count, box) = each((false, 50, "0,0,-2,1,1,2"), (true, 26, "-1,0,-2,2,1,2"))
   middle = vec3(0.5, 0.5, 0.0)
-  scans = List.filled_by(count, index => {
-    camera = level_camera(scanner.spiral_direction(index, count, -1.0), 16, 0.5, middle, 25.0)
-    scanner.capture(
-      camera,
-      at => if is_slot {
-        distance_to_slotted_plate(at - middle, 25.0, 30.0)
-      } else {
-        distance_to_drilled_plate(at - middle, 15.0)
-      },
-      _ => true,
-    )
+  rig = Rig { ..level_rig(16, 0.5), target: middle, range: 25.0 }
+  scans = rig.scan(spiral(count), at => if is_slot {
+    distance_to_slotted_plate(at - middle, 25.0, 30.0)
+  } else {
+    distance_to_drilled_plate(at - middle, 15.0)
   })
 
   with_tool(() => {
@@ -194,7 +179,7 @@ test "a box in the middle of a bolt hole or a slot has nothing in it" with scena
 
 test "an angle bracket that's turned 45 degrees comes out closed" with scenarios {
   set_time_limit(120s)
-  scans = scans_around(60, 150, 0.5, at => {
+  scans = level_rig(150, 0.5).scan(spiral(60), at => {
     distance_to_bracket(
       vec3(at.x + at.y, at.y - at.x, at.z * F64(2).sqrt()) / F64(2).sqrt(),
       26.0,
@@ -247,13 +232,8 @@ fn has_warning(ran: CommandResult) -> Bool {
 
 // A ball that's 16 mm across, in pixels that are 0.07 mm apart and have 0.15 mm of noise.
 fn noisy_ball_scans() -> List<Scan> {
-  List.filled_by(24, index => {
-    eye = ball_center + scanner.spiral_direction(index, 24, -1.0) * 200.0
-    camera = scanner.aim(eye, ball_center, 260.0 * 0.07, 260, 260)
-    var taken = scanner.capture(camera, distance_to_noisy_ball, _ => true)
-    scanner.add_noise(edit taken, 0.15, u64(index))
-    taken
-  })
+  rig = Rig { side: 260, span: 260.0 * 0.07, target: ball_center }
+  with_noise(rig.scan(spiral(24), distance_to_noisy_ball), 0.15)
 }
 
 fn distance_to_noisy_ball(at: Vec3<F64>) -> F64 { (at - ball_center).length() - 8.0 }
@@ -317,16 +297,9 @@ fn warnings_of(ran: CommandResult) -> List<Text> {
 // A 2 mm plate with 24 scans above and 4 below, in pixels that are 0.1 mm apart and have 0.05 mm of
 // noise.
 fn noisy_plate_scans() -> List<Scan> {
-  directions = List.filled_by(24, index => scanner.spiral_direction(index, 24, 0.1))
-    + List
-      .filled_by(4, index => scanner.spiral_direction(index, 4, 0.8))
-      .map(up => vec3(up.x, up.y, -up.z))
-  List.filled_by(directions.size, index => {
-    camera = level_camera(directions[index], 300, 0.1)
-    var taken = scanner.capture(camera, at => distance_to_box(at, vec3(10.0, 10.0, 1.0)), _ => true)
-    scanner.add_noise(edit taken, 0.05, u64(index))
-    taken
-  })
+  directions = spiral(24, 0.1) + spiral(4, 0.8).map(up => vec3(up.x, up.y, -up.z))
+  scans = level_rig(300, 0.1).scan(directions, at => distance_to_box(at, vec3(10.0, 10.0, 1.0)))
+  with_noise(scans, 0.05)
 }
 
 test "noise that would thicken a wall gets a warning, and --shrink 3 cures both" with scenarios {
@@ -392,7 +365,7 @@ fn distance_to_pinned_block(at: Vec3<F64>) -> F64 {
 test "scans whose pixels are too far apart to show a pin get a warning" with scenarios {
   set_time_limit(120s)
   factor = each(1, 3)
-  scans = scans_around(100, 36 * factor, 2.0 / F64(factor), distance_to_pinned_block)
+  scans = level_rig(36 * factor, 2.0 / F64(factor)).scan(spiral(100), distance_to_pinned_block)
   with_tool(() => {
     command = "fuse {save_scans(scans).join(" ")} -o out.ply"
     expect warnings_of(run_command("{command} --shrink {factor}")) == ["coarse"]
@@ -404,11 +377,7 @@ test "scans whose pixels are too far apart to show a pin get a warning" with sce
 }
 
 test "so do those that are too far apart to show a stain" with scenarios {
-  scans = List.filled_by(24, index => {
-    camera = level_camera(scanner.spiral_direction(index, 24, 0.1), 20, 2.0)
-    scanner.capture(camera, at => at.z - 0.3, at => at.xy().length() > 2.0)
-  })
-
+  scans = level_rig(20, 2.0).scan(spiral(24, 0.1), at => at.z - 0.3, at => at.xy().length() > 2.0)
   with_tool(() => {
     expect warnings_of(run_command("fuse {save_scans(scans).join(" ")} -o out.ply")) == ["coarse"]
   })
@@ -457,10 +426,10 @@ test "a 2 mm pin or a 4 mm stain is never lost in silence, however coarse the sc
   var rng = random.new(seed)
   (up, spot) = (any_direction(edit rng), any_direction(edit rng))
   (gap, has_pin) = (0.8 + 2.2 * rng.float() * rng.float(), rng.chance(0.5))
-  scans = List.filled_by(24, index => {
-    side = (24.0 / gap).to_int_clamped(8, 30)
-    scanner.capture(
-      level_camera(scanner.spiral_direction(index, 24, -1.0), side, gap, any_direction(edit rng)),
+  rig = level_rig((24.0 / gap).to_int_clamped(8, 30), gap)
+  scans = spiral(24).flat_map(direction => {
+    Rig { ..rig, target: any_direction(edit rng) }.scan(
+      [direction],
       at => {
         (height, aside) = ((at - spot).dot(up), (at - spot).cross(up).length())
         slab = distance_to_prism(aside - 10.0, (height + 2.0).abs() - 2.0)
@@ -851,7 +820,7 @@ test "clean scans of a 40 mm block on a bench lose nothing to --carve, and none 
     turn: each(0.0, 0.5),
   }
 
-  scans = List.filled_by(24, index => scan_on_bench(index, 24, 80.0, 120, at => brick.distance(at)))
+  scans = bench_scans(spiral(24, 0.1), 120, 80.0, at => brick.distance(at))
   with_tool(() => {
     whole = (run_command("fuse {save_scans(scans).join(" ")} -o out.ply"), saved_mesh())
     expect run_carve(scans) == whole.0 and saved_mesh() == whole.1

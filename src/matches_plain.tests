@@ -11,7 +11,7 @@ import ./scan { Scan }
 import ./scanner
 import ./testing/chance { any_direction }
 import ./testing/meshes { flatten }
-import ./testing/scans { ball_scans, scans_around, views_of }
+import ./testing/scans { ball_scans, level_rig, spiral, views_of }
 import ./testing/scenes { any_bounds, any_scene }
 import ./testing/shapes { distance_to_slotted_plate }
 
@@ -31,7 +31,7 @@ fn slotted_scene(seed: u64) -> Scene {
   var rng = random.new(seed)
   middle = any_direction(edit rng) - vec3(0.5, 0.5, 0.5)
   (turn, scale) = (rng.below(3), 0.7 + 0.6 * rng.float())
-  scans = scans_around(24, 36, 0.5, at => {
+  scans = level_rig(36, 0.5).scan(spiral(24), at => {
     Vec3 { x, y, z } = (at - middle) / scale
     turned = [vec3(x, y, z), vec3(y, z, x), vec3(z, x, y)][turn]
     distance_to_slotted_plate(turned, 5.0, 7.0) * scale

@@ -10,11 +10,10 @@ import ./grid
 import ./mesh
 import ./openings
 import ./scan { Scan, Side }
-import ./scanner
 import ./tally { MinScans, steps_per_voxel }
 import ./testing/chance { any_direction, one_of }
 import ./testing/meshes { flatten }
-import ./testing/scans { level_camera, scans_around, views_of }
+import ./testing/scans { Rig, level_rig, spiral, views_of }
 import ./testing/shapes {
   distance_to_box, distance_to_bracket, distance_to_drilled_plate, distance_to_slotted_plate,
 }
@@ -45,13 +44,10 @@ fn Wall.fused(
   min_scans: MinScans,
   edit rng: Rng,
 ) -> List<Vec3<F64>> {
-  var scans = List<Scan>()
-  for side in List.filled(fronts, @up) + List.filled(backs, -@up) {
-    eye = (side + any_direction(edit rng) * 0.7).normalize_or_zero() * 100.0
-    camera = scanner.aim(eye, Vec3.zero(), 20.0, 16, 16)
-    scans.push(scanner.capture(camera, at => @distance(at), _ => true))
-  }
-
+  directions = (List.filled(fronts, @up) + List.filled(backs, -@up)).map(
+    side => (side + any_direction(edit rng) * 0.7).normalize_or_zero()
+  )
+  scans = Rig { side: 16, span: 20.0, range: 100.0 }.scan(directions, at => @distance(at))
   vertices_of(scans, min_scans).filter(at => at.cross(@up).length() < 3.0)
 }
 
@@ -87,16 +83,13 @@ fn Wall.lists_stain(
   directions: [Vec3<F64>],
   side: Side,
 ) -> Bool {
-  scans = directions.map(direction => {
-    camera = scanner.aim(stain + direction * 200.0, stain, 14.0, side, side)
-    scanner.capture(
-      camera,
-      at => @distance(at),
-      at => {
-        (at - stain).length() < 12.0 and (@height(at) < 0.0 or (at - stain).length() > across / 2.0)
-      },
-    )
-  })
+  scans = Rig { side, span: 14.0, target: stain }.scan(
+    directions,
+    at => @distance(at),
+    at => {
+      (at - stain).length() < 12.0 and (@height(at) < 0.0 or (at - stain).length() > across / 2.0)
+    },
+  )
 
   openings.find(mesh.extract(field.fuse(views_of(scans), 2)).rim(), 1.0).any(opening => {
     opening.kind == :hole
@@ -115,8 +108,7 @@ test "a stain 4 voxels across is listed on a wall of 3 voxels or more, at any ti
   stain = vec3(rng.float(), rng.float(), rng.float())
   thickness = one_of(edit rng, [3.0, 3.0, 3.4, 4.0, 8.0])
   wall = Wall { up, middle: stain.dot(up) - thickness / 2.0, thickness }
-  count = one_of(edit rng, [24, 60])
-  directions = List.filled_by(count, index => scanner.spiral_direction(index, count, -1.0))
+  directions = spiral(one_of(edit rng, [24, 60]))
   expect wall.lists_stain(stain, 4.0, directions, one_of(edit rng, [12, 14, 28, 56, 96]))
 }
 
@@ -147,12 +139,10 @@ test "the mesh stays near a box's sharp edges, however many scans there are" (se
   // A thin plate's narrow face is hardly seen, so its edges are the least sure.
   (thickness, limit) = one_of(edit rng, [(2.0, 1.5), (4.0, 1.5), (10.0, 1.5)])
   corner = vec3(4.0 + 2.0 * rng.float(), 4.0 + 2.0 * rng.float(), thickness / 2.0)
-  count = one_of(edit rng, [12, 24, 60])
-  scans = List.filled_by(count, index => {
-    eye = scanner.spiral_direction(index, count, -1.0) * 200.0
-    camera = scanner.aim(eye, Vec3.zero(), 22.0, 44, 44)
-    scanner.capture(camera, at => distance_to_box(turn.apply(at - center), corner), _ => true)
-  })
+  scans = Rig { side: 44, span: 22.0 }.scan(
+    spiral(one_of(edit rng, [12, 24, 60])),
+    at => distance_to_box(turn.apply(at - center), corner),
+  )
 
   vertices = vertices_of(scans, 2).map(at => turn.apply(at - center))
   expect vertices.any(at => at.z > 0.5) and vertices.any(at => at.z < -0.5)
@@ -181,8 +171,8 @@ test "no surface is made in the air of a hole or a slot, at any size or tilt" (s
   var rng = random.new(seed)
   (placing, is_slot, wider) =
     (any_placing(edit rng), rng.chance(0.5), one_of(edit rng, [0.0, 2.0]) * rng.float())
-  scans =
-    scans_around(60, 56, 0.5, at => distance_to_cut_plate(placing.to_part(at), is_slot, wider))
+  scans = level_rig(56, 0.5)
+    .scan(spiral(60), at => distance_to_cut_plate(placing.to_part(at), is_slot, wider))
   vertices = vertices_of(scans, 2).map(at => placing.to_part(at))
   expect vertices.all(at => distance_to_cut_plate(at, is_slot, wider).abs() <= 1.2)
 
@@ -212,12 +202,8 @@ test "the faces beside an inside corner are closed, at any tilt and however the 
     placing.turn.transpose().apply(lean + any_direction(edit rng) * 0.3).normalize_or_zero()
   })
 
-  scans = (List.filled_by(60, index => scanner.spiral_direction(index, 60, -1.0)) + rescans).map(
-    direction => {
-      camera = level_camera(direction, (24.0 / gap).to_int_clamped(1, 48), gap)
-      scanner.capture(camera, at => distance_to_bracket(placing.to_part(at), 10.0, 14.0), _ => true)
-    }
-  )
+  scans = level_rig((24.0 / gap).to_int_clamped(1, 48), gap)
+    .scan(spiral(60) + rescans, at => distance_to_bracket(placing.to_part(at), 10.0, 14.0))
 
   // The bracket's outer corners are seen by too few of the scans to be sure of closing.
   found = flatten(mesh.extract(field.fuse(views_of(scans), 2)))

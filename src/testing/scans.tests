@@ -10,69 +10,81 @@ import ../scanner
 import ../view { View }
 import ./shapes { ball_center, distance_to_ball, distance_to_box, distance_to_dome }
 
-// A camera whose rows are level. It's `range` from `target`, where its pixels are `gap` apart.
-pub fn level_camera(
-  direction: Vec3<F64>,
+// Returns directions that spiral evenly from straight up to where z is `lowest`, or all around.
+pub fn spiral(count: Size, lowest: F64 = -1.0) -> List<Vec3<F64>> {
+  List.filled_by(count, index => scanner.spiral_direction(index, count, lowest))
+}
+
+// A scanner that's moved around a target, `range` millimeters from it. Each picture is `side`
+// pixels square, and takes in `span` millimeters there.
+pub data Rig {
   side: Side,
-  gap: F64,
+  span: F64,
   target: Vec3<F64> = Vec3.zero(),
-  range: F64 = 500.0,
-) -> Camera {
-  var camera = scanner.aim(target + direction * range, target, F64(side) * gap, side, side)
+  range: F64 = 200.0,
+  has_level_rows: Bool = false,
+}
+
+// A rig whose pixels are `gap` millimeters apart at the origin.
+pub fn level_rig(side: Side, gap: F64) -> Rig {
+  Rig { side, span: F64(side) * gap, range: 500.0, has_level_rows: true }
+}
+
+// Returns a clean scan from each direction. The two functions are as for `scanner.capture`.
+pub fn Rig.scan(
+  self,
+  directions: [Vec3<F64>],
+  distance: fn(Vec3<F64>) -> F64,
+  reflects: fn(Vec3<F64>) -> Bool = reflects_everywhere,
+) -> List<Scan> {
+  directions.map(direction => scanner.capture(@camera(direction), distance, reflects))
+}
+
+pub fn reflects_everywhere(_at: Vec3<F64>) -> Bool { true }
+
+fn Rig.camera(self, direction: Vec3<F64>) -> Camera {
+  var camera = scanner.aim(@target + direction * @range, @target, @span, @side, @side)
   ahead = camera.pose.linear.z
-  if ahead.cross(vec3(0.0, 0.0, 1.0)).normalize() is some(right) {
+  if @has_level_rows and ahead.cross(vec3(0.0, 0.0, 1.0)).normalize() is some(right) {
     camera.pose.linear = Mat3 { x: right, y: ahead.cross(right), z: ahead }
   }
 
   camera
 }
 
-// Returns clean scans from all around a shape that's near the origin.
-pub fn scans_around(
-  count: Size,
-  side: Side,
-  gap: F64,
-  distance: fn(Vec3<F64>) -> F64,
-) -> List<Scan> {
-  List.filled_by(count, index => {
-    camera = level_camera(scanner.spiral_direction(index, count, -1.0), side, gap)
-    scanner.capture(camera, distance, _ => true)
-  })
+// Gives each scan its own noise, with a standard deviation in millimeters.
+pub fn with_noise(take scans: List<Scan>, deviation: F64) -> List<Scan> {
+  for index in 0..scans.size { scanner.add_noise(edit scans[index], deviation, u64(index)) }
+  scans
 }
 
 // Returns scans of the ball from all around it.
 pub fn ball_scans(count: Size, side: Side) -> List<Scan> {
-  List.filled_by(count, index => {
-    eye = ball_center + scanner.spiral_direction(index, count, -1.0) * 80.0
-    scanner.capture(scanner.aim(eye, ball_center, 14.0, side, side), distance_to_ball, _ => true)
-  })
+  Rig { side, span: 14.0, target: ball_center, range: 80.0 }.scan(spiral(count), distance_to_ball)
 }
 
-// Returns one of `count` scans from above a bench at z = 0, each of which takes in `span` mm.
-pub fn scan_on_bench(
-  index: Size,
-  count: Size,
-  span: F64,
+// Returns scans of a part that's on a bench, whose top is at z = 0.
+pub fn bench_scans(
+  directions: [Vec3<F64>],
   side: Side,
+  span: F64,
   distance: fn(Vec3<F64>) -> F64,
-) -> Scan {
-  target = vec3(0.0, 0.0, span / 8.0)
-  eye = target + scanner.spiral_direction(index, count, 0.1) * 400.0
-  camera = scanner.aim(eye, target, span, side, side)
-  scanner.capture(camera, at => min(at.z, distance(at)), at => at.length() < span)
+) -> List<Scan> {
+  rig = Rig { side, span, target: vec3(0.0, 0.0, span / 8.0), range: 400.0 }
+  rig.scan(directions, at => min(at.z, distance(at)), at => at.length() < span)
 }
 
 // Scans 2, 3 and 5 of these 24 have a clamp on top of the dome.
 pub fn dome_scans() -> List<Scan> {
-  List.filled_by(24, index => {
-    var taken = scan_on_bench(index, 24, 120.0, 160, at => {
+  var scans = List<Scan>()
+  for index, direction in spiral(24, 0.1) {
+    scans += bench_scans([direction], 160, 120.0, at => {
       if index is not (2 | 3 | 5) { return distance_to_dome(at) }
       min(distance_to_dome(at), distance_to_box(at - vec3(0.0, 0.0, 45.0), vec3(8.0, 6.0, 10.0)))
     })
+  }
 
-    scanner.add_noise(edit taken, 0.03, u64(index))
-    taken
-  })
+  with_noise(scans, 0.03)
 }
 
 // A scan of the floor z = 0 around the origin, from 200 mm away and this many degrees off vertical.
