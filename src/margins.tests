@@ -2,7 +2,7 @@
 //
 // A whole mesh seldom shows a margin that's too thin, since another scan or another pixel makes up
 // for it. So these look at one small scan and one block at a time, and check every reading.
-import random { Rng }
+import random
 import vectors { Vec3, vec3 }
 import extra/space { Affine, Mat3 }
 import ./coverage
@@ -12,7 +12,7 @@ import ./scan { Camera, Lens, Scan }
 import ./slab { Slab }
 import ./view { View }
 import ./window { Window, half_side }
-import ./testing/chance { any_direction, one_of }
+import ./testing/chance { any_direction, any_rotation, one_of }
 import ./testing/scans { views_of }
 
 // A scan of a small piece of a plane, and a block near it. A voxel is 1 mm.
@@ -104,7 +104,13 @@ fn any_encounter(seed: u64) -> Encounter {
     u16((found / unit).round().to_int(0, 65_535) else 0)
   })
 
-  linear = if is_square { Mat3<F64>.identity() } else { any_rotation(edit rng) }
+  // A rotation is stretched nearly as far as a file's may be.
+  var linear = Mat3<F64>.identity()
+  if not is_square {
+    linear = any_rotation(edit rng)
+    linear.z += any_direction(edit rng) * 0.0009
+  }
+
   far = if depth < 5000.0 { one_of(edit rng, [0.0, 24_000.0]) } else { 0.0 }
   place = vec3(far, -far, far)
     + if is_square {
@@ -124,13 +130,6 @@ fn any_encounter(seed: u64) -> Encounter {
 }
 
 fn block_at(position: F64) -> Int { (position / block_side).floor().to_int_clamped() }
-
-// It's stretched nearly as far as a file's may be.
-fn any_rotation(edit rng: Rng) -> Mat3<F64> {
-  x = any_direction(edit rng)
-  y = x.cross(any_direction(edit rng)).normalize_or_zero()
-  Mat3 { x, y, z: x.cross(y) + any_direction(edit rng) * 0.0009 }
-}
 
 test "no reading is in a block that's skipped, or on a side that's ruled out" (seed: u64) {
   _ = expect_nothing_skipped(any_encounter(seed))

@@ -11,7 +11,7 @@ import ./mesh
 import ./openings
 import ./scan { Scan, Side }
 import ./tally { MinScans, steps_per_voxel }
-import ./testing/chance { any_direction, one_of }
+import ./testing/chance { any_direction, any_rotation, one_of }
 import ./testing/meshes { flatten }
 import ./testing/scans { Rig, level_rig, spiral, views_of }
 import ./testing/shapes {
@@ -131,9 +131,7 @@ test "fine scans that all but graze a wall can cover a stain of 4 voxels, but no
 test "the mesh stays near a box's sharp edges, however many scans there are" (seed: u64) {
   set_time_limit(120s)
   var rng = random.new(seed)
-  x = any_direction(edit rng)
-  y = x.cross(any_direction(edit rng)).normalize_or_zero()
-  turn = Mat3 { x, y, z: x.cross(y) }
+  turn = any_rotation(edit rng)
   center = vec3(rng.float(), rng.float(), rng.float())
 
   // A thin plate's narrow face is hardly seen, so its edges are the least sure.
@@ -154,11 +152,8 @@ data Placing { turn: Mat3<F64>, center: Vec3<F64> }
 
 // A part is often square with the grid, or only turned on the bench.
 fn any_placing(edit rng: Rng) -> Placing {
-  z = if rng.chance(0.4) { vec3(0.0, 0.0, 1.0) } else { any_direction(edit rng) }
-  y = z.cross(if rng.chance(0.3) { vec3(1.0, 0.0, 0.0) } else { any_direction(edit rng) })
-    .normalize_or_zero()
   Placing {
-    turn: Mat3 { x: y.cross(z), y, z }.transpose(),
+    turn: any_rotation(edit rng, upright: 0.4, square: 0.3).transpose(),
     center: vec3(rng.float(), rng.float(), rng.float()),
   }
 }
