@@ -8,9 +8,12 @@ import ./plain
 import ./scan { Scan }
 import ./scanner
 import ./testing/chance { any_direction, one_of }
-import ./testing/meshes { Model, read_ply }
+import ./testing/command {
+  mesh_of, named_in, openings_of, refusal, run_fuse, save_scans, saved_file, warnings_of,
+}
 import ./testing/scans {
-  Rig, any_relief_scan, ball_scans, bench_scans, dome_scans, level_rig, scan_of, spiral, with_noise,
+  Rig, any_relief_scan, ball_scans, bench_scans, dome_scans, floor_and_clamp, floor_edge, level_rig,
+  noisy_floor, pair_of, rough_depth, scan_of, spiral, square_floor, with_noise,
 }
 import ./testing/shapes {
   Brick, ball_center, ball_radius, distance_to_ball, distance_to_box, distance_to_bracket,
@@ -18,23 +21,6 @@ import ./testing/shapes {
 }
 
 fn with_tool(scene: fn()) { scenarios.run(main, autostart: false, scene) }
-
-// Saves the scans as 0.pgm, 1.pgm and so on, and returns those names.
-fn save_scans(scans: [Scan]) -> List<Text> {
-  for index, each in scans { write_file("{index}.pgm", each.encode()) }
-  List.filled_by(scans.size, index => "{index}.pgm")
-}
-
-fn saved_mesh() -> List<u8> { read_file_bytes("out.ply") else panic("no mesh was saved") }
-
-fn fused(scans: [Scan], options: Str = "") -> Model {
-  expect run_command("fuse {save_scans(scans).join(" ")} --out out.ply {options}").exit_code == 0
-  read_ply(saved_mesh())
-}
-
-fn refusal(exit_code: u8, message: Str) -> CommandResult {
-  CommandResult { exit_code, stderr: "scanfuse: {message}\n" }
-}
 
 // A scan of a shape that's near the origin, which takes in 20 mm.
 fn scan_from(eye: Vec3<F64>, distance: fn(Vec3<F64>) -> F64) -> Scan {
@@ -44,7 +30,7 @@ fn scan_from(eye: Vec3<F64>, distance: fn(Vec3<F64>) -> F64) -> Scan {
 test "a ball comes out closed, in its place and facing outward" with scenarios {
   voxel = each(0.5, 1.0)
   with_tool(() => {
-    model = fused(ball_scans(20, 32), "--voxel {voxel}")
+    model = mesh_of(run_fuse(ball_scans(20, 32), "--voxel {voxel}"))
     expect model.vertices.size - model.triangles.size / 2 == 2  // This is Euler's formula.
     expect model.vertices.all(at => distance_to_ball(at).abs() < 0.15 * voxel)
     for triangle in model.triangles {
@@ -55,11 +41,11 @@ test "a ball comes out closed, in its place and facing outward" with scenarios {
 
 test "gaps in the evidence are listed, and more scans close them" with scenarios {
   with_tool(() => {
-    sparse = run_command("fuse {save_scans(ball_scans(14, 32)).join(" ")} -o out.ply --voxel 0.5")
+    sparse = run_fuse(ball_scans(14, 32), "--voxel 0.5")
     expect sparse.stderr == "8,104 vertices, 16,192 triangles, 4 holes, 0 edges\n"
     expect sparse.stdout.lines().map(line => line.cut(',').0)
       == ["kind", "hole", "hole", "hole", "hole"]
-    dense = run_command("fuse {save_scans(ball_scans(20, 32)).join(" ")} -o out.ply --voxel 0.5")
+    dense = run_fuse(ball_scans(20, 32), "--voxel 0.5")
     expect dense.stdout.lines().size == 1
   })
 }
@@ -67,7 +53,8 @@ test "gaps in the evidence are listed, and more scans close them" with scenarios
 test "averaging takes out most of the scans' noise" with scenarios {
   with_tool(() => {
     floor = scan_from(vec3(0.0, 0.0, 100.0), at => at.z - 0.4)
-    errors = fused(with_noise(List.filled(16, floor), 0.1)).vertices.map(at => (at.z - 0.4).abs())
+    errors = mesh_of(run_fuse(with_noise(List.filled(16, floor), 0.1))).vertices
+      .map(at => (at.z - 0.4).abs())
     expect errors.sum() / F64(errors.size) < 0.03
   })
 }
@@ -81,7 +68,7 @@ test "a thin wall that's scanned from both sides keeps its thickness" with scena
       vec3(9.0, 0.0, -99.0),
       vec3(0.0, 9.0, -99.0),
     ]
-    model = fused(eyes.map(eye => scan_from(eye, at => (at.z - middle).abs() - 0.75)))
+    model = mesh_of(run_fuse(eyes.map(eye => scan_from(eye, at => (at.z - middle).abs() - 0.75))))
     heights = model.vertices.filter(at => at.xy().length() < 8.0).map(at => at.z - middle)
     expect heights.any(z => z > 0.0) and heights.any(z => z < 0.0)
     expect heights.all(z => z.abs().is_near(0.75, 0.25))
@@ -92,7 +79,7 @@ test "so does one that has many more scans of its front than of its back" with s
   with_tool(() => {
     eyes = spiral(40, 0.9).map(direction => direction * 100.0)
       + [vec3(9.0, 0.0, -99.0), vec3(0.0, 9.0, -99.0)]
-    model = fused(eyes.map(eye => scan_from(eye, at => (at.z - 0.3).abs() - 0.75)))
+    model = mesh_of(run_fuse(eyes.map(eye => scan_from(eye, at => (at.z - 0.3).abs() - 0.75))))
     heights = model.vertices.filter(at => at.xy().length() < 8.0).map(at => at.z - 0.3)
     expect heights.max() is some(front) and front.is_near(0.75, 0.25)
     expect heights.min() is some(back) and back.is_near(-0.75, 0.25)
@@ -102,7 +89,7 @@ test "so does one that has many more scans of its front than of its back" with s
 test "the scans of a thin wall's front are no evidence for its back" with scenarios {
   with_tool(() => {
     eyes = [vec3(9.0, 0.0, 99.0), vec3(0.0, 9.0, 99.0), vec3(0.0, 9.0, -99.0)]
-    model = fused(eyes.map(eye => scan_from(eye, at => (at.z - 0.3).abs() - 0.75)))
+    model = mesh_of(run_fuse(eyes.map(eye => scan_from(eye, at => (at.z - 0.3).abs() - 0.75))))
     expect model.vertices.all(at => at.z.is_near(1.05, 0.25))
   })
 }
@@ -120,7 +107,7 @@ test "a thin sheet's mesh is on its faces, and within half a voxel of its free e
   (count, voxel) = each((6, 1.0), (24, 0.5), (24, 1.0), (60, 0.5), (60, 1.0))
   with_tool(() => {
     scans = Rig { side: 110, span: 22.0 }.scan(spiral(count), distance_to_sheet)
-    vertices = fused(scans, "--voxel {voxel}").vertices
+    vertices = mesh_of(run_fuse(scans, "--voxel {voxel}")).vertices
     expect vertices.all(at => distance_to_sheet(at).abs() < voxel / 2.0)
 
     faces = vertices.filter(at => max(at.x.abs(), at.y.abs()) < 6.0 - 3.0 * voxel)
@@ -132,7 +119,7 @@ test "a thin sheet's mesh is on its faces, and within half a voxel of its free e
 test "a solid block comes out closed, with nothing in the air beside its edges" with scenarios {
   set_time_limit(120s)
   with_tool(() => {
-    model = fused(Rig { side: 44, span: 22.0 }.scan(spiral(60), distance_to_block))
+    model = mesh_of(run_fuse(Rig { side: 44, span: 22.0 }.scan(spiral(60), distance_to_block)))
     expect model.vertices.all(at => distance_to_block(at).abs() < 0.5)
     expect model.vertices.size - model.triangles.size / 2 == 2
   })
@@ -145,7 +132,9 @@ fn distance_to_block(at: Vec3<F64>) -> F64 {
 test "a bolt hole goes through its plate" with scenarios {
   set_time_limit(120s)
   with_tool(() => {
-    model = fused(level_rig(100, 0.5).scan(spiral(60), at => distance_to_drilled_plate(at, 15.0)))
+    model = mesh_of(
+      run_fuse(level_rig(100, 0.5).scan(spiral(60), at => distance_to_drilled_plate(at, 15.0)))
+    )
     expect model.vertices.all(at => distance_to_drilled_plate(at, 15.0).abs() <= 1.2)
     expect model.vertices.any(at => at.xy().length() < 2.2 and at.z.abs() < 0.5)
   })
@@ -154,8 +143,11 @@ test "a bolt hole goes through its plate" with scenarios {
 test "so does a long slot" with scenarios {
   set_time_limit(120s)
   with_tool(() => {
-    model =
-      fused(level_rig(150, 0.5).scan(spiral(60), at => distance_to_slotted_plate(at, 25.0, 30.0)))
+    model = mesh_of(
+      run_fuse(
+        level_rig(150, 0.5).scan(spiral(60), at => distance_to_slotted_plate(at, 25.0, 30.0))
+      )
+    )
     expect model.vertices.all(at => distance_to_slotted_plate(at, 25.0, 30.0).abs() <= 1.2)
     expect model.vertices.any(at => at.xy().length() < 1.7 and at.z.abs() < 0.5)
   })
@@ -172,7 +164,7 @@ test "a box in the middle of a bolt hole or a slot has nothing in it" with scena
   })
 
   with_tool(() => {
-    ran = run_command("fuse {save_scans(scans).join(" ")} -o out.ply --box {box}")
+    ran = run_fuse(scans, "--box {box}")
     expect ran.exit_code == 1 and ran.stdout == "" and ran.stderr.contains("--box")
   })
 }
@@ -187,9 +179,7 @@ test "an angle bracket that's turned 45 degrees comes out closed" with scenarios
     )
   })
 
-  with_tool(() => {
-    expect openings_of(run_command("fuse {save_scans(scans).join(" ")} -o out.ply")).is_empty()
-  })
+  with_tool(() => { expect openings_of(run_fuse(scans)).is_empty() })
 }
 
 test "there's a surface only where enough scans overlap" with scenarios {
@@ -198,16 +188,16 @@ test "there's a surface only where enough scans overlap" with scenarios {
     camera = scanner.aim(vec3(0.0, 0.0, 100.0), Vec3.zero(), 30.0, 60, 60)
     left = scanner.capture(camera, at => at.z - 0.4, at => -9.0 < at.x < 3.0)
     right = scanner.capture(camera, at => at.z - 0.4, at => -3.0 < at.x < 9.0)
-    xs = fused([left, right], "--min-scans {min_scans}").vertices.map(at => at.x)
+    xs = mesh_of(run_fuse([left, right], "--min-scans {min_scans}")).vertices.map(at => at.x)
     expect xs.all(x => low <= x <= high)
     expect xs.any(x => x <= low + 1.0) and xs.any(x => x >= high - 1.0)
   })
 }
 
 test "one scan makes a surface at --min-scans 1" with scenarios {
-  scans = [coarse_floor(-10.0)]
+  scans = [square_floor()]
   with_tool(() => {
-    ran = run_command("fuse {save_scans(scans).join(" ")} -o out.ply --min-scans 1 --threads 3")
+    ran = run_fuse(scans, "--min-scans 1 --threads 3")
     expect openings_of(ran) == [floor_edge]
     expect ran.stderr == "289 vertices, 512 triangles, 0 holes, 1 edge\n"
   })
@@ -220,14 +210,10 @@ test "no wall is made up between a near edge and what's behind it" with scenario
       scan_from(eye, at => min(at.z, max((at.z - 12.0).abs() - 0.1, at.x)))
     })
 
-    heights = fused(scans).vertices.map(at => at.z)
+    heights = mesh_of(run_fuse(scans)).vertices.map(at => at.z)
     expect heights.any(z => z > 6.0) and heights.any(z => z < 6.0)
     expect heights.all(z => z.is_near(0.0, 0.1) or z.is_near(12.1, 0.1))
   })
-}
-
-fn has_warning(ran: CommandResult) -> Bool {
-  ran.stderr.lines() is [first, _] and first.contains("too steep") and first.contains("--shrink")
 }
 
 // A ball that's 16 mm across, in pixels that are 0.07 mm apart and have 0.15 mm of noise.
@@ -241,19 +227,19 @@ fn distance_to_noisy_ball(at: Vec3<F64>) -> F64 { (at - ball_center).length() - 
 test "fine, noisy scans of a ball aren't thrown away in silence" with scenarios {
   set_time_limit(120s)
   with_tool(() => {
-    ran = run_command("fuse {save_scans(noisy_ball_scans()).join(" ")} -o out.ply")
-    expect ran.exit_code == 0 and has_warning(ran)
+    ran = run_fuse(noisy_ball_scans())
+    expect ran.exit_code == 0 and warnings_of(ran) == ["too steep"] and ran.stderr.lines().size == 2
   })
 }
 
 test "with --shrink, that ball is closed and in its place" with scenarios {
   set_time_limit(120s)
   with_tool(() => {
-    names = save_scans(noisy_ball_scans())
+    scans = noisy_ball_scans()
     for factor in [3, 5] {
-      ran = run_command("fuse {names.join(" ")} -o out.ply --shrink {factor}")
-      expect ran.exit_code == 0 and ran.stdout.lines().size == 1 and not has_warning(ran)
-      model = read_ply(saved_mesh())
+      ran = run_fuse(scans, "--shrink {factor}")
+      expect openings_of(ran).is_empty() and not warnings_of(ran).has("too steep")
+      model = mesh_of(ran)
       expect model.vertices.size - model.triangles.size / 2 == 2
       expect model.vertices.all(at => distance_to_noisy_ball(at).abs() < 0.25)
     }
@@ -278,19 +264,9 @@ test "there's a warning just when over a quarter of all the patches are too stee
   is_due = 4 * counts.sum(each => each.1) > counts.sum(each => each.0)
   voxel = one_of(edit rng, [1.0, 3.0])
   with_tool(() => {
-    ran = run_command("fuse {save_scans(scans).join(" ")} -o out.ply --voxel {voxel}")
-    expect has_warning(ran) == is_due
+    ran = run_fuse(scans, "--voxel {voxel}")
+    expect warnings_of(ran).has("too steep") == is_due
     expect ran.stderr.lines().size == 1 + Int(is_due or warnings_of(ran) == ["noise"])
-  })
-}
-
-// The warnings that a run gave, each by its own word.
-fn warnings_of(ran: CommandResult) -> List<Text> {
-  ran.stderr.lines().filter(line => line.starts_with("scanfuse: warning: ")).map(line => {
-    expect line.contains("--shrink")
-    [word] = ["steep", "noise", "coarse"].filter(word => line.contains(word))
-      else panic("a warning has one of these words")
-    "{word}"
   })
 }
 
@@ -305,32 +281,24 @@ fn noisy_plate_scans() -> List<Scan> {
 test "noise that would thicken a wall gets a warning, and --shrink 3 cures both" with scenarios {
   set_time_limit(120s)
   with_tool(() => {
-    command = "fuse {save_scans(noisy_plate_scans()).join(" ")} -o out.ply"
-    expect warnings_of(run_command(command)) == ["noise"]
-    expect warnings_of(run_command("{command} --shrink 3")).is_empty()
-    heights = read_ply(saved_mesh()).vertices.filter(at => at.xy().length() < 6.0).map(at => at.z)
+    scans = noisy_plate_scans()
+    expect warnings_of(run_fuse(scans)) == ["noise"]
+    ran = run_fuse(scans, "--shrink 3")
+    expect warnings_of(ran).is_empty()
+    heights = mesh_of(ran).vertices.filter(at => at.xy().length() < 6.0).map(at => at.z)
     for face in [heights.filter(z => z > 0.0), heights.filter(z => z < 0.0)] {
       expect (face.sum() / F64(face.size)).abs().is_near(1.0, 0.05)
     }
   })
 }
 
-// Its pixels are 0.1 mm apart, and have 0.06 mm of noise except around the grid's points.
-fn noisy_floor() -> Scan {
-  var rng = random.new(0)
-  scan_of(40, 40, (x, y) => {
-    is_clean = (x + 2) % 10 < 4 and (y + 2) % 10 < 4
-    if is_clean { 10_050 } else { 10_050 + (6.0 * rng.normal()).round().to_int_clamped() }
-  })
-}
-
 test "the warning about noise changes nothing else, and comes before a failure" with scenarios {
   with_tool(() => {
-    ran = fuse_pair(noisy_floor())
+    ran = run_fuse(pair_of(noisy_floor()))
     expect warnings_of(ran) == ["noise"] and ran.stderr.lines().size == 2
     expect openings_of(ran) == ["edge,10.000,20.000,100.500,2.828,8.000,0.000,0.000,-1.000"]
 
-    failed = fuse_pair(noisy_floor(), "--min-scans 3")
+    failed = run_fuse(pair_of(noisy_floor()), "--min-scans 3")
     expect failed.exit_code == 1 and failed.stdout == ""
     expect failed.stderr.lines() is [first, second]
       and first == ran.stderr.lines()[0]
@@ -347,8 +315,8 @@ test "noise of over a third of the gap gets a warning, and under a fifth never d
   scans =
     List.filled_by(2 + rng.below(3), k => any_relief_scan(edit rng, noise, vec3(F64(k), 0.0, 0.0)))
   with_tool(() => {
-    found = warnings_of(run_command("fuse {save_scans(scans).join(" ")} -o out.ply"))
-    if found.has("steep") {
+    found = warnings_of(run_fuse(scans))
+    if found.has("too steep") {
       expect found.size == 1
     } else {
       expect found == if noise > 0.3 { ["noise"] } else { List<Text>() }
@@ -367,20 +335,18 @@ test "scans whose pixels are too far apart to show a pin get a warning" with sce
   factor = each(1, 3)
   scans = level_rig(36 * factor, 2.0 / F64(factor)).scan(spiral(100), distance_to_pinned_block)
   with_tool(() => {
-    command = "fuse {save_scans(scans).join(" ")} -o out.ply"
-    expect warnings_of(run_command("{command} --shrink {factor}")) == ["coarse"]
+    expect warnings_of(run_fuse(scans, "--shrink {factor}")) == ["coarse"]
     if factor == 3 {
-      expect warnings_of(run_command(command)).is_empty()
-      expect read_ply(saved_mesh()).vertices.any(at => at.z > 14.5)
+      ran = run_fuse(scans)
+      expect warnings_of(ran).is_empty()
+      expect mesh_of(ran).vertices.any(at => at.z > 14.5)
     }
   })
 }
 
 test "so do those that are too far apart to show a stain" with scenarios {
   scans = level_rig(20, 2.0).scan(spiral(24, 0.1), at => at.z - 0.3, at => at.xy().length() > 2.0)
-  with_tool(() => {
-    expect warnings_of(run_command("fuse {save_scans(scans).join(" ")} -o out.ply")) == ["coarse"]
-  })
+  with_tool(() => { expect warnings_of(run_fuse(scans)) == ["coarse"] })
 }
 
 test "the warning about coarse scans goes by the voxel and --shrink, and changes nothing else"
@@ -407,7 +373,7 @@ test "the warning about coarse scans goes by the voxel and --shrink, and changes
   var floor = scan_of(side, side, (_, _) => depth)
   (floor.camera.lens.focal_x, floor.camera.lens.focal_y) = (focal, focal)
   with_tool(() => {
-    ran = fuse_pair(floor, options)
+    ran = run_fuse(pair_of(floor), options)
     expect warnings_of(ran) == ["coarse"]
     expect ran.stderr.lines() is [first, _]
       and first.contains("unlisted")
@@ -444,14 +410,14 @@ test "a 2 mm pin or a 4 mm stain is never lost in silence, however coarse the sc
   })
 
   with_tool(() => {
-    ran = run_command("fuse {save_scans(scans).join(" ")} -o out.ply")
+    ran = run_fuse(scans)
     is_listed = openings_of(ran).any(line => {
       [x, y, z] = line.split(',').list()[1..4].filter_map(number => number.to_float())
         else panic("a center has three numbers")
       (vec3(x, y, z) - spot).cross(up).length() < 3.0 and (vec3(x, y, z) - spot).dot(up) > -2.0
     })
 
-    is_meshed = has_pin and read_ply(saved_mesh()).vertices.any(at => (at - spot).dot(up) > 6.0)
+    is_meshed = has_pin and mesh_of(ran).vertices.any(at => (at - spot).dot(up) > 6.0)
     expect is_listed or is_meshed or warnings_of(ran).has("coarse")
   })
 }
@@ -478,7 +444,7 @@ test "that warning is given just when over a quarter of all the patches are coar
   whole = scans.sum(taken => plain.count_patches(taken).0)
   is_due = 4 * scans.sum(taken => plain.count_coarse(taken, voxel)) > whole
   with_tool(() => {
-    ran = run_command("fuse {save_scans(scans).join(" ")} -o out.ply --voxel {voxel}")
+    ran = run_fuse(scans, "--voxel {voxel}")
     expect warnings_of(ran).has("coarse") == is_due
   })
 }
@@ -504,60 +470,51 @@ test "--shrink does just what the shrunk scans would as files" (seed: u64) with 
   })
 
   with_tool(() => {
-    command = "fuse 0.pgm 1.pgm --min-scans 1 -o out.ply"
-    _ = save_scans(scans.map(taken => plain.shrunk(taken, factor)))
+    shrunk = scans.map(taken => plain.shrunk(taken, factor))
     write_file("out.ply", "")
-    expected = (run_command(command), saved_mesh())
+    expected = (run_fuse(shrunk, "--min-scans 1"), saved_file())
 
     // A long header has a scan read whole, and not in pieces.
     write_file("0.pgm", scans[0].encode())
     write_file("1.pgm", concat(["#", "-".repeat(usual_header_bytes), "\n", scans[1].encode()]))
     write_file("out.ply", "")
-    expect (run_command("{command} --shrink {factor}"), saved_mesh()) == expected
+    ran = run_command("fuse 0.pgm 1.pgm --min-scans 1 -o out.ply --shrink {factor}")
+    expect (ran, saved_file()) == expected
   })
 }
 
-// Fuses a scan with one that was taken 0.01 mm to its right.
-fn fuse_pair(first: Scan, options: Str = "") -> CommandResult {
-  var second = first
-  second.camera.pose.at.x += 0.01
-  run_command("fuse {save_scans([first, second]).join(" ")} -o out.ply {options}")
-}
-
-fn openings_of(ran: CommandResult) -> List<Text> {
-  expect ran.exit_code == 0
-  ran.stdout.lines()[1..].map(line => "{line}")
-}
-
-fn rough_floor(column: Int, row: Int) -> Int { 10_020 + 30 * ((column + row) % 3) }
-
 test "a rough floor gets a warning and no surface, until it's shrunk" with scenarios {
   with_tool(() => {
-    floor = scan_of(30, 30, rough_floor)
-    ran = fuse_pair(floor)
+    floor = scan_of(30, 30, rough_depth)
+    ran = run_fuse(pair_of(floor))
     expect ran.exit_code == 1 and ran.stdout == ""
     expect ran.stderr
       == "scanfuse: warning: about 100% of the scans' patches were dropped as too steep; "
         + "if they're noisy, try a larger --shrink\n"
         + "scanfuse: the scans give too little evidence for any surface; "
         + "check --voxel and --min-scans\n"
-    expect openings_of(fuse_pair(floor, "--shrink 3"))
+    expect openings_of(run_fuse(pair_of(floor), "--shrink 3"))
       == ["edge,10.000,20.000,100.500,2.828,8.000,0.000,0.000,-1.000"]
   })
 }
 
 test "a floor that's partly rough gets a warning, and a mesh of the rest" with scenarios {
   with_tool(() => {
-    ran = fuse_pair(scan_of(30, 30, (x, y) => if x < 17 { 10_050 } else { rough_floor(x, y) }))
-    expect has_warning(ran)
+    ran = run_fuse(pair_of(scan_of(30, 30, (x, y) => if x < 17 {
+      10_050
+    } else {
+      rough_depth(x, y)
+    })))
+
+    expect warnings_of(ran) == ["too steep"] and ran.stderr.lines().size == 2
     expect openings_of(ran) == ["edge,9.500,20.000,100.500,2.236,6.000,0.000,0.000,-1.000"]
   })
 }
 
 test "the columns and rows that are left over from the squares are dropped" with scenarios {
   with_tool(() => {
-    floor = scan_of(34, 29, (x, y) => rough_floor(x, y) + 25, vec3(9.92, 20.23, 0.0))
-    expect openings_of(fuse_pair(floor, "--voxel 0.5 --shrink 5"))
+    floor = scan_of(34, 29, (x, y) => rough_depth(x, y) + 25, vec3(9.92, 20.23, 0.0))
+    expect openings_of(run_fuse(pair_of(floor), "--voxel 0.5 --shrink 5"))
       == ["edge,9.500,20.250,100.750,2.500,7.000,0.000,0.000,-1.000"]
   })
 }
@@ -566,7 +523,7 @@ test "a square with five readings of nine is surface, and one with four is a hol
   with_tool(() => {
     var floor = scan_of(45, 45, (x, y) => if (x % 3 == 1) == (y % 3 == 1) { 10_050 } else { 0 })
     floor.depths[22 * 45 + 22] = 0
-    expect openings_of(fuse_pair(floor, "--shrink 3")) == [
+    expect openings_of(run_fuse(pair_of(floor), "--shrink 3")) == [
       "edge,10.000,20.000,100.500,5.657,16.000,0.000,0.000,-1.000",
       "hole,10.000,20.000,100.500,2.828,8.000,0.000,0.000,-1.000",
     ]
@@ -577,16 +534,17 @@ test "a square with four near readings and four far ones is near" with scenarios
   with_tool(() => {
     (near, far) = (10_025, 10_075)
     square = [[far, near, far], [near, 0, near], [far, near, far]]
-    expect openings_of(fuse_pair(scan_of(30, 30, (x, y) => square[y % 3][x % 3]), "--shrink 3"))
-      == ["edge,10.000,20.000,100.250,2.828,8.000,0.000,0.000,-1.000"]
+    expect openings_of(
+      run_fuse(pair_of(scan_of(30, 30, (x, y) => square[y % 3][x % 3])), "--shrink 3")
+    ) == ["edge,10.000,20.000,100.250,2.828,8.000,0.000,0.000,-1.000"]
   })
 }
 
 test "--shrink takes only an odd number from 1 to 15" with scenarios {
   with_tool(() => {
-    _ = save_scans(ball_scans(1, 20))
+    scans = ball_scans(1, 20)
     for factor in ["0", "2", "4", "16", "17", "-1", "-3", "3.0", "three", ""] {
-      ran = run_command("fuse 0.pgm -o out.ply --shrink {factor}")
+      ran = run_fuse(scans, "--shrink {factor}")
       expect ran.exit_code == 2 and ran.stdout == "" and ran.stderr.contains("--shrink")
     }
   })
@@ -599,17 +557,16 @@ test "a scan that's shrunk to no pixels, or to a focal length under one, is name
     var short_x = least, short_y = least
     (short_x.camera.lens.focal_x, short_y.camera.lens.focal_y) = (2.99, 2.99)
     (low, narrow) = (scan_of(30, 2, (_, _) => 10_000), scan_of(2, 30, (_, _) => 10_000))
-    _ = save_scans([least, low, narrow, short_x, short_y])
 
-    expect run_command("fuse 0.pgm -o out.ply --shrink 3").exit_code == 1
-    for name in ["1.pgm", "2.pgm"] {
-      expect run_command("fuse 0.pgm {name} -o out.ply --shrink 3")
-        == refusal(2, "{name}: --shrink leaves it no pixels")
+    expect run_fuse([least], "--shrink 3").exit_code == 1
+    for small in [low, narrow] {
+      expect run_fuse([least, small], "--shrink 3")
+        == refusal(2, "1.pgm: --shrink leaves it no pixels")
     }
 
-    for name in ["3.pgm", "4.pgm"] {
-      expect run_command("fuse 0.pgm {name} -o out.ply --shrink 3")
-        == refusal(2, "{name}: --shrink leaves it a focal length of under one pixel")
+    for short in [short_x, short_y] {
+      expect run_fuse([least, short], "--shrink 3")
+        == refusal(2, "1.pgm: --shrink leaves it a focal length of under one pixel")
     }
   })
 }
@@ -619,22 +576,15 @@ test "scans that are the same once they're shrunk aren't taken for two" with sce
     first = scan_of(7, 7, (_, _) => 10_000)
     var second = first
     second.depths[0] = each(10_000, 9000, 0)
-    expect run_command("fuse {save_scans([first, second]).join(" ")} -o out.ply --shrink 3")
+    expect run_fuse([first, second], "--shrink 3")
       == refusal(2, "0.pgm and 1.pgm are the same scan")
   })
 }
 
-// A square of floor that's `depth` steps from a scanner at `x`. At 100 mm, its pixels are 1 mm
-// apart.
-fn coarse_floor(x: F64, side: Side = 10, depth: Int = 10_050) -> Scan {
-  var taken = scan_of(side, side, (_, _) => depth, vec3(x, 20.0, 0.0))
-  (taken.camera.lens.focal_x, taken.camera.lens.focal_y) = (100.0, 100.0)
-  taken
-}
-
 test "--box keeps the cubes within it, though the scanners are outside" with scenarios {
   with_tool(() => {
-    model = fused([coarse_floor(-10.0), coarse_floor(-9.99)], "--box -12.5,19,90,-8,22.9,110")
+    model =
+      mesh_of(run_fuse([square_floor(), square_floor(-9.99)], "--box -12.5,19,90,-8,22.9,110"))
     expect model.triangles.size == 4 * 3 * 8
     expect model.vertices.all(at => -12.0 <= at.x <= -8.0 and 19.0 <= at.y <= 22.0)
   })
@@ -643,11 +593,11 @@ test "--box keeps the cubes within it, though the scanners are outside" with sce
 test "an opening that's all in the box's faces is a cut, and the summary counts those"
     with scenarios {
   with_tool(() => {
-    inner = fuse_pair(coarse_floor(-10.0), "--box -12.5,19,90,-8,22.9,110")
+    inner = run_fuse(pair_of(square_floor()), "--box -12.5,19,90,-8,22.9,110")
     expect openings_of(inner) == ["cut,-10.000,20.500,100.500,5.000,14.000,0.000,0.000,-1.000"]
     expect inner.stderr == "63 vertices, 96 triangles, 0 holes, 0 edges, 1 cut\n"
 
-    partial = fuse_pair(coarse_floor(-10.0), "--box -11,0,90,50,50,110")
+    partial = run_fuse(pair_of(square_floor()), "--box -11,0,90,50,50,110")
     expect openings_of(partial) == ["edge,-8.500,20.000,100.500,9.434,26.000,0.000,0.000,-1.000"]
     expect partial.stderr == "187 vertices, 320 triangles, 0 holes, 1 edge, 0 cuts\n"
   })
@@ -656,8 +606,9 @@ test "an opening that's all in the box's faces is a cut, and the summary counts 
 test "a box's faces stay on their planes at a voxel that no float is exactly" with scenarios {
   with_tool(() => {
     floor = scan_of(10, 10, (_, _) => 10_055, vec3(-10.0, 20.0, 0.0))
-    expect openings_of(fuse_pair(floor, "--voxel 0.1 --box -10.1,19.9,100.5,-9.7,20.2,100.6"))
-      == ["cut,-9.900,20.050,100.550,0.500,1.400,0.000,0.000,-1.000"]
+    expect openings_of(
+      run_fuse(pair_of(floor), "--voxel 0.1 --box -10.1,19.9,100.5,-9.7,20.2,100.6")
+    ) == ["cut,-9.900,20.050,100.550,0.500,1.400,0.000,0.000,-1.000"]
   })
 }
 
@@ -670,7 +621,7 @@ test "--box takes only six finite numbers, each low one under its high one" with
     ]
 
     for box in boxes {
-      ran = fuse_pair(coarse_floor(-10.0), "--box {box}")
+      ran = run_fuse(pair_of(square_floor()), "--box {box}")
       expect ran.exit_code == 2 and ran.stdout == "" and ran.stderr.lines()[0].contains("--box")
     }
   })
@@ -681,7 +632,7 @@ test "a box that leaves nothing is named, and nothing is saved" with scenarios {
   // reach.
   (bottom, top) = each(("80", "95"), ("100", "100.9"), ("100.2", "100.8"), ("1e300", "1e301"))
   with_tool(() => {
-    expect fuse_pair(coarse_floor(-10.0), "--box -50,0,{bottom},50,50,{top}") == refusal(
+    expect run_fuse(pair_of(square_floor()), "--box -50,0,{bottom},50,50,{top}") == refusal(
       1,
       "the scans give too little evidence for any surface; check --voxel and --min-scans, and --box",
     )
@@ -689,28 +640,9 @@ test "a box that leaves nothing is named, and nothing is saved" with scenarios {
   })
 }
 
-const floor_edge = "edge,-10.000,20.000,100.500,11.314,32.000,0.000,0.000,-1.000"
-
-// Scans of a floor, followed by two of a clamp that's 10 mm above it.
-fn floor_and_clamp(floors: Size) -> List<Scan> {
-  List.filled_by(floors, k => coarse_floor(-10.0 + 0.01 * F64(k)))
-    + [coarse_floor(-10.0, 6, 9050), coarse_floor(-9.99, 6, 9050)]
-}
-
-fn run_carve(scans: [Scan], options: Str = "") -> CommandResult {
-  run_command("fuse {save_scans(scans).join(" ")} -o out.ply --carve {options}")
-}
-
-// The name and the share from each line that names a scan.
-fn named_in(ran: CommandResult) -> List<Text> {
-  ran.stderr.lines().filter(line => line.contains("disagrees")).map(line => {
-    line.words().filter(word => word.ends_with(".pgm") or word.ends_with("%")).join(" ")
-  })
-}
-
 test "--carve takes away a clamp that two scans saw, and three saw through" with scenarios {
   with_tool(() => {
-    ran = run_carve(floor_and_clamp(3))
+    ran = run_fuse(floor_and_clamp(3), "--carve")
     expect openings_of(ran) == [floor_edge]
     expect named_in(ran) == ["3.pgm 100.0%", "4.pgm 100.0%"]
   })
@@ -718,7 +650,7 @@ test "--carve takes away a clamp that two scans saw, and three saw through" with
 
 test "on a tie the clamp stands" with scenarios {
   with_tool(() => {
-    ran = run_carve(floor_and_clamp(2))
+    ran = run_fuse(floor_and_clamp(2), "--carve")
     expect openings_of(ran)
       == [floor_edge, "edge,-10.000,20.000,90.500,5.657,16.000,0.000,0.000,-1.000"]
 
@@ -731,7 +663,7 @@ test "so it does where the third scan has no readings" with scenarios {
   with_tool(() => {
     var scans = floor_and_clamp(3)
     for row in 0..10 { scans[2].depths[10 * row..10 * row + 5].fill(0) }
-    ran = run_carve(scans)
+    ran = run_fuse(scans, "--carve")
     expect openings_of(ran)
       == [floor_edge, "edge,-11.000,20.000,90.500,4.472,12.000,0.000,0.000,-1.000"]
     expect named_in(ran) == ["3.pgm 40.0%", "4.pgm 40.0%", "0.pgm 14.2%", "1.pgm 14.2%"]
@@ -740,7 +672,7 @@ test "so it does where the third scan has no readings" with scenarios {
 
 test "readings outside the box vote, and if nothing is left both options are named" with scenarios {
   with_tool(() => {
-    ran = run_carve(floor_and_clamp(3), "--box -50,0,80,50,50,95")
+    ran = run_fuse(floor_and_clamp(3), "--carve --box -50,0,80,50,50,95")
     expect ran.exit_code == 1 and ran.stdout == "" and read_file_bytes("out.ply") == none
     expect named_in(ran) == ["3.pgm 100.0%", "4.pgm 100.0%"]
     expect ran.stderr.ends_with("check --voxel and --min-scans, and --box, and --carve\n")
@@ -749,7 +681,7 @@ test "readings outside the box vote, and if nothing is left both options are nam
 
 test "there's no vote outside the box" with scenarios {
   with_tool(() => {
-    ran = run_carve(floor_and_clamp(3), "--box -50,0,95,50,50,110")
+    ran = run_fuse(floor_and_clamp(3), "--carve --box -50,0,95,50,50,110")
     expect openings_of(ran) == [floor_edge] and named_in(ran).is_empty()
   })
 }
@@ -757,7 +689,7 @@ test "there's no vote outside the box" with scenarios {
 test "scans are named as given, each on one line, after the warning and before the summary"
     with scenarios {
   with_tool(() => {
-    scans = floor_and_clamp(3) + [scan_of(30, 30, rough_floor)]
+    scans = floor_and_clamp(3) + [scan_of(30, 30, rough_depth)]
     _ = save_scans(scans)
     write_file("a b\n.pgm", scans[3].encode())
     ran = run_command("fuse 0.pgm 1.pgm 2.pgm 'a b\n.pgm' ./4.pgm 5.pgm -o out.ply --carve")
@@ -773,16 +705,16 @@ test "scans are named as given, each on one line, after the warning and before t
 test "the warnings come in their order, before the named scans, whatever the scans' order"
     with scenarios {
   with_tool(() => {
-    (first, word) = each((scan_of(30, 30, rough_floor), "steep"), (noisy_floor(), "noise"))
+    (first, word) = each((scan_of(30, 30, rough_depth), "too steep"), (noisy_floor(), "noise"))
     var scans = floor_and_clamp(3) + [first]
-    for k in 0..8 { scans.push(coarse_floor(100.0 + F64(k), 10, 15_050)) }
-    ran = run_carve(scans)
+    for k in 0..8 { scans.push(square_floor(100.0 + F64(k), 10, 15_050)) }
+    ran = run_fuse(scans, "--carve")
     expect warnings_of(ran) == [word, "coarse"]
     expect ran.stderr.lines() is [_, _, third, fourth, last]
       and third.contains("3.pgm")
       and fourth.contains("4.pgm")
       and last.contains("vertices")
-    expect run_carve(scans.reversed()).stderr.lines()[..2] == ran.stderr.lines()[..2]
+    expect run_fuse(scans.reversed(), "--carve").stderr.lines()[..2] == ran.stderr.lines()[..2]
   })
 }
 
@@ -790,12 +722,12 @@ test "with --shrink, the shrunk scans vote" with scenarios {
   with_tool(() => {
     scans = List.filled_by(5, k => {
       eye = vec3(10.0 + 0.01 * F64(k), 20.0, 0.0)
-      scan_of(30, 30, (x, y) => if k < 3 { rough_floor(x, y) } else { 9050 }, eye)
+      scan_of(30, 30, (x, y) => if k < 3 { rough_depth(x, y) } else { 9050 }, eye)
     })
 
-    expect openings_of(run_carve(scans))
+    expect openings_of(run_fuse(scans, "--carve"))
       == ["edge,10.000,20.000,90.500,2.828,8.000,0.000,0.000,-1.000"]
-    expect openings_of(run_carve(scans, "--shrink 3"))
+    expect openings_of(run_fuse(scans, "--carve --shrink 3"))
       == ["edge,10.000,20.000,100.500,2.828,8.000,0.000,0.000,-1.000"]
   })
 }
@@ -804,10 +736,10 @@ test "a dome comes out without its bench or its clamp, and the clamp's scans are
     with scenarios {
   set_time_limit(120s)
   with_tool(() => {
-    ran = run_carve(dome_scans(), "--box -100,-100,5,100,100,100")
+    ran = run_fuse(dome_scans(), "--carve --box -100,-100,5,100,100,100")
     expect openings_of(ran).map(line => line.cut(',').0) == ["cut"]
     expect named_in(ran).map(line => line.cut(' ').0).sorted() == ["2.pgm", "3.pgm", "5.pgm"]
-    expect read_ply(saved_mesh()).vertices.all(at => distance_to_dome(at).abs() < 0.25)
+    expect mesh_of(ran).vertices.all(at => distance_to_dome(at).abs() < 0.25)
   })
 }
 
@@ -822,8 +754,8 @@ test "clean scans of a 40 mm block on a bench lose nothing to --carve, and none 
 
   scans = bench_scans(spiral(24, 0.1), 120, 80.0, at => brick.distance(at))
   with_tool(() => {
-    whole = (run_command("fuse {save_scans(scans).join(" ")} -o out.ply"), saved_mesh())
-    expect run_carve(scans) == whole.0 and saved_mesh() == whole.1
+    whole = (run_fuse(scans), saved_file())
+    expect run_fuse(scans, "--carve") == whole.0 and saved_file() == whole.1
   })
 }
 
@@ -831,12 +763,13 @@ test "two poses of 16 that are 5 mm off are named, and their skin goes unless it
     with scenarios {
   error = each(-5.0, 5.0)
   var scans =
-    List.filled_by(16, k => coarse_floor(-10.0 + 0.01 * F64(k), if k < 2 { 6 } else { 10 }))
+    List.filled_by(16, k => square_floor(-10.0 + 0.01 * F64(k), if k < 2 { 6 } else { 10 }))
   for edit taken in scans[..2] { taken.camera.pose.at.z += error }
   with_tool(() => {
-    expect fused(scans).vertices.any(at => at.z.is_near(100.5 + error, 0.01))
-    expect named_in(run_carve(scans)).map(line => line.cut(' ').0) == ["0.pgm", "1.pgm"]
-    expect read_ply(saved_mesh()).vertices.all(at => at.z.is_near(100.5, 0.01)) == (error < 0.0)
+    expect mesh_of(run_fuse(scans)).vertices.any(at => at.z.is_near(100.5 + error, 0.01))
+    ran = run_fuse(scans, "--carve")
+    expect named_in(ran).map(line => line.cut(' ').0) == ["0.pgm", "1.pgm"]
+    expect mesh_of(ran).vertices.all(at => at.z.is_near(100.5, 0.01)) == (error < 0.0)
   })
 }
 
@@ -850,7 +783,7 @@ test "--mirror lists the image's openings, with the usual summary" with scenario
   )
 
   with_tool(() => {
-    expect fuse_pair(coarse_floor(-10.0), "--mirror {plane}") == CommandResult {
+    expect run_fuse(pair_of(square_floor()), "--mirror {plane}") == CommandResult {
       stdout: "kind,x,y,z,width,rim_length,facing_x,facing_y,facing_z\n{opening}\n",
       stderr: "289 vertices, 512 triangles, 0 holes, 1 edge\n",
     }
@@ -865,7 +798,7 @@ test "a mirrored ball is closed, in its image's place and facing outward" with s
   )
 
   with_tool(() => {
-    model = fused(ball_scans(20, 32), "--voxel 0.5 --mirror {plane}")
+    model = mesh_of(run_fuse(ball_scans(20, 32), "--voxel 0.5 --mirror {plane}"))
     expect model.vertices.size - model.triangles.size / 2 == 2
     expect model.vertices.all(at => (at - center).length().is_near(ball_radius, 0.075))
     for triangle in model.triangles {
@@ -876,7 +809,7 @@ test "a mirrored ball is closed, in its image's place and facing outward" with s
 
 test "with --mirror, the box is where the part was scanned, and a cut stays one" with scenarios {
   with_tool(() => {
-    ran = fuse_pair(coarse_floor(-10.0), "--box -12.5,19,90,-8,22.9,110 --mirror y=-2.25")
+    ran = run_fuse(pair_of(square_floor()), "--box -12.5,19,90,-8,22.9,110 --mirror y=-2.25")
     expect openings_of(ran) == ["cut,-10.000,-25.000,100.500,5.000,14.000,0.000,0.000,-1.000"]
     expect ran.stderr == "63 vertices, 96 triangles, 0 holes, 0 edges, 1 cut\n"
   })
@@ -884,22 +817,22 @@ test "with --mirror, the box is where the part was scanned, and a cut stays one"
 
 test "--mirror keeps the openings' order, the named scans and the warning" with scenarios {
   with_tool(() => {
-    ran = run_carve(floor_and_clamp(2), "--mirror z=0")
+    ran = run_fuse(floor_and_clamp(2), "--carve --mirror z=0")
     expect named_in(ran) == ["0.pgm 23.6%", "1.pgm 23.6%"]
     expect openings_of(ran) == [
       "edge,-10.000,20.000,-100.500,11.314,32.000,0.000,0.000,1.000",
       "edge,-10.000,20.000,-90.500,5.657,16.000,0.000,0.000,1.000",
     ]
 
-    scans = floor_and_clamp(3) + [scan_of(30, 30, rough_floor)]
-    usual = run_carve(scans).stderr
-    expect usual.contains("too steep") and run_carve(scans, "--mirror x=7").stderr == usual
+    scans = floor_and_clamp(3) + [scan_of(30, 30, rough_depth)]
+    usual = run_fuse(scans, "--carve").stderr
+    expect usual.contains("too steep") and run_fuse(scans, "--carve --mirror x=7").stderr == usual
   })
 }
 
 test "if --mirror is given twice, only the last plane counts" with scenarios {
   with_tool(() => {
-    ran = fuse_pair(coarse_floor(-10.0), "--mirror x=0 --mirror y=250")
+    ran = run_fuse(pair_of(square_floor()), "--mirror x=0 --mirror y=250")
     expect openings_of(ran) == ["edge,-10.000,480.000,100.500,11.314,32.000,0.000,0.000,-1.000"]
     expect ran.stderr == "289 vertices, 512 triangles, 0 holes, 1 edge\n"
   })
@@ -907,7 +840,7 @@ test "if --mirror is given twice, only the last plane counts" with scenarios {
 
 test "a plane so distant that a floor's vertices would merge is refused" with scenarios {
   with_tool(() => {
-    ran = fuse_pair(coarse_floor(-10.0), "--mirror x=1e7")
+    ran = run_fuse(pair_of(square_floor()), "--mirror x=1e7")
     expect ran.exit_code == 2 and ran.stdout == "" and ran.stderr.contains("--mirror")
   })
 }
@@ -920,7 +853,7 @@ test "--mirror takes only an axis and a finite number" with scenarios {
     ]
 
     for plane in planes {
-      ran = fuse_pair(coarse_floor(-10.0), "--mirror {plane}")
+      ran = run_fuse(pair_of(square_floor()), "--mirror {plane}")
       expect ran.exit_code == 2 and ran.stdout == "" and ran.stderr.lines()[0].contains("--mirror")
     }
 
@@ -931,10 +864,10 @@ test "--mirror takes only an axis and a finite number" with scenarios {
 test "a plane that's too distant for the file is refused, and the last mesh is left alone"
     with scenarios {
   with_tool(() => {
-    names = save_scans(ball_scans(5, 20)).join(" ")
+    scans = ball_scans(5, 20)
     write_file("out.ply", "the last mesh")
     for plane in ["x=33000", "y=-1e6", "z=1e39", "x=1.7e308"] {
-      expect run_command("fuse {names} -o out.ply --mirror {plane}") == refusal(
+      expect run_fuse(scans, "--mirror {plane}") == refusal(
         2,
         "--mirror puts the mesh too far from the origin for the file to keep its shape; "
           + "use a nearer plane, or raise --voxel",
@@ -948,8 +881,8 @@ test "a plane that's too distant for the file is refused, and the last mesh is l
 test "the order of the scans changes nothing that's written" with scenarios {
   with_tool(() => {
     names = save_scans(ball_scans(5, 20))
-    forward = (run_command("fuse {names.join(" ")} -o out.ply"), saved_mesh())
-    backward = (run_command("fuse {names.reversed().join(" ")} -o out.ply"), saved_mesh())
+    forward = (run_command("fuse {names.join(" ")} -o out.ply"), saved_file())
+    backward = (run_command("fuse {names.reversed().join(" ")} -o out.ply"), saved_file())
     expect forward.0.exit_code == 0 and forward == backward
   })
 }
@@ -976,14 +909,13 @@ test "a scan is the same whether it's read in pieces or, for its long header, wh
 test "a scan that's given twice isn't taken for two" with scenarios {
   with_tool(() => {
     scans = ball_scans(2, 12)
-    _ = save_scans([scans[0], scans[1], scans[0]])
-    expect run_command("fuse 0.pgm 1.pgm 2.pgm -o out.ply")
+    expect run_fuse([scans[0], scans[1], scans[0]])
       == refusal(2, "0.pgm and 2.pgm are the same scan")
   })
 }
 
 test "a copy of a scan with its last row cut off counts as another scan" with scenarios {
-  whole = coarse_floor(-10.0)
+  whole = square_floor()
   shorter = Scan {
     ..whole,
     camera: Camera { ..whole.camera, height: 9 },
@@ -991,11 +923,10 @@ test "a copy of a scan with its last row cut off counts as another scan" with sc
   }
 
   with_tool(() => {
-    ran = run_command("fuse {save_scans([whole, shorter]).join(" ")} -o out.ply")
+    ran = run_fuse([whole, shorter])
     expect openings_of(ran) == ["edge,-10.000,19.500,100.500,10.630,30.000,0.000,0.000,-1.000"]
     expect ran.stderr == "255 vertices, 448 triangles, 0 holes, 1 edge\n"
-    expect run_command("fuse {save_scans([whole, whole]).join(" ")} -o out.ply")
-      == refusal(2, "0.pgm and 1.pgm are the same scan")
+    expect run_fuse([whole, whole]) == refusal(2, "0.pgm and 1.pgm are the same scan")
   })
 }
 
@@ -1006,15 +937,14 @@ test "scans from one place are different if one pixel is, or if their readings a
     first.depths[..48].fill(0)
     var second = first
     if each(true, false) { second.depths[300] += 1 } else { second.depths.rotate_left(24) }
-    expect run_command("fuse {save_scans([first, second]).join(" ")} -o out.ply").exit_code == 0
+    expect run_fuse([first, second]).exit_code == 0
   })
 }
 
 test "with too little evidence, the last mesh is left alone" with scenarios {
   with_tool(() => {
-    _ = save_scans(ball_scans(1, 12))
     write_file("out.ply", "the last mesh")
-    expect run_command("fuse 0.pgm -o out.ply") == refusal(
+    expect run_fuse(ball_scans(1, 12)) == refusal(
       1,
       "the scans give too little evidence for any surface; check --voxel and --min-scans",
     )

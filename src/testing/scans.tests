@@ -111,6 +111,42 @@ pub fn scan_of(
   }
 }
 
+// A square of floor that's `depth` steps from a scanner at `x`. At 100 mm, its pixels are 1 mm
+// apart.
+pub fn square_floor(x: F64 = -10.0, side: Side = 10, depth: Int = 10_050) -> Scan {
+  var taken = scan_of(side, side, (_, _) => depth, vec3(x, 20.0, 0.0))
+  (taken.camera.lens.focal_x, taken.camera.lens.focal_y) = (100.0, 100.0)
+  taken
+}
+
+// What's listed for that floor in its usual place.
+pub const floor_edge = "edge,-10.000,20.000,100.500,11.314,32.000,0.000,0.000,-1.000"
+
+// Scans of a floor, followed by two of a clamp that's 10 mm above it.
+pub fn floor_and_clamp(floors: Size) -> List<Scan> {
+  List.filled_by(floors, k => square_floor(-10.0 + 0.01 * F64(k)))
+    + [square_floor(-10.0, 6, 9050), square_floor(-9.99, 6, 9050)]
+}
+
+// Depths for `scan_of`, whose patches are all too steep until they're shrunk.
+pub fn rough_depth(column: Int, row: Int) -> Int { 10_020 + 30 * ((column + row) % 3) }
+
+// Its pixels are 0.1 mm apart, and have 0.06 mm of noise except around the grid's points.
+pub fn noisy_floor() -> Scan {
+  var rng = random.new(0)
+  scan_of(40, 40, (x, y) => {
+    is_clean = (x + 2) % 10 < 4 and (y + 2) % 10 < 4
+    if is_clean { 10_050 } else { 10_050 + (6.0 * rng.normal()).round().to_int_clamped() }
+  })
+}
+
+// Returns a scan, and the same one taken 0.01 mm to its right, which make enough evidence.
+pub fn pair_of(first: Scan) -> List<Scan> {
+  var second = first
+  second.camera.pose.at.x += 0.01
+  [first, second]
+}
+
 // Returns a scan of a slope, with waves, grooves, ribs or domes that are at least 6 pixels wide and
 // run in any direction. `noise` is the deviation of its depths, in gaps between pixels.
 pub fn any_relief_scan(edit rng: Rng, noise: F64, eye: Vec3<F64>) -> Scan {
