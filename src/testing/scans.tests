@@ -8,7 +8,9 @@ import ../picture { Picture }
 import ../scan { Camera, Lens, Scan, Side }
 import ../scanner
 import ../view { View }
-import ./shapes { ball_center, distance_to_ball, distance_to_box, distance_to_dome }
+import ./shapes {
+  ball_center, distance_to_ball, distance_to_box, distance_to_dome, distance_to_noisy_ball,
+}
 
 // Returns directions that spiral evenly from straight up to where z is `lowest`, or all around.
 pub fn spiral(count: Size, lowest: F64 = -1.0) -> List<Vec3<F64>> {
@@ -61,6 +63,12 @@ pub fn with_noise(take scans: List<Scan>, deviation: F64) -> List<Scan> {
 // Returns scans of the ball from all around it.
 pub fn ball_scans(count: Size, side: Side) -> List<Scan> {
   Rig { side, span: 14.0, target: ball_center, range: 80.0 }.scan(spiral(count), distance_to_ball)
+}
+
+// A ball that's 16 mm across, in pixels that are 0.07 mm apart and have 0.15 mm of noise.
+pub fn noisy_ball_scans() -> List<Scan> {
+  rig = Rig { side: 260, span: 260.0 * 0.07, target: ball_center }
+  with_noise(rig.scan(spiral(24), distance_to_noisy_ball), 0.15)
 }
 
 // Returns scans of a part that's on a bench, whose top is at z = 0.

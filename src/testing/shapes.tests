@@ -7,6 +7,8 @@ pub const ball_radius = 6.0
 
 pub fn distance_to_ball(at: Vec3<F64>) -> F64 { (at - ball_center).length() - ball_radius }
 
+pub fn distance_to_noisy_ball(at: Vec3<F64>) -> F64 { (at - ball_center).length() - 8.0 }
+
 // The box is centered on the origin, and one of its corners is at `corner`.
 pub fn distance_to_box(at: Vec3<F64>, corner: Vec3<F64>) -> F64 {
   beyond = at.abs() - corner
