@@ -1,203 +1,24 @@
 // These tests run the real main on a simulated machine.
-import random
-import vectors { Vec3, vec3 }
+import vectors { vec3 }
 import server/scenarios {
   CommandResult, check_all_or_nothing, read_file, read_file_bytes, run_command, write_file,
 }
-import ./plain
 import ./scan { Scan }
 import ./scanner
-import ./testing/chance { any_direction, one_of }
 import ./testing/command {
-  mesh_of, named_in, openings_of, refusal, run_fuse, save_scans, saved_file, warnings_of,
+  mesh_of, named_in, openings_of, refusal, run_fuse, save_scans, saved_file,
 }
 import ./testing/scans {
-  ball_scans, bench_scans, dome_scans, floor_and_clamp, floor_edge, noisy_ball_scans, pair_of,
-  rough_depth, scan_of, spiral, square_floor,
+  ball_scans, bench_scans, dome_scans, floor_and_clamp, floor_edge, pair_of, rough_depth, scan_of,
+  spiral, square_floor,
 }
-import ./testing/shapes {
-  Brick, ball_center, ball_radius, distance_to_ball, distance_to_dome, distance_to_noisy_ball,
-}
+import ./testing/shapes { Brick, ball_center, ball_radius, distance_to_ball, distance_to_dome }
 
 // Runs a scene on a simulated machine, where `run_command` runs the real main.
 pub fn with_tool(scene: fn()) { scenarios.run(main, autostart: false, scene) }
 
-test "with --shrink, that ball is closed and in its place" with scenarios {
-  set_time_limit(120s)
-  with_tool(() => {
-    scans = noisy_ball_scans()
-    for factor in [3, 5] {
-      ran = run_fuse(scans, "--shrink {factor}")
-      expect openings_of(ran).is_empty() and not warnings_of(ran).has("too steep")
-      model = mesh_of(ran)
-      expect model.vertices.size - model.triangles.size / 2 == 2
-      expect model.vertices.all(at => distance_to_noisy_ball(at).abs() < 0.25)
-    }
-  })
-}
-
-test "--shrink does just what the shrunk scans would as files" (seed: u64) with scenarios {
-  set_time_limit(120s)
-  var rng = random.new(seed)
-  factor = 1 + 2 * rng.below(8)
-  scans = List.filled_by(2, _ => {
-    (width, height) = (8 * factor + rng.below(20), 8 * factor + rng.below(20))
-    var camera = scanner.aim(any_direction(edit rng) * 80.0, Vec3.zero(), 14.0, width, height)
-    camera.lens.focal_y *= 0.7 + rng.float()
-    camera.lens.center_x *= 0.5 + rng.float()
-
-    var taken = scanner.capture(camera, distance_to_ball, _ => true)
-    scanner.add_noise(edit taken, 0.2, rng.next())
-    missing = one_of(edit rng, [0.0, 0.2, 0.45])
-    for edit depth in taken.depths {
-      if rng.chance(missing) { depth = 0 }
-    }
-
-    taken
-  })
-
-  with_tool(() => {
-    shrunk = scans.map(taken => plain.shrunk(taken, factor))
-    write_file("out.ply", "")
-    expected = (run_fuse(shrunk, "--min-scans 1"), saved_file())
-
-    // A long header has a scan read whole, and not in pieces.
-    write_file("0.pgm", scans[0].encode())
-    write_file("1.pgm", concat(["#", "-".repeat(usual_header_bytes), "\n", scans[1].encode()]))
-    write_file("out.ply", "")
-    ran = run_command("fuse 0.pgm 1.pgm --min-scans 1 -o out.ply --shrink {factor}")
-    expect (ran, saved_file()) == expected
-  })
-}
-
-test "the columns and rows that are left over from the squares are dropped" with scenarios {
-  with_tool(() => {
-    floor = scan_of(34, 29, (x, y) => rough_depth(x, y) + 25, vec3(9.92, 20.23, 0.0))
-    expect openings_of(run_fuse(pair_of(floor), "--voxel 0.5 --shrink 5"))
-      == ["edge,9.500,20.250,100.750,2.500,7.000,0.000,0.000,-1.000"]
-  })
-}
-
-test "a square with five readings of nine is surface, and one with four is a hole" with scenarios {
-  with_tool(() => {
-    var floor = scan_of(45, 45, (x, y) => if (x % 3 == 1) == (y % 3 == 1) { 10_050 } else { 0 })
-    floor.depths[22 * 45 + 22] = 0
-    expect openings_of(run_fuse(pair_of(floor), "--shrink 3")) == [
-      "edge,10.000,20.000,100.500,5.657,16.000,0.000,0.000,-1.000",
-      "hole,10.000,20.000,100.500,2.828,8.000,0.000,0.000,-1.000",
-    ]
-  })
-}
-
-test "a square with four near readings and four far ones is near" with scenarios {
-  with_tool(() => {
-    (near, far) = (10_025, 10_075)
-    square = [[far, near, far], [near, 0, near], [far, near, far]]
-    expect openings_of(
-      run_fuse(pair_of(scan_of(30, 30, (x, y) => square[y % 3][x % 3])), "--shrink 3")
-    ) == ["edge,10.000,20.000,100.250,2.828,8.000,0.000,0.000,-1.000"]
-  })
-}
-
-test "--shrink takes only an odd number from 1 to 15" with scenarios {
-  with_tool(() => {
-    scans = ball_scans(1, 20)
-    for factor in ["0", "2", "4", "16", "17", "-1", "-3", "3.0", "three", ""] {
-      ran = run_fuse(scans, "--shrink {factor}")
-      expect ran.exit_code == 2 and ran.stdout == "" and ran.stderr.contains("--shrink")
-    }
-  })
-}
-
-test "a scan that's shrunk to no pixels, or to a focal length under one, is named" with scenarios {
-  with_tool(() => {
-    var least = scan_of(3, 3, (_, _) => 10_000)
-    (least.camera.lens.focal_x, least.camera.lens.focal_y) = (3.0, 3.0)
-    var short_x = least, short_y = least
-    (short_x.camera.lens.focal_x, short_y.camera.lens.focal_y) = (2.99, 2.99)
-    (low, narrow) = (scan_of(30, 2, (_, _) => 10_000), scan_of(2, 30, (_, _) => 10_000))
-
-    expect run_fuse([least], "--shrink 3").exit_code == 1
-    for small in [low, narrow] {
-      expect run_fuse([least, small], "--shrink 3")
-        == refusal(2, "1.pgm: --shrink leaves it no pixels")
-    }
-
-    for short in [short_x, short_y] {
-      expect run_fuse([least, short], "--shrink 3")
-        == refusal(2, "1.pgm: --shrink leaves it a focal length of under one pixel")
-    }
-  })
-}
-
-test "scans that are the same once they're shrunk aren't taken for two" with scenarios {
-  with_tool(() => {
-    first = scan_of(7, 7, (_, _) => 10_000)
-    var second = first
-    second.depths[0] = each(10_000, 9000, 0)
-    expect run_fuse([first, second], "--shrink 3")
-      == refusal(2, "0.pgm and 1.pgm are the same scan")
-  })
-}
-
-test "--box keeps the cubes within it, though the scanners are outside" with scenarios {
-  with_tool(() => {
-    model =
-      mesh_of(run_fuse([square_floor(), square_floor(-9.99)], "--box -12.5,19,90,-8,22.9,110"))
-    expect model.triangles.size == 4 * 3 * 8
-    expect model.vertices.all(at => -12.0 <= at.x <= -8.0 and 19.0 <= at.y <= 22.0)
-  })
-}
-
-test "an opening that's all in the box's faces is a cut, and the summary counts those"
-    with scenarios {
-  with_tool(() => {
-    inner = run_fuse(pair_of(square_floor()), "--box -12.5,19,90,-8,22.9,110")
-    expect openings_of(inner) == ["cut,-10.000,20.500,100.500,5.000,14.000,0.000,0.000,-1.000"]
-    expect inner.stderr == "63 vertices, 96 triangles, 0 holes, 0 edges, 1 cut\n"
-
-    partial = run_fuse(pair_of(square_floor()), "--box -11,0,90,50,50,110")
-    expect openings_of(partial) == ["edge,-8.500,20.000,100.500,9.434,26.000,0.000,0.000,-1.000"]
-    expect partial.stderr == "187 vertices, 320 triangles, 0 holes, 1 edge, 0 cuts\n"
-  })
-}
-
-test "a box's faces stay on their planes at a voxel that no float is exactly" with scenarios {
-  with_tool(() => {
-    floor = scan_of(10, 10, (_, _) => 10_055, vec3(-10.0, 20.0, 0.0))
-    expect openings_of(
-      run_fuse(pair_of(floor), "--voxel 0.1 --box -10.1,19.9,100.5,-9.7,20.2,100.6")
-    ) == ["cut,-9.900,20.050,100.550,0.500,1.400,0.000,0.000,-1.000"]
-  })
-}
-
-test "--box takes only six finite numbers, each low one under its high one" with scenarios {
-  with_tool(() => {
-    boxes = [
-      "-8,19,90,-12,23,110", "0,2,0,1,1,1", "0,0,2,1,1,1", "1,0,0,1,1,1", "0,-0,0,1,0,1",
-      "0,0,1,1,1,1", "0,0,0,1,1", "0,0,0,1,1,1,1", "0,0,0,1,1,1,", "0,,0,1,1,1", "0,0,0,1,1,inf",
-      "-inf,0,0,1,1,1", "nan,0,0,1,1,1", "0,0,0,1,1,1e999", "0,0,0,1,1,1mm", "",
-    ]
-
-    for box in boxes {
-      ran = run_fuse(pair_of(square_floor()), "--box {box}")
-      expect ran.exit_code == 2 and ran.stdout == "" and ran.stderr.lines()[0].contains("--box")
-    }
-  })
-}
-
-test "a box that leaves nothing is named, and nothing is saved" with scenarios {
-  // These are above the floor, too thin for a cube, between two planes, and beyond the grid's
-  // reach.
-  (bottom, top) = each(("80", "95"), ("100", "100.9"), ("100.2", "100.8"), ("1e300", "1e301"))
-  with_tool(() => {
-    expect run_fuse(pair_of(square_floor()), "--box -50,0,{bottom},50,50,{top}") == refusal(
-      1,
-      "the scans give too little evidence for any surface; check --voxel and --min-scans, and --box",
-    )
-    expect read_file_bytes("out.ply") == none
-  })
-}
+// A scan with this in its header is read whole, and not in pieces.
+pub const long_comment = "#" + "-".repeat(usual_header_bytes)
 
 test "--carve takes away a clamp that two scans saw, and three saw through" with scenarios {
   with_tool(() => {
@@ -442,7 +263,7 @@ test "a scan is the same whether it's read in pieces or, for its long header, wh
       .encode()
     expect file.size > piece_bytes
     write_file("short.pgm", file)
-    write_file("long.pgm", concat(["P5 #", "-".repeat(usual_header_bytes), file[2..]]))
+    write_file("long.pgm", concat(["P5 ", long_comment, file[2..]]))
     expect run_command("fuse short.pgm --min-scans 1 -o out.ply").exit_code == 0
     expect run_command("fuse long.pgm short.pgm -o out.ply")
       == refusal(2, "long.pgm and short.pgm are the same scan")
@@ -528,7 +349,7 @@ test "the mesh never replaces a scan" with scenarios {
 test "whichever scans are fused, and wherever the mesh goes, every scan is kept" with scenarios {
   with_tool(() => {
     names = ["a.pgm", "b.ply", "c.PLY"]
-    preamble = each("", " \n", "# {"-".repeat(usual_header_bytes)}\n")
+    preamble = each("", " \n", "{long_comment}\n")
     files = ball_scans(names.size, 8).map(taken => concat([preamble, taken.encode()]))
     for index, name in names { write_file(name, files[index]) }
 
