@@ -87,7 +87,7 @@ test "clean scans never outvote a point that's really in a block or its bench" (
 
 // README.md gives this limit. Three slanted scans take the air behind an edge for metal,
 // and four see past the edge to the bench.
-test "but they can outvote a bulge beside a sharp edge, and lose over 1% on a small block" {
+test "clean scans can outvote a bulge beside a sharp edge, and lose over 1% on a small block" {
   expect carve_small_brick(3).0 is [distance] and distance.is_near(0.33, 0.01)
   expect carve_small_brick(27).1.any(each => 100 * each.lost > each.votes)
 }

@@ -10,7 +10,7 @@ fn census_of(taken: Scan, voxel: F64 = 1.0) -> Census { views_of([taken], voxel)
 // Next to its neighbors, this is far too steep.
 fn rough(column: Int, row: Int) -> Int { 10_000 + 100 * ((column + row) % 2) }
 
-test "a large scan's share is nearly right, whatever its pattern and however few its readings" (
+test "a large scan's steep share is nearly right, for any pattern and however few its readings" (
   seed: u64,
 ) {
   set_time_limit(120s)
@@ -37,7 +37,7 @@ test "a patch isn't steep for being too wide, and a steep one that's too wide st
   expect census_of(scan_of(5, 5, rough), voxel) is Census { whole: 16, steep: 16, .. }
 }
 
-test "the share is of all the scans' patches together, and has to be over a quarter" {
+test "the steep share is of all the scans' patches together, and has to be over a quarter" {
   small = Census { whole: 100, steep: 100 }
   expect steep_percent([small]) == 100
   expect steep_percent([small, Census { whole: 299, steep: 0 }]) == 25
@@ -77,7 +77,7 @@ test "the noise is of all the scans' patches together, wherever in a scan it is"
   expect noise_in([]) == none and noise_in([floor_with_noise(2, _ => 9.0)]) == none
 }
 
-test "clean spots between noisy ones don't hide them" {
+test "clean spots between noisy ones don't hide the noise" {
   var rng = random.new(0)
   expect noise_in([
     scan_of(200, 200, (x, y) => {
@@ -96,7 +96,7 @@ test "a few stray pixels aren't noise" {
     == none
 }
 
-test "nor are the curves and edges of a part that's only a few pixels across" {
+test "the curves and edges of a part that's only a few pixels across aren't noise" {
   (gap, is_ball) = (each(0.5, 1.0, 1.5, 2.0, 3.0, 4.0), each(true, false))
   scans = level_rig(44, gap).scan(spiral(24), at => {
     if is_ball { distance_to_ball(at) } else { distance_to_box(at, vec3(6.0, 5.0, 4.0)) }

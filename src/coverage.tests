@@ -53,7 +53,7 @@ test "a scanner beyond the grid's reach is refused" {
   expect view_of(floor_scan(0.0), 0.006) fails OutOfReach {}
 }
 
-test "so is a surface whose band goes beyond it, but no other" {
+test "a surface is refused just when its band goes beyond the grid's reach" {
   var floor = floor_scan(0.0)
   floor.camera.pose.at.z = -31_796.5
   _ = view_of(floor)

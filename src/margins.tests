@@ -135,7 +135,7 @@ test "no reading is in a block that's skipped, or on a side that's ruled out" (s
   _ = expect_nothing_skipped(any_encounter(seed))
 }
 
-test "nor is one in these thousands of encounters, which are the same on every run" {
+test "no reading is skipped or ruled out in thousands of encounters that are the same on every run" {
   set_time_limit(120s)
   first = 500 * each(0..8)
   counts = List.filled_by(500, index => expect_nothing_skipped(any_encounter(u64(first + index))))

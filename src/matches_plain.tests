@@ -73,13 +73,13 @@ test "a slot loses the plain version's false metal, wherever a box's faces are" 
   _ = expect_plain_mesh(scene, boxes)
 }
 
-test "so does the sample cover" {
+test "the sample cover gives the plain version's mesh" {
   set_time_limit(120s)
   scans = List.filled_by(6, index => sample.cover_scan(index, 6, 120))
   expect expect_plain_mesh(Scene { scans, voxel: 6.0, min_scans: 2, spread: 40 }) > 10_000
 }
 
-test "so do hundreds of scans of one place, whose sums outgrow 32 bits" {
+test "hundreds of scans of one place, whose sums outgrow 32 bits, give the plain version's mesh" {
   set_time_limit(120s)
   camera = scanner.aim(vec3(0.0, 0.0, 100.0), Vec3.zero(), 3.0, 4, 4)
   near = scanner.capture(camera, at => at.z - 1.9, _ => true)
@@ -94,7 +94,7 @@ test "leaving out the blocks far from the surface loses nothing" {
   expect expect_plain_mesh(Scene { scans, voxel: 0.5, min_scans: each(1, 2), spread: 24 }) > 0
 }
 
-test "nor does it with a wide lens close up" {
+test "leaving out blocks loses nothing with a wide lens close up" {
   camera = scanner.aim(vec3(3.0, each(0.0, 5.0), 6.0), vec3(0.0, 0.0, 0.0), 30.0, each(6, 31), 17)
   scans = [scanner.capture(camera, at => at.z, at => at.length() < 12.0)]
   expect expect_plain_mesh(Scene { scans, voxel: 1.0, min_scans: 1, spread: 24 }) > 0

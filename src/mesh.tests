@@ -30,7 +30,7 @@ test "blocks make the same triangles as one whole grid" (seed: u64) {
   expect found.size == expected.size and Set.of(found) == Set.of(expected)
 }
 
-test "so do blocks that the surface fills" {
+test "blocks that the surface fills make the same triangles as one whole grid" {
   samples = tangle(u64(each(0..4)), 9)
   flat = flatten(extract(field_from(samples)))
   found = flat.triangles.map(triangle => map_three(triangle, number => flat.vertices[number]))
@@ -108,7 +108,7 @@ test "no vertex is placed from a sample that was never measured" {
   expect tasks.isolated(() => flatten(extract(field))) fails tasks.StopReport { .. }
 }
 
-test "nor is a triangle made from a corner whose side is only a guess" {
+test "no triangle is made from a corner whose side is only a guess" {
   sim.allow_panics(1)
   field = floor_without(point(5, 5, each(3, 4)))
   expect tasks.isolated(() => extract(field).triangle_count) fails tasks.StopReport { .. }

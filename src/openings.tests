@@ -115,7 +115,7 @@ test "a gap in a floor that a box cuts out is a hole, and one at a face keeps th
   }) == [:edge]
 }
 
-test "a side that runs from one face to another isn't in either" {
+test "a rim's side that runs from one face of a box to another isn't in either" {
   // The floor is one cube wide, so each of its vertices is in a face.
   expect kinds_within(point(0, -5, -2), point(1, 5, 2), at => if at.y > 2 {
     unknown

@@ -17,7 +17,7 @@ test "the file has the mesh's vertices in millimeters, and its triangles" (seed:
   expect model.triangles == flat.triangles
 }
 
-test "so does one of several parts" {
+test "a file that's written in several parts has the mesh's vertices and triangles" {
   surface =
     mesh.extract(field_of(point(0, 0, 0), point(80, 80, 1), at => i16(at.x % 9 + 50 - 99 * at.z)))
   flat = flatten(surface)

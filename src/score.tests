@@ -11,7 +11,7 @@ test "a scan is named only if it lost over 1% of its votes" {
   expect named([("a", 0, 0), ("b", 0, 7), ("c", 1, 100), ("d", 1000, 99_999)]) == ["d 1.0%"]
 }
 
-test "the share is rounded to one decimal place" {
+test "a scan's share of lost votes is rounded to one decimal place" {
   expect named([("a", 5, 5), ("b", 2, 3), ("c", 1, 3), ("d", 1, 16)])
     == ["a 100.0%", "b 66.7%", "c 33.3%", "d 6.3%"]
 }

@@ -24,7 +24,12 @@ test "no scan has a reading on a side that its own slab rules out" (seed: u64) {
   }
 }
 
-test "nor with any other direction as up" (seed: u64, x: i8, y: i8, z: i8) {
+test "no reading is on a side that a slab rules out, whichever direction is up" (
+  seed: u64,
+  x: i8,
+  y: i8,
+  z: i8,
+) {
   set_time_limit(120s)
   scene = any_scene(seed)
   up = vec3(F64(x), F64(y), F64(z)).normalize() else vec3(1.0, 0.0, 0.0)

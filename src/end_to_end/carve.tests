@@ -16,7 +16,7 @@ test "--carve takes away a clamp that two scans saw, and three saw through" with
   })
 }
 
-test "on a tie the clamp stands" with scenarios {
+test "a clamp stands if as many scans saw it as saw through it" with scenarios {
   with_tool(() => {
     ran = run_fuse(floor_and_clamp(2), "--carve")
     expect openings_of(ran)
@@ -27,7 +27,7 @@ test "on a tie the clamp stands" with scenarios {
   })
 }
 
-test "so it does where the third scan has no readings" with scenarios {
+test "a clamp stands where the scan that would outvote it has no readings" with scenarios {
   with_tool(() => {
     var scans = floor_and_clamp(3)
     for row in 0..10 { scans[2].depths[10 * row..10 * row + 5].fill(0) }

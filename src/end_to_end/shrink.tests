@@ -10,7 +10,7 @@ import ../testing/command { mesh_of, openings_of, refusal, run_fuse, saved_file,
 import ../testing/scans { ball_scans, noisy_ball_scans, pair_of, rough_depth, scan_of }
 import ../testing/shapes { distance_to_ball, distance_to_noisy_ball }
 
-test "with --shrink, that ball is closed and in its place" with scenarios {
+test "with --shrink, a ball in fine, noisy scans is closed and in its place" with scenarios {
   set_time_limit(120s)
   with_tool(() => {
     scans = noisy_ball_scans()
@@ -57,7 +57,7 @@ test "--shrink does just what the shrunk scans would as files" (seed: u64) with 
   })
 }
 
-test "the columns and rows that are left over from the squares are dropped" with scenarios {
+test "--shrink drops the columns and rows that are left over from its squares" with scenarios {
   with_tool(() => {
     floor = scan_of(34, 29, (x, y) => rough_depth(x, y) + 25, vec3(9.92, 20.23, 0.0))
     expect openings_of(run_fuse(pair_of(floor), "--voxel 0.5 --shrink 5"))

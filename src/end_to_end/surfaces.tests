@@ -75,7 +75,8 @@ test "a thin wall that's scanned from both sides keeps its thickness" with scena
   })
 }
 
-test "so does one that has many more scans of its front than of its back" with scenarios {
+test "a thin wall with many more scans of its front than of its back keeps its thickness"
+    with scenarios {
   with_tool(() => {
     eyes = spiral(40, 0.9).map(direction => direction * 100.0)
       + [vec3(9.0, 0.0, -99.0), vec3(0.0, 9.0, -99.0)]
@@ -129,7 +130,7 @@ test "a bolt hole goes through its plate" with scenarios {
   })
 }
 
-test "so does a long slot" with scenarios {
+test "a long slot goes through its plate" with scenarios {
   set_time_limit(120s)
   with_tool(() => {
     model = mesh_of(

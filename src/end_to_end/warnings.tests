@@ -148,7 +148,7 @@ test "scans whose pixels are too far apart to show a pin get a warning" with sce
   })
 }
 
-test "so do those that are too far apart to show a stain" with scenarios {
+test "scans whose pixels are too far apart to show a stain get a warning" with scenarios {
   scans = level_rig(20, 2.0).scan(spiral(24, 0.1), at => at.z - 0.3, at => at.xy().length() > 2.0)
   with_tool(() => { expect warnings_of(run_fuse(scans)) == ["coarse"] })
 }
@@ -226,7 +226,7 @@ test "a 2 mm pin or a 4 mm stain is never lost in silence, however coarse the sc
   })
 }
 
-test "that warning is given just when over a quarter of all the patches are coarse" (seed: u64)
+test "there's a warning just when over a quarter of all the patches are coarse" (seed: u64)
     with scenarios {
   var rng = random.new(seed)
   voxel = one_of(edit rng, [0.3, 1.0, 2.0])
