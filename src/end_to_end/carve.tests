@@ -4,7 +4,8 @@ import server/scenarios { read_file_bytes, run_command, write_file }
 import ../main { with_tool }
 import ../testing/command { mesh_of, named_in, openings_of, run_fuse, save_scans, saved_file }
 import ../testing/scans {
-  bench_scans, dome_scans, floor_and_clamp, floor_edge, rough_depth, scan_of, spiral, square_floor,
+  bench_scans, dome_scans, floor_and_clamp, floor_edge, level_rig, rough_depth, scan_of, spiral,
+  square_floor,
 }
 import ../testing/shapes { Brick, distance_to_dome }
 
@@ -122,5 +123,19 @@ test "two poses of 16 that are 5 mm off are named, and their skin goes unless it
     ran = run_fuse(scans, "--carve")
     expect named_in(ran).map(line => line.cut(' ').0) == ["0.pgm", "1.pgm"]
     expect mesh_of(ran).vertices.all(at => at.z.is_near(100.5, 0.01)) == (error < 0.0)
+  })
+}
+
+// README.md gives this limit.
+test "one scan that's 3 voxels too deep can open a ball almost across, and not be named"
+    with scenarios {
+  set_time_limit(120s)
+  var scans = level_rig(200, 0.5).scan(spiral(24), at => at.length() - 40.0)
+  scans[0].camera.pose.at.z -= 3.0
+  with_tool(() => {
+    ran = run_fuse(scans, "--carve")
+    widest = openings_of(ran)[0].split(',').list()
+    expect widest is ["hole", _, _, _, "77.675", ..]
+    expect openings_of(ran).size > 200 and named_in(ran).is_empty()
   })
 }
