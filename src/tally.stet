@@ -144,11 +144,8 @@ pub inline fn Tally.sample(self, min_scans: MinScans) -> Sample {
 pub inline fn Tally.is_anchored(self) -> Bool {
   claim result == @sums().is_anchored()
 
-  (if @get(:weighted_distance) <= -@get(:weight) {
-    @get(:inside_anchors)
-  } else {
-    @get(:outside_anchors)
-  }) > 0
+  is_inside = @get(:weighted_distance) <= -@get(:weight)
+  (if is_inside { @get(:inside_anchors) } else { @get(:outside_anchors) }) > 0
 }
 
 // The exact sums of some readings.

@@ -30,9 +30,8 @@ test "an opening that's all in the box's faces is a cut, and the summary counts 
 test "a box's faces stay on their planes at a voxel that no float is exactly" with scenarios {
   with_tool(() => {
     floor = scan_of(10, 10, (_, _) => 10_055, vec3(-10.0, 20.0, 0.0))
-    expect openings_of(
-      run_fuse(pair_of(floor), "--voxel 0.1 --box -10.1,19.9,100.5,-9.7,20.2,100.6")
-    ) == ["cut,-9.900,20.050,100.550,0.500,1.400,0.000,0.000,-1.000"]
+    ran = run_fuse(pair_of(floor), "--voxel 0.1 --box -10.1,19.9,100.5,-9.7,20.2,100.6")
+    expect openings_of(ran) == ["cut,-9.900,20.050,100.550,0.500,1.400,0.000,0.000,-1.000"]
   })
 }
 

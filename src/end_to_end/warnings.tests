@@ -77,12 +77,8 @@ test "a rough floor gets a warning and no surface, until it's shrunk" with scena
 
 test "a floor that's partly rough gets a warning, and a mesh of the rest" with scenarios {
   with_tool(() => {
-    ran = run_fuse(pair_of(scan_of(30, 30, (x, y) => if x < 17 {
-      10_050
-    } else {
-      rough_depth(x, y)
-    })))
-
+    floor = scan_of(30, 30, (x, y) => if x < 17 { 10_050 } else { rough_depth(x, y) })
+    ran = run_fuse(pair_of(floor))
     expect warnings_of(ran) == ["too steep"] and ran.stderr.lines().size == 2
     expect openings_of(ran) == ["edge,9.500,20.000,100.500,2.236,6.000,0.000,0.000,-1.000"]
   })

@@ -127,7 +127,7 @@ pub fn square_floor(x: F64 = -10.0, side: Side = 10, depth: Int = 10_050) -> Sca
   taken
 }
 
-// What's listed for that floor in its usual place.
+// What's listed for a `square_floor` in its usual place.
 pub const floor_edge = "edge,-10.000,20.000,100.500,11.314,32.000,0.000,0.000,-1.000"
 
 // Scans of a floor, followed by two of a clamp that's 10 mm above it.
