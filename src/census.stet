@@ -33,6 +33,8 @@ pub data Census {
 // How many patches have enough readings around them to show their noise, and the total of that.
 pub data NoiseSum { patches: Size = 0, total: Size = 0 }
 
+type PatchCount = Int where 0 <= it <= picture.max_side * picture.max_side
+
 data Patch { column: Size, row: Size }
 
 spec fn are_in(picture: Picture, patches: [Patch]) -> Bool {
@@ -61,25 +63,29 @@ pub simd fn Census.new(picture: Picture, gap: F64) -> Census {
 }
 
 // Returns the noise of all the `whole` patches that the sample stands for.
-inline fn estimate_noise(picture: Picture, sample: [Patch], whole: Size) -> NoiseSum {
+inline fn estimate_noise(picture: Picture, sample: [Patch], whole: PatchCount) -> NoiseSum {
+  proved require 0 < sample.size <= sample_size, are_in(picture, sample)
+  claim never panics
+
   stride = sample.size.ceil_div(noise_sample_size)
-  var found = List<noise.Noise>()
+  var patches = 0, total = 0
   for index in 0..sample.size by stride {
-    if noise.near(picture, sample[index].column, sample[index].row) is some(each) {
-      found.push(each)
-    }
+    invariant 0 <= patches <= index and 0 <= total <= whole_gap * patches
+
+    found = noise.near(picture, sample[index].column, sample[index].row) else continue
+    (patches, total) = (patches + 1, total + found)
   }
 
   NoiseSum {
-    patches: found.size * stride * whole / sample.size,
-    total: found.sum() * stride * whole / sample.size,
+    patches: patches * stride * whole / sample.size,
+    total: total * stride * whole / sample.size,
   }
 }
 
 // Returns how many patches are whole, and a sample of just those, so that it's as large however
 // thinly they're spread.
-inline fn sample_whole_patches(picture: Picture) -> (Size, List<Patch>) {
-  claim result.0 <= picture.width * picture.height
+inline fn sample_whole_patches(picture: Picture) -> (PatchCount, List<Patch>) {
+  claim never panics
   claim result.1.size <= sample_size and are_in(picture, result.1)
 
   groups = whole_patches(picture)
@@ -91,8 +97,6 @@ inline fn sample_whole_patches(picture: Picture) -> (Size, List<Patch>) {
     invariant are_in(picture, sample)
 
     while ranks.get(sample.size) is some(rank) and rank < passed + group.count_ones() {
-      invariant are_in(picture, sample)
-
       at = 32 * index + ones.find(group, rank - passed)
       sample.push(Patch { column: at % picture.width, row: at / picture.width })
     }
@@ -122,8 +126,7 @@ inline fn whole_patches(picture: Picture) -> List<u32> {
 
 // Cuts the numbers below `count` into equal runs, and returns one from each. The choice is the same
 // on every run, but is irregular, so that it can't fall in step with a pattern such as ribs.
-fn sample_ranks(count: Size) -> List<Size> {
-  require count <= picture.max_side * picture.max_side
+fn sample_ranks(count: PatchCount) -> List<Size> {
   claim result.size == min(count, sample_size)
 
   runs = min(count, sample_size)
