@@ -26,7 +26,9 @@ import ./view { View }
 // against the scans, and a sample is saved only under a name that's free.
 claim before file_changes.save_by_writer(path, _, _) {
   any check_output(out, scans) returned _ {
-    identical(path, out.path()) and load_scans(files: scans) returned _
+    identical(path, out.path())
+      and load_scans(files: scans) returned _
+      and refuse_copies(files: scans) returned _
   }
 }
 
